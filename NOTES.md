@@ -1,0 +1,56 @@
+# Notes
+
+## Open questions about the spec
+Each has the answer that the app gives today.
+
+- **What does the cap limit?** The stake against each opponent, so with a cap of 8, no game counts for more than two hours. It doesn't limit a player's total from one game, since trimming that would stop the points from adding up to zero. So a win at a large table is still worth more than one at a small table.
+- **What about part of a quarter hour?** A game's length is rounded to the nearest quarter hour, and even the shortest game stakes one point.
+- **Does a new cap apply to games that are already logged?** Yes, to the whole of the open season, so that a host can tame a marathon after it has happened. A host could favor themselves that way, so every member sees who changed the cap, and when.
+- **Is a "best game" a board game or one play of it?** The standings name the board games at which each player has won and lost the most points. A player's own page also has their biggest single win and loss.
+- **Who is the host?** Whoever starts a club, and anyone whom a host promotes. One server holds many clubs, and nobody is in charge of them all.
+
+## Rules that always hold
+
+### Points
+1. Everyone stakes one point per quarter hour against each opponent. They win it from those they beat, and lose it to those ahead.
+2. The points from any game add up to exactly zero.
+3. Players who tie exchange nothing with each other.
+4. Nobody wins or loses more than the cap against one opponent in one game.
+5. A game counts only once it's confirmed, and only while it isn't struck out.
+
+### Games
+6. Only someone who played, other than the reporter, can confirm a game, and only in their own name. A host is no exception.
+7. A game is logged by someone who played in it, in their own name. It has 2 to 20 players from the club, and nobody is seated twice.
+8. Only its reporter can correct or withdraw a game, and nobody can once it's confirmed.
+9. Only a host can strike a game out, or restore it.
+
+### Seasons and clubs
+10. Only a host can set the cap, or end a season.
+11. Once a season has ended, neither it nor any of its games ever changes.
+12. Only a host can change the club, give a role or remove someone else. A club always has a host.
+
+### Who sees what
+| Who | Sees | Does |
+|-|-|-|
+| A visitor | The sign-in form | Creates an account |
+| Anyone with an account | The name of a club whose invitation link they hold, and nothing else of it | Starts a club, or joins one by its link |
+| A player | All of their club's games, standings, seasons and members | Logs, confirms and objects to games that they played in, changes their own name, and leaves |
+| A host | The same, and the invitation link | The same, apart from leaving. Also sets the cap, ends seasons, strikes games out, and manages the club and its members |
+| Someone who has left | Nothing of that club | Joins again by its current link |
+
+Nobody sees anyone else's email address.
+
+## Other rules that a user would notice
+- At a table of five, each player is expected to win a fifth of a game. Players who tie for first share one win equally.
+- The standings go by points. Players with equal points share a rank, and can share the title. Someone with no counted game isn't ranked.
+- A best game needs a total above zero, and a worst game a total below it. Between equal totals, the first in the alphabet is named.
+- Titles that differ only in capitals or in spaces at their ends are the same board game.
+- A game goes into the season that's open when the server gets it. It can't be dated in the future, before that season began, or before 2000. The first season takes older games, so that a club can enter its history. A date passes if it's right in any time zone.
+- Any player but the reporter can object to a game, with a reason, even once it's confirmed. An objection is a note and not a veto, so a sore loser can't block a result. Correcting a game clears its objections, and confirming it clears your own.
+- A game that's waiting is marked if another has the same title, day and finishing order, since two people may have logged the same play. It can still be confirmed, since it may be a rematch.
+- Striking a game out takes a reason. The game stays in the list, with that reason and the host's name.
+- Ending a season starts the next, with the same cap. Games that were still waiting never count.
+- No two people in a club have the same name, even if one has left.
+- Someone who leaves or is removed keeps their games and their place in the standings, but can't be seated in a new game.
+- Removing someone replaces the invitation link, so that they can't come back by the old one.
+- A host can't leave or change their own role. Another host has to make them a player first.
