@@ -1,0 +1,33 @@
+// A club is one group of friends, with its own members, seasons and games.
+import server/backend { Tx, User }
+import server/private_rows { Private }
+import ../share/names { Name }
+import ./access
+import ./state { Club, Member, State }
+
+pub data ClubSummary { key id: Text, name: Name, is_host: Bool }
+
+export query mine(user: User, db: State) -> List<ClubSummary> {
+  access.memberships(db, user.id).map(viewer => summarize(db, viewer))
+}
+
+export query one(user: User, db: State, club_id: Text) -> ClubSummary {
+  summarize(db, access.member(db, user.id, club_id))
+}
+
+fn summarize(db: State, viewer: access.Viewer) -> ClubSummary {
+  ClubSummary {
+    id: viewer.club_id(),
+    name: access.club(db, viewer).name,
+    is_host: viewer.is_host(),
+  }
+}
+
+// Makes the caller the host of a new club, and returns its id.
+export mutation start(edit db: State, edit tx: Tx, name: Name) -> Text {
+  id = tx.new_id()
+  host_name = db.names.get(tx.user_id) else panic("joining saves a name")
+  db.clubs.insert(id, Private(id, Club { name, invite_code: tx.new_id() }))
+  db.roster.insert((id, tx.user_id), Private(id, Member { name: host_name, role: :host }))
+  id
+}

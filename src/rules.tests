@@ -1,0 +1,44 @@
+// These tests break each rule on purpose. The mutations never do, so nothing else would notice if a
+// rule were weakened or removed.
+import server/saved_state
+import ./state { Club, Member }
+
+// Ann hosts a club in which Bo, Cy and Di play, and which Ed has left.
+fn sample() -> State {
+  var db = State {}
+  name_club(edit db, "club", "Meeples")
+  set_role(edit db, "ann", :host)
+  for id in ["bo", "cy", "di"] { set_role(edit db, id, :player) }
+  set_role(edit db, "ed", :former)
+  db
+}
+
+fn name_club(edit db: State, id: Str, name: Str) {
+  db.clubs.put(id, Private(id, Club { name, invite_code: "code" }))
+}
+
+fn set_role(edit db: State, id: Str, role: Role, club_id: Str = "club") {
+  db.roster.put((club_id, id), Private(club_id, Member { name: id, role }))
+}
+
+fn allows(before: State, user_id: Str, change: fn(edit State)) -> Bool {
+  var after = copy before, tx = saved_state.fake_tx(user_id, Moment.epoch())
+  change(edit after)
+  saved_state.run_rules(before, after, edit tx)
+  tx.broken_rule is none
+}
+
+test "nobody names someone else's account" {
+  expect allows(sample(), "ann", db => db.names.put("ann", "Ann"))
+  expect not allows(sample(), "bo", db => db.names.put("ann", "Ann"))
+}
+
+test "only a host changes a club" {
+  expect allows(sample(), "ann", db => name_club(edit db, "club", "Pawns"))
+  expect not allows(sample(), each("bo", "ed", "mal"), db => name_club(edit db, "club", "Pawns"))
+  expect not allows(sample(), "mal", db => name_club(edit db, "new", "Pawns"))
+  expect allows(sample(), "mal", db => {
+    name_club(edit db, "new", "Pawns")
+    set_role(edit db, "mal", :host, club_id: "new")
+  })
+}
