@@ -30,6 +30,12 @@ pub fn member(db: State, user_id: Str, club_id: Str) -> Viewer {
     else fail calls.not_found("You aren't in this club. Ask its host for an invitation link.")
 }
 
+pub fn host(db: State, user_id: Str, club_id: Str) -> Viewer {
+  viewer = member(db, user_id, club_id)
+  if not viewer.is_host() { fail calls.forbidden("Only a host can do that.") }
+  viewer
+}
+
 pub fn memberships(db: State, user_id: Str) -> List<Viewer> {
   keys = db.roster.all_with_key(it => it.user, user_id).keys()
   keys.filter_map(key => viewer_for(db, user_id, key.0))
@@ -48,4 +54,51 @@ fn Viewer.open<T: Copy + Owned>(self, row: Private<T>?) -> T? {
 
 pub fn club(db: State, viewer: Viewer) -> Club {
   viewer.open(db.clubs.get(viewer.club_id())) else panic("a club is never removed")
+}
+
+// The club's name is all that an invitation link shows.
+pub fn invited_to(db: State, club_id: Str, code: Str) -> Text {
+  claim succeeds
+    == (db.clubs.row(club_id) is some(row)
+      and row.read(private_rows.read_as(club_id))?.invite_code == code)
+
+  if db.clubs.get(club_id) is some(stored)
+      and stored.read(private_rows.read_as(club_id)) is some(found)
+      and found.invite_code == code {
+    return found.name
+  }
+
+  fail calls.not_found("This invitation link doesn't work. Ask the host for a new one.")
+}
+
+// ## People
+
+// Everyone who has ever been in the club, by id.
+pub fn roster(db: State, viewer: Viewer) -> Map<Text, Member> {
+  keys = db.roster.all().under(viewer.club_id()).keys()
+  Map.of(keys, key => (key.1, person(db, viewer, key.1)))
+}
+
+pub fn person(db: State, viewer: Viewer, id: Str) -> Member {
+  viewer.open(db.roster.get((viewer.club_id(), id)))
+    else fail calls.not_found("That person isn't in this club.")
+}
+
+// A host can't change their own role or leave, so one is always left.
+pub fn person_to_manage(db: State, viewer: Viewer, id: Str) -> Member {
+  if id == viewer.id {
+    fail calls.forbidden("Only another host can change your role.")
+  }
+
+  found = person(db, viewer, id)
+  if found.role is :former { fail calls.invalid("They have left the club.") }
+  found
+}
+
+pub fn leaver(db: State, viewer: Viewer) -> Member {
+  if viewer.is_host() {
+    fail calls.forbidden("A host can't leave. Ask another host to make you a player first.")
+  }
+
+  person(db, viewer, viewer.id)
 }

@@ -1,34 +1,66 @@
+import calls { Edit, Seen }
 import server/access_test { Customer }
 import server/scenarios { anonymous }
 import server/two_worlds
 import ./account { joined }
 import ./clubs
+import ./friends { Friends, invited, named }
 import ./main { play }
+import ./roster
 
 // This finds each export by itself, and fails if one club can see or change what's another's.
 test "each route keeps clubs apart" with scenarios {
   set_time_limit(5m)
-  access_test.run(play, set_up_club, [:shared("/_calls/account/join"), :shared("/_calls/reset/*")])
+  access_test.run(play, set_up_club, [
+    :shared("/_calls/account/join"),
+    :shared("/_calls/reset/*"),
+
+    // An invitation link works for whoever has it. roster.tests tries wrong and old ones.
+    :shared("/_calls/roster/invitation"),
+    :shared_input("/_calls/roster/join", "club_id"),
+    :shared_input("/_calls/roster/join", "code"),
+    :grants_access("/_calls/roster/join"),
+  ])
 }
 
 // This plays a scene with a secret and without it, and fails if any route then sends an outsider
 // something different.
-test "an outsider can't tell that a club exists" with scenarios {
+test "an outsider can't tell who is in a club" with scenarios {
   set_time_limit(5m)
-  two_worlds.run(play, worlds => {
-    (ann, mal) = (joined("Ann"), joined("Mal"))
+
+  // The outsiders are handed the invitation link too, and whoever uses that is no longer one.
+  two_worlds.run(play, except: ["POST /_calls/roster/join"], worlds => {
+    (club, mal) = (Friends(), joined("Mal"))
+    renaming = Server.roster.rename(club.id, Edit.of("Bo", "Bob"))
     _ = worlds.secretly(
-      owner: ann,
+      owner: club.bo,
       outsiders: [mal, anonymous()],
-      () => ann.post_call(Server.clubs.start("Meeples")),
+      () => club.bo.post_call(renaming),
     )
   })
 }
+
+// What a player may use follows `except`, so that a route that's added later has to refuse them.
+const only_for_hosts = """
+  /_calls/clubs/* /_calls/roster/* except /_calls/clubs/mine /_calls/clubs/one /_calls/clubs/start
+  /_calls/roster/list /_calls/roster/invitation /_calls/roster/join /_calls/roster/rename
+  /_calls/roster/leave
+  """
 
 // This is called for each of two clubs, on one server.
 fn set_up_club(name: Str) -> Customer {
   (host, signed_out) = (joined(name), joined("old-{name}"))
   expect signed_out.post("/_calls/sign_out", "").status() == 204
-  _ = host.send(Server.clubs.start("{name}'s club"))
-  Customer { people: [host], refused: [(signed_out, "/_calls/account/my_name")] }
+  id = host.send(Server.clubs.start("{name}'s club"))
+  (player, leaver) = (invited(host, id, "player-{name}"), invited(host, id, "quitter-{name}"))
+  _ = invited(host, id, "removed-{name}")
+  host.send(Server.roster.remove(id, Seen.of(named(host, id, "removed-{name}"))))
+  host.send(Server.roster.set_host(id, Seen.of(named(host, id, "quitter-{name}")), true))
+  Customer {
+    people: [copy host, copy player],
+    refused: [(signed_out, "/_calls/account/my_name"), (player, only_for_hosts)],
+    leavers: [
+      (leaver, host.new_call(Server.roster.remove(id, Seen.of(named(host, id, "quitter-{name}"))))),
+    ],
+  }
 }

@@ -1,11 +1,12 @@
 // A club is one group of friends, with its own members, seasons and games.
+import calls { Edit }
 import server/backend { Tx, User }
 import server/private_rows { Private }
 import ../share/names { Name }
 import ./access
 import ./state { Club, Member, State }
 
-pub data ClubSummary { key id: Text, name: Name, is_host: Bool }
+pub data ClubSummary { key id: Text, name: Name, my_id: Text, my_name: Name, is_host: Bool }
 
 export query mine(user: User, db: State) -> List<ClubSummary> {
   access.memberships(db, user.id).map(viewer => summarize(db, viewer))
@@ -19,6 +20,8 @@ fn summarize(db: State, viewer: access.Viewer) -> ClubSummary {
   ClubSummary {
     id: viewer.club_id(),
     name: access.club(db, viewer).name,
+    my_id: viewer.id,
+    my_name: access.person(db, viewer, viewer.id).name,
     is_host: viewer.is_host(),
   }
 }
@@ -30,4 +33,11 @@ export mutation start(edit db: State, edit tx: Tx, name: Name) -> Text {
   db.clubs.insert(id, Private(id, Club { name, invite_code: tx.new_id() }))
   db.roster.insert((id, tx.user_id), Private(id, Member { name: host_name, role: :host }))
   id
+}
+
+export mutation rename(edit db: State, edit tx: Tx, club_id: Text, name: Edit<Name>) -> Name {
+  var club = access.club(db, access.host(db, tx.user_id, club_id))
+  club.name = name.over(club.name)
+  db.clubs.put(club_id, Private(club_id, club))
+  club.name
 }

@@ -16,8 +16,13 @@ import ./access
 import ./routes
 import ./state { database }
 
-// Apart from the rules, only a Viewer can look inside a club's rows. This doesn't cover a copy.
-claim never uses private_rows.read_as except [access.viewer_for, state.State.rules]
+// Only a member, an invitation link and the rules can look inside a club's rows. This doesn't cover
+// a copy.
+claim never uses private_rows.read_as except [
+  access.viewer_for,
+  access.invited_to,
+  state.State.rules,
+]
 
 fn main() {
   system.private_file_modes()  // so that this machine's other users can't read what it saves

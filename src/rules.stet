@@ -4,13 +4,13 @@ import server/private_rows { Private }
 import ./state { Role, State }
 
 // A rule has to look inside every club's rows. A claim in main.stet keeps other code from doing so.
-fn opened<T: Copy + Owned>(row: Private<T>?) -> T? {
+fn opened<T: Copy + Owned>(club_id: Str, row: Private<T>?) -> T? {
   stored = try row
-  stored.read(private_rows.read_as(stored.owner))
+  stored.read(private_rows.read_as(club_id))
 }
 
 fn role_in(db: State, club_id: Str, user_id: Str) -> Role {
-  opened(db.roster.get((club_id, user_id)))?.role else :former
+  opened(club_id, db.roster.get((club_id, user_id)))?.role else :former
 }
 
 // ## Clubs
@@ -20,5 +20,21 @@ pub fn only_hosts_change_clubs(before: State, after: State, user_id: Str) -> Boo
   after.clubs.all_changes(before.clubs, (club_id, was, _) => {
     if was is none { return role_in(after, club_id, user_id) is :host }
     role_in(before, club_id, user_id) is :host
+  })
+}
+
+// Anyone may join, leave or change their own name, but only a club's founder makes themselves host.
+pub fn only_hosts_give_roles(before: State, after: State, user_id: Str) -> Bool {
+  after.roster.all_changes(before.roster, ((club_id, member_id), _, _) => {
+    if role_in(before, club_id, user_id) is :host { return true }
+    member_id == user_id
+      and (role_in(after, club_id, user_id) is not :host or not before.clubs.has(club_id))
+  })
+}
+
+// Whoever takes a host's role away is still a host afterward.
+pub fn a_host_is_left(before: State, after: State, user_id: Str) -> Bool {
+  after.roster.all_changes(before.roster, ((club_id, _), was, _) => {
+    opened(club_id, was)?.role != :host or role_in(after, club_id, user_id) is :host
   })
 }

@@ -42,3 +42,16 @@ test "only a host changes a club" {
     set_role(edit db, "mal", :host, club_id: "new")
   })
 }
+
+test "only a host gives a role, or removes someone else" {
+  expect allows(sample(), "ann", db => set_role(edit db, "bo", :host))
+  expect allows(sample(), "bo", db => set_role(edit db, "bo", :former))
+  expect not allows(sample(), "bo", db => set_role(edit db, "bo", :host))
+  expect not allows(sample(), "bo", db => set_role(edit db, "cy", :former))
+  expect not allows(sample(), "mal", db => set_role(edit db, "mal", :host))
+}
+
+test "a club always has a host" {
+  expect not allows(sample(), "ann", db => set_role(edit db, "ann", each(:player, :former)))
+  expect not allows(sample(), "ann", db => db.roster.remove(("club", "ann")))
+}

@@ -64,5 +64,15 @@ pub State is saved_state.Stored {
       rules.only_hosts_change_clubs(before, after, user_id),
     )
     proved require kept_clubs
+
+    kept_roles = tx.keeps_rule(
+      "only a host gives a role, or removes someone else",
+      rules.only_hosts_give_roles(before, after, user_id),
+    )
+    proved require kept_roles
+
+    kept_a_host =
+      tx.keeps_rule("a club always has a host", rules.a_host_is_left(before, after, user_id))
+    proved require kept_a_host
   }
 }

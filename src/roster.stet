@@ -1,0 +1,114 @@
+// Who is in a club: joining by its link, names and roles, and leaving.
+import calls { Edit, Seen }
+import unicode
+import server/backend { Tx, User }
+import server/private_rows { Private }
+import ../share/names { Name }
+import ./access { Viewer }
+import ./state { Club, Member, State }
+
+pub type Role = state.Role
+
+pub data Person { key id: Text, name: Name, role: Role }
+pub data Invitation { club_name: Text, is_member: Bool }
+
+// This includes those who have left, and is in the order of their names.
+export query list(user: User, db: State, club_id: Text) -> List<Person> {
+  viewer = access.member(db, user.id, club_id)
+  people = access.roster(db, viewer).map((id, member) => Person(id, member))
+  people.sorted_by(person => unicode.name_key(person.name))
+}
+
+fn Person.new(id: Str, member: Member) -> Person {
+  Person { id, name: member.name, role: member.role }
+}
+
+// ## Joining
+
+export query invite_code(user: User, db: State, club_id: Text) -> Text {
+  access.club(db, access.host(db, user.id, club_id)).invite_code
+}
+
+export mutation renew_invite(edit db: State, edit tx: Tx, club_id: Text) {
+  host = access.host(db, tx.user_id, club_id)
+  replace_code(edit db, host, tx.new_id())
+}
+
+fn replace_code(edit db: State, host: Viewer, code: Str) {
+  club = Club { ..access.club(db, host), invite_code: code }
+  db.clubs.put(host.club_id(), Private(host.club_id(), club))
+}
+
+export query invitation(user: User, db: State, club_id: Text, code: Text) -> Invitation {
+  Invitation {
+    club_name: access.invited_to(db, club_id, code),
+    is_member: access.viewer_for(db, user.id, club_id) is not none,
+  }
+}
+
+export mutation join(edit db: State, edit tx: Tx, club_id: Text, code: Text, name: Name) {
+  _ = access.invited_to(db, club_id, code)
+  if access.viewer_for(db, tx.user_id, club_id) is not none { return }
+  save(edit db, club_id, tx.user_id, Member { name, role: :player })
+
+  // Only a member can read the others' names, so this comes second. A refusal saves nothing.
+  check_name_is_free(db, access.member(db, tx.user_id, club_id), name)
+}
+
+// ## A member's own row
+
+export mutation rename(edit db: State, edit tx: Tx, club_id: Text, name: Edit<Name>) -> Name {
+  viewer = access.member(db, tx.user_id, club_id)
+  var me = access.person(db, viewer, tx.user_id)
+  me.name = name.over(me.name)
+  check_name_is_free(db, viewer, me.name)
+  save(edit db, club_id, tx.user_id, me)
+  me.name
+}
+
+// With two Sams, nobody could tell whose win they were confirming.
+fn check_name_is_free(db: State, viewer: Viewer, name: Str) {
+  for id, other in access.roster(db, viewer) {
+    if id != viewer.id and unicode.name_key(other.name) == unicode.name_key(name) {
+      fail calls.invalid(
+        "Someone in this club has that name. Try adding an initial.",
+        field: "name",
+      )
+    }
+  }
+}
+
+export mutation leave(edit db: State, edit tx: Tx, club_id: Text) {
+  me = access.leaver(db, access.member(db, tx.user_id, club_id))
+  save(edit db, club_id, tx.user_id, Member { ..me, role: :former })
+}
+
+// ## What a host does to others
+
+export mutation set_host(
+  edit db: State,
+  edit tx: Tx,
+  club_id: Text,
+  seen: Seen<Person>,
+  is_host: Bool,
+) {
+  host = access.host(db, tx.user_id, club_id)
+  set_role(edit db, host, seen, if is_host { :host } else { :player })
+}
+
+export mutation remove(edit db: State, edit tx: Tx, club_id: Text, seen: Seen<Person>) {
+  host = access.host(db, tx.user_id, club_id)
+  set_role(edit db, host, seen, :former)
+  replace_code(edit db, host, tx.new_id())  // Otherwise they could come straight back.
+}
+
+fn set_role(edit db: State, host: Viewer, seen: Seen<Person>, role: Role) {
+  id = seen.value.id
+  member = access.person_to_manage(db, host, id)
+  seen.check_unchanged(Person(id, member))
+  save(edit db, host.club_id(), id, Member { ..member, role })
+}
+
+fn save(edit db: State, club_id: Str, id: Str, member: Member) {
+  db.roster.put((club_id, id), Private(club_id, member))
+}

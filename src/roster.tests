@@ -1,0 +1,96 @@
+import tasks
+import server/scenarios
+import ./account { joined }
+import ./clubs
+import ./friends { Friends }
+import ./main { play }
+
+with scenarios
+
+test "nobody joins without the club's current link" {
+  play(() => {
+    (club, mal) = (Friends(), joined("Mal"))
+    old_code = club.code()
+    club.ann.send(Server.roster.renew_invite(club.id))
+    for code in [old_code, "", copy club.id] {
+      expect mal.send(Server.roster.invitation(club.id, code)) fails e and e.kind is :not_found
+      expect mal.send(Server.roster.join(club.id, code, "Mal")) fails e and e.kind is :not_found
+    }
+
+    expect mal.send(Server.roster.list(club.id)) fails e and e.kind is :not_found
+  })
+}
+
+test "a host who opens their own link stays a host" {
+  play(() => {
+    club = Friends()
+    club.ann.send(Server.roster.join(club.id, club.code(), "Annie"))
+    expect club.person("Ann").role is :host
+  })
+}
+
+test "of two people who join under one name at once, only one gets it" {
+  play(() => {
+    (club, newcomers) = (Friends(), [joined("Sam"), joined("Samuel")])
+    (code, names) = (club.code(), ["Sam", " SAM"])
+    replies =
+      tasks.map_index(2, i => newcomers[i].post_call(Server.roster.join(club.id, code, names[i])))
+    expect replies.count(reply => reply.contains("has that name")) == 1
+    expect club.ann.send(Server.roster.list(club.id)).size == 5
+    expect club.bo.send(Server.roster.rename(club.id, Edit.of("Bo", "sam"))) fails e
+      and e.message.contains("has that name")
+  })
+}
+
+test "a player can't do what a host does" {
+  play(() => {
+    club = Friends()
+    (bo, cy) = (club.bo, Seen.of(club.person("Cy")))
+    expect bo.send(Server.roster.invite_code(club.id)) fails e and e.kind is :forbidden
+    expect bo.send(Server.roster.renew_invite(club.id)) fails e and e.kind is :forbidden
+    expect bo.send(Server.roster.set_host(club.id, cy, true)) fails e and e.kind is :forbidden
+    expect bo.send(Server.roster.remove(club.id, cy)) fails e and e.kind is :forbidden
+    expect bo.send(Server.clubs.rename(club.id, Edit.of("Meeples", "Bo's"))) fails e
+      and e.kind is :forbidden
+  })
+}
+
+test "someone who is removed sees nothing, and can't come back by the old link" {
+  play(() => {
+    club = Friends()
+    old_code = club.code()
+    club.ann.send(Server.roster.remove(club.id, Seen.of(club.person("Bo"))))
+    expect club.bo.send(Server.clubs.mine()).is_empty()
+    expect club.bo.send(Server.roster.list(club.id)) fails e and e.kind is :not_found
+    expect club.bo.send(Server.roster.join(club.id, old_code, "Bo")) fails e
+      and e.kind is :not_found
+    club.bo.send(Server.roster.join(club.id, club.code(), "Bo"))
+    expect club.person("Bo").role is :player
+  })
+}
+
+test "a host can't drag back someone who has left" {
+  play(() => {
+    club = Friends()
+    club.bo.send(Server.roster.leave(club.id))
+    expect club.ann.send(Server.roster.set_host(club.id, Seen.of(club.person("Bo")), false)) fails e
+      and e.message == "They have left the club."
+  })
+}
+
+test "a club keeps a host, even if two demote each other at once" {
+  play(() => {
+    club = Friends()
+    ann = Seen.of(club.person("Ann"))
+    expect club.ann.send(Server.roster.leave(club.id)) fails e and e.kind is :forbidden
+    expect club.ann.send(Server.roster.remove(club.id, ann)) fails e and e.kind is :forbidden
+
+    club.ann.send(Server.roster.set_host(club.id, Seen.of(club.person("Bo")), true))
+    (hosts, rivals) = ([copy club.ann, copy club.bo], [Seen.of(club.person("Bo")), ann])
+    _ = tasks.map_index(
+      2,
+      i => hosts[i].post_call(Server.roster.set_host(club.id, rivals[i], false)),
+    )
+    expect club.cy.send(Server.roster.list(club.id)).count(person => person.role is :host) == 1
+  })
+}
