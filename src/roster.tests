@@ -1,6 +1,7 @@
 import tasks
-import server/scenarios
-import ./account { joined }
+import test_tabs { css, open_tab }
+import server/scenarios { becomes_true }
+import ./account { join_by_form, joined }
 import ./clubs
 import ./friends { Friends }
 import ./main { play }
@@ -92,5 +93,66 @@ test "a club keeps a host, even if two demote each other at once" {
       i => hosts[i].post_call(Server.roster.set_host(club.id, rivals[i], false)),
     )
     expect club.cy.send(Server.roster.list(club.id)).count(person => person.role is :host) == 1
+  })
+}
+
+// ## Through the page
+
+test "a visitor follows the host's link, creates an account and takes a seat" with test_tabs {
+  play(() => {
+    club = Friends()
+    ann = club.ann.open_tab("/clubs/{club.id}/members")
+    ann.click("Copy link")
+    path: Text = "/join/{club.id}/{club.code()}"
+    expect ann.copied() is some(link) and link.starts_with("http") and link.ends_with(path)
+
+    tab = open_tab(path, browser: "phone")
+    join_by_form(tab, "Ed")
+    tab.type("Your name in this club", "bo")
+    tab.click("Join the club")
+    expect tab.is_visible("Someone in this club has that name. Try adding an initial.")
+    tab.type("Your name in this club", "Bo E")
+    tab.click("Join the club")
+    expect tab.address().starts_with("/clubs/{club.id}")
+    everyone: List<Text> = ["Ann Host", "Bo Player", "Bo E Player", "Cy Player", "Di Player"]
+    expect becomes_true(5s, () => ann.texts(css(".members li > div")) == everyone)
+  })
+}
+
+test "a host renames the club, promotes one player and removes another" with test_tabs {
+  play(() => {
+    club = Friends()
+    (tab, cy) =
+      (club.ann.open_tab("/clubs/{club.id}/members"), club.cy.open_tab("/clubs/{club.id}/members"))
+    tab.type("Club name", "Pawns")
+    tab.click("Save the club's name")
+    for label in [
+      "Manage Bo",
+      "Make a host",
+      "Make host",
+      "Manage Cy",
+      "Remove from the club",
+      "Remove",
+    ] {
+      tab.click(label)
+    }
+
+    expect tab.texts(css(".brand")) == ["Pawns"]
+    expect tab.texts(css(".members li > div"))
+      == ["Ann Host", "Bo Host", "Cy Has left", "Di Player"]
+    expect becomes_true(5s, () => cy.screen().contains("You aren't in this club."))
+  })
+}
+
+test "a player changes their name and leaves, but has no host's controls" with test_tabs {
+  play(() => {
+    club = Friends()
+    tab = club.bo.open_tab("/clubs/{club.id}/members")
+    expect not tab.is_visible("Copy link") and not tab.is_visible("Manage Cy")
+    tab.type("Your name in this club", "Bob")
+    tab.click("Save your name")
+    tab.click("Leave the club")
+    tab.click("Leave")
+    expect tab.address() == "/" and club.person("Bob").role is :former
   })
 }

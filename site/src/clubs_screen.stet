@@ -1,4 +1,5 @@
 // The first screen has the user's clubs, and a form to start another.
+import router
 import ../../src/clubs { ClubSummary }
 import ./layout { Field, HomeLayout }
 
@@ -16,7 +17,12 @@ view ClubsScreen() at "/" in HomeLayout {
   <section>
     <h2>"Start a club"</h2>
     <p class="muted">"You'll be its host, so you invite the players and set the cap."</p>
-    <form on.submit={_ = await Server.clubs.start(form)}>
+    <form
+      on.submit={
+        id = await Server.clubs.start(form)
+        router.push("/clubs/{id}/members")
+      }
+    >
       <Field label="Club name" name="name" placeholder="Thursday Night Meeples" required/>
       <footer><button class="primary">"Start the club"</button></footer>
     </form>
@@ -24,8 +30,8 @@ view ClubsScreen() at "/" in HomeLayout {
 }
 
 view ClubCard(club: ClubSummary) {
-  <div class="card club-card">
+  <a class="card club-card" href="/clubs/{club.id}/members">
     <h2>{club.name}</h2>
     if club.is_host { <span class="badge">"Host"</span> }
-  </div>
+  </a>
 }
