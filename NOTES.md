@@ -49,6 +49,7 @@ Nobody sees anyone else's email address.
 - Any player but the reporter can object to a game, with a reason, even once it's confirmed. An objection is a note and not a veto, so a sore loser can't block a result. Correcting a game clears its objections, and confirming it clears your own.
 - A game that's waiting is marked if another has the same title, day and finishing order, since two people may have logged the same play. It can still be confirmed, since it may be a rematch.
 - Striking a game out takes a reason. The game stays in the list, with that reason and the host's name.
+- A new club's cap is 8. A cap is from 1 to 96, since a game is at most 24 hours long.
 - Ending a season starts the next, with the same cap. Games that were still waiting never count.
 - No two people in a club have the same name, even if one has left.
 - Someone who leaves or is removed keeps their games and their place in the standings, but can't be seated in a new game.

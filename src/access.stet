@@ -2,7 +2,7 @@
 // test the user themselves.
 import calls
 import server/private_rows { Private, Reader }
-import ./state { Club, Member, Role, State }
+import ./state { Club, Member, Role, Season, State }
 
 // A current member of one club. Only `viewer_for` makes one, and it opens only that club's rows.
 pub check Viewer { reader: Reader, pub readonly id: Text, role: Role }
@@ -101,4 +101,20 @@ pub fn leaver(db: State, viewer: Viewer) -> Member {
   }
 
   person(db, viewer, viewer.id)
+}
+
+// ## Seasons
+
+pub fn season(db: State, viewer: Viewer, number: Int) -> Season {
+  viewer.open(db.seasons.get((viewer.club_id(), number)))
+    else fail calls.not_found("There's no such season.")
+}
+
+pub fn season_to_change(db: State, viewer: Viewer, number: Int) -> Season {
+  found = season(db, viewer, number)
+  if found.ended_at is not none {
+    fail calls.invalid("That season has ended, so its results are final.")
+  }
+
+  found
 }

@@ -4,7 +4,7 @@ import server/backend { Tx, User }
 import server/private_rows { Private }
 import ../share/names { Name }
 import ./access
-import ./state { Club, Member, State }
+import ./state { Club, Member, Season, State }
 
 pub data ClubSummary { key id: Text, name: Name, my_id: Text, my_name: Name, is_host: Bool }
 
@@ -26,12 +26,21 @@ fn summarize(db: State, viewer: access.Viewer) -> ClubSummary {
   }
 }
 
+// Until its host says otherwise, a club counts up to two hours of each game.
+const first_cap = 8
+
 // Makes the caller the host of a new club, and returns its id.
 export mutation start(edit db: State, edit tx: Tx, name: Name) -> Text {
   id = tx.new_id()
   host_name = db.names.get(tx.user_id) else panic("joining saves a name")
   db.clubs.insert(id, Private(id, Club { name, invite_code: tx.new_id() }))
   db.roster.insert((id, tx.user_id), Private(id, Member { name: host_name, role: :host }))
+  db.seasons.insert((id, 1), Private(id, Season {
+    name: "Season 1",
+    cap: first_cap,
+    started_at: tx.now,
+  }))
+
   id
 }
 

@@ -16,11 +16,16 @@ fn role_in(db: State, club_id: Str, user_id: Str) -> Role {
 // ## Clubs
 
 // Whoever adds a club is its host from the start.
+fn acts_as_host(before: State, after: State, club_id: Str, user_id: Str) -> Bool {
+  role_in(before, club_id, user_id) is :host
+    or (not before.clubs.has(club_id) and role_in(after, club_id, user_id) is :host)
+}
+
 pub fn only_hosts_change_clubs(before: State, after: State, user_id: Str) -> Bool {
-  after.clubs.all_changes(before.clubs, (club_id, was, _) => {
-    if was is none { return role_in(after, club_id, user_id) is :host }
-    role_in(before, club_id, user_id) is :host
-  })
+  after.clubs.all_changes(
+    before.clubs,
+    (club_id, _, _) => acts_as_host(before, after, club_id, user_id),
+  )
 }
 
 // Anyone may join, leave or change their own name, but only a club's founder makes themselves host.
@@ -37,4 +42,13 @@ pub fn a_host_is_left(before: State, after: State, user_id: Str) -> Bool {
   after.roster.all_changes(before.roster, ((club_id, _), was, _) => {
     opened(club_id, was)?.role != :host or role_in(after, club_id, user_id) is :host
   })
+}
+
+// ## Seasons
+
+pub fn only_hosts_change_seasons(before: State, after: State, user_id: Str) -> Bool {
+  after.seasons.all_changes(
+    before.seasons,
+    ((club_id, _), _, _) => acts_as_host(before, after, club_id, user_id),
+  )
 }

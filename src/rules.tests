@@ -1,7 +1,7 @@
 // These tests break each rule on purpose. The mutations never do, so nothing else would notice if a
 // rule were weakened or removed.
 import server/saved_state
-import ./state { Club, Member }
+import ./state { Club, Member, Season }
 
 // Ann hosts a club in which Bo, Cy and Di play, and which Ed has left.
 fn sample() -> State {
@@ -10,7 +10,14 @@ fn sample() -> State {
   set_role(edit db, "ann", :host)
   for id in ["bo", "cy", "di"] { set_role(edit db, id, :player) }
   set_role(edit db, "ed", :former)
+  set_season(edit db, spring)
   db
+}
+
+const spring = Season { name: "Spring", cap: 8, started_at: Moment.epoch() }
+
+fn set_season(edit db: State, season: Season) {
+  db.seasons.put(("club", 1), Private("club", season))
 }
 
 fn name_club(edit db: State, id: Str, name: Str) {
@@ -54,4 +61,10 @@ test "only a host gives a role, or removes someone else" {
 test "a club always has a host" {
   expect not allows(sample(), "ann", db => set_role(edit db, "ann", each(:player, :former)))
   expect not allows(sample(), "ann", db => db.roster.remove(("club", "ann")))
+}
+
+test "only a host sets the cap or ends a season" {
+  changed = each(Season { ..spring, cap: 2 }, Season { ..spring, ended_at: Moment.epoch() })
+  expect allows(sample(), "ann", db => set_season(edit db, changed))
+  expect not allows(sample(), each("bo", "mal"), db => set_season(edit db, changed))
 }

@@ -5,9 +5,21 @@ import server/private_rows { Private }
 import server/saved_state
 import server/store
 import ../share/names { Name }
+import ../share/scoring { Stake }
 import ./rules
 
-pub data Club { name: Name, invite_code: Text }
+// A club's seasons are numbered from 1, and the last of them is the open one.
+pub data Club { name: Name, invite_code: Text, open_season: Int = 1 }
+
+pub data CapChange { host_id: Text, at: Moment, from: Stake, to: Stake }
+
+pub data Season {
+  name: Name,
+  cap: Stake,
+  started_at: Moment,
+  ended_at: Moment? = none,
+  cap_changes: List<CapChange> = [],
+}
 
 // Someone who has left stays as `former`, so that their games still have a name to show.
 pub type Role = host | player | former
@@ -31,6 +43,9 @@ pub type State {
   // By club and user.
   pub roster: store.Table<(Text, Text), Private<Member>, store.InMemory, MemberIndexes> =
     store.Table(),
+
+  // By club and number.
+  pub seasons: store.Table<(Text, Int), Private<Season>> = store.Table(),
 }
 
 pub State is store.Tables
@@ -50,7 +65,7 @@ pub State is saved_state.Stored {
   // has `stet prove` show that no mutation can break that rule, including any that's added later.
   fn rules(before: State, after: State, edit tx: saved_state.Tx) {
     // A new table won't compile until it's listed here, as a reminder to give it a rule.
-    State { names, clubs: _, roster: _ } = after
+    State { names, clubs: _, roster: _, seasons: _ } = after
     user_id = copy tx.user_id
 
     kept_names = tx.keeps_rule(
@@ -74,5 +89,11 @@ pub State is saved_state.Stored {
     kept_a_host =
       tx.keeps_rule("a club always has a host", rules.a_host_is_left(before, after, user_id))
     proved require kept_a_host
+
+    kept_seasons = tx.keeps_rule(
+      "only a host sets the cap or ends a season",
+      rules.only_hosts_change_seasons(before, after, user_id),
+    )
+    proved require kept_seasons
   }
 }
