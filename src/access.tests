@@ -7,6 +7,7 @@ import ./clubs
 import ./friends { Friends, invited, named }
 import ./main { play }
 import ./roster
+import ./seasons { Settings }
 
 // This finds each export by itself, and fails if one club can see or change what's another's.
 test "each route keeps clubs apart" with scenarios {
@@ -42,9 +43,10 @@ test "an outsider can't tell who is in a club" with scenarios {
 
 // What a player may use follows `except`, so that a route that's added later has to refuse them.
 const only_for_hosts = """
-  /_calls/clubs/* /_calls/roster/* except /_calls/clubs/mine /_calls/clubs/one /_calls/clubs/start
-  /_calls/roster/list /_calls/roster/invitation /_calls/roster/join /_calls/roster/rename
-  /_calls/roster/leave
+  /_calls/clubs/* /_calls/roster/* /_calls/seasons/*
+  except /_calls/clubs/mine /_calls/clubs/one /_calls/clubs/start /_calls/roster/list
+  /_calls/roster/invitation /_calls/roster/join /_calls/roster/rename /_calls/roster/leave
+  /_calls/seasons/list
   """
 
 // This is called for each of two clubs, on one server.
@@ -56,6 +58,12 @@ fn set_up_club(name: Str) -> Customer {
   _ = invited(host, id, "removed-{name}")
   host.send(Server.roster.remove(id, Seen.of(named(host, id, "removed-{name}"))))
   host.send(Server.roster.set_host(id, Seen.of(named(host, id, "quitter-{name}")), true))
+  settings = Settings { name: "Season 1", cap: 8 }
+  _ = host.send(Server.seasons.update(id, 1, Edit.of(settings, Settings {
+    name: "{name}'s season",
+    cap: 6,
+  })))
+
   Customer {
     people: [copy host, copy player],
     refused: [(signed_out, "/_calls/account/my_name"), (player, only_for_hosts)],

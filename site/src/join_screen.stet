@@ -14,6 +14,7 @@ view JoinScreen(club_id: Text, code: Text) at "/join/{club_id}/{code}" in HomeLa
     <p><a class="button primary" href="/clubs/{club_id}/members">"Go to the club"</a></p>
   } else {
     <h1>"There's a seat for you at {@invitation.club_name}"</h1>
+    // allow(unchecked-edit): the name is only a suggestion, and joining replaces nothing.
     <form
       class="card"
       on.submit={

@@ -95,8 +95,10 @@ view MemberMenu(club_id: Str, person: Person) {
 
 pub view InviteCard(club_id: Str) {
   live code = Server.roster.invite_code(club_id)
-  var origin = browser.window.origin
+  var origin = ""
   live link = if @code is some(code) { "{@origin}/join/{club_id}/{code}" } else { "" }
+
+  task find_origin { @origin = browser.window.origin }
 
   action copy_link() {
     skip if running
