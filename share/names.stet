@@ -7,3 +7,8 @@ pub fn fits(text: Str, max_characters: Int) -> Bool {
 
 // What a person, a club or a season is called.
 pub type Name = Text where fits(it, 40), "Enter a name of up to 40 characters."
+
+// What a board game is called.
+pub type Title = Text where fits(it, 60), "Enter the game's name, in up to 60 characters."
+
+pub type Reason = Text where fits(it, 200), "Say why, in up to 200 characters."

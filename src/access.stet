@@ -2,6 +2,8 @@
 // test the user themselves.
 import calls
 import server/private_rows { Private, Reader }
+import ./game { Game }
+import ./permissions { GameAction }
 import ./state { Club, Member, Role, Season, State }
 
 // A current member of one club. Only `viewer_for` makes one, and it opens only that club's rows.
@@ -117,4 +119,23 @@ pub fn season_to_change(db: State, viewer: Viewer, number: Int) -> Season {
   }
 
   found
+}
+
+// ## Games
+
+pub fn game_to_read(db: State, viewer: Viewer, id: Str) -> Game {
+  viewer.open(db.games.get((viewer.club_id(), id)))
+    else fail calls.not_found("There's no such game. It may have been withdrawn.")
+}
+
+// Returns the game if the viewer may do `action` to it. Otherwise the page shows why they may not.
+pub fn game_to_change(db: State, viewer: Viewer, id: Str, action: GameAction) -> Game {
+  found = game_to_read(db, viewer, id)
+  _ = season_to_change(db, viewer, found.season)
+  if viewer.refusal(found, action) is some(reason) { fail calls.forbidden(reason) }
+  found
+}
+
+fn Viewer.refusal(self, game: Game, action: GameAction) -> Str? {
+  permissions.refusal(game, @id, action)
 }

@@ -1,13 +1,15 @@
 import calls { Edit, Seen }
 import server/access_test { Customer }
-import server/scenarios { anonymous }
+import server/scenarios { TestClient, anonymous }
 import server/two_worlds
 import ./account { joined }
 import ./clubs
-import ./friends { Friends, invited, named }
+import ./friends { Friends, invited, named, report_in }
 import ./main { play }
+import ./reporting
 import ./roster
 import ./seasons { Settings }
+import ./verdicts
 
 // This finds each export by itself, and fails if one club can see or change what's another's.
 test "each route keeps clubs apart" with scenarios {
@@ -26,18 +28,18 @@ test "each route keeps clubs apart" with scenarios {
 
 // This plays a scene with a secret and without it, and fails if any route then sends an outsider
 // something different.
-test "an outsider can't tell who is in a club" with scenarios {
+test "an outsider can't tell who is in a club, or what they've played" with scenarios {
   set_time_limit(5m)
 
   // The outsiders are handed the invitation link too, and whoever uses that is no longer one.
   two_worlds.run(play, except: ["POST /_calls/roster/join"], worlds => {
     (club, mal) = (Friends(), joined("Mal"))
+    report = club.report("Azul", 30, "Bo Cy")
     renaming = Server.roster.rename(club.id, Edit.of("Bo", "Bob"))
-    _ = worlds.secretly(
-      owner: club.bo,
-      outsiders: [mal, anonymous()],
-      () => club.bo.post_call(renaming),
-    )
+    _ = worlds.secretly(owner: club.bo, outsiders: [mal, anonymous()], () => {
+      _ = club.bo.send(Server.reporting.log(club.id, report))
+      club.bo.post_call(renaming)
+    })
   })
 }
 
@@ -64,6 +66,7 @@ fn set_up_club(name: Str) -> Customer {
     cap: 6,
   })))
 
+  set_up_games(name, id, host, player)
   Customer {
     people: [copy host, copy player],
     refused: [(signed_out, "/_calls/account/my_name"), (player, only_for_hosts)],
@@ -71,4 +74,10 @@ fn set_up_club(name: Str) -> Customer {
       (leaver, host.new_call(Server.roster.remove(id, Seen.of(named(host, id, "quitter-{name}"))))),
     ],
   }
+}
+
+fn set_up_games(name: Str, club_id: Str, host: TestClient, player: TestClient) {
+  report = report_in(host, club_id, "{name}'s game", 30, "{name} player-{name}")
+  id = host.send(Server.reporting.log(club_id, report))
+  player.send(Server.verdicts.confirm(club_id, id, Seen.of(report)))
 }

@@ -1,7 +1,10 @@
 // The club that most scenes start from. Ann hosts it, and Bo, Cy and Di are its players.
+import time
 import server/scenarios { TestClient }
+import ../share/scoring { Seat }
 import ./account { joined }
 import ./clubs
+import ./reporting { Report }
 import ./roster { Person }
 
 pub data Friends { id: Text, ann: TestClient, bo: TestClient, cy: TestClient, di: TestClient }
@@ -27,3 +30,30 @@ pub fn named(member: TestClient, club_id: Str, name: Str) -> Person {
 
 pub fn Friends.person(self, name: Str) -> Person { named(@ann, @id, name) }
 pub fn Friends.code(self) -> Text { @ann.send(Server.roster.invite_code(@id)) }
+
+// Every scene starts on this day.
+const first_day = "2027-03-01"
+
+// `order` has the winner first, with `=` between those who tied, as in "Ann Bo=Cy Di".
+pub fn report_in(
+  member: TestClient,
+  club_id: Str,
+  title: Str,
+  minutes: Int,
+  order: Str,
+  day: Str = first_day,
+) -> Report {
+  var seats = List<Seat>()
+  for tied in order.split(' ') {
+    place = seats.size + 1
+    for name in tied.split('=') {
+      seats.push(Seat { player_id: named(member, club_id, name).id, place })
+    }
+  }
+
+  Report { title, played_on: time.Date.parse(day) else never, minutes, seats }
+}
+
+pub fn Friends.report(self, title: Str, minutes: Int, order: Str, day: Str = first_day) -> Report {
+  report_in(@ann, @id, title, minutes, order, day)
+}

@@ -4,10 +4,12 @@ import server/http
 import ./account
 import ./account_mail
 import ./clubs
+import ./reporting
 import ./reset
 import ./roster
 import ./seasons
 import ./state { database }
+import ./verdicts
 
 // To keep one user from filling the server, add `calls_per_tenant` (`stet doc OVERLOAD`).
 pub fn config() -> http.Config {
@@ -20,9 +22,11 @@ pub fn config() -> http.Config {
 pub fn add(edit router: backend.Router) {
   account.add_routes(edit router)
   clubs.add_routes(edit router)
+  reporting.add_routes(edit router)
   reset.add_routes(edit router)
   roster.add_routes(edit router)
   seasons.add_routes(edit router)
+  verdicts.add_routes(edit router)
   backend.add_sign_out(edit router, database)
   router.background(() => account_mail.send_codes(database))
   router.background(() => account_mail.send_links(database))

@@ -52,3 +52,27 @@ pub fn only_hosts_change_seasons(before: State, after: State, user_id: Str) -> B
     ((club_id, _), _, _) => acts_as_host(before, after, club_id, user_id),
   )
 }
+
+// ## Games
+
+pub fn players_log_games(before: State, after: State, user_id: Str) -> Bool {
+  after.games.all_changes(before.games, ((club_id, _), was, now) => {
+    game = opened(club_id, now) else return now is none
+    if opened(club_id, was) is some(earlier) { return game.reporter_id == earlier.reporter_id }
+    game.reporter_id == user_id
+      and game.report.is_seated(user_id)
+      and role_in(before, club_id, user_id) is not :former
+  })
+}
+
+// This also keeps a confirmation from being taken back, or from being logged along with its game.
+pub fn only_opponents_confirm(before: State, after: State, user_id: Str) -> Bool {
+  after.games.all_changes(before.games, ((club_id, _), was, now) => {
+    game = opened(club_id, now) else return true
+    earlier = opened(club_id, was) else return game.confirmer_id is none
+    game.confirmer_id == earlier.confirmer_id
+      or (game.confirmer_id == user_id
+        and earlier.report.is_seated(user_id)
+        and earlier.reporter_id != user_id)
+  })
+}

@@ -1,6 +1,9 @@
 // These tests break each rule on purpose. The mutations never do, so nothing else would notice if a
 // rule were weakened or removed.
+import time
 import server/saved_state
+import ../share/scoring { Seat }
+import ./game { Game, Report }
 import ./state { Club, Member, Season }
 
 // Ann hosts a club in which Bo, Cy and Di play, and which Ed has left.
@@ -67,4 +70,45 @@ test "only a host sets the cap or ends a season" {
   changed = each(Season { ..spring, cap: 2 }, Season { ..spring, ended_at: Moment.epoch() })
   expect allows(sample(), "ann", db => set_season(edit db, changed))
   expect not allows(sample(), each("bo", "mal"), db => set_season(edit db, changed))
+}
+
+// ## Games
+
+// Bo has logged that he beat Cy.
+fn azul() -> Game {
+  seats: List<Seat> = [Seat { player_id: "bo", place: 1 }, Seat { player_id: "cy", place: 2 }]
+  report = Report { title: "Azul", played_on: time.date(Moment.epoch()), minutes: 30, seats }
+  Game { season: 1, reporter_id: "bo", report }
+}
+
+fn confirmed_by(id: Str) -> Game { Game { ..azul(), confirmer_id: Text(id) } }
+
+fn sample_with(game: Game) -> State {
+  var db = sample()
+  db.save_game("club", "game", game)
+  db
+}
+
+fn may_save(before: State, user_id: Str, game: Game) -> Bool {
+  allows(before, user_id, db => db.save_game("club", "game", game))
+}
+
+test "a game is logged by a member who played, in their own name" {
+  expect may_save(sample(), "bo", azul())
+  expect not may_save(sample(), each("ann", "cy", "mal"), azul())
+  expect not may_save(sample_with(azul()), each("bo", "cy"), Game { ..azul(), reporter_id: "cy" })
+
+  var after_leaving = sample()
+  set_role(edit after_leaving, "bo", :former)
+  expect not may_save(after_leaving, "bo", azul())
+}
+
+test "only someone who played, other than the reporter, confirms a game" {
+  expect may_save(sample_with(azul()), "cy", confirmed_by("cy"))
+  expect not may_save(sample(), "bo", confirmed_by("cy"))
+
+  other = each("ann", "bo", "di", "mal")
+  expect not may_save(sample_with(azul()), other, confirmed_by(other))
+  expect not may_save(sample_with(azul()), other, confirmed_by("cy"))
+  expect not may_save(sample_with(confirmed_by("cy")), other, azul())
 }

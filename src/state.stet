@@ -6,6 +6,7 @@ import server/saved_state
 import server/store
 import ../share/names { Name }
 import ../share/scoring { Stake }
+import ./game { Game }
 import ./rules
 
 // A club's seasons are numbered from 1, and the last of them is the open one.
@@ -32,6 +33,15 @@ pub MemberIndexes is store.Indexes<(Text, Text), Private<Member>> {
   fn add_keys(edit self, key: (Text, Text), _member: Private<Member>) { @user.add(key.1) }
 }
 
+pub data GameIndexes { season: store.Index<(Text, Int)> }
+
+pub GameIndexes is store.Indexes<(Text, Text), Private<Game>> {
+  fn add_keys(edit self, key: (Text, Text), stored: Private<Game>) {
+    number = copy stored.read_for_index(@season).season
+    @season.add((key.0, number))
+  }
+}
+
 // Each private row's owner is its club, and access.stet opens it only for that club's members.
 pub type State {
   // By user id. This is the name that's suggested when they start or join a club.
@@ -46,9 +56,16 @@ pub type State {
 
   // By club and number.
   pub seasons: store.Table<(Text, Int), Private<Season>> = store.Table(),
+
+  // By club and id.
+  pub games: store.Table<(Text, Text), Private<Game>, store.InMemory, GameIndexes> = store.Table(),
 }
 
 pub State is store.Tables
+
+pub fn State.save_game(edit self, club_id: Str, id: Str, take game: Game) {
+  @games.put((club_id, id), Private(club_id, game))
+}
 
 pub const database = saved_state.Database<State>.new()
 
@@ -65,7 +82,7 @@ pub State is saved_state.Stored {
   // has `stet prove` show that no mutation can break that rule, including any that's added later.
   fn rules(before: State, after: State, edit tx: saved_state.Tx) {
     // A new table won't compile until it's listed here, as a reminder to give it a rule.
-    State { names, clubs: _, roster: _, seasons: _ } = after
+    State { names, clubs: _, roster: _, seasons: _, games: _ } = after
     user_id = copy tx.user_id
 
     kept_names = tx.keeps_rule(
@@ -95,5 +112,17 @@ pub State is saved_state.Stored {
       rules.only_hosts_change_seasons(before, after, user_id),
     )
     proved require kept_seasons
+
+    kept_reporters = tx.keeps_rule(
+      "a game is logged by a member who played, in their own name",
+      rules.players_log_games(before, after, user_id),
+    )
+    proved require kept_reporters
+
+    kept_confirmers = tx.keeps_rule(
+      "only someone who played, other than the reporter, confirms a game",
+      rules.only_opponents_confirm(before, after, user_id),
+    )
+    proved require kept_confirmers
   }
 }

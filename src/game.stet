@@ -1,0 +1,41 @@
+// One play of a board game, as it's saved.
+import time
+import ../share/names { Reason, Title }
+import ../share/scoring { max_players, Minutes, Seat }
+
+// What the reporter says happened, which is what someone else confirms.
+pub data Report { title: Title, played_on: time.Date, minutes: Minutes, seats: List<Seat> }
+
+pub fn Report.is_seated(self, player_id: Str) -> Bool {
+  // The rules and the mutations both call this, so only this claim would notice a mistake in it.
+  claim result == any seat in @seats { seat.player_id == player_id }
+
+  @seats.any(seat => seat.player_id == player_id)
+}
+
+pub fn Report.seats_each_once(self) -> Bool {
+  @seats.all(seat => @seats.count(other => other.player_id == seat.player_id) == 1)
+}
+
+pub data Remark { author_id: Text, reason: Reason }
+
+// A game's points aren't saved, but are worked out from its report and its season's cap.
+pub data Game {
+  season: Int,
+  reporter_id: Text,
+  report: Report,
+  confirmer_id: Text? = none,
+  objections: List<Remark> = [],
+  strike: Remark? = none,
+}
+  where 2 <= @report.seats.size <= max_players
+    and @report.seats_each_once()
+    and @report.is_seated(@reporter_id)
+
+pub type Status = waiting | counted | struck
+
+pub fn Game.status(self) -> Status {
+  claim (result is :counted) == (@confirmer_id is not none and @strike is none)
+
+  if @strike is not none { :struck } else if @confirmer_id is none { :waiting } else { :counted }
+}

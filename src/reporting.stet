@@ -1,0 +1,61 @@
+// What a game's reporter does.
+import calls
+import time
+import server/backend { Tx }
+import server/private_rows { Private }
+import ../share/scoring { max_players }
+import ./access { Viewer }
+import ./game { Game }
+import ./state { State }
+
+pub type Report = game.Report
+
+// Adds a game to the open season, and returns its id.
+export mutation log(edit db: State, edit tx: Tx, club_id: Text, report: Report) -> Text {
+  viewer = access.member(db, tx.user_id, club_id)
+  season = access.club(db, viewer).open_season
+  check_date(
+    report.played_on,
+    season,
+    access.season_to_change(db, viewer, season).started_at,
+    tx.now,
+  )
+  check_table(report, tx.user_id)
+  for seat in report.seats { check_can_sit(db, viewer, seat.player_id) }
+
+  id = tx.new_id()
+  db.games.insert((club_id, id), Private(club_id, Game { season, reporter_id: tx.user_id, report }))
+  id
+}
+
+fn check_table(report: Report, reporter_id: Str) {
+  if not (2 <= report.seats.size <= max_players) {
+    fail calls.invalid("A game takes 2 to {max_players} players.")
+  }
+
+  if not report.seats_each_once() { fail calls.invalid("Nobody can be at the table twice.") }
+  if not report.is_seated(reporter_id) {
+    fail calls.invalid("You can only log a game that you played in.")
+  }
+}
+
+fn check_can_sit(db: State, viewer: Viewer, player_id: Str) {
+  player = access.person(db, viewer, player_id)
+  if player.role is :former { fail calls.invalid("{player.name} has left the club.") }
+}
+
+// The server doesn't know where a club meets, so a date passes if it's right anywhere. The world's
+// clocks run from 12 hours behind UTC to 14 ahead.
+fn check_date(day: time.Date, season: Int, season_start: Moment, now: Moment) {
+  if day > time.date(now + 14h) {
+    fail calls.invalid("That day hasn't come yet.", field: "played_on")
+  }
+
+  if day.year < 2000 {
+    fail calls.invalid("That's too long ago. Check the year.", field: "played_on")
+  }
+
+  if season > 1 and day < time.date(season_start - 12h) {
+    fail calls.invalid("That's before this season began.", field: "played_on")
+  }
+}

@@ -1,0 +1,44 @@
+import tasks
+import server/scenarios { anonymous }
+import ./account { joined }
+import ./friends { Friends }
+import ./main { play }
+
+with scenarios
+
+test "only someone who played, other than the reporter, can confirm a game" {
+  play(() => {
+    club = Friends()
+    report = club.report("Azul", 30, "Bo Cy")
+    id = club.bo.send(Server.reporting.log(club.id, report))
+    confirming = Server.verdicts.confirm(club.id, id, Seen.of(report))
+    expect club.bo.send(confirming) fails e
+      and e.message == "You logged this game, so someone else has to confirm it."
+    for onlooker in [copy club.ann, copy club.di] {
+      expect onlooker.send(confirming) fails e
+        and e.message == "Only someone who played can confirm a game."
+    }
+
+    expect joined("Mal").send(confirming) fails e and e.kind is :not_found
+    expect anonymous().send(confirming) fails e and e.kind is :signed_out
+    club.cy.send(confirming)
+  })
+}
+
+test "of three who confirm at once, two are told that it's done" {
+  play(() => {
+    club = Friends()
+    report = club.report("Azul", 30, "Ann Bo Cy Di")
+    id = club.ann.send(Server.reporting.log(club.id, report))
+    players = [copy club.bo, copy club.cy, copy club.di]
+    replies = simulate(only: [], () => {
+      tasks.map_index(
+        3,
+        i => players[i].post_call(Server.verdicts.confirm(club.id, id, Seen.of(report))),
+      )
+    })
+
+    expect replies.count(reply => reply.status() == 200) == 1
+    expect replies.count(reply => reply.contains("already been confirmed")) == 2
+  })
+}
