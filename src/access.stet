@@ -137,5 +137,5 @@ pub fn game_to_change(db: State, viewer: Viewer, id: Str, action: GameAction) ->
 }
 
 fn Viewer.refusal(self, game: Game, action: GameAction) -> Str? {
-  permissions.refusal(game, @id, action)
+  permissions.refusal(game, @id, @is_host(), action)
 }

@@ -79,5 +79,11 @@ fn set_up_club(name: Str) -> Customer {
 fn set_up_games(name: Str, club_id: Str, host: TestClient, player: TestClient) {
   report = report_in(host, club_id, "{name}'s game", 30, "{name} player-{name}")
   id = host.send(Server.reporting.log(club_id, report))
-  player.send(Server.verdicts.confirm(club_id, id, Seen.of(report)))
+  (spare_id, seen) = (host.send(Server.reporting.log(club_id, report)), Seen.of(report))
+  _ = host.send(Server.reporting.correct(club_id, id, Edit.of(report, report)))
+  host.send(Server.reporting.withdraw(club_id, spare_id, seen))
+  player.send(Server.verdicts.confirm(club_id, id, seen))
+  player.send(Server.verdicts.object(club_id, id, seen, "{name} miscounted"))
+  host.send(Server.verdicts.strike(club_id, id, seen, "{name} agrees"))
+  host.send(Server.verdicts.restore(club_id, id, seen))
 }

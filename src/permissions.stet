@@ -2,13 +2,13 @@
 // tell the page which buttons to draw.
 import ./game { Game, Status }
 
-pub type GameAction = confirm
+pub type GameAction = confirm | object | correct | withdraw | strike | restore
 
 // Someone's part in one game.
 type Part = reporter | opponent | onlooker
 
 // Returns why this member may not do `action` to a game in the open season, or none if they may.
-pub fn refusal(game: Game, member_id: Str, action: GameAction) -> Str? {
+pub fn refusal(game: Game, member_id: Str, is_host: Bool, action: GameAction) -> Str? {
   // This says exactly who may confirm, so it wouldn't hold if everyone were refused.
   claim if action is :confirm {
     (result is none)
@@ -17,7 +17,8 @@ pub fn refusal(game: Game, member_id: Str, action: GameAction) -> Str? {
         and game.status() is :waiting)
   }
 
-  refusal_by_part(action, part_in(game, member_id)) else refusal_by_status(action, game.status())
+  refusal_by_part(action, part_in(game, member_id), is_host)
+    else refusal_by_status(action, game.status())
 }
 
 fn part_in(game: Game, member_id: Str) -> Part {
@@ -26,14 +27,22 @@ fn part_in(game: Game, member_id: Str) -> Part {
 }
 
 // In each table, the first row that matches wins.
-table refusal_by_part(action: GameAction, part: Part) -> Str? {
-  :confirm | :opponent => none
-  :confirm | :reporter => "You logged this game, so someone else has to confirm it."
-  :confirm | :onlooker => "Only someone who played can confirm a game."
+table refusal_by_part(action: GameAction, part: Part, is_host: Bool) -> Str? {
+  :confirm or :object   | :opponent | _     => none
+  :confirm              | :reporter | _     => "You logged this game, so someone else has to confirm it."
+  :confirm              | :onlooker | _     => "Only someone who played can confirm a game."
+  :object               | _         | _     => "Only the other players can object to a game."
+  :correct or :withdraw | :reporter | _     => none
+  :correct or :withdraw | _         | _     => "Only whoever logged a game can change it."
+  :strike or :restore   | _         | true  => none
+  :strike or :restore   | _         | false => "Only a host can do that."
 }
 
 table refusal_by_status(action: GameAction, status: Status) -> Str? {
-  _ | :struck  => "A host has struck this game out."
-  _ | :counted => "This game has already been confirmed."
-  _ | :waiting => none
+  :restore           | :struck  => none
+  :restore           | _        => "This game isn't struck out."
+  _                  | :struck  => "A host has struck this game out."
+  :object or :strike | :counted => none
+  _                  | :counted => "This game has already been confirmed."
+  _                  | :waiting => none
 }

@@ -1,5 +1,5 @@
 // What a game's reporter does.
-import calls
+import calls { Edit, Seen }
 import time
 import server/backend { Tx }
 import server/private_rows { Private }
@@ -26,6 +26,41 @@ export mutation log(edit db: State, edit tx: Tx, club_id: Text, report: Report) 
   id = tx.new_id()
   db.games.insert((club_id, id), Private(club_id, Game { season, reporter_id: tx.user_id, report }))
   id
+}
+
+export mutation correct(
+  edit db: State,
+  edit tx: Tx,
+  club_id: Text,
+  id: Text,
+  change: Edit<Report>,
+) -> Report {
+  viewer = access.member(db, tx.user_id, club_id)
+  saved = access.game_to_change(db, viewer, id, :correct)
+  report = change.over(saved.report)
+
+  // Saving the form as it was mustn't clear anyone's objection.
+  if report == saved.report { return report }
+
+  check_date(
+    report.played_on,
+    saved.season,
+    access.season(db, viewer, saved.season).started_at,
+    tx.now,
+  )
+  check_table(report, tx.user_id)
+  for seat in report.seats {
+    if not saved.report.is_seated(seat.player_id) { check_can_sit(db, viewer, seat.player_id) }
+  }
+
+  db.save_game(club_id, id, Game { ..saved, report, objections: [] })
+  report
+}
+
+export mutation withdraw(edit db: State, edit tx: Tx, club_id: Text, id: Text, seen: Seen<Report>) {
+  saved = access.game_to_change(db, access.member(db, tx.user_id, club_id), id, :withdraw)
+  seen.check_unchanged(saved.report)
+  db.games.remove((club_id, id))
 }
 
 fn check_table(report: Report, reporter_id: Str) {

@@ -29,6 +29,27 @@ test "a table that makes no sense is refused, with the reason" {
   })
 }
 
+test "a correction is checked as a new game is, but may keep someone who has left since" {
+  play(() => {
+    club = Friends()
+    first = club.report("Azul", 30, "Ann Cy")
+    id = club.ann.send(Server.reporting.log(club.id, first))
+    for leaver in [copy club.cy, copy club.di] { leaver.send(Server.roster.leave(club.id)) }
+    for (wrong, reason) in [
+      (club.report("Azul", 30, "Bo Cy"), "You can only log a game that you played in."),
+      (club.report("Azul", 30, "Ann Di"), "Di has left the club."),
+      (club.report("Azul", 30, "Ann Cy", day: "2027-04-01"), "That day hasn't come yet."),
+    ] {
+      expect club.ann.send(Server.reporting.correct(club.id, id, Edit.of(first, wrong))) fails e
+        and e.message == reason
+    }
+
+    _ = club.ann.send(
+      Server.reporting.correct(club.id, id, Edit.of(first, club.report("Azul", 45, "Cy Ann")))
+    )
+  })
+}
+
 // The season began at 02:00 UTC on February 1, and it's now noon on March 1.
 fn date_refusal(day: Str, season: Int) -> Text {
   start = time.parse("2027-02-01T02:00:00Z") else never

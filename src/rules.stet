@@ -55,13 +55,18 @@ pub fn only_hosts_change_seasons(before: State, after: State, user_id: Str) -> B
 
 // ## Games
 
+pub fn only_members_change_games(before: State, after: State, user_id: Str) -> Bool {
+  after.games.all_changes(
+    before.games,
+    ((club_id, _), _, _) => role_in(before, club_id, user_id) is not :former,
+  )
+}
+
 pub fn players_log_games(before: State, after: State, user_id: Str) -> Bool {
   after.games.all_changes(before.games, ((club_id, _), was, now) => {
     game = opened(club_id, now) else return now is none
     if opened(club_id, was) is some(earlier) { return game.reporter_id == earlier.reporter_id }
-    game.reporter_id == user_id
-      and game.report.is_seated(user_id)
-      and role_in(before, club_id, user_id) is not :former
+    game.reporter_id == user_id and game.report.is_seated(user_id)
   })
 }
 
@@ -74,5 +79,24 @@ pub fn only_opponents_confirm(before: State, after: State, user_id: Str) -> Bool
       or (game.confirmer_id == user_id
         and earlier.report.is_seated(user_id)
         and earlier.reporter_id != user_id)
+  })
+}
+
+// A report can't change as it's confirmed either, so what counts is just what the confirmer saw.
+pub fn only_reporters_correct(before: State, after: State, user_id: Str) -> Bool {
+  after.games.all_changes(before.games, ((club_id, _), was, now) => {
+    earlier = opened(club_id, was) else return true
+    game = opened(club_id, now)
+    game?.report == earlier.report
+      or (earlier.reporter_id == user_id
+        and earlier.confirmer_id is none
+        and game?.confirmer_id is none)
+  })
+}
+
+pub fn only_hosts_strike(before: State, after: State, user_id: Str) -> Bool {
+  after.games.all_changes(before.games, ((club_id, _), was, now) => {
+    opened(club_id, was)?.strike == opened(club_id, now)?.strike
+      or role_in(before, club_id, user_id) is :host
   })
 }

@@ -3,7 +3,7 @@
 import time
 import server/saved_state
 import ../share/scoring { Seat }
-import ./game { Game, Report }
+import ./game { Game, Remark, Report }
 import ./state { Club, Member, Season }
 
 // Ann hosts a club in which Bo, Cy and Di play, and which Ed has left.
@@ -93,14 +93,18 @@ fn may_save(before: State, user_id: Str, game: Game) -> Bool {
   allows(before, user_id, db => db.save_game("club", "game", game))
 }
 
-test "a game is logged by a member who played, in their own name" {
+test "a game is logged by someone who played, in their own name" {
   expect may_save(sample(), "bo", azul())
   expect not may_save(sample(), each("ann", "cy", "mal"), azul())
   expect not may_save(sample_with(azul()), each("bo", "cy"), Game { ..azul(), reporter_id: "cy" })
+}
 
+test "only a club's members change its games" {
   var after_leaving = sample()
-  set_role(edit after_leaving, "bo", :former)
+  for id in ["bo", "cy"] { set_role(edit after_leaving, id, :former) }
   expect not may_save(after_leaving, "bo", azul())
+  after_leaving.save_game("club", "game", azul())
+  expect not may_save(after_leaving, "cy", confirmed_by("cy"))
 }
 
 test "only someone who played, other than the reporter, confirms a game" {
@@ -111,4 +115,25 @@ test "only someone who played, other than the reporter, confirms a game" {
   expect not may_save(sample_with(azul()), other, confirmed_by(other))
   expect not may_save(sample_with(azul()), other, confirmed_by("cy"))
   expect not may_save(sample_with(confirmed_by("cy")), other, azul())
+}
+
+fn longer(take game: Game) -> Game {
+  Game { ..game, report: Report { ..game.report, minutes: 90 } }
+}
+
+test "only its reporter corrects or withdraws a game, until it's confirmed" {
+  (waiting, confirmed) = (sample_with(azul()), sample_with(confirmed_by("cy")))
+  user_id = each("ann", "bo", "cy")
+  expect may_save(waiting, user_id, longer(azul())) == (user_id == "bo")
+  expect allows(waiting, user_id, db => db.games.remove(("club", "game"))) == (user_id == "bo")
+  expect not may_save(waiting, user_id, longer(confirmed_by("cy")))
+  expect not may_save(confirmed, user_id, longer(confirmed_by("cy")))
+  expect not allows(confirmed, user_id, db => db.games.remove(("club", "game")))
+}
+
+test "only a host strikes a game out, or restores it" {
+  user_id = each("ann", "bo", "cy")
+  struck = Game { ..azul(), strike: Remark { author_id: user_id, reason: "Logged twice" } }
+  expect may_save(sample_with(azul()), user_id, struck) == (user_id == "ann")
+  expect may_save(sample_with(struck), user_id, azul()) == (user_id == "ann")
 }

@@ -113,8 +113,14 @@ pub State is saved_state.Stored {
     )
     proved require kept_seasons
 
+    kept_members = tx.keeps_rule(
+      "only a club's members change its games",
+      rules.only_members_change_games(before, after, user_id),
+    )
+    proved require kept_members
+
     kept_reporters = tx.keeps_rule(
-      "a game is logged by a member who played, in their own name",
+      "a game is logged by someone who played, in their own name",
       rules.players_log_games(before, after, user_id),
     )
     proved require kept_reporters
@@ -124,5 +130,17 @@ pub State is saved_state.Stored {
       rules.only_opponents_confirm(before, after, user_id),
     )
     proved require kept_confirmers
+
+    kept_reports = tx.keeps_rule(
+      "only its reporter corrects or withdraws a game, until it's confirmed",
+      rules.only_reporters_correct(before, after, user_id),
+    )
+    proved require kept_reports
+
+    kept_strikes = tx.keeps_rule(
+      "only a host strikes a game out, or restores it",
+      rules.only_hosts_strike(before, after, user_id),
+    )
+    proved require kept_strikes
   }
 }

@@ -2,13 +2,66 @@
 // is refused if it has been corrected since.
 import calls { Seen }
 import server/backend { Tx }
+import ../share/names { Reason }
 import ./access
+import ./game { Game, Remark }
+import ./permissions { GameAction }
 import ./reporting { Report }
 import ./state { State }
 
 export mutation confirm(edit db: State, edit tx: Tx, club_id: Text, id: Text, seen: Seen<Report>) {
-  var game = access.game_to_change(db, access.member(db, tx.user_id, club_id), id, :confirm)
-  seen.check_unchanged(game.report)
-  game.confirmer_id = tx.user_id
-  db.save_game(club_id, id, game)
+  var saved = as_seen(db, tx.user_id, club_id, id, seen, :confirm)
+  saved.confirmer_id = tx.user_id
+  saved.objections.retain(objection => objection.author_id != tx.user_id)
+  db.save_game(club_id, id, saved)
+}
+
+// Replaces the caller's objection, or drops it if there's no reason.
+export mutation object(
+  edit db: State,
+  edit tx: Tx,
+  club_id: Text,
+  id: Text,
+  seen: Seen<Report>,
+  reason: Reason?,
+) {
+  var saved = as_seen(db, tx.user_id, club_id, id, seen, :object)
+  saved.objections.retain(objection => objection.author_id != tx.user_id)
+  if reason is some(given) {
+    saved.objections.push(Remark { author_id: tx.user_id, reason: given })
+  }
+
+  db.save_game(club_id, id, saved)
+}
+
+export mutation strike(
+  edit db: State,
+  edit tx: Tx,
+  club_id: Text,
+  id: Text,
+  seen: Seen<Report>,
+  reason: Reason,
+) {
+  var saved = as_seen(db, tx.user_id, club_id, id, seen, :strike)
+  saved.strike = Remark { author_id: tx.user_id, reason }
+  db.save_game(club_id, id, saved)
+}
+
+export mutation restore(edit db: State, edit tx: Tx, club_id: Text, id: Text, seen: Seen<Report>) {
+  var saved = as_seen(db, tx.user_id, club_id, id, seen, :restore)
+  saved.strike = none
+  db.save_game(club_id, id, saved)
+}
+
+fn as_seen(
+  db: State,
+  user_id: Str,
+  club_id: Str,
+  id: Str,
+  seen: Seen<Report>,
+  action: GameAction,
+) -> Game {
+  saved = access.game_to_change(db, access.member(db, user_id, club_id), id, action)
+  seen.check_unchanged(saved.report)
+  saved
 }

@@ -1,3 +1,4 @@
+import calls { Edit }
 import tasks
 import server/scenarios { anonymous }
 import ./account { joined }
@@ -40,5 +41,38 @@ test "of three who confirm at once, two are told that it's done" {
 
     expect replies.count(reply => reply.status() == 200) == 1
     expect replies.count(reply => reply.contains("already been confirmed")) == 2
+  })
+}
+
+test "a game that has been corrected can't be confirmed from a screen that's behind" {
+  play(() => {
+    club = Friends()
+    (first, second) = (club.report("Azul", 30, "Cy Bo"), club.report("Azul", 30, "Bo Cy"))
+    id = club.bo.send(Server.reporting.log(club.id, first))
+    _ = club.bo.send(Server.reporting.correct(club.id, id, Edit.of(first, second)))
+    expect club.cy.send(Server.verdicts.confirm(club.id, id, Seen.of(first))) fails e
+      and e.code == "changed_elsewhere"
+    club.cy.send(Server.verdicts.confirm(club.id, id, Seen.of(second)))
+    expect club.bo.send(Server.reporting.correct(club.id, id, Edit.of(second, first))) fails e
+      and e.message == "This game has already been confirmed."
+  })
+}
+
+test "if a game is withdrawn and confirmed at once, just one of those happens" {
+  play(() => {
+    club = Friends()
+    report = club.report("Azul", 30, "Cy Bo")
+    (id, seen) = (club.bo.send(Server.reporting.log(club.id, report)), Seen.of(report))
+    replies = simulate(only: [], () => {
+      tasks.map_index(2, i => {
+        if i == 0 {
+          return club.bo.post_call(Server.reporting.withdraw(club.id, id, seen))
+        }
+
+        club.cy.post_call(Server.verdicts.confirm(club.id, id, seen))
+      })
+    })
+
+    expect replies.count(reply => reply.status() == 200) == 1
   })
 }
