@@ -123,6 +123,11 @@ pub fn season_to_change(db: State, viewer: Viewer, number: Int) -> Season {
 
 // ## Games
 
+// The ids are in the order that the games were logged.
+pub fn game_ids(db: State, viewer: Viewer, number: Int) -> List<Text> {
+  db.games.all_with_key(it => it.season, (viewer.club_id(), number)).keys().map(key => copy key.1)
+}
+
 pub fn game_to_read(db: State, viewer: Viewer, id: Str) -> Game {
   viewer.open(db.games.get((viewer.club_id(), id)))
     else fail calls.not_found("There's no such game. It may have been withdrawn.")
@@ -135,6 +140,8 @@ pub fn game_to_change(db: State, viewer: Viewer, id: Str, action: GameAction) ->
   if viewer.refusal(found, action) is some(reason) { fail calls.forbidden(reason) }
   found
 }
+
+pub fn Viewer.may(self, game: Game, action: GameAction) -> Bool { @refusal(game, action) is none }
 
 fn Viewer.refusal(self, game: Game, action: GameAction) -> Str? {
   permissions.refusal(game, @id, @is_host(), action)

@@ -1,11 +1,15 @@
 // The club that most scenes start from. Ann hosts it, and Bo, Cy and Di are its players.
+import calls { Seen }
 import time
 import server/scenarios { TestClient }
+import ../share/names { Reason }
 import ../share/scoring { Seat }
 import ./account { joined }
 import ./clubs
+import ./games { GameView }
 import ./reporting { Report }
 import ./roster { Person }
+import ./verdicts
 
 pub data Friends { id: Text, ann: TestClient, bo: TestClient, cy: TestClient, di: TestClient }
 
@@ -56,4 +60,43 @@ pub fn report_in(
 
 pub fn Friends.report(self, title: Str, minutes: Int, order: Str, day: Str = first_day) -> Report {
   report_in(@ann, @id, title, minutes, order, day)
+}
+
+pub fn Friends.member(self, name: Str) -> TestClient {
+  match name {
+    "Ann" => @ann
+    "Bo" => @bo
+    "Cy" => @cy
+    else => @di
+  }
+}
+
+// Has the first player that's named log a game, and returns its id.
+pub fn Friends.log(self, title: Str, minutes: Int, order: Str, day: Str = first_day) -> Text {
+  @member(names_in(order)[0]).send(Server.reporting.log(@id, @report(title, minutes, order, day)))
+}
+
+// The same, and the second player confirms it.
+pub fn Friends.play(self, title: Str, minutes: Int, order: Str, day: Str = first_day) -> Text {
+  id = @log(title, minutes, order, day)
+  @confirm(names_in(order)[1], id)
+  id
+}
+
+fn names_in(order: Str) -> List<Text> {
+  order.replace("=", " ").split(' ').list().map(name => Text(name))
+}
+
+pub fn Friends.game(self, id: Str) -> GameView { @ann.send(Server.games.one(@id, id)) }
+
+pub fn Friends.confirm(self, name: Str, id: Str) {
+  @member(name).send(Server.verdicts.confirm(@id, id, Seen.of(@game(id).report)))
+}
+
+pub fn Friends.object(self, name: Str, id: Str, reason: Reason) {
+  @member(name).send(Server.verdicts.object(@id, id, Seen.of(@game(id).report), reason))
+}
+
+pub fn Friends.strike(self, id: Str) {
+  @ann.send(Server.verdicts.strike(@id, id, Seen.of(@game(id).report), "Logged twice"))
 }

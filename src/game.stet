@@ -1,5 +1,6 @@
 // One play of a board game, as it's saved.
 import time
+import unicode
 import ../share/names { Reason, Title }
 import ../share/scoring { max_players, Minutes, Seat }
 
@@ -15,6 +16,18 @@ pub fn Report.is_seated(self, player_id: Str) -> Bool {
 
 pub fn Report.seats_each_once(self) -> Bool {
   @seats.all(seat => @seats.count(other => other.player_id == seat.player_id) == 1)
+}
+
+// Whether the two may be the same play. People seldom agree on its length, so that's left out.
+pub fn Report.looks_like(self, other: Report) -> Bool {
+  @played_on == other.played_on and @title_key() == other.title_key() and @ranks() == other.ranks()
+}
+
+// This is the same for every spelling of one board game.
+pub fn Report.title_key(self) -> Text { unicode.name_key(@title) }
+
+fn Report.ranks(self) -> List<(Text, Int)> {
+  @seats.map(seat => (copy seat.player_id, scoring.rank(@seats, seat.place))).sorted()
 }
 
 pub data Remark { author_id: Text, reason: Reason }

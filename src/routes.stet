@@ -4,6 +4,7 @@ import server/http
 import ./account
 import ./account_mail
 import ./clubs
+import ./games
 import ./reporting
 import ./reset
 import ./roster
@@ -22,6 +23,7 @@ pub fn config() -> http.Config {
 pub fn add(edit router: backend.Router) {
   account.add_routes(edit router)
   clubs.add_routes(edit router)
+  games.add_routes(edit router)
   reporting.add_routes(edit router)
   reset.add_routes(edit router)
   roster.add_routes(edit router)

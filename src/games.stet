@@ -1,0 +1,136 @@
+// A club's games, as the page shows them.
+import text_search
+import server/backend { User }
+import ../share/scoring { Place, Stake }
+import ./access { Viewer }
+import ./game { Game, Remark }
+import ./ledger { Entry, Ledger }
+import ./permissions
+import ./reporting { Report }
+import ./state { State }
+
+pub type Status = game.Status
+pub type GameAction = permissions.GameAction
+
+pub data Finisher { key id: Text, name: Text, place: Place, rank: Int, points: Int }
+pub data Note { author: Text, reason: Text, is_mine: Bool }
+
+pub data GameView {
+  key id: Text,
+  report: Report,
+  status: Status,
+  is_season_open: Bool,
+  stake: Stake,
+  finishers: List<Finisher>,
+  reporter: Text,
+  confirmer: Text?,
+  objections: List<Note>,
+  strike: Note?,
+  may_be_duplicate: Bool,
+  allowed: List<GameAction>,
+}
+
+pub type Filter = everything | mine | waiting | disputed
+
+pub data GamePage { games: List<GameView>, page: Size, page_count: Size }
+
+const page_size = 12
+
+export query one(user: User, db: State, club_id: Text, id: Text) -> GameView {
+  viewer = access.member(db, user.id, club_id)
+  saved = access.game_to_read(db, viewer, id)
+  describe(Ledger(db, viewer, saved.season), viewer, id, saved)
+}
+
+// Gives the newest first. `search` is part of a title, and a page past the end gives the last one.
+export query list(
+  user: User,
+  db: State,
+  club_id: Text,
+  season: Int?,
+  filter: Filter,
+  search: Text,
+  page: Int,
+) -> GamePage {
+  viewer = access.member(db, user.id, club_id)
+  ledger = Ledger(db, viewer, season)
+  found = ledger.entries.reversed().filter(entry => {
+    passes(entry.game, filter, viewer) and text_search.contains(entry.game.report.title, search)
+  })
+
+  page_count = max(1, found.size.ceil_div(page_size))
+  shown_page = page.clamp(1, page_count)
+  shown = found[(shown_page - 1) * page_size..min(shown_page * page_size, found.size)]
+  GamePage {
+    games: shown.map(entry => describe(ledger, viewer, entry.id, entry.game)),
+    page: shown_page,
+    page_count,
+  }
+}
+
+fn passes(saved: Game, filter: Filter, viewer: Viewer) -> Bool {
+  match filter {
+    :everything => true
+    :mine => saved.report.is_seated(viewer.id)
+    :waiting => saved.status() is :waiting
+    :disputed => not saved.objections.is_empty() and saved.status() is not :struck
+  }
+}
+
+// The games that the user can confirm, and those of their own that someone has objected to.
+export query to_do(user: User, db: State, club_id: Text) -> List<GameView> {
+  viewer = access.member(db, user.id, club_id)
+  ledger = Ledger(db, viewer, none)
+  waiting_on(ledger, viewer).map(entry => describe(ledger, viewer, entry.id, entry.game))
+}
+
+pub fn waiting_on(ledger: Ledger, viewer: Viewer) -> List<Entry> {
+  ledger.entries.filter(entry => {
+    viewer.may(entry.game, :confirm)
+      or (viewer.may(entry.game, :correct) and not entry.game.objections.is_empty())
+  })
+}
+
+fn describe(ledger: Ledger, viewer: Viewer, id: Str, saved: Game) -> GameView {
+  stake = scoring.stake_for(saved.report.minutes, ledger.season.cap)
+  GameView {
+    id,
+    report: saved.report,
+    status: saved.status(),
+    is_season_open: ledger.is_open(),
+    stake,
+    finishers: finishers(ledger, saved.report, stake),
+    reporter: ledger.name_of(saved.reporter_id),
+    confirmer: saved.confirmer_id.map(confirmer_id => ledger.name_of(confirmer_id)),
+    objections: saved.objections.map(remark => Note(ledger, viewer, remark)),
+    strike: saved.strike.map(remark => Note(ledger, viewer, remark)),
+    may_be_duplicate: saved.status() is :waiting and has_twin(ledger, id, saved.report),
+    allowed: GameAction.all.filter(action => ledger.is_open() and viewer.may(saved, action)),
+  }
+}
+
+fn finishers(ledger: Ledger, report: Report, stake: Stake) -> List<Finisher> {
+  report.seats.sorted_by(seat => seat.place).map(seat => Finisher {
+    id: seat.player_id,
+    name: ledger.name_of(seat.player_id),
+    place: seat.place,
+    rank: scoring.rank(report.seats, seat.place),
+    points: scoring.points(report.seats, stake, seat.place),
+  })
+}
+
+fn Note.new(ledger: Ledger, viewer: Viewer, remark: Remark) -> Note {
+  Note {
+    author: ledger.name_of(remark.author_id),
+    reason: remark.reason,
+    is_mine: remark.author_id == viewer.id,
+  }
+}
+
+fn has_twin(ledger: Ledger, id: Str, report: Report) -> Bool {
+  ledger.entries.any(
+    other => other.id != id
+      and other.game.status() is not :struck
+      and other.game.report.looks_like(report)
+  )
+}
