@@ -23,6 +23,25 @@ h1, h2, h3 { font-family: var(--font-heading); overflow-wrap: anywhere }
   color: #f6f3ea;
 }
 
+.cards { display: grid; grid-template-columns: repeat(auto-fill, minmax(min(100%, 19rem), 1fr)); gap: 1rem }
+.points { font-weight: 650; font-variant-numeric: tabular-nums; white-space: nowrap }
+
+.rank {
+  display: inline-grid;
+  flex: none;
+  place-items: center;
+  width: 1.5rem;
+  height: 1.5rem;
+  border-radius: 50%;
+  color: var(--muted-foreground);
+  font-size: .8rem;
+  font-weight: 700;
+}
+.rank-1 { background: var(--gold); color: #453200 }
+.rank-2 { background: #d5d9de; color: #2c3138 }
+.rank-3 { background: #e6b48c; color: #48240a }
+
+.search { flex: 0 1 16rem }
 .members li { gap: .75rem; align-items: center }
 .one-field { display: grid; grid-template-columns: 1fr auto; gap: .5rem }
 .one-field > button { align-self: end }

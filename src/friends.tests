@@ -1,5 +1,6 @@
 // The club that most scenes start from. Ann hosts it, and Bo, Cy and Di are its players.
 import calls { Seen }
+import test_tabs { BrowserTab }
 import time
 import server/scenarios { TestClient }
 import ../share/names { Reason }
@@ -99,4 +100,9 @@ pub fn Friends.object(self, name: Str, id: Str, reason: Reason) {
 
 pub fn Friends.strike(self, id: Str) {
   @ann.send(Server.verdicts.strike(@id, id, Seen.of(@game(id).report), "Logged twice"))
+}
+
+// Opens one of the club's screens, such as "/games".
+pub fn Friends.open(self, name: Str, screen: Str = "") -> BrowserTab {
+  @member(name).open_tab("/clubs/{@id}{screen}")
 }

@@ -1,5 +1,6 @@
 import calls { Edit, Seen }
-import server/scenarios { TestClient, kill, start }
+import test_tabs { css }
+import server/scenarios { TestClient, kill, start, wait }
 import ./friends { Friends }
 import ./main { play }
 import ./verdicts
@@ -107,5 +108,96 @@ test "a game is logged once, even if the server crashes or its disk fails" {
     kill()
     start([])
     expect titles(club, :everything) == ["Azul"] and club.game(id).confirmer == "Bo"
+  })
+}
+
+// ## Through the page
+
+test "a game shows each player's points, and who won what from whom" with test_tabs {
+  play(() => {
+    club = Friends()
+    tab = club.open("Di", "/games")
+    expect tab.is_visible("There are no games to show here.")
+    _ = club.play("Catan", 50, "Cy Ann=Bo Di")
+    wait(2s)
+    tab.click("Catan")
+    expect tab.texts(css(".facts")) == ["Mar 1, 2027 · 50 min · stake 3"]
+    expect tab.texts(css(".finishers li")) == ["1 Cy +9", "2 Ann 0", "2 Bo 0", "4 Di −9"]
+    expect tab.is_visible("Logged by Cy, confirmed by Ann")
+    expect tab.texts(css("tr")) == [
+      "Player vs Cy vs Ann vs Bo vs Di Total",
+      "Cy · +3 +3 +3 +9",
+      "Ann −3 · 0 +3 0",
+      "Bo −3 0 · +3 0",
+      "Di −3 −3 −3 · −9",
+    ]
+  })
+}
+
+test "the list is paged, searched and filtered" with test_tabs {
+  play(() => {
+    club = Friends()
+    _ = club.log("Twilight Imperium", 480, "Ann Bo")
+    for _ in 0..12 { _ = club.play("Azul", 30, "Ann Bo") }
+    tab = club.open("Ann", "/games?page=2")
+    expect tab.texts(css(".facts")) == ["Mar 1, 2027 · 8 h · capped at 8"]
+    tab.type("Search by title", "azu")
+    wait(1s)
+    expect tab.count(css(".game")) == 12
+    tab.click("Unconfirmed")
+    expect tab.count(css(".game")) == 0
+  })
+}
+
+test "a player objects and relents, and the host strikes the game out and restores it"
+    with test_tabs {
+  play(() => {
+    club = Friends()
+    id = club.play("Azul", 30, "Bo Cy")
+    (cy, ann) = (club.open("Cy", "/games"), club.open("Ann", "/games"))
+    for label in ["More for Azul", "Object to it"] { cy.click(label) }
+    cy.type("Reason", "We miscounted")
+    cy.click("Object")
+    wait(2s)
+    for label in ["More for Azul", "Strike it out"] { ann.click(label) }
+    ann.type("Reason", "Cy is right")
+    ann.click("Strike out")
+    expect ann.texts(css(".remark"))
+      == ["Cy objects: We miscounted", "Ann struck it out: Cy is right"]
+
+    for label in ["More for Azul", "Restore it"] { ann.click(label) }
+    wait(2s)
+    for label in ["More for Azul", "Drop my objection"] { cy.click(label) }
+    expect cy.count(css(".remark")) == 0 and club.game(id).status is :counted
+  })
+}
+
+test "Confirm is stopped once if the game was corrected under the player's eyes" with test_tabs {
+  play(() => {
+    club = Friends()
+    id = club.log("Azul", 30, "Bo Cy")
+    tab = club.open("Cy", "/games")
+    change = Edit.of(club.game(id).report, club.report("Azul", 120, "Bo Cy"))
+    _ = club.bo.send(Server.reporting.correct(club.id, id, change))
+    wait(2s)
+    tab.click("Confirm Azul")
+    expect tab.screen().contains("has changed since") and club.game(id).status is :waiting
+    tab.click("Confirm Azul")
+    expect tab.is_visible("Logged by Bo, confirmed by Cy")
+  })
+}
+
+test "someone whose confirmation is overtaken by a withdrawal is told" with test_tabs {
+  play(() => {
+    club = Friends()
+    id = club.log("Azul", 30, "Bo Cy")
+    (bo, cy) = (club.open("Bo", "/games/{id}"), club.open("Cy", "/games"))
+    expect not bo.is_visible("Confirm Azul")
+    cy.set_network(:late_request(5s))
+    cy.click("Confirm Azul")
+    for label in ["More for Azul", "Withdraw it", "Withdraw"] { bo.click(label) }
+    expect bo.is_visible("There are no games to show here.")
+    wait(10s)
+    expect cy.screen().contains("It may have been withdrawn.")
   })
 }

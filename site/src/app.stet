@@ -5,6 +5,8 @@ import site
 import ./layout { Layout }
 import ./account_screen
 import ./clubs_screen
+import ./game_screen
+import ./games_screen
 import ./join_screen
 import ./members_screen
 import ./reset_screens

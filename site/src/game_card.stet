@@ -1,0 +1,66 @@
+// One game, with its finishing order, its points and what has been said about it.
+import locale
+import ../../share/scoring
+import ../../src/games { GameView }
+import ./figures { Points, Rank }
+import ./game_buttons { GameButtons }
+
+pub view GameCards(club_id: Str, shown: [GameView]) {
+  <div class="cards">
+    for game in shown { <GameCard club_id={club_id} game={game}/> }
+  </div>
+}
+
+pub view GameCard(club_id: Str, game: GameView) {
+  <article class="card game {game.status.name}">
+    <header>
+      <div>
+        <h3><a href="/clubs/{club_id}/games/{game.id}">{game.report.title}</a></h3>
+        <p class="muted facts">{facts(game)}</p>
+      </div>
+      match game.status {
+        :waiting if game.is_season_open => <span class="badge warning">"Waiting"</span>
+        :waiting => <span class="badge">"Never confirmed"</span>
+        :struck => <span class="badge danger">"Struck out"</span>
+        :counted => {}
+      }
+    </header>
+    <ol class="finishers">
+      for player in game.finishers {
+        <li>
+          <Rank of={player.rank}/>
+          <span class="name">{player.name}</span>
+          <Points of={player.points}/>
+        </li>
+      }
+    </ol>
+    <Remarks game={game}/>
+    <footer>
+      <p class="muted signatures">
+        "Logged by {game.reporter}"
+        if game.confirmer is some(confirmer) { ", confirmed by {confirmer}" }
+      </p>
+      <GameButtons club_id={club_id} game={game}/>
+    </footer>
+  </article>
+}
+
+fn facts(game: GameView) -> Text {
+  report = game.report
+  stake = if game.stake < scoring.uncapped_stake(report.minutes) { "capped at" } else { "stake" }
+  "{locale.date(report.played_on)} · {figures.length(report.minutes)} · {stake} {game.stake}"
+}
+
+view Remarks(game: GameView) {
+  if game.may_be_duplicate {
+    <p class="remark">
+      "Another game on this day has the same title and result. Was it logged twice?"
+    </p>
+  }
+  for objection in game.objections key objection.author {
+    <p class="remark"><strong>"{objection.author} objects: "</strong>{objection.reason}</p>
+  }
+  if game.strike is some(strike) {
+    <p class="remark"><strong>"{strike.author} struck it out: "</strong>{strike.reason}</p>
+  }
+}
