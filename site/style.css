@@ -43,6 +43,8 @@ h1, h2, h3 { font-family: var(--font-heading); overflow-wrap: anywhere }
 
 .search { flex: 0 1 16rem }
 .members li { gap: .75rem; align-items: center }
+.report { width: 100%; max-width: 36rem; margin-inline: auto }
+.two-fields { display: grid; grid-template-columns: 1fr 1fr; gap: 1rem }
 .one-field { display: grid; grid-template-columns: 1fr auto; gap: .5rem }
 .one-field > button { align-self: end }
 .one-field > :nth-child(n + 3) { grid-column: 1 / -1 }

@@ -1,7 +1,8 @@
 // A club's games, as the page shows them.
 import text_search
 import server/backend { User }
-import ../share/scoring { Place, Stake }
+import ../share/names { Title }
+import ../share/scoring { Minutes, Place, Stake }
 import ./access { Viewer }
 import ./game { Game, Remark }
 import ./ledger { Entry, Ledger }
@@ -33,6 +34,10 @@ pub data GameView {
 pub type Filter = everything | mine | waiting | disputed
 
 pub data GamePage { games: List<GameView>, page: Size, page_count: Size }
+
+// What the form for a game needs to know. `minutes` is how long each game took last time.
+pub data ShelfGame { title: Title, minutes: Minutes }
+pub data Shelf { cap: Stake, games: List<ShelfGame> }
 
 const page_size = 12
 
@@ -89,6 +94,26 @@ pub fn waiting_on(ledger: Ledger, viewer: Viewer) -> List<Entry> {
     viewer.may(entry.game, :confirm)
       or (viewer.may(entry.game, :correct) and not entry.game.objections.is_empty())
   })
+}
+
+// The board games of this season and the last, with the most recently played first.
+export query shelf(user: User, db: State, club_id: Text) -> Shelf {
+  viewer = access.member(db, user.id, club_id)
+  ledger = Ledger(db, viewer, none)
+  var recent = ledger.entries.reversed(), by_title = Map<Text, ShelfGame>()
+  if ledger.number > 1 {
+    recent.append(Ledger(db, viewer, ledger.number - 1).entries.reversed())
+  }
+
+  for entry in recent {
+    report = entry.game.report
+    _ = by_title.get_or_insert(report.title_key(), ShelfGame {
+      title: report.title,
+      minutes: report.minutes,
+    })
+  }
+
+  Shelf { cap: ledger.season.cap, games: by_title.values() }
 }
 
 fn describe(ledger: Ledger, viewer: Viewer, id: Str, saved: Game) -> GameView {

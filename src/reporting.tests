@@ -1,4 +1,5 @@
-import server/scenarios
+import test_tabs { BrowserTab, css }
+import server/scenarios { wait }
 import ./account { joined }
 import ./friends { Friends }
 import ./main { play }
@@ -64,4 +65,100 @@ test "a game's day is between the season's start and today, somewhere on Earth" 
   expect date_refusal("2027-01-30", 2) == "That's before this season began."
   expect date_refusal("2000-01-01", 1) == ""
   expect date_refusal("0027-03-01", 1) == "That's too long ago. Check the year."
+}
+
+// ## Through the page
+
+fn fill_in(tab: BrowserTab, minutes: Str, order: [Str]) {
+  tab.type("Game", "Azul")
+  tab.type("Length in minutes", minutes)
+  for name in order { tab.click("Add {name}") }
+}
+
+fn preview(tab: BrowserTab) -> Text { tab.texts(css(".seat > span")).join(" ") }
+
+test "the form shows the points as the order is entered, and logs just that" with test_tabs {
+  play(() => {
+    tab = Friends().open("Bo", "/log")
+    fill_in(tab, "300", ["Cy", "Ann", "Bo", "Di"])
+    expect tab.is_visible("That stakes 8 points against each opponent, which is this season's cap.")
+    expect preview(tab) == "1 Cy +24 2 Ann +8 3 Bo −8 4 Di −24"
+    tab.type("Length in minutes", "45")
+    tab.click("Bo tied with the player above")
+    expect preview(tab) == "1 Cy +9 2 Ann 0 2 Bo 0 4 Di −9"
+    tab.click("Remove Ann")
+    expect preview(tab) == "1 Cy +6 2 Bo 0 3 Di −6"
+    tab.click("Bo tied with the player above")
+    tab.click("Log this game")
+    expect tab.texts(css(".finishers li")) == ["1 Cy +3", "1 Bo +3", "3 Di −6"]
+    expect tab.texts(css(".facts")) == ["Mar 1, 2027 · 45 min · stake 3"]
+    expect tab.is_visible("This game will count once a player other than Bo confirms it.")
+  })
+}
+
+test "a player who is moved leaves their tie" with test_tabs {
+  play(() => {
+    tab = Friends().open("Bo", "/log")
+    fill_in(tab, "15", ["Ann", "Bo", "Cy"])
+    for name in ["Bo", "Cy"] { tab.click("{name} tied with the player above") }
+    tab.focus("Move Cy")
+    for key in ["space", "up", "up", "space"] { tab.press(key) }
+    expect preview(tab) == "1 Cy +2 2 Ann −1 2 Bo −1"
+  })
+}
+
+test "each mistake in the form is explained, and what was entered stays" with test_tabs {
+  play(() => {
+    tab = Friends().open("Bo", "/log")
+    fill_in(tab, "0", ["Cy", "Ann"])
+    tab.type("Game", " ")
+    tab.click("Log this game")
+    expect tab.is_visible("Enter the game's name, in up to 60 characters.")
+    expect tab.is_visible("Enter a length from 1 to 1,440 minutes.")
+    fill_in(tab, "30", [])
+    tab.click("Log this game")
+    expect tab.is_visible("You can only log a game that you played in.")
+    tab.click("Add Bo")
+    tab.type("Played on", "2027-03-09")
+    tab.click("Log this game")
+    expect tab.is_visible("That day hasn't come yet.")
+    expect preview(tab) == "1 Cy +4 2 Ann 0 3 Bo −4"
+  })
+}
+
+test "a game that the club has played is suggested, with its last length" with test_tabs {
+  play(() => {
+    club = Friends()
+    for minutes in [60, 75] { _ = club.log("Wingspan", minutes, "Ann Cy") }
+    tab = club.open("Bo", "/log")
+    tab.type("Game", "win")
+    tab.click("Wingspan")
+    expect tab.value("Game") == "Wingspan" and tab.value("Length in minutes") == "75"
+  })
+}
+
+test "a game is logged once, whatever the network does" with test_tabs {
+  play(() => {
+    club = Friends()
+    tab = club.open("Bo", "/log")
+    fill_in(tab, "30", ["Cy", "Bo"])
+    tab.set_network(each(:lost_request(1), :lost_reply(1), :repeat(5s)))
+    tab.click("Log this game")
+    wait(45s)
+    expect club.open("Cy", "/games").count(css(".game")) == 1
+  })
+}
+
+test "a reporter reads an objection, and clears it with a correction" with test_tabs {
+  play(() => {
+    club = Friends()
+    club.object("Cy", club.log("Azul", 30, "Bo Cy"), "We tied")
+    tab = club.open("Bo", "/games")
+    for label in ["More for Azul", "Correct it"] { tab.click(label) }
+    expect tab.is_visible("Cy objects: We tied")
+    tab.click("Cy tied with the player above")
+    tab.click("Save the correction")
+    expect tab.texts(css(".finishers li")) == ["1 Bo 0", "1 Cy 0"]
+      and tab.count(css(".remark")) == 0
+  })
 }

@@ -19,6 +19,9 @@ pub view ClubLayout(club_id: Text, children: view()) at "/clubs/{club_id}" in La
         <a href="/clubs/{club_id}/games" aria-current={if @section == "games" { "page" }}>
           <Icon name={icons.scroll_text}/>"Games"
         </a>
+        <a href="/clubs/{club_id}/log" aria-current={if @section == "log" { "page" }}>
+          <Icon name={icons.circle_plus}/>"Log a game"
+        </a>
         <a href="/clubs/{club_id}/members" aria-current={if @section == "members" { "page" }}>
           <Icon name={icons.users}/>"Members"
         </a>

@@ -55,6 +55,9 @@ pub view GameButtons(club_id: Str, game: GameView) {
             :object => <menus.MenuItem on.click={@asking = :objection}>
               "Object to it"
             </menus.MenuItem>
+            :correct => <menus.MenuLink href="/clubs/{club_id}/games/{game.id}/correct">
+              "Correct it"
+            </menus.MenuLink>
             :withdraw => <menus.MenuItem on.click={withdraw()}>"Withdraw it"</menus.MenuItem>
             :strike => <menus.MenuItem on.click={@asking = :strike}>"Strike it out"</menus.MenuItem>
             :restore => {
@@ -64,7 +67,7 @@ pub view GameButtons(club_id: Str, game: GameView) {
                 "Restore it"
               </menus.MenuItem>
             }
-            :confirm | :correct => {}
+            :confirm => {}
           }
         }
       </menus.Menu>

@@ -1,0 +1,4 @@
+.seat { display: flex; flex: 1; gap: .6rem; align-items: center; min-width: 0 }
+.name { flex: 1; font-weight: 550; overflow-wrap: anywhere }
+.seat :global(.points) { min-width: 2.25rem; text-align: end }
+.seat [aria-pressed=true] { background: var(--primary); color: var(--primary-foreground) }

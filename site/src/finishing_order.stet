@@ -1,0 +1,83 @@
+// Where a reporter says who finished where, and sees the points that it comes to.
+import icons { Icon }
+import extra/sortable { Sortable }
+import ../../share/scoring { max_players, Seat, Stake }
+import ../../src/roster { Person }
+import ./figures { Points, Rank }
+import ./seating
+
+// `stake` is none until the game's length has been entered.
+pub view FinishingOrder(seats: List<Seat>, people: [Person], stake: Stake?, on.change: List<Seat>) {
+  live unseated = people.filter(
+    person => person.role is not :former and seats.all(seat => seat.player_id != person.id)
+  )
+
+  <fieldset class="stack">
+    <legend>"Finishing order"</legend>
+    <p class="muted">
+      "Tap everyone who played, starting with the winner. Drag to put them right."
+    </p>
+    <div class="row">
+      for person in @unseated {
+        <button
+          type="button"
+          aria-label="Add {person.name}"
+          disabled={seats.size >= max_players}
+          on.click={on.change(seating.with_last(seats, person.id))}
+        >
+          <Icon name={icons.plus}/>{person.name}
+        </button>
+      }
+    </div>
+    if not seats.is_empty() {
+      <Sortable
+        items={seats}
+        id={seat => copy seat.player_id}
+        name={seat => name_of(people, seat)}
+        label="Finishing order"
+        on.move={on.change(seating.with_move(seats, value))}
+      >
+        view row(seat) {
+          <SeatRow
+            seats={seats}
+            seat={seat}
+            name={name_of(people, seat)}
+            stake={stake}
+            on.change={on.change(value)}
+          />
+        }
+      </Sortable>
+    }
+  </fieldset>
+}
+
+fn name_of(people: [Person], seat: Seat) -> Text {
+  people.first_where(person => person.id == seat.player_id)?.name else "A new member"
+}
+
+view SeatRow(seats: List<Seat>, seat: Seat, name: Str, stake: Stake?, on.change: List<Seat>) {
+  <div class="seat">
+    <Rank of={scoring.rank(seats, seat.place)}/>
+    <span class="name">{name}</span>
+    if seats.find(seat) is some(at) and at > 0 {
+      <button
+        type="button"
+        class="small ghost"
+        aria-label="{name} tied with the player above"
+        aria-pressed={seating.is_tied_with_previous(seats, at)}
+        on.click={on.change(seating.with_tie_switched(seats, at))}
+      >
+        "Tie ↑"
+      </button>
+    }
+    if stake is some(known) { <Points of={scoring.points(seats, known, seat.place)}/> }
+    <button
+      type="button"
+      class="small ghost icon"
+      aria-label="Remove {name}"
+      on.click={on.change(seating.without(seats, seat.player_id))}
+    >
+      <Icon name={icons.x}/>
+    </button>
+  </div>
+}
