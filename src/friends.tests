@@ -106,3 +106,24 @@ pub fn Friends.strike(self, id: Str) {
 pub fn Friends.open(self, name: Str, screen: Str = "") -> BrowserTab {
   @member(name).open_tab("/clubs/{@id}{screen}")
 }
+
+// A season whose figures have been worked out by hand, under the cap of 8.
+//
+//              stake   Ann    Bo    Cy    Di
+//     Catan      4     +12     0     0   -12
+//     Azul       2      +4     0    -4
+//     Brass      8      -8   -24   +24    +8
+//     azul       2      +4    +4    -2    -6
+//     total            +12   -20   +18   -10
+pub fn Friends.midseason() -> Friends {
+  club = Friends()
+  _ = club.play("Brass", 300, "Cy Di Ann Bo", day: "2027-02-11")
+  _ = club.play("Catan", 60, "Ann Bo=Cy Di", day: "2027-02-04")
+  _ = club.play("Azul", 30, "Ann Bo Cy", day: "2027-02-04")
+  _ = club.play("azul", 30, "Bo=Ann Cy Di", day: "2027-02-18")
+
+  // These two don't count.
+  _ = club.log("Go", 120, "Bo Cy")
+  club.strike(club.play("Chess", 120, "Di Cy"))
+  club
+}

@@ -1,6 +1,6 @@
 // All that's saved about one season, which is what the lists and the standings are made from.
 import ./access { Viewer }
-import ./game { Game }
+import ./game { Game, Report }
 import ./state { Member, Season, State }
 
 pub data Entry { id: Text, game: Game }
@@ -27,3 +27,11 @@ pub fn Ledger.name_of(self, member_id: Str) -> Text {
 }
 
 pub fn Ledger.is_open(self) -> Bool { @season.ended_at is none }
+
+pub fn Ledger.counted(self) -> List<Report> {
+  @entries.filter_map(entry => if entry.game.status() is :counted {
+    some(copy entry.game.report)
+  } else {
+    none
+  })
+}

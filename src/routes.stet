@@ -9,6 +9,7 @@ import ./reporting
 import ./reset
 import ./roster
 import ./seasons
+import ./standings
 import ./state { database }
 import ./verdicts
 
@@ -28,6 +29,7 @@ pub fn add(edit router: backend.Router) {
   reset.add_routes(edit router)
   roster.add_routes(edit router)
   seasons.add_routes(edit router)
+  standings.add_routes(edit router)
   verdicts.add_routes(edit router)
   backend.add_sign_out(edit router, database)
   router.background(() => account_mail.send_codes(database))
