@@ -114,5 +114,3 @@ pub fn win_parts(seats: [Seat], place: Place) -> Int {
 
 // What luck alone would give each player.
 pub fn expected_parts(seats: [Seat]) -> Int { parts_per_win / seats.size }
-
-pub fn in_wins(parts: Int) -> F64 { F64(parts) / F64(parts_per_win) }

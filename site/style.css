@@ -23,7 +23,11 @@ h1, h2, h3 { font-family: var(--font-heading); overflow-wrap: anywhere }
   color: #f6f3ea;
 }
 
+.club-card { display: grid; gap: .4rem; padding: 1.5rem; text-decoration: none }
+.club-card:hover { filter: brightness(1.1) }
+
 .cards { display: grid; grid-template-columns: repeat(auto-fill, minmax(min(100%, 19rem), 1fr)); gap: 1rem }
+.player { display: flex; gap: .6rem; align-items: center }
 .points { font-weight: 650; font-variant-numeric: tabular-nums; white-space: nowrap }
 
 .rank {

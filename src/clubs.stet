@@ -4,12 +4,25 @@ import server/backend { Tx, User }
 import server/private_rows { Private }
 import ../share/names { Name }
 import ./access
+import ./games
+import ./ledger { Ledger }
+import ./standings { Standings }
 import ./state { Club, Member, Season, State }
 
 pub data ClubSummary { key id: Text, name: Name, my_id: Text, my_name: Name, is_host: Bool }
 
-export query mine(user: User, db: State) -> List<ClubSummary> {
-  access.memberships(db, user.id).map(viewer => summarize(db, viewer))
+pub data ClubNews { club: ClubSummary, season_name: Text, leaders: List<Text>, to_do_count: Int }
+
+export query mine(user: User, db: State) -> List<ClubNews> {
+  access.memberships(db, user.id).map(viewer => {
+    ledger = Ledger(db, viewer, none)
+    ClubNews {
+      club: summarize(db, viewer),
+      season_name: ledger.season.name,
+      leaders: Standings(ledger).leaders(),
+      to_do_count: games.waiting_on(ledger, viewer).size,
+    }
+  })
 }
 
 export query one(user: User, db: State, club_id: Text) -> ClubSummary {

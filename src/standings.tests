@@ -1,4 +1,5 @@
-import server/scenarios
+import test_tabs { css }
+import server/scenarios { becomes_true }
 import ../share/scoring { parts_per_win }
 import ./friends { Friends }
 import ./main { play }
@@ -37,5 +38,53 @@ test "equal totals share a rank, and someone with no counted game isn't ranked" 
     expect standings_of(club).rows.map(summary)
       == ["1 Ann 2 Chess -", "1 Bo 2 Chess -", "3 Cy -4 - Chess"]
     expect standings_of(club).leaders() == ["Ann", "Bo"]
+  })
+}
+
+// ## Through the page
+
+// Ann, Bo and Cy sat at three tables of four and one of three, so luck predicts 13/12 wins for
+// each.
+test "the table shows each player's points, wins, expected wins, and best and worst games"
+    with test_tabs {
+  play(() => {
+    tab = Friends.midseason().open("Di")
+    expect tab.texts(css(".standings tbody tr")) == [
+      "1 C Cy +18 1.00 1.08 −0.08 4 Brass +24 Azul −6",
+      "2 A Ann +12 2.50 1.08 +1.42 4 Catan +12 Brass −8",
+      "3 D Di −10 0.00 0.75 −0.75 3 Brass +8 Catan −12",
+      "4 B Bo −20 0.50 1.08 −0.58 4 Azul +4 Brass −24",
+    ]
+    expect tab.is_visible("Cy leads by 6 points")
+    expect tab.is_visible("4 games · 7 h at the table · stakes capped at 8 (2 h)")
+    expect tab.texts(css(".podium li")) == ["C Cy +18", "A Ann +12", "D Di −10"]
+    tab.click("Wins")
+    expect tab.texts(css(".standings .rank")) == ["3", "4", "1", "2"]
+  })
+}
+
+test "a game reaches everyone's standings once it's confirmed" with test_tabs {
+  play(() => {
+    club = Friends()
+    _ = club.log("Azul", 30, "Ann=Bo Cy")
+    (cy, di) = (club.cy.open_tab("/"), club.open("Di"))
+    expect di.is_visible("The title is up for grabs") and not di.is_visible("Waiting for you")
+    expect cy.texts(css(".club-card")) == ["Meeples 1 waiting for you Season 1 · no results yet"]
+    cy.click(css(".club-card"))
+    cy.click("Confirm Azul")
+    expect not cy.is_visible("Waiting for you")
+    expect becomes_true(5s, () => di.is_visible("Ann and Bo share the lead"))
+    cy.visit("/")
+    expect cy.texts(css(".club-card")) == ["Meeples Season 1 · led by Ann and Bo"]
+  })
+}
+
+test "a game comes back to its reporter if someone objects" with test_tabs {
+  play(() => {
+    club = Friends()
+    (id, tab) = (club.log("Azul", 30, "Bo Cy"), club.open("Bo"))
+    expect not tab.is_visible("Waiting for you")
+    club.object("Cy", id, "I won")
+    expect becomes_true(5s, () => tab.is_visible("Cy objects: I won"))
   })
 }

@@ -16,6 +16,9 @@ pub view ClubLayout(club_id: Text, children: view()) at "/clubs/{club_id}" in La
         <Icon name={icons.dices}/><span>{@club.name}</span>
       </a>
       <nav>
+        <a href="/clubs/{club_id}" aria-current={if @section is "" | "players" { "page" }}>
+          <Icon name={icons.trophy}/>"Standings"
+        </a>
         <a href="/clubs/{club_id}/games" aria-current={if @section == "games" { "page" }}>
           <Icon name={icons.scroll_text}/>"Games"
         </a>

@@ -1,6 +1,7 @@
 // The first screen has the user's clubs, and a form to start another.
 import router
-import ../../src/clubs { ClubSummary }
+import ../../src/clubs { ClubNews }
+import ./figures
 import ./layout { Field, HomeLayout }
 
 view ClubsScreen() at "/" in HomeLayout {
@@ -13,7 +14,7 @@ view ClubsScreen() at "/" in HomeLayout {
       "You aren't in a club yet. Start one below, or ask your host for an invitation link."
     </p>
   }
-  for club in @my_clubs { <ClubCard club={club}/> }
+  for news in @my_clubs key news.club.id { <ClubCard news={news}/> }
   <section>
     <h2>"Start a club"</h2>
     <p class="muted">"You'll be its host, so you invite the players and set the cap."</p>
@@ -29,9 +30,22 @@ view ClubsScreen() at "/" in HomeLayout {
   </section>
 }
 
-view ClubCard(club: ClubSummary) {
-  <a class="card club-card" href="/clubs/{club.id}/members">
-    <h2>{club.name}</h2>
-    if club.is_host { <span class="badge">"Host"</span> }
+view ClubCard(news: ClubNews) {
+  <a class="felt club-card" href="/clubs/{news.club.id}">
+    <div class="row">
+      <h2>{news.club.name}</h2>
+      if news.club.is_host { <span class="badge">"Host"</span> }
+      if news.to_do_count > 0 {
+        <span class="badge warning">"{news.to_do_count} waiting for you"</span>
+      }
+    </div>
+    <p>
+      "{news.season_name} · "
+      if news.leaders.is_empty() {
+        "no results yet"
+      } else {
+        "led by {figures.names(news.leaders)}"
+      }
+    </p>
   </a>
 }

@@ -8,21 +8,16 @@ import ./seating
 
 // `stake` is none until the game's length has been entered.
 pub view FinishingOrder(seats: List<Seat>, people: [Person], stake: Stake?, on.change: List<Seat>) {
-  live unseated = people.filter(
-    person => person.role is not :former and seats.all(seat => seat.player_id != person.id)
-  )
-
   <fieldset class="stack">
     <legend>"Finishing order"</legend>
-    <p class="muted">
-      "Tap everyone who played, starting with the winner. Drag to put them right."
-    </p>
+    <p class="muted">"Tap everyone who played, starting with the winner. Drag a row to move it."</p>
     <div class="row">
-      for person in @unseated {
+      // A button stays once it has been used, so that the next doesn't move under a finger.
+      for person in people if person.role is not :former {
         <button
           type="button"
           aria-label="Add {person.name}"
-          disabled={seats.size >= max_players}
+          disabled={seats.size >= max_players or seats.any(seat => seat.player_id == person.id)}
           on.click={on.change(seating.with_last(seats, person.id))}
         >
           <Icon name={icons.plus}/>{person.name}

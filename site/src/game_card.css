@@ -1,11 +1,12 @@
 .game { display: flex; flex-direction: column; gap: .75rem }
-header, footer { display: flex; gap: .5rem; justify-content: space-between; align-items: start }
+p, h3 { margin: 0 }
+header, footer { margin: 0; padding: 0; display: flex; gap: .5rem; justify-content: space-between; align-items: start }
 footer { flex-wrap: wrap; align-items: center; margin-top: auto }
 h3 { font-size: 1.2rem }
 h3 a { color: inherit; text-decoration: none }
 h3 a:hover { text-decoration: underline }
 .facts, .signatures, .remark { font-size: .85rem; overflow-wrap: anywhere }
-.signatures { flex: 1 1 7rem }
+.signatures { flex: 1 1 5rem }
 .badge { flex: none }
 
 .finishers { display: grid; gap: .3rem; margin: 0; padding: 0; list-style: none }

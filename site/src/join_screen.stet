@@ -11,7 +11,7 @@ view JoinScreen(club_id: Text, code: Text) at "/join/{club_id}/{code}" in HomeLa
   <title>"Join {@invitation.club_name}"</title>
   if @invitation.is_member {
     <h1>"You're in {@invitation.club_name}"</h1>
-    <p><a class="button primary" href="/clubs/{club_id}/members">"Go to the club"</a></p>
+    <p><a class="button primary" href="/clubs/{club_id}">"Go to the club"</a></p>
   } else {
     <h1>"There's a seat for you at {@invitation.club_name}"</h1>
     // allow(unchecked-edit): the name is only a suggestion, and joining replaces nothing.
@@ -19,7 +19,7 @@ view JoinScreen(club_id: Text, code: Text) at "/join/{club_id}/{code}" in HomeLa
       class="card"
       on.submit={
         await Server.roster.join(club_id, code, form)
-        router.replace("/clubs/{club_id}/members")
+        router.replace("/clubs/{club_id}")
       }
     >
       <Field label="Your name in this club" name="name" value={@my_name} required/>

@@ -1,0 +1,52 @@
+// A club's first screen: who leads, the full table, and the games that are waiting for this member.
+import ../../src/games
+import ../../src/standings
+import ./club_layout { ClubLayout }
+import ./game_card { GameCards }
+import ./podium { Podium }
+import ./standings_table { StandingsTable }
+
+view StandingsScreen(club_id: Text, edit season: Int? = none) at "/clubs/{club_id}" in ClubLayout {
+  live shown = await Server.standings.of_season(club_id, @season)
+  live to_do = await Server.games.to_do(club_id)
+
+  <title>"{@shown.season_name} standings"</title>
+  <Podium season={@shown}/>
+  if @shown.is_open and not @to_do.is_empty() {
+    <section><h2>"Waiting for you"</h2><GameCards club_id={club_id} shown={@to_do}/></section>
+  }
+  <section>
+    <header>
+      <h2>"Standings"</h2>
+      <a class="button primary" href="/clubs/{club_id}/log">"Log a game"</a>
+    </header>
+    if @shown.rows.is_empty() {
+      <p class="empty">
+        "No game has counted in this season. One counts once it has been logged, and confirmed by another of its players."
+      </p>
+    } else {
+      <StandingsTable club_id={club_id} season={@shown}/>
+    }
+  </section>
+  <HowItWorks cap={@shown.cap}/>
+}
+
+view HowItWorks(cap: Int) {
+  <section>
+    <h2>"How it's scored"</h2>
+    <div class="columns muted">
+      <p>
+        <strong>"Points. "</strong>
+        "You stake a point per quarter hour against each opponent, up to the cap of {cap}. You win it from those you beat, and lose it to those ahead. A tie exchanges nothing."
+      </p>
+      <p>
+        <strong>"Expected wins. "</strong>
+        "By luck alone you'd win half of your two-player games, and a fifth of those with five. Players who tie for first share the win."
+      </p>
+      <p>
+        <strong>"Best and worst. "</strong>
+        "These are the board games at which you've won and lost the most points this season."
+      </p>
+    </div>
+  </section>
+}

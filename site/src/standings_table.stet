@@ -1,0 +1,67 @@
+// The standings, which can be sorted by any figure.
+import avatar { Avatar }
+import fields
+import extra/data_table { column }
+import ../../src/standings { Standing, Standings, TitleTally }
+import ./figures { Points, Rank, Surplus }
+
+data Row { id: Text, name: Text, points: Int, games: Int, wins: Int, expected: Int, surplus: Int }
+
+Row is fields.Fields
+
+fn Row.new(standing: Standing) -> Row {
+  tally = standing.tally
+  Row {
+    id: standing.id,
+    name: standing.name,
+    points: tally.points,
+    games: tally.games,
+    wins: tally.win_parts,
+    expected: tally.expected_parts,
+    surplus: tally.win_parts - tally.expected_parts,
+  }
+}
+
+pub view StandingsTable(club_id: Str, season: Standings) {
+  live columns = [
+    column("name", "Player"),
+    column("points", "Points"),
+    column("wins", "Wins"),
+    column("expected", "Expected"),
+    column("surplus", "vs expected"),
+    column("games", "Played"),
+    column("best", "Best game", has_data: false),
+    column("worst", "Worst game", has_data: false),
+  ]
+  live table = data_table.table(season.rows.map(it => Row(it)), row => row.id, @columns)
+
+  <data_table.Table table={@table} label="Standings" cards={false} class="standings pin-first">
+    view cell(row, field) {
+      standing = season.rows.first_where(it => it.id == row.id) else return
+      match field {
+        "name" => {
+          <span class="player">
+            <Rank of={standing.rank}/>
+            <Avatar name={standing.name} class="wide-only" aria-hidden="true"/>
+            <strong>{standing.name}</strong>
+          </span>
+        }
+        "points" => <Points of={row.points}/>
+        "wins" => "{figures.wins(row.wins)}"
+        "expected" => "{figures.wins(row.expected)}"
+        "surplus" => <Surplus parts={row.surplus}/>
+        "best" => <TitleCell title={standing.best}/>
+        "worst" => <TitleCell title={standing.worst}/>
+        else => "{@table.cell_text(row, field)}"
+      }
+    }
+  </data_table.Table>
+}
+
+view TitleCell(title: TitleTally?) {
+  if title is some(known) {
+    <span>"{known.title} " <small class="muted">{figures.signed(known.tally.points)}</small></span>
+  } else {
+    <span class="muted">"—"</span>
+  }
+}
