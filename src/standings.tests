@@ -88,3 +88,22 @@ test "a game comes back to its reporter if someone objects" with test_tabs {
     expect becomes_true(5s, () => tab.is_visible("Cy objects: I won"))
   })
 }
+
+// In an SVG, up is negative.
+test "the chart has each player's total after each night" with test_tabs {
+  play(() => {
+    tab = Friends.midseason().open("Di")
+    expect tab.texts(css(".scale span")) == ["+30", "0", "−30"]
+    expect tab.attribute(css("figure svg"), "viewBox") == "0 -30 3 60"
+    expect tab.is_visible("After 3 nights, Feb 18")
+    for (name, corners) in [
+      ("Ann", "0,0 1,-16 2,-8 3,-12"),
+      ("Bo", "0,0 1,0 2,24 3,20"),
+      ("Cy", "0,0 1,4 2,-20 3,-18"),
+      ("Di", "0,0 1,12 2,4 3,10"),
+    ] {
+      tab.click("Highlight {name}")
+      expect tab.attribute(css("figure polyline:not(.faded)"), "points") == corners
+    }
+  })
+}

@@ -4,6 +4,7 @@ import ../../src/standings
 import ./club_layout { ClubLayout }
 import ./game_card { GameCards }
 import ./podium { Podium }
+import ./race_chart { RaceChart }
 import ./standings_table { StandingsTable }
 
 view StandingsScreen(club_id: Text, edit season: Int? = none) at "/clubs/{club_id}" in ClubLayout {
@@ -28,6 +29,9 @@ view StandingsScreen(club_id: Text, edit season: Int? = none) at "/clubs/{club_i
       <StandingsTable club_id={club_id} season={@shown}/>
     }
   </section>
+  if not @shown.rows.is_empty() {
+    <section><h2>"The race"</h2><RaceChart season={@shown}/></section>
+  }
   <HowItWorks cap={@shown.cap}/>
 }
 
