@@ -45,6 +45,8 @@ h1, h2, h3 { font-family: var(--font-heading); overflow-wrap: anywhere }
 .rank-2 { background: #d5d9de; color: #2c3138 }
 .rank-3 { background: #e6b48c; color: #48240a }
 
+.trophy { display: grid; flex: none; place-items: center; width: 2.5rem; height: 2.5rem; border-radius: 50%; background: var(--gold); color: #453200 }
+.season-picker { width: auto }
 .search { flex: 0 1 16rem }
 .members li { gap: .75rem; align-items: center }
 .report { width: 100%; max-width: 36rem; margin-inline: auto }

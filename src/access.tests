@@ -48,7 +48,7 @@ const only_for_hosts = """
   /_calls/clubs/* /_calls/roster/* /_calls/seasons/*
   except /_calls/clubs/mine /_calls/clubs/one /_calls/clubs/start /_calls/roster/list
   /_calls/roster/invitation /_calls/roster/join /_calls/roster/rename /_calls/roster/leave
-  /_calls/seasons/list
+  /_calls/seasons/list /_calls/seasons/outlook
   """
 
 // This is called for each of two clubs, on one server.
@@ -60,8 +60,9 @@ fn set_up_club(name: Str) -> Customer {
   _ = invited(host, id, "removed-{name}")
   host.send(Server.roster.remove(id, Seen.of(named(host, id, "removed-{name}"))))
   host.send(Server.roster.set_host(id, Seen.of(named(host, id, "quitter-{name}")), true))
-  settings = Settings { name: "Season 1", cap: 8 }
-  _ = host.send(Server.seasons.update(id, 1, Edit.of(settings, Settings {
+  host.send(Server.seasons.end(id, Seen.of(host.send(Server.seasons.outlook(id))), "Season 2"))
+  settings = Settings { name: "Season 2", cap: 8 }
+  _ = host.send(Server.seasons.update(id, 2, Edit.of(settings, Settings {
     name: "{name}'s season",
     cap: 6,
   })))

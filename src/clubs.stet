@@ -19,7 +19,7 @@ export query mine(user: User, db: State) -> List<ClubNews> {
     ClubNews {
       club: summarize(db, viewer),
       season_name: ledger.season.name,
-      leaders: Standings(ledger).leaders(),
+      leaders: Standings(ledger).leader_names(),
       to_do_count: games.waiting_on(ledger, viewer).size,
     }
   })

@@ -1,6 +1,7 @@
 // The tests behind `State.rules`. Each compares the State from before a change with the one after
 // it, and `user_id` is whoever made the change.
 import server/private_rows { Private }
+import ./game { Game }
 import ./state { Role, State }
 
 // A rule has to look inside every club's rows. A claim in main.stet keeps other code from doing so.
@@ -51,6 +52,23 @@ pub fn only_hosts_change_seasons(before: State, after: State, user_id: Str) -> B
     before.seasons,
     ((club_id, _), _, _) => acts_as_host(before, after, club_id, user_id),
   )
+}
+
+pub fn ended_seasons_are_final(before: State, after: State) -> Bool {
+  after.seasons.all_changes(
+    before.seasons,
+    ((club_id, _), was, _) => opened(club_id, was)?.ended_at is none,
+  )
+    and after.games.all_changes(before.games, ((club_id, _), was, now) => {
+      may_change(before, club_id, was) and may_change(before, club_id, now)
+    })
+}
+
+// Whether the game, if there is one, is in a season that exists and hasn't ended.
+fn may_change(db: State, club_id: Str, row: Private<Game>?) -> Bool {
+  game = opened(club_id, row) else return true
+  opened(club_id, db.seasons.get((club_id, game.season))) is some(season)
+    and season.ended_at is none
 }
 
 // ## Games

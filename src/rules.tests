@@ -3,7 +3,7 @@
 import time
 import server/saved_state
 import ../share/scoring { Seat }
-import ./game { Game, Remark, Report }
+import ./game { Remark, Report }
 import ./state { Club, Member, Season }
 
 // Ann hosts a club in which Bo, Cy and Di play, and which Ed has left.
@@ -136,4 +136,13 @@ test "only a host strikes a game out, or restores it" {
   struck = Game { ..azul(), strike: Remark { author_id: user_id, reason: "Logged twice" } }
   expect may_save(sample_with(azul()), user_id, struck) == (user_id == "ann")
   expect may_save(sample_with(struck), user_id, azul()) == (user_id == "ann")
+}
+
+test "a season that has ended never changes" {
+  var ended = sample_with(azul())
+  set_season(edit ended, Season { ..spring, ended_at: Moment.epoch() })
+  expect not allows(ended, "ann", db => set_season(edit db, spring))
+  expect not may_save(ended, "cy", confirmed_by("cy"))
+  expect not allows(ended, "bo", db => db.games.remove(("club", "game")))
+  expect not allows(ended, "bo", db => db.save_game("club", "late", azul()))
 }

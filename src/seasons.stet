@@ -1,11 +1,13 @@
 // A club's seasons, and the cap that its host sets for each.
-import calls { Edit }
+import calls { Edit, Seen }
 import server/backend { Tx, User }
 import server/private_rows { Private }
 import ../share/names { Name }
 import ../share/scoring { Stake }
 import ./access { Viewer }
-import ./state { CapChange, Season, State }
+import ./ledger { Ledger }
+import ./standings { Standings }
+import ./state { CapChange, Club, Season, State }
 
 pub data Settings { name: Name, cap: Stake }
 pub data CapNote { host_name: Text, at: Moment, from: Stake, to: Stake }
@@ -13,8 +15,8 @@ pub data CapNote { host_name: Text, at: Moment, from: Stake, to: Stake }
 pub data SeasonSummary {
   key number: Int,
   settings: Settings,
-  started_at: Moment,
   ended_at: Moment?,
+  champions: List<Text>,
   cap_notes: List<CapNote>,
 }
 
@@ -32,8 +34,8 @@ fn summarize(db: State, viewer: Viewer, number: Int) -> SeasonSummary {
   SeasonSummary {
     number,
     settings: Settings(season),
-    started_at: season.started_at,
     ended_at: season.ended_at,
+    champions: season.champion_ids.map(id => Text(access.person(db, viewer, id).name)),
     cap_notes: season.cap_changes.map(change => CapNote {
       host_name: access.person(db, viewer, change.host_id).name,
       at: change.at,
@@ -66,4 +68,48 @@ export mutation update(
   season.cap = cap
   db.seasons.put((club_id, number), Private(club_id, season))
   Settings(season)
+}
+
+// ## Ending a season
+
+// What ending the open season now would mean.
+pub data Outlook { number: Int, leaders: List<Text>, waiting_count: Int }
+
+fn Outlook.new(ledger: Ledger) -> Outlook {
+  Outlook {
+    number: ledger.number,
+    leaders: Standings(ledger).leader_names(),
+    waiting_count: ledger.entries.count(entry => entry.game.status() is :waiting),
+  }
+}
+
+export query outlook(user: User, db: State, club_id: Text) -> Outlook {
+  Outlook(Ledger(db, access.member(db, user.id, club_id), none))
+}
+
+// This is refused if it would crown someone other than whom the host was shown.
+export mutation end(
+  edit db: State,
+  edit tx: Tx,
+  club_id: Text,
+  seen: Seen<Outlook>,
+  next_name: Name,
+) {
+  host = access.host(db, tx.user_id, club_id)
+  number = seen.value.number
+  season = access.season_to_change(db, host, number)
+  ledger = Ledger(db, host, number)
+  seen.check_unchanged(Outlook(ledger))
+
+  champion_ids = Standings(ledger).leaders().map(leader => copy leader.id)
+  next = Season { name: next_name, cap: season.cap, started_at: tx.now }
+  club = Club { ..access.club(db, host), open_season: number + 1 }
+  db.seasons.put((club_id, number), Private(club_id, Season {
+    ..season,
+    ended_at: tx.now,
+    champion_ids,
+  }))
+
+  db.seasons.insert((club_id, number + 1), Private(club_id, next))
+  db.clubs.put(club_id, Private(club_id, club))
 }

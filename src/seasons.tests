@@ -1,4 +1,5 @@
-import server/scenarios
+import test_tabs { css }
+import server/scenarios { becomes_true, kill, start, wait }
 import ./friends { Friends }
 import ./main { play }
 
@@ -30,5 +31,93 @@ test "a form that's out of date doesn't undo a newer cap" {
     late = Edit.of(at_first, Settings { ..at_first, cap: 12 })
     expect club.ann.send(Server.seasons.update(club.id, 1, late)) fails e
       and e.code == "changed_elsewhere"
+  })
+}
+
+fn seen_outlook(club: Friends) -> Seen<Outlook> {
+  Seen.of(club.ann.send(Server.seasons.outlook(club.id)))
+}
+
+test "a season isn't ended if a late confirmation has changed who would win it" {
+  play(() => {
+    club = Friends()
+    _ = club.play("Azul", 15, "Ann Bo")
+    seen = seen_outlook(club)
+    _ = club.play("Azul", 60, "Bo Ann")
+    expect club.ann.send(Server.seasons.end(club.id, seen, "Next")) fails e
+      and e.code == "changed_elsewhere"
+  })
+}
+
+test "once a host has ended a season, nothing in it can change, even after a restart" {
+  play(() => {
+    club = Friends()
+    (counted, waiting) = (club.play("Azul", 30, "Ann Bo"), club.log("Go", 60, "Bo Ann"))
+    ending = Server.seasons.end(club.id, seen_outlook(club), "Next")
+    expect club.bo.send(ending) fails e and e.kind is :forbidden
+    club.ann.send(ending)
+    kill()
+    start([])
+
+    final = "That season has ended, so its results are final."
+    expect club.ann.send(ending) fails e and e.message == final
+    expect club.confirm("Ann", waiting) fails e and e.message == final
+    expect club.strike(counted) fails e and e.message == final
+    expect club.ann.send(Server.seasons.update(club.id, 1, Edit.of(at_first, at_first))) fails e
+      and e.message == final
+    expect club.game(waiting).allowed.is_empty()
+    expect club.log("Go", 60, "Bo Ann", day: "2027-02-20") fails e
+      and e.message == "That's before this season began."
+  })
+}
+
+// ## Through the page
+
+// Under a cap of 3, Catan and Brass each stake 3, and the two games of Azul still stake 2.
+test "lowering the cap takes the lead from the marathon's winner" with test_tabs {
+  play(() => {
+    club = Friends.midseason()
+    (ann, cy) = (club.open("Ann", "/seasons"), club.open("Cy"))
+    ann.type("Cap, in points per opponent", "0")
+    ann.click("Save")
+    expect ann.is_visible("Enter a cap from 1 to 96 points.")
+    ann.type("Cap, in points per opponent", "3")
+    ann.click("Save")
+    expect becomes_true(5s, () => cy.is_visible("Ann leads by 11 points"))
+    expect cy.texts(css(".standings .points")) == ["+14", "+3", "−5", "−12"]
+
+    cy.click("Seasons")
+    expect cy.is_visible(
+      "With a cap of 3, no game counts for more than 45 min, however long it runs."
+    )
+    expect cy.is_visible("Ann changed the cap from 8 to 3 on Mar 1, 2027.")
+    expect not cy.is_visible("Save") and not cy.is_visible("End the season")
+  })
+}
+
+test "a host crowns the champion, whose table outlasts the next season's cap" with test_tabs {
+  play(() => {
+    club = Friends.midseason()
+    tab = club.open("Ann", "/seasons")
+    tab.click("End the season")
+    expect tab.is_visible("Crown Cy?") and tab.is_visible("1 unconfirmed game will never count.")
+    tab.type("Next season's name", "Spring")
+    tab.click("End it and start the next")
+    expect tab.texts(css(".champions li")) == ["Cy Season 1, ended Mar 1, 2027 Final table"]
+    tab.type("Cap, in points per opponent", "1")
+    tab.click("Save")
+    _ = club.play("Go", 60, "Di Bo")
+    wait(2s)
+
+    tab.click("Final table of Season 1")
+    expect tab.is_visible("Cy is the champion")
+    expect tab.texts(css(".standings .points")) == ["+18", "+12", "−10", "−20"]
+    for label in ["Season", "Spring"] { tab.click(label) }
+    expect tab.texts(css(".standings .points")) == ["+1", "−1"]
+
+    tab.visit("/clubs/{club.id}/games")
+    expect tab.texts(css(".game h3")) == ["Go"]
+    for label in ["Season", "Season 1"] { tab.click(label) }
+    expect tab.texts(css(".game .badge")) == ["Struck out", "Never confirmed"]
   })
 }

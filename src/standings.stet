@@ -72,7 +72,7 @@ fn Standing.new(
   }
 }
 
-// The names of those who share first place.
-pub fn Standings.leaders(self) -> List<Text> {
-  @rows.filter(row => row.rank == 1).map(row => copy row.name)
-}
+// Those who share first place.
+pub fn Standings.leaders(self) -> List<Standing> { @rows.filter(row => row.rank == 1) }
+
+pub fn Standings.leader_names(self) -> List<Text> { @leaders().map(row => copy row.name) }

@@ -37,7 +37,7 @@ test "equal totals share a rank, and someone with no counted game isn't ranked" 
     _ = club.play("Nim", 15, "Ann=Bo=Cy")
     expect standings_of(club).rows.map(summary)
       == ["1 Ann 2 Chess -", "1 Bo 2 Chess -", "3 Cy -4 - Chess"]
-    expect standings_of(club).leaders() == ["Ann", "Bo"]
+    expect standings_of(club).leader_names() == ["Ann", "Bo"]
   })
 }
 

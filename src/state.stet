@@ -19,6 +19,7 @@ pub data Season {
   cap: Stake,
   started_at: Moment,
   ended_at: Moment? = none,
+  champion_ids: List<Text> = [],  // once it has ended
   cap_changes: List<CapChange> = [],
 }
 
@@ -112,6 +113,12 @@ pub State is saved_state.Stored {
       rules.only_hosts_change_seasons(before, after, user_id),
     )
     proved require kept_seasons
+
+    kept_history = tx.keeps_rule(
+      "a season that has ended never changes",
+      rules.ended_seasons_are_final(before, after),
+    )
+    proved require kept_history
 
     kept_members = tx.keeps_rule(
       "only a club's members change its games",

@@ -11,6 +11,7 @@ import ./join_screen
 import ./members_screen
 import ./report_screens
 import ./reset_screens
+import ./seasons_screen
 import ./standings_screen
 import ./welcome { Welcome }
 

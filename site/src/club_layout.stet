@@ -25,6 +25,9 @@ pub view ClubLayout(club_id: Text, children: view()) at "/clubs/{club_id}" in La
         <a href="/clubs/{club_id}/log" aria-current={if @section == "log" { "page" }}>
           <Icon name={icons.circle_plus}/>"Log a game"
         </a>
+        <a href="/clubs/{club_id}/seasons" aria-current={if @section == "seasons" { "page" }}>
+          <Icon name={icons.crown}/>"Seasons"
+        </a>
         <a href="/clubs/{club_id}/members" aria-current={if @section == "members" { "page" }}>
           <Icon name={icons.users}/>"Members"
         </a>

@@ -4,6 +4,7 @@ import widgets/tabs
 import ../../src/games { Filter }
 import ./club_layout { ClubLayout }
 import ./game_card { GameCards }
+import ./season_picker { SeasonPicker }
 
 table label_of(filter: Filter) -> Str {
   :everything => "All"
@@ -22,7 +23,7 @@ view GamesScreen(
   live found = await Server.games.list(club_id, @season, @show, @search, @page)
 
   <title>"Games"</title>
-  <header><h1>"Games"</h1></header>
+  <header><h1>"Games"</h1><SeasonPicker club_id={club_id} season={edit @season}/></header>
   <div class="row">
     <tabs.Tabs
       id="games"

@@ -5,6 +5,7 @@ import ./club_layout { ClubLayout }
 import ./game_card { GameCards }
 import ./podium { Podium }
 import ./race_chart { RaceChart }
+import ./season_picker { SeasonPicker }
 import ./standings_table { StandingsTable }
 
 view StandingsScreen(club_id: Text, edit season: Int? = none) at "/clubs/{club_id}" in ClubLayout {
@@ -19,7 +20,10 @@ view StandingsScreen(club_id: Text, edit season: Int? = none) at "/clubs/{club_i
   <section>
     <header>
       <h2>"Standings"</h2>
-      <a class="button primary" href="/clubs/{club_id}/log">"Log a game"</a>
+      <SeasonPicker club_id={club_id} season={edit @season}/>
+      if @shown.is_open {
+        <a class="button primary" href="/clubs/{club_id}/log">"Log a game"</a>
+      }
     </header>
     if @shown.rows.is_empty() {
       <p class="empty">
