@@ -28,6 +28,7 @@ h1, h2, h3 { font-family: var(--font-heading); overflow-wrap: anywhere }
 
 .cards { display: grid; grid-template-columns: repeat(auto-fill, minmax(min(100%, 19rem), 1fr)); gap: 1rem }
 .player { display: flex; gap: .6rem; align-items: center }
+.player a { font-weight: 650 }
 .points { font-weight: 650; font-variant-numeric: tabular-nums; white-space: nowrap }
 
 .rank {

@@ -5,6 +5,7 @@ import ./account
 import ./account_mail
 import ./clubs
 import ./games
+import ./players
 import ./reporting
 import ./reset
 import ./roster
@@ -25,6 +26,7 @@ pub fn add(edit router: backend.Router) {
   account.add_routes(edit router)
   clubs.add_routes(edit router)
   games.add_routes(edit router)
+  players.add_routes(edit router)
   reporting.add_routes(edit router)
   reset.add_routes(edit router)
   roster.add_routes(edit router)

@@ -9,6 +9,7 @@ import ./game_screen
 import ./games_screen
 import ./join_screen
 import ./members_screen
+import ./player_screen
 import ./report_screens
 import ./reset_screens
 import ./seasons_screen

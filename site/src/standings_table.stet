@@ -43,7 +43,7 @@ pub view StandingsTable(club_id: Str, season: Standings) {
           <span class="player">
             <Rank of={standing.rank}/>
             <Avatar name={standing.name} class="wide-only" aria-hidden="true"/>
-            <strong>{standing.name}</strong>
+            <a href="/clubs/{club_id}/players/{row.id}?season={season.number}">{standing.name}</a>
           </span>
         }
         "points" => <Points of={row.points}/>

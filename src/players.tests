@@ -1,0 +1,40 @@
+import test_tabs { css }
+import server/scenarios
+import ./friends { Friends }
+import ./main { play }
+import ./roster
+
+with scenarios, test_tabs
+
+test "a player's page has their totals, highlights, board games and rivals" {
+  play(() => {
+    tab = Friends.midseason().open("Di")
+    tab.click(css(".standings a", text: "Ann"))
+    expect tab.texts(css(".stats > div"))
+      == ["Rank 2", "Points +12 from 4 games", "Wins 2.50 1.08 expected", "Wins vs expected +1.42"]
+    expect tab.texts(css(".titles tbody tr"))
+      == ["Catan 1 +0.75 +12", "Azul 2 +0.92 +8", "Brass 1 −0.25 −8"]
+    expect tab.texts(css(".rivals tbody tr")) == ["Bo 3 1 0 +14", "Cy 3 0 1 0", "Di 2 0 1 −2"]
+
+    tab.back()
+    tab.click(css(".standings a", text: "Cy"))
+    expect tab.texts(css(".highlights > div")) == [
+      "Best game Brass +24 from 1 play",
+      "Worst game Azul −6 from 2 plays",
+      "Biggest win Brass +24 on Feb 11, 2027",
+      "Biggest loss Azul −4 on Feb 4, 2027",
+    ]
+  })
+}
+
+test "someone who has left keeps their record, and someone who hasn't played has none" {
+  play(() => {
+    club = Friends()
+    _ = club.play("Azul", 30, "Bo Cy")
+    club.bo.send(Server.roster.leave(club.id))
+    expect club.open("Ann", "/players/{club.person("Bo").id}").texts(css(".highlights small"))
+      == ["Best game", "Biggest win"]
+    expect club.open("Ann", "/players/{club.person("Di").id}")
+      .is_visible("Di has no counted games in this season.")
+  })
+}
