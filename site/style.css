@@ -16,6 +16,19 @@ h1, h2, h3 { font-family: var(--font-heading); overflow-wrap: anywhere }
 .brand { min-width: 0; font-family: var(--font-heading) }
 .brand span { max-width: min(22rem, 55vw); overflow: hidden; text-overflow: ellipsis; white-space: nowrap }
 .columns { align-items: start }
+form > p { margin: 0 }
+.account-name { max-width: 9rem; overflow: hidden; text-overflow: ellipsis; white-space: nowrap }
+
+/* On a tablet, the top bar has room for the club's name and the links, and nothing else. */
+@media (width < 68rem) { .account-name { display: none } }
+@media (48rem <= width < 68rem) { .shell nav svg { display: none } }
+
+/* On a phone, tighter cells let a table's main figures fit without scrolling. */
+@media (width < 48rem) {
+  main :is(th, td) { padding-inline: .25rem; font-size: .875rem }
+  .titles :is(th, td):nth-child(4) { display: none }
+  .player a { max-width: 6rem; overflow: hidden; text-overflow: ellipsis }
+}
 
 .felt {
   border-radius: calc(var(--radius) * 1.6);
@@ -47,6 +60,8 @@ h1, h2, h3 { font-family: var(--font-heading); overflow-wrap: anywhere }
 .rank-3 { background: #e6b48c; color: #48240a }
 
 .trophy { display: grid; flex: none; place-items: center; width: 2.5rem; height: 2.5rem; border-radius: 50%; background: var(--gold); color: #453200 }
+.champions small { white-space: normal }
+.champions h3 { font-size: 1.2rem }
 .season-picker { width: auto }
 .search { flex: 0 1 16rem }
 .members li { gap: .75rem; align-items: center }

@@ -13,7 +13,7 @@ test "a player's page has their totals, highlights, board games and rivals" {
     expect tab.texts(css(".stats > div"))
       == ["Rank 2", "Points +12 from 4 games", "Wins 2.50 1.08 expected", "Wins vs expected +1.42"]
     expect tab.texts(css(".titles tbody tr"))
-      == ["Catan 1 +0.75 +12", "Azul 2 +0.92 +8", "Brass 1 −0.25 −8"]
+      == ["Catan +12 1 +0.75", "Azul +8 2 +0.92", "Brass −8 1 −0.25"]
     expect tab.texts(css(".rivals tbody tr")) == ["Bo 3 1 0 +14", "Cy 3 0 1 0", "Di 2 0 1 −2"]
 
     tab.back()
@@ -21,8 +21,8 @@ test "a player's page has their totals, highlights, board games and rivals" {
     expect tab.texts(css(".highlights > div")) == [
       "Best game Brass +24 from 1 play",
       "Worst game Azul −6 from 2 plays",
-      "Biggest win Brass +24 on Feb 11, 2027",
-      "Biggest loss Azul −4 on Feb 4, 2027",
+      "Biggest win Brass +24 on Feb 11",
+      "Biggest loss Azul −4 on Feb 4",
     ]
   })
 }

@@ -47,7 +47,7 @@ pub view AccountMenu(name: Str) {
   <div class="row end">
     <menus.Menu class="ghost" aria-label="Account">
       view label() {
-        <Avatar name={name}/><span class="wide-only">{name}</span>
+        <Avatar name={name}/><span class="account-name">{name}</span>
       }
       <menus.MenuLink href="/">"Your clubs"</menus.MenuLink>
       <menus.MenuLink href="/account">"Your account"</menus.MenuLink>

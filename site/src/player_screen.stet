@@ -84,7 +84,9 @@ view PlayHighlight(label: Str, club_id: Str, outcome: Outcome?, ...div) {
     <p>
       <Points of={known.points}/>
       " on "
-      <a href="/clubs/{club_id}/games/{known.game_id}">{locale.date(known.played_on)}</a>
+      <a href="/clubs/{club_id}/games/{known.game_id}">
+        {locale.date(known.played_on, :month_and_day)}
+      </a>
     </p>
   </div>
 }
@@ -106,9 +108,9 @@ fn TitleRow.new(title: TitleTally) -> TitleRow {
 view TitlesTable(titles: List<TitleTally>) {
   live columns = [
     column("title", "Game", cell_class: "wrap"),
+    column("points", "Points"),
     column("games", "Played"),
     column("surplus", "vs expected"),
-    column("points", "Points"),
   ]
   live table = data_table.table(titles.map(it => TitleRow(it)), row => row.title, @columns)
 

@@ -1,4 +1,4 @@
-figure { display: grid; grid-template-columns: auto minmax(0, 1fr); gap: .4rem .6rem; margin: 0 }
+figure { display: grid; grid-template-columns: auto minmax(0, 1fr); gap: .4rem .6rem; margin: 1rem 0 0 }
 figcaption, .days { grid-column: 2 }
 .scale, .days { display: flex; justify-content: space-between; font-size: .8rem; line-height: 1 }
 .scale { flex-direction: column; margin-block: -.4rem; text-align: end }
@@ -12,11 +12,13 @@ polyline.dashed { stroke-dasharray: 5 6 }
 
 .swatch { width: 1rem; border-top: 3px solid var(--line) }
 .swatch.dashed { border-top-style: dashed }
-.color-1 { --line: var(--chart-1) }
-.color-2 { --line: var(--chart-2) }
-.color-3 { --line: var(--chart-3) }
-.color-4 { --line: var(--chart-4) }
-.color-5 { --line: var(--chart-5) }
-.color-6 { --line: var(--chart-6) }
-.color-7 { --line: var(--chart-7) }
-.color-8 { --line: var(--chart-8) }
+
+/* The palette's chart colors have several blues and greens, which blur where lines cross. */
+.color-1 { --line: #d69a00 }
+.color-2 { --line: #2f7de1 }
+.color-3 { --line: #1f9d63 }
+.color-4 { --line: #dc4444 }
+.color-5 { --line: #9357dd }
+.color-6 { --line: #e56fb4 }
+.color-7 { --line: #8a6a4f }
+.color-8 { --line: #7b8794 }

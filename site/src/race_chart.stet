@@ -3,7 +3,7 @@ import locale
 import ../../src/standings { Standing, Standings }
 import ./figures
 
-// The palette has this many colors for charts. Any further lines are dashed.
+// race_chart.css has this many colors. Any further lines are dashed.
 const color_count = 8
 
 pub view RaceChart(season: Standings) {

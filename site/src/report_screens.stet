@@ -105,6 +105,14 @@ view ReportFields(club_id: Str, edit report: Draft<Report>) {
     </p>
   }
   if @people is some(people) {
+    if people.count(person => person.role is not :former) < 2 {
+      <p class="alert warning">
+        <span>
+          "It takes two to play. "
+          <a href="/clubs/{club_id}/members">"Invite your friends first."</a>
+        </span>
+      </p>
+    }
     <FinishingOrder
       seats={(@report.seats.value() else []).sorted_by(seat => seat.place)}
       people={people}

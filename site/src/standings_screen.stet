@@ -31,6 +31,7 @@ view StandingsScreen(club_id: Text, edit season: Int? = none) at "/clubs/{club_i
       </p>
     } else {
       <StandingsTable club_id={club_id} season={@shown}/>
+      <small class="muted narrow-only">"Swipe the table sideways for more, or tap a name."</small>
     }
   </section>
   if not @shown.rows.is_empty() {
