@@ -38,3 +38,14 @@ test "someone who has left keeps their record, and someone who hasn't played has
       .is_visible("Di has no counted games in this season.")
   })
 }
+
+test "the worst of many board games can be reached, on the table's last page" {
+  play(() => {
+    club = Friends()
+    for number in 1..=25 { _ = club.play("Game {number}", 15, "Ann Bo") }
+    _ = club.play("Go", 15, "Bo Ann")
+    tab = club.open("Ann", "/players/{club.person("Ann").id}")
+    tab.click("Next page")
+    expect tab.texts(css(".titles tbody tr")) == ["Go −1 1 −0.50"]
+  })
+}

@@ -57,6 +57,7 @@ view Exchanges(game: GameView) {
       }
     }
   </data_table.Table>
+  if @table.page_count > 1 { <data_table.Footer table={@table}/> }
 }
 
 // An opponent's column is named by their id.

@@ -123,6 +123,7 @@ view TitlesTable(titles: List<TitleTally>) {
       }
     }
   </data_table.Table>
+  if @table.page_count > 1 { <data_table.Footer table={@table}/> }
 }
 
 view RivalsTable(rivalries: List<Rivalry>) {
@@ -137,4 +138,5 @@ view RivalsTable(rivalries: List<Rivalry>) {
       if field == "points" { <Points of={row.points}/> } else { "{@table.cell_text(row, field)}" }
     }
   </data_table.Table>
+  if @table.page_count > 1 { <data_table.Footer table={@table}/> }
 }

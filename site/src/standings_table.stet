@@ -56,6 +56,7 @@ pub view StandingsTable(club_id: Str, season: Standings) {
       }
     }
   </data_table.Table>
+  if @table.page_count > 1 { <data_table.Footer table={@table}/> }
 }
 
 view TitleCell(title: TitleTally?) {
