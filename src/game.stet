@@ -52,3 +52,6 @@ pub fn Game.status(self) -> Status {
 
   if @strike is not none { :struck } else if @confirmer_id is none { :waiting } else { :counted }
 }
+
+// Striking a game out settles any dispute about it.
+pub fn Game.is_disputed(self) -> Bool { not @objections.is_empty() and @strike is none }

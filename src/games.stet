@@ -78,7 +78,7 @@ fn passes(saved: Game, filter: Filter, viewer: Viewer) -> Bool {
     :everything => true
     :mine => saved.report.is_seated(viewer.id)
     :waiting => saved.status() is :waiting
-    :disputed => not saved.objections.is_empty() and saved.status() is not :struck
+    :disputed => saved.is_disputed()
   }
 }
 
@@ -92,7 +92,7 @@ export query to_do(user: User, db: State, club_id: Text) -> List<GameView> {
 pub fn waiting_on(ledger: Ledger, viewer: Viewer) -> List<Entry> {
   ledger.entries.filter(entry => {
     viewer.may(entry.game, :confirm)
-      or (viewer.may(entry.game, :correct) and not entry.game.objections.is_empty())
+      or (viewer.may(entry.game, :correct) and entry.game.is_disputed())
   })
 }
 

@@ -27,6 +27,7 @@ pub data Standings {
   cap: Stake,
   is_open: Bool,
   game_count: Int,
+  disputed_count: Int,
   minutes: Int,
   days: List<time.Date>,  // those on which a counted game was played
   rows: List<Standing>,
@@ -48,6 +49,7 @@ pub fn Standings.new(ledger: Ledger) -> Standings {
     cap: ledger.season.cap,
     is_open: ledger.is_open(),
     game_count: counted.size,
+    disputed_count: ledger.entries.count(entry => entry.game.is_disputed()),
     minutes: counted.sum(report => Int(report.minutes)),
     days,
     rows: rows.sorted_by(row => (row.rank, unicode.name_key(row.name))),

@@ -107,3 +107,13 @@ test "the chart has each player's total after each night" with test_tabs {
     }
   })
 }
+
+test "the standings point to a game that's disputed after it was confirmed" with test_tabs {
+  play(() => {
+    club = Friends.midseason()
+    club.object("Di", club.play("Nim", 15, "Bo Cy Di"), "I wasn't there")
+    tab = club.open("Ann")
+    tab.click("1 game is disputed")
+    expect tab.texts(css(".game h3")) == ["Nim"]
+  })
+}

@@ -33,6 +33,13 @@ view StandingsScreen(club_id: Text, edit season: Int? = none) at "/clubs/{club_i
       <StandingsTable club_id={club_id} season={@shown}/>
       <small class="muted narrow-only">"Swipe the table sideways for more, or tap a name."</small>
     }
+    if @shown.is_open and @shown.disputed_count > 0 {
+      <p class="alert warning">
+        <a href="/clubs/{club_id}/games?show=disputed">
+          "{@shown.disputed_count.with_noun("game is", "games are")} disputed"
+        </a>
+      </p>
+    }
   </section>
   if not @shown.rows.is_empty() {
     <section><h2>"The race"</h2><RaceChart season={@shown}/></section>
