@@ -1,0 +1,128 @@
+#!/usr/bin/env python3
+"""Plays a long season through the built server, restarts it, and compares its standings with a
+model that settles every pair of players separately."""
+import http.client
+import itertools
+import json
+import os
+import random
+import re
+import subprocess
+import time
+from collections import Counter
+from contextlib import contextmanager
+from fractions import Fraction
+from pathlib import Path
+
+PLAYERS, GAMES, CAP = 20, 1000, 8
+PARTS_PER_WIN = 232_792_560
+LOG = Path("server.log")
+
+
+def wait_for_log(pattern):
+    for _ in range(3000):
+        if found := re.search(pattern, LOG.read_text(), re.DOTALL):
+            return found
+        time.sleep(0.02)
+    raise SystemExit(f"the server never logged {pattern}:\n{LOG.read_text()[-2000:]}")
+
+
+@contextmanager
+def server():
+    with LOG.open("w") as log:
+        settings = {**os.environ, "SMTP": "log"}
+        process = subprocess.Popen(os.environ["PROGRAM"], env=settings, stdout=log, stderr=log)
+    try:
+        wait_for_log(r"ready \d+")
+        yield
+    finally:
+        process.kill()
+        process.wait()
+
+
+class Player:
+    def __init__(self, name):
+        self.name = name
+        self.headers = {"content-type": "application/json"}
+        account = {"name": name, "email": f"{name}@example.com", "password": "a-password"}
+        self.call("account/join", **account)
+        code = wait_for_log(rf"{name}@example\.com.*?mail: +(\w+-\w+-\w+)\n")[1]
+        self.call("account/join", **account, code=code)
+
+    def call(self, export, **arguments):
+        connection = http.client.HTTPConnection("127.0.0.1", int(os.environ["PORT"]), timeout=60)
+        connection.request("POST", f"/_calls/{export}", json.dumps(arguments), self.headers)
+        reply = connection.getresponse()
+        body = reply.read()
+        connection.close()
+        assert reply.status == 200, (export, reply.status, body)
+        if cookie := reply.getheader("set-cookie"):
+            self.headers["cookie"] = cookie.split(";")[0]
+        return json.loads(body)
+
+
+class Model:
+    def __init__(self):
+        self.points, self.wins, self.expected = Counter(), Counter(), Counter()
+
+    def add(self, minutes, places):
+        stake = min(CAP, max(1, round(minutes / 15)))
+        for one, other in itertools.permutations(places, 2):
+            if places[one] < places[other]:
+                self.points[one] += stake
+                self.points[other] -= stake
+        winners = [player for player in places if places[player] == min(places.values())]
+        for player in winners:
+            self.wins[player] += Fraction(1, len(winners))
+        for player in places:
+            self.expected[player] += Fraction(1, len(places))
+
+
+def start_club(host, guests):
+    """Returns the club's id, and its members by theirs."""
+    club_id = host.call("clubs/start", name="Marathon")
+    code = host.call("roster/invite_code", club_id=club_id)
+    for guest in guests:
+        guest.call("roster/join", club_id=club_id, code=code, name=guest.name)
+    return club_id, {it.call("clubs/one", club_id=club_id)["my_id"]: it for it in [host, *guests]}
+
+
+def play_game(club_id, members, model):
+    table = random.sample(list(members), random.randint(2, PLAYERS))
+    places = {player: random.randint(1, len(table)) for player in table}
+    report = {
+        "title": f"Game {random.randrange(60)}",
+        "played_on": f"2020-{random.randint(1, 12):02}-{random.randint(1, 28):02}",
+        "minutes": random.randint(1, random.choice([150, 1440])),
+        "seats": [{"player_id": player, "place": places[player]} for player in table],
+    }
+    game_id = members[table[0]].call("reporting/log", club_id=club_id, report=report)
+    if random.random() < 0.9:
+        members[table[1]].call("verdicts/confirm", club_id=club_id, id=game_id, seen=report)
+        model.add(report["minutes"], places)
+
+
+def main():
+    random.seed(1)
+    model = Model()
+    with server():
+        host, *guests = [Player(f"player{number}") for number in range(PLAYERS)]
+        club_id, members = start_club(host, guests)
+        for _ in range(GAMES):
+            play_game(club_id, members, model)
+
+    with server():
+        started = time.monotonic()
+        rows = host.call("standings/of_season", club_id=club_id)["rows"]
+        host.call("games/to_do", club_id=club_id)
+        print(f"The standings screen's queries took {time.monotonic() - started:.3f} s.")
+
+    assert [row["tally"]["points"] for row in rows] == sorted(model.points.values(), reverse=True)
+    for row in rows:
+        player, tally = row["id"], row["tally"]
+        assert tally["points"] == row["running_totals"][-1] == model.points[player]
+        assert Fraction(tally["win_parts"], PARTS_PER_WIN) == model.wins[player]
+        assert Fraction(tally["expected_parts"], PARTS_PER_WIN) == model.expected[player]
+
+
+main()
