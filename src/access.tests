@@ -1,5 +1,6 @@
 import calls { Edit, Seen }
 import server/access_test { Customer }
+import server/request_search
 import server/scenarios { TestClient, anonymous }
 import server/two_worlds
 import ./account { joined }
@@ -43,6 +44,13 @@ test "an outsider can't tell who is in a club, or what they've played" with scen
   })
 }
 
+// A broken rule or a panic here would mean that a mutation lacks a refusal of its own. Each seed
+// takes half a minute, so there are only two.
+test "no request breaks a rule" with scenarios {
+  set_time_limit(10m)
+  request_search.run(play, each(1, 2), set_up_club)
+}
+
 // What a player may use follows `except`, so that a route that's added later has to refuse them.
 const only_for_hosts = """
   /_calls/clubs/* /_calls/roster/* /_calls/seasons/*
@@ -79,9 +87,11 @@ fn set_up_club(name: Str) -> Customer {
 
 fn set_up_games(name: Str, club_id: Str, host: TestClient, player: TestClient) {
   report = report_in(host, club_id, "{name}'s game", 30, "{name} player-{name}")
-  id = host.send(Server.reporting.log(club_id, report))
+  mistaken = reporting.Report { ..report, minutes: 300 }
+  id = host.send(Server.reporting.log(club_id, mistaken))
+  _ = player.send(Server.reporting.log(club_id, report))
   (spare_id, seen) = (host.send(Server.reporting.log(club_id, report)), Seen.of(report))
-  _ = host.send(Server.reporting.correct(club_id, id, Edit.of(report, report)))
+  _ = host.send(Server.reporting.correct(club_id, id, Edit.of(mistaken, report)))
   host.send(Server.reporting.withdraw(club_id, spare_id, seen))
   player.send(Server.verdicts.confirm(club_id, id, seen))
   player.send(Server.verdicts.object(club_id, id, seen, "{name} miscounted"))

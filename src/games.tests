@@ -1,6 +1,8 @@
 import calls { Edit, Seen }
 import test_tabs { css }
 import server/scenarios { TestClient, kill, start, wait }
+import ./account { joined }
+import ./clubs
 import ./friends { Friends }
 import ./main { play }
 import ./verdicts
@@ -47,6 +49,21 @@ test "each member is offered just what the server lets them do" {
       expect shown.allowed.map(it => it.name).join(" ") == expected_actions(name, status)
       expect shown.allowed.has(action)
         != (attempt(club.member(name), club.id, shown, action) fails _)
+    }
+  })
+}
+
+test "the host of another club can't see or touch a game, under either club's id" {
+  play(() => {
+    (club, mal) = (Friends(), joined("Mal"))
+    shown = club.game(club.log("Azul", 30, "Bo Cy"))
+    expect mal.send(Server.games.list(club.id, none, :everything, "", 1)) fails e
+      and e.kind is :not_found
+    for club_id in [copy club.id, mal.send(Server.clubs.start("Rivals"))] {
+      expect mal.send(Server.games.one(club_id, shown.id)) fails e and e.kind is :not_found
+      for action in GameAction.all {
+        expect attempt(mal, club_id, shown, action) fails e and e.kind is :not_found
+      }
     }
   })
 }

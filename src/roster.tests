@@ -156,3 +156,11 @@ test "a player changes their name and leaves, but has no host's controls" with t
     expect tab.address() == "/" and club.person("Bob").role is :former
   })
 }
+
+test "no screen is sent another member's email address" with test_tabs {
+  play(() => {
+    club = Friends.midseason()
+    tab = club.open("Ann", each("", "/games", "/log", "/seasons", "/members"))
+    expect tab.received_text().contains("Cy") and not tab.received_text().contains("cy@")
+  })
+}
