@@ -25,7 +25,7 @@ Each has the answer that the app gives today.
 9. Only a host can strike a game out, or restore it.
 
 ### Seasons and clubs
-10. Only a host can set the cap, or end a season.
+10. Only a host can set the cap, or end a season. Every change of the cap is recorded, with the name of whoever made it.
 11. Once a season has ended, neither it nor any of its games ever changes.
 12. Only a host can change the club, give a role or remove someone else. A club always has a host.
 

@@ -21,7 +21,7 @@ export mutation log(edit db: State, edit tx: Tx, club_id: Text, report: Report) 
     tx.now,
   )
   check_table(report, tx.user_id)
-  for seat in report.seats { check_can_sit(db, viewer, seat.player_id) }
+  check_players(db, viewer, report, none)
 
   id = tx.new_id()
   db.games.insert((club_id, id), Private(club_id, Game { season, reporter_id: tx.user_id, report }))
@@ -49,10 +49,7 @@ export mutation correct(
     tx.now,
   )
   check_table(report, tx.user_id)
-  for seat in report.seats {
-    if not saved.report.is_seated(seat.player_id) { check_can_sit(db, viewer, seat.player_id) }
-  }
-
+  check_players(db, viewer, report, saved.report)
   db.save_game(club_id, id, Game { ..saved, report, objections: [] })
   report
 }
@@ -74,9 +71,20 @@ fn check_table(report: Report, reporter_id: Str) {
   }
 }
 
-fn check_can_sit(db: State, viewer: Viewer, player_id: Str) {
-  player = access.person(db, viewer, player_id)
-  if player.role is :former { fail calls.invalid("{player.name} has left the club.") }
+// Someone who has left can keep the seat that they had in the `earlier` report, but can't get one.
+fn check_players(db: State, viewer: Viewer, report: Report, earlier: Report?) {
+  claim if succeeds {
+    every seat in report.seats {
+      db.roster.row((viewer.club_id(), seat.player_id)) is not none
+    }
+  }
+
+  for seat in report.seats {
+    player = access.person(db, viewer, seat.player_id)
+    if player.role is :former and earlier?.is_seated(seat.player_id) != true {
+      fail calls.invalid("{player.name} has left the club.")
+    }
+  }
 }
 
 // The server doesn't know where a club meets, so a date passes if it's right anywhere. The world's

@@ -54,6 +54,19 @@ pub fn only_hosts_change_seasons(before: State, after: State, user_id: Str) -> B
   )
 }
 
+pub fn cap_changes_are_recorded(before: State, after: State, user_id: Str) -> Bool {
+  after.seasons.all_changes(before.seasons, ((club_id, _), was, now) => {
+    earlier = opened(club_id, was) else return true
+    season = opened(club_id, now) else return false
+    if season.cap == earlier.cap { return season.cap_changes == earlier.cap_changes }
+    last = season.cap_changes.last() else return false
+    season.cap_changes[..season.cap_changes.size - 1] == earlier.cap_changes
+      and last.host_id == user_id
+      and last.from == earlier.cap
+      and last.to == season.cap
+  })
+}
+
 pub fn ended_seasons_are_final(before: State, after: State) -> Bool {
   after.seasons.all_changes(
     before.seasons,
@@ -85,6 +98,15 @@ pub fn players_log_games(before: State, after: State, user_id: Str) -> Bool {
     game = opened(club_id, now) else return now is none
     if opened(club_id, was) is some(earlier) { return game.reporter_id == earlier.reporter_id }
     game.reporter_id == user_id and game.report.is_seated(user_id)
+  })
+}
+
+// Those who have left still have a row, since a correction may keep them at the table.
+pub fn players_are_from_the_club(before: State, after: State) -> Bool {
+  after.games.all_changes(before.games, ((club_id, _), was, now) => {
+    game = opened(club_id, now) else return true
+    opened(club_id, was)?.report == game.report
+      or game.report.seats.all(seat => after.roster.has((club_id, seat.player_id)))
   })
 }
 

@@ -4,7 +4,7 @@ import time
 import server/saved_state
 import ../share/scoring { Seat }
 import ./game { Remark, Report }
-import ./state { Club, Member, Season }
+import ./state { CapChange, Club, Member, Season }
 
 // Ann hosts a club in which Bo, Cy and Di play, and which Ed has left.
 fn sample() -> State {
@@ -66,8 +66,25 @@ test "a club always has a host" {
   expect not allows(sample(), "ann", db => db.roster.remove(("club", "ann")))
 }
 
+fn lowered_by(host_id: Str) -> Season {
+  Season {
+    ..spring,
+    cap: 2,
+    cap_changes: [CapChange { host_id, at: Moment.epoch(), from: 8, to: 2 }],
+  }
+}
+
+test "every change of the cap is recorded" {
+  expect not allows(sample(), "ann", db => set_season(edit db, Season { ..spring, cap: 2 }))
+  expect not allows(sample(), each("ann", "bo"), db => set_season(edit db, lowered_by("bo")))
+
+  var lowered = sample()
+  set_season(edit lowered, lowered_by("ann"))
+  expect not allows(lowered, "ann", db => set_season(edit db, Season { ..spring, cap: 2 }))
+}
+
 test "only a host sets the cap or ends a season" {
-  changed = each(Season { ..spring, cap: 2 }, Season { ..spring, ended_at: Moment.epoch() })
+  changed = each(lowered_by("ann"), Season { ..spring, ended_at: Moment.epoch() })
   expect allows(sample(), "ann", db => set_season(edit db, changed))
   expect not allows(sample(), each("bo", "mal"), db => set_season(edit db, changed))
 }
@@ -97,6 +114,12 @@ test "a game is logged by someone who played, in their own name" {
   expect may_save(sample(), "bo", azul())
   expect not may_save(sample(), each("ann", "cy", "mal"), azul())
   expect not may_save(sample_with(azul()), each("bo", "cy"), Game { ..azul(), reporter_id: "cy" })
+}
+
+test "a game's players are from its club" {
+  var without_cy = sample()
+  without_cy.roster.remove(("club", "cy"))
+  expect not may_save(without_cy, "bo", azul())
 }
 
 test "only a club's members change its games" {

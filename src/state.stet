@@ -114,6 +114,12 @@ pub State is saved_state.Stored {
     )
     proved require kept_seasons
 
+    kept_cap_record = tx.keeps_rule(
+      "every change of the cap is recorded",
+      rules.cap_changes_are_recorded(before, after, user_id),
+    )
+    proved require kept_cap_record
+
     kept_history = tx.keeps_rule(
       "a season that has ended never changes",
       rules.ended_seasons_are_final(before, after),
@@ -131,6 +137,12 @@ pub State is saved_state.Stored {
       rules.players_log_games(before, after, user_id),
     )
     proved require kept_reporters
+
+    kept_players = tx.keeps_rule(
+      "a game's players are from its club",
+      rules.players_are_from_the_club(before, after),
+    )
+    proved require kept_players
 
     kept_confirmers = tx.keeps_rule(
       "only someone who played, other than the reporter, confirms a game",
