@@ -97,6 +97,7 @@ test "a play that two people have logged is marked, but a different result isn't
     first = club.play("Azul", 30, "Ann=Bo Cy")
     (second, rematch) = (club.log("azul ", 45, "Bo=Ann Cy"), club.log("Azul", 30, "Ann Bo Cy"))
     expect club.game(second).may_be_duplicate and not club.game(rematch).may_be_duplicate
+    expect not club.game(club.log("Azul", 30, "Ann=Bo Cy", day: "2027-02-22")).may_be_duplicate
     club.strike(first)
     expect not club.game(second).may_be_duplicate
   })

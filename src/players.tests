@@ -15,6 +15,7 @@ test "a player's page has their totals, highlights, board games and rivals" {
     expect tab.texts(css(".titles tbody tr"))
       == ["Catan +12 1 +0.75", "Azul +8 2 +0.92", "Brass −8 1 −0.25"]
     expect tab.texts(css(".rivals tbody tr")) == ["Bo 3 1 0 +14", "Cy 3 0 1 0", "Di 2 0 1 −2"]
+    expect tab.texts(css(".highlights > div"))[2] == "Biggest win Catan +12 on Feb 4"
 
     tab.back()
     tab.click(css(".standings a", text: "Cy"))

@@ -162,3 +162,11 @@ test "a reporter reads an objection, and clears it with a correction" with test_
       and tab.count(css(".remark")) == 0
   })
 }
+
+test "the form doesn't offer someone who has left" with test_tabs {
+  play(() => {
+    club = Friends()
+    club.di.send(Server.roster.leave(club.id))
+    expect club.open("Bo", "/log").texts(css("fieldset button")) == ["Ann", "Bo", "Cy"]
+  })
+}

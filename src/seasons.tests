@@ -121,3 +121,23 @@ test "a host crowns the champion, whose table outlasts the next season's cap" wi
     expect tab.texts(css(".game .badge")) == ["Struck out", "Never confirmed"]
   })
 }
+
+test "a shared title is shown, and the next season keeps the cap" with test_tabs {
+  play(() => {
+    club = Friends()
+    _ = club.ann.send(Server.seasons.update(club.id, 1, Edit.of(at_first, Settings {
+      ..at_first,
+      cap: 5,
+    })))
+
+    _ = club.play("Brass", 120, "Bo=Cy Di")
+    club.ann.send(Server.seasons.end(club.id, seen_outlook(club), "Spring"))
+    tab = club.open("Ann", "/seasons")
+    expect tab.texts(css(".champions h3")) == ["Bo and Cy"]
+    expect tab.value("Cap, in points per opponent") == "5"
+    tab.click("Final table of Season 1")
+    expect tab.is_visible("Bo and Cy share the title")
+    tab.click(css(".standings a", text: "Di"))
+    expect tab.texts(css(".stats .points")) == ["−10"]
+  })
+}
