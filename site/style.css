@@ -23,11 +23,11 @@ form > p { margin: 0 }
 @media (width < 68rem) { .account-name { display: none } }
 @media (48rem <= width < 68rem) { .shell nav svg { display: none } }
 
-/* On a phone, tighter cells let a table's main figures fit without scrolling. */
+/* On a phone, tables and the form for a game need all the width that they can get. */
 @media (width < 48rem) {
   main :is(th, td) { padding-inline: .25rem; font-size: .875rem }
   .titles :is(th, td):nth-child(4) { display: none }
-  .player a { max-width: 6rem; overflow: hidden; text-overflow: ellipsis }
+  .report { padding: 0; border: 0; background: none; box-shadow: none }
 }
 
 .felt {
@@ -41,7 +41,7 @@ form > p { margin: 0 }
 
 .cards { display: grid; grid-template-columns: repeat(auto-fill, minmax(min(100%, 19rem), 1fr)); gap: 1rem }
 .player { display: flex; gap: .6rem; align-items: center }
-.player a { font-weight: 650 }
+.player a { max-width: min(12rem, 24vw); overflow: hidden; font-weight: 650; text-overflow: ellipsis }
 .points { font-weight: 650; font-variant-numeric: tabular-nums; white-space: nowrap }
 
 .rank {

@@ -164,3 +164,18 @@ test "no screen is sent another member's email address" with test_tabs {
     expect tab.received_text().contains("Cy") and not tab.received_text().contains("cy@")
   })
 }
+
+test "the longest name doesn't push any screen past a phone's edge" with test_tabs {
+  set_time_limit(2m)
+  play(() => {
+    club = Friends.midseason()
+    (name, id) = ("Christabel".repeat(4), club.person("Cy").id)
+    _ = club.cy.send(Server.roster.rename(club.id, Edit.of("Cy", name)))
+    tab = club.open("Ann")
+    tab.resize(360, 800)
+    for screen in ["", "/games", "/log", "/seasons", "/members", "/players/{id}"] {
+      tab.visit("/clubs/{club.id}{screen}")
+      expect not tab.overflows_horizontally(css("html"))
+    }
+  })
+}

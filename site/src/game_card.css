@@ -1,6 +1,7 @@
 .game { display: flex; flex-direction: column; gap: .75rem }
 p, h3 { margin: 0 }
 header, footer { margin: 0; padding: 0; display: flex; gap: .5rem; justify-content: space-between; align-items: start }
+header { flex-wrap: nowrap }
 footer { flex-wrap: wrap; align-items: center; margin-top: auto }
 h3 { font-size: 1.2rem }
 h3 a { color: inherit; text-decoration: none }

@@ -10,7 +10,8 @@ polyline { fill: none; stroke: var(--line); stroke-width: 2.5; stroke-linejoin: 
 polyline.dashed { stroke-dasharray: 5 6 }
 .faded { opacity: .15 }
 
-.swatch { width: 1rem; border-top: 3px solid var(--line) }
+button { max-width: 100%; height: auto; white-space: normal; overflow-wrap: anywhere; text-align: start }
+.swatch { flex: none; width: 1rem; border-top: 3px solid var(--line) }
 .swatch.dashed { border-top-style: dashed }
 
 /* The palette's chart colors have several blues and greens, which blur where lines cross. */

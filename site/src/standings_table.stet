@@ -30,8 +30,8 @@ pub view StandingsTable(club_id: Str, season: Standings) {
     column("expected", "Expected"),
     column("surplus", "vs expected"),
     column("games", "Played"),
-    column("best", "Best game", has_data: false),
-    column("worst", "Worst game", has_data: false),
+    column("best", "Best game", cell_class: "wrap", has_data: false),
+    column("worst", "Worst game", cell_class: "wrap", has_data: false),
   ]
   live table = data_table.table(season.rows.map(it => Row(it)), row => row.id, @columns)
 
