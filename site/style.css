@@ -42,6 +42,7 @@ form > p { margin: 0 }
 .cards { display: grid; grid-template-columns: repeat(auto-fill, minmax(min(100%, 19rem), 1fr)); gap: 1rem }
 .player { display: flex; gap: .6rem; align-items: center }
 .player a { max-width: min(12rem, 24vw); overflow: hidden; font-weight: 650; text-overflow: ellipsis }
+.standings td.wrap { min-width: 10.5rem }
 .points { font-weight: 650; font-variant-numeric: tabular-nums; white-space: nowrap }
 
 .rank {
