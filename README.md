@@ -26,7 +26,7 @@ About every change that the server can make:
 - Only a member who played, other than the reporter, confirms a game, and only in their own name. The check of who may confirm also lets every such player confirm a waiting game. That it's then saved is only tested.
 - A game is logged by someone who played in it, and all its players are or were in the club.
 - Only its reporter corrects or withdraws a game, and nobody does once it's confirmed.
-- Only a host sets the cap, ends a season, strikes out or restores a game, changes the club, makes someone a host or removes someone else. Each change of the cap is recorded, and no change takes away a club's last host.
+- Only a host sets the cap, ends a season, strikes out or restores a game, changes the club, makes someone a host or removes someone else. The exception is that whoever starts a club makes themselves its host. Each change of the cap is recorded, and no change takes away a club's last host.
 - A season that has ended never changes, and nor do its games.
 
 About privacy: a club's saved rows are opened only for a current member, apart from the rules above and the lookup of an invitation, which needs the right code. That each query asks on behalf of its real caller is only tested.
