@@ -96,7 +96,24 @@ pub proof fn no_marathon_passes_the_cap(seats: [Seat], minutes: Minutes, cap: St
 }
 
 // The place as people say it, so that whoever follows two joint winners is third.
-pub fn rank(seats: [Seat], place: Place) -> Int { 1 + seats.count(other => other.place < place) }
+pub fn rank(seats: [Seat], place: Place) -> Int {
+  // From this rank to the last, there's just room for those who tied here or finished behind.
+  claim seats.size - result + 1 == seats.count(other => other.place >= place)
+  claim (result == 1) == is_unbeaten(seats, place)
+
+  1 + seats.count(other => other.place < place)
+}
+
+pub spec fn is_unbeaten(seats: [Seat], place: Place) -> Bool {
+  every other in seats { place <= other.place }
+}
+
+// Nobody is shown level with, or behind, someone they beat.
+pub proof fn ranks_follow_the_finish(seats: [Seat], one: Seat, other: Seat) {
+  claim if seats.has(one) {
+    (rank(seats, one.place) < rank(seats, other.place)) == (one.place < other.place)
+  }
+}
 
 // ## Wins
 
@@ -108,9 +125,36 @@ claim every size in 1..=max_players { parts_per_win % size == 0 }
 
 // Those who tie for first share one win.
 pub fn win_parts(seats: [Seat], place: Place) -> Int {
+  claim 0 <= result <= parts_per_win
+  claim if not is_unbeaten(seats, place) { result == 0 }
+  claim if is_unbeaten(seats, place) and seats.size <= max_players {
+    result * seats.count(other => other.place == place) == parts_per_win
+  }
+
   if rank(seats, place) > 1 { return 0 }
   parts_per_win / seats.count(other => other.place == place)
 }
 
 // What luck alone would give each player.
-pub fn expected_parts(seats: [Seat]) -> Int { parts_per_win / seats.size }
+pub fn expected_parts(seats: [Seat]) -> Int {
+  claim if seats.size <= max_players { result * seats.size == parts_per_win }
+
+  parts_per_win / seats.size
+}
+
+// However many tie, a game gives exactly one win, and is expected to give exactly one.
+pub proof fn gives_one_win(seats: [Seat]) {
+  require 1 <= seats.size <= max_players
+  claim seats.sum(seat => win_parts(seats, seat.place)) == parts_per_win
+  claim seats.sum(_ => expected_parts(seats)) == parts_per_win
+
+  winner = seats.min_by(seat => seat.place) else never
+  sum_scaled(
+    seats,
+    win_parts(seats, winner.place),
+    seat => Int(seat.place == winner.place),
+    seat => win_parts(seats, seat.place),
+  )
+  prove seats.sum(seat => Int(seat.place == winner.place))
+    == seats.count(seat => seat.place == winner.place)
+}
