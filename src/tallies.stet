@@ -1,7 +1,8 @@
 // Adds up a season's games. Everything here works on plain values.
 import time
 import unicode
-import ../share/scoring { Seat, Stake }
+import ../share/scoring { parts_per_win, Seat, Stake }
+import ./game { Game, Report }
 import ./ledger { Entry }
 
 // How one player did in one counted game.
@@ -19,71 +20,139 @@ pub data Tally { games: Int, points: Int, win_parts: Int, expected_parts: Int }
 pub data PlayerTally { player_id: Text, tally: Tally, outcomes: List<Outcome> }
 pub data TitleTally { title: Text, tally: Tally }
 
-// What the rules say that a game is worth to a player.
-spec fn worth(entry: Entry, cap: Stake, player_id: Str) -> Int {
-  (game, seats) = (entry.game, entry.game.report.seats)
-  if game.confirmer_id is none or game.strike is not none { return 0 }
-  stake = scoring.stake_for(game.report.minutes, cap)
-  seats.sum(seat => if seat.player_id == player_id {
-    scoring.points(seats, stake, seat.place)
-  } else {
-    0
+// ## What the rules say
+// Only claims use these. They're written apart from the code, so that one slip can't change both.
+
+// The four things that a Tally adds up.
+pub type Figure = games | points | wins | expected_wins
+
+pub spec fn counts(game: Game) -> Bool { game.confirmer_id is not none and game.strike is none }
+
+spec fn seat_worth(report: Report, cap: Stake, seat: Seat, figure: Figure) -> Int {
+  match figure {
+    :games => 1
+    :points => scoring.points(report.seats, scoring.stake_for(report.minutes, cap), seat.place)
+    :wins => scoring.win_parts(report.seats, seat.place)
+    :expected_wins => scoring.expected_parts(report.seats)
+  }
+}
+
+// What a game adds to one player's tally.
+pub spec fn worth(game: Game, cap: Stake, player_id: Str, figure: Figure) -> Int {
+  if not counts(game) { return 0 }
+  game.report.seats.sum(seat => {
+    if seat.player_id == player_id { seat_worth(game.report, cap, seat, figure) } else { 0 }
   })
 }
 
-spec fn total_for(outcomes: [Outcome], player_id: Str) -> Int {
-  outcomes.sum(outcome => if outcome.player_id == player_id { outcome.points } else { 0 })
+// What a game adds to everyone's tallies together.
+pub spec fn table_worth(game: Game, figure: Figure) -> Int {
+  if not counts(game) { return 0 }
+  match figure {
+    :games => game.report.seats.size
+    :points => 0
+    :wins | :expected_wins => parts_per_win
+  }
 }
 
-// Has everyone who has played in a counted game.
+pub spec fn season_total(entries: [Entry], cap: Stake, player_id: Str, figure: Figure) -> Int {
+  entries.sum(entry => worth(entry.game, cap, player_id, figure))
+}
+
+pub spec fn Tally.amount(self, figure: Figure) -> Int {
+  match figure {
+    :games => @games
+    :points => @points
+    :wins => @win_parts
+    :expected_wins => @expected_parts
+  }
+}
+
+spec fn Outcome.amount(self, figure: Figure) -> Int {
+  match figure {
+    :games => 1
+    :points => @points
+    :wins => @win_parts
+    :expected_wins => @expected_parts
+  }
+}
+
+spec fn total_for(outcomes: [Outcome], player_id: Str, figure: Figure) -> Int {
+  outcomes.sum(outcome => if outcome.player_id == player_id { outcome.amount(figure) } else { 0 })
+}
+
+// ## Adding up
+
 pub fn by_player(entries: [Entry], cap: Stake) -> List<PlayerTally> {
-  claim every player in result {
-    player.tally.points == entries.sum(entry => worth(entry, cap, player.player_id))
+  claim every figure: Figure {
+    every player in result {
+      player.tally.amount(figure) == season_total(entries, cap, player.player_id, figure)
+    }
   }
 
-  // Nobody who has points is left out, and no point is made or lost on the way to the standings.
+  // Everyone who has played in a counted game is here once, and nobody else is.
   claim every id: Text {
-    if entries.sum(entry => worth(entry, cap, id)) != 0 {
-      any player in result { player.player_id == id }
-    }
+    result.count(player => player.player_id == id)
+      == Int(season_total(entries, cap, id, :games) > 0)
+  }
+
+  // No point or win is made or lost on the way to the standings.
+  claim every figure: Figure {
+    result.sum(player => player.tally.amount(figure))
+      == entries.sum(entry => table_worth(entry.game, figure))
   }
 
   claim result.sum(player => player.tally.points) == 0
 
   outcomes = all_outcomes(entries, cap)
   groups = outcomes.group_by(outcome => copy outcome.player_id)
-  proof sum_by_groups(
-    outcomes,
-    outcome => copy outcome.player_id,
-    groups,
-    outcome => outcome.points,
-  )
-  prove every id, own in groups {
-    own.sum(outcome => outcome.points) == total_for(outcomes, id)
+  prove every figure: Figure {
+    groups.entry_list().sum(group => group.value.sum(outcome => outcome.amount(figure)))
+      == outcomes.sum(outcome => outcome.amount(figure))
   } by {
-    filter_sum(outcomes, outcome => outcome.player_id == id, outcome => outcome.points)
+    sum_by_groups(
+      outcomes,
+      outcome => copy outcome.player_id,
+      groups,
+      outcome => outcome.amount(figure),
+    )
   }
 
-  prove every id: Text { groups.has(id) or total_for(outcomes, id) == 0 }
-  players =
-    groups.map((player_id, own) => PlayerTally { player_id, tally: Tally(own), outcomes: own })
-  prove players.map(player => player.tally.points)
-    == groups.entry_list().map(group => group.value.sum(outcome => outcome.points))
-  prove players.map(player => player.tally.points).sum() == 0
-  players
+  prove every id, own in groups {
+    every figure: Figure {
+      own.sum(outcome => outcome.amount(figure)) == total_for(outcomes, id, figure)
+    }
+  } by {
+    filter_sum(outcomes, outcome => outcome.player_id == id, outcome => outcome.amount(figure))
+  }
+
+  prove every id: Text { groups.has(id) or total_for(outcomes, id, :games) == 0 }
+  groups.map((player_id, own) => PlayerTally { player_id, tally: Tally(own), outcomes: own })
 }
 
 fn all_outcomes(entries: [Entry], cap: Stake) -> List<Outcome> {
-  claim result.sum(outcome => outcome.points) == 0
-  claim every id: Text {
-    total_for(result, id) == entries.sum(entry => worth(entry, cap, id))
+  claim every figure: Figure {
+    result.sum(outcome => outcome.amount(figure))
+      == entries.sum(entry => table_worth(entry.game, figure))
+  }
+
+  claim every figure: Figure {
+    every id: Text {
+      total_for(result, id, figure) == season_total(entries, cap, id, figure)
+    }
   }
 
   var outcomes = List<Outcome>()
   for done, next in entries {
-    invariant outcomes.sum(outcome => outcome.points) == 0
-    invariant every id: Text {
-      total_for(outcomes, id) == entries[..done].sum(entry => worth(entry, cap, id))
+    invariant every figure: Figure {
+      outcomes.sum(outcome => outcome.amount(figure))
+        == entries[..done].sum(entry => table_worth(entry.game, figure))
+    }
+
+    invariant every figure: Figure {
+      every id: Text {
+        total_for(outcomes, id, figure) == season_total(entries[..done], cap, id, figure)
+      }
     }
 
     outcomes.append(outcomes_of(next, cap))
@@ -93,13 +162,50 @@ fn all_outcomes(entries: [Entry], cap: Stake) -> List<Outcome> {
 }
 
 fn outcomes_of(entry: Entry, cap: Stake) -> List<Outcome> {
-  claim result.sum(outcome => outcome.points) == 0
-  claim every id: Text { total_for(result, id) == worth(entry, cap, id) }
+  claim every figure: Figure {
+    result.sum(outcome => outcome.amount(figure)) == table_worth(entry.game, figure)
+  }
+
+  claim every figure: Figure {
+    every id: Text {
+      total_for(result, id, figure) == worth(entry.game, cap, id, figure)
+    }
+  }
 
   if entry.game.status() is not :counted { return [] }
   stake = scoring.stake_for(entry.game.report.minutes, cap)
-  proof scoring.adds_up_to_zero(entry.game.report.seats, stake)
-  entry.game.report.seats.map(seat => Outcome(entry, stake, seat))
+  prove every figure: Figure {
+    entry.game.report.seats.sum(seat => seat_worth(entry.game.report, cap, seat, figure))
+      == table_worth(entry.game, figure)
+  } by {
+    seats_add_up(entry.game, cap, figure)
+  }
+
+  outcomes = entry.game.report.seats.map(seat => Outcome(entry, stake, seat))
+  prove every figure: Figure {
+    every at, seat in entry.game.report.seats {
+      outcomes[at].player_id == seat.player_id
+        and outcomes[at].amount(figure) == seat_worth(entry.game.report, cap, seat, figure)
+    }
+  }
+
+  prove every figure: Figure {
+    outcomes.sum(outcome => outcome.amount(figure))
+      == entry.game.report.seats.sum(seat => seat_worth(entry.game.report, cap, seat, figure))
+  }
+
+  outcomes
+}
+
+proof fn seats_add_up(game: Game, cap: Stake, figure: Figure) {
+  require counts(game)
+  claim game.report.seats.sum(seat => seat_worth(game.report, cap, seat, figure))
+      == table_worth(game, figure) by {
+    cases figure
+  }
+
+  scoring.adds_up_to_zero(game.report.seats, scoring.stake_for(game.report.minutes, cap))
+  scoring.gives_one_win(game.report.seats)
 }
 
 fn Outcome.new(entry: Entry, stake: Stake, seat: Seat) -> Outcome {
@@ -116,6 +222,10 @@ fn Outcome.new(entry: Entry, stake: Stake, seat: Seat) -> Outcome {
 }
 
 fn Tally.new(outcomes: [Outcome]) -> Tally {
+  claim every figure: Figure {
+    result.amount(figure) == outcomes.sum(outcome => outcome.amount(figure))
+  }
+
   Tally {
     games: outcomes.size,
     points: outcomes.sum(outcome => outcome.points),
