@@ -101,7 +101,7 @@ export mutation end(
   ledger = Ledger(db, host, number)
   seen.check_unchanged(Outlook(ledger))
 
-  champion_ids = Standings(ledger).leaders().map(leader => copy leader.id)
+  champion_ids = standings.champion_ids(ledger)
   next = Season { name: next_name, cap: season.cap, started_at: tx.now }
   club = Club { ..access.club(db, host), open_season: number + 1 }
   db.seasons.put((club_id, number), Private(club_id, Season {

@@ -1,0 +1,77 @@
+// The lemmas behind the claims in standings.stet.
+part of standings
+
+// Making a row for each player, and sorting those, changes no count or sum.
+proof fn rows_match_players(players: [PlayerTally], rows: [Standing], ranked: [Standing]) {
+  require rows.size == players.size and is_permutation(ranked, rows)
+  require every at, row in rows {
+    row.id == players[at].player_id and row.tally == players[at].tally
+  }
+
+  claim every id: Text {
+    ranked.count(row => row.id == id) == players.count(player => player.player_id == id)
+  } by {
+    prove rows.count(row => row.id == id) == players.count(player => player.player_id == id)
+  }
+
+  claim every points: Int {
+    ranked.count(row => row.tally.points > points)
+      == players.count(player => player.tally.points > points)
+  } by {
+    prove rows.count(row => row.tally.points > points)
+      == players.count(player => player.tally.points > points)
+  }
+
+  claim every figure: Figure {
+    ranked.sum(row => row.tally.amount(figure))
+      == players.sum(player => player.tally.amount(figure))
+  } by {
+    prove rows.sum(row => row.tally.amount(figure))
+      == players.sum(player => player.tally.amount(figure))
+  }
+}
+
+proof fn ranks_follow_points(rows: [Standing]) {
+  require every row in rows {
+    row.rank == 1 + rows.count(other => other.tally.points > row.tally.points)
+  }
+
+  claim every one in rows {
+    every other in rows {
+      (one.rank < other.rank) == (one.tally.points > other.tally.points)
+    }
+  }
+}
+
+proof fn counted_games_give_the_wins(entries: [Entry]) {
+  spec wins = entries.count(entry => tallies.counts(entry.game)) * parts_per_win
+  claim entries.sum(entry => tallies.table_worth(entry.game, :wins)) == wins
+  claim entries.sum(entry => tallies.table_worth(entry.game, :expected_wins)) == wins
+}
+
+proof fn first_place_has_most_points(ledger: Ledger, rows: [Standing], id: Text) {
+  require every other: Text {
+    rows.count(row => row.id == other) == Int(has_played(ledger, other))
+  }
+
+  require every row in rows { row.tally.amount(:points) == total(ledger, row.id, :points) }
+  require every row in rows {
+    row.rank == 1 + rows.count(other => other.tally.points > row.tally.points)
+  }
+
+  claim (any row in rows { row.id == id and row.rank == 1 }) == has_most_points(ledger, id)
+
+  prove every other: Text {
+    has_played(ledger, other) == any row in rows { row.id == other }
+  } by {
+    count_range(rows, row => row.id == other)
+  }
+
+  prove every row in rows {
+    (row.rank == 1) == every other in rows { other.tally.points <= row.tally.points }
+  } by {
+    count_range(rows, it => it.tally.points > row.tally.points)
+  }
+
+  prove every row in rows { has_played(ledger, row.id) }
+}
