@@ -8,8 +8,23 @@ pub data Entry { id: Text, game: Game }
 // The entries are in the order of their days, and within a day in the order that they were logged.
 pub data Ledger { number: Int, season: Season, roster: Map<Text, Member>, entries: List<Entry> }
 
+// The ledger has that season as it's saved, each of its games once, and nothing else.
+pub spec fn Ledger.is_from(self, db: State, club_id: Str, season: Int?) -> Bool {
+  (season == @number or (season is none and db.saved_club(club_id)?.open_season == @number))
+    and db.saved_season(club_id, @number) == @season
+    and (every entry in @entries { db.saved_game(club_id, entry.id) == entry.game })
+    and (every i in 0..@entries.size {
+      every j in 0..i { @entries[i].id != @entries[j].id }
+    })
+    and every id: Text {
+      @entries.any(entry => entry.id == id) == (db.saved_game(club_id, id)?.season == @number)
+    }
+}
+
 // With no number, this is the open season.
 pub fn Ledger.new(db: State, viewer: Viewer, season: Int?) -> Ledger {
+  claim if succeeds { result.is_from(db, viewer.club_id(), season) }
+
   number = season else access.club(db, viewer).open_season
   var entries = access.game_ids(db, viewer, number)
     .map(id => Entry { id, game: access.game_to_read(db, viewer, id) })

@@ -95,6 +95,19 @@ export mutation end(
   seen: Seen<Outlook>,
   next_name: Name,
 ) {
+  // The champions that it saves are just those with the most points from the season's saved games.
+  claim if succeeds {
+    db.saved_season(club_id, seen.value.number) is some(ended)
+      and ended.ended_at is not none
+      and any final: Ledger {
+        final.is_from(old db, club_id, seen.value.number)
+          and ended.cap == final.season.cap
+          and every id: Text {
+            ended.champion_ids.has(id) == standings.has_most_points(final, id)
+          }
+      }
+  }
+
   host = access.host(db, tx.user_id, club_id)
   number = seen.value.number
   season = access.season_to_change(db, host, number)

@@ -68,6 +68,19 @@ pub fn State.save_game(edit self, club_id: Str, id: Str, take game: Game) {
   @games.put((club_id, id), Private(club_id, game))
 }
 
+// What a claim sees of a club's rows. No code can call these.
+pub spec fn State.saved_club(self, club_id: Str) -> Club? {
+  (try @clubs.row(club_id)).read(private_rows.read_as(club_id))
+}
+
+pub spec fn State.saved_season(self, club_id: Str, number: Int) -> Season? {
+  (try @seasons.row((club_id, number))).read(private_rows.read_as(club_id))
+}
+
+pub spec fn State.saved_game(self, club_id: Str, id: Str) -> Game? {
+  (try @games.row((club_id, id))).read(private_rows.read_as(club_id))
+}
+
 pub const database = saved_state.Database<State>.new()
 
 // Users sign in with an email address that they've shown is theirs. Their session is in a cookie.
