@@ -15,6 +15,8 @@ pub fn Report.is_seated(self, player_id: Str) -> Bool {
 }
 
 pub fn Report.seats_each_once(self) -> Bool {
+  claim result == every id: Text { @seats.count(seat => seat.player_id == id) <= 1 }
+
   @seats.all(seat => @seats.count(other => other.player_id == seat.player_id) == 1)
 }
 

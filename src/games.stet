@@ -9,6 +9,7 @@ import ./ledger { Entry, Ledger }
 import ./permissions
 import ./reporting { Report }
 import ./state { State }
+import ./tallies
 
 pub type Status = game.Status
 pub type GameAction = permissions.GameAction
@@ -31,6 +32,24 @@ pub data GameView {
   allowed: List<GameAction>,
 }
 
+// The card has the game's players, and if it says that the game counts, it gives each of them just
+// what the game adds to their total in the standings.
+spec fn GameView.agrees_with(self, saved: Game, cap: Stake) -> Bool {
+  (@status is :counted) == tallies.counts(saved)
+    and is_permutation(@finishers.map(it => it.id), saved.report.seats.map(seat => seat.player_id))
+    and @finishers.sum(it => it.points) == 0
+    and (@status is not :counted or every id: Text {
+      @finishers.sum(it => if it.id == id { it.points } else { 0 })
+        == tallies.worth(saved, cap, id, :points)
+    })
+}
+
+spec fn GameView.is_from(self, db: State, club_id: Str) -> Bool {
+  db.saved_game(club_id, @id) is some(saved)
+    and db.saved_season(club_id, saved.season) is some(season)
+    and @agrees_with(saved, season.cap)
+}
+
 pub type Filter = everything | mine | waiting | disputed
 
 pub data GamePage { games: List<GameView>, page: Size, page_count: Size }
@@ -42,6 +61,8 @@ pub data Shelf { cap: Stake, games: List<ShelfGame> }
 const page_size = 12
 
 export query one(user: User, db: State, club_id: Text, id: Text) -> GameView {
+  claim if succeeds { result.id == id and result.is_from(db, club_id) }
+
   viewer = access.member(db, user.id, club_id)
   saved = access.game_to_read(db, viewer, id)
   describe(Ledger(db, viewer, saved.season), viewer, id, saved)
@@ -57,6 +78,10 @@ export query list(
   search: Text,
   page: Int,
 ) -> GamePage {
+  claim if succeeds {
+    every card in result.games { card.is_from(db, club_id) }
+  }
+
   viewer = access.member(db, user.id, club_id)
   ledger = Ledger(db, viewer, season)
   found = ledger.entries.reversed().filter(entry => {
@@ -84,6 +109,10 @@ fn passes(saved: Game, filter: Filter, viewer: Viewer) -> Bool {
 
 // The games that the user can confirm, and those of their own that someone has objected to.
 export query to_do(user: User, db: State, club_id: Text) -> List<GameView> {
+  claim if succeeds {
+    every card in result { card.is_from(db, club_id) }
+  }
+
   viewer = access.member(db, user.id, club_id)
   ledger = Ledger(db, viewer, none)
   waiting_on(ledger, viewer).map(entry => describe(ledger, viewer, entry.id, entry.game))
@@ -117,6 +146,8 @@ export query shelf(user: User, db: State, club_id: Text) -> Shelf {
 }
 
 fn describe(ledger: Ledger, viewer: Viewer, id: Str, saved: Game) -> GameView {
+  claim result.id == id and result.agrees_with(saved, ledger.season.cap)
+
   stake = scoring.stake_for(saved.report.minutes, ledger.season.cap)
   GameView {
     id,
@@ -135,7 +166,18 @@ fn describe(ledger: Ledger, viewer: Viewer, id: Str, saved: Game) -> GameView {
 }
 
 fn finishers(ledger: Ledger, report: Report, stake: Stake) -> List<Finisher> {
-  report.seats.sorted_by(seat => seat.place).map(seat => Finisher {
+  claim is_permutation(result.map(it => it.id), report.seats.map(seat => seat.player_id))
+  claim result.sum(it => it.points) == 0
+  claim every id: Text {
+    result.sum(it => if it.id == id { it.points } else { 0 }) == report.seats.sum(seat => {
+      if seat.player_id == id { scoring.points(report.seats, stake, seat.place) } else { 0 }
+    })
+  }
+
+  proof scoring.adds_up_to_zero(report.seats, stake)
+  in_order = report.seats.sorted_by(seat => seat.place)
+  proof permutation_map(in_order, report.seats, seat => seat.player_id)
+  in_order.map(seat => Finisher {
     id: seat.player_id,
     name: ledger.name_of(seat.player_id),
     place: seat.place,

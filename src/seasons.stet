@@ -102,6 +102,7 @@ export mutation end(
       and any final: Ledger {
         final.is_from(old db, club_id, seen.value.number)
           and ended.cap == final.season.cap
+          and ended.cap_changes == final.season.cap_changes
           and every id: Text {
             ended.champion_ids.has(id) == standings.has_most_points(final, id)
           }
