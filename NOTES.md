@@ -19,15 +19,16 @@ Each has the answer that the app gives today.
 5. A game counts only once it's confirmed, and only while it isn't struck out.
 
 ### Games
-6. Only someone who played, other than the reporter, can confirm a game, and only in their own name. A host is no exception.
+6. Only someone who played, other than the reporter, can confirm a game, and only in their own name. A host is no exception. A confirmation is never taken back or replaced.
 7. A game is logged by someone who played in it, in their own name. It has 2 to 20 players from the club, and nobody is seated twice.
 8. Only its reporter can correct or withdraw a game, and nobody can once it's confirmed.
-9. Only a host can strike a game out, or restore it.
+9. Only a host can strike a game out, in their own name, or restore it.
+10. Only someone who played, other than the reporter, can object to a game, and each has at most one objection to it. Nobody writes, edits or erases another's, except that they all go when the game is corrected or withdrawn.
 
 ### Seasons and clubs
-10. Only a host can set the cap, or end a season. Every change of the cap is recorded, with the name of whoever made it.
-11. Once a season has ended, neither it nor any of its games ever changes.
-12. Only a host can change the club, give a role or remove someone else. A club always has a host.
+11. Only a host can set the cap, or end a season. Every change of the cap is recorded, with the name of whoever made it.
+12. Once a season has ended, neither it nor any of its games ever changes.
+13. Only a host can change the club, give a role or remove someone else. A club always has a host.
 
 ### Who sees what
 | Who | Sees | Does |

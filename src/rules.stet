@@ -110,13 +110,14 @@ pub fn players_are_from_the_club(before: State, after: State) -> Bool {
   })
 }
 
-// This also keeps a confirmation from being taken back, or from being logged along with its game.
+// This also keeps a confirmation from being taken back, replaced, or logged along with its game.
 pub fn only_opponents_confirm(before: State, after: State, user_id: Str) -> Bool {
   after.games.all_changes(before.games, ((club_id, _), was, now) => {
     game = opened(club_id, now) else return true
     earlier = opened(club_id, was) else return game.confirmer_id is none
     game.confirmer_id == earlier.confirmer_id
-      or (game.confirmer_id == user_id
+      or (earlier.confirmer_id is none
+        and game.confirmer_id == user_id
         and earlier.report.is_seated(user_id)
         and earlier.reporter_id != user_id)
   })
@@ -136,7 +137,32 @@ pub fn only_reporters_correct(before: State, after: State, user_id: Str) -> Bool
 
 pub fn only_hosts_strike(before: State, after: State, user_id: Str) -> Bool {
   after.games.all_changes(before.games, ((club_id, _), was, now) => {
-    opened(club_id, was)?.strike == opened(club_id, now)?.strike
-      or role_in(before, club_id, user_id) is :host
+    strike = opened(club_id, now)?.strike
+    strike == opened(club_id, was)?.strike
+      or (role_in(before, club_id, user_id) is :host
+        and (strike is none or strike?.author_id == user_id))
+  })
+}
+
+// ## Objections
+
+// The others' objections go only with the report that they were about, when that's corrected or
+// withdrawn.
+pub fn objections_are_their_authors(before: State, after: State, user_id: Str) -> Bool {
+  after.games.all_changes(before.games, ((club_id, _), was, now) => {
+    game = opened(club_id, now) else return true
+    earlier = opened(club_id, was) else return game.objections.is_empty()
+    if game.report != earlier.report { return game.objections.is_empty() }
+    game.objections.all(it => it.author_id == user_id or earlier.objections.has(it))
+      and earlier.objections.all(it => it.author_id == user_id or game.objections.has(it))
+  })
+}
+
+pub fn only_opponents_object(before: State, after: State, user_id: Str) -> Bool {
+  after.games.all_changes(before.games, ((club_id, _), was, now) => {
+    game = opened(club_id, now) else return true
+    is_opponent = game.report.is_seated(user_id) and game.reporter_id != user_id
+    opened(club_id, was)?.objections == game.objections
+      or game.objections.count(objection => objection.author_id == user_id) <= Int(is_opponent)
   })
 }

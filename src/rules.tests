@@ -140,6 +140,20 @@ test "only someone who played, other than the reporter, confirms a game" {
   expect not may_save(sample_with(confirmed_by("cy")), other, azul())
 }
 
+// Bo has logged that he beat Cy and Di.
+fn for_three() -> Game {
+  var game = azul()
+  game.report.seats.push(Seat { player_id: "di", place: 3 })
+  game
+}
+
+test "a second opponent can't take over a confirmation" {
+  (by_cy, by_di) =
+    (Game { ..for_three(), confirmer_id: "cy" }, Game { ..for_three(), confirmer_id: "di" })
+  expect may_save(sample_with(for_three()), "di", by_di)
+  expect not may_save(sample_with(by_cy), "di", by_di)
+}
+
 fn longer(take game: Game) -> Game {
   Game { ..game, report: Report { ..game.report, minutes: 90 } }
 }
@@ -161,6 +175,12 @@ test "only a host strikes a game out, or restores it" {
   expect may_save(sample_with(struck), user_id, azul()) == (user_id == "ann")
 }
 
+test "a strike has the name of the host who made it" {
+  by_ann = Game { ..azul(), strike: Remark { author_id: "ann", reason: "Logged twice" } }
+  forged = Game { ..azul(), strike: Remark { author_id: "cy", reason: "Logged twice" } }
+  expect not may_save(sample_with(each(azul(), by_ann)), "ann", forged)
+}
+
 test "a season that has ended never changes" {
   var ended = sample_with(azul())
   set_season(edit ended, Season { ..spring, ended_at: Moment.epoch() })
@@ -168,4 +188,34 @@ test "a season that has ended never changes" {
   expect not may_save(ended, "cy", confirmed_by("cy"))
   expect not allows(ended, "bo", db => db.games.remove(("club", "game")))
   expect not allows(ended, "bo", db => db.save_game("club", "late", azul()))
+}
+
+// ## Objections
+
+fn disputed_by(authors: [Str], reason: Str = "I won") -> Game {
+  Game { ..for_three(), objections: authors.map(author_id => Remark { author_id, reason }) }
+}
+
+test "nobody writes or erases someone else's objection" {
+  user_id = each("ann", "bo", "cy", "di")
+  (calm, disputed) = (sample_with(for_three()), sample_with(disputed_by(["cy"])))
+  expect may_save(calm, user_id, disputed_by(["cy"])) == (user_id == "cy")
+  expect may_save(disputed, user_id, disputed_by(["cy"], reason: "I lost")) == (user_id == "cy")
+  expect may_save(disputed, user_id, for_three()) == (user_id == "cy")
+  expect may_save(disputed, user_id, disputed_by(["cy", "di"])) == (user_id == "di")
+  expect not may_save(disputed, user_id, disputed_by(["di"]))
+  expect not may_save(sample(), user_id, disputed_by(["cy"]))
+}
+
+test "the objections go when their report is corrected or withdrawn" {
+  disputed = sample_with(disputed_by(["cy", "di"]))
+  expect may_save(disputed, "bo", longer(for_three()))
+  expect not may_save(disputed, "bo", longer(disputed_by(["cy", "di"])))
+  expect allows(disputed, "bo", db => db.games.remove(("club", "game")))
+}
+
+test "only someone who played, other than the reporter, objects, and only once" {
+  (user_id, calm) = (each("ann", "bo", "cy"), sample_with(for_three()))
+  expect may_save(calm, user_id, disputed_by([user_id])) == (user_id == "cy")
+  expect not may_save(calm, user_id, disputed_by([user_id, user_id]))
 }

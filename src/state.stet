@@ -170,9 +170,21 @@ pub State is saved_state.Stored {
     proved require kept_reports
 
     kept_strikes = tx.keeps_rule(
-      "only a host strikes a game out, or restores it",
+      "only a host strikes a game out, in their own name, or restores it",
       rules.only_hosts_strike(before, after, user_id),
     )
     proved require kept_strikes
+
+    kept_objections = tx.keeps_rule(
+      "nobody writes or erases someone else's objection",
+      rules.objections_are_their_authors(before, after, user_id),
+    )
+    proved require kept_objections
+
+    kept_objectors = tx.keeps_rule(
+      "only someone who played, other than the reporter, objects, and only once",
+      rules.only_opponents_object(before, after, user_id),
+    )
+    proved require kept_objectors
   }
 }

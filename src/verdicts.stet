@@ -13,6 +13,7 @@ export mutation confirm(edit db: State, edit tx: Tx, club_id: Text, id: Text, se
   var saved = as_seen(db, tx.user_id, club_id, id, seen, :confirm)
   saved.confirmer_id = tx.user_id
   saved.objections.retain(objection => objection.author_id != tx.user_id)
+  prove saved.objections.count(objection => objection.author_id == tx.user_id) == 0
   db.save_game(club_id, id, saved)
 }
 
