@@ -126,16 +126,27 @@ pub fn season_to_change(db: State, viewer: Viewer, number: Int) -> Season {
 // The ids are in the order that the games were logged.
 pub fn game_ids(db: State, viewer: Viewer, number: Int) -> List<Text> {
   claim every id: Text {
-    if db.saved_game(viewer.club_id(), id) is some(found) { result.has(id) == (found.season == number) }
+    if db.saved_game(viewer.club_id(), id) is some(found) {
+      result.has(id) == (found.season == number)
+    }
   }
-  claim every i in 0..result.size { every j in 0..i { result[i] != result[j] } }
+
+  claim every i in 0..result.size {
+    every j in 0..i { result[i] != result[j] }
+  }
 
   keys = db.games.all_with_key(it => it.season, (viewer.club_id(), number)).keys()
   prove every key in keys { key.0 == viewer.club_id() }
-  prove every i in 0..keys.size { every j in 0..i { keys[i] != keys[j] } }
-  prove every id: Text {
-    if db.saved_game(viewer.club_id(), id) is some(found) { keys.has((viewer.club_id(), id)) == (found.season == number) }
+  prove every i in 0..keys.size {
+    every j in 0..i { keys[i] != keys[j] }
   }
+
+  prove every id: Text {
+    if db.saved_game(viewer.club_id(), id) is some(found) {
+      keys.has((viewer.club_id(), id)) == (found.season == number)
+    }
+  }
+
   keys.map(key => copy key.1)
 }
 

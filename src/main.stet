@@ -22,6 +22,7 @@ claim never uses private_rows.read_as except [
   access.viewer_for,
   access.invited_to,
   state.State.rules,
+  state.State.invariants,
 ]
 
 fn main() {

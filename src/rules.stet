@@ -1,5 +1,5 @@
-// The tests behind `State.rules`. Each compares the State from before a change with the one after
-// it, and `user_id` is whoever made the change.
+// The tests behind `State.rules` and `State.invariants`. Each compares the State from before a
+// change with the one after it, and `user_id` is whoever made the change.
 import server/private_rows { Private }
 import ./game { Game }
 import ./state { Role, State }
@@ -45,6 +45,11 @@ pub fn a_host_is_left(before: State, after: State, user_id: Str) -> Bool {
   })
 }
 
+// Games and titles name people by id, so an old table couldn't be drawn without their rows.
+pub fn members_are_remembered(before: State, after: State) -> Bool {
+  after.roster.all_changes(before.roster, (_, _, now) => now is not none)
+}
+
 // ## Seasons
 
 pub fn only_hosts_change_seasons(before: State, after: State, user_id: Str) -> Bool {
@@ -80,8 +85,11 @@ pub fn ended_seasons_are_final(before: State, after: State) -> Bool {
 // Whether the game, if there is one, is in a season that exists and hasn't ended.
 fn may_change(db: State, club_id: Str, row: Private<Game>?) -> Bool {
   game = opened(club_id, row) else return true
-  opened(club_id, db.seasons.get((club_id, game.season))) is some(season)
-    and season.ended_at is none
+  is_open(db, club_id, game.season)
+}
+
+fn is_open(db: State, club_id: Str, number: Int) -> Bool {
+  opened(club_id, db.seasons.get((club_id, number))) is some(season) and season.ended_at is none
 }
 
 // ## Games
@@ -165,4 +173,34 @@ pub fn only_opponents_object(before: State, after: State, user_id: Str) -> Bool 
     opened(club_id, was)?.objections == game.objections
       or game.objections.count(objection => objection.author_id == user_id) <= Int(is_opponent)
   })
+}
+
+// ## Invariants
+
+// A row with another owner couldn't be opened, so the rules above would take it to be missing.
+pub fn rows_are_their_clubs(before: State, after: State) -> Bool {
+  after.clubs.all_changes(before.clubs, (club_id, _, now) => is_owned_by(club_id, now))
+    and after.roster.all_changes(before.roster, (key, _, now) => is_owned_by(key.0, now))
+    and after.seasons.all_changes(before.seasons, (key, _, now) => is_owned_by(key.0, now))
+    and after.games.all_changes(before.games, (key, _, now) => is_owned_by(key.0, now))
+}
+
+fn is_owned_by<T>(club_id: Str, row: Private<T>?) -> Bool { row is none or row?.owner == club_id }
+
+// A change to a club can break this too, for the season that it did name or the one that it does.
+pub fn one_season_is_open(before: State, after: State) -> Bool {
+  after.seasons.all_changes(
+    before.seasons,
+    ((club_id, number), _, _) => is_open_if_named(after, club_id, number),
+  )
+    and after.clubs.all_changes(before.clubs, (club_id, was, now) => {
+      is_open_if_named(after, club_id, opened(club_id, was)?.open_season)
+        and is_open_if_named(after, club_id, opened(club_id, now)?.open_season)
+    })
+}
+
+// Whether the season is open if its club names it as the open one, and only then.
+fn is_open_if_named(db: State, club_id: Str, season: Int?) -> Bool {
+  number = season else return true
+  is_open(db, club_id, number) == (opened(club_id, db.clubs.get(club_id))?.open_season == number)
 }

@@ -19,23 +19,36 @@ fn sample() -> State {
 
 const spring = Season { name: "Spring", cap: 8, started_at: Moment.epoch() }
 
-fn set_season(edit db: State, season: Season) {
-  db.seasons.put(("club", 1), Private("club", season))
+const spring_ended = Season { ..spring, ended_at: Moment.epoch() }
+
+fn set_season(edit db: State, season: Season, number: Int = 1, club_id: Str = "club") {
+  db.seasons.put((club_id, number), Private(club_id, season))
 }
 
-fn name_club(edit db: State, id: Str, name: Str) {
-  db.clubs.put(id, Private(id, Club { name, invite_code: "code" }))
+fn name_club(edit db: State, id: Str, name: Str, open_season: Int = 1) {
+  db.clubs.put(id, Private(id, Club { name, invite_code: "code", open_season }))
+}
+
+fn end_spring(edit db: State) {
+  set_season(edit db, spring_ended)
+  set_season(edit db, spring, number: 2)
+  name_club(edit db, "club", "Meeples", open_season: 2)
 }
 
 fn set_role(edit db: State, id: Str, role: Role, club_id: Str = "club") {
   db.roster.put((club_id, id), Private(club_id, Member { name: id, role }))
 }
 
-fn allows(before: State, user_id: Str, change: fn(edit State)) -> Bool {
+// Returns the name of the first rule that the change breaks.
+fn broken_rule(before: State, user_id: Str, change: fn(edit State)) -> Text? {
   var after = copy before, tx = saved_state.fake_tx(user_id, Moment.epoch())
   change(edit after)
   saved_state.run_rules(before, after, edit tx)
-  tx.broken_rule is none
+  tx.broken_rule.map(broken => Text(broken.text()))
+}
+
+fn allows(before: State, user_id: Str, change: fn(edit State)) -> Bool {
+  broken_rule(before, user_id, change) is none
 }
 
 test "nobody names someone else's account" {
@@ -46,10 +59,12 @@ test "nobody names someone else's account" {
 test "only a host changes a club" {
   expect allows(sample(), "ann", db => name_club(edit db, "club", "Pawns"))
   expect not allows(sample(), each("bo", "ed", "mal"), db => name_club(edit db, "club", "Pawns"))
-  expect not allows(sample(), "mal", db => name_club(edit db, "new", "Pawns"))
+  expect broken_rule(sample(), "mal", db => name_club(edit db, "new", "Pawns"))
+    == "only a host changes a club"
   expect allows(sample(), "mal", db => {
     name_club(edit db, "new", "Pawns")
     set_role(edit db, "mal", :host, club_id: "new")
+    set_season(edit db, spring, club_id: "new")
   })
 }
 
@@ -63,7 +78,20 @@ test "only a host gives a role, or removes someone else" {
 
 test "a club always has a host" {
   expect not allows(sample(), "ann", db => set_role(edit db, "ann", each(:player, :former)))
-  expect not allows(sample(), "ann", db => db.roster.remove(("club", "ann")))
+  expect broken_rule(sample(), "ann", db => db.roster.remove(("club", "ann")))
+    == "a club always has a host"
+}
+
+test "a member's row is never removed" {
+  expect not allows(sample(), each("ann", "bo"), db => db.roster.remove(("club", each("bo", "ed"))))
+}
+
+test "a row's owner is its club" {
+  hidden = Private("other", Member { name: "Bo", role: :player })
+  expect broken_rule(sample(), "ann", db => db.roster.put(("club", "bo"), hidden))
+    == "a row's owner is its club"
+  expect broken_rule(sample(), "ann", db => db.seasons.put(("club", 2), Private("other", spring)))
+    == "a row's owner is its club"
 }
 
 fn lowered_by(host_id: Str) -> Season {
@@ -84,9 +112,28 @@ test "every change of the cap is recorded" {
 }
 
 test "only a host sets the cap or ends a season" {
-  changed = each(lowered_by("ann"), Season { ..spring, ended_at: Moment.epoch() })
-  expect allows(sample(), "ann", db => set_season(edit db, changed))
-  expect not allows(sample(), each("bo", "mal"), db => set_season(edit db, changed))
+  user_id = each("ann", "bo", "mal")
+  lowered = lowered_by(each("ann", user_id))
+  expect allows(sample(), user_id, db => set_season(edit db, lowered)) == (user_id == "ann")
+  expect allows(sample(), user_id, db => end_spring(edit db)) == (user_id == "ann")
+}
+
+// Ending a season takes three edits, and this tries every choice of them.
+test "a club has exactly one open season" {
+  (ends, adds, moves_on) = (each(false, true), each(false, true), each(false, true))
+  broken = broken_rule(sample(), "ann", db => {
+    if ends { set_season(edit db, spring_ended) }
+    if adds { set_season(edit db, spring, number: 2) }
+    if moves_on { name_club(edit db, "club", "Meeples", open_season: 2) }
+  })
+
+  if ends == adds and adds == moves_on {
+    expect broken is none
+  } else {
+    expect broken == "a club has exactly one open season"
+  }
+
+  expect not allows(sample(), "ann", db => db.clubs.remove("club"))
 }
 
 // ## Games
@@ -183,8 +230,11 @@ test "a strike has the name of the host who made it" {
 
 test "a season that has ended never changes" {
   var ended = sample_with(azul())
-  set_season(edit ended, Season { ..spring, ended_at: Moment.epoch() })
-  expect not allows(ended, "ann", db => set_season(edit db, spring))
+  end_spring(edit ended)
+  changed = each(spring, Season { ..spring_ended, champion_ids: ["ann"] })
+  expect broken_rule(ended, "ann", db => set_season(edit db, changed))
+    == "a season that has ended never changes"
+  expect not may_save(ended, "bo", Game { ..azul(), season: 2 })
   expect not may_save(ended, "cy", confirmed_by("cy"))
   expect not allows(ended, "bo", db => db.games.remove(("club", "game")))
   expect not allows(ended, "bo", db => db.save_game("club", "late", azul()))

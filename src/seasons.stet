@@ -109,6 +109,8 @@ export mutation end(
       }
   }
 
+  claim if succeeds and (old db).has_one_open_season_each() { db.has_one_open_season_each() }
+
   host = access.host(db, tx.user_id, club_id)
   number = seen.value.number
   season = access.season_to_change(db, host, number)

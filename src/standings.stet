@@ -38,7 +38,9 @@ pub data Standings {
 // With no season, this gives the open one's.
 export query of_season(user: User, db: State, club_id: Text, season: Int?) -> Standings {
   claim if succeeds {
-    any ledger: Ledger { ledger.is_from(db, club_id, season) and result == Standings(ledger) }
+    any ledger: Ledger {
+      ledger.is_from(db, club_id, season) and result == Standings(ledger)
+    }
   }
 
   Standings(Ledger(db, access.member(db, user.id, club_id), season))

@@ -81,6 +81,21 @@ pub spec fn State.saved_game(self, club_id: Str, id: Str) -> Game? {
   (try @games.row((club_id, id))).read(private_rows.read_as(club_id))
 }
 
+// Each club's `open_season` exists and hasn't ended, and no other season is open.
+pub spec fn State.has_one_open_season_each(self) -> Bool {
+  every club_id: Text {
+    every number: Int {
+      @is_open(club_id, number) == (@saved_club(club_id)?.open_season == number)
+    }
+  }
+}
+
+pub spec fn State.is_open(self, club_id: Str, number: Int) -> Bool {
+  @saved_season(club_id, number) is some(season) and season.ended_at is none
+}
+
+pub proof fn a_new_server_has_one_open_season_each() { claim State {}.has_one_open_season_each() }
+
 pub const database = saved_state.Database<State>.new()
 
 // Users sign in with an email address that they've shown is theirs. Their session is in a cookie.
@@ -120,6 +135,10 @@ pub State is saved_state.Stored {
     kept_a_host =
       tx.keeps_rule("a club always has a host", rules.a_host_is_left(before, after, user_id))
     proved require kept_a_host
+
+    kept_roster =
+      tx.keeps_rule("a member's row is never removed", rules.members_are_remembered(before, after))
+    proved require kept_roster
 
     kept_seasons = tx.keeps_rule(
       "only a host sets the cap or ends a season",
@@ -186,5 +205,19 @@ pub State is saved_state.Stored {
       rules.only_opponents_object(before, after, user_id),
     )
     proved require kept_objectors
+
+    // `invariants` guards this, and here it's proved of every mutation.
+    if not tx.skips_proof {
+      proved require if before.has_one_open_season_each() { after.has_one_open_season_each() }
+    }
+  }
+
+  // This also runs after every change, and on all the rows that another build has saved.
+  fn invariants(before: State, after: State, edit checks: saved_state.Checks) {
+    kept_owners =
+      checks.keeps_rule("a row's owner is its club", rules.rows_are_their_clubs(before, after))
+    proved require kept_owners
+
+    checks.guard_rule("a club has exactly one open season", rules.one_season_is_open(before, after))
   }
 }
