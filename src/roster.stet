@@ -26,6 +26,8 @@ fn Person.new(id: Str, member: Member) -> Person {
 // ## Joining
 
 export query invite_code(user: User, db: State, club_id: Text) -> Text {
+  claim if succeeds { db.saved_member(club_id, user.id)?.role == :host }
+
   access.club(db, access.host(db, user.id, club_id)).invite_code
 }
 
@@ -47,6 +49,8 @@ export query invitation(user: User, db: State, club_id: Text, code: Text) -> Inv
 }
 
 export mutation join(edit db: State, edit tx: Tx, club_id: Text, code: Text, name: Name) {
+  claim if succeeds { (old db).saved_club(club_id)?.invite_code == code }
+
   _ = access.invited_to(db, club_id, code)
   if access.viewer_for(db, tx.user_id, club_id) is not none { return }
   save(edit db, club_id, tx.user_id, Member { name, role: :player })

@@ -73,12 +73,20 @@ pub spec fn State.saved_club(self, club_id: Str) -> Club? {
   (try @clubs.row(club_id)).read(private_rows.read_as(club_id))
 }
 
+pub spec fn State.saved_member(self, club_id: Str, id: Str) -> Member? {
+  (try @roster.row((club_id, id))).read(private_rows.read_as(club_id))
+}
+
 pub spec fn State.saved_season(self, club_id: Str, number: Int) -> Season? {
   (try @seasons.row((club_id, number))).read(private_rows.read_as(club_id))
 }
 
 pub spec fn State.saved_game(self, club_id: Str, id: Str) -> Game? {
   (try @games.row((club_id, id))).read(private_rows.read_as(club_id))
+}
+
+pub spec fn State.has_member(self, club_id: Str, id: Str) -> Bool {
+  @saved_member(club_id, id) is some(member) and member.role is not :former
 }
 
 // Each club's `open_season` exists and hasn't ended, and no other season is open.
