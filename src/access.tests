@@ -1,14 +1,16 @@
 import calls { Edit, Seen }
 import server/access_test { Customer }
 import server/request_search
-import server/scenarios { TestClient, anonymous }
+import server/scenarios { TestClient, anonymous, checkpoint }
 import server/two_worlds
-import ./account { joined }
+import ./account { joined, mailed_code }
 import ./clubs
 import ./friends { Friends, invited, named, report_in }
+import ./games
 import ./main { play }
 import ./reporting
-import ./roster
+import ./reset
+import ./roster { Person }
 import ./seasons { Settings }
 import ./verdicts
 
@@ -35,20 +37,41 @@ test "an outsider can't tell who is in a club, or what they've played" with scen
   // The outsiders are handed the invitation link too, and whoever uses that is no longer one.
   two_worlds.run(play, except: ["POST /_calls/roster/join"], worlds => {
     (club, mal) = (Friends(), joined("Mal"))
-    report = club.report("Azul", 30, "Bo Cy")
+    report = club.report("Azul", 30, "Bo Di")
     renaming = Server.roster.rename(club.id, Edit.of("Bo", "Bob"))
-    _ = worlds.secretly(owner: club.bo, outsiders: [mal, anonymous()], () => {
-      _ = club.bo.send(Server.reporting.log(club.id, report))
-      club.bo.post_call(renaming)
-    })
+    club.cy.send(Server.roster.leave(club.id))
+    logged = worlds.secretly(
+      owner: club.bo,
+      outsiders: [copy mal, copy club.cy, anonymous()],
+      () => {
+        _ = club.bo.send(renaming)
+        club.bo.post_call(Server.reporting.log(club.id, report))
+      },
+    )
+
+    // The test can't make these up, since their arguments have to agree.
+    id = logged.text_at("")
+    for outsider in [mal, copy club.cy, anonymous()] {
+      _ = outsider.post_call(Server.reporting.correct(club.id, id, Edit.of(report, report)))
+      _ = outsider.post_call(Server.reporting.withdraw(club.id, id, Seen.of(report)))
+      reset_password(outsider, "Di")
+    }
   })
+}
+
+fn reset_password(caller: TestClient, name: Str) {
+  since = checkpoint()
+  caller.send(Server.reset.send_link("{name}@example.com"))
+  caller.send(Server.reset.set_password(mailed_code(name, since), "a-new-password"))
 }
 
 // A broken rule or a panic here would mean that a mutation lacks a refusal of its own. Each seed
 // takes half a minute, so there are only two.
 test "no request breaks a rule" with scenarios {
   set_time_limit(10m)
-  request_search.run(play, each(1, 2), set_up_club)
+
+  // The search can't read a mailed code, so it's reset.tests that sets a password.
+  request_search.run(play, each(1, 2), set_up_club, except: ["POST /_calls/reset/set_password"])
 }
 
 // What a player may use follows `except`, so that a route that's added later has to refuse them.
@@ -65,9 +88,19 @@ fn set_up_club(name: Str) -> Customer {
   expect signed_out.post("/_calls/sign_out", "").status() == 204
   id = host.send(Server.clubs.start("{name}'s club"))
   (player, leaver) = (invited(host, id, "player-{name}"), invited(host, id, "quitter-{name}"))
+  onlooker = invited(host, id, "onlooker-{name}")
   _ = invited(host, id, "removed-{name}")
-  host.send(Server.roster.remove(id, Seen.of(named(host, id, "removed-{name}"))))
-  host.send(Server.roster.set_host(id, Seen.of(named(host, id, "quitter-{name}")), true))
+
+  // The tests aim `remove` and `set_host` at the first name in the roster, so it can't be the
+  // host's.
+  _ = invited(host, id, "a-spare-{name}")
+
+  // A change of role works only once, and the test only has the onlooker try it first if no later
+  // reply names them. So these are the last reads of the roster.
+  (quitter, removed) = (named(host, id, "quitter-{name}"), named(host, id, "removed-{name}"))
+  report = report_in(host, id, "{name}'s game", 30, "{name} player-{name}")
+  host.send(Server.roster.set_host(id, Seen.of(quitter), true))
+  host.send(Server.roster.remove(id, Seen.of(removed)))
   host.send(Server.seasons.end(id, Seen.of(host.send(Server.seasons.outlook(id))), "Season 2"))
   settings = Settings { name: "Season 2", cap: 8 }
   _ = host.send(Server.seasons.update(id, 2, Edit.of(settings, Settings {
@@ -75,18 +108,22 @@ fn set_up_club(name: Str) -> Customer {
     cap: 6,
   })))
 
-  set_up_games(name, id, host, player)
+  set_up_games(name, id, host, player, report)
+  as_host = Seen.of(Person { ..quitter, role: :host })
   Customer {
-    people: [copy host, copy player],
-    refused: [(signed_out, "/_calls/account/my_name"), (player, only_for_hosts)],
-    leavers: [
-      (leaver, host.new_call(Server.roster.remove(id, Seen.of(named(host, id, "quitter-{name}"))))),
-    ],
+    people: [copy host, player],
+    refused: [(signed_out, "/_calls/account/my_name"), (onlooker, only_for_hosts)],
+    leavers: [(leaver, host.new_call(Server.roster.remove(id, as_host)))],
   }
 }
 
-fn set_up_games(name: Str, club_id: Str, host: TestClient, player: TestClient) {
-  report = report_in(host, club_id, "{name}'s game", 30, "{name} player-{name}")
+fn set_up_games(
+  name: Str,
+  club_id: Str,
+  host: TestClient,
+  player: TestClient,
+  report: reporting.Report,
+) {
   mistaken = reporting.Report { ..report, minutes: 300 }
   id = host.send(Server.reporting.log(club_id, mistaken))
   _ = player.send(Server.reporting.log(club_id, report))
@@ -97,4 +134,7 @@ fn set_up_games(name: Str, club_id: Str, host: TestClient, player: TestClient) {
   player.send(Server.verdicts.object(club_id, id, seen, "{name} miscounted"))
   host.send(Server.verdicts.strike(club_id, id, seen, "{name} agrees"))
   host.send(Server.verdicts.restore(club_id, id, seen))
+
+  // A made-up search finds nothing.
+  _ = host.send(Server.games.list(club_id, none, :everything, "", 1))
 }

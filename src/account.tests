@@ -10,7 +10,7 @@ import ./main { play }
 pub fn joined(name: Str) -> TestClient {
   since = checkpoint()
   _ = post_join(name, none)
-  as_user(name).with_login(post_join(name, mailed_code(name, since)))
+  as_user(name).with_login(post_join(name, mailed_code(name.lower_ascii(), since)))
 }
 
 fn post_join(name: Str, code: Text?) -> Reply {
@@ -18,9 +18,9 @@ fn post_join(name: Str, code: Text?) -> Reply {
 }
 
 // Returns the code in the newest mail to them, which starts with that or with a link that ends in
-// it.
+// it. A joining code goes to their address in lower case, and a link goes to it as they typed it.
 pub fn mailed_code(name: Str, since: Checkpoint) -> Text {
-  to_them: Text = "MAIL {name.lower_ascii()}@example.com"
+  to_them: Text = "MAIL {name}@example.com"
   expect becomes_true(20s, () => not since.outgoing_calls(to_them).is_empty())
   line = copy last_as_reply(since.outgoing_calls(to_them)).body.lines()[0]
   Text(line.cut('#').1 else line)
@@ -33,7 +33,7 @@ pub fn join_by_form(tab: BrowserTab, name: Str) {
   tab.type("Password", "a-password")
   since = checkpoint()
   tab.click("Join")
-  tab.type("Code", mailed_code(name, since))
+  tab.type("Code", mailed_code(name.lower_ascii(), since))
   tab.click("Join")
 }
 

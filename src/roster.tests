@@ -1,10 +1,12 @@
 import tasks
 import test_tabs { css, open_tab }
-import server/scenarios { becomes_true }
+import server/scenarios { Call, StoredRow, TestClient, becomes_true, stored_rows }
 import ./account { join_by_form, joined }
 import ./clubs
 import ./friends { Friends }
 import ./main { play }
+import ./seasons { Settings }
+import ./verdicts
 
 with scenarios
 
@@ -54,6 +56,82 @@ test "a player can't do what a host does" {
     expect bo.send(Server.clubs.rename(club.id, Edit.of("Meeples", "Bo's"))) fails e
       and e.kind is :forbidden
   })
+}
+
+// Each of these would work for a host, in this order.
+fn host_calls(club: Friends, caller: TestClient) -> List<Call> {
+  settings = Settings { name: "Season 1", cap: 8 }
+  (counted, struck) = (club.play("Azul", 30, "Bo Cy"), club.play("Azul", 30, "Bo Cy"))
+  club.strike(struck)
+  (seen, outlook) =
+    (Seen.of(club.game(counted).report), club.ann.send(Server.seasons.outlook(club.id)))
+  [
+    caller.new_call(Server.roster.invite_code(club.id)),
+    caller.new_call(Server.roster.renew_invite(club.id)),
+    caller.new_call(Server.roster.set_host(club.id, Seen.of(club.person("Cy")), true)),
+    caller.new_call(Server.roster.set_host(club.id, Seen.of(club.person("Ann")), false)),
+    caller.new_call(Server.roster.remove(club.id, Seen.of(club.person("Di")))),
+    caller.new_call(Server.clubs.rename(club.id, Edit.of("Meeples", "Bo's"))),
+    caller.new_call(Server.seasons.update(club.id, 1, Edit.of(settings, Settings {
+      ..settings,
+      cap: 1,
+    }))),
+    caller.new_call(Server.verdicts.strike(club.id, counted, seen, "Spite")),
+    caller.new_call(Server.verdicts.restore(club.id, struck, seen)),
+    caller.new_call(Server.seasons.end(club.id, Seen.of(outlook), "Next")),
+  ]
+}
+
+fn with_bo_as_host() -> Friends {
+  club = Friends()
+  club.ann.send(Server.roster.set_host(club.id, Seen.of(club.person("Bo")), true))
+  club
+}
+
+test "a new host has all of a host's powers" {
+  play(() => {
+    club = with_bo_as_host()
+    for call in host_calls(club, club.bo) { expect call.send().status() == 200 }
+  })
+}
+
+table Downfall             | status: Int | message: Str {
+  demoted                  | 403         | "Only a host can do that."
+  removed                  | 404         | "You aren't in this club."
+  removed_and_invited_back | 403         | "Only a host can do that."
+}
+
+test "a host who is demoted or removed loses all those powers, and can't take them back" {
+  play(() => {
+    (club, downfall) = (with_bo_as_host(), each(Downfall.all))
+    var attempts = host_calls(club, club.bo)
+    as_host = Seen.of(club.person("Bo"))
+    if downfall is :demoted {
+      club.ann.send(Server.roster.set_host(club.id, as_host, false))
+    } else {
+      club.ann.send(Server.roster.remove(club.id, as_host))
+    }
+
+    if downfall is :removed_and_invited_back {
+      club.bo.send(Server.roster.join(club.id, club.code(), "Bo"))
+    }
+
+    attempts.push(
+      club.bo.new_call(Server.roster.set_host(club.id, Seen.of(club.person("Bo")), true))
+    )
+    attempts.push(club.bo.new_call(Server.roster.remove(club.id, Seen.of(club.person("Ann")))))
+    before = club_rows()
+    for attempt in attempts {
+      reply = attempt.send()
+      expect reply.status() == downfall.status and reply.contains(downfall.message)
+    }
+
+    expect club_rows() == before and not before.is_empty()
+  })
+}
+
+fn club_rows() -> List<StoredRow> {
+  ["clubs", "roster", "seasons", "games"].flat_map(name => stored_rows(name))
 }
 
 test "someone who is removed sees nothing, and can't come back by the old link" {
