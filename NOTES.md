@@ -27,7 +27,7 @@ Each has the answer that the app gives today.
 
 ### Seasons and clubs
 11. Only a host can set the cap, or end a season. Every change of the cap is recorded, with the name of whoever made it.
-12. Once a season has ended, neither it nor any of its games ever changes.
+12. Once a season has ended, neither it nor any of its games ever changes, and later versions of the app show the same table for it.
 13. A club has exactly one open season.
 14. A season's champions are just those who had the most points in it when it ended.
 15. Only a host can change the club, give a role or remove someone else. A club always has a host, and never forgets anyone who has been in it.

@@ -1,64 +1,15 @@
 #!/usr/bin/env python3
 """Plays a long season through the built server, restarts it, and compares its standings with a
 model that settles every pair of players separately."""
-import http.client
 import itertools
-import json
-import os
 import random
-import re
-import subprocess
 import time
 from collections import Counter
-from contextlib import contextmanager
 from fractions import Fraction
-from pathlib import Path
+
+from harness import PARTS_PER_WIN, Player, server
 
 PLAYERS, GAMES, CAP = 20, 1000, 8
-PARTS_PER_WIN = 232_792_560
-LOG = Path("server.log")
-
-
-def wait_for_log(pattern):
-    for _ in range(3000):
-        if found := re.search(pattern, LOG.read_text(), re.DOTALL):
-            return found
-        time.sleep(0.02)
-    raise SystemExit(f"the server never logged {pattern}:\n{LOG.read_text()[-2000:]}")
-
-
-@contextmanager
-def server():
-    with LOG.open("w") as log:
-        settings = {**os.environ, "SMTP": "log"}
-        process = subprocess.Popen(os.environ["PROGRAM"], env=settings, stdout=log, stderr=log)
-    try:
-        wait_for_log(r"ready \d+")
-        yield
-    finally:
-        process.kill()
-        process.wait()
-
-
-class Player:
-    def __init__(self, name):
-        self.name = name
-        self.headers = {"content-type": "application/json"}
-        account = {"name": name, "email": f"{name}@example.com", "password": "a-password"}
-        self.call("account/join", **account)
-        code = wait_for_log(rf"{name}@example\.com.*?mail: +(\w+-\w+-\w+)\n")[1]
-        self.call("account/join", **account, code=code)
-
-    def call(self, export, **arguments):
-        connection = http.client.HTTPConnection("127.0.0.1", int(os.environ["PORT"]), timeout=60)
-        connection.request("POST", f"/_calls/{export}", json.dumps(arguments), self.headers)
-        reply = connection.getresponse()
-        body = reply.read()
-        connection.close()
-        assert reply.status == 200, (export, reply.status, body)
-        if cookie := reply.getheader("set-cookie"):
-            self.headers["cookie"] = cookie.split(";")[0]
-        return json.loads(body)
 
 
 class Model:
@@ -106,7 +57,7 @@ def main():
     random.seed(1)
     model = Model()
     with server():
-        host, *guests = [Player(f"player{number}") for number in range(PLAYERS)]
+        host, *guests = [Player(f"player{number}").joined() for number in range(PLAYERS)]
         club_id, members = start_club(host, guests)
         for _ in range(GAMES):
             play_game(club_id, members, model)

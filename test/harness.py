@@ -1,0 +1,61 @@
+"""What the scripts here share: the built server, and a client for it."""
+import http.client
+import json
+import os
+import re
+import subprocess
+import time
+from contextlib import contextmanager
+from pathlib import Path
+
+PARTS_PER_WIN = 232_792_560
+LOG = Path("server.log")
+
+
+def wait_for_log(pattern):
+    for _ in range(3000):
+        if found := re.search(pattern, LOG.read_text(), re.DOTALL):
+            return found
+        time.sleep(0.02)
+    raise SystemExit(f"the server never logged {pattern}:\n{LOG.read_text()[-2000:]}")
+
+
+@contextmanager
+def server():
+    with LOG.open("w") as log:
+        settings = {**os.environ, "SMTP": "log"}
+        process = subprocess.Popen(os.environ["PROGRAM"], env=settings, stdout=log, stderr=log)
+    try:
+        wait_for_log(r"ready \d+")
+        yield
+    finally:
+        process.kill()
+        process.wait()
+
+
+class Player:
+    def __init__(self, name):
+        self.name = name
+        self.headers = {"content-type": "application/json"}
+        self.login = {"email": f"{name}@example.com", "password": "a-password"}
+
+    def joined(self):
+        self.call("account/join", name=self.name, **self.login)
+        code = wait_for_log(rf"{self.name}@example\.com.*?mail: +(\w+-\w+-\w+)\n")[1]
+        self.call("account/join", name=self.name, **self.login, code=code)
+        return self
+
+    def signed_in(self):
+        self.call("account/sign_in", **self.login)
+        return self
+
+    def call(self, export, **arguments):
+        connection = http.client.HTTPConnection("127.0.0.1", int(os.environ["PORT"]), timeout=60)
+        connection.request("POST", f"/_calls/{export}", json.dumps(arguments), self.headers)
+        reply = connection.getresponse()
+        body = reply.read()
+        connection.close()
+        assert reply.status == 200, (export, reply.status, body)
+        if cookie := reply.getheader("set-cookie"):
+            self.headers["cookie"] = cookie.split(";")[0]
+        return json.loads(body)
