@@ -66,12 +66,27 @@ fn reset_password(caller: TestClient, name: Str) {
 }
 
 // A broken rule or a panic here would mean that a mutation lacks a refusal of its own. Each seed
-// takes half a minute, so there are only two.
+// takes half a minute, so there are only four.
 test "no request breaks a rule" with scenarios {
   set_time_limit(10m)
 
   // The search can't read a mailed code, so it's reset.tests that sets a password.
-  request_search.run(play, each(1, 2), set_up_club, except: ["POST /_calls/reset/set_password"])
+  request_search.run(play, each(1, 2, 3, 4), set_up_small_club, except: [
+    "POST /_calls/reset/set_password",
+  ])
+}
+
+// The search replays parts of its set-up, and loses track of the ids in a long roster.
+fn set_up_small_club(name: Str) -> Customer {
+  host = joined(name)
+  id = host.send(Server.clubs.start("{name}'s club"))
+  (player, spare) = (invited(host, id, "player-{name}"), invited(host, id, "spare-{name}"))
+  set_up_games(name, id, host, player, report_in(host, id, "Azul", 30, "{name} player-{name}"))
+  host.send(Server.roster.set_host(id, Seen.of(named(host, id, "spare-{name}")), true))
+  host.send(Server.roster.remove(id, Seen.of(named(host, id, "spare-{name}"))))
+  _ = host.send(Server.clubs.rename(id, Edit.of("{name}'s club", "Pawns")))
+  set_up_seasons(name, id, host)
+  Customer { people: [host, player, spare] }
 }
 
 // What a player may use follows `except`, so that a route that's added later has to refuse them.
@@ -101,13 +116,7 @@ fn set_up_club(name: Str) -> Customer {
   report = report_in(host, id, "{name}'s game", 30, "{name} player-{name}")
   host.send(Server.roster.set_host(id, Seen.of(quitter), true))
   host.send(Server.roster.remove(id, Seen.of(removed)))
-  host.send(Server.seasons.end(id, Seen.of(host.send(Server.seasons.outlook(id))), "Season 2"))
-  settings = Settings { name: "Season 2", cap: 8 }
-  _ = host.send(Server.seasons.update(id, 2, Edit.of(settings, Settings {
-    name: "{name}'s season",
-    cap: 6,
-  })))
-
+  set_up_seasons(name, id, host)
   set_up_games(name, id, host, player, report)
   as_host = Seen.of(Person { ..quitter, role: :host })
   Customer {
@@ -115,6 +124,15 @@ fn set_up_club(name: Str) -> Customer {
     refused: [(signed_out, "/_calls/account/my_name"), (onlooker, only_for_hosts)],
     leavers: [(leaver, host.new_call(Server.roster.remove(id, as_host)))],
   }
+}
+
+fn set_up_seasons(name: Str, id: Str, host: TestClient) {
+  host.send(Server.seasons.end(id, Seen.of(host.send(Server.seasons.outlook(id))), "Season 2"))
+  settings = Settings { name: "Season 2", cap: 8 }
+  _ = host.send(Server.seasons.update(id, 2, Edit.of(settings, Settings {
+    name: "{name}'s season",
+    cap: 6,
+  })))
 }
 
 fn set_up_games(
