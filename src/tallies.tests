@@ -1,0 +1,99 @@
+// Compares the figures that aren't proved with a plain model, on generated seasons. There are few
+// players, titles and days, so that totals often tie.
+import time
+import ../share/scoring { Minutes }
+import ./game { Remark }
+import ./ledger { Ledger }
+import ./standings { Standings }
+import ./state { Member, Season }
+
+table Spelling | typed: Str | board_game: Str {
+  azul         | "Azul"     | "azul"
+  azul_shouted | " AZUL "   | "azul"
+  brass        | "brass"    | "brass"
+  catan        | "Catan"    | "catan"
+}
+
+type OneToThree = Int where 1 <= it <= 3
+type Guests = List<OneToThree> where it.size <= 2
+type Fate = counted | disputed | waiting | struck
+
+// Ann and Bo always play, and the guests are Cy and Di.
+data Play {
+  spelling: Spelling,
+  day: OneToThree,
+  minutes: Minutes,
+  ann: OneToThree,
+  bo: OneToThree,
+  guests: Guests,
+  fate: Fate,
+}
+
+type Plays = List<Play> where it.size <= 12
+
+const everyone: List<Text> = ["ann", "bo", "cy", "di"]
+
+fn Play.places(self) -> List<OneToThree> { [@ann, @bo] + @guests }
+fn Play.date(self) -> time.Date { time.Date.parse("2027-02-0{@day}") else never }
+
+fn Play.game(self) -> Game {
+  places = @places()
+  seats = List.filled_by(places.size, at => Seat { player_id: everyone[at], place: places[at] })
+  remark = Remark { author_id: "bo", reason: "Wrong" }
+  Game {
+    season: 1,
+    reporter_id: "ann",
+    report: Report { title: @spelling.typed, played_on: @date(), minutes: @minutes, seats },
+    confirmer_id: if @fate is :waiting { none } else { some("bo") },
+    objections: if @fate is :disputed { [copy remark] } else { [] },
+    strike: if @fate is :struck { some(remark) } else { none },
+  }
+}
+
+fn ledger_of(plays: [Play], cap: Stake) -> Ledger {
+  in_order = plays.sorted_by(play => play.day)
+  Ledger {
+    number: 1,
+    season: Season { name: "Spring", cap, started_at: Moment.epoch() },
+    roster: Map.of(everyone, id => (copy id, Member { name: id, role: :player })),
+    entries: List.filled_by(plays.size, at => Entry { id: "{at}", game: in_order[at].game() }),
+  }
+}
+
+fn Play.winnings(self, cap: Stake, id: Str) -> Int {
+  mine = copy @places().get(everyone.find(id) else never) else return 0
+  stake = ((2 * @minutes + 15) / 30).clamp(1, cap)
+  @places().sum(theirs => stake * (theirs - mine).clamp(-1, 1))
+}
+
+test "best and worst games, and the race by night, agree with a plain model" (
+  plays: Plays,
+  cap: Stake,
+) {
+  table = Standings(ledger_of(plays, cap))
+  counted = plays.filter(play => play.fate is :counted | :disputed)
+  expect table.days == Set.of(counted.map(play => play.date())).into_list().sorted()
+  expect table.minutes == counted.sum(play => Int(play.minutes))
+  expect table.disputed_count == plays.count(play => play.fate is :disputed)
+  for row in table.rows {
+    expect row.running_totals == table.days.map(day => {
+      counted.filter(play => play.date() <= day).sum(play => play.winnings(cap, row.id))
+    })
+
+    var best: (Text, Int) = ("", 0), worst: (Text, Int) = ("", 0)
+    for title in ["azul", "brass", "catan"] {
+      total = counted
+        .filter(play => play.spelling.board_game == title)
+        .sum(play => play.winnings(cap, row.id))
+      if total > best.1 { best = (title, total) }
+      if total < worst.1 { worst = (title, total) }
+    }
+
+    expect summary(row.best) == best and summary(row.worst) == worst
+  }
+}
+
+fn summary(named: TitleTally?) -> (Text, Int) {
+  it = named else return ("", 0)
+  (it.title.lower_ascii(), it.tally.points)
+}
