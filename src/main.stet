@@ -13,7 +13,8 @@ import server/http
 import server/private_rows
 import server/saved_state
 import ./access
-import ./privacy  // so that its claim is proved
+import ./privacy   // so that its claim is proved
+import ./promises  // likewise
 import ./routes
 import ./state { database }
 

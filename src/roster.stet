@@ -49,8 +49,6 @@ export query invitation(user: User, db: State, club_id: Text, code: Text) -> Inv
 }
 
 export mutation join(edit db: State, edit tx: Tx, club_id: Text, code: Text, name: Name) {
-  claim if succeeds { (old db).saved_club(club_id)?.invite_code == code }
-
   _ = access.invited_to(db, club_id, code)
   if access.viewer_for(db, tx.user_id, club_id) is not none { return }
   save(edit db, club_id, tx.user_id, Member { name, role: :player })

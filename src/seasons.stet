@@ -95,22 +95,6 @@ export mutation end(
   seen: Seen<Outlook>,
   next_name: Name,
 ) {
-  // The champions that it saves are just those with the most points from the season's saved games.
-  claim if succeeds {
-    db.saved_season(club_id, seen.value.number) is some(ended)
-      and ended.ended_at is not none
-      and any final: Ledger {
-        final.is_from(old db, club_id, seen.value.number)
-          and ended.cap == final.season.cap
-          and ended.cap_changes == final.season.cap_changes
-          and every id: Text {
-            ended.champion_ids.has(id) == standings.has_most_points(final, id)
-          }
-      }
-  }
-
-  claim if succeeds and (old db).has_one_open_season_each() { db.has_one_open_season_each() }
-
   host = access.host(db, tx.user_id, club_id)
   number = seen.value.number
   season = access.season_to_change(db, host, number)
@@ -128,4 +112,10 @@ export mutation end(
 
   db.seasons.insert((club_id, number + 1), Private(club_id, next))
   db.clubs.put(club_id, Private(club_id, club))
+
+  // The proof that every change of the cap is recorded needs this.
+  prove db.saved_season(club_id, number) is some(ended)
+    and (old db).saved_season(club_id, number) is some(was)
+    and ended.cap == was.cap
+    and ended.cap_changes == was.cap_changes
 }

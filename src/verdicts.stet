@@ -10,25 +10,11 @@ import ./reporting { Report }
 import ./state { State }
 
 export mutation confirm(edit db: State, edit tx: Tx, club_id: Text, id: Text, seen: Seen<Report>) {
-  // A server that refused everyone would keep all the rules, so this says exactly when it accepts.
-  claim succeeds
-    == ((old db).saved_game(club_id, id) is some(was)
-      and (old db).has_member(club_id, tx.user_id)
-      and (old db).is_open(club_id, was.season)
-      and was.report.is_seated(tx.user_id)
-      and was.reporter_id != tx.user_id
-      and was.confirmer_id is none
-      and was.strike is none
-      and was.report == seen.value)
-  claim if succeeds {
-    db.saved_game(club_id, id) is some(now)
-      and now.status() is :counted
-      and now.report == seen.value
-  }
-
   var saved = as_seen(db, tx.user_id, club_id, id, seen, :confirm)
   saved.confirmer_id = tx.user_id
   saved.objections.retain(objection => objection.author_id != tx.user_id)
+
+  // The proof that nobody objects twice needs this.
   prove saved.objections.count(objection => objection.author_id == tx.user_id) == 0
   db.save_game(club_id, id, saved)
 }

@@ -1,0 +1,62 @@
+// What three mutations promise. Nothing calls these functions. The claims aren't on the mutations
+// themselves, since the proof of `State.rules` would then go by those, and not by their code.
+import calls { Seen }
+import server/backend { Tx }
+import ../share/names { Name }
+import ./game { Report }
+import ./ledger { Ledger }
+import ./roster
+import ./seasons { Outlook }
+import ./standings
+import ./state { State }
+import ./verdicts
+
+pub fn confirm(edit db: State, edit tx: Tx, club_id: Text, id: Text, seen: Seen<Report>) {
+  // A server that refused everyone would keep all the rules, so this says exactly when it accepts.
+  claim succeeds
+    == ((old db).saved_game(club_id, id) is some(was)
+      and (old db).has_member(club_id, tx.user_id)
+      and (old db).is_open(club_id, was.season)
+      and was.report.is_seated(tx.user_id)
+      and was.reporter_id != tx.user_id
+      and was.confirmer_id is none
+      and was.strike is none
+      and was.report == seen.value)
+  claim if succeeds {
+    db.saved_game(club_id, id) is some(now)
+      and now.status() is :counted
+      and now.report == seen.value
+  }
+
+  verdicts.confirm(edit db, edit tx, club_id, id, seen)
+}
+
+pub fn end_season(
+  edit db: State,
+  edit tx: Tx,
+  club_id: Text,
+  seen: Seen<Outlook>,
+  next_name: Name,
+) {
+  // The champions that it saves are just those with the most points from the season's saved games.
+  claim if succeeds {
+    db.saved_season(club_id, seen.value.number) is some(ended)
+      and ended.ended_at is not none
+      and any final: Ledger {
+        final.is_from(old db, club_id, seen.value.number)
+          and ended.cap == final.season.cap
+          and ended.cap_changes == final.season.cap_changes
+          and every id: Text {
+            ended.champion_ids.has(id) == standings.has_most_points(final, id)
+          }
+      }
+  }
+
+  seasons.end(edit db, edit tx, club_id, seen, next_name)
+}
+
+pub fn join(edit db: State, edit tx: Tx, club_id: Text, code: Text, name: Name) {
+  claim if succeeds { (old db).saved_club(club_id)?.invite_code == code }
+
+  roster.join(edit db, edit tx, club_id, code, name)
+}
