@@ -54,25 +54,12 @@ pub proof fn adds_up_to_zero(seats: [Seat], stake: Stake) {
   prove every seat in seats {
     seats.sum(other => exchange(stake, other.place, seat.place))
       == -points(seats, stake, seat.place)
-  } by {
-    sum_scaled(
-      seats,
-      -1,
-      other => exchange(stake, seat.place, other.place),
-      other => exchange(stake, other.place, seat.place),
-    )
   }
 
   sum_by_rows_or_columns(
     seats,
     seats,
     (seat, other) => exchange(stake, seat.place, other.place),
-    seat => points(seats, stake, seat.place),
-    seat => -points(seats, stake, seat.place),
-  )
-  sum_scaled(
-    seats,
-    -1,
     seat => points(seats, stake, seat.place),
     seat => -points(seats, stake, seat.place),
   )

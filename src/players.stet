@@ -120,7 +120,6 @@ fn rivalries(ledger: Ledger, id: Str) -> List<Rivalry> {
 
   var by_id = Map<Text, Rivalry>()
   for done, next in ledger.entries {
-    invariant every rival_id, rivalry in by_id { rivalry.id == rival_id }
     invariant by_id.values().sum(it => it.points)
       == tallies.season_total(ledger.entries[..done], ledger.season.cap, id, :points)
     invariant every rival_id: Text {

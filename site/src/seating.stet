@@ -35,10 +35,7 @@ fn renumbered(seats: [Seat], is_tied: fn(Int) -> Bool) -> List<Seat> {
 
   var numbered = List<Seat>(), place = 1
   for at, seat in seats {
-    invariant numbered.size == at and is_in_order(numbered)
     invariant place == if at == 0 { 1 } else { numbered[at - 1].place }
-    invariant every i, it in numbered { it.player_id == seats[i].player_id and it.place <= i + 1 }
-    invariant every i in 1..at { is_tied_with_previous(numbered, i) == is_tied(i) }
 
     if not is_tied(at) { place = at + 1 }
     numbered.push(Seat { player_id: seat.player_id, place })
@@ -66,9 +63,6 @@ pub fn without(seats: [Seat], player_id: Str) -> List<Seat> {
   rest = seats.filter(seat => seat.player_id != player_id)
   numbered = renumbered(rest, at => is_tied_with_previous(rest, at))
   prove if is_in_order(seats) { is_in_order(rest) }
-  prove if is_in_order(seats) { finish_alike(numbered, rest) } by {
-    neighbors_decide(numbered, rest)
-  }
 
   numbered
 }

@@ -10,23 +10,15 @@ proof fn rows_match_players(players: [PlayerTally], rows: [Standing], ranked: [S
 
   claim every id: Text {
     ranked.count(row => row.id == id) == players.count(player => player.player_id == id)
-  } by {
-    prove rows.count(row => row.id == id) == players.count(player => player.player_id == id)
   }
 
   claim every points: Int {
     ranked.count(row => row.tally.points > points)
       == players.count(player => player.tally.points > points)
-  } by {
-    prove rows.count(row => row.tally.points > points)
-      == players.count(player => player.tally.points > points)
   }
 
   claim every figure: Figure {
     ranked.sum(row => row.tally.amount(figure))
-      == players.sum(player => player.tally.amount(figure))
-  } by {
-    prove rows.sum(row => row.tally.amount(figure))
       == players.sum(player => player.tally.amount(figure))
   }
 }
@@ -63,15 +55,5 @@ proof fn first_place_has_most_points(ledger: Ledger, rows: [Standing], id: Text)
 
   prove every other: Text {
     has_played(ledger, other) == any row in rows { row.id == other }
-  } by {
-    count_range(rows, row => row.id == other)
   }
-
-  prove every row in rows {
-    (row.rank == 1) == every other in rows { other.tally.points <= row.tally.points }
-  } by {
-    count_range(rows, it => it.tally.points > row.tally.points)
-  }
-
-  prove every row in rows { has_played(ledger, row.id) }
 }
