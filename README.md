@@ -16,31 +16,58 @@ Create an account, with the code that `stet run` prints in place of a mail. Star
 [NOTES.md](NOTES.md) has the rules, and what was decided where [the brief](SPEC.md) is silent.
 
 ## What's proved
-About scoring, for every table, length and cap:
+About one game, for every table of up to 20, length and cap:
 - The stake is the nearest number of quarter hours, at least one and at most the cap. A player wins it from each opponent they beat, and loses it to each one ahead.
 - A game's points add up to exactly zero, and players who tie exchange nothing.
 - Nobody scores less than someone they beat, or wins or loses more than the cap for each opponent.
-- Given a season's games, each player's total is the sum of their points from those that are confirmed and not struck out, and the totals add up to zero. Finding those games, and ranking and drawing the totals, are only tested.
+- A player's rank is one more than the number who beat them.
+- A game gives exactly one win, shared equally by those whom nobody beat. Each player is expected to win an equal share of it.
+
+About a season, from its saved rows to the server's reply:
+- The standings come from each of that season's games, once, under its own cap. They list everyone who played in a game that's confirmed and not struck out, once, and nobody else.
+- Each player's points, wins, expected wins and number of games are the sums from those games. The points add up to zero, and both kinds of wins add up to the number of games.
+- Ranks and rows go by points, and equal points share a rank.
+- When a host ends a season, the champions who are saved are just those with the most points.
+- A game's card has just its players. If the game counts, the card gives each of them the points that it adds to their total.
+- A player's page has their totals from the standings. Each head-to-head record on it has the right counts and points, and those points add up to the player's total.
+
+These stop at ids and numbers. The names beside them, which games and rivals a list includes, and how it's all drawn are only tested.
 
 About every change that the server can make:
-- Only a member who played, other than the reporter, confirms a game, and only in their own name. The check of who may confirm also lets every such player confirm a waiting game. That it's then saved is only tested.
+- Only a member who played, other than the reporter, confirms a game, and only in their own name. Nobody takes a confirmation back or replaces it.
 - A game is logged by someone who played in it, and all its players are or were in the club.
 - Only its reporter corrects or withdraws a game, and nobody does once it's confirmed.
-- Only a host sets the cap, ends a season, strikes out or restores a game, changes the club, makes someone a host or removes someone else. The exception is that whoever starts a club makes themselves its host. Each change of the cap is recorded, and no change takes away a club's last host.
-- A season that has ended never changes, and nor do its games.
+- Only a member who played, other than the reporter, objects to a game, and never has two objections to it. Nobody writes, edits or erases another's, except that they all go when the game is corrected or withdrawn.
+- Only a host sets the cap, ends a season, strikes out or restores a game, changes the club, makes someone a host or removes someone else. The exception is that whoever starts a club makes themselves its host. Each strike and each change of the cap is recorded in that host's own name.
+- No change takes away a club's last host, or forgets someone who was in it.
+- A club has exactly one open season. A season that has ended never changes, and nor do its games.
 
-About privacy: a club's saved rows are opened only for a current member, apart from the rules above and the lookup of an invitation, which needs the right code. That each query asks on behalf of its real caller is only tested.
+A server that refused everything would keep those rules. So it's also proved that a confirmation is accepted, and makes the game count, whenever such a member sends it for a waiting game in the open season that hasn't been corrected since they saw it. That other valid requests are accepted is only tested.
 
-The proofs take Stet's store and sign-in on trust.
+About privacy:
+- A club's saved rows are opened only for a current member, apart from the rules above and the lookup of an invitation, which needs the right code.
+- Each of the 11 queries in src/privacy.stet gives a stranger or a former member the refusal that an empty server would. That's every query about one club, other than the invitation's. It doesn't cover the list of one's own clubs, mutations' refusals or how long a reply takes.
+- Joining succeeds only with the club's current code, and the query for that code answers only a host.
+
+About the form's edits to a finishing order:
+- Adding or removing a player doesn't change who beat whom, or who tied, among the others. Whoever is added comes last.
+- Switching a tie changes no other tie between neighbors, and nobody's position in the list.
+- Moving a player loses nobody, and leaves the others in their order. Where they land, and which ties survive, are only tested.
+
+The proofs take Stet's store and sign-in on trust, and say nothing of a request that panics.
+
+## What's checked at run time
+- That a game seats 2 to 20 people, each once, and that its reporter is one of them, whenever one is saved.
+- That each club has one open season and owns its rows, when the server starts on data that another build saved. The other rules aren't checked on such data.
 
 ## What's only tested
-- Wins and expected wins, ranks, champions, best and worst games, and head-to-head records. test/long_season.py also compares the points and wins from 1,000 games on the built server with a separate model.
-- That joining takes the current link, that one club learns nothing of another, and that members aren't sent each other's email addresses.
-- Dates, unique names, objections and the warning about duplicates.
+- Best and worst games and the race by night, against a plain model on generated seasons, and a player's biggest win and loss, by example. test/long_season.py also compares the points and wins from 1,000 games on the built server with a separate model.
+- That a later version shows the same table for a season that has ended. Points aren't saved, so test/ended_seasons.py starts the built server on data from the first version, and checks two final tables.
+- That nothing else tells an outsider about a club, and that members aren't sent each other's email addresses.
+- That the rules refuse a bad change, and that a host who is demoted or removed is refused each of their old powers. The access test still prints "not tested" for a removed host calling `set_host`, since it can't replay their own promotion. src/roster.tests has that scene.
+- Dates, unique names and the warning about duplicates.
 - Screens that are out of date, people acting at once, lost replies, crashes and restarts.
-- Everything on the page.
-
-That a game seats 2 to 20 people, each once, is checked whenever one is saved.
+- Everything else on the page.
 
 Nothing stops two friends from agreeing on a false result, or one person from joining with two accounts. The others can see both, and a host can strike such games out.
 
@@ -48,6 +75,7 @@ Nothing stops two friends from agreeing on a false result, or one person from jo
 - share/scoring.stet scores one game, and src/tallies.stet adds up a season.
 - src/state.stet and src/game.stet have what's saved, and src/rules.stet has the rules for changing it. Run `stet accept` after changing a saved type.
 - src/access.stet and src/permissions.stet say who may see and do what. src/routes.stet lists the files that the page calls.
+- Most claims are on the functions that they describe. src/promises.stet has those about mutations, src/privacy.stet the one about outsiders, and src/proofs/ and site/src/proofs/ have lemmas.
 - site/src/ has the screens, starting from app.stet.
 - src/friends.tests has the club that most tests start from.
 
