@@ -1,4 +1,5 @@
 // One play of a board game, as it's saved.
+import sha256
 import time
 import unicode
 import ../share/names { Reason, Title }
@@ -20,17 +21,15 @@ pub fn Report.seats_each_once(self) -> Bool {
   @seats.all(seat => @seats.count(other => other.player_id == seat.player_id) == 1)
 }
 
-// Whether the two may be the same play. People seldom agree on its length, so that's left out.
-pub fn Report.looks_like(self, other: Report) -> Bool {
-  @played_on == other.played_on and @title_key() == other.title_key() and @ranks() == other.ranks()
+// Reports that may be of one play have the same key. People seldom agree on its length, so that's
+// left out. It's a hash because it goes in an index, where it isn't private.
+pub fn Report.play_key(self) -> [u8; 32] {
+  ranks = @seats.map(seat => "{seat.player_id}={scoring.rank(@seats, seat.place)}").sorted()
+  sha256.sha256("{@played_on} {ranks.join(",")} {@title_key()}")
 }
 
 // This is the same for every spelling of one board game.
 pub fn Report.title_key(self) -> Text { unicode.name_key(@title) }
-
-fn Report.ranks(self) -> List<(Text, Int)> {
-  @seats.map(seat => (copy seat.player_id, scoring.rank(@seats, seat.place))).sorted()
-}
 
 pub data Remark { author_id: Text, reason: Reason }
 

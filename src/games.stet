@@ -65,7 +65,7 @@ export query one(user: User, db: State, club_id: Text, id: Text) -> GameView {
 
   viewer = access.member(db, user.id, club_id)
   saved = access.game_to_read(db, viewer, id)
-  describe(Ledger(db, viewer, saved.season), viewer, id, saved)
+  describe(db, Ledger(db, viewer, saved.season), viewer, id, saved)
 }
 
 // Gives the newest first. `search` is part of a title, and a page past the end gives the last one.
@@ -84,15 +84,17 @@ export query list(
 
   viewer = access.member(db, user.id, club_id)
   ledger = Ledger(db, viewer, season)
+  wanted = text_search.fold(search)
   found = ledger.entries.reversed().filter(entry => {
-    passes(entry.game, filter, viewer) and text_search.contains(entry.game.report.title, search)
+    passes(entry.game, filter, viewer)
+      and text_search.fold(entry.game.report.title).contains(wanted)
   })
 
   page_count = max(1, found.size.ceil_div(page_size))
   shown_page = page.clamp(1, page_count)
   shown = found[(shown_page - 1) * page_size..min(shown_page * page_size, found.size)]
   GamePage {
-    games: shown.map(entry => describe(ledger, viewer, entry.id, entry.game)),
+    games: shown.map(entry => describe(db, ledger, viewer, entry.id, entry.game)),
     page: shown_page,
     page_count,
   }
@@ -115,7 +117,7 @@ export query to_do(user: User, db: State, club_id: Text) -> List<GameView> {
 
   viewer = access.member(db, user.id, club_id)
   ledger = Ledger(db, viewer, none)
-  waiting_on(ledger, viewer).map(entry => describe(ledger, viewer, entry.id, entry.game))
+  waiting_on(ledger, viewer).map(entry => describe(db, ledger, viewer, entry.id, entry.game))
 }
 
 pub fn waiting_on(ledger: Ledger, viewer: Viewer) -> List<Entry> {
@@ -145,7 +147,7 @@ export query shelf(user: User, db: State, club_id: Text) -> Shelf {
   Shelf { cap: ledger.season.cap, games: by_title.values() }
 }
 
-fn describe(ledger: Ledger, viewer: Viewer, id: Str, saved: Game) -> GameView {
+fn describe(db: State, ledger: Ledger, viewer: Viewer, id: Str, saved: Game) -> GameView {
   claim result.id == id and result.agrees_with(saved, ledger.season.cap)
 
   stake = scoring.stake_for(saved.report.minutes, ledger.season.cap)
@@ -160,7 +162,7 @@ fn describe(ledger: Ledger, viewer: Viewer, id: Str, saved: Game) -> GameView {
     confirmer: saved.confirmer_id.map(confirmer_id => ledger.name_of(confirmer_id)),
     objections: saved.objections.map(remark => Note(ledger, viewer, remark)),
     strike: saved.strike.map(remark => Note(ledger, viewer, remark)),
-    may_be_duplicate: saved.status() is :waiting and has_twin(ledger, id, saved.report),
+    may_be_duplicate: saved.status() is :waiting and access.times_logged(db, viewer, saved) > 1,
     allowed: GameAction.all.filter(action => ledger.is_open() and viewer.may(saved, action)),
   }
 }
@@ -192,12 +194,4 @@ fn Note.new(ledger: Ledger, viewer: Viewer, remark: Remark) -> Note {
     reason: remark.reason,
     is_mine: remark.author_id == viewer.id,
   }
-}
-
-fn has_twin(ledger: Ledger, id: Str, report: Report) -> Bool {
-  ledger.entries.any(
-    other => other.id != id
-      and other.game.status() is not :struck
-      and other.game.report.looks_like(report)
-  )
 }

@@ -34,12 +34,16 @@ pub MemberIndexes is store.Indexes<(Text, Text), Private<Member>> {
   fn add_keys(edit self, key: (Text, Text), _member: Private<Member>) { @user.add(key.1) }
 }
 
-pub data GameIndexes { season: store.Index<(Text, Int)> }
+// `play` leaves out the games that are struck out.
+pub data GameIndexes { season: store.Index<(Text, Int)>, play: store.Index<(Text, Int, [u8; 32])> }
 
 pub GameIndexes is store.Indexes<(Text, Text), Private<Game>> {
   fn add_keys(edit self, key: (Text, Text), stored: Private<Game>) {
     number = copy stored.read_for_index(@season).season
     @season.add((key.0, number))
+
+    game = stored.read_for_index(@play)
+    if game.status() is not :struck { @play.add((key.0, number, game.report.play_key())) }
   }
 }
 
