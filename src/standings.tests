@@ -89,6 +89,21 @@ test "a game comes back to its reporter if someone objects" with test_tabs {
   })
 }
 
+test "a backlog is confirmed twelve at a time, and doesn't bury the table" with test_tabs {
+  play(() => {
+    club = Friends()
+    for number in 1..=13 { _ = club.log("Game {number}", 30, "Bo Cy") }
+    tab = club.open("Cy")
+    expect tab.texts(css(".game h3")) == List.filled_by(12, at => Text("Game {at + 1}"))
+    tab.click("1 more game is waiting for you")
+    expect tab.is_visible("Confirm Game 13")
+    tab.back()
+    tab.click("Confirm Game 1")
+    expect tab.texts(css(".game h3")) == List.filled_by(12, at => Text("Game {at + 2}"))
+    expect not tab.screen().contains("more game")
+  })
+}
+
 // In an SVG, up is negative.
 test "the chart has each player's total after each night" with test_tabs {
   play(() => {
