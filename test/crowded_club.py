@@ -1,7 +1,8 @@
 #!/usr/bin/env python3
 """Has one member crowd a club with games, and checks that the built server still answers every
-query promptly. It finds the queries in src/, so a new one is covered too."""
+query promptly and briefly. It finds the queries in src/, so a new one is covered too."""
 import itertools
+import json
 import re
 import time
 from pathlib import Path
@@ -12,6 +13,8 @@ GAMES = 3000
 
 # This is over ten times what a query needs if its work only grows in step with the club.
 SECONDS = 3
+
+MAX_REPLY_CHARACTERS = 100_000
 
 
 def start_club(ann, bo):
@@ -28,7 +31,7 @@ def log_games(reporter, club_id):
     for number in range(GAMES):
         title = f"{'É' * 55} {number}"
         report = {"title": title, "played_on": "2020-01-01", "minutes": 30, "seats": seats}
-        yield reporter.call("reporting/log", club_id=club_id, report=report)
+        yield reporter.call("reporting/log", club_id=club_id, report=report), report
 
 
 def queries():
@@ -53,9 +56,13 @@ def check_queries(host, club_id, game_id):
         choices["id"] = [host_id if query.startswith("players/") else game_id]
         for values in itertools.product(*(choices[it] for it in parameters)):
             started = time.monotonic()
-            host.call(query, **dict(zip(parameters, values)))
+            reply = host.call(query, **dict(zip(parameters, values)))
             taken = time.monotonic() - started
             assert taken < SECONDS, f"{query} took {taken:.1f} s"
+
+            # A player's page has a row for each of their titles, which it sorts and pages itself.
+            size = len(json.dumps(reply, ensure_ascii=False))
+            assert size < MAX_REPLY_CHARACTERS or query == "players/profile", f"{query} sent {size}"
 
 
 def main():
@@ -63,16 +70,17 @@ def main():
     with server():
         ann, bo = Player("ann").joined(), Player("bo").joined()
         club_id = start_club(ann, bo)
-        game_ids = list(log_games(bo, club_id))
-        check_queries(ann, club_id, game_ids[0])
+        games = list(log_games(bo, club_id))
+        first_id, _ = games[0]
+        check_queries(ann, club_id, first_id)
 
-        for game in ann.call("games/to_do", club_id=club_id):
-            ann.call("verdicts/confirm", club_id=club_id, id=game["id"], seen=game["report"])
-        check_queries(ann, club_id, game_ids[0])
+        for game_id, report in games:
+            ann.call("verdicts/confirm", club_id=club_id, id=game_id, seen=report)
+        check_queries(ann, club_id, first_id)
 
         outlook = ann.call("seasons/outlook", club_id=club_id)
         ann.call("seasons/end", club_id=club_id, seen=outlook, next_name="Next")
-        check_queries(ann, club_id, game_ids[0])
+        check_queries(ann, club_id, first_id)
 
 
 main()
