@@ -54,11 +54,15 @@ pub type Filter = everything | mine | waiting | disputed
 
 pub data GamePage { games: List<GameView>, page: Size, page_count: Size }
 
+// `more_count` is how many are waiting behind these.
+pub data ToDo { games: List<GameView>, more_count: Size }
+
 // What the form for a game needs to know. `minutes` is how long each game took last time.
 pub data ShelfGame { title: Title, minutes: Minutes }
 pub data Shelf { cap: Stake, games: List<ShelfGame> }
 
 const page_size = 12
+const shelf_size = 500
 
 export query one(user: User, db: State, club_id: Text, id: Text) -> GameView {
   claim if succeeds { result.id == id and result.is_from(db, club_id) }
@@ -109,15 +113,21 @@ fn passes(saved: Game, filter: Filter, viewer: Viewer) -> Bool {
   }
 }
 
-// The games that the user can confirm, and those of their own that someone has objected to.
-export query to_do(user: User, db: State, club_id: Text) -> List<GameView> {
+// The games that the user can confirm, and those of their own that someone has objected to. It
+// gives a page of them, with the oldest first.
+export query to_do(user: User, db: State, club_id: Text) -> ToDo {
   claim if succeeds {
-    every card in result { card.is_from(db, club_id) }
+    every card in result.games { card.is_from(db, club_id) }
   }
 
   viewer = access.member(db, user.id, club_id)
   ledger = Ledger(db, viewer, none)
-  waiting_on(ledger, viewer).map(entry => describe(db, ledger, viewer, entry.id, entry.game))
+  waiting = waiting_on(ledger, viewer)
+  shown = waiting[..min(page_size, waiting.size)]
+  ToDo {
+    games: shown.map(entry => describe(db, ledger, viewer, entry.id, entry.game)),
+    more_count: waiting.size - shown.size,
+  }
 }
 
 pub fn waiting_on(ledger: Ledger, viewer: Viewer) -> List<Entry> {
@@ -137,6 +147,7 @@ export query shelf(user: User, db: State, club_id: Text) -> Shelf {
   }
 
   for entry in recent {
+    if by_title.size == shelf_size { break }
     report = entry.game.report
     _ = by_title.get_or_insert(report.title_key(), ShelfGame {
       title: report.title,

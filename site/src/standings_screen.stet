@@ -14,8 +14,18 @@ view StandingsScreen(club_id: Text, edit season: Int? = none) at "/clubs/{club_i
 
   <title>"{@shown.season_name} standings"</title>
   <Podium season={@shown}/>
-  if @shown.is_open and not @to_do.is_empty() {
-    <section><h2>"Waiting for you"</h2><GameCards club_id={club_id} shown={@to_do}/></section>
+  if @shown.is_open and not @to_do.games.is_empty() {
+    <section>
+      <h2>"Waiting for you"</h2>
+      <GameCards club_id={club_id} shown={@to_do.games}/>
+      if @to_do.more_count > 0 {
+        <p>
+          <a href="/clubs/{club_id}/games?show=waiting">
+            "{@to_do.more_count.with_noun("more game is", "more games are")} waiting for you"
+          </a>
+        </p>
+      }
+    </section>
   }
   <section>
     <header>
