@@ -5,6 +5,7 @@ import ./account { joined }
 import ./clubs
 import ./friends { Friends }
 import ./main { play }
+import ./seasons
 import ./verdicts
 
 with scenarios
@@ -100,6 +101,16 @@ test "a play that two people have logged is marked, but a different result isn't
     expect not club.game(club.log("Azul", 30, "Ann=Bo Cy", day: "2027-02-22")).may_be_duplicate
     club.strike(first)
     expect not club.game(second).may_be_duplicate
+  })
+}
+
+test "a season's last game is marked if it's logged again in the next" {
+  play(() => {
+    club = Friends()
+    _ = club.play("Azul", 30, "Bo Cy")
+    outlook = club.ann.send(Server.seasons.outlook(club.id))
+    club.ann.send(Server.seasons.end(club.id, Seen.of(outlook), "Next"))
+    expect club.game(club.log("Azul", 30, "Bo Cy")).may_be_duplicate
   })
 }
 
