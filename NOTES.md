@@ -51,7 +51,8 @@ Nobody sees anyone else's email address.
 - In the form for a game, a player who is moved ties with nobody, and splits a tie that they're dropped into.
 - A game goes into the season that's open when the server gets it. It can't be dated in the future, before that season began, or before 2000. The first season takes older games, so that a club can enter its history. A date passes if it's right in any time zone.
 - Any player but the reporter can object to a game, with a reason, even once it's confirmed. An objection is a note and not a veto, so a sore loser can't block a result. Correcting a game clears its objections, and confirming it clears your own.
-- A game that's waiting is marked if another has the same title, day and finishing order, since two people may have logged the same play. It can still be confirmed, since it may be a rematch.
+- A game that's waiting is marked if another that isn't struck out, in any season, has the same title, day and finishing order, since two people may have logged the same play. It can still be confirmed, since it may be a rematch.
+- The standings show the 12 oldest games that are waiting for you, and link to the unconfirmed games for the rest.
 - Striking a game out takes a reason. The game stays in the list, with that reason and the host's name.
 - A new club's cap is 8. A cap is from 1 to 96, since a game is at most 24 hours long.
 - Ending a season starts the next, with the same cap. Games that were still waiting never count.

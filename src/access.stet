@@ -157,9 +157,9 @@ pub fn game_to_read(db: State, viewer: Viewer, id: Str) -> Game {
     else fail calls.not_found("There's no such game. It may have been withdrawn.")
 }
 
-// How many games that aren't struck out may be the same play as this one, which is among them.
+// Counts the games that may be the same play as this one, in any season, unless they're struck out.
 pub fn times_logged(db: State, viewer: Viewer, game: Game) -> Int {
-  db.games.count_by(it => it.play, (viewer.club_id(), game.season, game.report.play_key()))
+  db.games.count_by(it => it.play, (viewer.club_id(), game.report.play_key()))
 }
 
 // Returns the game if the viewer may do `action` to it. Otherwise the page shows why they may not.

@@ -35,7 +35,7 @@ pub MemberIndexes is store.Indexes<(Text, Text), Private<Member>> {
 }
 
 // `play` leaves out the games that are struck out.
-pub data GameIndexes { season: store.Index<(Text, Int)>, play: store.Index<(Text, Int, [u8; 32])> }
+pub data GameIndexes { season: store.Index<(Text, Int)>, play: store.Index<(Text, [u8; 32])> }
 
 pub GameIndexes is store.Indexes<(Text, Text), Private<Game>> {
   fn add_keys(edit self, key: (Text, Text), stored: Private<Game>) {
@@ -43,7 +43,7 @@ pub GameIndexes is store.Indexes<(Text, Text), Private<Game>> {
     @season.add((key.0, number))
 
     game = stored.read_for_index(@play)
-    if game.status() is not :struck { @play.add((key.0, number, game.report.play_key())) }
+    if game.status() is not :struck { @play.add((key.0, game.report.play_key())) }
   }
 }
 
