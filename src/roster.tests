@@ -45,6 +45,14 @@ test "of two people who join under one name at once, only one gets it" {
   })
 }
 
+test "nobody passes for Bo by adding a character that can't be seen" {
+  play(() => {
+    (club, mal) = (Friends(), joined("Mal"))
+    expect mal.send(Server.roster.join(club.id, club.code(), "Bo\u{200b}")) fails e
+      and e.message.contains("has that name")
+  })
+}
+
 test "a player can't do what a host does" {
   play(() => {
     club = Friends()
