@@ -13,10 +13,11 @@ import ./seasons
 import ./state { State }
 import ./verdicts
 
-table Spelling | typed: Str    | board_game: Str {
-  azul         | "Azul"        | "azul"
-  azul_shouted | " AZUL "      | "azul"
-  lost_cities  | "Lost Cities" | "lost cities"
+table Spelling | typed: Str             | board_game: Str {
+  azul         | "Azul"                 | "azul"
+  azul_shouted | " AZUL "               | "azul"
+  lost_cities  | "Lost Cities"          | "lost cities"
+  lost_spaced  | "Lost  Cities\u{200b}" | "lost cities"
 }
 
 type OneToThree = Int where 1 <= it <= 3

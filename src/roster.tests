@@ -1,5 +1,7 @@
 import tasks
 import test_tabs { css, open_tab }
+import server/backend { fake_user }
+import server/saved_state { fake_tx }
 import server/scenarios { Call, StoredRow, TestClient, becomes_true, stored_rows }
 import ./account { join_by_form, joined }
 import ./clubs
@@ -51,6 +53,57 @@ test "nobody passes for Bo by adding a character that can't be seen" {
     expect mal.send(Server.roster.join(club.id, club.code(), "Bo\u{200b}")) fails e
       and e.message.contains("has that name")
   })
+}
+
+table Word     | typed: Str   | read_as: Str {
+  bo           | "Bo"         | "bo"
+  bo_wide      | "Ｂｏ"       | "bo"
+  zoe          | "Zoe"        | "zoe"
+  zoe_accented | "ZO\u{cb}"   | "zoë"
+  zoe_combined | "Zoe\u{308}" | "zoë"
+}
+
+table Hidden  | typed: Str {
+  nothing     | ""
+  zero_width  | "\u{200b}"
+  soft_hyphen | "\u{ad}"
+  filler      | "\u{3164}"
+  order_mark  | "\u{feff}"
+  control     | "\u{1}"
+}
+
+table Gap  | typed: Str {
+  space    | " "
+  spaces   | "  "
+  no_break | "\u{a0}"
+  new_line | "\n"
+}
+
+type Words = List<Word> where 1 <= it.size <= 2
+
+data Disguise { words: Words, hidden: Hidden, gap: Gap }
+
+fn Disguise.typed(self) -> Text {
+  var text = ""
+  for word in @words {
+    for letter in word.typed.chars { text.add("{letter}{@hidden.typed}") }
+    text.add("{@gap.typed}{@hidden.typed}")
+  }
+
+  text
+}
+
+test "a name is refused just when it reads the same as another's" (ann: Disguise, bo: Disguise) {
+  var db = State {}, host = fake_tx("ann", Moment.epoch()), guest = fake_tx("bo", Moment.epoch())
+  db.names.put("ann", ann.typed())
+  id = clubs.start(edit db, edit host, "Meeples")
+  code = invite_code(fake_user("ann"), db, id)
+  is_alike = ann.words.map(word => word.read_as) == bo.words.map(word => word.read_as)
+
+  var renaming = copy db
+  join(edit renaming, edit guest, id, code, "Cy")
+  expect (rename(edit renaming, edit guest, id, Edit.of("Cy", bo.typed())) fails _) == is_alike
+  expect (join(edit db, edit guest, id, code, bo.typed()) fails _) == is_alike
 }
 
 test "a player can't do what a host does" {
