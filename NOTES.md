@@ -56,7 +56,7 @@ Nobody sees anyone else's email address.
 - Striking a game out takes a reason. The game stays in the list, with that reason and the host's name.
 - A new club's cap is 8. A cap is from 1 to 96, since a game is at most 24 hours long.
 - Ending a season starts the next, with the same cap. Games that were still waiting never count.
-- No two people in a club have the same name, even if one has left.
+- No two people in a club have the same name, even if one has left. Capitals, extra spaces and invisible characters don't make a name different, or a title in the warning about duplicates.
 - Someone who leaves or is removed keeps their games and their place in the standings, but can't be seated in a new game.
 - Removing someone replaces the invitation link, so that they can't come back by the old one.
 - A host can't leave or change their own role. Another host has to make them a player first.

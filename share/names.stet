@@ -12,3 +12,19 @@ pub type Name = Text where fits(it, 40), "Enter a name of up to 40 characters."
 pub type Title = Text where fits(it, 60), "Enter the game's name, in up to 60 characters."
 
 pub type Reason = Text where fits(it, 200), "Say why, in up to 200 characters."
+
+// Texts have the same key if they differ only in capitals, spacing, characters that can't be seen,
+// or forms of one letter, such as a wide B.
+pub fn reading_key(text: Str) -> Text {
+  var visible = ""
+  for character in text.chars {
+    if not is_invisible(character) { visible.push_char(character) }
+  }
+
+  unicode.name_key(unicode.words(unicode.nfkc(visible)).join(" "))
+}
+
+fn is_invisible(character: Char) -> Bool {
+  unicode.is_default_ignorable(character)
+    or (unicode.category(character) is :control and not character.is_space())
+}

@@ -25,7 +25,7 @@ pub fn Report.seats_each_once(self) -> Bool {
 // left out. It's a hash because it goes in an index, where it isn't private.
 pub fn Report.play_key(self) -> [u8; 32] {
   ranks = @seats.map(seat => "{seat.player_id}={scoring.rank(@seats, seat.place)}").sorted()
-  sha256.sha256("{@played_on} {ranks.join(",")} {@title_key()}")
+  sha256.sha256("{@played_on} {ranks.join(",")} {names.reading_key(@title)}")
 }
 
 // This is the same for every spelling of one board game.

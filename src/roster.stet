@@ -71,7 +71,7 @@ export mutation rename(edit db: State, edit tx: Tx, club_id: Text, name: Edit<Na
 // With two Sams, nobody could tell whose win they were confirming.
 fn check_name_is_free(db: State, viewer: Viewer, name: Str) {
   for id, other in access.roster(db, viewer) {
-    if id != viewer.id and unicode.name_key(other.name) == unicode.name_key(name) {
+    if id != viewer.id and names.reading_key(other.name) == names.reading_key(name) {
       fail calls.invalid(
         "Someone in this club has that name. Try adding an initial.",
         field: "name",
