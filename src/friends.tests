@@ -98,8 +98,12 @@ pub fn Friends.object(self, name: Str, id: Str, reason: Reason) {
   @member(name).send(Server.verdicts.object(@id, id, Seen.of(@game(id).report), reason))
 }
 
-pub fn Friends.strike(self, id: Str) {
-  @ann.send(Server.verdicts.strike(@id, id, Seen.of(@game(id).report), "Logged twice"))
+pub fn Friends.strike(self, id: Str, reason: Str = "Logged twice") {
+  @ann.send(Server.verdicts.strike(@id, id, Seen.of(@game(id).report), reason))
+}
+
+pub fn Friends.restore(self, id: Str) {
+  @ann.send(Server.verdicts.restore(@id, id, Seen.of(@game(id).report)))
 }
 
 // Opens one of the club's screens, such as "/games".

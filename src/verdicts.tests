@@ -1,9 +1,11 @@
 import calls { Edit }
 import tasks
-import server/scenarios { anonymous }
+import test_tabs
+import server/scenarios { anonymous, wait }
 import ./account { joined }
 import ./friends { Friends }
 import ./main { play }
+import ./roster
 
 with scenarios
 
@@ -74,5 +76,24 @@ test "if a game is withdrawn and confirmed at once, just one of those happens" {
     })
 
     expect replies.count(reply => reply.status() == 200) == 1
+  })
+}
+
+// ## Through the page
+
+test "a Restore that arrives late doesn't undo another host's newer strike" with test_tabs {
+  play(() => {
+    club = Friends()
+    club.ann.send(Server.roster.set_host(club.id, Seen.of(club.person("Di")), true))
+    id = club.play("Azul", 30, "Bo Cy")
+    club.strike(id)
+    tab = club.open("Di", "/games")
+    tab.set_network(:late_request(5s))
+    for label in ["More for Azul", "Restore it"] { tab.click(label) }
+    club.restore(id)
+    club.strike(id, reason: "Bo cheated")
+    wait(10s)
+    expect club.game(id).status is :struck
+    expect tab.screen().contains("has changed since")
   })
 }
