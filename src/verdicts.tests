@@ -97,3 +97,40 @@ test "a Restore that arrives late doesn't undo another host's newer strike" with
     expect tab.screen().contains("has changed since")
   })
 }
+
+table Press | labels: Str                                | is_struck: Bool | is_disputed: Bool {
+  confirm   | "Confirm Azul"                             | false           | false
+  relent    | "Confirm Azul"                             | false           | true
+  object    | "More for Azul, Object to it, Object"      | false           | false
+  drop      | "More for Azul, Drop my objection"         | false           | true
+  strike    | "More for Azul, Strike it out, Strike out" | false           | false
+  restore   | "More for Azul, Restore it"                | true            | false
+}
+
+// Ann hosts and played, so she has every verdict, and she's using a second device meanwhile.
+test "no verdict erases a strike or an objection that's newer than its screen" with test_tabs {
+  play(() => {
+    (club, press) = (Friends(), each(Press.all))
+    id = club.log("Azul", 30, "Bo Ann")
+    if press.is_disputed { club.object("Ann", id, "Older") }
+    if press.is_struck { club.strike(id, reason: "Older") }
+
+    tab = club.open("Ann", "/games")
+    tab.set_network(:late_request(5s))
+    for label in press.labels.split_text(", ") {
+      if tab.is_visible("Reason") { tab.type("Reason", "Older") }
+      tab.click(label)
+    }
+
+    if press.is_struck { club.restore(id) }
+    if each(true, false) {
+      club.strike(id, reason: "Newer")
+    } else {
+      club.object("Ann", id, "Newer")
+    }
+
+    newer = club.game(id)
+    wait(10s)
+    expect club.game(id) == newer
+  })
+}
