@@ -2,7 +2,7 @@
 // test the user themselves.
 import calls
 import server/private_rows { Private, Reader }
-import ./game { Game }
+import ./game { Basis, Game }
 import ./permissions { GameAction }
 import ./state { Club, Member, Role, Season, State }
 
@@ -168,6 +168,14 @@ pub fn game_to_change(db: State, viewer: Viewer, id: Str, action: GameAction) ->
   _ = season_to_change(db, viewer, found.season)
   if viewer.refusal(found, action) is some(reason) { fail calls.forbidden(reason) }
   found
+}
+
+pub fn Viewer.basis(self, game: Game) -> Basis {
+  Basis {
+    report: game.report,
+    strike: if @is_host() { game.strike?.reason } else { none },
+    own_objection: game.objections.first_where(objection => objection.author_id == @id)?.reason,
+  }
 }
 
 pub fn Viewer.may(self, game: Game, action: GameAction) -> Bool { @refusal(game, action) is none }

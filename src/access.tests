@@ -8,7 +8,7 @@ import ./clubs
 import ./friends { Friends, invited, named, report_in }
 import ./games
 import ./main { play }
-import ./reporting
+import ./reporting { Basis }
 import ./reset
 import ./roster { Person }
 import ./seasons { Settings }
@@ -53,7 +53,7 @@ test "an outsider can't tell who is in a club, or what they've played" with scen
     id = logged.text_at("")
     for outsider in [mal, copy club.cy, anonymous()] {
       _ = outsider.post_call(Server.reporting.correct(club.id, id, Edit.of(report, report)))
-      _ = outsider.post_call(Server.reporting.withdraw(club.id, id, Seen.of(report)))
+      _ = outsider.post_call(Server.reporting.withdraw(club.id, id, Seen.of(Basis { report })))
       reset_password(outsider, "Di")
     }
   })
@@ -145,13 +145,14 @@ fn set_up_games(
   mistaken = reporting.Report { ..report, minutes: 300 }
   id = host.send(Server.reporting.log(club_id, mistaken))
   _ = player.send(Server.reporting.log(club_id, report))
-  (spare_id, seen) = (host.send(Server.reporting.log(club_id, report)), Seen.of(report))
+  (spare_id, seen) = (host.send(Server.reporting.log(club_id, report)), Seen.of(Basis { report }))
   _ = host.send(Server.reporting.correct(club_id, id, Edit.of(mistaken, report)))
   host.send(Server.reporting.withdraw(club_id, spare_id, seen))
   player.send(Server.verdicts.confirm(club_id, id, seen))
   player.send(Server.verdicts.object(club_id, id, seen, "{name} miscounted"))
   host.send(Server.verdicts.strike(club_id, id, seen, "{name} agrees"))
-  host.send(Server.verdicts.restore(club_id, id, seen))
+  struck = Seen.of(Basis { report, strike: "{name} agrees" })
+  host.send(Server.verdicts.restore(club_id, id, struck))
 
   // A made-up search finds nothing.
   _ = host.send(Server.games.list(club_id, none, :everything, "", 1))

@@ -7,7 +7,7 @@ import server/saved_state { fake_tx }
 import ../share/scoring { Minutes, Seat }
 import ./clubs
 import ./games
-import ./reporting { Report }
+import ./reporting { Basis, Report }
 import ./roster
 import ./seasons
 import ./state { State }
@@ -50,7 +50,8 @@ fn Turn.carry_out(self, edit db: State, edit ann: Tx, edit bo: Tx, club_id: Text
   id = reporting.log(edit db, edit bo, club_id, @first_try.report())
   _ = reporting.correct(edit db, edit bo, club_id, id, Edit.of(@first_try.report(), @play.report()))
 
-  seen = Seen.of(@play.report())
+  seen = Seen.of(Basis { report: @play.report() })
+  as_struck = Seen.of(Basis { ..seen.value, strike: "Wrong" })
   match @fate {
     :waiting => {}
     :counted => verdicts.confirm(edit db, edit ann, club_id, id, seen)
@@ -58,7 +59,7 @@ fn Turn.carry_out(self, edit db: State, edit ann: Tx, edit bo: Tx, club_id: Text
     :withdrawn => reporting.withdraw(edit db, edit bo, club_id, id, seen)
   }
 
-  if @fate is :restored { verdicts.restore(edit db, edit ann, club_id, id, seen) }
+  if @fate is :restored { verdicts.restore(edit db, edit ann, club_id, id, as_struck) }
   if @ends_season {
     outlook = seasons.outlook(fake_user("ann"), db, club_id)
     seasons.end(edit db, edit ann, club_id, Seen.of(outlook), "Next")

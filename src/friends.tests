@@ -8,7 +8,7 @@ import ../share/scoring { Seat }
 import ./account { joined }
 import ./clubs
 import ./games { GameView }
-import ./reporting { Report }
+import ./reporting { Basis, Report }
 import ./roster { Person }
 import ./verdicts
 
@@ -90,20 +90,24 @@ fn names_in(order: Str) -> List<Text> {
 
 pub fn Friends.game(self, id: Str) -> GameView { @ann.send(Server.games.one(@id, id)) }
 
+fn Friends.seen_by(self, name: Str, id: Str) -> Seen<Basis> {
+  Seen.of(@member(name).send(Server.games.one(@id, id)).basis)
+}
+
 pub fn Friends.confirm(self, name: Str, id: Str) {
-  @member(name).send(Server.verdicts.confirm(@id, id, Seen.of(@game(id).report)))
+  @member(name).send(Server.verdicts.confirm(@id, id, @seen_by(name, id)))
 }
 
 pub fn Friends.object(self, name: Str, id: Str, reason: Reason) {
-  @member(name).send(Server.verdicts.object(@id, id, Seen.of(@game(id).report), reason))
+  @member(name).send(Server.verdicts.object(@id, id, @seen_by(name, id), reason))
 }
 
 pub fn Friends.strike(self, id: Str, reason: Str = "Logged twice") {
-  @ann.send(Server.verdicts.strike(@id, id, Seen.of(@game(id).report), reason))
+  @ann.send(Server.verdicts.strike(@id, id, @seen_by("Ann", id), reason))
 }
 
 pub fn Friends.restore(self, id: Str) {
-  @ann.send(Server.verdicts.restore(@id, id, Seen.of(@game(id).report)))
+  @ann.send(Server.verdicts.restore(@id, id, @seen_by("Ann", id)))
 }
 
 // Opens one of the club's screens, such as "/games".

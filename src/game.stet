@@ -56,3 +56,7 @@ pub fn Game.status(self) -> Status {
 
 // Striking a game out settles any dispute about it.
 pub fn Game.is_disputed(self) -> Bool { not @objections.is_empty() and @strike is none }
+
+// What one member's verdict on a game rests on, which includes each remark that it could erase.
+// Other people's objections are left out, or rewording one could hold off any verdict.
+pub data Basis { report: Report, strike: Reason? = none, own_objection: Reason? = none }

@@ -7,7 +7,7 @@ import ./access { Viewer }
 import ./game { Game, Remark }
 import ./ledger { Entry, Ledger }
 import ./permissions
-import ./reporting { Report }
+import ./reporting { Basis, Report }
 import ./state { State }
 import ./tallies
 
@@ -30,6 +30,7 @@ pub data GameView {
   strike: Note?,
   may_be_duplicate: Bool,
   allowed: List<GameAction>,
+  basis: Basis,
 }
 
 // The card has the game's players, and if it says that the game counts, it gives each of them just
@@ -175,6 +176,7 @@ fn describe(db: State, ledger: Ledger, viewer: Viewer, id: Str, saved: Game) -> 
     strike: saved.strike.map(remark => Note(ledger, viewer, remark)),
     may_be_duplicate: saved.status() is :waiting and access.times_logged(db, viewer, saved) > 1,
     allowed: GameAction.all.filter(action => ledger.is_open() and viewer.may(saved, action)),
+    basis: viewer.basis(saved),
   }
 }
 

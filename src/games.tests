@@ -16,7 +16,7 @@ fn titles(club: Friends, filter: Filter, search: Str = "", page: Int = 1) -> Lis
 }
 
 fn attempt(member: TestClient, club_id: Str, shown: GameView, action: GameAction) {
-  (id, seen) = (shown.id, Seen.of(shown.report))
+  (id, seen) = (shown.id, Seen.of(shown.basis))
   match action {
     :confirm => member.send(Server.verdicts.confirm(club_id, id, seen))
     :object => member.send(Server.verdicts.object(club_id, id, seen, "Wrong"))

@@ -3,7 +3,7 @@
 import calls { Seen }
 import server/backend { Tx }
 import ../share/names { Name }
-import ./game { Report }
+import ./game { Basis }
 import ./ledger { Ledger }
 import ./roster
 import ./seasons { Outlook }
@@ -11,7 +11,7 @@ import ./standings
 import ./state { State }
 import ./verdicts
 
-pub fn confirm(edit db: State, edit tx: Tx, club_id: Text, id: Text, seen: Seen<Report>) {
+pub fn confirm(edit db: State, edit tx: Tx, club_id: Text, id: Text, seen: Seen<Basis>) {
   // A server that refused everyone would keep all the rules, so this says exactly when it accepts.
   claim succeeds
     == ((old db).saved_game(club_id, id) is some(was)
@@ -21,11 +21,14 @@ pub fn confirm(edit db: State, edit tx: Tx, club_id: Text, id: Text, seen: Seen<
       and was.reporter_id != tx.user_id
       and was.confirmer_id is none
       and was.strike is none
-      and was.report == seen.value)
+      and was.report == seen.value.report
+      and seen.value.strike is none
+      and seen.value.own_objection
+        == was.objections.first_where(it => it.author_id == tx.user_id)?.reason)
   claim if succeeds {
     db.saved_game(club_id, id) is some(now)
       and now.status() is :counted
-      and now.report == seen.value
+      and now.report == seen.value.report
   }
 
   verdicts.confirm(edit db, edit tx, club_id, id, seen)

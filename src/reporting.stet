@@ -9,6 +9,7 @@ import ./game { Game }
 import ./state { State }
 
 pub type Report = game.Report
+pub type Basis = game.Basis
 
 // Adds a game to the open season, and returns its id.
 export mutation log(edit db: State, edit tx: Tx, club_id: Text, report: Report) -> Text {
@@ -54,9 +55,10 @@ export mutation correct(
   report
 }
 
-export mutation withdraw(edit db: State, edit tx: Tx, club_id: Text, id: Text, seen: Seen<Report>) {
-  saved = access.game_to_change(db, access.member(db, tx.user_id, club_id), id, :withdraw)
-  seen.check_unchanged(saved.report)
+export mutation withdraw(edit db: State, edit tx: Tx, club_id: Text, id: Text, seen: Seen<Basis>) {
+  viewer = access.member(db, tx.user_id, club_id)
+  saved = access.game_to_change(db, viewer, id, :withdraw)
+  seen.check_unchanged(viewer.basis(saved))
   db.games.remove((club_id, id))
 }
 

@@ -124,8 +124,8 @@ fn host_calls(club: Friends, caller: TestClient) -> List<Call> {
   settings = Settings { name: "Season 1", cap: 8 }
   (counted, struck) = (club.play("Azul", 30, "Bo Cy"), club.play("Azul", 30, "Bo Cy"))
   club.strike(struck)
-  (seen, outlook) =
-    (Seen.of(club.game(counted).report), club.ann.send(Server.seasons.outlook(club.id)))
+  (as_counted, as_struck) = (Seen.of(club.game(counted).basis), Seen.of(club.game(struck).basis))
+  outlook = club.ann.send(Server.seasons.outlook(club.id))
   [
     caller.new_call(Server.roster.invite_code(club.id)),
     caller.new_call(Server.roster.renew_invite(club.id)),
@@ -137,8 +137,8 @@ fn host_calls(club: Friends, caller: TestClient) -> List<Call> {
       ..settings,
       cap: 1,
     }))),
-    caller.new_call(Server.verdicts.strike(club.id, counted, seen, "Spite")),
-    caller.new_call(Server.verdicts.restore(club.id, struck, seen)),
+    caller.new_call(Server.verdicts.strike(club.id, counted, as_counted, "Spite")),
+    caller.new_call(Server.verdicts.restore(club.id, struck, as_struck)),
     caller.new_call(Server.seasons.end(club.id, Seen.of(outlook), "Next")),
   ]
 }

@@ -1,15 +1,15 @@
-// What the others say about a game that has been logged. Each passes the report that they saw, and
-// is refused if it has been corrected since.
+// What the others say about a game that has been logged. Each passes what they saw of it, and is
+// refused if that has changed since.
 import calls { Seen }
 import server/backend { Tx }
 import ../share/names { Reason }
 import ./access
 import ./game { Game, Remark }
 import ./permissions { GameAction }
-import ./reporting { Report }
+import ./reporting { Basis }
 import ./state { State }
 
-export mutation confirm(edit db: State, edit tx: Tx, club_id: Text, id: Text, seen: Seen<Report>) {
+export mutation confirm(edit db: State, edit tx: Tx, club_id: Text, id: Text, seen: Seen<Basis>) {
   var saved = as_seen(db, tx.user_id, club_id, id, seen, :confirm)
   saved.confirmer_id = tx.user_id
   saved.objections.retain(objection => objection.author_id != tx.user_id)
@@ -25,7 +25,7 @@ export mutation object(
   edit tx: Tx,
   club_id: Text,
   id: Text,
-  seen: Seen<Report>,
+  seen: Seen<Basis>,
   reason: Reason?,
 ) {
   var saved = as_seen(db, tx.user_id, club_id, id, seen, :object)
@@ -42,7 +42,7 @@ export mutation strike(
   edit tx: Tx,
   club_id: Text,
   id: Text,
-  seen: Seen<Report>,
+  seen: Seen<Basis>,
   reason: Reason,
 ) {
   var saved = as_seen(db, tx.user_id, club_id, id, seen, :strike)
@@ -50,7 +50,7 @@ export mutation strike(
   db.save_game(club_id, id, saved)
 }
 
-export mutation restore(edit db: State, edit tx: Tx, club_id: Text, id: Text, seen: Seen<Report>) {
+export mutation restore(edit db: State, edit tx: Tx, club_id: Text, id: Text, seen: Seen<Basis>) {
   var saved = as_seen(db, tx.user_id, club_id, id, seen, :restore)
   saved.strike = none
   db.save_game(club_id, id, saved)
@@ -61,10 +61,11 @@ fn as_seen(
   user_id: Str,
   club_id: Str,
   id: Str,
-  seen: Seen<Report>,
+  seen: Seen<Basis>,
   action: GameAction,
 ) -> Game {
-  saved = access.game_to_change(db, access.member(db, user_id, club_id), id, action)
-  seen.check_unchanged(saved.report)
+  viewer = access.member(db, user_id, club_id)
+  saved = access.game_to_change(db, viewer, id, action)
+  seen.check_unchanged(viewer.basis(saved))
   saved
 }

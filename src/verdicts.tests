@@ -14,7 +14,7 @@ test "only someone who played, other than the reporter, can confirm a game" {
     club = Friends()
     report = club.report("Azul", 30, "Bo Cy")
     id = club.bo.send(Server.reporting.log(club.id, report))
-    confirming = Server.verdicts.confirm(club.id, id, Seen.of(report))
+    confirming = Server.verdicts.confirm(club.id, id, Seen.of(Basis { report }))
     expect club.bo.send(confirming) fails e
       and e.message == "You logged this game, so someone else has to confirm it."
     for onlooker in [copy club.ann, copy club.di] {
@@ -37,7 +37,7 @@ test "of three who confirm at once, two are told that it's done" {
     replies = simulate(only: [], () => {
       tasks.map_index(
         3,
-        i => players[i].post_call(Server.verdicts.confirm(club.id, id, Seen.of(report))),
+        i => players[i].post_call(Server.verdicts.confirm(club.id, id, Seen.of(Basis { report }))),
       )
     })
 
@@ -52,9 +52,11 @@ test "a game that has been corrected can't be confirmed from a screen that's beh
     (first, second) = (club.report("Azul", 30, "Cy Bo"), club.report("Azul", 30, "Bo Cy"))
     id = club.bo.send(Server.reporting.log(club.id, first))
     _ = club.bo.send(Server.reporting.correct(club.id, id, Edit.of(first, second)))
-    expect club.cy.send(Server.verdicts.confirm(club.id, id, Seen.of(first))) fails e
-      and e.code == "changed_elsewhere"
-    club.cy.send(Server.verdicts.confirm(club.id, id, Seen.of(second)))
+    expect club.cy.send(Server.verdicts.confirm(club.id, id, Seen.of(Basis {
+      report: first,
+    }))) fails e and e.code == "changed_elsewhere"
+
+    club.cy.send(Server.verdicts.confirm(club.id, id, Seen.of(Basis { report: second })))
     expect club.bo.send(Server.reporting.correct(club.id, id, Edit.of(second, first))) fails e
       and e.message == "This game has already been confirmed."
   })
@@ -64,7 +66,7 @@ test "if a game is withdrawn and confirmed at once, just one of those happens" {
   play(() => {
     club = Friends()
     report = club.report("Azul", 30, "Cy Bo")
-    (id, seen) = (club.bo.send(Server.reporting.log(club.id, report)), Seen.of(report))
+    (id, seen) = (club.bo.send(Server.reporting.log(club.id, report)), Seen.of(Basis { report }))
     replies = simulate(only: [], () => {
       tasks.map_index(2, i => {
         if i == 0 {

@@ -75,7 +75,7 @@ def main():
         check_queries(ann, club_id, first_id)
 
         for game_id, report in games:
-            ann.call("verdicts/confirm", club_id=club_id, id=game_id, seen=report)
+            ann.call("verdicts/confirm", club_id=club_id, id=game_id, seen={"report": report})
         check_queries(ann, club_id, first_id)
 
         outlook = ann.call("seasons/outlook", club_id=club_id)

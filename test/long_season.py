@@ -49,7 +49,8 @@ def play_game(club_id, members, model):
     }
     game_id = members[table[0]].call("reporting/log", club_id=club_id, report=report)
     if random.random() < 0.9:
-        members[table[1]].call("verdicts/confirm", club_id=club_id, id=game_id, seen=report)
+        seen = {"report": report}
+        members[table[1]].call("verdicts/confirm", club_id=club_id, id=game_id, seen=seen)
         model.add(report["minutes"], places)
 
 

@@ -14,7 +14,7 @@ import ./layout { Field }
 type Question = objection | strike
 
 pub view GameButtons(club_id: Str, game: GameView) {
-  live decision = calls.deciding_on(game.report)
+  live decision = calls.deciding_on(game.basis)
   live title = game.report.title
   var asking: Question? = none
 
