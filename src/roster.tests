@@ -2,7 +2,7 @@ import tasks
 import test_tabs { css, open_tab }
 import server/backend { fake_user }
 import server/saved_state { fake_tx }
-import server/scenarios { Call, StoredRow, TestClient, becomes_true, stored_rows }
+import server/scenarios { Call, StoredRow, TestClient, becomes_true, stored_rows, wait }
 import ./account { join_by_form, joined }
 import ./clubs
 import ./friends { Friends }
@@ -280,6 +280,23 @@ test "a host renames the club, promotes one player and removes another" with tes
     expect tab.texts(css(".members li > div"))
       == ["Ann Host", "Bo Host", "Cy Has left", "Di Player"]
     expect becomes_true(5s, () => cy.screen().contains("You aren't in this club."))
+  })
+}
+
+test "a player can't hold off their removal by changing their name" with test_tabs {
+  play(() => {
+    club = Friends()
+    tab = club.open("Ann", "/members")
+    for label in ["Manage Bo", "Remove from the club"] { tab.click(label) }
+
+    // The page hears of the first new name, and only the server of the second.
+    _ = club.bo.send(Server.roster.rename(club.id, Edit.of("Bo", "Bob")))
+    wait(2s)
+    tab.set_network(:late_request(5s))
+    tab.click("Remove")
+    _ = club.bo.send(Server.roster.rename(club.id, Edit.of("Bob", "Rob")))
+    wait(10s)
+    expect club.person("Rob").role is :former
   })
 }
 
