@@ -1,11 +1,11 @@
-// What three mutations promise. Nothing calls these functions. The claims aren't on the mutations
+// What some mutations promise. Nothing calls these functions. The claims aren't on the mutations
 // themselves, since the proof of `State.rules` would then go by those, and not by their code.
 import calls { Seen }
 import server/backend { Tx }
 import ../share/names { Name }
 import ./game { Basis }
 import ./ledger { Ledger }
-import ./roster
+import ./roster { Person }
 import ./seasons { Outlook }
 import ./standings
 import ./state { State }
@@ -62,4 +62,29 @@ pub fn join(edit db: State, edit tx: Tx, club_id: Text, code: Text, name: Name) 
   claim if succeeds { (old db).saved_club(club_id)?.invite_code == code }
 
   roster.join(edit db, edit tx, club_id, code, name)
+}
+
+// The other person can't change any of this, unless they leave or stop the caller being a host.
+spec fn may_manage(db: State, user_id: Str, club_id: Str, seen: Person) -> Bool {
+  db.saved_member(club_id, user_id)?.role == :host
+    and seen.id != user_id
+    and db.has_member(club_id, seen.id)
+    and db.saved_member(club_id, seen.id)?.role == seen.role
+}
+
+pub fn remove(edit db: State, edit tx: Tx, club_id: Text, seen: Seen<Person>) {
+  claim succeeds == may_manage(old db, tx.user_id, club_id, seen.value)
+  claim if succeeds { not db.has_member(club_id, seen.value.id) }
+
+  roster.remove(edit db, edit tx, club_id, seen)
+}
+
+pub fn set_host(edit db: State, edit tx: Tx, club_id: Text, seen: Seen<Person>, is_host: Bool) {
+  claim succeeds == may_manage(old db, tx.user_id, club_id, seen.value)
+  claim if succeeds {
+    db.saved_member(club_id, seen.value.id) is some(member)
+      and member.role == if is_host { :host } else { :player }
+  }
+
+  roster.set_host(edit db, edit tx, club_id, seen, is_host)
 }
