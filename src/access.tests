@@ -5,7 +5,7 @@ import server/scenarios { TestClient, anonymous, checkpoint }
 import server/two_worlds
 import ./account { joined, mailed_code }
 import ./clubs
-import ./friends { Friends, invited, named, report_in }
+import ./friends { Friends, invited, named, report_in, seen_as }
 import ./games
 import ./main { play }
 import ./reporting { Basis }
@@ -82,8 +82,8 @@ fn set_up_small_club(name: Str) -> Customer {
   id = host.send(Server.clubs.start("{name}'s club"))
   (player, spare) = (invited(host, id, "player-{name}"), invited(host, id, "spare-{name}"))
   set_up_games(name, id, host, player, report_in(host, id, "Azul", 30, "{name} player-{name}"))
-  host.send(Server.roster.set_host(id, Seen.of(named(host, id, "spare-{name}")), true))
-  host.send(Server.roster.remove(id, Seen.of(named(host, id, "spare-{name}"))))
+  host.send(Server.roster.set_host(id, seen_as(named(host, id, "spare-{name}")), true))
+  host.send(Server.roster.remove(id, seen_as(named(host, id, "spare-{name}"))))
   _ = host.send(Server.clubs.rename(id, Edit.of("{name}'s club", "Pawns")))
   set_up_seasons(name, id, host)
   Customer { people: [host, player, spare] }
@@ -114,11 +114,11 @@ fn set_up_club(name: Str) -> Customer {
   // reply names them. So these are the last reads of the roster.
   (quitter, removed) = (named(host, id, "quitter-{name}"), named(host, id, "removed-{name}"))
   report = report_in(host, id, "{name}'s game", 30, "{name} player-{name}")
-  host.send(Server.roster.set_host(id, Seen.of(quitter), true))
-  host.send(Server.roster.remove(id, Seen.of(removed)))
+  host.send(Server.roster.set_host(id, seen_as(quitter), true))
+  host.send(Server.roster.remove(id, seen_as(removed)))
   set_up_seasons(name, id, host)
   set_up_games(name, id, host, player, report)
-  as_host = Seen.of(Person { ..quitter, role: :host })
+  as_host = seen_as(Person { ..quitter, role: :host })
   Customer {
     people: [copy host, player],
     refused: [(signed_out, "/_calls/account/my_name"), (onlooker, only_for_hosts)],

@@ -9,7 +9,7 @@ import ./account { joined }
 import ./clubs
 import ./games { GameView }
 import ./reporting { Basis, Report }
-import ./roster { Person }
+import ./roster { Membership, Person }
 import ./verdicts
 
 pub data Friends { id: Text, ann: TestClient, bo: TestClient, cy: TestClient, di: TestClient }
@@ -31,6 +31,10 @@ pub fn invited(host: TestClient, club_id: Str, name: Str) -> TestClient {
 pub fn named(member: TestClient, club_id: Str, name: Str) -> Person {
   everyone = member.send(Server.roster.list(club_id))
   everyone.first_where(person => person.name == name) else panic("nobody has that name")
+}
+
+pub fn seen_as(person: Person) -> Seen<Membership> {
+  Seen.of(Membership { id: person.id, role: person.role })
 }
 
 pub fn Friends.person(self, name: Str) -> Person { named(@ann, @id, name) }

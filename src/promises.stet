@@ -5,7 +5,7 @@ import server/backend { Tx }
 import ../share/names { Name }
 import ./game { Basis }
 import ./ledger { Ledger }
-import ./roster { Person }
+import ./roster { Membership }
 import ./seasons { Outlook }
 import ./standings
 import ./state { State }
@@ -65,21 +65,21 @@ pub fn join(edit db: State, edit tx: Tx, club_id: Text, code: Text, name: Name) 
 }
 
 // The other person can't change any of this, unless they leave or stop the caller being a host.
-spec fn may_manage(db: State, user_id: Str, club_id: Str, seen: Person) -> Bool {
+spec fn may_manage(db: State, user_id: Str, club_id: Str, seen: Membership) -> Bool {
   db.saved_member(club_id, user_id)?.role == :host
     and seen.id != user_id
     and db.has_member(club_id, seen.id)
     and db.saved_member(club_id, seen.id)?.role == seen.role
 }
 
-pub fn remove(edit db: State, edit tx: Tx, club_id: Text, seen: Seen<Person>) {
+pub fn remove(edit db: State, edit tx: Tx, club_id: Text, seen: Seen<Membership>) {
   claim succeeds == may_manage(old db, tx.user_id, club_id, seen.value)
   claim if succeeds { not db.has_member(club_id, seen.value.id) }
 
   roster.remove(edit db, edit tx, club_id, seen)
 }
 
-pub fn set_host(edit db: State, edit tx: Tx, club_id: Text, seen: Seen<Person>, is_host: Bool) {
+pub fn set_host(edit db: State, edit tx: Tx, club_id: Text, seen: Seen<Membership>, is_host: Bool) {
   claim succeeds == may_manage(old db, tx.user_id, club_id, seen.value)
   claim if succeeds {
     db.saved_member(club_id, seen.value.id) is some(member)

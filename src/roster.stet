@@ -12,6 +12,9 @@ pub type Role = state.Role
 pub data Person { key id: Text, name: Name, role: Role }
 pub data Invitation { club_name: Text, is_member: Bool }
 
+// What a host decides on. It has no name, or someone could stay in by changing theirs.
+pub data Membership { id: Text, role: Role }
+
 // This includes those who have left, and is in the order of their names.
 export query list(user: User, db: State, club_id: Text) -> List<Person> {
   viewer = access.member(db, user.id, club_id)
@@ -91,23 +94,23 @@ export mutation set_host(
   edit db: State,
   edit tx: Tx,
   club_id: Text,
-  seen: Seen<Person>,
+  seen: Seen<Membership>,
   is_host: Bool,
 ) {
   host = access.host(db, tx.user_id, club_id)
   set_role(edit db, host, seen, if is_host { :host } else { :player })
 }
 
-export mutation remove(edit db: State, edit tx: Tx, club_id: Text, seen: Seen<Person>) {
+export mutation remove(edit db: State, edit tx: Tx, club_id: Text, seen: Seen<Membership>) {
   host = access.host(db, tx.user_id, club_id)
   set_role(edit db, host, seen, :former)
   replace_code(edit db, host, tx.new_id())  // Otherwise they could come straight back.
 }
 
-fn set_role(edit db: State, host: Viewer, seen: Seen<Person>, role: Role) {
+fn set_role(edit db: State, host: Viewer, seen: Seen<Membership>, role: Role) {
   id = seen.value.id
   member = access.person_to_manage(db, host, id)
-  seen.check_unchanged(Person(id, member))
+  seen.check_unchanged(Membership { id, role: member.role })
   save(edit db, host.club_id(), id, Member { ..member, role })
 }
 

@@ -5,7 +5,7 @@ import server/saved_state { fake_tx }
 import server/scenarios { Call, StoredRow, TestClient, becomes_true, stored_rows, wait }
 import ./account { join_by_form, joined }
 import ./clubs
-import ./friends { Friends }
+import ./friends { Friends, seen_as }
 import ./main { play }
 import ./seasons { Settings }
 import ./verdicts
@@ -109,7 +109,7 @@ test "a name is refused just when it reads the same as another's" (ann: Disguise
 test "a player can't do what a host does" {
   play(() => {
     club = Friends()
-    (bo, cy) = (club.bo, Seen.of(club.person("Cy")))
+    (bo, cy) = (club.bo, seen_as(club.person("Cy")))
     expect bo.send(Server.roster.invite_code(club.id)) fails e and e.kind is :forbidden
     expect bo.send(Server.roster.renew_invite(club.id)) fails e and e.kind is :forbidden
     expect bo.send(Server.roster.set_host(club.id, cy, true)) fails e and e.kind is :forbidden
@@ -129,9 +129,9 @@ fn host_calls(club: Friends, caller: TestClient) -> List<Call> {
   [
     caller.new_call(Server.roster.invite_code(club.id)),
     caller.new_call(Server.roster.renew_invite(club.id)),
-    caller.new_call(Server.roster.set_host(club.id, Seen.of(club.person("Cy")), true)),
-    caller.new_call(Server.roster.set_host(club.id, Seen.of(club.person("Ann")), false)),
-    caller.new_call(Server.roster.remove(club.id, Seen.of(club.person("Di")))),
+    caller.new_call(Server.roster.set_host(club.id, seen_as(club.person("Cy")), true)),
+    caller.new_call(Server.roster.set_host(club.id, seen_as(club.person("Ann")), false)),
+    caller.new_call(Server.roster.remove(club.id, seen_as(club.person("Di")))),
     caller.new_call(Server.clubs.rename(club.id, Edit.of("Meeples", "Bo's"))),
     caller.new_call(Server.seasons.update(club.id, 1, Edit.of(settings, Settings {
       ..settings,
@@ -145,7 +145,7 @@ fn host_calls(club: Friends, caller: TestClient) -> List<Call> {
 
 fn with_bo_as_host() -> Friends {
   club = Friends()
-  club.ann.send(Server.roster.set_host(club.id, Seen.of(club.person("Bo")), true))
+  club.ann.send(Server.roster.set_host(club.id, seen_as(club.person("Bo")), true))
   club
 }
 
@@ -166,7 +166,7 @@ test "a host who is demoted or removed loses all those powers, and can't take th
   play(() => {
     (club, downfall) = (with_bo_as_host(), each(Downfall.all))
     var attempts = host_calls(club, club.bo)
-    as_host = Seen.of(club.person("Bo"))
+    as_host = seen_as(club.person("Bo"))
     if downfall is :demoted {
       club.ann.send(Server.roster.set_host(club.id, as_host, false))
     } else {
@@ -178,9 +178,9 @@ test "a host who is demoted or removed loses all those powers, and can't take th
     }
 
     attempts.push(
-      club.bo.new_call(Server.roster.set_host(club.id, Seen.of(club.person("Bo")), true))
+      club.bo.new_call(Server.roster.set_host(club.id, seen_as(club.person("Bo")), true))
     )
-    attempts.push(club.bo.new_call(Server.roster.remove(club.id, Seen.of(club.person("Ann")))))
+    attempts.push(club.bo.new_call(Server.roster.remove(club.id, seen_as(club.person("Ann")))))
     before = club_rows()
     for attempt in attempts {
       reply = attempt.send()
@@ -199,7 +199,7 @@ test "someone who is removed sees nothing, and can't come back by the old link" 
   play(() => {
     club = Friends()
     old_code = club.code()
-    club.ann.send(Server.roster.remove(club.id, Seen.of(club.person("Bo"))))
+    club.ann.send(Server.roster.remove(club.id, seen_as(club.person("Bo"))))
     expect club.bo.send(Server.clubs.mine()).is_empty()
     expect club.bo.send(Server.roster.list(club.id)) fails e and e.kind is :not_found
     expect club.bo.send(Server.roster.join(club.id, old_code, "Bo")) fails e
@@ -213,7 +213,7 @@ test "a host can't drag back someone who has left" {
   play(() => {
     club = Friends()
     club.bo.send(Server.roster.leave(club.id))
-    expect club.ann.send(Server.roster.set_host(club.id, Seen.of(club.person("Bo")), false)) fails e
+    expect club.ann.send(Server.roster.set_host(club.id, seen_as(club.person("Bo")), false)) fails e
       and e.message == "They have left the club."
   })
 }
@@ -221,12 +221,12 @@ test "a host can't drag back someone who has left" {
 test "a club keeps a host, even if two demote each other at once" {
   play(() => {
     club = Friends()
-    ann = Seen.of(club.person("Ann"))
+    ann = seen_as(club.person("Ann"))
     expect club.ann.send(Server.roster.leave(club.id)) fails e and e.kind is :forbidden
     expect club.ann.send(Server.roster.remove(club.id, ann)) fails e and e.kind is :forbidden
 
-    club.ann.send(Server.roster.set_host(club.id, Seen.of(club.person("Bo")), true))
-    (hosts, rivals) = ([copy club.ann, copy club.bo], [Seen.of(club.person("Bo")), ann])
+    club.ann.send(Server.roster.set_host(club.id, seen_as(club.person("Bo")), true))
+    (hosts, rivals) = ([copy club.ann, copy club.bo], [seen_as(club.person("Bo")), ann])
     _ = tasks.map_index(
       2,
       i => hosts[i].post_call(Server.roster.set_host(club.id, rivals[i], false)),

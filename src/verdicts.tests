@@ -3,7 +3,7 @@ import tasks
 import test_tabs
 import server/scenarios { anonymous, wait }
 import ./account { joined }
-import ./friends { Friends }
+import ./friends { Friends, seen_as }
 import ./main { play }
 import ./roster
 
@@ -86,7 +86,7 @@ test "if a game is withdrawn and confirmed at once, just one of those happens" {
 test "a Restore that arrives late doesn't undo another host's newer strike" with test_tabs {
   play(() => {
     club = Friends()
-    club.ann.send(Server.roster.set_host(club.id, Seen.of(club.person("Di")), true))
+    club.ann.send(Server.roster.set_host(club.id, seen_as(club.person("Di")), true))
     id = club.play("Azul", 30, "Bo Cy")
     club.strike(id)
     tab = club.open("Di", "/games")

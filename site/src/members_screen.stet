@@ -9,7 +9,7 @@ import widgets/dialog
 import widgets/menus
 import widgets/toasts
 import ../../src/clubs { ClubSummary }
-import ../../src/roster { Person }
+import ../../src/roster { Membership, Person }
 import ./club_layout { ClubLayout }
 import ./layout { Field }
 
@@ -55,7 +55,7 @@ view MemberRow(club: ClubSummary, person: Person) {
 }
 
 view MemberMenu(club_id: Str, person: Person) {
-  live decision = calls.deciding_on(person)
+  live decision = calls.deciding_on(Membership { id: person.id, role: person.role })
 
   action make_host() {
     skip if running
