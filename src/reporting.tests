@@ -170,3 +170,27 @@ test "the form doesn't offer someone who has left" with test_tabs {
     expect club.open("Bo", "/log").texts(css("fieldset button")) == ["Ann", "Bo", "Cy"]
   })
 }
+
+test "a finishing order that hasn't been sent outlasts a reload, or a look at another screen"
+    with test_tabs {
+  set_time_limit(2m)
+  play(() => {
+    club = Friends()
+    id = club.log("Azul", 30, "Bo Cy")
+    is_new = each(true, false)
+    tab = club.open("Bo", if is_new { "/log" } else { "/games/{id}/correct" })
+    if is_new { fill_in(tab, "30", ["Bo", "Cy"]) }
+    for label in ["Add Di", "Di tied with the player above"] { tab.click(label) }
+    wait(2s)
+    if each(true, false) {
+      tab.reload()
+    } else {
+      tab.click("Members")
+      tab.back()
+    }
+
+    expect preview(tab) == "1 Bo +4 2 Cy −2 2 Di −2"
+    tab.click(if is_new { "Log this game" } else { "Save the correction" })
+    expect tab.texts(css(".finishers li")) == ["1 Bo +4", "2 Cy −2", "2 Di −2"]
+  })
+}
