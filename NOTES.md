@@ -49,6 +49,7 @@ Nobody sees anyone else's email address.
 - A best game needs a total above zero, and a worst game a total below it. Between equal totals, the first in the alphabet is named.
 - Titles that differ only in capitals or in spaces at their ends are the same board game.
 - In the form for a game, a player who is moved ties with nobody, and splits a tie that they're dropped into.
+- A game's form is kept on the device until it's sent, canceled or discarded, even through a sign-out. One from an earlier day is offered, and not put back.
 - A game goes into the season that's open when the server gets it. It can't be dated in the future, before that season began, or before 2000. The first season takes older games, so that a club can enter its history. A date passes if it's right in any time zone.
 - Any player but the reporter can object to a game, with a reason, even once it's confirmed. An objection is a note and not a veto, so a sore loser can't block a result. Correcting a game clears its objections, and confirming it clears your own.
 - A game that's waiting is marked if another that isn't struck out, in any season, has the same title, day and finishing order, since two people may have logged the same play. It can still be confirmed, since it may be a rematch.

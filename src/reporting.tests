@@ -194,3 +194,27 @@ test "a finishing order that hasn't been sent outlasts a reload, or a look at an
     expect tab.texts(css(".finishers li")) == ["1 Bo +4", "2 Cy −2", "2 Di −2"]
   })
 }
+
+test "a form starts afresh once it has been sent or canceled, or on a later night" with test_tabs {
+  set_time_limit(2m)
+  play(() => {
+    tab = Friends().open("Bo", "/log")
+    fill_in(tab, "30", ["Bo", "Cy"])
+    for label in ["Log this game", "More for Azul", "Correct it", "Add Di", "Cancel"] {
+      tab.click(label)
+    }
+
+    for label in ["More for Azul", "Correct it"] { tab.click(label) }
+    expect preview(tab) == "1 Bo +2 2 Cy −2"
+
+    tab.click("Log a game")
+    expect preview(tab) == "" and tab.value("Game") == ""
+    fill_in(tab, "30", ["Bo", "Di"])
+    tab.click("Members")
+    wait(16h)
+    tab.click("Log a game")
+    expect preview(tab) == "" and tab.value("Played on") == "2027-03-02"
+    tab.click("Continue here")
+    expect preview(tab) == "1 Bo +2 2 Di −2" and tab.value("Played on") == "2027-03-01"
+  })
+}

@@ -1,5 +1,6 @@
 // The frame that the screens share.
 import avatar { Avatar }
+import drafts
 import icons { Icon }
 import widgets/dialog
 import widgets/menus
@@ -15,6 +16,7 @@ pub view Layout(children: view()) {
   // An invisible screen keeps its typing and its scroll position.
   <div class.signed-out={Server.session_ended}>
     children()
+    <drafts.UnsavedDrafts/>
     <dialog.ConfirmDialog/>
     <toasts.ToastList/>
   </div>

@@ -1,4 +1,5 @@
 // The forms that log a game and correct one.
+import drafts
 import editing { Draft }
 import locale
 import router
@@ -30,6 +31,7 @@ view LogScreen(club_id: Text) at "/clubs/{club_id}/log" in ClubLayout {
   >
     <h1>"Log a game"</h1>
     <ReportFields club_id={club_id} report={edit @draft}/>
+    <drafts.Autosave name="new game"/>
     <footer><button class="primary">"Log this game"</button></footer>
   </form>
 }
@@ -53,9 +55,10 @@ view CorrectScreen(club_id: Text, id: Text) at "/clubs/{club_id}/games/{id}/corr
       <p class="alert warning">"{objection.author} objects: {objection.reason}"</p>
     }
     <ReportFields club_id={club_id} report={edit @draft}/>
+    <drafts.Autosave name="correction"/>
     <footer>
       <button class="primary">"Save the correction"</button>
-      <button type="button" on.click={router.replace("/clubs/{club_id}/games/{id}")}>
+      <button type="button" on.click={form.reset(); router.replace("/clubs/{club_id}/games/{id}")}>
         "Cancel"
       </button>
     </footer>
