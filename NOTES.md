@@ -31,6 +31,7 @@ Each has the answer that the app gives today.
 13. A club has exactly one open season.
 14. A season's champions are just those who had the most points in it when it ended.
 15. Only a host can change the club, give a role or remove someone else. A club always has a host, and never forgets anyone who has been in it.
+16. Nobody puts someone else in a club, brings them back to it, or changes their name.
 
 ### Who sees what
 | Who | Sees | Does |

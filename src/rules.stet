@@ -38,6 +38,16 @@ pub fn only_hosts_give_roles(before: State, after: State, user_id: Str) -> Bool 
   })
 }
 
+// Not even a host puts someone else in a club, brings them back to it, or renames them.
+pub fn people_speak_for_themselves(before: State, after: State, user_id: Str) -> Bool {
+  after.roster.all_changes(before.roster, ((club_id, member_id), was, now) => {
+    if member_id == user_id { return true }
+    member = opened(club_id, now) else return true
+    earlier = opened(club_id, was) else return false
+    member.name == earlier.name and (earlier.role is not :former or member.role is :former)
+  })
+}
+
 // Whoever takes a host's role away is still a host afterward.
 pub fn a_host_is_left(before: State, after: State, user_id: Str) -> Bool {
   after.roster.all_changes(before.roster, ((club_id, _), was, _) => {

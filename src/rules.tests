@@ -76,6 +76,16 @@ test "only a host gives a role, or removes someone else" {
   expect not allows(sample(), "mal", db => set_role(edit db, "mal", :host))
 }
 
+test "nobody enrolls or renames someone else" {
+  (user_id, newcomer) = (each("ann", "bo", "ed", "mal"), each("ed", "mal"))
+  expect allows(sample(), user_id, db => set_role(edit db, newcomer, :player))
+    == (user_id == newcomer)
+
+  renamed = Private("club", Member { name: "Loser", role: :player })
+  expect allows(sample(), user_id, db => db.roster.put(("club", "bo"), renamed))
+    == (user_id == "bo")
+}
+
 test "a club always has a host" {
   expect not allows(sample(), "ann", db => set_role(edit db, "ann", each(:player, :former)))
   expect broken_rule(sample(), "ann", db => db.roster.remove(("club", "ann")))

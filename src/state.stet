@@ -144,6 +144,12 @@ pub State is saved_state.Stored {
     )
     proved require kept_roles
 
+    kept_consent = tx.keeps_rule(
+      "nobody enrolls or renames someone else",
+      rules.people_speak_for_themselves(before, after, user_id),
+    )
+    proved require kept_consent
+
     kept_a_host =
       tx.keeps_rule("a club always has a host", rules.a_host_is_left(before, after, user_id))
     proved require kept_a_host
