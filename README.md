@@ -38,7 +38,7 @@ About every change that the server can make:
 - A game is logged by someone who played in it, and all its players are or were in the club.
 - Only its reporter corrects or withdraws a game, and nobody does once it's confirmed.
 - Only a member who played, other than the reporter, objects to a game, and never has two objections to it. Nobody writes, edits or erases another's, except that they all go when the game is corrected or withdrawn.
-- Only a host sets the cap, ends a season, strikes out or restores a game, changes the club, makes someone a host or removes someone else. The exception is that whoever starts a club makes themselves its host. Each strike and each change of the cap is recorded in that host's own name.
+- Only a host sets the cap, ends a season, strikes out or restores a game, changes the club, makes someone a host or removes someone else. The exception is that whoever starts a club makes themselves its host. Each strike and each change of the cap is recorded in that host's own name, and a new season starts with the last one's cap.
 - Nobody puts someone else in a club, brings them back to it, or changes their name.
 - No change takes away a club's last host, or forgets someone who was in it.
 - A club has exactly one open season. A season that has ended never changes, and nor do its games.

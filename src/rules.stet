@@ -2,7 +2,7 @@
 // change with the one after it, and `user_id` is whoever made the change.
 import server/private_rows { Private }
 import ./game { Game }
-import ./state { Role, State }
+import ./state { Role, Season, State }
 
 // A rule has to look inside every club's rows. A claim in main.stet keeps other code from doing so.
 fn opened<T: Copy + Owned>(club_id: Str, row: Private<T>?) -> T? {
@@ -70,9 +70,9 @@ pub fn only_hosts_change_seasons(before: State, after: State, user_id: Str) -> B
 }
 
 pub fn cap_changes_are_recorded(before: State, after: State, user_id: Str) -> Bool {
-  after.seasons.all_changes(before.seasons, ((club_id, _), was, now) => {
-    earlier = opened(club_id, was) else return true
-    season = opened(club_id, now) else return false
+  after.seasons.all_changes(before.seasons, ((club_id, number), was, now) => {
+    season = opened(club_id, now) else return opened(club_id, was) is none
+    earlier = opened(club_id, was) else return carries_cap_over(before, club_id, number, season)
     if season.cap == earlier.cap { return season.cap_changes == earlier.cap_changes }
     last = season.cap_changes.last() else return false
     season.cap_changes[..season.cap_changes.size - 1] == earlier.cap_changes
@@ -80,6 +80,12 @@ pub fn cap_changes_are_recorded(before: State, after: State, user_id: Str) -> Bo
       and last.from == earlier.cap
       and last.to == season.cap
   })
+}
+
+// A club's first season may have any cap.
+fn carries_cap_over(before: State, club_id: Str, number: Int, next: Season) -> Bool {
+  if not next.cap_changes.is_empty() { return false }
+  number <= 1 or opened(club_id, before.seasons.get((club_id, number - 1)))?.cap == next.cap
 }
 
 pub fn ended_seasons_are_final(before: State, after: State) -> Bool {

@@ -121,6 +121,16 @@ test "every change of the cap is recorded" {
   expect not allows(lowered, "ann", db => set_season(edit db, Season { ..spring, cap: 2 }))
 }
 
+test "a new season starts with the last one's cap, and no record of changes" {
+  next = each(Season { ..spring, cap: 2 }, Season { ..lowered_by("bo"), cap: 8 })
+  broken = broken_rule(sample(), "ann", db => {
+    end_spring(edit db)
+    set_season(edit db, next, number: 2)
+  })
+
+  expect broken == "every change of the cap is recorded"
+}
+
 test "only a host sets the cap or ends a season" {
   user_id = each("ann", "bo", "mal")
   lowered = lowered_by(each("ann", user_id))

@@ -118,4 +118,7 @@ export mutation end(
     and (old db).saved_season(club_id, number) is some(was)
     and ended.cap == was.cap
     and ended.cap_changes == was.cap_changes
+    and db.saved_season(club_id, number + 1) is some(started)
+    and started.cap == was.cap
+    and started.cap_changes.is_empty()
 }
