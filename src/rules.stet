@@ -94,7 +94,10 @@ pub fn ended_seasons_are_final(before: State, after: State) -> Bool {
     ((club_id, _), was, _) => opened(club_id, was)?.ended_at is none,
   )
     and after.games.all_changes(before.games, ((club_id, _), was, now) => {
-      may_change(before, club_id, was) and may_change(before, club_id, now)
+      may_change(before, club_id, was)
+        and may_change(before, club_id, now)
+        and may_change(after, club_id, was)
+        and may_change(after, club_id, now)
     })
 }
 

@@ -260,6 +260,16 @@ test "a season that has ended never changes" {
   expect not allows(ended, "bo", db => db.save_game("club", "late", azul()))
 }
 
+test "the change that ends a season leaves its games alone" {
+  struck = Game { ..confirmed_by("cy"), strike: Remark { author_id: "ann", reason: "Spite" } }
+  broken = broken_rule(sample_with(confirmed_by("cy")), "ann", db => {
+    end_spring(edit db)
+    db.save_game("club", "game", struck)
+  })
+
+  expect broken == "a season that has ended never changes"
+}
+
 // ## Objections
 
 fn disputed_by(authors: [Str], reason: Str = "I won") -> Game {
