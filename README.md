@@ -28,8 +28,8 @@ About a season, from its saved rows to the server's reply:
 - Each player's points, wins, expected wins and number of games are the sums from those games. The points add up to zero, and both kinds of wins add up to the number of games.
 - Ranks and rows go by points, and equal points share a rank.
 - When a host ends a season, the champions who are saved are just those with the most points.
-- A game's card has just its players. If the game counts, the card gives each of them the points that it adds to their total.
-- A player's page has their totals from the standings. Each head-to-head record on it has the right counts and points, and those points add up to the player's total.
+- A game's card has just its players, with their saved places, ranks and points, even while it waits. If the game counts, those are the points that it adds to their totals.
+- A player's page has their totals from the standings, unless they have no counted game. Each head-to-head record on it has the right counts and points, and those points add up to the player's total.
 
 These stop at ids and numbers. The names beside them, which games and rivals a list includes, and how it's all drawn are only tested.
 

@@ -45,10 +45,26 @@ spec fn GameView.agrees_with(self, saved: Game, cap: Stake) -> Bool {
     })
 }
 
+// People confirm a game by its card, so even one that doesn't count yet has to show the saved
+// result, which is also the one that its buttons send.
+spec fn GameView.shows(self, report: Report, cap: Stake) -> Bool {
+  @report == report
+    and @basis.report == report
+    and @stake == scoring.stake_for(report.minutes, cap)
+    and every finisher in @finishers { finisher.is_seated_in(report, @stake) }
+}
+
+spec fn Finisher.is_seated_in(self, report: Report, stake: Stake) -> Bool {
+  (any seat in report.seats { seat.player_id == @id and seat.place == @place })
+    and @rank == scoring.rank(report.seats, @place)
+    and @points == scoring.points(report.seats, stake, @place)
+}
+
 spec fn GameView.is_from(self, db: State, club_id: Str) -> Bool {
   db.saved_game(club_id, @id) is some(saved)
     and db.saved_season(club_id, saved.season) is some(season)
     and @agrees_with(saved, season.cap)
+    and @shows(saved.report, season.cap)
 }
 
 pub type Filter = everything | mine | waiting | disputed
@@ -161,6 +177,7 @@ export query shelf(user: User, db: State, club_id: Text) -> Shelf {
 
 fn describe(db: State, ledger: Ledger, viewer: Viewer, id: Str, saved: Game) -> GameView {
   claim result.id == id and result.agrees_with(saved, ledger.season.cap)
+  claim result.shows(saved.report, ledger.season.cap)
 
   stake = scoring.stake_for(saved.report.minutes, ledger.season.cap)
   GameView {
@@ -182,6 +199,7 @@ fn describe(db: State, ledger: Ledger, viewer: Viewer, id: Str, saved: Game) -> 
 
 fn finishers(ledger: Ledger, report: Report, stake: Stake) -> List<Finisher> {
   claim is_permutation(result.map(it => it.id), report.seats.map(seat => seat.player_id))
+  claim every finisher in result { finisher.is_seated_in(report, stake) }
   claim result.sum(it => it.points) == 0
   claim every id: Text {
     result.sum(it => if it.id == id { it.points } else { 0 }) == report.seats.sum(seat => {

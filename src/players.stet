@@ -44,9 +44,12 @@ spec fn Record.agrees_with(self, ledger: Ledger, id: Str) -> Bool {
 pub data Profile { name: Text, season_name: Text, record: Record? }
 
 export query profile(user: User, db: State, club_id: Text, id: Text, season: Int?) -> Profile {
-  claim if succeeds and result.record is some(record) {
+  claim if succeeds {
     any saved: Ledger {
-      saved.is_from(db, club_id, season) and record.agrees_with(saved, id)
+      saved.is_from(db, club_id, season) and match result.record {
+        some(record) => record.agrees_with(saved, id)
+        none => not standings.has_played(saved, id)
+      }
     }
   }
 

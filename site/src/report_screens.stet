@@ -58,7 +58,13 @@ view CorrectScreen(club_id: Text, id: Text) at "/clubs/{club_id}/games/{id}/corr
     <drafts.Autosave name="correction"/>
     <footer>
       <button class="primary">"Save the correction"</button>
-      <button type="button" on.click={form.reset(); router.replace("/clubs/{club_id}/games/{id}")}>
+      <button
+        type="button"
+        on.click={
+          form.reset()
+          router.replace("/clubs/{club_id}/games/{id}")
+        }
+      >
         "Cancel"
       </button>
     </footer>
