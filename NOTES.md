@@ -3,7 +3,18 @@
 ## Open questions about the spec
 Each has the answer that the app gives today.
 
-- **What does the cap limit?** The stake against each opponent, so with a cap of 8, no game counts for more than two hours. It doesn't limit a player's total from one game, since trimming that would stop the points from adding up to zero. So a win at a large table is still worth more than one at a small table.
+### To settle before a release
+In each of these, today's answer allows a harm.
+
+- **Should the cap shrink at a large table?** It limits the stake against each opponent, so with a cap of 8, no game counts for more than two hours. One long game can still decide a season: winning at a table of eight gives 56 points, and four hour-long wins at tables of four give 48. A cap on a player's total, divided among their opponents, would stop that and still add up to zero, but large tables would stake less than a point per quarter hour much sooner.
+- **Should each season save its scoring?** Points are worked out afresh, so a new answer to that question would rescore the seasons that have ended, against rule 12. Once real seasons have ended, it needs a version on each season first.
+- **Who may use the server, and how much?** Anyone with an email address, with no limit on clubs, games, seasons or changes of the cap. One account can fill the server's memory, and then no club can save a game. A quota would only slow that down while accounts are free, so the other choice is to have the operator approve each new club, and give each club a quota.
+- **Should an objection outlast a correction?** Any correction clears them all, even one that only adds a space to the title, so a reporter can remove one before a third player confirms. Withdrawing the game and logging it again does the same. To stop both, the app would have to keep showing withdrawn games and the objections to earlier versions.
+- **What if the only opponent won't confirm?** The game never counts, so whoever loses a game for two can block it. Confirming by default after some days would stop that, but the spec asks for a person's confirmation.
+- **Should a host approve newcomers?** Anyone with the link joins at once. So a member can confirm their own games from a second account, or copy a name with letters from another alphabet that look the same.
+- **Should everyone at the table be told of a game?** Two people can seat members who weren't there, and take their points. Once it's confirmed, the others only find it in the list of games, where they can object and a host can strike it out.
+
+### The others
 - **What about part of a quarter hour?** A game's length is rounded to the nearest quarter hour, and even the shortest game stakes one point.
 - **Does a new cap apply to games that are already logged?** Yes, to the whole of the open season, so that a host can tame a marathon after it has happened. A host could favor themselves that way, so every member sees who changed the cap, and when.
 - **Is a "best game" a board game or one play of it?** The standings name the board games at which each player has won and lost the most points. A player's own page also has their biggest single win and loss.
@@ -49,10 +60,11 @@ Nobody sees anyone else's email address.
 - The standings go by points. Players with equal points share a rank, and can share the title. Someone with no counted game isn't ranked.
 - A best game needs a total above zero, and a worst game a total below it. Between equal totals, the first in the alphabet is named.
 - Titles that differ only in capitals or in spaces at their ends are the same board game.
+- The form for a game suggests up to 500 titles, from this season and the last.
 - In the form for a game, a player who is moved ties with nobody, and splits a tie that they're dropped into.
 - A game's form is kept on the device until it's sent, canceled or discarded, even through a sign-out. One from an earlier day is offered, and not put back.
 - A game goes into the season that's open when the server gets it. It can't be dated in the future, before that season began, or before 2000. The first season takes older games, so that a club can enter its history. A date passes if it's right in any time zone.
-- Any player but the reporter can object to a game, with a reason, even once it's confirmed. An objection is a note and not a veto, so a sore loser can't block a result. Correcting a game clears its objections, and confirming it clears your own.
+- Any player but the reporter can object to a game, with a reason, even once it's confirmed. An objection is a note and not a veto, so any other opponent can still confirm the game. Correcting a game clears its objections, and confirming it clears your own.
 - A game that's waiting is marked if another that isn't struck out, in any season, has the same title, day and finishing order, since two people may have logged the same play. It can still be confirmed, since it may be a rematch.
 - The standings show the 12 oldest games that are waiting for you, and link to the unconfirmed games for the rest.
 - Striking a game out takes a reason. The game stays in the list, with that reason and the host's name.

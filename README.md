@@ -43,12 +43,12 @@ About every change that the server can make:
 - No change takes away a club's last host, or forgets someone who was in it.
 - A club has exactly one open season. A season that has ended never changes, and nor do its games.
 
-A server that refused everything would keep those rules. So it's also proved that a confirmation is accepted, and makes the game count, whenever such a member sends it for a waiting game in the open season that hasn't been corrected since they saw it. That other valid requests are accepted is only tested.
+A server that refused everything would keep those rules. So it's also proved that a confirmation is accepted, and makes the game count, whenever such a member sends it for a waiting game in the open season whose report, and any objection of their own, are as they saw them. And a host can always remove another member, or change their role, if that role is as the host saw it. That other valid requests are accepted is only tested.
 
 About privacy:
-- A club's saved rows are opened only for a current member, apart from the rules above and the lookup of an invitation, which needs the right code.
+- A club's saved rows are opened only for a current member, apart from the rules above, the games' indexes and the lookup of an invitation, which needs the right code. That this member is the caller is only proved for the queries below.
 - Each of the 11 queries in src/privacy.stet gives a stranger or a former member the refusal that an empty server would. That's every query about one club, other than the invitation's. It doesn't cover the list of one's own clubs, mutations' refusals or how long a reply takes.
-- Joining succeeds only with the club's current code, and the query for that code answers only a host.
+- The mutation for joining succeeds only with the club's current code, and the query for that code answers only a host. The rules can't see a code, so they wouldn't stop a new mutation from letting its caller in. That a removal replaces the code is only tested.
 
 About the form's edits to a finishing order:
 - Adding or removing a player doesn't change who beat whom, or who tied, among the others. Whoever is added comes last.
@@ -63,14 +63,15 @@ The proofs take Stet's store and sign-in on trust, and say nothing of a request 
 
 ## What's only tested
 - Best and worst games and the race by night, against a plain model on generated seasons, and a player's biggest win and loss, by example. test/long_season.py also compares the points and wins from 1,000 games on the built server with a separate model.
-- That a later version shows the same table for a season that has ended. Points aren't saved, so test/ended_seasons.py starts the built server on data from the first version, and checks two final tables.
+- That a later version shows the same table for a season that has ended. Points aren't saved, so test/ended_seasons.py starts the built server on data from the first version, and checks two final tables. Those have no game for more than four.
 - That nothing else tells an outsider about a club, and that members aren't sent each other's email addresses.
 - That the rules refuse a bad change, and that a host who is demoted or removed is refused each of their old powers. The access test still prints "not tested" for a removed host calling `set_host`, since it can't replay their own promotion. src/roster.tests has that scene.
-- Dates, unique names and the warning about duplicates.
+- Dates, and on generated cases, unique names and the warning about duplicates.
+- That every query stays quick in a club with 3,000 games, by test/crowded_club.py.
 - Screens that are out of date, people acting at once, lost replies, crashes and restarts.
 - Everything else on the page.
 
-Nothing stops two friends from agreeing on a false result, or one person from joining with two accounts. The others can see both, and a host can strike such games out.
+Nothing stops two friends from agreeing on a false result, or one person from joining with two accounts. The others can see both, and a host can strike such games out. NOTES.md begins with these and the other harms that the rules allow.
 
 ## Reading the code
 - share/scoring.stet scores one game, and src/tallies.stet adds up a season.
@@ -87,7 +88,7 @@ The page uses Stet's look, data tables, pagination, sortable list, combobox, men
 The chart is drawn by hand, since Stet has no part for one.
 
 ## Putting it online
-Stet's pages are experimental.
+Stet's pages are experimental. Anyone can create an account, and nothing limits how much it saves, so read NOTES.md's open questions first.
 
 For a hosting service, run `stet release --verify --target x86_64-linux-gnu` and then `stet deploy docker`, which adds a Dockerfile and out/backup. Ship everything in out/, and give it these settings. `stet doc DEPLOY BACKUPS` has the rest.
 - HOST=0.0.0.0 serves other machines, and PORT is 8080 by default. HOSTS lists the names that people call it by, separated by commas, such as notes.example.com or a router's nas.lan or nas.fritz.box. The server refuses any other, apart from an address or a local name such as localhost.
