@@ -57,6 +57,17 @@ pub fn Game.status(self) -> Status {
 // Striking a game out settles any dispute about it.
 pub fn Game.is_disputed(self) -> Bool { not @objections.is_empty() and @strike is none }
 
+// Replaces the author's objection, or drops it if there's no reason.
+pub fn with_objection(objections: [Remark], author_id: Str, reason: Reason?) -> List<Remark> {
+  claim result.count(it => it.author_id == author_id) == Int(reason is not none)
+  claim result.all(it => it.author_id == author_id or objections.has(it))
+  claim objections.all(it => it.author_id == author_id or result.has(it))
+
+  var kept = objections.filter(it => it.author_id != author_id)
+  if reason is some(given) { kept.push(Remark { author_id, reason: given }) }
+  kept
+}
+
 // What one member's verdict on a game rests on, which includes each remark that it could erase.
 // Other people's objections are left out, or rewording one could hold off any verdict.
 pub data Basis { report: Report, strike: Reason? = none, own_objection: Reason? = none }

@@ -12,10 +12,7 @@ import ./state { State }
 export mutation confirm(edit db: State, edit tx: Tx, club_id: Text, id: Text, seen: Seen<Basis>) {
   var saved = as_seen(db, tx.user_id, club_id, id, seen, :confirm)
   saved.confirmer_id = tx.user_id
-  saved.objections.retain(objection => objection.author_id != tx.user_id)
-
-  // The proof that nobody objects twice needs this.
-  prove saved.objections.count(objection => objection.author_id == tx.user_id) == 0
+  saved.objections = game.with_objection(saved.objections, tx.user_id, none)
   db.save_game(club_id, id, saved)
 }
 
@@ -29,11 +26,7 @@ export mutation object(
   reason: Reason?,
 ) {
   var saved = as_seen(db, tx.user_id, club_id, id, seen, :object)
-  saved.objections.retain(objection => objection.author_id != tx.user_id)
-  if reason is some(given) {
-    saved.objections.push(Remark { author_id: tx.user_id, reason: given })
-  }
-
+  saved.objections = game.with_objection(saved.objections, tx.user_id, reason)
   db.save_game(club_id, id, saved)
 }
 
