@@ -1,24 +1,7 @@
 # Notes
 
 ## Open questions about the spec
-Each has the answer that the app gives today.
-
-### To settle before a release
-In each of these, today's answer allows a harm.
-
-- **Should the cap shrink at a large table?** It limits the stake against each opponent, so with a cap of 8, no game counts for more than two hours. One long game can still decide a season: winning at a table of eight gives 56 points, and four hour-long wins at tables of four give 48. A cap on a player's total, divided among their opponents, would stop that and still add up to zero, but large tables would stake less than a point per quarter hour much sooner.
-- **Should each season save its scoring?** Points are worked out afresh, so a new answer to that question would rescore the seasons that have ended, against rule 12. Once real seasons have ended, it needs a version on each season first.
-- **Who may use the server, and how much?** Anyone with an email address, with no limit on clubs, games, seasons or changes of the cap. One account can fill the server's memory, and then no club can save a game. A quota would only slow that down while accounts are free, so the other choice is to have the operator approve each new club, and give each club a quota.
-- **Should an objection outlast a correction?** Any correction clears them all, even one that only adds a space to the title, so a reporter can remove one before a third player confirms. Withdrawing the game and logging it again does the same. To stop both, the app would have to keep showing withdrawn games and the objections to earlier versions.
-- **What if the only opponent won't confirm?** The game never counts, so whoever loses a game for two can block it. Confirming by default after some days would stop that, but the spec asks for a person's confirmation.
-- **Should a host approve newcomers?** Anyone with the link joins at once. So a member can confirm their own games from a second account, or copy a name with letters from another alphabet that look the same.
-- **Should everyone at the table be told of a game?** Two people can seat members who weren't there, and take their points. Once it's confirmed, the others only find it in the list of games, where they can object and a host can strike it out.
-
-### The others
-- **What about part of a quarter hour?** A game's length is rounded to the nearest quarter hour, and even the shortest game stakes one point.
-- **Does a new cap apply to games that are already logged?** Yes, to the whole of the open season, so that a host can tame a marathon after it has happened. A host could favor themselves that way, so every member sees who changed the cap, and when.
-- **Is a "best game" a board game or one play of it?** The standings name the board games at which each player has won and lost the most points. A player's own page also has their biggest single win and loss.
-- **Who is the host?** Whoever starts a club, and anyone whom a host promotes. One server holds many clubs, and nobody is in charge of them all.
+There are none.
 
 ## Rules that always hold
 
@@ -56,8 +39,10 @@ In each of these, today's answer allows a harm.
 Nobody sees anyone else's email address.
 
 ## Other rules that a user would notice
+- A game's length is rounded to the nearest quarter hour, and even the shortest game stakes one point.
 - At a table of five, each player is expected to win a fifth of a game. Players who tie for first share one win equally.
 - The standings go by points. Players with equal points share a rank, and can share the title. Someone with no counted game isn't ranked.
+- A player's best and worst games are the board games at which they've won and lost the most points. Their own page also has their biggest single win and loss.
 - A best game needs a total above zero, and a worst game a total below it. Between equal totals, the first in the alphabet is named.
 - Titles that differ only in capitals or in spaces at their ends are the same board game.
 - The form for a game suggests up to 500 titles, from this season and the last.
@@ -69,8 +54,18 @@ Nobody sees anyone else's email address.
 - The standings show the 12 oldest games that are waiting for you, and link to the unconfirmed games for the rest.
 - Striking a game out takes a reason. The game stays in the list, with that reason and the host's name.
 - A new club's cap is 8. A cap is from 1 to 96, since a game is at most 24 hours long.
+- A new cap applies to the whole of the open season, including the games that are already logged. Every member sees who changed it, and when.
 - Ending a season starts the next, with the same cap. Games that were still waiting never count.
 - No two people in a club have the same name, even if one has left. Capitals, extra spaces and invisible characters don't make a name different, or a title in the warning about duplicates.
 - Someone who leaves or is removed keeps their games and their place in the standings, but can't be seated in a new game.
 - Removing someone replaces the invitation link, so that they can't come back by the old one.
+- A club's hosts are whoever starts it, and anyone whom a host promotes.
 - A host can't leave or change their own role. Another host has to make them a player first.
+
+### Known limits
+The owner has accepted each of these.
+- The cap is per opponent, as the stake is, so one long game at a large table can still decide a season. A host can lower the cap.
+- A season doesn't save its scoring, so rule 12 means that the scoring can't change.
+- There's no quota and no operator, since the app is for friends. One account can fill the server, and then no club can save a game.
+- A game that nobody confirms never counts, even one for two, so its loser can block it.
+- Whoever has the link joins at once. So a member can confirm their own games from a second account, or copy a name with letters from another alphabet.

@@ -71,7 +71,7 @@ The proofs take Stet's store and sign-in on trust, and say nothing of a request 
 - Screens that are out of date, people acting at once, lost replies, crashes and restarts.
 - Everything else on the page.
 
-Nothing stops two friends from agreeing on a false result, or one person from joining with two accounts. The others can see both, and a host can strike such games out. NOTES.md begins with these and the other harms that the rules allow.
+Nothing stops two friends from agreeing on a false result, or one person from joining with two accounts. The others can see both, and a host can strike such games out. NOTES.md ends with the other known limits.
 
 ## Reading the code
 - share/scoring.stet scores one game, and src/tallies.stet adds up a season.
@@ -88,7 +88,7 @@ The page uses Stet's look, data tables, pagination, sortable list, combobox, men
 The chart is drawn by hand, since Stet has no part for one.
 
 ## Putting it online
-Stet's pages are experimental. Anyone can create an account, and nothing limits how much it saves, so read NOTES.md's open questions first.
+Stet's pages are experimental. The app is meant for friends. On a public server, anyone can create an account, and nothing limits how much it saves. So one account can fill the server's memory, and then no club can save a game.
 
 For a hosting service, run `stet release --verify --target x86_64-linux-gnu` and then `stet deploy docker`, which adds a Dockerfile and out/backup. Ship everything in out/, and give it these settings. `stet doc DEPLOY BACKUPS` has the rest.
 - HOST=0.0.0.0 serves other machines, and PORT is 8080 by default. HOSTS lists the names that people call it by, separated by commas, such as notes.example.com or a router's nas.lan or nas.fritz.box. The server refuses any other, apart from an address or a local name such as localhost.
