@@ -5,6 +5,7 @@ import os
 import re
 import subprocess
 import time
+import zipfile
 from contextlib import contextmanager
 from pathlib import Path
 
@@ -21,9 +22,9 @@ def wait_for_log(pattern):
 
 
 @contextmanager
-def server():
+def server(folder="data"):
     with LOG.open("w") as log:
-        settings = {**os.environ, "SMTP": "log"}
+        settings = {**os.environ, "SMTP": "log", "DATA": folder}
         process = subprocess.Popen(os.environ["PROGRAM"], env=settings, stdout=log, stderr=log)
     try:
         wait_for_log(r"ready \d+")
@@ -31,6 +32,15 @@ def server():
     finally:
         process.kill()
         process.wait()
+
+
+def server_on(saved_data):
+    """Starts the server on what an earlier version saved."""
+    os.umask(0o077)
+    folder = Path(saved_data).stem
+    with zipfile.ZipFile(Path(__file__).parent / "saved_data" / saved_data) as saved:
+        saved.extractall(folder)
+    return server(folder)
 
 
 class Player:
