@@ -1,5 +1,5 @@
 // The club that most scenes start from. Ann hosts it, and Bo, Cy and Di are its players.
-import calls { Seen }
+import calls { Edit, Seen }
 import test_tabs { BrowserTab }
 import time
 import server/scenarios { TestClient }
@@ -26,6 +26,14 @@ pub fn invited(host: TestClient, club_id: Str, name: Str) -> TestClient {
   code = host.send(Server.roster.invite_code(club_id))
   newcomer.send(Server.roster.join(club_id, code, name))
   newcomer
+}
+
+// Ed joins and takes over from Ann, who becomes a player. This returns Ed.
+pub fn Friends.hand_over_to_ed(self) -> TestClient {
+  ed = invited(@ann, @id, "Ed")
+  @ann.send(Server.roster.set_host(@id, seen_as(@person("Ed")), true))
+  ed.send(Server.roster.set_host(@id, seen_as(@person("Ann")), false))
+  ed
 }
 
 pub fn named(member: TestClient, club_id: Str, name: Str) -> Person {
@@ -94,8 +102,16 @@ fn names_in(order: Str) -> List<Text> {
 
 pub fn Friends.game(self, id: Str) -> GameView { @ann.send(Server.games.one(@id, id)) }
 
-fn Friends.seen_by(self, name: Str, id: Str) -> Seen<Basis> {
-  Seen.of(@member(name).send(Server.games.one(@id, id)).basis)
+pub fn Friends.card_for(self, name: Str, id: Str) -> GameView {
+  @member(name).send(Server.games.one(@id, id))
+}
+
+fn Friends.seen_by(self, name: Str, id: Str) -> Seen<Basis> { Seen.of(@card_for(name, id).basis) }
+
+pub fn Friends.correct(self, id: Str, title: Str, minutes: Int, order: Str) {
+  card = @game(id)
+  change = Edit.of(card.report, @report(title, minutes, order))
+  _ = @member(card.reporter).send(Server.reporting.correct(@id, id, change))
 }
 
 pub fn Friends.confirm(self, name: Str, id: Str) {
