@@ -173,16 +173,20 @@ pub fn only_hosts_strike(before: State, after: State, user_id: Str) -> Bool {
 
 // ## Objections
 
-// The others' objections go only with the report that they were about, when that's corrected or
-// withdrawn.
+// This holds for as long as the game exists, whatever happens to its report.
 pub fn objections_are_their_authors(before: State, after: State, user_id: Str) -> Bool {
   after.games.all_changes(before.games, ((club_id, _), was, now) => {
     game = opened(club_id, now) else return true
     earlier = opened(club_id, was) else return game.objections.is_empty()
-    if game.report != earlier.report { return game.objections.is_empty() }
-    game.objections.all(it => it.author_id == user_id or earlier.objections.has(it))
-      and earlier.objections.all(it => it.author_id == user_id or game.objections.has(it))
+    game.objections.all(it => it.author_id == user_id or says(earlier, it.author_id, it.reason))
+      and earlier.objections.all(
+        it => it.author_id == user_id or says(game, it.author_id, it.reason)
+      )
   })
+}
+
+fn says(game: Game, author_id: Str, reason: Str) -> Bool {
+  game.objections.any(it => it.author_id == author_id and it.reason == reason)
 }
 
 pub fn only_opponents_object(before: State, after: State, user_id: Str) -> Bool {

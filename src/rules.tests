@@ -287,10 +287,11 @@ test "nobody writes or erases someone else's objection" {
   expect not may_save(sample(), user_id, disputed_by(["cy"]))
 }
 
-test "the objections go when their report is corrected or withdrawn" {
+test "the objections go if their game is withdrawn, but not if it's corrected" {
   disputed = sample_with(disputed_by(["cy", "di"]))
-  expect may_save(disputed, "bo", longer(for_three()))
-  expect not may_save(disputed, "bo", longer(disputed_by(["cy", "di"])))
+  expect not may_save(disputed, "bo", longer(for_three()))
+  expect not may_save(disputed, "bo", longer(disputed_by(["cy"])))
+  expect not may_save(disputed, "bo", longer(disputed_by(["cy", "di"], reason: "I lost")))
   expect allows(disputed, "bo", db => db.games.remove(("club", "game")))
 }
 
