@@ -17,7 +17,7 @@ There are none.
 7. A game is logged by someone who played in it, in their own name. It has 2 to 20 players from the club, and nobody is seated twice.
 8. Only its reporter can correct or withdraw a game, and nobody can once it's confirmed.
 9. Only a host can strike a game out, in their own name, or restore it.
-10. Only someone who played, other than the reporter, can object to a game, and each has at most one objection to it. Nobody writes, edits or erases another's, except that they all go when the game is corrected or withdrawn.
+10. Only someone who played, other than the reporter, can object to a game, and each has at most one objection to it. Nobody objects in another's name. While a game exists, only an objection's author rewords or removes it.
 
 ### Seasons and clubs
 11. Only a host can set the cap, or end a season. Every change of the cap is recorded, with the name of whoever made it.
@@ -49,7 +49,10 @@ Nobody sees anyone else's email address.
 - In the form for a game, a player who is moved ties with nobody, and splits a tie that they're dropped into.
 - A game's form is kept on the device until it's sent, canceled or discarded, even through a sign-out. One from an earlier day is offered, and not put back.
 - A game goes into the season that's open when the server gets it. It can't be dated in the future, before that season began, or before 2000. The first season takes older games, so that a club can enter its history. A date passes if it's right in any time zone.
-- Any player but the reporter can object to a game, with a reason, even once it's confirmed. An objection is a note and not a veto, so any other opponent can still confirm the game. Correcting a game clears its objections, and confirming it clears your own.
+- Any player but the reporter can object to a game, with a reason, even once it's confirmed. An objection is a note and not a veto, so any other opponent can still confirm the game. Withdrawing a game takes its objections with it.
+- A correction keeps every objection, and marks each as made before the last correction. Saving an unchanged form marks nothing.
+- An objection's author can drop it, confirm the game, which clears it, or object again, which replaces it unmarked. If a correction has unseated them, they can only drop it.
+- A game whose objections are all marked is still disputed, but no longer waits for its reporter.
 - A game that's waiting is marked if another that isn't struck out, in any season, has the same title, day and finishing order, since two people may have logged the same play. It can still be confirmed, since it may be a rematch.
 - The standings show the 12 oldest games that are waiting for you, and link to the unconfirmed games for the rest.
 - Striking a game out takes a reason. The game stays in the list, with that reason and the host's name.

@@ -37,7 +37,8 @@ About every change that the server can make:
 - Only a member who played, other than the reporter, confirms a game, and only in their own name. Nobody takes a confirmation back or replaces it.
 - A game is logged by someone who played in it, and all its players are or were in the club.
 - Only its reporter corrects or withdraws a game, and nobody does once it's confirmed.
-- Only a member who played, other than the reporter, objects to a game, and never has two objections to it. Nobody writes, edits or erases another's, except that they all go when the game is corrected or withdrawn.
+- Only a member who played, other than the reporter, objects to a game, and never has two objections to it. Nobody objects in another's name, and while a game exists, only an objection's author rewords or removes it.
+- A correction keeps every objection and marks it. Nothing else marks one, and only its author unmarks it.
 - Only a host sets the cap, ends a season, strikes out or restores a game, changes the club, makes someone a host or removes someone else. The exception is that whoever starts a club makes themselves its host. Each strike and each change of the cap is recorded in that host's own name, and a new season starts with the last one's cap.
 - Nobody puts someone else in a club, brings them back to it, or changes their name.
 - No change takes away a club's last host, or forgets someone who was in it.
@@ -71,7 +72,7 @@ The proofs take Stet's store and sign-in on trust, and say nothing of a request 
 - Screens that are out of date, people acting at once, lost replies, crashes and restarts.
 - Everything else on the page.
 
-Nothing stops two friends from agreeing on a false result, or one person from joining with two accounts. The others can see both, and a host can strike such games out. NOTES.md ends with the other known limits.
+Nothing stops two friends from agreeing on a false result, or one person from joining with two accounts. The others can see both, and a host can strike such games out. Withdrawing a game takes its objections with it, so a reporter can be rid of one by withdrawing the game and logging it again. NOTES.md ends with the other known limits.
 
 ## Reading the code
 - share/scoring.stet scores one game, and src/tallies.stet adds up a season.

@@ -174,7 +174,7 @@ pub fn Viewer.basis(self, game: Game) -> Basis {
   Basis {
     report: game.report,
     strike: if @is_host() { game.strike?.reason } else { none },
-    own_objection: game.objections.first_where(objection => objection.author_id == @id)?.reason,
+    own_objection: game.objection_by(@id),
   }
 }
 

@@ -10,6 +10,7 @@ import ./clubs
 import ./games { GameView }
 import ./reporting { Basis, Report }
 import ./roster { Membership, Person }
+import ./standings
 import ./verdicts
 
 pub data Friends { id: Text, ann: TestClient, bo: TestClient, cy: TestClient, di: TestClient }
@@ -118,7 +119,7 @@ pub fn Friends.confirm(self, name: Str, id: Str) {
   @member(name).send(Server.verdicts.confirm(@id, id, @seen_by(name, id)))
 }
 
-pub fn Friends.object(self, name: Str, id: Str, reason: Reason) {
+pub fn Friends.object(self, name: Str, id: Str, reason: Reason?) {
   @member(name).send(Server.verdicts.object(@id, id, @seen_by(name, id), reason))
 }
 
@@ -128,6 +129,12 @@ pub fn Friends.strike(self, id: Str, reason: Str = "Logged twice") {
 
 pub fn Friends.restore(self, id: Str) {
   @ann.send(Server.verdicts.restore(@id, id, @seen_by("Ann", id)))
+}
+
+// Gives the table in the form "Ann 4, Bo -4".
+pub fn Friends.points(self) -> Text {
+  rows = @ann.send(Server.standings.of_season(@id, none)).rows
+  rows.map(row => "{row.name} {row.tally.points}").join(", ")
 }
 
 // Opens one of the club's screens, such as "/games".

@@ -33,13 +33,16 @@ pub fn Report.title_key(self) -> Text { unicode.name_key(@title) }
 
 pub data Remark { author_id: Text, reason: Reason }
 
+// It's marked if it was made before its game's last correction.
+pub data Objection { author_id: Text, reason: Reason, is_marked: Bool = false }
+
 // A game's points aren't saved, but are worked out from its report and its season's cap.
 pub data Game {
   season: Int,
   reporter_id: Text,
   report: Report,
   confirmer_id: Text? = none,
-  objections: List<Remark> = [],
+  objections: List<Objection> = [],
   strike: Remark? = none,
 }
   where 2 <= @report.seats.size <= max_players
@@ -57,17 +60,22 @@ pub fn Game.status(self) -> Status {
 // Striking a game out settles any dispute about it.
 pub fn Game.is_disputed(self) -> Bool { not @objections.is_empty() and @strike is none }
 
+pub fn Game.objection_by(self, author_id: Str) -> Objection? {
+  @objections.first_where(objection => objection.author_id == author_id)
+}
+
 // Replaces the author's objection, or drops it if there's no reason.
-pub fn with_objection(objections: [Remark], author_id: Str, reason: Reason?) -> List<Remark> {
+pub fn with_objection(objections: [Objection], author_id: Str, reason: Reason?) -> List<Objection> {
   claim result.count(it => it.author_id == author_id) == Int(reason is not none)
+  claim result.all(it => not it.is_marked or objections.has(it))
   claim result.all(it => it.author_id == author_id or objections.has(it))
   claim objections.all(it => it.author_id == author_id or result.has(it))
 
   var kept = objections.filter(it => it.author_id != author_id)
-  if reason is some(given) { kept.push(Remark { author_id, reason: given }) }
+  if reason is some(given) { kept.push(Objection { author_id, reason: given }) }
   kept
 }
 
 // What one member's verdict on a game rests on, which includes each remark that it could erase.
 // Other people's objections are left out, or rewording one could hold off any verdict.
-pub data Basis { report: Report, strike: Reason? = none, own_objection: Reason? = none }
+pub data Basis { report: Report, strike: Reason? = none, own_objection: Objection? = none }

@@ -4,7 +4,7 @@ import server/backend { User }
 import ../share/names { Title }
 import ../share/scoring { Minutes, Place, Stake }
 import ./access { Viewer }
-import ./game { Game, Remark }
+import ./game { Game }
 import ./ledger { Entry, Ledger }
 import ./permissions
 import ./reporting { Basis, Report }
@@ -15,7 +15,8 @@ pub type Status = game.Status
 pub type GameAction = permissions.GameAction
 
 pub data Finisher { key id: Text, name: Text, place: Place, rank: Int, points: Int }
-pub data Note { author: Text, reason: Text, is_mine: Bool }
+pub data StrikeNote { author: Text, reason: Text }
+pub data ObjectionNote { author: Text, reason: Text, is_marked: Bool }
 
 pub data GameView {
   key id: Text,
@@ -26,8 +27,8 @@ pub data GameView {
   finishers: List<Finisher>,
   reporter: Text,
   confirmer: Text?,
-  objections: List<Note>,
-  strike: Note?,
+  objections: List<ObjectionNote>,
+  strike: StrikeNote?,
   may_be_duplicate: Bool,
   allowed: List<GameAction>,
   basis: Basis,
@@ -130,8 +131,8 @@ fn passes(saved: Game, filter: Filter, viewer: Viewer) -> Bool {
   }
 }
 
-// The games that the user can confirm, and those of their own that someone has objected to. It
-// gives a page of them, with the oldest first.
+// The games that the user can confirm, and those of their own that someone has objected to since
+// the last correction. It gives a page of them, with the oldest first.
 export query to_do(user: User, db: State, club_id: Text) -> ToDo {
   claim if succeeds {
     every card in result.games { card.is_from(db, club_id) }
@@ -150,7 +151,7 @@ export query to_do(user: User, db: State, club_id: Text) -> ToDo {
 pub fn waiting_on(ledger: Ledger, viewer: Viewer) -> List<Entry> {
   ledger.entries.filter(entry => {
     viewer.may(entry.game, :confirm)
-      or (viewer.may(entry.game, :correct) and entry.game.is_disputed())
+      or (viewer.may(entry.game, :correct) and entry.game.objections.any(it => not it.is_marked))
   })
 }
 
@@ -189,8 +190,15 @@ fn describe(db: State, ledger: Ledger, viewer: Viewer, id: Str, saved: Game) -> 
     finishers: finishers(ledger, saved.report, stake),
     reporter: ledger.name_of(saved.reporter_id),
     confirmer: saved.confirmer_id.map(confirmer_id => ledger.name_of(confirmer_id)),
-    objections: saved.objections.map(remark => Note(ledger, viewer, remark)),
-    strike: saved.strike.map(remark => Note(ledger, viewer, remark)),
+    objections: saved.objections.map(it => ObjectionNote {
+      author: ledger.name_of(it.author_id),
+      reason: it.reason,
+      is_marked: it.is_marked,
+    }),
+    strike: saved.strike.map(it => StrikeNote {
+      author: ledger.name_of(it.author_id),
+      reason: it.reason,
+    }),
     may_be_duplicate: saved.status() is :waiting and access.times_logged(db, viewer, saved) > 1,
     allowed: GameAction.all.filter(action => ledger.is_open() and viewer.may(saved, action)),
     basis: viewer.basis(saved),
@@ -217,12 +225,4 @@ fn finishers(ledger: Ledger, report: Report, stake: Stake) -> List<Finisher> {
     rank: scoring.rank(report.seats, seat.place),
     points: scoring.points(report.seats, stake, seat.place),
   })
-}
-
-fn Note.new(ledger: Ledger, viewer: Viewer, remark: Remark) -> Note {
-  Note {
-    author: ledger.name_of(remark.author_id),
-    reason: remark.reason,
-    is_mine: remark.author_id == viewer.id,
-  }
 }

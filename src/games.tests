@@ -20,6 +20,7 @@ fn attempt(member: TestClient, club_id: Str, shown: GameView, action: GameAction
   match action {
     :confirm => member.send(Server.verdicts.confirm(club_id, id, seen))
     :object => member.send(Server.verdicts.object(club_id, id, seen, "Wrong"))
+    :drop => member.send(Server.verdicts.object(club_id, id, seen, none))
     :correct =>
       _ = member.send(Server.reporting.correct(club_id, id, Edit.of(shown.report, shown.report)))
     :withdraw => member.send(Server.reporting.withdraw(club_id, id, seen))

@@ -2,7 +2,8 @@
 // tell the page which buttons to draw.
 import ./game { Game, Status }
 
-pub type GameAction = confirm | object | correct | withdraw | strike | restore
+// `drop` takes back one's own objection.
+pub type GameAction = confirm | object | drop | correct | withdraw | strike | restore
 
 // Someone's part in one game.
 type Part = reporter | opponent | onlooker
@@ -15,6 +16,20 @@ pub fn refusal(game: Game, member_id: Str, is_host: Bool, action: GameAction) ->
       == (game.report.is_seated(member_id)
         and member_id != game.reporter_id
         and game.status() is :waiting)
+  }
+
+  claim if action is :object and result is none {
+    game.report.is_seated(member_id) and member_id != game.reporter_id
+  }
+
+  // An objection's author can drop it, whether or not they still have a seat.
+  claim if action is :drop {
+    (result is none)
+      == (game.objections.any(it => it.author_id == member_id) and game.strike is none)
+  }
+
+  if action is :drop and game.objection_by(member_id) is none {
+    return "You have no objection to this game."
   }
 
   refusal_by_part(action, part_in(game, member_id), is_host)
@@ -32,6 +47,7 @@ table refusal_by_part(action: GameAction, part: Part, is_host: Bool) -> Str? {
   :confirm              | :reporter | _     => "You logged this game, so someone else has to confirm it."
   :confirm              | :onlooker | _     => "Only someone who played can confirm a game."
   :object               | _         | _     => "Only the other players can object to a game."
+  :drop                 | _         | _     => none  // A correction may have unseated its author.
   :correct or :withdraw | :reporter | _     => none
   :correct or :withdraw | _         | _     => "Only whoever logged a game can change it."
   :strike or :restore   | _         | true  => none
@@ -39,10 +55,10 @@ table refusal_by_part(action: GameAction, part: Part, is_host: Bool) -> Str? {
 }
 
 table refusal_by_status(action: GameAction, status: Status) -> Str? {
-  :restore           | :struck  => none
-  :restore           | _        => "This game isn't struck out."
-  _                  | :struck  => "A host has struck this game out."
-  :object or :strike | :counted => none
-  _                  | :counted => "This game has already been confirmed."
-  _                  | :waiting => none
+  :restore                    | :struck  => none
+  :restore                    | _        => "This game isn't struck out."
+  _                           | :struck  => "A host has struck this game out."
+  :object or :drop or :strike | :counted => none
+  _                           | :counted => "This game has already been confirmed."
+  _                           | :waiting => none
 }

@@ -23,8 +23,7 @@ pub fn confirm(edit db: State, edit tx: Tx, club_id: Text, id: Text, seen: Seen<
       and was.strike is none
       and was.report == seen.value.report
       and seen.value.strike is none
-      and seen.value.own_objection
-        == was.objections.first_where(it => it.author_id == tx.user_id)?.reason)
+      and seen.value.own_objection == was.objections.first_where(it => it.author_id == tx.user_id))
   claim if succeeds {
     db.saved_game(club_id, id) is some(now)
       and now.status() is :counted

@@ -5,7 +5,7 @@ import server/backend { Tx }
 import server/private_rows { Private }
 import ../share/scoring { max_players }
 import ./access { Viewer }
-import ./game { Game }
+import ./game { Game, Objection }
 import ./state { State }
 
 pub type Report = game.Report
@@ -40,7 +40,7 @@ export mutation correct(
   saved = access.game_to_change(db, viewer, id, :correct)
   report = change.over(saved.report)
 
-  // Saving the form as it was mustn't clear anyone's objection.
+  // Saving the form as it was mustn't mark anyone's objection.
   if report == saved.report { return report }
 
   check_date(
@@ -51,7 +51,8 @@ export mutation correct(
   )
   check_table(report, tx.user_id)
   check_players(db, viewer, report, saved.report)
-  db.save_game(club_id, id, Game { ..saved, report, objections: [] })
+  objections = saved.objections.map(objection => Objection { ..objection, is_marked: true })
+  db.save_game(club_id, id, Game { ..saved, report, objections })
   report
 }
 

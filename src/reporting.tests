@@ -149,7 +149,7 @@ test "a game is logged once, whatever the network does" with test_tabs {
   })
 }
 
-test "a reporter reads an objection, and clears it with a correction" with test_tabs {
+test "a reporter reads an objection, and answers it with a correction" with test_tabs {
   play(() => {
     club = Friends()
     club.object("Cy", club.log("Azul", 30, "Bo Cy"), "We tied")
@@ -159,7 +159,7 @@ test "a reporter reads an objection, and clears it with a correction" with test_
     tab.click("Cy tied with the player above")
     tab.click("Save the correction")
     expect tab.texts(css(".finishers li")) == ["1 Bo 0", "1 Cy 0"]
-      and tab.count(css(".remark")) == 0
+    expect tab.texts(css(".remark")) == ["Cy objected before the last correction: We tied"]
   })
 }
 

@@ -1,7 +1,7 @@
 // The tests behind `State.rules` and `State.invariants`. Each compares the State from before a
 // change with the one after it, and `user_id` is whoever made the change.
 import server/private_rows { Private }
-import ./game { Game }
+import ./game { Game, Objection }
 import ./state { Role, Season, State }
 
 // A rule has to look inside every club's rows. A claim in main.stet keeps other code from doing so.
@@ -173,28 +173,38 @@ pub fn only_hosts_strike(before: State, after: State, user_id: Str) -> Bool {
 
 // ## Objections
 
-// This holds for as long as the game exists, whatever happens to its report.
+// A correction marks them all, and changes nothing else about them.
 pub fn objections_are_their_authors(before: State, after: State, user_id: Str) -> Bool {
   after.games.all_changes(before.games, ((club_id, _), was, now) => {
     game = opened(club_id, now) else return true
     earlier = opened(club_id, was) else return game.objections.is_empty()
-    game.objections.all(it => it.author_id == user_id or says(earlier, it.author_id, it.reason))
-      and earlier.objections.all(
-        it => it.author_id == user_id or says(game, it.author_id, it.reason)
-      )
+    if game.report != earlier.report {
+      return game.objections == earlier.objections.map(it => Objection { ..it, is_marked: true })
+    }
+
+    game.objections.all(it => it.author_id == user_id or earlier.objections.has(it))
+      and earlier.objections.all(it => it.author_id == user_id or game.objections.has(it))
   })
 }
 
-fn says(game: Game, author_id: Str, reason: Str) -> Bool {
-  game.objections.any(it => it.author_id == author_id and it.reason == reason)
+pub fn only_corrections_mark_objections(before: State, after: State) -> Bool {
+  after.games.all_changes(before.games, ((club_id, _), was, now) => {
+    game = opened(club_id, now) else return true
+    earlier = opened(club_id, was) else return true
+    game.report != earlier.report
+      or game.objections.all(it => not it.is_marked or earlier.objections.has(it))
+  })
 }
 
 pub fn only_opponents_object(before: State, after: State, user_id: Str) -> Bool {
   after.games.all_changes(before.games, ((club_id, _), was, now) => {
     game = opened(club_id, now) else return true
-    is_opponent = game.report.is_seated(user_id) and game.reporter_id != user_id
-    opened(club_id, was)?.objections == game.objections
-      or game.objections.count(objection => objection.author_id == user_id) <= Int(is_opponent)
+
+    // `objections_are_their_authors` says that logging or correcting a game adds none.
+    earlier = opened(club_id, was) else return true
+    if game.report != earlier.report or game.objections == earlier.objections { return true }
+    own = game.objections.count(it => it.author_id == user_id)
+    own == 0 or (own == 1 and earlier.report.is_seated(user_id) and earlier.reporter_id != user_id)
   })
 }
 

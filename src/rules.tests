@@ -3,7 +3,7 @@
 import time
 import server/saved_state
 import ../share/scoring { Seat }
-import ./game { Remark, Report }
+import ./game { Objection, Remark, Report }
 import ./state { CapChange, Club, Member, Season }
 
 // Ann hosts a club in which Bo, Cy and Di play, and which Ed has left.
@@ -272,8 +272,11 @@ test "the change that ends a season leaves its games alone" {
 
 // ## Objections
 
-fn disputed_by(authors: [Str], reason: Str = "I won") -> Game {
-  Game { ..for_three(), objections: authors.map(author_id => Remark { author_id, reason }) }
+fn disputed_by(authors: [Str], reason: Str = "I won", is_marked: Bool = false) -> Game {
+  Game {
+    ..for_three(),
+    objections: authors.map(author_id => Objection { author_id, reason, is_marked }),
+  }
 }
 
 test "nobody writes or erases someone else's objection" {
@@ -290,8 +293,13 @@ test "nobody writes or erases someone else's objection" {
 test "the objections go if their game is withdrawn, but not if it's corrected" {
   disputed = sample_with(disputed_by(["cy", "di"]))
   expect not may_save(disputed, "bo", longer(for_three()))
-  expect not may_save(disputed, "bo", longer(disputed_by(["cy"])))
-  expect not may_save(disputed, "bo", longer(disputed_by(["cy", "di"], reason: "I lost")))
+  expect not may_save(disputed, "bo", longer(disputed_by(["cy"], is_marked: true)))
+  expect not may_save(
+    disputed,
+    "bo",
+    longer(disputed_by(["cy", "di"], reason: "I lost", is_marked: true)),
+  )
+  expect may_save(disputed, "bo", longer(disputed_by(["cy", "di"], is_marked: true)))
   expect allows(disputed, "bo", db => db.games.remove(("club", "game")))
 }
 
@@ -299,4 +307,23 @@ test "only someone who played, other than the reporter, objects, and only once" 
   (user_id, calm) = (each("ann", "bo", "cy"), sample_with(for_three()))
   expect may_save(calm, user_id, disputed_by([user_id])) == (user_id == "cy")
   expect not may_save(calm, user_id, disputed_by([user_id, user_id]))
+}
+
+test "an objection is marked just if it was made before the last correction" {
+  (plain, marked) = (disputed_by(["cy"]), disputed_by(["cy"], is_marked: true))
+  user_id = each("ann", "bo", "cy", "di")
+  expect not may_save(sample_with(plain), user_id, longer(plain))
+  expect not may_save(sample_with(plain), user_id, marked)
+  expect may_save(sample_with(marked), user_id, plain) == (user_id == "cy")
+}
+
+test "a correction adds no objection" {
+  padded = disputed_by(["cy", each("bo", "cy", "di")], is_marked: true)
+  expect not may_save(sample_with(disputed_by(["cy"])), "bo", longer(padded))
+}
+
+test "someone who has been unseated can only drop their objection" {
+  without_di = sample_with(Game { ..disputed_by(["di"], is_marked: true), report: azul().report })
+  expect may_save(without_di, "di", azul())
+  expect not may_save(without_di, "di", Game { ..disputed_by(["di"]), report: azul().report })
 }

@@ -218,6 +218,12 @@ pub State is saved_state.Stored {
     )
     proved require kept_objections
 
+    kept_marks = tx.keeps_rule(
+      "only a correction marks an objection",
+      rules.only_corrections_mark_objections(before, after),
+    )
+    proved require kept_marks
+
     kept_objectors = tx.keeps_rule(
       "only someone who played, other than the reporter, objects, and only once",
       rules.only_opponents_object(before, after, user_id),

@@ -2,7 +2,7 @@
 // players, titles and days, so that totals often tie.
 import time
 import ../share/scoring { Minutes }
-import ./game { Remark }
+import ./game { Objection, Remark }
 import ./ledger { Ledger }
 import ./standings { Standings }
 import ./state { Member, Season }
@@ -45,7 +45,11 @@ fn Play.game(self) -> Game {
     reporter_id: "ann",
     report: Report { title: @spelling.typed, played_on: @date(), minutes: @minutes, seats },
     confirmer_id: if @fate is :waiting { none } else { some("bo") },
-    objections: if @fate is :disputed { [copy remark] } else { [] },
+    objections: if @fate is :disputed {
+      [Objection { author_id: "bo", reason: "Wrong" }]
+    } else {
+      []
+    },
     strike: if @fate is :struck { some(remark) } else { none },
   }
 }

@@ -25,7 +25,8 @@ export mutation object(
   seen: Seen<Basis>,
   reason: Reason?,
 ) {
-  var saved = as_seen(db, tx.user_id, club_id, id, seen, :object)
+  action: GameAction = if reason is none { :drop } else { :object }
+  var saved = as_seen(db, tx.user_id, club_id, id, seen, action)
   saved.objections = game.with_objection(saved.objections, tx.user_id, reason)
   db.save_game(club_id, id, saved)
 }

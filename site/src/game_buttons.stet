@@ -45,16 +45,16 @@ pub view GameButtons(club_id: Str, game: GameView) {
         view label() { <Icon name={icons.ellipsis}/> }
         for allowed in game.allowed {
           match allowed {
-            :object if game.objections.any(note => note.is_mine) => {
+            :object => <menus.MenuItem on.click={@asking = :objection}>
+              if game.allowed.has(:drop) { "Object again" } else { "Object to it" }
+            </menus.MenuItem>
+            :drop => {
               <menus.MenuItem
                 on.click={await Server.verdicts.object(club_id, game.id, @decision.seen, none)}
               >
                 "Drop my objection"
               </menus.MenuItem>
             }
-            :object => <menus.MenuItem on.click={@asking = :objection}>
-              "Object to it"
-            </menus.MenuItem>
             :correct => <menus.MenuLink href="/clubs/{club_id}/games/{game.id}/correct">
               "Correct it"
             </menus.MenuLink>

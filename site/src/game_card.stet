@@ -1,7 +1,7 @@
 // One game, with its finishing order, its points and what has been said about it.
 import locale
 import ../../share/scoring
-import ../../src/games { GameView }
+import ../../src/games { GameView, ObjectionNote }
 import ./figures { Points, Rank }
 import ./game_buttons { GameButtons }
 
@@ -58,9 +58,17 @@ view Remarks(game: GameView) {
     </p>
   }
   for objection in game.objections key objection.author {
-    <p class="remark"><strong>"{objection.author} objects: "</strong>{objection.reason}</p>
+    <p class="remark"><strong>"{lead_in(objection)}: "</strong>{objection.reason}</p>
   }
   if game.strike is some(strike) {
     <p class="remark"><strong>"{strike.author} struck it out: "</strong>{strike.reason}</p>
   }
+}
+
+pub fn lead_in(objection: ObjectionNote) -> Text {
+  if objection.is_marked {
+    return "{objection.author} objected before the last correction"
+  }
+
+  "{objection.author} objects"
 }

@@ -11,6 +11,7 @@ import ../../src/reporting { Report }
 import ../../src/roster
 import ./club_layout { ClubLayout }
 import ./finishing_order { FinishingOrder }
+import ./game_card
 import ./layout { Field }
 
 view LogScreen(club_id: Text) at "/clubs/{club_id}/log" in ClubLayout {
@@ -52,7 +53,7 @@ view CorrectScreen(club_id: Text, id: Text) at "/clubs/{club_id}/games/{id}/corr
   >
     <h1>"Correct a game"</h1>
     for objection in @game.objections key objection.author {
-      <p class="alert warning">"{objection.author} objects: {objection.reason}"</p>
+      <p class="alert warning">"{game_card.lead_in(objection)}: {objection.reason}"</p>
     }
     <ReportFields club_id={club_id} report={edit @draft}/>
     <drafts.Autosave name="correction"/>
