@@ -55,6 +55,8 @@ Nobody sees anyone else's email address.
 - A game whose objections are all marked is still disputed, but no longer waits for its reporter.
 - A game that's waiting is marked if another that isn't struck out, in any season, has the same title, day and finishing order, since two people may have logged the same play. It can still be confirmed, since it may be a rematch.
 - The standings show the 12 oldest games that are waiting for you, and link to the unconfirmed games for the rest.
+- A member's new results are the open season's counted games that seat them, which they didn't log and didn't confirm. Objecting to one leaves it new.
+- The open season's standings give their number in a line above the table, which links to their cards. The list of one's clubs gives it too. With none, neither says anything.
 - Striking a game out takes a reason. The game stays in the list, with that reason and the host's name.
 - A new club's cap is 8. A cap is from 1 to 96, since a game is at most 24 hours long.
 - A new cap applies to the whole of the open season, including the games that are already logged. Every member sees who changed it, and when.

@@ -6,12 +6,19 @@ import ../share/names { Name }
 import ./access
 import ./games
 import ./ledger { Ledger }
+import ./new_results
 import ./standings { Standings }
 import ./state { Club, Member, Season, State }
 
 pub data ClubSummary { key id: Text, name: Name, my_id: Text, my_name: Name, is_host: Bool }
 
-pub data ClubNews { club: ClubSummary, season_name: Text, leaders: List<Text>, to_do_count: Int }
+pub data ClubNews {
+  club: ClubSummary,
+  season_name: Text,
+  leaders: List<Text>,
+  to_do_count: Int,
+  new_result_count: Int,
+}
 
 export query mine(user: User, db: State) -> List<ClubNews> {
   access.memberships(db, user.id).map(viewer => {
@@ -21,6 +28,7 @@ export query mine(user: User, db: State) -> List<ClubNews> {
       season_name: ledger.season.name,
       leaders: Standings(ledger).leader_names(),
       to_do_count: games.waiting_on(ledger, viewer).size,
+      new_result_count: new_results.count(ledger, viewer),
     }
   })
 }

@@ -57,6 +57,14 @@ pub fn Game.status(self) -> Status {
   if @strike is not none { :struck } else if @confirmer_id is none { :waiting } else { :counted }
 }
 
+// Whether it seats this player, but others logged it and confirmed it.
+pub fn Game.was_settled_without(self, player_id: Str) -> Bool {
+  @report.is_seated(player_id)
+    and @reporter_id != player_id
+    and @confirmer_id is some(confirmer_id)
+    and confirmer_id != player_id
+}
+
 // Striking a game out settles any dispute about it.
 pub fn Game.is_disputed(self) -> Bool { not @objections.is_empty() and @strike is none }
 

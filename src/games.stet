@@ -6,6 +6,7 @@ import ../share/scoring { Minutes, Place, Stake }
 import ./access { Viewer }
 import ./game { Game }
 import ./ledger { Entry, Ledger }
+import ./new_results
 import ./permissions
 import ./reporting { Basis, Report }
 import ./state { State }
@@ -68,12 +69,12 @@ spec fn GameView.is_from(self, db: State, club_id: Str) -> Bool {
     and @shows(saved.report, season.cap)
 }
 
-pub type Filter = everything | mine | waiting | disputed
+pub type Filter = everything | mine | new | waiting | disputed
 
 pub data GamePage { games: List<GameView>, page: Size, page_count: Size }
 
 // `more_count` is how many are waiting behind these.
-pub data ToDo { games: List<GameView>, more_count: Size }
+pub data ToDo { games: List<GameView>, more_count: Size, new_result_count: Size }
 
 // What the form for a game needs to know. `minutes` is how long each game took last time.
 pub data ShelfGame { title: Title, minutes: Minutes }
@@ -108,7 +109,7 @@ export query list(
   ledger = Ledger(db, viewer, season)
   wanted = text_search.fold(search)
   found = ledger.entries.reversed().filter(entry => {
-    passes(entry.game, filter, viewer)
+    passes(ledger, viewer, entry, filter)
       and text_search.fold(entry.game.report.title).contains(wanted)
   })
 
@@ -122,12 +123,13 @@ export query list(
   }
 }
 
-fn passes(saved: Game, filter: Filter, viewer: Viewer) -> Bool {
+fn passes(ledger: Ledger, viewer: Viewer, entry: Entry, filter: Filter) -> Bool {
   match filter {
     :everything => true
-    :mine => saved.report.is_seated(viewer.id)
-    :waiting => saved.status() is :waiting
-    :disputed => saved.is_disputed()
+    :mine => entry.game.report.is_seated(viewer.id)
+    :new => new_results.is_new(ledger, viewer, entry)
+    :waiting => entry.game.status() is :waiting
+    :disputed => entry.game.is_disputed()
   }
 }
 
@@ -145,6 +147,7 @@ export query to_do(user: User, db: State, club_id: Text) -> ToDo {
   ToDo {
     games: shown.map(entry => describe(db, ledger, viewer, entry.id, entry.game)),
     more_count: waiting.size - shown.size,
+    new_result_count: new_results.count(ledger, viewer),
   }
 }
 

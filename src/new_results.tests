@@ -1,4 +1,3 @@
-// How a player is told of the games that others have logged and confirmed.
 import test_tabs { css }
 import server/scenarios
 import ./friends { Friends }
@@ -8,7 +7,17 @@ test "someone who was seated by mistake is told once the game counts" with scena
   play(() => {
     club = Friends()
     _ = club.play("Catan", 75, "Ann Cy Bo Di")
-    expect club.open("Di").is_visible("You have 1 new result")
+    _ = club.play("Azul", 30, "Ann Di Bo")
+    tab = club.di.open_tab("/")
+    expect tab.texts(css(".club-card .badge")) == ["1 new result"]
+    tab.click(css(".club-card"))
+    tab.click("You have 1 new result")
+    expect tab.texts(css(".game h3")) == ["Catan"]
+    expect tab.texts(css(".finishers li")).last() == "4 Di −15"
+    for label in ["More for Catan", "Object to it"] { tab.click(label) }
+    tab.type("Reason", "I wasn't there")
+    tab.click("Object")
+    expect tab.texts(css(".remark")) == ["Di objects: I wasn't there"]
   })
 }
 

@@ -47,7 +47,7 @@ def check_queries(host, club_id, game_id):
         "club_id": [club_id],
         "code": [host.call("roster/invite_code", club_id=club_id)],
         "season": [None, 1],
-        "filter": ["everything"],
+        "filter": ["everything", "new"],
         "search": ["", "É" * 300_000],
         "page": [1],
     }

@@ -38,6 +38,9 @@ view ClubCard(news: ClubNews) {
       if news.to_do_count > 0 {
         <span class="badge warning">"{news.to_do_count} waiting for you"</span>
       }
+      if news.new_result_count > 0 {
+        <span class="badge warning">{news.new_result_count.with_noun("new result", "new results")}</span>
+      }
     </div>
     <p>
       "{news.season_name} · "

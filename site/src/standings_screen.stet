@@ -35,6 +35,13 @@ view StandingsScreen(club_id: Text, edit season: Int? = none) at "/clubs/{club_i
         <a class="button primary" href="/clubs/{club_id}/log">"Log a game"</a>
       }
     </header>
+    if @shown.is_open and @to_do.new_result_count > 0 {
+      <p class="alert warning">
+        <a href="/clubs/{club_id}/games?show=new">
+          "You have {@to_do.new_result_count.with_noun("new result", "new results")}"
+        </a>
+      </p>
+    }
     if @shown.rows.is_empty() {
       <p class="empty">
         "No game has counted in this season. One counts once it has been logged, and confirmed by another of its players."
