@@ -27,12 +27,15 @@ There are none.
 15. Only a host can change the club, give a role or remove someone else. A club always has a host, and never forgets anyone who has been in it.
 16. Nobody puts someone else in a club, brings them back to it, or changes their name.
 
+### New results
+17. Only I can mark a result as seen for me, and that never confirms a game or changes anyone's points.
+
 ### Who sees what
 | Who | Sees | Does |
 |-|-|-|
 | A visitor | The sign-in form | Creates an account |
 | Anyone with an account | The name of a club whose invitation link they hold, and nothing else of it | Starts a club, or joins one by its link |
-| A player | All of their club's games, standings, seasons and members | Logs, confirms and objects to games that they played in, changes their own name, and leaves |
+| A player | All of their club's games, standings, seasons and members | Logs, confirms and objects to games that they played in, marks their own results as seen, changes their own name, and leaves |
 | A host | The same, and the invitation link | The same, apart from leaving. Also sets the cap, ends seasons, strikes games out, and manages the club and its members |
 | Someone who has left | Nothing of that club | Joins again by its current link |
 
@@ -55,7 +58,7 @@ Nobody sees anyone else's email address.
 - A game whose objections are all marked is still disputed, but no longer waits for its reporter.
 - A game that's waiting is marked if another that isn't struck out, in any season, has the same title, day and finishing order, since two people may have logged the same play. It can still be confirmed, since it may be a rematch.
 - The standings show the 12 oldest games that are waiting for you, and link to the unconfirmed games for the rest.
-- A member's new results are the open season's counted games that seat them, which they didn't log and didn't confirm. Objecting to one leaves it new.
+- A member's new results are the open season's counted games that seat them, which they didn't log, didn't confirm and haven't marked as seen. Objecting to one leaves it new. A struck game isn't new, but it is once restored, unless it had been marked.
 - The open season's standings give their number in a line above the table, which links to their cards. The list of one's clubs gives it too. With none, neither says anything.
 - Striking a game out takes a reason. The game stays in the list, with that reason and the host's name.
 - A new club's cap is 8. A cap is from 1 to 96, since a game is at most 24 hours long.

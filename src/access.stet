@@ -183,3 +183,16 @@ pub fn Viewer.may(self, game: Game, action: GameAction) -> Bool { @refusal(game,
 fn Viewer.refusal(self, game: Game, action: GameAction) -> Str? {
   permissions.refusal(game, @id, @is_host(), action)
 }
+
+// ## New results
+
+pub fn has_seen(db: State, viewer: Viewer, id: Str) -> Bool {
+  viewer.open(db.seen_results.get((viewer.club_id(), viewer.id, id))) is not none
+}
+
+// A game that's waiting can still be corrected, so marking it could hide a different result.
+pub fn check_may_mark(db: State, viewer: Viewer, id: Str) {
+  if not game_to_read(db, viewer, id).was_settled_without(viewer.id) {
+    fail calls.forbidden("You can only mark a game of yours that others logged and confirmed.")
+  }
+}

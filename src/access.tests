@@ -8,6 +8,7 @@ import ./clubs
 import ./friends { Friends, invited, named, report_in, seen_as }
 import ./games
 import ./main { play }
+import ./new_results
 import ./reporting { Basis }
 import ./reset
 import ./roster { Person }
@@ -82,6 +83,8 @@ fn set_up_small_club(name: Str) -> Customer {
   id = host.send(Server.clubs.start("{name}'s club"))
   (player, spare) = (invited(host, id, "player-{name}"), invited(host, id, "spare-{name}"))
   set_up_games(name, id, host, player, report_in(host, id, "Azul", 30, "{name} player-{name}"))
+  for_three = report_in(host, id, "Nim", 30, "{name} player-{name} spare-{name}")
+  set_up_new_result(id, host, player, spare, for_three)
   host.send(Server.roster.set_host(id, seen_as(named(host, id, "spare-{name}")), true))
   host.send(Server.roster.remove(id, seen_as(named(host, id, "spare-{name}"))))
   _ = host.send(Server.clubs.rename(id, Edit.of("{name}'s club", "Pawns")))
@@ -108,19 +111,21 @@ fn set_up_club(name: Str) -> Customer {
 
   // The tests aim `remove` and `set_host` at the first name in the roster, so it can't be the
   // host's.
-  _ = invited(host, id, "a-spare-{name}")
+  spare = invited(host, id, "a-spare-{name}")
 
   // A change of role works only once, and the test only has the onlooker try it first if no later
   // reply names them. So these are the last reads of the roster.
   (quitter, removed) = (named(host, id, "quitter-{name}"), named(host, id, "removed-{name}"))
   report = report_in(host, id, "{name}'s game", 30, "{name} player-{name}")
+  for_three = report_in(host, id, "{name}'s game", 30, "{name} player-{name} a-spare-{name}")
   host.send(Server.roster.set_host(id, seen_as(quitter), true))
   host.send(Server.roster.remove(id, seen_as(removed)))
   set_up_seasons(name, id, host)
   set_up_games(name, id, host, player, report)
+  set_up_new_result(id, host, player, spare, for_three)
   as_host = seen_as(Person { ..quitter, role: :host })
   Customer {
-    people: [copy host, player],
+    people: [copy host, player, spare],
     refused: [(signed_out, "/_calls/account/my_name"), (onlooker, only_for_hosts)],
     leavers: [(leaver, host.new_call(Server.roster.remove(id, as_host)))],
   }
@@ -156,4 +161,16 @@ fn set_up_games(
 
   // A made-up search finds nothing.
   _ = host.send(Server.games.list(club_id, none, :everything, "", 1))
+}
+
+fn set_up_new_result(
+  club_id: Str,
+  host: TestClient,
+  reporter: TestClient,
+  confirmer: TestClient,
+  report: reporting.Report,
+) {
+  id = reporter.send(Server.reporting.log(club_id, report))
+  confirmer.send(Server.verdicts.confirm(club_id, id, Seen.of(Basis { report })))
+  host.send(Server.new_results.mark_seen(club_id, Seen.of([id])))
 }

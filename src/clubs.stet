@@ -28,7 +28,7 @@ export query mine(user: User, db: State) -> List<ClubNews> {
       season_name: ledger.season.name,
       leaders: Standings(ledger).leader_names(),
       to_do_count: games.waiting_on(ledger, viewer).size,
-      new_result_count: new_results.count(ledger, viewer),
+      new_result_count: new_results.count(db, ledger, viewer),
     }
   })
 }

@@ -109,7 +109,7 @@ export query list(
   ledger = Ledger(db, viewer, season)
   wanted = text_search.fold(search)
   found = ledger.entries.reversed().filter(entry => {
-    passes(ledger, viewer, entry, filter)
+    passes(db, ledger, viewer, entry, filter)
       and text_search.fold(entry.game.report.title).contains(wanted)
   })
 
@@ -123,11 +123,11 @@ export query list(
   }
 }
 
-fn passes(ledger: Ledger, viewer: Viewer, entry: Entry, filter: Filter) -> Bool {
+fn passes(db: State, ledger: Ledger, viewer: Viewer, entry: Entry, filter: Filter) -> Bool {
   match filter {
     :everything => true
     :mine => entry.game.report.is_seated(viewer.id)
-    :new => new_results.is_new(ledger, viewer, entry)
+    :new => new_results.is_new(db, ledger, viewer, entry)
     :waiting => entry.game.status() is :waiting
     :disputed => entry.game.is_disputed()
   }
@@ -147,7 +147,7 @@ export query to_do(user: User, db: State, club_id: Text) -> ToDo {
   ToDo {
     games: shown.map(entry => describe(db, ledger, viewer, entry.id, entry.game)),
     more_count: waiting.size - shown.size,
-    new_result_count: new_results.count(ledger, viewer),
+    new_result_count: new_results.count(db, ledger, viewer),
   }
 }
 

@@ -1,9 +1,97 @@
+import tasks
 import test_tabs { css }
-import server/scenarios
+import server/scenarios { TestClient, kill, start }
+import ./clubs
 import ./friends { Friends }
+import ./games
 import ./main { play }
+import ./seasons
+import ./verdicts
 
-test "someone who was seated by mistake is told once the game counts" with scenarios, test_tabs {
+with scenarios
+
+// The titles of a member's new results, whose number all three queries have to agree on.
+fn titles(club: Friends, member: TestClient) -> Text {
+  cards = member.send(Server.games.list(club.id, none, :new, "", 1)).games
+  expect member.send(Server.games.to_do(club.id)).new_result_count == cards.size
+  expect member.send(Server.clubs.mine())[0].new_result_count == cards.size
+  cards.map(card => Text(card.report.title)).join(", ")
+}
+
+// For Ann, Bo, Cy, Di and Ed, in that order.
+fn titles_for_all(club: Friends, ed: TestClient) -> List<Text> {
+  ["Ann", "Bo", "Cy", "Di"].map(name => titles(club, club.member(name))) + [titles(club, ed)]
+}
+
+fn counted_catan(club: Friends) -> Text {
+  id = club.log("Catan", 60, "Ann Cy Bo Di")
+  club.object("Bo", id, "I beat Cy")
+  club.correct(id, "Catan", 75, "Ann Cy Bo Di")
+  club.confirm("Cy", id)
+  club.object("Bo", id, none)
+  id
+}
+
+fn mark(club: Friends, name: Str, ids: List<Text>) {
+  club.member(name).send(Server.new_results.mark_seen(club.id, Seen.of(ids)))
+}
+
+test "a mark is one member's, and holds through a restart, a strike and a restoration" {
+  play(() => {
+    club = Friends()
+    (ed, id) = (club.hand_over_to_ed(), counted_catan(club))
+    expect titles_for_all(club, ed) == ["", "Catan", "", "Catan", ""]
+    mark(club, "Di", [id])
+    kill()
+    start([])
+    expect titles_for_all(club, ed) == ["", "Catan", "", "", ""]
+    expect club.game(id).confirmer == "Cy" and club.points() == "Ann 15, Cy 5, Bo -5, Di -15"
+
+    ed.send(Server.verdicts.strike(club.id, id, Seen.of(club.game(id).basis), "Unclear"))
+    expect titles_for_all(club, ed) == ["", "", "", "", ""]
+    as_struck = Seen.of(ed.send(Server.games.one(club.id, id)).basis)
+    ed.send(Server.verdicts.restore(club.id, id, as_struck))
+    expect titles_for_all(club, ed) == ["", "Catan", "", "", ""]
+
+    ed.send(Server.seasons.end(club.id, Seen.of(ed.send(Server.seasons.outlook(club.id))), "Next"))
+    expect titles_for_all(club, ed) == ["", "", "", "", ""]
+    expect club.bo.send(Server.games.list(club.id, 1, :new, "", 1)).games.is_empty()
+    mark(club, "Bo", [id])  // A press from before the season ended is still accepted.
+  })
+}
+
+test "a press that races a strike and a new result marks just its own games" {
+  play(() => {
+    club = Friends()
+    (catan, azul) = (club.play("Catan", 60, "Ann Cy Di"), club.log("Azul", 30, "Ann Bo Di"))
+    _ = simulate(only: [], () => {
+      tasks.map_index(3, i => match i {
+        0 => club.strike(catan)
+        1 => club.confirm("Bo", azul)
+        else => mark(club, "Di", [club.card_for("Di", catan).id])
+      })
+    })
+
+    club.restore(catan)
+    expect titles(club, club.di) == "Azul"
+  })
+}
+
+test "a result can't be marked before it's confirmed, and a refusal marks nothing" {
+  play(() => {
+    club = Friends()
+    (catan, azul) = (club.play("Catan", 60, "Ann Cy Di"), club.log("Azul", 30, "Ann Bo Di"))
+    expect mark(club, "Di", [catan, azul]) fails e and e.kind is :forbidden
+    expect mark(club, "Di", [catan, "nothing"]) fails e and e.kind is :not_found
+    expect mark(club, each("Ann", "Bo", "Cy"), [catan]) fails e and e.kind is :forbidden
+    club.confirm("Bo", azul)
+    expect titles(club, club.di) == "Azul, Catan"
+  })
+}
+
+// ## Through the page
+
+test "someone who was seated by mistake is told once the game counts" with test_tabs {
   play(() => {
     club = Friends()
     _ = club.play("Catan", 75, "Ann Cy Bo Di")
@@ -21,8 +109,7 @@ test "someone who was seated by mistake is told once the game counts" with scena
   })
 }
 
-test "everyone whom a game scores has logged it, confirmed it or is told of it"
-    with scenarios, test_tabs {
+test "everyone whom a game scores has logged it, confirmed it or is told of it" with test_tabs {
   play(() => {
     club = Friends()
     order = each("Bo Cy", "Ann Bo Cy", "Di=Cy Ann Bo", "Cy Di Ann=Bo")

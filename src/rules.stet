@@ -208,6 +208,15 @@ pub fn only_opponents_object(before: State, after: State, user_id: Str) -> Bool 
   })
 }
 
+// ## New results
+
+pub fn people_mark_their_own_results(before: State, after: State, user_id: Str) -> Bool {
+  after.seen_results.all_changes(
+    before.seen_results,
+    ((_, member_id, _), _, now) => member_id == user_id and now is not none,
+  )
+}
+
 // ## Invariants
 
 // A row with another owner couldn't be opened, so the rules above would take it to be missing.
@@ -216,6 +225,10 @@ pub fn rows_are_their_clubs(before: State, after: State) -> Bool {
     and after.roster.all_changes(before.roster, (key, _, now) => is_owned_by(key.0, now))
     and after.seasons.all_changes(before.seasons, (key, _, now) => is_owned_by(key.0, now))
     and after.games.all_changes(before.games, (key, _, now) => is_owned_by(key.0, now))
+    and after.seen_results.all_changes(
+      before.seen_results,
+      (key, _, now) => is_owned_by(key.0, now),
+    )
 }
 
 fn is_owned_by<T>(club_id: Str, row: Private<T>?) -> Bool { row is none or row?.owner == club_id }

@@ -4,7 +4,7 @@ import time
 import server/saved_state
 import ../share/scoring { Seat }
 import ./game { Objection, Remark, Report }
-import ./state { CapChange, Club, Member, Season }
+import ./state { CapChange, Club, Member, Season, SeenMark }
 
 // Ann hosts a club in which Bo, Cy and Di play, and which Ed has left.
 fn sample() -> State {
@@ -326,4 +326,18 @@ test "someone who has been unseated can only drop their objection" {
   without_di = sample_with(Game { ..disputed_by(["di"], is_marked: true), report: azul().report })
   expect may_save(without_di, "di", azul())
   expect not may_save(without_di, "di", Game { ..disputed_by(["di"]), report: azul().report })
+}
+
+// ## New results
+
+test "nobody marks a result as seen for someone else, or unmarks one" {
+  user_id = each("ann", "bo", "cy", "di")
+  key: (Text, Text, Text) = ("club", "di", "game")
+  var counted = sample_with(Game { ..for_three(), confirmer_id: "cy" })
+  expect allows(counted, user_id, db => db.seen_results.put(key, Private("club", SeenMark {})))
+    == (user_id == "di")
+  expect not allows(counted, user_id, db => db.seen_results.put(key, Private("other", SeenMark {})))
+
+  counted.seen_results.put(key, Private("club", SeenMark {}))
+  expect not allows(counted, user_id, db => db.seen_results.remove(key))
 }

@@ -47,6 +47,9 @@ pub GameIndexes is store.Indexes<(Text, Text), Private<Game>> {
   }
 }
 
+// A member has marked a result as seen. The row's key says all that there is to say.
+pub data SeenMark {}
+
 // Each private row's owner is its club, and access.stet opens it only for that club's members.
 pub type State {
   // By user id. This is the name that's suggested when they start or join a club.
@@ -64,6 +67,9 @@ pub type State {
 
   // By club and id.
   pub games: store.Table<(Text, Text), Private<Game>, store.InMemory, GameIndexes> = store.Table(),
+
+  // By club, member and game.
+  pub seen_results: store.Table<(Text, Text, Text), Private<SeenMark>> = store.Table(),
 }
 
 pub State is store.Tables
@@ -123,7 +129,7 @@ pub State is saved_state.Stored {
   // has `stet prove` show that no mutation can break that rule, including any that's added later.
   fn rules(before: State, after: State, edit tx: saved_state.Tx) {
     // A new table won't compile until it's listed here, as a reminder to give it a rule.
-    State { names, clubs: _, roster: _, seasons: _, games: _ } = after
+    State { names, clubs: _, roster: _, seasons: _, games: _, seen_results: _ } = after
     user_id = copy tx.user_id
 
     kept_names = tx.keeps_rule(
@@ -229,6 +235,12 @@ pub State is saved_state.Stored {
       rules.only_opponents_object(before, after, user_id),
     )
     proved require kept_objectors
+
+    kept_seen_results = tx.keeps_rule(
+      "nobody marks a result as seen for someone else, or unmarks one",
+      rules.people_mark_their_own_results(before, after, user_id),
+    )
+    proved require kept_seen_results
 
     // `invariants` guards this, and here it's proved of every mutation.
     if not tx.skips_proof {

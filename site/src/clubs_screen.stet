@@ -39,7 +39,9 @@ view ClubCard(news: ClubNews) {
         <span class="badge warning">"{news.to_do_count} waiting for you"</span>
       }
       if news.new_result_count > 0 {
-        <span class="badge warning">{news.new_result_count.with_noun("new result", "new results")}</span>
+        <span class="badge warning">
+          {news.new_result_count.with_noun("new result", "new results")}
+        </span>
       }
     </div>
     <p>

@@ -9,7 +9,7 @@ import ./season_picker { SeasonPicker }
 table label_of(filter: Filter) -> Str {
   :everything => "All"
   :mine       => "Mine"
-  :new => "New"
+  :new        => "New"
   :waiting    => "Unconfirmed"
   :disputed   => "Disputed"
 }
