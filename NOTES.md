@@ -60,6 +60,7 @@ Nobody sees anyone else's email address.
 - The standings show the 12 oldest games that are waiting for you, and link to the unconfirmed games for the rest.
 - A member's new results are the open season's counted games that seat them, which they didn't log, didn't confirm and haven't marked as seen. Objecting to one leaves it new. A struck game isn't new, but it is once restored, unless it had been marked.
 - The open season's standings give their number in a line above the table, which links to their cards. The list of one's clubs gives it too. With none, neither says anything.
+- One button marks as seen just the new results on that screen, on every device. It still marks one that was struck out meanwhile. If the list has changed while it was shown, the first press is stopped, since a result may have arrived out of sight.
 - Striking a game out takes a reason. The game stays in the list, with that reason and the host's name.
 - A new club's cap is 8. A cap is from 1 to 96, since a game is at most 24 hours long.
 - A new cap applies to the whole of the open season, including the games that are already logged. Every member sees who changed it, and when.

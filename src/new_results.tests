@@ -1,6 +1,6 @@
 import tasks
 import test_tabs { css }
-import server/scenarios { TestClient, kill, start }
+import server/scenarios { TestClient, kill, start, wait }
 import ./clubs
 import ./friends { Friends }
 import ./games
@@ -125,5 +125,76 @@ test "everyone whom a game scores has logged it, confirmed it or is told of it" 
       tab.visit("/")
       expect tab.has_text(css(".club-card"), "new result") == is_told
     }
+  })
+}
+
+test "a game that counts while the press is on its way stays new" with test_tabs {
+  play(() => {
+    club = Friends()
+    _ = club.hand_over_to_ed()
+    _ = counted_catan(club)
+    tab = club.open("Di", "/games?show=new")
+    expect tab.texts(css(".game h3")) == ["Catan"]
+    tab.set_network(:late_request(5s))
+    tab.click("Mark 1 result as seen")
+    _ = club.play("Azul", 30, "Ann Bo Di")
+    expect titles(club, club.di) == "Azul, Catan"
+    wait(20s)
+    expect titles(club, club.di) == "Azul" and tab.texts(css(".game h3")) == ["Azul"]
+  })
+}
+
+test "the button is stopped once if a result has arrived under the player's eyes" with test_tabs {
+  play(() => {
+    club = Friends()
+    _ = counted_catan(club)
+    tab = club.open("Di", "/games?show=new")
+    _ = club.play("Azul", 30, "Ann Bo Di")
+    wait(2s)
+    tab.click("Mark 2 results as seen")
+    expect tab.screen().contains("has changed since") and titles(club, club.di) == "Azul, Catan"
+    tab.click("Mark 2 results as seen")
+    expect titles(club, club.di) == ""
+  })
+}
+
+test "new results are paged, and the button marks just those on the screen" with test_tabs {
+  play(() => {
+    club = Friends()
+    for number in 1..=15 { _ = club.play("Game {number}", 30, "Ann Bo Di") }
+    tab = club.open("Di")
+    tab.click("You have 15 new results")
+    expect tab.texts(css(".game h3")) == List.filled_by(12, at => Text("Game {15 - at}"))
+    tab.click("Next page")
+    tab.click("Mark 3 results as seen")
+    expect titles(club, club.di) == List.filled_by(12, at => Text("Game {15 - at}")).join(", ")
+
+    tab.type("Search by title", "Game 9")
+    wait(1s)
+    tab.click("Mark 1 result as seen")
+    tab.type("Search by title", "")
+    tab.click("All")
+    wait(1s)
+    expect not tab.screen().contains("as seen")
+    for label in ["New", "Mark 11 results as seen"] { tab.click(label) }
+    expect tab.is_visible("There are no games to show here.")
+      and not tab.screen().contains("as seen")
+    expect not club.open("Di").screen().contains("new result")
+  })
+}
+
+test "the button isn't offered for another tab's games while the new ones load" with test_tabs {
+  play(() => {
+    club = Friends()
+    _ = club.play("Azul", 30, "Ann Bo Di")
+    _ = club.play("Go", 30, "Di Bo")
+    tab = club.open("Di", "/games")
+    tab.set_network(:late_request(5s))
+    tab.click("New")
+    expect not tab.is_visible("Mark 2 results as seen")
+    wait(10s)
+    tab.click("Mark 1 result as seen")
+    wait(10s)
+    expect titles(club, club.di) == ""
   })
 }

@@ -1,7 +1,9 @@
 // A season's games, newest first.
+import calls
 import extra/data_table/pagination { Pagination }
 import widgets/tabs
-import ../../src/games { Filter }
+import ../../src/games { Filter, GameView }
+import ../../src/new_results
 import ./club_layout { ClubLayout }
 import ./game_card { GameCards }
 import ./season_picker { SeasonPicker }
@@ -50,8 +52,22 @@ view GamesScreen(
   <tabs.Panel id="games" class="stack">
     if @found.games.is_empty() { <p class="empty">"There are no games to show here."</p> }
     <GameCards club_id={club_id} shown={@found.games}/>
+    if @show is :new and not @found.games.is_empty() {
+      <MarkSeenButton club_id={club_id} shown={@found.games}/>
+    }
     if @found.page_count > 1 {
       <Pagination page={@found.page} page_count={@found.page_count} on.change={@page = value}/>
     }
   </tabs.Panel>
+}
+
+view MarkSeenButton(club_id: Str, shown: [GameView]) {
+  // A result may have arrived out of sight, so a press after that is stopped once.
+  live decision = calls.deciding_on(shown.map(game => copy game.id))
+
+  <div class="row">
+    <button class="primary" on.click={await Server.new_results.mark_seen(club_id, @decision.seen)}>
+      "Mark {shown.size.with_noun("result", "results")} as seen"
+    </button>
+  </div>
 }
