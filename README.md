@@ -39,12 +39,18 @@ About every change that the server can make:
 - Only its reporter corrects or withdraws a game, and nobody does once it's confirmed.
 - Only a member who played, other than the reporter, objects to a game, and never has two objections to it. Nobody objects in another's name, and while a game exists, only an objection's author rewords or removes it.
 - A correction keeps every objection and marks it. Nothing else marks one, and only its author unmarks it.
+- Nobody marks a result as seen for someone else, and no such mark is ever removed.
 - Only a host sets the cap, ends a season, strikes out or restores a game, changes the club, makes someone a host or removes someone else. The exception is that whoever starts a club makes themselves its host. Each strike and each change of the cap is recorded in that host's own name, and a new season starts with the last one's cap.
 - Nobody puts someone else in a club, brings them back to it, or changes their name.
 - No change takes away a club's last host, or forgets someone who was in it.
 - A club has exactly one open season. A season that has ended never changes, and nor do its games.
 
 A server that refused everything would keep those rules. So it's also proved that a confirmation is accepted, and makes the game count, whenever such a member sends it for a waiting game in the open season whose report, and any objection of their own, are as they saw them. And a host can always remove another member, or change their role, if that role is as the host saw it. That other valid requests are accepted is only tested.
+
+About new results:
+- The number that the standings screen is sent is that of the open season's counted games which seat you, and which you didn't log, didn't confirm and haven't marked as seen.
+- The list of new results has no other games. That its pages leave none out, and the number in the list of clubs, are only tested.
+- Marking results as seen changes no game, season, club or member, so it confirms nothing and moves no points. If it's accepted, it marks just those of the club's games that it was sent.
 
 About privacy:
 - A club's saved rows are opened only for a current member, apart from the rules above, the games' indexes and the lookup of an invitation, which needs the right code. That this member is the caller is only proved for the queries below.

@@ -105,6 +105,10 @@ export query list(
     every card in result.games { card.is_from(db, club_id) }
   }
 
+  claim if succeeds and filter is :new {
+    every card in result.games { new_results.is_new_for(db, club_id, user.id, card.id) }
+  }
+
   viewer = access.member(db, user.id, club_id)
   ledger = Ledger(db, viewer, season)
   wanted = text_search.fold(search)
@@ -138,6 +142,14 @@ fn passes(db: State, ledger: Ledger, viewer: Viewer, entry: Entry, filter: Filte
 export query to_do(user: User, db: State, club_id: Text) -> ToDo {
   claim if succeeds {
     every card in result.games { card.is_from(db, club_id) }
+  }
+
+  claim if succeeds {
+    any open: Ledger {
+      open.is_from(db, club_id, none)
+        and result.new_result_count
+          == open.entries.count(entry => new_results.is_new_for(db, club_id, user.id, entry.id))
+    }
   }
 
   viewer = access.member(db, user.id, club_id)

@@ -6,6 +6,18 @@ import ./access { Viewer }
 import ./ledger { Entry, Ledger }
 import ./state { SeenMark, State }
 
+// What a new result is, in terms of the saved rows.
+pub spec fn is_new_for(db: State, club_id: Str, member_id: Str, id: Str) -> Bool {
+  db.saved_game(club_id, id) is some(game)
+    and db.is_open(club_id, game.season)
+    and game.confirmer_id is not none
+    and game.strike is none
+    and game.report.seats.any(seat => seat.player_id == member_id)
+    and game.reporter_id != member_id
+    and game.confirmer_id != member_id
+    and not db.has_seen(club_id, member_id, id)
+}
+
 pub fn is_new(db: State, ledger: Ledger, viewer: Viewer, entry: Entry) -> Bool {
   ledger.is_open()
     and entry.game.status() is :counted

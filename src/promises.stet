@@ -5,6 +5,7 @@ import server/backend { Tx }
 import ../share/names { Name }
 import ./game { Basis }
 import ./ledger { Ledger }
+import ./new_results
 import ./roster { Membership }
 import ./seasons { Outlook }
 import ./standings
@@ -31,6 +32,22 @@ pub fn confirm(edit db: State, edit tx: Tx, club_id: Text, id: Text, seen: Seen<
   }
 
   verdicts.confirm(edit db, edit tx, club_id, id, seen)
+}
+
+pub fn mark_seen(edit db: State, edit tx: Tx, club_id: Text, ids: Seen<List<Text>>) {
+  // Confirmations and points come from these tables alone.
+  claim identical(db.games, (old db).games)
+    and identical(db.seasons, (old db).seasons)
+    and identical(db.clubs, (old db).clubs)
+    and identical(db.roster, (old db).roster)
+  claim if succeeds {
+    every id: Text {
+      db.has_seen(club_id, tx.user_id, id)
+        == ((old db).has_seen(club_id, tx.user_id, id) or ids.value.has(id))
+    }
+  }
+
+  new_results.mark_seen(edit db, edit tx, club_id, ids)
 }
 
 pub fn end_season(

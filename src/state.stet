@@ -99,6 +99,10 @@ pub spec fn State.has_member(self, club_id: Str, id: Str) -> Bool {
   @saved_member(club_id, id) is some(member) and member.role is not :former
 }
 
+pub spec fn State.has_seen(self, club_id: Str, member_id: Str, game_id: Str) -> Bool {
+  @seen_results.row((club_id, member_id, game_id))?.owner == club_id
+}
+
 // Each club's `open_season` exists and hasn't ended, and no other season is open.
 pub spec fn State.has_one_open_season_each(self) -> Bool {
   every club_id: Text {
