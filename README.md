@@ -71,6 +71,7 @@ The proofs take Stet's store and sign-in on trust, and say nothing of a request 
 ## What's only tested
 - Best and worst games and the race by night, against a plain model on generated seasons, and a player's biggest win and loss, by example. test/long_season.py also compares the points and wins from 1,000 games on the built server with a separate model.
 - That a later version shows the same table for a season that has ended. Points aren't saved, so test/ended_seasons.py starts the built server on data from earlier versions, and checks four final tables, whose games have every size of table from 2 to 20.
+- That older data opens with its objections unmarked, and its counted games as new results, by test/older_data.py.
 - That nothing else tells an outsider about a club, and that members aren't sent each other's email addresses.
 - That the rules refuse a bad change, and that a host who is demoted or removed is refused each of their old powers. The access test still prints "not tested" for a removed host calling `set_host`, since it can't replay their own promotion. src/roster.tests has that scene.
 - Dates, and on generated cases, unique names and the warning about duplicates.

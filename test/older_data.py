@@ -1,0 +1,30 @@
+#!/usr/bin/env python3
+"""Starts the built server on data from before objections or results could be marked.
+
+The open season has two games, which Ann logged. Catan is waiting, and Bo has objected to it. Azul
+seats Ann, Bo and Di. Bo has confirmed it, and Di has objected."""
+from harness import Player, server_on
+
+
+def objections(member, club_id):
+    page = member.call("games/list", club_id=club_id, filter="everything", search="", page=1)
+    return {card["report"]["title"]: card["objections"] for card in page["games"]}
+
+
+def main():
+    with server_on("2027-01-08-large-tables.zip"):
+        ann, bo, di = [Player(name).signed_in() for name in ("ann", "bo", "di")]
+        club_id = ann.call("clubs/mine")[0]["club"]["id"]
+        assert objections(ann, club_id) == {
+            "Catan": [{"author": "bo", "reason": "I beat Cy", "is_marked": False}],
+            "Azul": [{"author": "di", "reason": "I wasn't there", "is_marked": False}],
+        }
+        assert [it.call("clubs/mine")[0]["new_result_count"] for it in (ann, bo, di)] == [0, 0, 1]
+
+        [catan] = ann.call("games/to_do", club_id=club_id)["games"]
+        change = {"was": catan["report"], "now": {**catan["report"], "minutes": 75}}
+        ann.call("reporting/correct", club_id=club_id, id=catan["id"], change=change)
+        assert [it["is_marked"] for it in objections(ann, club_id)["Catan"]] == [True]
+
+
+main()
