@@ -26,9 +26,10 @@ There are none.
 14. A season's champions are just those who had the most points in it when it ended.
 15. Only a host can change the club, give a role or remove someone else. A club always has a host, and never forgets anyone who has been in it.
 16. Nobody puts someone else in a club, brings them back to it, or changes their name.
+17. Nobody joins or returns to a club without its current invitation code, apart from its founder on starting it.
 
 ### New results
-17. Only I can mark a result as seen for me, and that never confirms a game or changes anyone's points.
+18. Only I can mark a result as seen for me, and that never confirms a game or changes anyone's points.
 
 ### Who sees what
 | Who | Sees | Does |

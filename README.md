@@ -42,6 +42,7 @@ About every change that the server can make:
 - Nobody marks a result as seen for someone else, and no such mark is ever removed.
 - Only a host sets the cap, ends a season, strikes out or restores a game, changes the club, makes someone a host or removes someone else. The exception is that whoever starts a club makes themselves its host. Each strike and each change of the cap is recorded in that host's own name, and a new season starts with the last one's cap.
 - Nobody puts someone else in a club, brings them back to it, or changes their name.
+- Nobody joins or returns to a club without its current invitation code. Its founder enters with the one that's made as they start it.
 - No change takes away a club's last host, or forgets someone who was in it.
 - A club has exactly one open season. A season that has ended never changes, and nor do its games.
 
@@ -55,7 +56,7 @@ About new results:
 About privacy:
 - A club's saved rows are opened only for a current member, apart from the rules above, the games' indexes and the lookup of an invitation, which needs the right code. That this member is the caller is only proved for the queries below.
 - Each of the 11 queries in src/privacy.stet gives a stranger or a former member the refusal that an empty server would. That's every query about one club, other than the invitation's. It doesn't cover the list of one's own clubs, mutations' refusals or how long a reply takes.
-- The mutation for joining succeeds only with the club's current code, and the query for that code answers only a host. The rules can't see a code, so they wouldn't stop a new mutation from letting its caller in. That a removal replaces the code is only tested.
+- The mutation for joining succeeds only with the club's current code, and the query for that code answers only a host. That a removal replaces the code is only tested.
 
 About the form's edits to a finishing order:
 - Adding or removing a player doesn't change who beat whom, or who tied, among the others. Whoever is added comes last.
@@ -74,6 +75,7 @@ The proofs take Stet's store and sign-in on trust, and say nothing of a request 
 - That older data opens with its objections unmarked, and its counted games as new results, by test/older_data.py.
 - That nothing else tells an outsider about a club, and that members aren't sent each other's email addresses.
 - That the rules refuse a bad change, and that a host who is demoted or removed is refused each of their old powers. The access test still prints "not tested" for a removed host calling `set_host`, since it can't replay their own promotion. src/roster.tests has that scene.
+- That a removed member stays out whichever mutation they send, by test/removed_member.py.
 - Dates, and on generated cases, unique names and the warning about duplicates.
 - That every query stays quick in a club with 3,000 games, by test/crowded_club.py.
 - Screens that are out of date, people acting at once, lost replies, crashes and restarts.

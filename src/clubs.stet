@@ -54,8 +54,9 @@ const first_cap = 8
 export mutation start(edit db: State, edit tx: Tx, name: Name) -> Text {
   id = tx.new_id()
   host_name = db.names.get(tx.user_id) else panic("joining saves a name")
-  db.clubs.insert(id, Private(id, Club { name, invite_code: tx.new_id() }))
-  db.roster.insert((id, tx.user_id), Private(id, Member { name: host_name, role: :host }))
+  invite_code = tx.new_id()
+  db.clubs.insert(id, Private(id, Club { name, invite_code }))
+  db.save_member(id, tx.user_id, Member { name: host_name, role: :host }, invite_code)
   db.seasons.insert((id, 1), Private(id, Season {
     name: "Season 1",
     cap: first_cap,

@@ -78,7 +78,7 @@ fn start_club(edit db: State, edit ann: Tx, edit bo: Tx) -> Text {
 }
 
 test "a waiting game is marked just when its club has another like it" (evening: Evening) {
-  var db = State {}, ann = fake_tx("ann", noon()), bo = fake_tx("bo", noon())
+  var db = State(), ann = fake_tx("ann", noon()), bo = fake_tx("bo", noon())
 
   // The second club has the same games, which mustn't match the first's.
   for _ in 0..2 {

@@ -26,7 +26,7 @@ pub fn hides_club_from_outsiders(
   claim result
 
   if access.viewer_for(db, user.id, club_id) is not none { return true }
-  blank = refusal(() => clubs.one(user, State {}, "")) else return false
+  blank = refusal(() => clubs.one(user, State(), "")) else return false
   refusal(() => clubs.one(user, db, club_id)) == blank
     and refusal(() => games.one(user, db, club_id, id)) == blank
     and refusal(() => games.list(user, db, club_id, season, filter, search, page)) == blank

@@ -54,7 +54,7 @@ export query invitation(user: User, db: State, club_id: Text, code: Text) -> Inv
 export mutation join(edit db: State, edit tx: Tx, club_id: Text, code: Text, name: Name) {
   _ = access.invited_to(db, club_id, code)
   if access.viewer_for(db, tx.user_id, club_id) is not none { return }
-  save(edit db, club_id, tx.user_id, Member { name, role: :player })
+  db.save_member(club_id, tx.user_id, Member { name, role: :player }, code)
 
   // Only a member can read the others' names, so this comes second. A refusal saves nothing.
   check_name_is_free(db, access.member(db, tx.user_id, club_id), name)
@@ -114,6 +114,9 @@ fn set_role(edit db: State, host: Viewer, seen: Seen<Membership>, role: Role) {
   save(edit db, host.club_id(), id, Member { ..member, role })
 }
 
+// Saves someone who is already in the club, and so needs no code.
 fn save(edit db: State, club_id: Str, id: Str, member: Member) {
-  db.roster.put((club_id, id), Private(club_id, member))
+  proved require db.has_member(club_id, id)
+
+  db.save_member(club_id, id, member, none)
 }

@@ -94,7 +94,7 @@ fn Disguise.typed(self) -> Text {
 }
 
 test "a name is refused just when it reads the same as another's" (ann: Disguise, bo: Disguise) {
-  var db = State {}, host = fake_tx("ann", Moment.epoch()), guest = fake_tx("bo", Moment.epoch())
+  var db = State(), host = fake_tx("ann", Moment.epoch()), guest = fake_tx("bo", Moment.epoch())
   db.names.put("ann", ann.typed())
   id = clubs.start(edit db, edit host, "Meeples")
   code = invite_code(fake_user("ann"), db, id)

@@ -4,11 +4,11 @@ import time
 import server/saved_state
 import ../share/scoring { Seat }
 import ./game { Objection, Remark, Report }
-import ./state { CapChange, Club, Member, Season, SeenMark }
+import ./state { CapChange, Club, Member, Season, SeenMark, force_member }
 
 // Ann hosts a club in which Bo, Cy and Di play, and which Ed has left.
 fn sample() -> State {
-  var db = State {}
+  var db = State()
   name_club(edit db, "club", "Meeples")
   set_role(edit db, "ann", :host)
   for id in ["bo", "cy", "di"] { set_role(edit db, id, :player) }
@@ -36,7 +36,7 @@ fn end_spring(edit db: State) {
 }
 
 fn set_role(edit db: State, id: Str, role: Role, club_id: Str = "club") {
-  db.roster.put((club_id, id), Private(club_id, Member { name: id, role }))
+  force_member(edit db, club_id, id, Private(club_id, Member { name: id, role }))
 }
 
 // Returns the name of the first rule that the change breaks.
@@ -82,23 +82,27 @@ test "nobody enrolls or renames someone else" {
     == (user_id == newcomer)
 
   renamed = Private("club", Member { name: "Loser", role: :player })
-  expect allows(sample(), user_id, db => db.roster.put(("club", "bo"), renamed))
+  expect allows(sample(), user_id, db => force_member(edit db, "club", "bo", renamed))
     == (user_id == "bo")
 }
 
 test "a club always has a host" {
   expect not allows(sample(), "ann", db => set_role(edit db, "ann", each(:player, :former)))
-  expect broken_rule(sample(), "ann", db => db.roster.remove(("club", "ann")))
+  expect broken_rule(sample(), "ann", db => force_member(edit db, "club", "ann", none))
     == "a club always has a host"
 }
 
 test "a member's row is never removed" {
-  expect not allows(sample(), each("ann", "bo"), db => db.roster.remove(("club", each("bo", "ed"))))
+  expect not allows(
+    sample(),
+    each("ann", "bo"),
+    db => force_member(edit db, "club", each("bo", "ed"), none),
+  )
 }
 
 test "a row's owner is its club" {
   hidden = Private("other", Member { name: "Bo", role: :player })
-  expect broken_rule(sample(), "ann", db => db.roster.put(("club", "bo"), hidden))
+  expect broken_rule(sample(), "ann", db => force_member(edit db, "club", "bo", hidden))
     == "a row's owner is its club"
   expect broken_rule(sample(), "ann", db => db.seasons.put(("club", 2), Private("other", spring)))
     == "a row's owner is its club"
@@ -185,7 +189,7 @@ test "a game is logged by someone who played, in their own name" {
 
 test "a game's players are from its club" {
   var without_cy = sample()
-  without_cy.roster.remove(("club", "cy"))
+  force_member(edit without_cy, "club", "cy", none)
   expect not may_save(without_cy, "bo", azul())
 }
 

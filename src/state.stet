@@ -58,8 +58,8 @@ pub type State {
   // By id.
   pub clubs: store.Table<Text, Private<Club>> = store.Table(),
 
-  // By club and user.
-  pub roster: store.Table<(Text, Text), Private<Member>, store.InMemory, MemberIndexes> =
+  // By club and user. Other modules can only edit it through `save_member`.
+  pub readonly roster: store.Table<(Text, Text), Private<Member>, store.InMemory, MemberIndexes> =
     store.Table(),
 
   // By club and number.
@@ -74,8 +74,20 @@ pub type State {
 
 pub State is store.Tables
 
+pub fn State.new() -> State { State {} }
+
 pub fn State.save_game(edit self, club_id: Str, id: Str, take game: Game) {
   @games.put((club_id, id), Private(club_id, game))
+}
+
+// `State.rules` can't see what code someone sent, so the rule about invitations is here. Every
+// caller has to prove it, including any that's added later.
+pub fn State.save_member(edit self, club_id: Str, id: Str, member: Member, code: Str?) {
+  proved require member.role is :former
+    or @has_member(club_id, id)
+    or (@saved_club(club_id) is some(club) and code == club.invite_code)
+
+  @roster.put((club_id, id), Private(club_id, member))
 }
 
 // What a claim sees of a club's rows. No code can call these.

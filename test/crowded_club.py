@@ -3,11 +3,9 @@
 query promptly and briefly. It finds the queries in src/, so a new one is covered too."""
 import itertools
 import json
-import re
 import time
-from pathlib import Path
 
-from harness import Player, server
+from harness import Player, exports, server
 
 GAMES = 3000
 
@@ -34,14 +32,6 @@ def log_games(reporter, club_id):
         yield reporter.call("reporting/log", club_id=club_id, report=report), report
 
 
-def queries():
-    """Gives each query's name, and the parameters that the page passes."""
-    for file in sorted((Path(__file__).parent.parent / "src").glob("*.stet")):
-        for name, signature in re.findall(r"export query (\w+)\(([^)]*)\)", file.read_text()):
-            parameters = re.findall(r"(\w+):", signature)
-            yield f"{file.stem}/{name}", [it for it in parameters if it not in ("user", "db")]
-
-
 def check_queries(host, club_id, game_id):
     choices = {
         "club_id": [club_id],
@@ -52,7 +42,7 @@ def check_queries(host, club_id, game_id):
         "page": [1],
     }
     host_id = host.call("clubs/one", club_id=club_id)["my_id"]
-    for query, parameters in queries():
+    for query, parameters in exports("query"):
         choices["id"] = [host_id if query.startswith("players/") else game_id]
         for values in itertools.product(*(choices[it] for it in parameters)):
             started = time.monotonic()
@@ -66,7 +56,7 @@ def check_queries(host, club_id, game_id):
 
 
 def main():
-    assert len(list(queries())) >= 14
+    assert len(list(exports("query"))) >= 14
     with server():
         ann, bo = Player("ann").joined(), Player("bo").joined()
         club_id = start_club(ann, bo)

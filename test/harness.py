@@ -13,6 +13,14 @@ PARTS_PER_WIN = 232_792_560
 LOG = Path("server.log")
 
 
+def exports(kind):
+    """Gives the name of each query or each mutation, and the parameters that the page passes."""
+    for file in sorted((Path(__file__).parent.parent / "src").glob("*.stet")):
+        for name, signature in re.findall(rf"export {kind} (\w+)\(([^)]*)\)", file.read_text()):
+            parameters = re.findall(r"(\w+):", signature)
+            yield f"{file.stem}/{name}", [it for it in parameters if it not in ("user", "db", "tx")]
+
+
 def wait_for_log(pattern):
     for _ in range(3000):
         if found := re.search(pattern, LOG.read_text(), re.DOTALL):
@@ -60,12 +68,16 @@ class Player:
         return self
 
     def call(self, export, **arguments):
+        status, body = self.post(export, arguments)
+        assert status == 200, (export, status, body)
+        return json.loads(body)
+
+    def post(self, export, arguments):
         connection = http.client.HTTPConnection("127.0.0.1", int(os.environ["PORT"]), timeout=60)
         connection.request("POST", f"/_calls/{export}", json.dumps(arguments), self.headers)
         reply = connection.getresponse()
         body = reply.read()
         connection.close()
-        assert reply.status == 200, (export, reply.status, body)
         if cookie := reply.getheader("set-cookie"):
             self.headers["cookie"] = cookie.split(";")[0]
-        return json.loads(body)
+        return reply.status, body
