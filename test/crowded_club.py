@@ -15,15 +15,16 @@ SECONDS = 3
 MAX_REPLY_CHARACTERS = 100_000
 
 
-def start_club(ann, bo):
+def start_club(ann, guests):
     club_id = ann.call("clubs/start", name="Crowd")
     code = ann.call("roster/invite_code", club_id=club_id)
-    bo.call("roster/join", club_id=club_id, code=code, name=bo.name)
+    for guest in guests:
+        guest.call("roster/join", club_id=club_id, code=code, name=guest.name)
     return club_id
 
 
 def log_games(reporter, club_id):
-    """They're all on one day and wait for the same player, and their titles are slow to compare."""
+    """They're all on one day and wait for the same two, and their titles are slow to compare."""
     members = reporter.call("roster/list", club_id=club_id)
     seats = [{"player_id": it["id"], "place": at + 1} for at, it in enumerate(members)]
     for number in range(GAMES):
@@ -58,14 +59,19 @@ def check_queries(host, club_id, game_id):
 def main():
     assert len(list(exports("query"))) >= 14
     with server():
-        ann, bo = Player("ann").joined(), Player("bo").joined()
-        club_id = start_club(ann, bo)
+        ann, bo, cy = [Player(name).joined() for name in ("ann", "bo", "cy")]
+        club_id = start_club(ann, [bo, cy])
         games = list(log_games(bo, club_id))
         first_id, _ = games[0]
         check_queries(ann, club_id, first_id)
 
         for game_id, report in games:
-            ann.call("verdicts/confirm", club_id=club_id, id=game_id, seen={"report": report})
+            cy.call("verdicts/confirm", club_id=club_id, id=game_id, seen={"report": report})
+        check_queries(ann, club_id, first_id)
+
+        assert ann.call("games/to_do", club_id=club_id)["new_result_count"] == GAMES
+        ann.call("new_results/mark_seen", club_id=club_id, ids=[it for it, _ in games[1:]])
+        assert ann.call("games/to_do", club_id=club_id)["new_result_count"] == 1
         check_queries(ann, club_id, first_id)
 
         outlook = ann.call("seasons/outlook", club_id=club_id)
