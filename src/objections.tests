@@ -149,11 +149,21 @@ test "a late Drop doesn't erase an objection that was made again in the same wor
   })
 }
 
+test "saving the form unchanged marks nothing, even if the title ends in a space" with test_tabs {
+  play(() => {
+    club = Friends()
+    id = club.log(each("Catan", "Catan "), 60, "Ann Cy=Bo Di")
+    club.object("Bo", id, "I beat Cy")
+    tab = club.open("Ann", "/games/{id}/correct")
+    tab.click("Save the correction")
+    expect tab.texts(css(".remark")) == ["Bo objects: I beat Cy"] and waits_for_ann(club)
+  })
+}
+
 test "a card marks an older objection, whose author can repeat it or drop it" with test_tabs {
   play(() => {
     club = Friends()
     id = disputed_catan(club)
-    club.open("Ann", "/games/{id}/correct").click("Save the correction")
     tab = club.open("Bo", "/games")
     expect tab.texts(css(".remark")) == ["Bo objects: I beat Cy"]
 
