@@ -55,7 +55,7 @@ Nobody sees anyone else's email address.
 - A game goes into the season that's open when the server gets it. It can't be dated in the future, before that season began, or before 2000. The first season takes older games, so that a club can enter its history. A date passes if it's right in any time zone.
 - Any player but the reporter can object to a game, with a reason, even once it's confirmed. An objection is a note and not a veto, so any other opponent can still confirm the game. Withdrawing a game takes its objections with it.
 - A correction keeps every objection, and marks each as made before the last correction. Saving an unchanged form marks nothing.
-- An objection's author can drop it, confirm the game, which clears it, or object again, which replaces it unmarked. If a correction has unseated them, they can only drop it.
+- An objection's author can drop it, confirm the game, which clears it, or object again, which replaces it unmarked. If a correction has unseated them, they can only drop it. If they leave the club, it stays.
 - A game whose objections are all marked is still disputed, but no longer waits for its reporter.
 - A game that's waiting is marked if another that isn't struck out, in any season, has the same title, day and finishing order, since two people may have logged the same play. It can still be confirmed, since it may be a rematch.
 - The standings show the 12 oldest games that are waiting for you, and link to the unconfirmed games for the rest.

@@ -2,7 +2,7 @@
 
 One standings table for every board game that a group of friends plays, written in Stet.
 
-Someone at the table logs a game's length and finishing order, and another player confirms it. Everyone stakes a point per quarter hour against each opponent, up to the host's cap. So an hour's game for four scores +12, +4, −4 and −12. The app shows the season's totals, each player's wins against what their tables' sizes predict, their best and worst games, their record against each rival, and the race night by night. A host ends the season to crown its champion.
+Someone at the table logs a game's length and finishing order, and another player confirms it. Everyone stakes a point per quarter hour against each opponent, up to the host's cap. So an hour's game for four scores +12, +4, −4 and −12. The app shows the season's totals, each player's wins against what their tables' sizes predict, their best and worst games, their record against each rival, and the race night by night. Everyone else at the table is told of a result once it counts, and can object to it. A host ends the season to crown its champion.
 
 ## Starting it
 You need Node 22.15 or later.
@@ -54,7 +54,7 @@ About new results:
 - Marking results as seen changes no game, season, club or member, so it confirms nothing and moves no points. If it's accepted, it marks just those of the club's games that it was sent.
 
 About privacy:
-- A club's saved rows are opened only for a current member, apart from the rules above, the games' indexes and the lookup of an invitation, which needs the right code. That this member is the caller is only proved for the queries below.
+- A club's saved rows are opened only for a current member, apart from the rules above, the games' indexes and the lookup of an invitation, which needs the right code. That this member is the caller is only proved for the queries below. This doesn't cover the rows' keys, which say who is in a club and which results they've seen.
 - Each of the 11 queries in src/privacy.stet gives a stranger or a former member the refusal that an empty server would. That's every query about one club, other than the invitation's. It doesn't cover the list of one's own clubs, mutations' refusals or how long a reply takes.
 - The mutation for joining succeeds only with the club's current code, and the query for that code answers only a host. That a removal replaces the code is only tested.
 
@@ -99,6 +99,8 @@ The chart is drawn by hand, since Stet has no part for one.
 
 ## Putting it online
 Stet's pages are experimental. The app is meant for friends. On a public server, anyone can create an account, and nothing limits how much it saves. So one account can fill the server's memory, and then no club can save a game.
+
+Take a backup before an upgrade. A release from before objections and results could be marked won't start on data that has such marks.
 
 For a hosting service, run `stet release --verify --target x86_64-linux-gnu` and then `stet deploy docker`, which adds a Dockerfile and out/backup. Ship everything in out/, and give it these settings. `stet doc DEPLOY BACKUPS` has the rest.
 - HOST=0.0.0.0 serves other machines, and PORT is 8080 by default. HOSTS lists the names that people call it by, separated by commas, such as notes.example.com or a router's nas.lan or nas.fritz.box. The server refuses any other, apart from an address or a local name such as localhost.
