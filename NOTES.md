@@ -7,15 +7,15 @@ There are none.
 
 ### Points
 1. Everyone stakes one point per quarter hour against each opponent. They win it from those they beat, and lose it to those ahead.
-2. The points from any game add up to exactly zero.
+2. The points from any game, and so from any season, add up to exactly zero, with guests included.
 3. Players who tie exchange nothing with each other.
 4. Nobody wins or loses more than the cap against one opponent in one game.
 5. A game counts only once it's confirmed, and only while it isn't struck out.
 
 ### Games
 6. Only someone who played, other than the reporter, can confirm a game, and only in their own name. A host is no exception. A confirmation is never taken back or replaced.
-7. A game is logged by someone who played in it, in their own name. It has 2 to 20 players from the club, and nobody is seated twice.
-8. Only its reporter can correct or withdraw a game, and nobody can once it's confirmed.
+7. A game is logged by someone who played in it, in their own name. It has 2 to 20 players, who are the club's members or its guests, and nobody is seated twice. It can't be logged or corrected so that everyone but its reporter is a guest.
+8. Only its reporter can correct or withdraw a game, and nobody can once it's confirmed. A takeover is the only way that a confirmed game's seat changes hands.
 9. Only a host can strike a game out, in their own name, or restore it.
 10. Only someone who played, other than the reporter, can object to a game, and each has at most one objection to it. Nobody objects in another's name. While a game exists, only an objection's author rewords or removes it.
 
@@ -23,21 +23,27 @@ There are none.
 11. Only a host can set the cap, or end a season. Every change of the cap is recorded, with the name of whoever made it.
 12. Once a season has ended, neither it nor any of its games ever changes, and later versions of the app show the same table for it.
 13. A club has exactly one open season.
-14. A season's champions are just those who had the most points in it when it ended.
+14. A season's champions are just the members, former ones included, who had the most points among its members when it ended. A guest is never a champion.
 15. Only a host can change the club, give a role or remove someone else. A club always has a host, and never forgets anyone who has been in it.
-16. Nobody puts someone else in a club, brings them back to it, or changes their name.
+16. Nobody puts someone else in a club, brings them back to it, or changes their name. Guests are the exception: any member can add one, and only a host can rename one.
 17. Nobody joins or returns to a club without its current invitation code, apart from its founder on starting it.
 
 ### New results
 18. Only I can mark a result as seen for me, and that never confirms a game or changes anyone's points.
+
+### Guests
+19. Guests never log, confirm or object.
+20. A guest's games become mine only if I ask, and a host other than me approves. Only I make my request, and only I or a host can end it.
+21. A takeover gives the member the guest's seats in all the open season's games, and changes nothing else about any game. It never seats anyone twice, changes anyone else's points, or changes an ended season.
+22. A guest is taken over once, for good, and can't be seated again. Who took them over, who approved it and when are recorded.
 
 ### Who sees what
 | Who | Sees | Does |
 |-|-|-|
 | A visitor | The sign-in form | Creates an account |
 | Anyone with an account | The name of a club whose invitation link they hold, and nothing else of it | Starts a club, or joins one by its link |
-| A player | All of their club's games, standings, seasons and members | Logs, confirms and objects to games that they played in, marks their own results as seen, changes their own name, and leaves |
-| A host | The same, and the invitation link | The same, apart from leaving. Also sets the cap, ends seasons, strikes games out, and manages the club and its members |
+| A player | All of their club's games, standings, seasons, members, guests and takeovers, and their own requests | Logs, confirms and objects to games that they played in, marks their own results as seen, adds guests, asks to take one over, changes their own name, and leaves |
+| A host | The same, the invitation link, and everyone's requests | The same, apart from leaving. Also sets the cap, ends seasons, strikes games out, renames guests, approves or declines others' requests, and manages the club and its members |
 | Someone who has left | Nothing of that club | Joins again by its current link |
 
 Nobody sees anyone else's email address.
@@ -46,6 +52,9 @@ Nobody sees anyone else's email address.
 - A game's length is rounded to the nearest quarter hour, and even the shortest game stakes one point.
 - At a table of five, each player is expected to win a fifth of a game. Players who tie for first share one win equally.
 - The standings go by points. Players with equal points share a rank, and can share the title. Someone with no counted game isn't ranked.
+- The standings list guests below the members, by points and unranked, and keep them below when the table is sorted by a column. Ranks, the podium, the race and leaders go by members alone, former ones included.
+- On a phone, the standings show each name, its points and its "vs expected" without swiping.
+- On a game's card, someone who beat nobody has no medal, even if everyone tied for first.
 - A player's best and worst games are the board games at which they've won and lost the most points. Their own page also has their biggest single win and loss.
 - A best game needs a total above zero, and a worst game a total below it. Between equal totals, the first in the alphabet is named.
 - Titles that differ only in capitals or in spaces at their ends are the same board game.
@@ -66,11 +75,18 @@ Nobody sees anyone else's email address.
 - A new club's cap is 8. A cap is from 1 to 96, since a game is at most 24 hours long.
 - A new cap applies to the whole of the open season, including the games that are already logged. Every member sees who changed it, and when.
 - Ending a season starts the next, with the same cap. Games that were still waiting never count.
-- No two people in a club have the same name, even if one has left. Capitals, extra spaces and invisible characters don't make a name different, or a title in the warning about duplicates.
+- No two members of a club have the same name, even if one has left. A guest can't be given the name of any member or guest, even one who has left or been taken over, but a member may take a guest's name. Capitals, extra spaces and invisible characters don't make a name different, or a title in the warning about duplicates.
 - Someone who leaves or is removed keeps their games and their place in the standings, but can't be seated in a new game.
 - Removing someone replaces the invitation link, so that they can't come back by the old one.
 - A club's hosts are whoever starts it, and anyone whom a host promotes.
 - A host can't leave or change their own role. Another host has to make them a player first.
+- Guests score like anyone else, count toward a table's size, and have a player's page and head-to-head records. They're labeled as guests wherever they're named.
+- A game's form has a button for each of the 8 newest guests, after the members', and a field that finds any guest or adds one. A guest who is added takes the next seat, and stays in the club even if the game is never logged.
+- A member asks for a guest, or withdraws the request, on the Members screen. It lapses if they leave or are removed, and outlasts the end of a season. They may ask again after it's declined, and may take over several guests.
+- Hosts see the requests on the open season's standings, each with the guest's counted games and points. If those have changed since they were shown, the first press is stopped. A host is warned that approval is final.
+- Asking and approving are both refused while any game of the open season seats both people, even one that's waiting or struck out.
+- After a takeover, the member can confirm the guest's waiting games and object to any, and those that count are new results. It isn't a correction, so it marks no objection. It ends the other requests for that guest.
+- A guest who has been taken over stays a guest in ended seasons, and a host can still rename them. A form that still has them is refused, with a message that names the member.
 
 ### Known limits
 The owner has accepted each of these.
