@@ -56,9 +56,9 @@ form > p { margin: 0 }
   font-size: .8rem;
   font-weight: 700;
 }
-.rank-1 { background: var(--gold); color: #453200 }
-.rank-2 { background: #d5d9de; color: #2c3138 }
-.rank-3 { background: #e6b48c; color: #48240a }
+.medal.rank-1 { background: var(--gold); color: #453200 }
+.medal.rank-2 { background: #d5d9de; color: #2c3138 }
+.medal.rank-3 { background: #e6b48c; color: #48240a }
 
 .trophy { display: grid; flex: none; place-items: center; width: 2.5rem; height: 2.5rem; border-radius: 50%; background: var(--gold); color: #453200 }
 .champions small { white-space: normal }

@@ -164,6 +164,23 @@ test "a game shows each player's points, and who won what from whom" with test_t
   })
 }
 
+test "a card gives no medal to someone who beat nobody" with test_tabs {
+  play(() => {
+    club = Friends()
+    tab = club.open("Ann")
+    for (order, medalists) in [
+      ("Ann Bo", "Ann"),
+      ("Ann=Bo", ""),
+      ("Ann Bo=Cy", "Ann"),
+      ("Ann=Bo Cy", "Ann Bo"),
+      ("Ann Bo Cy Di", "Ann Bo Cy"),
+    ] {
+      tab.visit("/clubs/{club.id}/games/{club.play("Go", 15, order)}")
+      expect tab.texts(css(".finishers .medal + .name")).join(" ") == medalists
+    }
+  })
+}
+
 test "the list is paged, searched and filtered" with test_tabs {
   play(() => {
     club = Friends()

@@ -42,4 +42,6 @@ pub view Points(of: Int) {
 }
 
 // The first three ranks get a medal's color.
-pub view Rank(of: Int) { <span class="rank rank-{of}">"{of}"</span> }
+pub view Rank(of: Int, may_have_medal: Bool = true) {
+  <span class="rank rank-{of}" class.medal={may_have_medal and of <= 3}>"{of}"</span>
+}

@@ -28,7 +28,7 @@ pub view GameCard(club_id: Str, game: GameView) {
     <ol class="finishers">
       for player in game.finishers {
         <li>
-          <Rank of={player.rank}/>
+          <Rank of={player.rank} may_have_medal={game.finishers.any(it => it.place > player.place)}/>
           <span class="name">{player.name}</span>
           <Points of={player.points}/>
         </li>
