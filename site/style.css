@@ -41,7 +41,9 @@ form > p { margin: 0 }
 
 .cards { display: grid; grid-template-columns: repeat(auto-fill, minmax(min(100%, 19rem), 1fr)); gap: 1rem }
 .player { display: flex; gap: .6rem; align-items: center }
-.player a { max-width: min(12rem, 24vw); overflow: hidden; font-weight: 650; text-overflow: ellipsis }
+.player a { font-weight: 650 }
+.who { width: max-content; max-width: min(12rem, 30vw); white-space: normal; overflow-wrap: anywhere }
+.swipe-hint { margin-block: .5rem 1rem }
 .standings td.wrap { min-width: 10.5rem }
 .points { font-weight: 650; font-variant-numeric: tabular-nums; white-space: nowrap }
 

@@ -50,3 +50,26 @@ test "the worst of many board games can be reached, on the table's last page" {
     expect tab.texts(css(".titles tbody tr")) == ["Go −1 1 −0.50"]
   })
 }
+
+// Ann has all four highlights, and Di, who only ever lost, has two.
+test "the highlights stand clear of the figures, and in their columns" {
+  set_time_limit(2m)
+  play(() => {
+    club = Friends()
+    for (title, order) in [("Azul", "Ann Bo Di"), ("Go", "Bo Ann")] {
+      _ = club.play(title, 30, order)
+    }
+
+    tab = club.open("Bo")
+    for (name, count) in [("Ann", 4), ("Di", 2)] {
+      tab.visit("/clubs/{club.id}/players/{club.person(name).id}")
+      for width in [390, 800, 1200] {
+        tab.resize(width, 800)
+        (figures, cards) =
+          (tab.bounding_boxes(css(".stats > div")), tab.bounding_boxes(css(".highlights > div")))
+        expect cards.map(it => (it.x, it.width)) == figures[..count].map(it => (it.x, it.width))
+        expect figures.all(it => cards[0].y >= it.y + it.height + 24.0)
+      }
+    }
+  })
+}

@@ -1,8 +1,10 @@
+import calls { Edit }
 import test_tabs { css }
 import server/scenarios { becomes_true }
 import ../share/scoring { parts_per_win }
 import ./friends { Friends }
 import ./main { play }
+import ./roster
 
 with scenarios
 
@@ -50,10 +52,10 @@ test "the table shows each player's points, wins, expected wins, and best and wo
   play(() => {
     tab = Friends.midseason().open("Di")
     expect tab.texts(css(".standings tbody tr")) == [
-      "1 C Cy +18 1.00 1.08 −0.08 4 Brass +24 Azul −6",
-      "2 A Ann +12 2.50 1.08 +1.42 4 Catan +12 Brass −8",
-      "3 D Di −10 0.00 0.75 −0.75 3 Brass +8 Catan −12",
-      "4 B Bo −20 0.50 1.08 −0.58 4 Azul +4 Brass −24",
+      "1 C Cy +18 −0.08 1.00 1.08 4 Brass +24 Azul −6",
+      "2 A Ann +12 +1.42 2.50 1.08 4 Catan +12 Brass −8",
+      "3 D Di −10 −0.75 0.00 0.75 3 Brass +8 Catan −12",
+      "4 B Bo −20 −0.58 0.50 1.08 4 Azul +4 Brass −24",
     ]
     expect tab.is_visible("Cy leads by 6 points")
     expect tab.is_visible("4 games · 7 h at the table · stakes capped at 8 (2 h)")
@@ -130,5 +132,25 @@ test "the standings point to a game that's disputed after it was confirmed" with
     tab = club.open("Ann")
     tab.click("1 game is disputed")
     expect tab.texts(css(".game h3")) == ["Nim"]
+  })
+}
+
+test "a phone shows whole names, points and vs expected, and the hint is clear of the notice"
+    with test_tabs {
+  set_time_limit(2m)
+  play(() => {
+    club = Friends.midseason()
+    club.object("Di", club.play("Nim", 15, "Bo Cy Di"), "I wasn't there")
+    _ = club.cy.send(Server.roster.rename(club.id, Edit.of("Cy", "Christabel".repeat(4))))
+    tab = club.open("Bo")
+    tab.resize(390, 800)
+    expect tab.texts(css(".standings th"))[..3] == ["Player", "Points", "vs expected"]
+    (table, cells) =
+      (tab.bounding_box(css(".standings")), tab.bounding_boxes(css(".standings td:nth-child(3)")))
+    expect cells.size == 4 and cells.all(cell => cell.x + cell.width <= table.x + table.width)
+    expect table.x + table.width <= 390.0 and not tab.overflows_horizontally(css(".who"))
+
+    hint = tab.bounding_box(css(".swipe-hint"))
+    expect tab.bounding_box(css(".swipe-hint + .alert")).y >= hint.y + hint.height + 12.0
   })
 }

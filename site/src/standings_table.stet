@@ -26,9 +26,9 @@ pub view StandingsTable(club_id: Str, season: Standings) {
   live columns = [
     column("name", "Player"),
     column("points", "Points"),
+    column("surplus", "vs expected"),  // A phone only has room for the columns up to here.
     column("wins", "Wins"),
     column("expected", "Expected"),
-    column("surplus", "vs expected"),
     column("games", "Played"),
     column("best", "Best game", cell_class: "wrap", has_data: false),
     column("worst", "Worst game", cell_class: "wrap", has_data: false),
@@ -43,7 +43,9 @@ pub view StandingsTable(club_id: Str, season: Standings) {
           <span class="player">
             <Rank of={standing.rank}/>
             <Avatar name={standing.name} class="wide-only" aria-hidden="true"/>
-            <a href="/clubs/{club_id}/players/{row.id}?season={season.number}">{standing.name}</a>
+            <span class="who">
+              <a href="/clubs/{club_id}/players/{row.id}?season={season.number}">{standing.name}</a>
+            </span>
           </span>
         }
         "points" => <Points of={row.points}/>
