@@ -67,7 +67,7 @@ form > p { margin: 0 }
 .champions h3 { font-size: 1.2rem }
 .season-picker { width: auto }
 .search { flex: 0 1 16rem }
-.members li { gap: .75rem; align-items: center }
+.members li, .guests li { gap: .75rem; align-items: center }
 .report { width: 100%; max-width: 36rem; margin-inline: auto }
 .two-fields { display: grid; grid-template-columns: 1fr 1fr; gap: 1rem }
 .one-field { display: grid; grid-template-columns: 1fr auto; gap: .5rem }

@@ -4,7 +4,7 @@ import calls
 import server/private_rows { Private, Reader }
 import ./game { Basis, Game }
 import ./permissions { GameAction }
-import ./state { Club, Member, Role, Season, State }
+import ./state { Club, Guest, Member, Role, Season, State }
 
 // A current member of one club. Only `viewer_for` makes one, and it opens only that club's rows.
 pub check Viewer { reader: Reader, pub readonly id: Text, role: Role }
@@ -103,6 +103,19 @@ pub fn leaver(db: State, viewer: Viewer) -> Member {
   }
 
   person(db, viewer, viewer.id)
+}
+
+// ## Guests
+
+// Every guest that the club has had, by id.
+pub fn guests(db: State, viewer: Viewer) -> Map<Text, Guest> {
+  keys = db.guests.all().under(viewer.club_id()).keys()
+  Map.of(keys, key => (key.1, guest(db, viewer, key.1)))
+}
+
+pub fn guest(db: State, viewer: Viewer, id: Str) -> Guest {
+  viewer.open(db.guests.get((viewer.club_id(), id)))
+    else fail calls.not_found("That guest isn't in this club.")
 }
 
 // ## Seasons

@@ -8,6 +8,7 @@ import ../share/scoring { Seat }
 import ./account { joined }
 import ./clubs
 import ./games { GameView }
+import ./guests { GuestView }
 import ./reporting { Basis, Report }
 import ./roster { Membership, Person }
 import ./standings
@@ -48,6 +49,9 @@ pub fn seen_as(person: Person) -> Seen<Membership> {
 
 pub fn Friends.person(self, name: Str) -> Person { named(@ann, @id, name) }
 pub fn Friends.code(self) -> Text { @ann.send(Server.roster.invite_code(@id)) }
+
+pub fn Friends.add_guest(self, name: Str) -> Text { @bo.send(Server.guests.add(@id, name)) }
+pub fn Friends.guests(self) -> List<GuestView> { @ann.send(Server.guests.list(@id)) }
 
 // Every scene starts on this day.
 const first_day = "2027-03-01"

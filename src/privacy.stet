@@ -5,6 +5,7 @@ import server/backend { User }
 import ./access
 import ./clubs
 import ./games { Filter }
+import ./guests
 import ./players
 import ./roster
 import ./seasons
@@ -32,6 +33,7 @@ pub fn hides_club_from_outsiders(
     and refusal(() => games.list(user, db, club_id, season, filter, search, page)) == blank
     and refusal(() => games.to_do(user, db, club_id)) == blank
     and refusal(() => games.shelf(user, db, club_id)) == blank
+    and refusal(() => guests.list(user, db, club_id)) == blank
     and refusal(() => players.profile(user, db, club_id, id, season)) == blank
     and refusal(() => roster.list(user, db, club_id)) == blank
     and refusal(() => roster.invite_code(user, db, club_id)) == blank

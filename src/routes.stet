@@ -5,6 +5,7 @@ import ./account
 import ./account_mail
 import ./clubs
 import ./games
+import ./guests
 import ./new_results
 import ./players
 import ./reporting
@@ -27,6 +28,7 @@ pub fn add(edit router: backend.Router) {
   account.add_routes(edit router)
   clubs.add_routes(edit router)
   games.add_routes(edit router)
+  guests.add_routes(edit router)
   new_results.add_routes(edit router)
   players.add_routes(edit router)
   reporting.add_routes(edit router)

@@ -60,6 +60,15 @@ pub fn members_are_remembered(before: State, after: State) -> Bool {
   after.roster.all_changes(before.roster, (_, _, now) => now is not none)
 }
 
+// ## Guests
+
+pub fn only_hosts_change_guests(before: State, after: State, user_id: Str) -> Bool {
+  after.guests.all_changes(before.guests, ((club_id, _), was, now) => {
+    role = role_in(before, club_id, user_id)
+    now is not none and (role is :host or (role is :player and was is none))
+  })
+}
+
 // ## Seasons
 
 pub fn only_hosts_change_seasons(before: State, after: State, user_id: Str) -> Bool {
@@ -223,6 +232,7 @@ pub fn people_mark_their_own_results(before: State, after: State, user_id: Str) 
 pub fn rows_are_their_clubs(before: State, after: State) -> Bool {
   after.clubs.all_changes(before.clubs, (club_id, _, now) => is_owned_by(club_id, now))
     and after.roster.all_changes(before.roster, (key, _, now) => is_owned_by(key.0, now))
+    and after.guests.all_changes(before.guests, (key, _, now) => is_owned_by(key.0, now))
     and after.seasons.all_changes(before.seasons, (key, _, now) => is_owned_by(key.0, now))
     and after.games.all_changes(before.games, (key, _, now) => is_owned_by(key.0, now))
     and after.seen_results.all_changes(
@@ -232,6 +242,12 @@ pub fn rows_are_their_clubs(before: State, after: State) -> Bool {
 }
 
 fn is_owned_by<T>(club_id: Str, row: Private<T>?) -> Bool { row is none or row?.owner == club_id }
+
+// Only members change games, so this is why a guest never logs, confirms or objects.
+pub fn guests_are_not_members(before: State, after: State) -> Bool {
+  after.guests.all_changes(before.guests, (key, _, _) => not after.roster.has(key))
+    and after.roster.all_changes(before.roster, (key, _, _) => not after.guests.has(key))
+}
 
 // A change to a club can break this too, for the season that it did name or the one that it does.
 pub fn one_season_is_open(before: State, after: State) -> Bool {

@@ -4,7 +4,7 @@ import time
 import server/saved_state
 import ../share/scoring { Seat }
 import ./game { Objection, Remark, Report }
-import ./state { CapChange, Club, Member, Season, SeenMark, force_member }
+import ./state { CapChange, Club, Guest, Member, Season, SeenMark, force_member }
 
 // Ann hosts a club in which Bo, Cy and Di play, and which Ed has left.
 fn sample() -> State {
@@ -330,6 +330,36 @@ test "someone who has been unseated can only drop their objection" {
   without_di = sample_with(Game { ..disputed_by(["di"], is_marked: true), report: azul().report })
   expect may_save(without_di, "di", azul())
   expect not may_save(without_di, "di", Game { ..disputed_by(["di"]), report: azul().report })
+}
+
+// ## Guests
+
+fn set_guest(edit db: State, id: Str, guest: Guest) {
+  db.guests.put(("club", id), Private("club", guest))
+}
+
+const flo = Guest { name: "Flo" }
+
+fn with_flo(take db: State) -> State {
+  set_guest(edit db, "flo", flo)
+  db
+}
+
+test "a member adds a guest, only a host renames one, and nobody removes one" {
+  user_id = each("ann", "bo", "ed", "mal")
+  expect allows(sample(), user_id, db => set_guest(edit db, "flo", flo))
+    == (user_id is "ann" | "bo")
+  expect allows(with_flo(sample()), user_id, db => set_guest(edit db, "flo", Guest {
+    name: "Flora",
+  })) == (user_id == "ann")
+
+  expect not allows(with_flo(sample()), user_id, db => db.guests.remove(("club", "flo")))
+  expect not allows(sample(), user_id, db => db.guests.put(("club", "flo"), Private("other", flo)))
+}
+
+test "no guest has a member's id" {
+  expect not allows(sample(), "ann", db => set_guest(edit db, each("bo", "ed"), flo))
+  expect not allows(with_flo(sample()), "flo", db => set_role(edit db, "flo", :player))
 }
 
 // ## New results

@@ -34,6 +34,9 @@ pub MemberIndexes is store.Indexes<(Text, Text), Private<Member>> {
   fn add_keys(edit self, key: (Text, Text), _member: Private<Member>) { @user.add(key.1) }
 }
 
+// Someone with no account, who can be seated in the club's games.
+pub data Guest { name: Name }
+
 // `play` leaves out the games that are struck out.
 pub data GameIndexes { season: store.Index<(Text, Int)>, play: store.Index<(Text, [u8; 32])> }
 
@@ -61,6 +64,9 @@ pub type State {
   // By club and user. Other modules can only edit it through `save_member`.
   pub readonly roster: store.Table<(Text, Text), Private<Member>, store.InMemory, MemberIndexes> =
     store.Table(),
+
+  // By club and id. A seat names a guest by that id, as it does a member by theirs.
+  pub guests: store.Table<(Text, Text), Private<Guest>> = store.Table(),
 
   // By club and number.
   pub seasons: store.Table<(Text, Int), Private<Season>> = store.Table(),
@@ -145,7 +151,7 @@ pub State is saved_state.Stored {
   // has `stet prove` show that no mutation can break that rule, including any that's added later.
   fn rules(before: State, after: State, edit tx: saved_state.Tx) {
     // A new table won't compile until it's listed here, as a reminder to give it a rule.
-    State { names, clubs: _, roster: _, seasons: _, games: _, seen_results: _ } = after
+    State { names, clubs: _, roster: _, guests: _, seasons: _, games: _, seen_results: _ } = after
     user_id = copy tx.user_id
 
     kept_names = tx.keeps_rule(
@@ -179,6 +185,12 @@ pub State is saved_state.Stored {
     kept_roster =
       tx.keeps_rule("a member's row is never removed", rules.members_are_remembered(before, after))
     proved require kept_roster
+
+    kept_guests = tx.keeps_rule(
+      "a member adds a guest, only a host renames one, and nobody removes one",
+      rules.only_hosts_change_guests(before, after, user_id),
+    )
+    proved require kept_guests
 
     kept_seasons = tx.keeps_rule(
       "only a host sets the cap or ends a season",
@@ -271,5 +283,6 @@ pub State is saved_state.Stored {
     proved require kept_owners
 
     checks.guard_rule("a club has exactly one open season", rules.one_season_is_open(before, after))
+    checks.guard_rule("no guest has a member's id", rules.guests_are_not_members(before, after))
   }
 }

@@ -1,4 +1,4 @@
-// A club's members, its invitation link, and the names that can be changed.
+// A club's members and guests, its invitation link, and the names that can be changed.
 import avatar { Avatar }
 import browser
 import calls
@@ -9,13 +9,16 @@ import widgets/dialog
 import widgets/menus
 import widgets/toasts
 import ../../src/clubs { ClubSummary }
+import ../../src/guests
 import ../../src/roster { Membership, Person }
 import ./club_layout { ClubLayout }
+import ./guest_list { GuestList }
 import ./layout { Field }
 
 view MembersScreen(club_id: Text) at "/clubs/{club_id}/members" in ClubLayout {
   live club = await Server.clubs.one(club_id)
   live people = await Server.roster.list(club_id)
+  live club_guests = await Server.guests.list(club_id)
 
   <title>"Members of {@club.name}"</title>
   <h1>"Members"</h1>
@@ -31,6 +34,7 @@ view MembersScreen(club_id: Text) at "/clubs/{club_id}/members" in ClubLayout {
       </div>
     </div>
   </div>
+  <GuestList club={@club} guests={@club_guests}/>
 }
 
 view MemberRow(club: ClubSummary, person: Person) {

@@ -1,0 +1,54 @@
+// A club's guests, who play in its games without an account.
+import calls { Edit }
+import unicode
+import server/backend { Tx, User }
+import server/private_rows { Private }
+import ../share/names { Name }
+import ./access { Viewer }
+import ./roster
+import ./state { Guest, State }
+
+pub data GuestView { key id: Text, name: Name }
+
+// This is in the order of their names.
+export query list(user: User, db: State, club_id: Text) -> List<GuestView> {
+  viewer = access.member(db, user.id, club_id)
+  guests = access.guests(db, viewer).map((id, guest) => GuestView { id, name: guest.name })
+  guests.sorted_by(guest => unicode.name_key(guest.name))
+}
+
+// Returns the guest's id.
+export mutation add(edit db: State, edit tx: Tx, club_id: Text, name: Name) -> Text {
+  viewer = access.member(db, tx.user_id, club_id)
+  id = tx.new_id()
+  check_name_is_free(db, viewer, id, name)
+  db.guests.insert((club_id, id), Private(club_id, Guest { name }))
+  id
+}
+
+export mutation rename(
+  edit db: State,
+  edit tx: Tx,
+  club_id: Text,
+  id: Text,
+  name: Edit<Name>,
+) -> Name {
+  host = access.host(db, tx.user_id, club_id)
+  guest = access.guest(db, host, id)
+  new_name = name.over(guest.name)
+
+  // A member may have taken the name since, and that mustn't stop an unchanged form.
+  if new_name != guest.name { check_name_is_free(db, host, id, new_name) }
+  db.guests.put((club_id, id), Private(club_id, Guest { ..guest, name: new_name }))
+  new_name
+}
+
+// A member's name only has to differ from other members', but a guest's has to from everyone's.
+fn check_name_is_free(db: State, viewer: Viewer, id: Str, name: Str) {
+  var others = access.roster(db, viewer).map((_, member) => Text(member.name))
+  for other_id, other in access.guests(db, viewer) {
+    if other_id != id { others.push(other.name) }
+  }
+
+  roster.check_differs(name, others)
+}
