@@ -1,17 +1,19 @@
 // All that's saved about one season, which is what the lists and the standings are made from.
 import ./access { Viewer }
 import ./game { Game, Report }
-import ./state { Member, Season, State }
+import ./state { Guest, Member, Season, State }
 
 pub data Entry { id: Text, game: Game }
 
 // The entries are in the order of their days, and within a day in the order that they were logged.
-pub data Ledger { number: Int, season: Season, roster: Map<Text, Member>, entries: List<Entry> }
+pub data Ledger { number: Int, season: Season, roster: Map<Text, Member>, guests: Map<Text, Guest>, entries: List<Entry> }
 
-// The ledger has that season as it's saved, each of its games once, and nothing else.
+// The ledger has that season as it's saved, each of its games once, and nothing else. It knows just
+// who the club's guests are.
 pub spec fn Ledger.is_from(self, db: State, club_id: Str, season: Int?) -> Bool {
   (season == @number or (season is none and db.saved_club(club_id)?.open_season == @number))
     and db.saved_season(club_id, @number) == @season
+    and (every id: Text { @is_guest(id) == db.has_guest(club_id, id) })
     and (every entry in @entries { db.saved_game(club_id, entry.id) == entry.game })
     and (every i in 0..@entries.size {
       every j in 0..i { @entries[i].id != @entries[j].id }
@@ -33,13 +35,17 @@ pub fn Ledger.new(db: State, viewer: Viewer, season: Int?) -> Ledger {
     number,
     season: access.season(db, viewer, number),
     roster: access.roster(db, viewer),
+    guests: access.guests(db, viewer),
     entries,
   }
 }
 
-pub fn Ledger.name_of(self, member_id: Str) -> Text {
-  @roster.get(member_id)?.name else panic("a member's row is never removed")
+pub fn Ledger.name_of(self, id: Str) -> Text {
+  if @guests.get(id) is some(guest) { return guest.name }
+  @roster.get(id)?.name else panic("no member's or guest's row is ever removed")
 }
+
+pub fn Ledger.is_guest(self, id: Str) -> Bool { @guests.has(id) }
 
 pub fn Ledger.is_open(self) -> Bool { @season.ended_at is none }
 

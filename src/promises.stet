@@ -57,7 +57,7 @@ pub fn end_season(
   seen: Seen<Outlook>,
   next_name: Name,
 ) {
-  // The champions that it saves are just those with the most points from the season's saved games.
+  // The champions that it saves are just the members with the most points from the season's games.
   claim if succeeds {
     db.saved_season(club_id, seen.value.number) is some(ended)
       and ended.ended_at is not none

@@ -78,6 +78,14 @@ pub fn only_hosts_change_seasons(before: State, after: State, user_id: Str) -> B
   )
 }
 
+pub fn guests_are_never_champions(before: State, after: State) -> Bool {
+  after.seasons.all_changes(before.seasons, ((club_id, _), was, now) => {
+    season = opened(club_id, now) else return true
+    opened(club_id, was)?.champion_ids == season.champion_ids
+      or season.champion_ids.all(id => not after.guests.has((club_id, id)))
+  })
+}
+
 pub fn cap_changes_are_recorded(before: State, after: State, user_id: Str) -> Bool {
   after.seasons.all_changes(before.seasons, ((club_id, number), was, now) => {
     season = opened(club_id, now) else return opened(club_id, was) is none

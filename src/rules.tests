@@ -362,6 +362,16 @@ test "no guest has a member's id" {
   expect not allows(with_flo(sample()), "flo", db => set_role(edit db, "flo", :player))
 }
 
+test "a guest is never a champion" {
+  champion = each("bo", "ed", "flo")
+  is_allowed = allows(with_flo(sample()), "ann", db => {
+    end_spring(edit db)
+    set_season(edit db, Season { ..spring_ended, champion_ids: [champion] })
+  })
+
+  expect is_allowed == (champion != "flo")
+}
+
 // ## New results
 
 test "nobody marks a result as seen for someone else, or unmarks one" {

@@ -16,11 +16,11 @@ pub type TitleTally = tallies.TitleTally
 pub data Standing {
   key id: Text,
   name: Text,
-  rank: Int,
+  rank: Int?,  // none for a guest
   tally: Tally,
   best: TitleTally?,
   worst: TitleTally?,
-  running_totals: List<Int>,  // one for each of the table's days
+  running_totals: List<Int>,  // one for each of the table's days, or none for a guest
 }
 
 pub data Standings {
@@ -53,6 +53,18 @@ pub spec fn total(ledger: Ledger, id: Str, figure: Figure) -> Int {
 
 pub spec fn has_played(ledger: Ledger, id: Str) -> Bool { total(ledger, id, :games) > 0 }
 
+spec fn is_ranked_among(ledger: Ledger, rows: [Standing], row: Standing) -> Bool {
+  rank = row.rank else return ledger.is_guest(row.id)
+  not ledger.is_guest(row.id)
+    and rank
+      == 1 + rows.count(it => not ledger.is_guest(it.id) and it.tally.points > row.tally.points)
+}
+
+spec fn may_be_above(ledger: Ledger, upper: Standing, lower: Standing) -> Bool {
+  if ledger.is_guest(upper.id) != ledger.is_guest(lower.id) { return ledger.is_guest(lower.id) }
+  upper.tally.points >= lower.tally.points
+}
+
 pub fn Standings.new(ledger: Ledger) -> Standings {
   claim result.cap == ledger.season.cap
   claim every id: Text {
@@ -63,13 +75,11 @@ pub fn Standings.new(ledger: Ledger) -> Standings {
     every row in result.rows { row.tally.amount(figure) == total(ledger, row.id, figure) }
   }
 
-  // Ranks go by points alone, and so do the rows.
-  claim every row in result.rows {
-    row.rank == 1 + result.rows.count(other => other.tally.points > row.tally.points)
-  }
-
+  // Ranks go by members' points alone. The rows go by points too, with the guests below the
+  // members.
+  claim every row in result.rows { is_ranked_among(ledger, result.rows, row) }
   claim every at in 1..result.rows.size {
-    result.rows[at - 1].tally.points >= result.rows[at].tally.points
+    may_be_above(ledger, result.rows[at - 1], result.rows[at])
   }
 
   // What one player gains, the others lose, both in points and in wins beyond those expected.
@@ -80,14 +90,12 @@ pub fn Standings.new(ledger: Ledger) -> Standings {
   counted = ledger.counted()
   days = Set.of(counted.map(report => report.played_on)).into_list()
   players = tallies.by_player(ledger.entries, ledger.season.cap)
-  rows = players.map(player => Standing(player, ledger.name_of(player.player_id), players, days))
+  rows = players.map(player => Standing(ledger, player, players, days))
   spec unsorted = rows
-  ranked = rows.sorted_by(row => (row.rank, unicode.name_key(row.name)))
-  proof rows_match_players(players, unsorted, ranked)
-  proof ranks_follow_points(ranked)
+  ranked = rows.sorted_by(row => (row.rank is none, -row.tally.points, unicode.name_key(row.name)))
+  proof rows_match_players(ledger, players, unsorted, ranked)
   proof counted_games_give_the_wins(ledger.entries)
   prove counted.size == ledger.entries.count(entry => tallies.counts(entry.game))
-  prove every at in 1..ranked.size { ranked[at - 1].rank <= ranked[at].rank }
   prove players.sum(player => player.tally.amount(:wins)) == counted.size * parts_per_win
   prove players.sum(player => player.tally.amount(:expected_wins)) == counted.size * parts_per_win
   Standings {
@@ -104,24 +112,39 @@ pub fn Standings.new(ledger: Ledger) -> Standings {
 }
 
 fn Standing.new(
+  ledger: Ledger,
   player: PlayerTally,
-  name: Str,
   everyone: [PlayerTally],
   days: [time.Date],
 ) -> Standing {
   claim result.id == player.player_id and result.tally == player.tally
-  claim result.rank == 1 + everyone.count(other => other.tally.points > player.tally.points)
+  claim (result.rank is none) == ledger.is_guest(player.player_id)
+  claim if result.rank is some(rank) {
+    rank
+      == 1 + everyone.count(
+        it => not ledger.is_guest(it.player_id) and it.tally.points > player.tally.points
+      )
+  }
 
+  is_guest = ledger.is_guest(player.player_id)
   titles = player.by_title()
   Standing {
     id: player.player_id,
-    name,
-    rank: 1 + everyone.count(other => other.tally.points > player.tally.points),
+    name: ledger.name_of(player.player_id),
+    rank: if is_guest {
+      none
+    } else {
+      some(1 + members_ahead(ledger, everyone, player.tally.points))
+    },
     tally: player.tally,
     best: titles.first_where(title => title.tally.points > 0),
     worst: titles.filter(title => title.tally.points < 0).min_by(title => title.tally.points),
-    running_totals: player.running_totals(days),
+    running_totals: if is_guest { [] } else { player.running_totals(days) },
   }
+}
+
+fn members_ahead(ledger: Ledger, everyone: [PlayerTally], points: Int) -> Size {
+  everyone.count(other => other.tally.points > points and not ledger.is_guest(other.player_id))
 }
 
 // Those who share first place.
@@ -129,15 +152,20 @@ pub fn Standings.leaders(self) -> List<Standing> { @rows.filter(row => row.rank 
 
 pub fn Standings.leader_names(self) -> List<Text> { @leaders().map(row => copy row.name) }
 
+spec fn is_contender(ledger: Ledger, id: Str) -> Bool {
+  has_played(ledger, id) and not ledger.is_guest(id)
+}
+
 pub spec fn has_most_points(ledger: Ledger, id: Str) -> Bool {
-  has_played(ledger, id) and every other: Text {
-    total(ledger, other, :points) <= total(ledger, id, :points) or not has_played(ledger, other)
+  is_contender(ledger, id) and every other: Text {
+    total(ledger, other, :points) <= total(ledger, id, :points) or not is_contender(ledger, other)
   }
 }
 
 // Those who would be crowned if the season ended now.
 pub fn champion_ids(ledger: Ledger) -> List<Text> {
   claim every id: Text { result.has(id) == has_most_points(ledger, id) }
+  claim every id in result { not ledger.is_guest(id) }
 
   table = Standings(ledger)
   prove every id: Text {

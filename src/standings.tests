@@ -13,7 +13,7 @@ fn standings_of(club: Friends) -> Standings {
 }
 
 fn summary(row: Standing) -> Text {
-  "{row.rank} {row.name} {row.tally.points} {row.best?.title else "-"} {row.worst?.title else "-"}"
+  "{row.rank else panic("there are no guests")} {row.name} {row.tally.points} {row.best?.title else "-"} {row.worst?.title else "-"}"
 }
 
 test "the standings add up the counted games" {

@@ -117,6 +117,10 @@ pub spec fn State.has_member(self, club_id: Str, id: Str) -> Bool {
   @saved_member(club_id, id) is some(member) and member.role is not :former
 }
 
+pub spec fn State.has_guest(self, club_id: Str, id: Str) -> Bool {
+  @guests.row((club_id, id)) is not none
+}
+
 pub spec fn State.has_seen(self, club_id: Str, member_id: Str, game_id: Str) -> Bool {
   @seen_results.row((club_id, member_id, game_id))?.owner == club_id
 }
@@ -197,6 +201,10 @@ pub State is saved_state.Stored {
       rules.only_hosts_change_seasons(before, after, user_id),
     )
     proved require kept_seasons
+
+    kept_titles =
+      tx.keeps_rule("a guest is never a champion", rules.guests_are_never_champions(before, after))
+    proved require kept_titles
 
     kept_cap_record = tx.keeps_rule(
       "every change of the cap is recorded",

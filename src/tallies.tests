@@ -4,8 +4,8 @@ import time
 import ../share/scoring { Minutes }
 import ./game { Objection, Remark }
 import ./ledger { Ledger }
-import ./standings { Standings }
-import ./state { Member, Season }
+import ./standings { Standing, Standings }
+import ./state { Guest, Member, Season }
 
 table Spelling | typed: Str | board_game: Str {
   azul         | "Azul"     | "azul"
@@ -15,17 +15,17 @@ table Spelling | typed: Str | board_game: Str {
 }
 
 type OneToThree = Int where 1 <= it <= 3
-type Guests = List<OneToThree> where it.size <= 2
+type Extras = List<OneToThree> where it.size <= 2
 type Fate = counted | disputed | waiting | struck
 
-// Ann and Bo always play, and the guests are Cy and Di.
+// Ann and Bo always play, and the extras are Cy and Di.
 data Play {
   spelling: Spelling,
   day: OneToThree,
   minutes: Minutes,
   ann: OneToThree,
   bo: OneToThree,
-  guests: Guests,
+  extras: Extras,
   fate: Fate,
 }
 
@@ -33,7 +33,7 @@ type Plays = List<Play> where it.size <= 12
 
 const everyone: List<Text> = ["ann", "bo", "cy", "di"]
 
-fn Play.places(self) -> List<OneToThree> { [@ann, @bo] + @guests }
+fn Play.places(self) -> List<OneToThree> { [@ann, @bo] + @extras }
 fn Play.date(self) -> time.Date { time.Date.parse("2027-02-0{@day}") else never }
 
 fn Play.game(self) -> Game {
@@ -54,12 +54,16 @@ fn Play.game(self) -> Game {
   }
 }
 
-fn ledger_of(plays: [Play], cap: Stake) -> Ledger {
+fn ledger_of(plays: [Play], cap: Stake, guest_ids: [Text] = []) -> Ledger {
   in_order = plays.sorted_by(play => play.day)
   Ledger {
     number: 1,
     season: Season { name: "Spring", cap, started_at: Moment.epoch() },
-    roster: Map.of(everyone, id => (copy id, Member { name: id, role: :player })),
+    roster: Map.of(
+      everyone.filter(id => not guest_ids.has(id)),
+      id => (copy id, Member { name: id, role: :player }),
+    ),
+    guests: Map.of(guest_ids, id => (copy id, Guest { name: id })),
     entries: List.filled_by(plays.size, at => Entry { id: "{at}", game: in_order[at].game() }),
   }
 }
@@ -95,6 +99,26 @@ test "best and worst games, and the race by night, agree with a plain model" (
 
     expect summary(row.best) == best and summary(row.worst) == worst
   }
+}
+
+test "guests have the figures that members would, but no rank, title or line in the race" (
+  plays: Plays,
+  cap: Stake,
+) {
+  guest_ids = everyone[each(2, 3)..]
+  (plain, ledger) = (Standings(ledger_of(plays, cap)).rows, ledger_of(plays, cap, guest_ids))
+  members = plain.filter(row => not guest_ids.has(row.id))
+  ranked = members.map(row => Standing {
+    ..row,
+    rank: 1 + members.count(it => it.tally.points > row.tally.points),
+  })
+
+  unranked = plain
+    .filter(row => guest_ids.has(row.id))
+    .map(row => Standing { ..row, rank: none, running_totals: [] })
+  expect Standings(ledger).rows == ranked + unranked
+  expect standings.champion_ids(ledger)
+    == ranked.filter(row => row.rank == 1).map(row => copy row.id)
 }
 
 fn summary(named: TitleTally?) -> (Text, Int) {

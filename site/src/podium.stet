@@ -1,30 +1,33 @@
-// The banner over the standings, with the season's name and its top three.
+// The banner over the standings, with the season's name and its top three members.
 import avatar { Avatar }
 import icons { Icon }
 import ../../share/scoring { minutes_per_point }
-import ../../src/standings { Standings }
+import ../../src/standings { Standing, Standings }
 import ./figures
 
 pub view Podium(season: Standings) {
+  members = season.rows.filter(row => row.rank is not none)
+
   <div class="felt banner">
     <div class="story">
       <p class="eyebrow">
         {season.season_name} if not season.is_open { " · final" }
       </p>
-      <h1>{headline(season)}</h1>
+      <h1>{headline(members, season.is_open)}</h1>
       <p class="season-facts">
         "{season.game_count.with_noun("game", "games")} · {figures.length(season.minutes)} at the table · "
         "stakes capped at {season.cap} ({figures.length(season.cap * minutes_per_point)})"
       </p>
     </div>
-    if not season.rows.is_empty() {
+    if not members.is_empty() {
       <ol class="podium">
-        for row in season.rows[..min(3, season.rows.size)] {
+        for row in members[..min(3, members.size)] {
+          rank = row.rank else continue
           <li>
-            if row.rank == 1 { <Icon name={icons.crown}/> }
+            if rank == 1 { <Icon name={icons.crown}/> }
             <Avatar name={row.name} aria-hidden="true"/>
             <strong>{row.name}</strong>
-            <span class="step step-{row.rank}">{figures.signed(row.tally.points)}</span>
+            <span class="step step-{rank}">{figures.signed(row.tally.points)}</span>
           </li>
         }
       </ol>
@@ -32,14 +35,14 @@ pub view Podium(season: Standings) {
   </div>
 }
 
-fn headline(season: Standings) -> Text {
-  [first, second, ..] = season.rows else {
-    return if season.is_open { "The title is up for grabs" } else { "Nobody took the title" }
+fn headline(members: [Standing], is_open: Bool) -> Text {
+  [first, second, ..] = members else {
+    return if is_open { "The title is up for grabs" } else { "Nobody took the title" }
   }
 
-  leaders = figures.names(season.rows.filter(row => row.rank == 1).map(row => copy row.name))
+  leaders = figures.names(members.filter(row => row.rank == 1).map(row => copy row.name))
   lead = first.tally.points - second.tally.points
-  match (season.is_open, lead > 0) {
+  match (is_open, lead > 0) {
     (true, true) => "{leaders} leads by {lead.with_noun("point", "points")}"
     (true, false) => "{leaders} share the lead"
     (false, true) => "{leaders} is the champion"

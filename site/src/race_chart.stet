@@ -1,4 +1,4 @@
-// Each player's total, night by night.
+// Each member's total, night by night.
 import locale
 import ../../src/standings { Standing, Standings }
 import ./figures
@@ -8,7 +8,8 @@ const color_count = 8
 
 pub view RaceChart(season: Standings) {
   var picked_id: Text? = none
-  live reach = reach_of(season.rows)
+  live members = season.rows.filter(row => row.rank is not none)
+  live reach = reach_of(@members)
 
   <figure>
     <div class="scale muted">
@@ -20,10 +21,10 @@ pub view RaceChart(season: Standings) {
       viewBox="0 {-@reach} {season.days.size} {2 * @reach}"
       preserveAspectRatio="none"
       role="img"
-      aria-label="Each player's points after each game night"
+      aria-label="Each member's points after each game night"
     >
       <line x1="0" y1="0" x2="{season.days.size}" y2="0"/>
-      for i, row in season.rows {
+      for i, row in @members {
         <polyline
           points={corners(row)}
           class="color-{i % color_count + 1}"
@@ -41,7 +42,7 @@ pub view RaceChart(season: Standings) {
       }
     </div>
     <figcaption class="row">
-      for i, row in season.rows {
+      for i, row in @members {
         <button
           class="small ghost"
           aria-label="Highlight {row.name}"

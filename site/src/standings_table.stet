@@ -3,7 +3,7 @@ import avatar { Avatar }
 import fields
 import extra/data_table { column }
 import ../../src/standings { Standing, Standings, TitleTally }
-import ./figures { Points, Rank, Surplus }
+import ./figures { GuestBadge, Points, Rank, Surplus }
 
 data Row { id: Text, name: Text, points: Int, games: Int, wins: Int, expected: Int, surplus: Int }
 
@@ -41,10 +41,11 @@ pub view StandingsTable(club_id: Str, season: Standings) {
       match field {
         "name" => {
           <span class="player">
-            <Rank of={standing.rank}/>
+            if standing.rank is some(rank) { <Rank of={rank}/> } else { <span class="rank"></span> }
             <Avatar name={standing.name} class="wide-only" aria-hidden="true"/>
             <span class="who">
               <a href="/clubs/{club_id}/players/{row.id}?season={season.number}">{standing.name}</a>
+              if standing.rank is none { <GuestBadge/> }
             </span>
           </span>
         }

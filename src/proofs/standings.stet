@@ -2,7 +2,12 @@
 part of standings
 
 // Making a row for each player, and sorting those, changes no count or sum.
-proof fn rows_match_players(players: [PlayerTally], rows: [Standing], ranked: [Standing]) {
+proof fn rows_match_players(
+  ledger: Ledger,
+  players: [PlayerTally],
+  rows: [Standing],
+  ranked: [Standing],
+) {
   require rows.size == players.size and is_permutation(ranked, rows)
   require every at, row in rows {
     row.id == players[at].player_id and row.tally == players[at].tally
@@ -13,25 +18,13 @@ proof fn rows_match_players(players: [PlayerTally], rows: [Standing], ranked: [S
   }
 
   claim every points: Int {
-    ranked.count(row => row.tally.points > points)
-      == players.count(player => player.tally.points > points)
+    ranked.count(row => not ledger.is_guest(row.id) and row.tally.points > points)
+      == players.count(it => not ledger.is_guest(it.player_id) and it.tally.points > points)
   }
 
   claim every figure: Figure {
     ranked.sum(row => row.tally.amount(figure))
       == players.sum(player => player.tally.amount(figure))
-  }
-}
-
-proof fn ranks_follow_points(rows: [Standing]) {
-  require every row in rows {
-    row.rank == 1 + rows.count(other => other.tally.points > row.tally.points)
-  }
-
-  claim every one in rows {
-    every other in rows {
-      (one.rank < other.rank) == (one.tally.points > other.tally.points)
-    }
   }
 }
 
@@ -47,9 +40,7 @@ proof fn first_place_has_most_points(ledger: Ledger, rows: [Standing], id: Text)
   }
 
   require every row in rows { row.tally.amount(:points) == total(ledger, row.id, :points) }
-  require every row in rows {
-    row.rank == 1 + rows.count(other => other.tally.points > row.tally.points)
-  }
+  require every row in rows { is_ranked_among(ledger, rows, row) }
 
   claim (any row in rows { row.id == id and row.rank == 1 }) == has_most_points(ledger, id)
 
