@@ -115,6 +115,13 @@ pub fn guests(db: State, viewer: Viewer) -> Map<Text, Guest> {
   Map.of(keys, key => (key.1, guest(db, viewer, key.1)))
 }
 
+pub fn is_guest(db: State, viewer: Viewer, id: Str) -> Bool { db.guests.has((viewer.club_id(), id)) }
+
+// What a member or a guest is called.
+pub fn name_of(db: State, viewer: Viewer, id: Str) -> Text {
+  if is_guest(db, viewer, id) { guest(db, viewer, id).name } else { person(db, viewer, id).name }
+}
+
 pub fn guest(db: State, viewer: Viewer, id: Str) -> Guest {
   viewer.open(db.guests.get((viewer.club_id(), id)))
     else fail calls.not_found("That guest isn't in this club.")

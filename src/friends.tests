@@ -43,6 +43,12 @@ pub fn named(member: TestClient, club_id: Str, name: Str) -> Person {
   everyone.first_where(person => person.name == name) else panic("nobody has that name")
 }
 
+fn player_id(member: TestClient, club_id: Str, name: Str) -> Text {
+  if not name.starts_with("(") { return named(member, club_id, name).id }
+  all = member.send(Server.guests.list(club_id))
+  all.first_where(guest => "({guest.name})" == name)?.id else panic("no guest has that name")
+}
+
 pub fn seen_as(person: Person) -> Seen<Membership> {
   Seen.of(Membership { id: person.id, role: person.role })
 }
@@ -56,7 +62,8 @@ pub fn Friends.guests(self) -> List<GuestView> { @ann.send(Server.guests.list(@i
 // Every scene starts on this day.
 const first_day = "2027-03-01"
 
-// `order` has the winner first, with `=` between those who tied, as in "Ann Bo=Cy Di".
+// `order` has the winner first, with `=` between those who tied, as in "Ann Bo=Cy Di". A guest's
+// name is in parentheses.
 pub fn report_in(
   member: TestClient,
   club_id: Str,
@@ -69,7 +76,7 @@ pub fn report_in(
   for tied in order.split(' ') {
     place = seats.size + 1
     for name in tied.split('=') {
-      seats.push(Seat { player_id: named(member, club_id, name).id, place })
+      seats.push(Seat { player_id: player_id(member, club_id, name), place })
     }
   }
 
@@ -89,12 +96,12 @@ pub fn Friends.member(self, name: Str) -> TestClient {
   }
 }
 
-// Has the first player that's named log a game, and returns its id.
+// Has the first member that's named log a game, and returns its id.
 pub fn Friends.log(self, title: Str, minutes: Int, order: Str, day: Str = first_day) -> Text {
   @member(names_in(order)[0]).send(Server.reporting.log(@id, @report(title, minutes, order, day)))
 }
 
-// The same, and the second player confirms it.
+// The same, and the second member confirms it.
 pub fn Friends.play(self, title: Str, minutes: Int, order: Str, day: Str = first_day) -> Text {
   id = @log(title, minutes, order, day)
   @confirm(names_in(order)[1], id)
@@ -102,7 +109,7 @@ pub fn Friends.play(self, title: Str, minutes: Int, order: Str, day: Str = first
 }
 
 fn names_in(order: Str) -> List<Text> {
-  order.replace("=", " ").split(' ').list().map(name => Text(name))
+  order.replace("=", " ").split(' ').list().filter(name => not name.starts_with("(")).map(name => Text(name))
 }
 
 pub fn Friends.game(self, id: Str) -> GameView { @ann.send(Server.games.one(@id, id)) }
@@ -135,10 +142,10 @@ pub fn Friends.restore(self, id: Str) {
   @ann.send(Server.verdicts.restore(@id, id, @seen_by("Ann", id)))
 }
 
-// Gives the table in the form "Ann 4, Bo -4".
-pub fn Friends.points(self) -> Text {
-  rows = @ann.send(Server.standings.of_season(@id, none)).rows
-  rows.map(row => "{row.name} {row.tally.points}").join(", ")
+// Gives the table in the form "Ann 4, Bo -6, (Flo) 2".
+pub fn Friends.points(self, season: Int? = none) -> Text {
+  rows = @ann.send(Server.standings.of_season(@id, season)).rows
+  rows.map(row => if row.rank is none { "({row.name}) {row.tally.points}" } else { "{row.name} {row.tally.points}" }).join(", ")
 }
 
 // Opens one of the club's screens, such as "/games".
@@ -165,4 +172,16 @@ pub fn Friends.midseason() -> Friends {
   _ = club.log("Go", 120, "Bo Cy")
   club.strike(club.play("Chess", 120, "Di Cy"))
   club
+}
+
+// Ed hosts the club, and the guest Flo has won a game of Catan, which Ann logged and Bo confirmed.
+pub data Visit { club: Friends, ed: TestClient, flo: Text, catan: Text }
+
+pub const after_catan = "Ann 4, Bo -4, Cy -12, (Flo) 12"
+
+pub fn Visit.new() -> Visit {
+  club = Friends()
+  (ed, flo) = (club.hand_over_to_ed(), club.add_guest("Flo"))
+  catan = club.play("Catan", 60, "(Flo) Ann Bo Cy")
+  Visit { club, ed, flo, catan }
 }

@@ -15,7 +15,7 @@ import ./tallies
 pub type Status = game.Status
 pub type GameAction = permissions.GameAction
 
-pub data Finisher { key id: Text, name: Text, place: Place, rank: Int, points: Int }
+pub data Finisher { key id: Text, name: Text, is_guest: Bool, place: Place, rank: Int, points: Int }
 pub data StrikeNote { author: Text, reason: Text }
 pub data ObjectionNote { author: Text, reason: Text, is_marked: Bool }
 
@@ -236,6 +236,7 @@ fn finishers(ledger: Ledger, report: Report, stake: Stake) -> List<Finisher> {
   in_order.map(seat => Finisher {
     id: seat.player_id,
     name: ledger.name_of(seat.player_id),
+    is_guest: ledger.is_guest(seat.player_id),
     place: seat.place,
     rank: scoring.rank(report.seats, seat.place),
     points: scoring.points(report.seats, stake, seat.place),

@@ -1,8 +1,12 @@
+import calls { Seen }
 import tasks
 import test_tabs { css }
 import server/scenarios
-import ./friends { Friends, invited }
+import ./clubs
+import ./friends { Friends, Visit, after_catan, invited }
 import ./main { play }
+import ./reporting
+import ./seasons
 
 with scenarios
 
@@ -46,7 +50,88 @@ test "of two members who add one guest at once, only one does" {
   })
 }
 
+test "a game needs a member other than its reporter, when it's logged and when it's corrected" {
+  play(() => {
+    club = Visit().club
+    _ = club.add_guest("Gus")
+    refusal = "Guests can't confirm a game, so it needs another member at the table."
+    id = club.log("Azul", 30, "Ann (Flo) Bo")
+    for order in ["Ann (Flo)", "Ann (Flo) (Gus)"] {
+      expect club.log("Azul", 30, order) fails e and e.message == refusal
+      expect club.correct(id, "Azul", 30, order) fails e and e.message == refusal
+    }
+
+    club.correct(id, "Azul", 30, "(Gus) Ann Bo")
+  })
+}
+
+test "guests count toward the limit of 20, and another club's can't be seated" {
+  play(() => {
+    club = Friends()
+    for number in 1..=19 { _ = club.add_guest("G{number}") }
+    order = "Ann Bo {List.filled_by(18, at => Text("(G{at + 1})")).join(" ")}"
+    expect club.log("Nim", 15, "{order}=(G19)") fails e
+      and e.message == "A game takes 2 to 20 players."
+    _ = club.play("Nim", 15, order)
+    expect club.points().starts_with("Ann 19, Bo 17, (G1) 15, (G2) 13")
+
+    var report = club.report("Nim", 15, "Ann Bo Cy")
+    other_club = club.ann.send(Server.clubs.start("Pawns"))
+    report.seats[2].player_id = club.ann.send(Server.guests.add(other_club, "Flo"))
+    expect club.ann.send(Server.reporting.log(club.id, report)) fails e and e.kind is :not_found
+  })
+}
+
+test "the title goes to the best member, even one who has left, and not to a guest" {
+  play(() => {
+    Visit { club, ed, flo: _, catan: _ } = Visit()
+    expect club.points() == after_catan
+    news = club.cy.send(Server.clubs.mine())[0]
+    expect news.leaders == ["Ann"] and news.new_result_count == 1
+    club.ann.send(Server.roster.leave(club.id))
+    ed.send(Server.seasons.end(club.id, Seen.of(ed.send(Server.seasons.outlook(club.id))), "Next"))
+    expect ed.send(Server.seasons.list(club.id))[1].champions == ["Ann"]
+  })
+}
+
 // ## Through the page
+
+test "a guest is listed below the members, and is off the podium and the race" with test_tabs {
+  play(() => {
+    tab = Visit().club.open("Cy")
+    expect tab.texts(css(".standings tbody tr")) == [
+      "1 A Ann +4 −0.25 0.00 0.25 1 Catan +4 —",
+      "2 B Bo −4 −0.25 0.00 0.25 1 — Catan −4",
+      "3 C Cy −12 −0.25 0.00 0.25 1 — Catan −12",
+      "F Flo Guest +12 +0.75 1.00 0.25 1 Catan +12 —",
+    ]
+    expect tab.is_visible("Ann leads by 8 points") and tab.is_visible("You have 1 new result")
+    expect tab.texts(css(".podium li")) == ["A Ann +4", "B Bo −4", "C Cy −12"]
+    expect tab.texts(css("figcaption button")) == ["Ann", "Bo", "Cy"]
+      and tab.count(css("figure polyline")) == 3
+  })
+}
+
+test "a guest is labeled on their page, in head-to-head records and on a game's screen"
+    with test_tabs {
+  play(() => {
+    Visit { club, ed, flo, catan } = Visit()
+    tab = club.open("Cy")
+    tab.click(css(".standings a", text: "Flo"))
+    expect tab.texts(css("h1")) == ["Flo (guest)"]
+    expect tab.texts(css(".stats > div"))[..2] == ["Rank Unranked", "Points +12 from 1 game"]
+    expect tab.texts(css(".rivals tbody tr")) == ["Ann 1 0 0 +4", "Bo 1 0 0 +4", "Cy 1 0 0 +4"]
+    tab.back()
+    tab.click(css(".standings a", text: "Ann"))
+    expect tab.texts(css(".rivals tbody tr")).last() == "Flo Guest 0 0 1 −4"
+
+    _ = ed.send(Server.guests.rename(club.id, flo, Edit.of("Flo", "Flora")))
+    tab.visit("/clubs/{club.id}/games/{catan}")
+    expect tab.texts(css(".finishers .medal.rank-1 + .name")) == ["Flora Guest"]
+    expect tab.texts(css("tr"))[..2]
+      == ["Player vs Flora (guest) vs Ann vs Bo vs Cy Total", "Flora (guest) · +4 +4 +4 +12"]
+  })
+}
 
 test "the Members screen lists the guests, and only a host renames one" with test_tabs {
   play(() => {

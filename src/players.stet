@@ -17,6 +17,7 @@ pub type Outcome = tallies.Outcome
 pub data Rivalry {
   id: Text,
   name: Text,
+  is_guest: Bool,
   ahead: Int = 0,
   tied: Int = 0,
   behind: Int = 0,
@@ -41,7 +42,7 @@ spec fn Record.agrees_with(self, ledger: Ledger, id: Str) -> Bool {
 }
 
 // `record` is none if they have no counted game in this season.
-pub data Profile { name: Text, season_name: Text, record: Record? }
+pub data Profile { name: Text, is_guest: Bool, season_name: Text, record: Record? }
 
 export query profile(user: User, db: State, club_id: Text, id: Text, season: Int?) -> Profile {
   claim if succeeds {
@@ -56,7 +57,8 @@ export query profile(user: User, db: State, club_id: Text, id: Text, season: Int
   viewer = access.member(db, user.id, club_id)
   ledger = Ledger(db, viewer, season)
   Profile {
-    name: access.person(db, viewer, id).name,
+    name: access.name_of(db, viewer, id),
+    is_guest: ledger.is_guest(id),
     season_name: ledger.season.name,
     record: record_of(ledger, id),
   }
@@ -185,8 +187,12 @@ fn add_game(edit by_id: Map<Text, Rivalry>, ledger: Ledger, game: Game, id: Str)
 
     other_id = theirs.player_id
     if other_id == id { continue }
-    edit rivalry =
-      by_id.get_or_insert(other_id, Rivalry { id: other_id, name: ledger.name_of(other_id) })
+    edit rivalry = by_id.get_or_insert(other_id, Rivalry {
+      id: other_id,
+      name: ledger.name_of(other_id),
+      is_guest: ledger.is_guest(other_id),
+    })
+
     rivalry.add(scoring.exchange(stake, mine.place, theirs.place))
   }
 }

@@ -79,10 +79,24 @@ fn check_players(db: State, viewer: Viewer, report: Report, earlier: Report?) {
   claim if succeeds {
     every seat in report.seats {
       db.roster.row((viewer.club_id(), seat.player_id)) is not none
+        or db.has_guest(viewer.club_id(), seat.player_id)
     }
   }
 
+  claim if succeeds {
+    any seat in report.seats {
+      seat.player_id != viewer.id and not db.has_guest(viewer.club_id(), seat.player_id)
+    }
+  }
+
+  if report.seats.all(
+    seat => seat.player_id == viewer.id or access.is_guest(db, viewer, seat.player_id)
+  ) {
+    fail calls.invalid("Guests can't confirm a game, so it needs another member at the table.")
+  }
+
   for seat in report.seats {
+    if access.is_guest(db, viewer, seat.player_id) { continue }
     player = access.person(db, viewer, seat.player_id)
     if player.role is :former and earlier?.is_seated(seat.player_id) != true {
       fail calls.invalid("{player.name} has left the club.")

@@ -150,7 +150,22 @@ pub fn players_are_from_the_club(before: State, after: State) -> Bool {
   after.games.all_changes(before.games, ((club_id, _), was, now) => {
     game = opened(club_id, now) else return true
     opened(club_id, was)?.report == game.report
-      or game.report.seats.all(seat => after.roster.has((club_id, seat.player_id)))
+      or game.report.seats.all(seat => may_be_seated(after, club_id, seat.player_id))
+  })
+}
+
+fn may_be_seated(db: State, club_id: Str, id: Str) -> Bool {
+  db.roster.has((club_id, id)) or db.guests.has((club_id, id))
+}
+
+pub fn games_seat_a_second_member(before: State, after: State) -> Bool {
+  after.games.all_changes(before.games, ((club_id, _), was, now) => {
+    game = opened(club_id, now) else return true
+    opened(club_id, was)?.report == game.report
+      or game.report.seats.any(
+        seat => seat.player_id != game.reporter_id
+          and not after.guests.has((club_id, seat.player_id))
+      )
   })
 }
 

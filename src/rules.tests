@@ -362,6 +362,30 @@ test "no guest has a member's id" {
   expect not allows(with_flo(sample()), "flo", db => set_role(edit db, "flo", :player))
 }
 
+// Bo has logged that these finished in this order.
+fn seating(ids: [Str]) -> Game {
+  seats = List.filled_by(ids.size, at => Seat { player_id: ids[at], place: at + 1 })
+  Game { ..azul(), report: Report { ..azul().report, seats } }
+}
+
+test "a game's players aren't all guests, apart from its reporter" {
+  before = with_flo(each(sample(), sample_with(azul())))
+  expect may_save(before, "bo", seating(["flo", "bo", "cy"]))
+  expect not may_save(before, "bo", seating(["flo", "bo"]))
+  expect not may_save(before, "bo", seating(["gus", "bo", "cy"]))
+}
+
+test "a guest never logs, confirms or objects" {
+  game = seating(["flo", "bo", "cy"])
+  (user_id, logged) = (each("flo", "ann", "bo"), with_flo(sample_with(game)))
+  expect not may_save(with_flo(sample()), user_id, Game { ..game, reporter_id: "flo" })
+  expect not may_save(logged, user_id, Game { ..game, confirmer_id: "flo" })
+  expect not may_save(logged, user_id, Game {
+    ..game,
+    objections: [Objection { author_id: "flo", reason: "No" }],
+  })
+}
+
 test "a guest is never a champion" {
   champion = each("bo", "ed", "flo")
   is_allowed = allows(with_flo(sample()), "ann", db => {

@@ -236,6 +236,12 @@ pub State is saved_state.Stored {
     )
     proved require kept_players
 
+    kept_witnesses = tx.keeps_rule(
+      "a game's players aren't all guests, apart from its reporter",
+      rules.games_seat_a_second_member(before, after),
+    )
+    proved require kept_witnesses
+
     kept_confirmers = tx.keeps_rule(
       "only someone who played, other than the reporter, confirms a game",
       rules.only_opponents_confirm(before, after, user_id),

@@ -31,6 +31,11 @@ pub fn labeled(name: Str, is_guest: Bool) -> Text { if is_guest { "{name} (guest
 
 pub view GuestBadge() { " " <span class="badge">"Guest"</span> }
 
+pub view PlayerName(name: Str, is_guest: Bool) {
+  {name}
+  if is_guest { <GuestBadge/> }
+}
+
 // How many more wins someone has than their tables' sizes predict.
 pub view Surplus(parts: Int) {
   if hundredths(parts) == 0 {

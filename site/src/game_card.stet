@@ -2,7 +2,7 @@
 import locale
 import ../../share/scoring
 import ../../src/games { GameView, ObjectionNote }
-import ./figures { Points, Rank }
+import ./figures { PlayerName, Points, Rank }
 import ./game_buttons { GameButtons }
 
 pub view GameCards(club_id: Str, shown: [GameView]) {
@@ -29,7 +29,7 @@ pub view GameCard(club_id: Str, game: GameView) {
       for player in game.finishers {
         <li>
           <Rank of={player.rank} may_have_medal={game.finishers.any(it => it.place > player.place)}/>
-          <span class="name">{player.name}</span>
+          <span class="name"><PlayerName name={player.name} is_guest={player.is_guest}/></span>
           <Points of={player.points}/>
         </li>
       }

@@ -40,7 +40,7 @@ Row is fields.Fields
 
 view Exchanges(game: GameView) {
   live rows =
-    game.finishers.map(it => Row { id: it.id, name: it.name, place: it.place, total: it.points })
+    game.finishers.map(it => Row { id: it.id, name: figures.labeled(it.name, it.is_guest), place: it.place, total: it.points })
   live table = data_table.table(@rows, row => row.id, columns(game.finishers))
 
   <data_table.Table table={@table} label="Who won what from whom" cards={false} class="pin-first">
@@ -64,7 +64,8 @@ view Exchanges(game: GameView) {
 fn columns(players: [Finisher]) -> List<data_table.Column> {
   var all: List<data_table.Column> = [data_table.column("name", "Player", sortable: false)]
   for player in players {
-    all.push(data_table.column(player.id, "vs {player.name}", numeric: true, has_data: false))
+    name = figures.labeled(player.name, player.is_guest)
+    all.push(data_table.column(player.id, "vs {name}", numeric: true, has_data: false))
   }
 
   all.push(data_table.column("total", "Total", sortable: false))

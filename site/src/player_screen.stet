@@ -5,7 +5,7 @@ import extra/data_table { column }
 import ../../src/players { Outcome, Record, Rivalry }
 import ../../src/standings { Standing, TitleTally }
 import ./club_layout { ClubLayout }
-import ./figures { Points, Surplus }
+import ./figures { PlayerName, Points, Surplus }
 import ./season_picker { SeasonPicker }
 
 view PlayerScreen(
@@ -14,10 +14,11 @@ view PlayerScreen(
   edit season: Int? = none,
 ) at "/clubs/{club_id}/players/{id}" in ClubLayout {
   live profile = await Server.players.profile(club_id, id, @season)
+  live name = figures.labeled(@profile.name, @profile.is_guest)
 
-  <title>{@profile.name}</title>
+  <title>{@name}</title>
   <header>
-    <hgroup><h1>{@profile.name}</h1><p>{@profile.season_name}</p></hgroup>
+    <hgroup><h1>{@name}</h1><p>{@profile.season_name}</p></hgroup>
     <SeasonPicker club_id={club_id} season={edit @season}/>
   </header>
   if @profile.record is some(record) {
@@ -28,7 +29,7 @@ view PlayerScreen(
       <section><h2>"Head to head"</h2><RivalsTable rivalries={record.rivalries}/></section>
     </div>
   } else {
-    <p class="empty">"{@profile.name} has no counted games in this season."</p>
+    <p class="empty">"{@name} has no counted games in this season."</p>
   }
 }
 
@@ -135,7 +136,11 @@ view RivalsTable(rivalries: List<Rivalry>) {
 
   <data_table.Table table={@table} label="Head to head" cards={false} class="rivals">
     view cell(row, field) {
-      if field == "points" { <Points of={row.points}/> } else { "{@table.cell_text(row, field)}" }
+      match field {
+        "name" => <PlayerName name={row.name} is_guest={row.is_guest}/>
+        "points" => <Points of={row.points}/>
+        else => "{@table.cell_text(row, field)}"
+      }
     }
   </data_table.Table>
   if @table.page_count > 1 { <data_table.Footer table={@table}/> }
