@@ -109,13 +109,17 @@ pub fn leaver(db: State, viewer: Viewer) -> Member {
 
 // Every guest that the club has had, by id.
 pub fn guests(db: State, viewer: Viewer) -> Map<Text, Guest> {
-  claim if succeeds { every id: Text { result.has(id) == db.has_guest(viewer.club_id(), id) } }
+  claim if succeeds {
+    every id: Text { result.has(id) == db.has_guest(viewer.club_id(), id) }
+  }
 
   keys = db.guests.all().under(viewer.club_id()).keys()
   Map.of(keys, key => (key.1, guest(db, viewer, key.1)))
 }
 
-pub fn is_guest(db: State, viewer: Viewer, id: Str) -> Bool { db.guests.has((viewer.club_id(), id)) }
+pub fn is_guest(db: State, viewer: Viewer, id: Str) -> Bool {
+  db.guests.has((viewer.club_id(), id))
+}
 
 // What a member or a guest is called.
 pub fn name_of(db: State, viewer: Viewer, id: Str) -> Text {

@@ -109,7 +109,11 @@ pub fn Friends.play(self, title: Str, minutes: Int, order: Str, day: Str = first
 }
 
 fn names_in(order: Str) -> List<Text> {
-  order.replace("=", " ").split(' ').list().filter(name => not name.starts_with("(")).map(name => Text(name))
+  order.replace("=", " ")
+    .split(' ')
+    .list()
+    .filter(name => not name.starts_with("("))
+    .map(name => Text(name))
 }
 
 pub fn Friends.game(self, id: Str) -> GameView { @ann.send(Server.games.one(@id, id)) }
@@ -145,7 +149,13 @@ pub fn Friends.restore(self, id: Str) {
 // Gives the table in the form "Ann 4, Bo -6, (Flo) 2".
 pub fn Friends.points(self, season: Int? = none) -> Text {
   rows = @ann.send(Server.standings.of_season(@id, season)).rows
-  rows.map(row => if row.rank is none { "({row.name}) {row.tally.points}" } else { "{row.name} {row.tally.points}" }).join(", ")
+  rows
+    .map(row => if row.rank is none {
+      "({row.name}) {row.tally.points}"
+    } else {
+      "{row.name} {row.tally.points}"
+    })
+    .join(", ")
 }
 
 // Opens one of the club's screens, such as "/games".

@@ -1,11 +1,11 @@
 import calls { Seen }
 import tasks
 import test_tabs { css }
-import server/scenarios
+import server/scenarios { wait }
 import ./clubs
 import ./friends { Friends, Visit, after_catan, invited }
 import ./main { play }
-import ./reporting
+import ./reporting { fill_in, preview }
 import ./seasons
 
 with scenarios
@@ -150,5 +150,79 @@ test "the Members screen lists the guests, and only a host renames one" with tes
     ann.type("Guest's name", "Flora")
     ann.press("enter")
     expect ann.texts(css(".guests li > div")) == ["Flora Guest", "Gus Guest"]
+  })
+}
+
+const guest_field = "Find or add a guest"
+
+test "a guest is added from a game's form, which keeps what was entered" with test_tabs {
+  play(() => {
+    club = Friends()
+    tab = club.open("Ann", "/log")
+    fill_in(tab, "60", [])
+    tab.type("Game", "Catan")
+    tab.type(guest_field, "Flo")
+    tab.click("Add “Flo” as a new guest")
+    for name in ["Ann", "Bo", "Cy"] { tab.click("Add {name}") }
+    expect tab.texts(css("fieldset > .row > button")) == ["Ann", "Bo", "Cy", "Di", "Flo (guest)"]
+
+    for (name, refusal) in [
+      ("flo ", name_taken),
+      ("BO", name_taken),
+      ("x".repeat(41), "Enter a name of up to 40 characters."),
+    ] {
+      tab.type(guest_field, name)
+      tab.press("enter")
+      expect tab.is_visible(refusal) and tab.value(guest_field) == name
+    }
+
+    expect preview(tab) == "1 Flo (guest) +12 2 Ann +4 3 Bo −4 4 Cy −12"
+    tab.click("Log this game")
+    expect tab.texts(css(".finishers li")) == ["1 Flo Guest +12", "2 Ann +4", "3 Bo −4", "4 Cy −12"]
+    club.open("Bo").click("Confirm Catan")
+    expect club.points() == after_catan
+  })
+}
+
+test "with 100 guests, the newest have buttons and typing finds the rest" with test_tabs {
+  set_time_limit(2m)
+  play(() => {
+    club = Friends()
+    for number in 1..=100 { _ = club.add_guest("Pal {number}") }
+    tab = club.open("Ann", "/log")
+    expect tab.count(css("fieldset button")) == 4 + 8
+    fill_in(tab, "15", ["Ann", "Pal 93 (guest)"])
+    tab.type(guest_field, "l 3")
+    expect tab.count(css("[role=option]")) == 11 + 1
+    tab.press("enter")
+    tab.type(guest_field, "42")
+    tab.click("Pal 42 (guest)")
+    expect preview(tab) == "1 Ann +3 2 Pal 93 (guest) +1 3 Pal 3 (guest) −1 4 Pal 42 (guest) −3"
+    expect club.guests().size == 100
+  })
+}
+
+test "a new guest is added once, and takes the next seat, whatever the network does"
+    with test_tabs {
+  play(() => {
+    club = Friends()
+    tab = club.open("Ann", "/log")
+    fill_in(tab, "15", ["Ann"])
+    tab.type(guest_field, "Flo")
+    tab.set_network(each(:lost_reply(1), :late_request(5s)))
+    tab.press("enter")
+    tab.click("Add Bo")
+    wait(45s)
+    expect preview(tab) == "1 Ann +2 2 Bo 0 3 Flo (guest) −2" and guest_names(club) == ["Flo"]
+  })
+}
+
+test "Enter in the guests' field never logs the game" with test_tabs {
+  play(() => {
+    tab = Friends().open("Ann", "/log")
+    fill_in(tab, "15", ["Ann", "Bo"])
+    tab.type(guest_field, each("", "Flo"))
+    for key in ["escape", "enter"] { tab.press(key) }
+    expect tab.address().ends_with("/log")
   })
 }

@@ -6,7 +6,13 @@ import ./state { Guest, Member, Season, State }
 pub data Entry { id: Text, game: Game }
 
 // The entries are in the order of their days, and within a day in the order that they were logged.
-pub data Ledger { number: Int, season: Season, roster: Map<Text, Member>, guests: Map<Text, Guest>, entries: List<Entry> }
+pub data Ledger {
+  number: Int,
+  season: Season,
+  roster: Map<Text, Member>,
+  guests: Map<Text, Guest>,
+  entries: List<Entry>,
+}
 
 // The ledger has that season as it's saved, each of its games once, and nothing else. It knows just
 // who the club's guests are.

@@ -69,13 +69,13 @@ test "a game's day is between the season's start and today, somewhere on Earth" 
 
 // ## Through the page
 
-fn fill_in(tab: BrowserTab, minutes: Str, order: [Str]) {
+pub fn fill_in(tab: BrowserTab, minutes: Str, order: [Str]) {
   tab.type("Game", "Azul")
   tab.type("Length in minutes", minutes)
   for name in order { tab.click("Add {name}") }
 }
 
-fn preview(tab: BrowserTab) -> Text { tab.texts(css(".seat > span")).join(" ") }
+pub fn preview(tab: BrowserTab) -> Text { tab.texts(css(".seat > span")).join(" ") }
 
 test "the form shows the points as the order is entered, and logs just that" with test_tabs {
   play(() => {

@@ -27,7 +27,9 @@ pub fn names(people: [Text]) -> Text {
 expect names(["Ann", "Bo", "Cy"]) == "Ann, Bo and Cy"
 
 // A member may have a guest's name, so a guest is never named without a label.
-pub fn labeled(name: Str, is_guest: Bool) -> Text { if is_guest { "{name} (guest)" } else { name } }
+pub fn labeled(name: Str, is_guest: Bool) -> Text {
+  if is_guest { "{name} (guest)" } else { name }
+}
 
 pub view GuestBadge() { " " <span class="badge">"Guest"</span> }
 

@@ -2,12 +2,21 @@
 import icons { Icon }
 import extra/sortable { Sortable }
 import ../../share/scoring { max_players, Seat, Stake }
+import ../../src/guests { GuestView }
 import ../../src/roster { Person }
 import ./figures { Points, Rank }
 import ./seating
 
-// `stake` is none until the game's length has been entered.
-pub view FinishingOrder(seats: List<Seat>, people: [Person], stake: Stake?, on.change: List<Seat>) {
+// `stake` is none until the game's length has been entered. `children` follows the members'
+// buttons.
+pub view FinishingOrder(
+  seats: List<Seat>,
+  people: [Person],
+  guests: [GuestView],
+  stake: Stake?,
+  on.change: List<Seat>,
+  children: view(),
+) {
   <fieldset class="stack">
     <legend>"Finishing order"</legend>
     <p class="muted">"Tap everyone who played, starting with the winner. Drag a row to move it."</p>
@@ -24,11 +33,12 @@ pub view FinishingOrder(seats: List<Seat>, people: [Person], stake: Stake?, on.c
         </button>
       }
     </div>
+    children()
     if not seats.is_empty() {
       <Sortable
         items={seats}
         id={seat => copy seat.player_id}
-        name={seat => name_of(people, seat)}
+        name={seat => name_of(people, guests, seat)}
         label="Finishing order"
         on.move={on.change(seating.with_move(seats, value))}
       >
@@ -36,7 +46,7 @@ pub view FinishingOrder(seats: List<Seat>, people: [Person], stake: Stake?, on.c
           <SeatRow
             seats={seats}
             seat={seat}
-            name={name_of(people, seat)}
+            name={name_of(people, guests, seat)}
             stake={stake}
             on.change={on.change(value)}
           />
@@ -46,8 +56,12 @@ pub view FinishingOrder(seats: List<Seat>, people: [Person], stake: Stake?, on.c
   </fieldset>
 }
 
-fn name_of(people: [Person], seat: Seat) -> Text {
-  people.first_where(person => person.id == seat.player_id)?.name else "A new member"
+fn name_of(people: [Person], guests: [GuestView], seat: Seat) -> Text {
+  if guests.first_where(it => it.id == seat.player_id) is some(guest) {
+    return figures.labeled(guest.name, true)
+  }
+
+  people.first_where(person => person.id == seat.player_id)?.name else "A new player"
 }
 
 view SeatRow(seats: List<Seat>, seat: Seat, name: Str, stake: Stake?, on.change: List<Seat>) {

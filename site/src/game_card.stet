@@ -28,7 +28,10 @@ pub view GameCard(club_id: Str, game: GameView) {
     <ol class="finishers">
       for player in game.finishers {
         <li>
-          <Rank of={player.rank} may_have_medal={game.finishers.any(it => it.place > player.place)}/>
+          <Rank
+            of={player.rank}
+            may_have_medal={game.finishers.any(it => it.place > player.place)}
+          />
           <span class="name"><PlayerName name={player.name} is_guest={player.is_guest}/></span>
           <Points of={player.points}/>
         </li>

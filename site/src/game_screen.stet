@@ -39,8 +39,13 @@ data Row { id: Text, name: Text, place: scoring.Place, total: Int }
 Row is fields.Fields
 
 view Exchanges(game: GameView) {
-  live rows =
-    game.finishers.map(it => Row { id: it.id, name: figures.labeled(it.name, it.is_guest), place: it.place, total: it.points })
+  live rows = game.finishers.map(it => Row {
+    id: it.id,
+    name: figures.labeled(it.name, it.is_guest),
+    place: it.place,
+    total: it.points,
+  })
+
   live table = data_table.table(@rows, row => row.id, columns(game.finishers))
 
   <data_table.Table table={@table} label="Who won what from whom" cards={false} class="pin-first">

@@ -11,7 +11,9 @@ pub view GuestList(club: ClubSummary, guests: [GuestView]) {
   <section>
     <h2>"Guests"</h2>
     if guests.is_empty() {
-      <p class="muted">"Someone with no account can play as a guest. Add them from a game's form."</p>
+      <p class="muted">
+        "Someone with no account can play as a guest. Add them from a game's form."
+      </p>
     }
     <ul class="list guests">
       for guest in guests { <GuestRow club={club} guest={guest}/> }
@@ -30,9 +32,13 @@ view GuestRow(club: ClubSummary, guest: GuestView) {
       <small>"Guest"</small>
     </div>
     if club.is_host {
-      <button class="small ghost" aria-label="Rename {@label}" on.click={@is_renaming = true}>"Rename"</button>
+      <button class="small ghost" aria-label="Rename {@label}" on.click={@is_renaming = true}>
+        "Rename"
+      </button>
     }
-    if @is_renaming { <RenameDialog club_id={club.id} guest={guest} on.close={@is_renaming = false}/> }
+    if @is_renaming {
+      <RenameDialog club_id={club.id} guest={guest} on.close={@is_renaming = false}/>
+    }
   </li>
 }
 

@@ -37,7 +37,12 @@ view Totals(standing: Standing) {
   tally = standing.tally
 
   <dl class="stats">
-    <div><dt>"Rank"</dt><dd>if standing.rank is some(rank) { "{rank}" } else { "Unranked" }</dd></div>
+    <div>
+      <dt>"Rank"</dt>
+      <dd>
+        if standing.rank is some(rank) { "{rank}" } else { "Unranked" }
+      </dd>
+    </div>
     <div>
       <dt>"Points"</dt>
       <dd><Points of={tally.points}/></dd>

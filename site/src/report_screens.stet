@@ -7,12 +7,15 @@ import text_search
 import widgets/combobox { Combobox }
 import ../../share/scoring
 import ../../src/games { ShelfGame }
+import ../../src/guests
 import ../../src/reporting { Report }
 import ../../src/roster
 import ./club_layout { ClubLayout }
 import ./finishing_order { FinishingOrder }
 import ./game_card
+import ./guest_picker { GuestPicker }
 import ./layout { Field }
+import ./seating
 
 view LogScreen(club_id: Text) at "/clubs/{club_id}/log" in ClubLayout {
   var today = locale.local_date(Clock.now())
@@ -74,9 +77,11 @@ view CorrectScreen(club_id: Text, id: Text) at "/clubs/{club_id}/games/{id}/corr
 
 view ReportFields(club_id: Str, edit report: Draft<Report>) {
   live people = Server.roster.list(club_id)
+  live club_guests = Server.guests.list(club_id)
   live shelf = Server.games.shelf(club_id)
   live suggestions =
     (@shelf?.games else []).filter(game => text_search.contains(game.title, @report.title.text()))
+  live seats = (@report.seats.value() else []).sorted_by(seat => seat.place)
   live stake = if @report.minutes.value() is some(minutes) and @shelf is some(shelf) {
     some(scoring.stake_for(minutes, shelf.cap))
   } else {
@@ -86,6 +91,11 @@ view ReportFields(club_id: Str, edit report: Draft<Report>) {
   fn pick(game: ShelfGame) {
     @report.title.set(game.title)
     if @report.minutes.text().is_blank() { @report.minutes.set(game.minutes) }
+  }
+
+  // The order may have changed while a new guest was being saved, so this reads it afresh.
+  fn seat_guest(id: Str) {
+    if @seats.size < scoring.max_players { @report.seats.set(seating.with_last(@seats, id)) }
   }
 
   <div>
@@ -114,7 +124,7 @@ view ReportFields(club_id: Str, edit report: Draft<Report>) {
       if stake == @shelf?.cap { ", which is this season's cap." } else { "." }
     </p>
   }
-  if @people is some(people) {
+  if @people is some(people) and @club_guests is some(club_guests) {
     if people.count(person => person.role is not :former) < 2 {
       <p class="alert warning">
         <span>
@@ -124,10 +134,18 @@ view ReportFields(club_id: Str, edit report: Draft<Report>) {
       </p>
     }
     <FinishingOrder
-      seats={(@report.seats.value() else []).sorted_by(seat => seat.place)}
+      seats={@seats}
       people={people}
+      guests={club_guests}
       stake={@stake}
       on.change={@report.seats.set(value)}
-    />
+    >
+      <GuestPicker
+        club_id={club_id}
+        guests={club_guests}
+        seats={@seats}
+        on.seat={seat_guest(value)}
+      />
+    </FinishingOrder>
   }
 }

@@ -48,7 +48,9 @@ view StandingsScreen(club_id: Text, edit season: Int? = none) at "/clubs/{club_i
       </p>
     } else {
       <StandingsTable club_id={club_id} season={@shown}/>
-      <p class="muted narrow-only swipe-hint"><small>"Swipe the table sideways for more, or tap a name."</small></p>
+      <p class="muted narrow-only swipe-hint">
+        <small>"Swipe the table sideways for more, or tap a name."</small>
+      </p>
     }
     if @shown.is_open and @shown.disputed_count > 0 {
       <p class="alert warning">

@@ -1,0 +1,1 @@
+.row > button { max-width: 100%; height: auto; white-space: normal; overflow-wrap: anywhere; text-align: start }
