@@ -112,6 +112,40 @@ test "a guest is listed below the members, and is off the podium and the race" w
   })
 }
 
+test "guests stay below the members when the table is sorted, on every page of it" with test_tabs {
+  set_time_limit(2m)
+  play(() => {
+    club = Friends()
+    for number in 1..=25 {
+      _ = club.add_guest("G{number}")
+      _ = club.play("Nim", if number == 7 { 30 } else { 15 }, "(G{number}) Ann Bo")
+    }
+
+    tab = club.open("Di")
+    expect tab.texts(css(".standings a"))[..3] == ["Ann", "Bo", "G7"]
+    tab.click("Points")
+    expect tab.texts(css(".standings a"))[..3] == ["Bo", "Ann", "G1"]
+    tab.click("Next page")
+    expect tab.texts(css(".standings a")) == ["G9", "G7"]
+    tab.click("Points")
+    expect tab.texts(css(".standings a"))[..3] == ["Ann", "Bo", "G7"]
+  })
+}
+
+test "a phone shows a guest's label, points and vs expected without swiping" with test_tabs {
+  set_time_limit(2m)
+  play(() => {
+    tab = Visit().club.open("Ann")
+    tab.resize(390, 800)
+    expect tab.texts(css(".standings td:nth-child(-n + 3)")) == [
+      "1 Ann", "+4", "−0.25", "2 Bo", "−4", "−0.25", "3 Cy", "−12", "−0.25", "Flo Guest", "+12",
+      "+0.75",
+    ]
+    expect tab.bounding_boxes(css(".standings td:nth-child(3)"))
+      .all(it => it.x + it.width <= 390.0 - 16.0)
+  })
+}
+
 test "a guest is labeled on their page, in head-to-head records and on a game's screen"
     with test_tabs {
   play(() => {
