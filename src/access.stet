@@ -131,6 +131,16 @@ pub fn guest(db: State, viewer: Viewer, id: Str) -> Guest {
     else fail calls.not_found("That guest isn't in this club.")
 }
 
+pub fn has_asked(db: State, viewer: Viewer, member_id: Str, guest_id: Str) -> Bool {
+  db.takeover_requests.has((viewer.club_id(), member_id, guest_id))
+}
+
+pub fn check_has_asked(db: State, viewer: Viewer, member_id: Str, guest_id: Str) {
+  if not has_asked(db, viewer, member_id, guest_id) {
+    fail calls.not_found("There's no such request. It may have been answered or withdrawn.")
+  }
+}
+
 // ## Seasons
 
 pub fn season(db: State, viewer: Viewer, number: Int) -> Season {

@@ -8,12 +8,18 @@ import ./access { Viewer }
 import ./roster
 import ./state { Guest, State }
 
-pub data GuestView { key id: Text, name: Name }
+// `is_asked_for` says whether the user has asked to take them over.
+pub data GuestView { key id: Text, name: Name, is_asked_for: Bool }
 
 // This is in the order of their names.
 export query list(user: User, db: State, club_id: Text) -> List<GuestView> {
   viewer = access.member(db, user.id, club_id)
-  guests = access.guests(db, viewer).map((id, guest) => GuestView { id, name: guest.name })
+  guests = access.guests(db, viewer).map((id, guest) => GuestView {
+    id,
+    name: guest.name,
+    is_asked_for: access.has_asked(db, viewer, viewer.id, id),
+  })
+
   guests.sorted_by(guest => unicode.name_key(guest.name))
 }
 

@@ -14,6 +14,7 @@ import ./roster
 import ./seasons
 import ./standings
 import ./state { database }
+import ./takeovers
 import ./verdicts
 
 // To keep one user from filling the server, add `calls_per_tenant` (`stet doc OVERLOAD`).
@@ -36,6 +37,7 @@ pub fn add(edit router: backend.Router) {
   roster.add_routes(edit router)
   seasons.add_routes(edit router)
   standings.add_routes(edit router)
+  takeovers.add_routes(edit router)
   verdicts.add_routes(edit router)
   backend.add_sign_out(edit router, database)
   router.background(() => account_mail.send_codes(database))

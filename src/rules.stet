@@ -69,6 +69,26 @@ pub fn only_hosts_change_guests(before: State, after: State, user_id: Str) -> Bo
   })
 }
 
+pub fn people_make_their_own_requests(before: State, after: State, user_id: Str) -> Bool {
+  after.takeover_requests.all_changes(
+    before.takeover_requests,
+    ((club_id, member_id, _), _, now) => {
+      if now is none {
+        return member_id == user_id or role_in(before, club_id, user_id) is :host
+      }
+
+      member_id == user_id and role_in(after, club_id, user_id) is not :former
+    },
+  )
+}
+
+pub fn requests_lapse(before: State, after: State) -> Bool {
+  after.roster.all_changes(before.roster, ((club_id, member_id), _, now) => {
+    opened(club_id, now)?.role != :former
+      or after.takeover_requests.count_under((club_id, member_id)) == 0
+  })
+}
+
 // ## Seasons
 
 pub fn only_hosts_change_seasons(before: State, after: State, user_id: Str) -> Bool {
@@ -256,6 +276,10 @@ pub fn rows_are_their_clubs(before: State, after: State) -> Bool {
   after.clubs.all_changes(before.clubs, (club_id, _, now) => is_owned_by(club_id, now))
     and after.roster.all_changes(before.roster, (key, _, now) => is_owned_by(key.0, now))
     and after.guests.all_changes(before.guests, (key, _, now) => is_owned_by(key.0, now))
+    and after.takeover_requests.all_changes(
+      before.takeover_requests,
+      (key, _, now) => is_owned_by(key.0, now),
+    )
     and after.seasons.all_changes(before.seasons, (key, _, now) => is_owned_by(key.0, now))
     and after.games.all_changes(before.games, (key, _, now) => is_owned_by(key.0, now))
     and after.seen_results.all_changes(

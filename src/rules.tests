@@ -4,7 +4,7 @@ import time
 import server/saved_state
 import ../share/scoring { Seat }
 import ./game { Objection, Remark, Report }
-import ./state { CapChange, Club, Guest, Member, Season, SeenMark, force_member }
+import ./state { CapChange, Club, Guest, Member, Season, SeenMark, TakeoverRequest, force_member }
 
 // Ann hosts a club in which Bo, Cy and Di play, and which Ed has left.
 fn sample() -> State {
@@ -394,6 +394,39 @@ test "a guest is never a champion" {
   })
 
   expect is_allowed == (champion != "flo")
+}
+
+fn ask_for_flo(edit db: State, member_id: Str) {
+  db.takeover_requests.put(("club", member_id, "flo"), Private("club", TakeoverRequest {}))
+}
+
+fn end_request(edit db: State, member_id: Str) {
+  db.takeover_requests.remove(("club", member_id, "flo"))
+}
+
+// Flo has beaten Bo and Cy, and this member has asked to take her over.
+fn asked_by(member_id: Str, game: Game = seating(["flo", "bo", "cy"])) -> State {
+  var db = with_flo(sample_with(game))
+  ask_for_flo(edit db, member_id)
+  db
+}
+
+test "only I ask to take over a guest, and only I or a host end my request" {
+  user_id = each("ann", "bo", "di", "ed", "mal")
+  expect allows(with_flo(sample()), user_id, db => ask_for_flo(edit db, "di")) == (user_id == "di")
+  expect not allows(with_flo(sample()), user_id, db => ask_for_flo(edit db, "ed"))
+  expect allows(asked_by("di"), user_id, db => end_request(edit db, "di"))
+    == (user_id is "ann" | "di")
+}
+
+test "a request lapses when its member leaves" {
+  (user_id, lapses) = (each("ann", "di"), each(false, true))
+  is_allowed = allows(asked_by("di"), user_id, db => {
+    set_role(edit db, "di", :former)
+    if lapses { end_request(edit db, "di") }
+  })
+
+  expect is_allowed == lapses
 }
 
 // ## New results

@@ -37,6 +37,9 @@ pub MemberIndexes is store.Indexes<(Text, Text), Private<Member>> {
 // Someone with no account, who can be seated in the club's games.
 pub data Guest { name: Name }
 
+// A member has asked to take over a guest. The row's key says all that there is to say.
+pub data TakeoverRequest {}
+
 // `play` leaves out the games that are struck out.
 pub data GameIndexes { season: store.Index<(Text, Int)>, play: store.Index<(Text, [u8; 32])> }
 
@@ -68,6 +71,9 @@ pub type State {
   // By club and id. A seat names a guest by that id, as it does a member by theirs.
   pub guests: store.Table<(Text, Text), Private<Guest>> = store.Table(),
 
+  // By club, member and guest.
+  pub takeover_requests: store.Table<(Text, Text, Text), Private<TakeoverRequest>> = store.Table(),
+
   // By club and number.
   pub seasons: store.Table<(Text, Int), Private<Season>> = store.Table(),
 
@@ -94,6 +100,7 @@ pub fn State.save_member(edit self, club_id: Str, id: Str, member: Member, code:
     or (@saved_club(club_id) is some(club) and code == club.invite_code)
 
   @roster.put((club_id, id), Private(club_id, member))
+  if member.role is :former { _ = @takeover_requests.remove_range(:under((club_id, id))) }
 }
 
 // What a claim sees of a club's rows. No code can call these.
@@ -155,7 +162,17 @@ pub State is saved_state.Stored {
   // has `stet prove` show that no mutation can break that rule, including any that's added later.
   fn rules(before: State, after: State, edit tx: saved_state.Tx) {
     // A new table won't compile until it's listed here, as a reminder to give it a rule.
-    State { names, clubs: _, roster: _, guests: _, seasons: _, games: _, seen_results: _ } = after
+    State {
+      names,
+      clubs: _,
+      roster: _,
+      guests: _,
+      takeover_requests: _,
+      seasons: _,
+      games: _,
+      seen_results: _,
+    } = after
+
     user_id = copy tx.user_id
 
     kept_names = tx.keeps_rule(
@@ -195,6 +212,16 @@ pub State is saved_state.Stored {
       rules.only_hosts_change_guests(before, after, user_id),
     )
     proved require kept_guests
+
+    kept_requests = tx.keeps_rule(
+      "only I ask to take over a guest, and only I or a host end my request",
+      rules.people_make_their_own_requests(before, after, user_id),
+    )
+    proved require kept_requests
+
+    kept_lapses =
+      tx.keeps_rule("a request lapses when its member leaves", rules.requests_lapse(before, after))
+    proved require kept_lapses
 
     kept_seasons = tx.keeps_rule(
       "only a host sets the cap or ends a season",

@@ -4,6 +4,7 @@ import editing { Draft }
 import widgets/dialog
 import ../../src/clubs { ClubSummary }
 import ../../src/guests { GuestView }
+import ../../src/takeovers
 import ./figures
 import ./layout { Field }
 
@@ -13,6 +14,10 @@ pub view GuestList(club: ClubSummary, guests: [GuestView]) {
     if guests.is_empty() {
       <p class="muted">
         "Someone with no account can play as a guest. Add them from a game's form."
+      </p>
+    } else {
+      <p class="muted">
+        "Did you play as a guest before you joined? Ask to take them over, and their games in this season become yours once a host other than you approves."
       </p>
     }
     <ul class="list guests">
@@ -29,8 +34,28 @@ view GuestRow(club: ClubSummary, guest: GuestView) {
     <Avatar name={guest.name}/>
     <div>
       {guest.name}
-      <small>"Guest"</small>
+      <small>
+        "Guest"
+        if guest.is_asked_for { " · You've asked to take them over. A host has to approve." }
+      </small>
     </div>
+    if guest.is_asked_for {
+      <button
+        class="small"
+        aria-label="Withdraw your request for {@label}"
+        on.click={await Server.takeovers.withdraw(club.id, guest.id)}
+      >
+        "Withdraw"
+      </button>
+    } else {
+      <button
+        class="small"
+        aria-label="Ask to take over {@label}"
+        on.click={await Server.takeovers.ask(club.id, guest.id)}
+      >
+        "Ask to take over"
+      </button>
+    }
     if club.is_host {
       <button class="small ghost" aria-label="Rename {@label}" on.click={@is_renaming = true}>
         "Rename"
