@@ -131,6 +131,17 @@ pub fn guest(db: State, viewer: Viewer, id: Str) -> Guest {
     else fail calls.not_found("That guest isn't in this club.")
 }
 
+// Returns the guest, unless they've been taken over.
+pub fn free_guest(db: State, viewer: Viewer, id: Str) -> Guest {
+  found = guest(db, viewer, id)
+  if found.takeover is some(takeover) {
+    member = person(db, viewer, takeover.member_id)
+    fail calls.invalid("The guest {found.name} has been taken over by {member.name}.")
+  }
+
+  found
+}
+
 pub fn has_asked(db: State, viewer: Viewer, member_id: Str, guest_id: Str) -> Bool {
   db.takeover_requests.has((viewer.club_id(), member_id, guest_id))
 }
@@ -138,6 +149,25 @@ pub fn has_asked(db: State, viewer: Viewer, member_id: Str, guest_id: Str) -> Bo
 pub fn check_has_asked(db: State, viewer: Viewer, member_id: Str, guest_id: Str) {
   if not has_asked(db, viewer, member_id, guest_id) {
     fail calls.not_found("There's no such request. It may have been answered or withdrawn.")
+  }
+}
+
+// Each request's member and guest. Only a host is told of them.
+pub fn requests(db: State, viewer: Viewer) -> List<(Text, Text)> {
+  if not viewer.is_host() { return [] }
+  db.takeover_requests.all().under(viewer.club_id()).keys().map(key => (copy key.1, copy key.2))
+}
+
+pub fn Viewer.may_decide_for(self, member_id: Str) -> Bool { @is_host() and member_id != @id }
+
+pub fn check_may_decide(db: State, viewer: Viewer, member_id: Str, guest_id: Str) {
+  if not viewer.may_decide_for(member_id) {
+    fail calls.forbidden("Only a host other than the asker can answer a request.")
+  }
+
+  check_has_asked(db, viewer, member_id, guest_id)
+  if person(db, viewer, member_id).role is :former {
+    panic("a request lapses when its member leaves")
   }
 }
 

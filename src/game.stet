@@ -21,6 +21,17 @@ pub fn Report.seats_each_once(self) -> Bool {
   @seats.all(seat => @seats.count(other => other.player_id == seat.player_id) == 1)
 }
 
+// The same result, with the member in the guest's seat.
+pub fn Report.handed_over(self, guest_id: Str, member_id: Str) -> Report {
+  seats = @seats.map(seat => if seat.player_id == guest_id {
+    Seat { ..seat, player_id: member_id }
+  } else {
+    copy seat
+  })
+
+  Report { ..self, seats }
+}
+
 // Reports that may be of one play have the same key. People seldom agree on its length, so that's
 // left out. It's a hash because it goes in an index, where it isn't private.
 pub fn Report.play_key(self) -> [u8; 32] {

@@ -11,6 +11,7 @@ import ./roster
 import ./seasons
 import ./standings
 import ./state { State }
+import ./takeovers
 
 // Whatever a stranger or a former member asks about a club, they get the refusal that an empty
 // server would give. List each new query about a club here.
@@ -40,6 +41,7 @@ pub fn hides_club_from_outsiders(
     and refusal(() => seasons.list(user, db, club_id)) == blank
     and refusal(() => seasons.outlook(user, db, club_id)) == blank
     and refusal(() => standings.of_season(user, db, club_id, season)) == blank
+    and refusal(() => takeovers.requests(user, db, club_id)) == blank
 }
 
 // Returns none if the query answers, or fails in any other way.

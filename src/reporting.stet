@@ -79,7 +79,8 @@ fn check_players(db: State, viewer: Viewer, report: Report, earlier: Report?) {
   claim if succeeds {
     every seat in report.seats {
       db.roster.row((viewer.club_id(), seat.player_id)) is not none
-        or db.has_guest(viewer.club_id(), seat.player_id)
+        or (db.saved_guest(viewer.club_id(), seat.player_id) is some(guest)
+          and guest.takeover is none)
     }
   }
 
@@ -96,7 +97,11 @@ fn check_players(db: State, viewer: Viewer, report: Report, earlier: Report?) {
   }
 
   for seat in report.seats {
-    if access.is_guest(db, viewer, seat.player_id) { continue }
+    if access.is_guest(db, viewer, seat.player_id) {
+      _ = access.free_guest(db, viewer, seat.player_id)
+      continue
+    }
+
     player = access.person(db, viewer, seat.player_id)
     if player.role is :former and earlier?.is_seated(seat.player_id) != true {
       fail calls.invalid("{player.name} has left the club.")

@@ -1,8 +1,9 @@
 // The tests behind `State.rules` and `State.invariants`. Each compares the State from before a
 // change with the one after it, and `user_id` is whoever made the change.
 import server/private_rows { Private }
-import ./game { Game, Objection }
-import ./state { Role, Season, State }
+import ../share/scoring { Seat }
+import ./game { Game, Objection, Report }
+import ./state { Role, Season, State, Takeover }
 
 // A rule has to look inside every club's rows. A claim in main.stet keeps other code from doing so.
 fn opened<T: Copy + Owned>(club_id: Str, row: Private<T>?) -> T? {
@@ -89,6 +90,61 @@ pub fn requests_lapse(before: State, after: State) -> Bool {
   })
 }
 
+fn takeover_of(db: State, club_id: Str, guest_id: Str) -> Takeover? {
+  opened(club_id, db.guests.get((club_id, guest_id)))?.takeover
+}
+
+pub fn takeovers_are_asked_and_approved(
+  before: State,
+  after: State,
+  user_id: Str,
+  now: Moment,
+) -> Bool {
+  after.guests.all_changes(before.guests, ((club_id, guest_id), _, _) => {
+    recorded = takeover_of(after, club_id, guest_id)
+    if takeover_of(before, club_id, guest_id) is some(earlier) { return recorded == earlier }
+    takeover = recorded else return true
+    before.takeover_requests.has((club_id, takeover.member_id, guest_id))
+      and role_in(before, club_id, takeover.member_id) is not :former
+      and role_in(before, club_id, user_id) is :host
+      and user_id != takeover.member_id
+      and takeover.host_id == user_id
+      and takeover.at == now
+  })
+}
+
+// The member who takes this player over in this very change, if anyone does.
+fn taker(before: State, after: State, club_id: Str, player_id: Str) -> Text? {
+  if takeover_of(before, club_id, player_id) is not none { return none }
+  takeover_of(after, club_id, player_id)?.member_id
+}
+
+// The rules about corrections leave such a game to `takeovers_only_hand_seats_over`.
+fn is_in_takeover(before: State, after: State, club_id: Str, was: Private<Game>?) -> Bool {
+  earlier = opened(club_id, was) else return false
+  earlier.report.seats.any(seat => taker(before, after, club_id, seat.player_id) is not none)
+}
+
+pub fn takeovers_only_hand_seats_over(before: State, after: State) -> Bool {
+  after.games.all_changes(before.games, ((club_id, _), was, now) => {
+    if not is_in_takeover(before, after, club_id, was) { return true }
+    earlier = opened(club_id, was) else return true
+    Game { season, reporter_id, report, confirmer_id, objections, strike } =
+      opened(club_id, now) else return false
+    seats = earlier.report.seats.map(seat => Seat {
+      player_id: taker(before, after, club_id, seat.player_id) else seat.player_id,
+      place: seat.place,
+    })
+
+    report == Report { ..earlier.report, seats }
+      and season == earlier.season
+      and reporter_id == earlier.reporter_id
+      and confirmer_id == earlier.confirmer_id
+      and objections == earlier.objections
+      and strike == earlier.strike
+  })
+}
+
 // ## Seasons
 
 pub fn only_hosts_change_seasons(before: State, after: State, user_id: Str) -> Bool {
@@ -170,18 +226,21 @@ pub fn players_are_from_the_club(before: State, after: State) -> Bool {
   after.games.all_changes(before.games, ((club_id, _), was, now) => {
     game = opened(club_id, now) else return true
     opened(club_id, was)?.report == game.report
+      or is_in_takeover(before, after, club_id, was)
       or game.report.seats.all(seat => may_be_seated(after, club_id, seat.player_id))
   })
 }
 
 fn may_be_seated(db: State, club_id: Str, id: Str) -> Bool {
-  db.roster.has((club_id, id)) or db.guests.has((club_id, id))
+  db.roster.has((club_id, id))
+    or (db.guests.has((club_id, id)) and takeover_of(db, club_id, id) is none)
 }
 
 pub fn games_seat_a_second_member(before: State, after: State) -> Bool {
   after.games.all_changes(before.games, ((club_id, _), was, now) => {
     game = opened(club_id, now) else return true
     opened(club_id, was)?.report == game.report
+      or is_in_takeover(before, after, club_id, was)
       or game.report.seats.any(
         seat => seat.player_id != game.reporter_id
           and not after.guests.has((club_id, seat.player_id))
@@ -208,6 +267,7 @@ pub fn only_reporters_correct(before: State, after: State, user_id: Str) -> Bool
     earlier = opened(club_id, was) else return true
     game = opened(club_id, now)
     game?.report == earlier.report
+      or is_in_takeover(before, after, club_id, was)
       or (earlier.reporter_id == user_id
         and earlier.confirmer_id is none
         and game?.confirmer_id is none)
@@ -230,7 +290,7 @@ pub fn objections_are_their_authors(before: State, after: State, user_id: Str) -
   after.games.all_changes(before.games, ((club_id, _), was, now) => {
     game = opened(club_id, now) else return true
     earlier = opened(club_id, was) else return game.objections.is_empty()
-    if game.report != earlier.report {
+    if game.report != earlier.report and not is_in_takeover(before, after, club_id, was) {
       return game.objections == earlier.objections.map(it => Objection { ..it, is_marked: true })
     }
 

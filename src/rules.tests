@@ -4,7 +4,9 @@ import time
 import server/saved_state
 import ../share/scoring { Seat }
 import ./game { Objection, Remark, Report }
-import ./state { CapChange, Club, Guest, Member, Season, SeenMark, TakeoverRequest, force_member }
+import ./state {
+  CapChange, Club, Guest, Member, Season, SeenMark, Takeover, TakeoverRequest, force_member,
+}
 
 // Ann hosts a club in which Bo, Cy and Di play, and which Ed has left.
 fn sample() -> State {
@@ -427,6 +429,61 @@ test "a request lapses when its member leaves" {
   })
 
   expect is_allowed == lapses
+}
+
+fn record_takeover(edit db: State, member_id: Str, host_id: Str, at: Moment = Moment.epoch()) {
+  set_guest(edit db, "flo", Guest { ..flo, takeover: Takeover { member_id, host_id, at } })
+}
+
+test "a guest is taken over once, by a member who asked, with another's approval as host" {
+  (asker, user_id, taker_id) = (each("ann", "di"), each("ann", "bo", "di"), each("ann", "di"))
+  expect allows(asked_by(asker), user_id, db => record_takeover(edit db, taker_id, user_id))
+    == (asker == "di" and user_id == "ann" and taker_id == "di")
+  expect not allows(asked_by("di"), "ann", db => record_takeover(edit db, "di", "bo"))
+  expect not allows(
+    asked_by("di"),
+    "ann",
+    db => record_takeover(edit db, "di", "ann", Moment.epoch() + 1h),
+  )
+
+  var taken = asked_by("di")
+  record_takeover(edit taken, "cy", "ann")
+  expect not allows(taken, "ann", db => record_takeover(edit db, "di", "ann"))
+  expect not allows(taken, "ann", db => set_guest(edit db, "flo", flo))
+  expect not allows(taken, "bo", db => db.save_game("club", "next", seating(["flo", "bo", "cy"])))
+}
+
+fn settled(ids: [Str]) -> Game {
+  Game {
+    ..seating(ids),
+    confirmer_id: "cy",
+    objections: [Objection { author_id: "cy", reason: "I won" }],
+  }
+}
+
+test "a takeover is the only way that a confirmed game's seat changes hands, and changes no more" {
+  (before, handed) = (asked_by("di", settled(["flo", "bo", "cy"])), settled(["di", "bo", "cy"]))
+  expect not may_save(before, each("ann", "bo", "di"), handed)
+
+  game = each(
+    handed,
+    settled(["ann", "bo", "cy"]),
+    settled(["bo", "di", "cy"]),
+    settled(["di", "bo", "ed"]),
+    longer(handed),
+    Game { ..handed, objections: handed.objections.map(it => Objection { ..it, is_marked: true }) },
+    Game { ..handed, strike: Remark { author_id: "ann", reason: "Spite" } },
+  )
+  is_allowed = allows(before, "ann", db => {
+    record_takeover(edit db, "di", "ann")
+    db.save_game("club", "game", game)
+  })
+
+  expect is_allowed == (game == handed)
+  expect not allows(before, "ann", db => {
+    record_takeover(edit db, "di", "ann")
+    db.games.remove(("club", "game"))
+  })
 }
 
 // ## New results

@@ -34,8 +34,11 @@ pub MemberIndexes is store.Indexes<(Text, Text), Private<Member>> {
   fn add_keys(edit self, key: (Text, Text), _member: Private<Member>) { @user.add(key.1) }
 }
 
-// Someone with no account, who can be seated in the club's games.
-pub data Guest { name: Name }
+// Who took a guest over, which host approved it, and when.
+pub data Takeover { member_id: Text, host_id: Text, at: Moment }
+
+// Someone with no account. Their row outlasts a takeover, since ended seasons still seat them.
+pub data Guest { name: Name, takeover: Takeover? = none }
 
 // A member has asked to take over a guest. The row's key says all that there is to say.
 pub data TakeoverRequest {}
@@ -110,6 +113,10 @@ pub spec fn State.saved_club(self, club_id: Str) -> Club? {
 
 pub spec fn State.saved_member(self, club_id: Str, id: Str) -> Member? {
   (try @roster.row((club_id, id))).read(private_rows.read_as(club_id))
+}
+
+pub spec fn State.saved_guest(self, club_id: Str, id: Str) -> Guest? {
+  (try @guests.row((club_id, id))).read(private_rows.read_as(club_id))
 }
 
 pub spec fn State.saved_season(self, club_id: Str, number: Int) -> Season? {
@@ -222,6 +229,18 @@ pub State is saved_state.Stored {
     kept_lapses =
       tx.keeps_rule("a request lapses when its member leaves", rules.requests_lapse(before, after))
     proved require kept_lapses
+
+    kept_takeovers = tx.keeps_rule(
+      "a guest is taken over once, by a member who asked, with another's approval as host",
+      rules.takeovers_are_asked_and_approved(before, after, user_id, tx.now),
+    )
+    proved require kept_takeovers
+
+    kept_handovers = tx.keeps_rule(
+      "a takeover changes nothing in a game but who has the guest's seat",
+      rules.takeovers_only_hand_seats_over(before, after),
+    )
+    proved require kept_handovers
 
     kept_seasons = tx.keeps_rule(
       "only a host sets the cap or ends a season",

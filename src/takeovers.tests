@@ -1,12 +1,16 @@
 import calls { Seen }
 import test_tabs { css }
-import server/scenarios { TestClient }
-import ./friends { Friends, Visit, after_catan, seen_as }
-import ./games
+import server/scenarios { TestClient, kill, start }
+import ../share/scoring { parts_per_win }
+import ./friends { Friends, Visit, after_catan, invited, seen_as }
+import ./games { Filter }
 import ./guests
 import ./main { play }
+import ./players
 import ./reporting { Basis }
 import ./roster
+import ./seasons
+import ./standings
 import ./verdicts
 
 with scenarios
@@ -21,6 +25,138 @@ fn Visit.asked_by(self, member: TestClient) -> List<Text> {
 
 fn Visit.seen_by_ed(self, id: Str) -> Seen<Basis> {
   Seen.of(@ed.send(Server.games.one(@club.id, id)).basis)
+}
+
+// The requests that Ed is told of, in the form "Di for Flo, 1 12", with the games and the points.
+fn Visit.requests(self) -> List<Text> {
+  all = @ed.send(Server.takeovers.requests(@club.id))
+  all.map(it => "{it.member_name} for {it.guest_name}, {it.proposal.games} {it.proposal.points}")
+}
+
+fn Visit.proposal(self, member: Str, guest: Str = "Flo") -> Seen<Proposal> {
+  all = @ed.send(Server.takeovers.requests(@club.id))
+  found = all.first_where(it => it.member_name == member and it.guest_name == guest)
+  Seen.of(found?.proposal else panic("there's no such request"))
+}
+
+fn Visit.approve(self, member: Str, guest: Str = "Flo") {
+  @ed.send(Server.takeovers.approve(@club.id, @proposal(member, guest)))
+}
+
+fn Visit.titles(self, member: TestClient, filter: Filter) -> List<Text> {
+  member.send(Server.games.list(@club.id, none, filter, "", 1)).games
+    .map(card => Text(card.report.title))
+}
+
+fn Visit.end_season(self) {
+  @ed.send(
+    Server.seasons.end(@club.id, Seen.of(@ed.send(Server.seasons.outlook(@club.id))), "Next")
+  )
+}
+
+test "the guest Flo joins as Flo, and her games become hers" {
+  play(() => {
+    visit = Visit()
+    club = visit.club
+    azul = club.log("Azul", 30, "Ann (Flo) Bo")
+    club.object("Bo", azul, "I beat Flo")
+    flo = invited(visit.ed, club.id, "Flo")
+    club.confirm("Di", flo.send(Server.reporting.log(club.id, club.report("Hive", 15, "Flo Di"))))
+    expect flo.send(Server.verdicts.confirm(club.id, azul, Seen.of(club.game(azul).basis))) fails e
+      and e.message == "Only someone who played can confirm a game."
+
+    visit.ask(flo)
+    expect club.points() == "Ann 4, Flo 1, Di -1, Bo -4, Cy -12, (Flo) 12"
+    expect visit.requests() == ["Flo for Flo, 1 12"]
+    visit.approve("Flo")
+    first = flo.send(Server.standings.of_season(club.id, none)).rows[0]
+    expect (first.name, first.rank, first.tally.points, first.best?.title)
+      == ("Flo", 1, 13, "Catan")
+    expect first.tally.win_parts == 2 * parts_per_win
+      and 4 * first.tally.expected_parts == 3 * parts_per_win
+    rivals = flo.send(Server.players.profile(club.id, first.id, none)).record?.rivalries else []
+    expect rivals.map(it => "{it.name} {it.points}") == ["Ann 4", "Bo 4", "Cy 4", "Di 1"]
+    expect visit.titles(flo, :new) == ["Catan"]
+    expect club.game(azul).objections.map(it => (copy it.author, it.is_marked)) == [("Bo", false)]
+
+    flo.send(
+      Server.verdicts.object(
+        club.id,
+        visit.catan,
+        Seen.of(club.game(visit.catan).basis),
+        "It was shorter",
+      )
+    )
+    flo.send(Server.verdicts.confirm(club.id, azul, Seen.of(club.game(azul).basis)))
+    kill()
+    start([])
+    expect club.points() == "Flo 13, Ann 8, Di -1, Bo -8, Cy -12"
+  })
+}
+
+test "only another host approves, and only while no game seats both" {
+  play(() => {
+    visit = Visit()
+    Visit { club, ed, flo: _, catan: _ } = copy visit
+    for member in [copy club.di, copy ed] { visit.ask(member) }
+    for (caller, asker) in [
+      (copy ed, "Ed"),
+      (copy club.bo, "Ed"),
+      (copy club.bo, "Di"),
+      (copy club.di, "Di"),
+    ] {
+      expect caller.send(Server.takeovers.approve(club.id, visit.proposal(asker))) fails e
+        and e.kind is :forbidden
+      expect caller.send(Server.takeovers.decline(club.id, visit.proposal(asker))) fails e
+        and e.kind is :forbidden
+    }
+
+    expect club.di.send(Server.takeovers.requests(club.id)).is_empty()
+    go = club.log("Go", 15, "Ann Di (Flo)")
+    expect visit.approve("Di") fails e and e.message.starts_with("Go seats both Di and")
+    club.ann.send(Server.reporting.withdraw(club.id, go, Seen.of(club.game(go).basis)))
+    visit.approve("Di")
+    expect club.points() == "Di 12, Ann 4, Bo -4, Cy -12" and visit.requests().is_empty()
+    expect visit.ask(ed) fails e and e.message == "The guest Flo has been taken over by Di."
+  })
+}
+
+test "a member may take over two guests, unless they sat together" {
+  play(() => {
+    visit = Visit()
+    Visit { club, ed, flo: _, catan: _ } = copy visit
+    (gus, hal) = (club.add_guest("Gus"), club.add_guest("Hal"))
+    _ = club.play("Azul", 30, "(Gus) (Flo) Bo Cy")
+    for id in [copy visit.flo, gus, hal] { club.di.send(Server.takeovers.ask(club.id, id)) }
+    expect visit.requests() == ["Di for Flo, 2 14", "Di for Gus, 1 6", "Di for Hal, 0 0"]
+    for guest in ["Flo", "Hal"] { visit.approve("Di", guest) }
+    expect visit.approve("Di", "Gus") fails e
+      and e.message.starts_with("Azul seats both Di and the guest Gus")
+
+    club.di.send(Server.roster.leave(club.id))
+    club.di.send(Server.roster.join(club.id, ed.send(Server.roster.invite_code(club.id)), "Di"))
+    expect club.points() == "Di 14, Ann 4, Bo -6, Cy -18, (Gus) 6" and visit.requests().is_empty()
+  })
+}
+
+test "an ended season keeps its guest" {
+  play(() => {
+    visit = Visit()
+    club = visit.club
+    visit.end_season()
+    final = club.di.send(Server.standings.of_season(club.id, 1))
+    _ = club.play("Azul", 30, "(Flo) Ann Bo")
+
+    // Cy sat with Flo, but only in the season that has ended.
+    for member in [copy club.cy, copy club.di] { visit.ask(member) }
+    visit.approve("Di")
+    kill()
+    start([])
+    expect club.points() == "Di 4, Ann 0, Bo -4" and club.points(season: 1) == after_catan
+    expect club.di.send(Server.standings.of_season(club.id, 1)) == final
+    expect club.di.send(Server.seasons.list(club.id))[1].champions == ["Ann"]
+    expect club.game(visit.catan).finishers[0].is_guest
+  })
 }
 
 test "nobody asks for a guest whom they've sat with, even in a game that doesn't count" {
