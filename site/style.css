@@ -67,7 +67,10 @@ form > p { margin: 0 }
 .champions h3 { font-size: 1.2rem }
 .season-picker { width: auto }
 .search { flex: 0 1 16rem }
-.members li, .guests li { gap: .75rem; align-items: center }
+.members li { gap: .75rem; align-items: center }
+:is(.guests, .requests) li { flex-wrap: wrap; gap: .5rem .75rem; align-items: center }
+:is(.guests, .requests) li > div { flex: 1 1 7rem; overflow-wrap: anywhere }
+:is(.guests, .requests) small { white-space: normal }
 .report { width: 100%; max-width: 36rem; margin-inline: auto }
 .two-fields { display: grid; grid-template-columns: 1fr 1fr; gap: 1rem }
 .one-field { display: grid; grid-template-columns: 1fr auto; gap: .5rem }

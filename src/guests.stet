@@ -8,16 +8,23 @@ import ./access { Viewer }
 import ./roster
 import ./state { Guest, State }
 
-// `is_asked_for` says whether the user has asked to take them over.
-pub data GuestView { key id: Text, name: Name, is_asked_for: Bool }
+pub data TakeoverNote { member_name: Text, host_name: Text, at: Moment }
 
-// This is in the order of their names.
+// `is_asked_for` says whether the user has asked to take them over.
+pub data GuestView { key id: Text, name: Name, is_asked_for: Bool, takeover: TakeoverNote? }
+
+// This includes those who have been taken over, and is in the order of their names.
 export query list(user: User, db: State, club_id: Text) -> List<GuestView> {
   viewer = access.member(db, user.id, club_id)
   guests = access.guests(db, viewer).map((id, guest) => GuestView {
     id,
     name: guest.name,
     is_asked_for: access.has_asked(db, viewer, viewer.id, id),
+    takeover: guest.takeover.map(it => TakeoverNote {
+      member_name: access.person(db, viewer, it.member_id).name,
+      host_name: access.person(db, viewer, it.host_id).name,
+      at: it.at,
+    }),
   })
 
   guests.sorted_by(guest => unicode.name_key(guest.name))

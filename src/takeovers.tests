@@ -1,13 +1,13 @@
 import calls { Seen }
 import test_tabs { css }
-import server/scenarios { TestClient, kill, start }
+import server/scenarios { TestClient, kill, start, wait }
 import ../share/scoring { parts_per_win }
 import ./friends { Friends, Visit, after_catan, invited, seen_as }
 import ./games { Filter }
 import ./guests
 import ./main { play }
 import ./players
-import ./reporting { Basis }
+import ./reporting { Basis, fill_in, preview }
 import ./roster
 import ./seasons
 import ./standings
@@ -205,5 +205,94 @@ test "a member asks for a guest and withdraws the request, and no points move" w
     expect visit.club.points() == after_catan
     tab.click("Withdraw your request for Flo (guest)")
     expect tab.texts(css(".guests small")) == ["Guest"] and visit.asked_by(visit.club.di).is_empty()
+  })
+}
+
+test "a host is told of a request, is warned, and approves, and everyone sees the record"
+    with test_tabs {
+  play(() => {
+    visit = Visit()
+    Visit { club, ed, flo: _, catan: _ } = copy visit
+    for member in [copy club.di, copy ed] { visit.ask(member) }
+    expect not club.open("Bo").screen().contains("take over")
+    tab = ed.open_tab("/clubs/{club.id}")
+    expect tab.texts(css(".requests li")) == [
+      "Di asks to take over Flo (guest) 1 counted game and +12 points this season Approve Decline",
+      "Ed asks to take over Flo (guest) 1 counted game and +12 points this season For another host",
+    ]
+
+    tab.click("Approve Di for Flo (guest)")
+    expect tab.has_text(css("dialog"), "This is final") and club.points() == after_catan
+    tab.click("Approve for good")
+    expect tab.is_visible("Di leads by 8 points") and not tab.screen().contains("Flo")
+
+    bo = club.open("Bo", "/members")
+    expect bo.texts(css(".guests li"))
+      == ["F Flo Guest · Taken over by Di, approved by Ed on Mar 1, 2027."]
+    bo.click("Log a game")
+    bo.type("Find or add a guest", "Fl")
+    expect not bo.screen().contains("Flo")
+  })
+}
+
+test "approval is stopped once if the guest's record has changed under the host's eyes"
+    with test_tabs {
+  play(() => {
+    visit = Visit()
+    visit.ask(visit.club.di)
+    (seen, tab) = (visit.proposal("Di"), visit.ed.open_tab("/clubs/{visit.club.id}"))
+    tab.click("Approve Di for Flo (guest)")
+    _ = visit.club.play("Azul", 30, "(Flo) Ann Bo")
+    expect visit.ed.send(Server.takeovers.approve(visit.club.id, seen)) fails e
+      and e.code == "changed_elsewhere"
+    wait(2s)
+    tab.click("Approve for good")
+    expect tab.screen().contains("has changed since") and visit.requests() == ["Di for Flo, 2 16"]
+    for label in ["Approve Di for Flo (guest)", "Approve for good"] { tab.click(label) }
+    expect visit.club.points() == "Di 16, Ann 4, Bo -8, Cy -12"
+  })
+}
+
+test "requests are paged, and one that's declined moves nothing and may be made again"
+    with test_tabs {
+  play(() => {
+    visit = Visit()
+    club = visit.club
+    for number in 1..=4 {
+      club.bo.send(Server.takeovers.ask(club.id, club.add_guest("G{number}")))
+    }
+
+    visit.ask(club.di)
+    (seen, tab) = (visit.proposal("Di"), visit.ed.open_tab("/clubs/{club.id}"))
+    for label in ["Next page", "Decline Di for Flo (guest)"] { tab.click(label) }
+    expect tab.count(css(".requests li")) == 4 and not tab.is_visible("Next page")
+    expect visit.ed.send(Server.takeovers.approve(club.id, seen)) fails e and e.kind is :not_found
+    expect club.points() == after_catan
+    visit.ask(club.di)
+  })
+}
+
+test "a form that still has the guest is refused by the member's name, and can be put right"
+    with test_tabs {
+  set_time_limit(2m)
+  play(() => {
+    visit = Visit()
+    tab = visit.club.open("Bo", "/log")
+    fill_in(tab, "60", ["Flo (guest)", "Ann", "Bo", "Cy"])
+    tab.type("Game", "Catan")
+    visit.ask(visit.club.di)
+    visit.approve("Di")
+    wait(2s)
+    tab.click("Log this game")
+    expect tab.is_visible("The guest Flo has been taken over by Di.")
+    expect tab.value("Game") == "Catan"
+      and preview(tab) == "1 Flo (guest) +12 2 Ann +4 3 Bo −4 4 Cy −12"
+
+    for label in ["Remove Flo (guest)", "Add Di"] { tab.click(label) }
+    tab.focus("Move Di")
+    for key in ["space", "up", "up", "up", "space"] { tab.press(key) }
+    tab.click("Log this game")
+    expect tab.texts(css(".finishers li")) == ["1 Di +12", "2 Ann +4", "3 Bo −4", "4 Cy −12"]
+    expect tab.screen().contains("Was it logged twice?")
   })
 }

@@ -1,6 +1,7 @@
 // The guests on the Members screen.
 import avatar { Avatar }
 import editing { Draft }
+import locale
 import widgets/dialog
 import ../../src/clubs { ClubSummary }
 import ../../src/guests { GuestView }
@@ -36,6 +37,9 @@ view GuestRow(club: ClubSummary, guest: GuestView) {
       {guest.name}
       <small>
         "Guest"
+        if guest.takeover is some(takeover) {
+          " · Taken over by {takeover.member_name}, approved by {takeover.host_name} on {locale.moment_date(takeover.at)}."
+        }
         if guest.is_asked_for { " · You've asked to take them over. A host has to approve." }
       </small>
     </div>
@@ -47,7 +51,7 @@ view GuestRow(club: ClubSummary, guest: GuestView) {
       >
         "Withdraw"
       </button>
-    } else {
+    } else if guest.takeover is none {
       <button
         class="small"
         aria-label="Ask to take over {@label}"

@@ -142,7 +142,7 @@ view ReportFields(club_id: Str, edit report: Draft<Report>) {
     >
       <GuestPicker
         club_id={club_id}
-        guests={club_guests}
+        guests={club_guests.filter(guest => guest.takeover is none)}
         seats={@seats}
         on.seat={seat_guest(value)}
       />

@@ -1,19 +1,25 @@
-// A club's first screen: who leads, the full table, and the games that are waiting for this member.
+// A club's first screen: who leads, the full table, and what's waiting for this member.
 import ../../src/games
 import ../../src/standings
+import ../../src/takeovers
 import ./club_layout { ClubLayout }
 import ./game_card { GameCards }
 import ./podium { Podium }
 import ./race_chart { RaceChart }
 import ./season_picker { SeasonPicker }
 import ./standings_table { StandingsTable }
+import ./takeover_requests { TakeoverRequests }
 
 view StandingsScreen(club_id: Text, edit season: Int? = none) at "/clubs/{club_id}" in ClubLayout {
   live shown = await Server.standings.of_season(club_id, @season)
   live to_do = await Server.games.to_do(club_id)
+  live requests = await Server.takeovers.requests(club_id)
 
   <title>"{@shown.season_name} standings"</title>
   <Podium season={@shown}/>
+  if @shown.is_open and not @requests.is_empty() {
+    <TakeoverRequests club_id={club_id} requests={@requests}/>
+  }
   if @shown.is_open and not @to_do.games.is_empty() {
     <section>
       <h2>"Waiting for you"</h2>
