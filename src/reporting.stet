@@ -38,6 +38,14 @@ export mutation correct(
 ) -> Report {
   viewer = access.member(db, tx.user_id, club_id)
   saved = access.game_to_change(db, viewer, id, :correct)
+
+  // A takeover changes the saved report too, and `over` would refuse that without saying who did.
+  for seat in change.stand_in().now.seats {
+    if access.is_guest(db, viewer, seat.player_id) {
+      _ = access.free_guest(db, viewer, seat.player_id)
+    }
+  }
+
   report = change.over(saved.report)
 
   // Saving the form as it was mustn't mark anyone's objection.

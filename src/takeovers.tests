@@ -1,4 +1,5 @@
-import calls { Seen }
+import calls { Edit, Seen }
+import tasks
 import test_tabs { css }
 import server/scenarios { TestClient, kill, start, wait }
 import ../share/scoring { parts_per_win }
@@ -190,6 +191,42 @@ test "a request lapses if its member leaves or is removed, and other people's do
 
     club.di.send(Server.roster.join(club.id, ed.send(Server.roster.invite_code(club.id)), "Di"))
     expect visit.asked_by(club.di).is_empty() and visit.asked_by(ed) == ["Flo"]
+  })
+}
+
+test "a correction that still has the guest is refused by the member's name" {
+  play(() => {
+    visit = Visit()
+    club = visit.club
+    (with_flo, without) = (club.log("Azul", 30, "Ann (Flo) Bo"), club.log("Go", 30, "Ann Bo"))
+    opened = [club.game(with_flo), club.game(without)]
+    visit.ask(club.di)
+    visit.approve("Di")
+    for card in opened {
+      change = Edit.of(card.report, club.report("Azul", 45, "Ann (Flo) Bo"))
+      expect club.ann.send(Server.reporting.correct(club.id, card.id, change)) fails e
+        and e.message == "The guest Flo has been taken over by Di."
+    }
+  })
+}
+
+test "of two approvals and a game that seats both people, just one gets through" {
+  play(() => {
+    visit = Visit()
+    club = visit.club
+    visit.ed.send(Server.roster.set_host(club.id, seen_as(club.person("Bo")), true))
+    for member in [copy club.di, copy visit.ed] { visit.ask(member) }
+    attempts = [
+      visit.ed.new_call(Server.takeovers.approve(club.id, visit.proposal("Di"))),
+      club.bo.new_call(Server.takeovers.approve(club.id, visit.proposal("Ed"))),
+      club.ann.new_call(Server.reporting.log(club.id, club.report("Go", 15, "Ann Di Ed (Flo)"))),
+    ]
+
+    statuses = simulate(only: [], () => tasks.map_index(3, i => attempts[i].send().status()))
+    outcome = (statuses, club.points(), visit.requests().size)
+    expect outcome == ([200, 404, 400], "Di 12, Ann 4, Bo -4, Cy -12", 0)
+      or outcome == ([404, 200, 400], "Ed 12, Ann 4, Bo -4, Cy -12", 0)
+      or outcome == ([400, 400, 200], after_catan, 2)
   })
 }
 
