@@ -3,16 +3,19 @@ import server/access_test { Customer }
 import server/request_search
 import server/scenarios { TestClient, anonymous, checkpoint }
 import server/two_worlds
+import ../share/scoring { Seat }
 import ./account { joined, mailed_code }
 import ./clubs
 import ./friends { Friends, invited, named, report_in, seen_as }
 import ./games
+import ./guests
 import ./main { play }
 import ./new_results
 import ./reporting { Basis }
 import ./reset
 import ./roster { Person }
 import ./seasons { Settings }
+import ./takeovers
 import ./verdicts
 
 // This finds each export by itself, and fails if one club can see or change what's another's.
@@ -85,6 +88,7 @@ fn set_up_small_club(name: Str) -> Customer {
   set_up_games(name, id, host, player, report_in(host, id, "Azul", 30, "{name} player-{name}"))
   for_three = report_in(host, id, "Nim", 30, "{name} player-{name} spare-{name}")
   set_up_new_result(id, host, player, spare, for_three)
+  set_up_guests(name, id, host, spare, report_in(host, id, "Go", 30, "{name} player-{name}"))
   host.send(Server.roster.set_host(id, seen_as(named(host, id, "spare-{name}")), true))
   host.send(Server.roster.remove(id, seen_as(named(host, id, "spare-{name}"))))
   _ = host.send(Server.clubs.rename(id, Edit.of("{name}'s club", "Pawns")))
@@ -94,10 +98,11 @@ fn set_up_small_club(name: Str) -> Customer {
 
 // What a player may use follows `except`, so that a route that's added later has to refuse them.
 const only_for_hosts = """
-  /_calls/clubs/* /_calls/roster/* /_calls/seasons/*
+  /_calls/clubs/* /_calls/roster/* /_calls/seasons/* /_calls/guests/* /_calls/takeovers/*
   except /_calls/clubs/mine /_calls/clubs/one /_calls/clubs/start /_calls/roster/list
   /_calls/roster/invitation /_calls/roster/join /_calls/roster/rename /_calls/roster/leave
-  /_calls/seasons/list /_calls/seasons/outlook
+  /_calls/seasons/list /_calls/seasons/outlook /_calls/guests/list /_calls/guests/add
+  /_calls/takeovers/requests /_calls/takeovers/ask /_calls/takeovers/withdraw
   """
 
 // This is called for each of two clubs, on one server.
@@ -123,6 +128,7 @@ fn set_up_club(name: Str) -> Customer {
   set_up_seasons(name, id, host)
   set_up_games(name, id, host, player, report)
   set_up_new_result(id, host, player, spare, for_three)
+  set_up_guests(name, id, host, spare, report)
   as_host = seen_as(Person { ..quitter, role: :host })
   Customer {
     people: [copy host, player, spare],
@@ -173,4 +179,28 @@ fn set_up_new_result(
   id = reporter.send(Server.reporting.log(club_id, report))
   confirmer.send(Server.verdicts.confirm(club_id, id, Seen.of(Basis { report })))
   host.send(Server.new_results.mark_seen(club_id, Seen.of([id])))
+}
+
+// The asker isn't in the report. They take over one guest, and are left waiting for another.
+fn set_up_guests(
+  name: Str,
+  club_id: Str,
+  host: TestClient,
+  asker: TestClient,
+  take report: reporting.Report,
+) {
+  (flo, gus) = (
+    host.send(Server.guests.add(club_id, "{name}'s Flo")),
+    host.send(Server.guests.add(club_id, "Gus")),
+  )
+  _ = host.send(Server.guests.rename(club_id, gus, Edit.of("Gus", "{name}'s Gus")))
+  report.seats.push(Seat { player_id: flo, place: 3 })
+  _ = host.send(Server.reporting.log(club_id, report))
+  for id in [copy flo, copy gus] { asker.send(Server.takeovers.ask(club_id, id)) }
+  requests = host.send(Server.takeovers.requests(club_id))
+  host.send(Server.takeovers.approve(club_id, Seen.of(requests[0].proposal)))
+  host.send(Server.takeovers.decline(club_id, Seen.of(requests[1].proposal)))
+  asker.send(Server.takeovers.ask(club_id, gus))
+  asker.send(Server.takeovers.withdraw(club_id, gus))
+  asker.send(Server.takeovers.ask(club_id, gus))
 }
