@@ -1,13 +1,13 @@
 #!/usr/bin/env python3
-"""Has one member crowd a club with games, and checks that the built server still answers every
-query promptly and briefly. It finds the queries in src/, so a new one is covered too."""
+"""Has one member crowd a club with games and guests, and checks that the built server still answers
+every query promptly and briefly. It finds the queries in src/, so a new one is covered too."""
 import itertools
 import json
 import time
 
 from harness import Player, exports, server
 
-GAMES = 3000
+GAMES, GUESTS = 3000, 100
 
 # This is over ten times what a query needs if its work only grows in step with the club.
 SECONDS = 3
@@ -15,19 +15,21 @@ SECONDS = 3
 MAX_REPLY_CHARACTERS = 100_000
 
 
-def start_club(ann, guests):
+def start_club(ann, players):
     club_id = ann.call("clubs/start", name="Crowd")
     code = ann.call("roster/invite_code", club_id=club_id)
-    for guest in guests:
-        guest.call("roster/join", club_id=club_id, code=code, name=guest.name)
+    for player in players:
+        player.call("roster/join", club_id=club_id, code=code, name=player.name)
     return club_id
 
 
-def log_games(reporter, club_id):
-    """They're all on one day and wait for the same two, and their titles are slow to compare."""
-    members = reporter.call("roster/list", club_id=club_id)
-    seats = [{"player_id": it["id"], "place": at + 1} for at, it in enumerate(members)]
+def log_games(reporter, club_id, guest_ids):
+    """They're all on one day and wait for the same two, and their titles are slow to compare. The
+    first guest wins them all, and the others take turns to come last."""
+    member_ids = [it["id"] for it in reporter.call("roster/list", club_id=club_id)]
     for number in range(GAMES):
+        order = [guest_ids[0], *member_ids, guest_ids[1 + number % (GUESTS - 1)]]
+        seats = [{"player_id": it, "place": at + 1} for at, it in enumerate(order)]
         title = f"{'É' * 55} {number}"
         report = {"title": title, "played_on": "2020-01-01", "minutes": 30, "seats": seats}
         yield reporter.call("reporting/log", club_id=club_id, report=report), report
@@ -56,12 +58,33 @@ def check_queries(host, club_id, game_id):
             assert size < MAX_REPLY_CHARACTERS or query == "players/profile", f"{query} sent {size}"
 
 
+def take_over(host, club_id, guest_ids):
+    """Di joins and asks for every guest, and gets the one who sat in every game."""
+    di = Player("di").joined()
+    code = host.call("roster/invite_code", club_id=club_id)
+    di.call("roster/join", club_id=club_id, code=code, name="di")
+    for guest_id in guest_ids:
+        di.call("takeovers/ask", club_id=club_id, guest_id=guest_id)
+    proposal = host.call("takeovers/requests", club_id=club_id)[0]["proposal"]
+    assert (proposal["games"], proposal["points"]) == (GAMES, 8 * GAMES)
+
+    started = time.monotonic()
+    host.call("takeovers/approve", club_id=club_id, seen=proposal)
+    taken = time.monotonic() - started
+    assert taken < SECONDS, f"the takeover took {taken:.1f} s"
+    first = host.call("standings/of_season", club_id=club_id)["rows"][0]
+    assert (first["name"], first["tally"]["points"]) == ("di", 8 * GAMES)
+    assert di.call("games/to_do", club_id=club_id)["new_result_count"] == GAMES
+
+
 def main():
-    assert len(list(exports("query"))) >= 14
+    assert len(list(exports("query"))) >= 16
     with server():
         ann, bo, cy = [Player(name).joined() for name in ("ann", "bo", "cy")]
         club_id = start_club(ann, [bo, cy])
-        games = list(log_games(bo, club_id))
+        names = [f"{'É' * 35} {number}" for number in range(GUESTS)]
+        guest_ids = [bo.call("guests/add", club_id=club_id, name=name) for name in names]
+        games = list(log_games(bo, club_id, guest_ids))
         first_id, _ = games[0]
         check_queries(ann, club_id, first_id)
 
@@ -72,6 +95,9 @@ def main():
         assert ann.call("games/to_do", club_id=club_id)["new_result_count"] == GAMES
         ann.call("new_results/mark_seen", club_id=club_id, ids=[it for it, _ in games[1:]])
         assert ann.call("games/to_do", club_id=club_id)["new_result_count"] == 1
+        check_queries(ann, club_id, first_id)
+
+        take_over(ann, club_id, guest_ids)
         check_queries(ann, club_id, first_id)
 
         outlook = ann.call("seasons/outlook", club_id=club_id)

@@ -1,5 +1,6 @@
 #!/usr/bin/env python3
-"""Starts the built server on data from before objections or results could be marked.
+"""Starts the built server on data from before objections or results could be marked, and from
+before there were guests.
 
 The open season has two games, which Ann logged. Catan is waiting, and Bo has objected to it. Azul
 seats Ann, Bo and Di. Bo has confirmed it, and Di has objected."""
@@ -25,6 +26,14 @@ def main():
         change = {"was": catan["report"], "now": {**catan["report"], "minutes": 75}}
         ann.call("reporting/correct", club_id=club_id, id=catan["id"], change=change)
         assert [it["is_marked"] for it in objections(ann, club_id)["Catan"]] == [True]
+
+        assert ann.call("guests/list", club_id=club_id) == []
+        guest_id = ann.call("guests/add", club_id=club_id, name="Zed")
+        bo.call("takeovers/ask", club_id=club_id, guest_id=guest_id)
+        host = Player("ed").signed_in()
+        [request] = host.call("takeovers/requests", club_id=club_id)
+        host.call("takeovers/approve", club_id=club_id, seen=request["proposal"])
+        assert di.call("guests/list", club_id=club_id)[0]["takeover"]["member_name"] == "bo"
 
 
 main()

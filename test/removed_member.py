@@ -12,13 +12,15 @@ def arguments_known_to_di(ed, club_id, code):
     seats = [{"player_id": ed_id, "place": 1}, {"player_id": di_id, "place": 2}]
     report = {"title": "Azul", "played_on": "2020-01-01", "minutes": 30, "seats": seats}
     game_id = ed.call("reporting/log", club_id=club_id, report=report)
+    guest_id = ed.call("guests/add", club_id=club_id, name="Flo")
     settings = {"name": "Season 1", "cap": 8}
     return {
         "club_id": [club_id],
         "code": [code, "", None],
         "name": ["di", "Diana", {"was": "di", "now": "Diana"}],
         "next_name": ["Next"],
-        "id": [game_id, di_id],
+        "id": [game_id, di_id, guest_id],
+        "guest_id": [guest_id],
         "ids": [[], [game_id]],
         "number": [1],
         "is_host": [False, True],
@@ -29,13 +31,14 @@ def arguments_known_to_di(ed, club_id, code):
             {"report": report},
             {"id": di_id, "role": "former"},
             ed.call("seasons/outlook", club_id=club_id),
+            {"member_id": di_id, "guest_id": guest_id, "season": 1, "games": 0, "points": 0},
         ],
     }
 
 
 def main():
     mutations = [it for it in exports("mutation") if "club_id" in it[1]]
-    assert len(mutations) >= 17
+    assert len(mutations) >= 23
     with server():
         ed, di = Player("ed").joined(), Player("di").joined()
         club_id = ed.call("clubs/start", name="Meeples")
