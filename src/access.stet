@@ -133,6 +133,10 @@ pub fn guest(db: State, viewer: Viewer, id: Str) -> Guest {
 
 // Returns the guest, unless they've been taken over.
 pub fn free_guest(db: State, viewer: Viewer, id: Str) -> Guest {
+  claim if succeeds {
+    db.saved_guest(viewer.club_id(), id) == result and result.takeover is none
+  }
+
   found = guest(db, viewer, id)
   if found.takeover is some(takeover) {
     member = person(db, viewer, takeover.member_id)
@@ -161,6 +165,13 @@ pub fn requests(db: State, viewer: Viewer) -> List<(Text, Text)> {
 pub fn Viewer.may_decide_for(self, member_id: Str) -> Bool { @is_host() and member_id != @id }
 
 pub fn check_may_decide(db: State, viewer: Viewer, member_id: Str, guest_id: Str) {
+  claim if succeeds {
+    viewer.is_host()
+      and viewer.id != member_id
+      and db.has_member(viewer.club_id(), member_id)
+      and db.takeover_requests.row((viewer.club_id(), member_id, guest_id)) is not none
+  }
+
   if not viewer.may_decide_for(member_id) {
     fail calls.forbidden("Only a host other than the asker can answer a request.")
   }

@@ -21,8 +21,24 @@ pub fn Report.seats_each_once(self) -> Bool {
   @seats.all(seat => @seats.count(other => other.player_id == seat.player_id) == 1)
 }
 
+// This differs from the earlier report in nothing but who has the guest's seat.
+pub spec fn Report.is_handed_over(self, earlier: Report, guest_id: Str, member_id: Str) -> Bool {
+  @title == earlier.title
+    and @played_on == earlier.played_on
+    and @minutes == earlier.minutes
+    and @seats.size == earlier.seats.size
+    and every at, seat in earlier.seats {
+      @seats[at].place == seat.place
+        and @seats[at].player_id
+          == if seat.player_id == guest_id { member_id } else { seat.player_id }
+    }
+}
+
 // The same result, with the member in the guest's seat.
 pub fn Report.handed_over(self, guest_id: Str, member_id: Str) -> Report {
+  claim result.is_handed_over(self, guest_id, member_id)
+  claim if @seats_each_once() and not @is_seated(member_id) { result.seats_each_once() }
+
   seats = @seats.map(seat => if seat.player_id == guest_id {
     Seat { ..seat, player_id: member_id }
   } else {
@@ -74,6 +90,15 @@ pub fn Game.was_settled_without(self, player_id: Str) -> Bool {
     and @reporter_id != player_id
     and @confirmer_id is some(confirmer_id)
     and confirmer_id != player_id
+}
+
+pub spec fn Game.is_handed_over(self, earlier: Game, guest_id: Str, member_id: Str) -> Bool {
+  @report.is_handed_over(earlier.report, guest_id, member_id)
+    and @season == earlier.season
+    and @reporter_id == earlier.reporter_id
+    and @confirmer_id == earlier.confirmer_id
+    and @objections == earlier.objections
+    and @strike == earlier.strike
 }
 
 // Striking a game out settles any dispute about it.

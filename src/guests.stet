@@ -58,10 +58,8 @@ export mutation rename(
 
 // A member's name only has to differ from other members', but a guest's has to from everyone's.
 fn check_name_is_free(db: State, viewer: Viewer, id: Str, name: Str) {
-  var others = access.roster(db, viewer).map((_, member) => Text(member.name))
+  for _, member in access.roster(db, viewer) { roster.check_differs(name, member.name) }
   for other_id, other in access.guests(db, viewer) {
-    if other_id != id { others.push(other.name) }
+    if other_id != id { roster.check_differs(name, other.name) }
   }
-
-  roster.check_differs(name, others)
 }

@@ -17,6 +17,8 @@ pub data Ledger {
 // The ledger has that season as it's saved, each of its games once, and nothing else. It knows just
 // who the club's guests are.
 pub spec fn Ledger.is_from(self, db: State, club_id: Str, season: Int?) -> Bool {
+  opaque
+
   (season == @number or (season is none and db.saved_club(club_id)?.open_season == @number))
     and db.saved_season(club_id, @number) == @season
     and (every id: Text { @is_guest(id) == db.has_guest(club_id, id) })

@@ -10,6 +10,7 @@ import ./roster { Membership }
 import ./seasons { Outlook }
 import ./standings
 import ./state { State }
+import ./takeovers { Proposal }
 import ./verdicts
 
 pub fn confirm(edit db: State, edit tx: Tx, club_id: Text, id: Text, seen: Seen<Basis>) {
@@ -103,4 +104,48 @@ pub fn set_host(edit db: State, edit tx: Tx, club_id: Text, seen: Seen<Membershi
   }
 
   roster.set_host(edit db, edit tx, club_id, seen, is_host)
+}
+
+// Asking moves nothing.
+pub fn ask(edit db: State, edit tx: Tx, club_id: Text, guest_id: Text) {
+  claim identical(db.games, (old db).games) and identical(db.guests, (old db).guests)
+  claim if succeeds {
+    every id: Text {
+      not (db.is_seated_now(club_id, id, guest_id) and db.is_seated_now(club_id, id, tx.user_id))
+    }
+  }
+
+  takeovers.ask(edit db, edit tx, club_id, guest_id)
+}
+
+pub fn approve(edit db: State, edit tx: Tx, club_id: Text, seen: Seen<Proposal>) {
+  spec guest_id = seen.value.guest_id
+  spec member_id = seen.value.member_id
+
+  // The host saw the guest's counted games and points as they are.
+  claim if succeeds { seen.value.is_from(old db, club_id) }
+
+  // Each of the guest's games in the open season is handed over, and none of them had the member.
+  // Every other game is as it was.
+  claim if succeeds {
+    every id: Text {
+      if (old db).is_seated_now(club_id, id, guest_id) {
+        (old db).saved_game(club_id, id) is some(was)
+          and not was.report.is_seated(member_id)
+          and db.saved_game(club_id, id) is some(now)
+          and now.is_handed_over(was, guest_id, member_id)
+      } else {
+        db.games.row((club_id, id)) == (old db).games.row((club_id, id))
+      }
+    }
+  }
+
+  claim identical(db.seasons, (old db).seasons)
+  claim if succeeds {
+    db.saved_guest(club_id, guest_id)?.takeover?.member_id == member_id and every asker_id: Text {
+      db.takeover_requests.row((club_id, asker_id, guest_id)) is none
+    }
+  }
+
+  takeovers.approve(edit db, edit tx, club_id, seen)
 }

@@ -37,30 +37,59 @@ export mutation correct(
   change: Edit<Report>,
 ) -> Report {
   viewer = access.member(db, tx.user_id, club_id)
-  saved = access.game_to_change(db, viewer, id, :correct)
-
-  // A takeover changes the saved report too, and `over` would refuse that without saying who did.
-  for seat in change.stand_in().now.seats {
-    if access.is_guest(db, viewer, seat.player_id) {
-      _ = access.free_guest(db, viewer, seat.player_id)
-    }
-  }
-
-  report = change.over(saved.report)
+  saved = game_to_correct(db, viewer, id)
+  report = corrected(db, viewer, saved, change, tx.now)
 
   // Saving the form as it was mustn't mark anyone's objection.
+  if report == saved.report { return report }
+
+  objections = saved.objections.map(objection => Objection { ..objection, is_marked: true })
+  db.save_game(club_id, id, Game { ..saved, report, objections })
+
+  // The proofs of the rules about games need this.
+  prove (old db).saved_game(club_id, id) is some(was)
+    and db.saved_game(club_id, id) is some(now)
+    and now.report != was.report
+    and now.season == was.season
+    and now.reporter_id == was.reporter_id
+    and now.confirmer_id is none
+    and now.strike == was.strike
+    and now.objections == was.objections.map(it => Objection { ..it, is_marked: true })
+    and has_fit_players(now.report, db, viewer)
+
+  report
+}
+
+// The claim spares the proofs of the rules from working through the permissions.
+fn game_to_correct(db: State, viewer: Viewer, id: Str) -> Game {
+  claim if succeeds {
+    db.saved_game(viewer.club_id(), id) == result
+      and db.is_open(viewer.club_id(), result.season)
+      and result.reporter_id == viewer.id
+      and result.confirmer_id is none
+  }
+
+  access.game_to_change(db, viewer, id, :correct)
+}
+
+// Returns the form's report. If that has changed, it's checked as a new game's is.
+fn corrected(db: State, viewer: Viewer, saved: Game, change: Edit<Report>, now: Moment) -> Report {
+  claim if succeeds and result != saved.report { has_fit_players(result, db, viewer) }
+
+  // A takeover changes the saved report too, and `over` would refuse that without naming the
+  // member.
+  check_guests(db, viewer, change.stand_in().now)
+  report = change.over(saved.report)
   if report == saved.report { return report }
 
   check_date(
     report.played_on,
     saved.season,
     access.season(db, viewer, saved.season).started_at,
-    tx.now,
+    now,
   )
-  check_table(report, tx.user_id)
+  check_table(report, viewer.id)
   check_players(db, viewer, report, saved.report)
-  objections = saved.objections.map(objection => Objection { ..objection, is_marked: true })
-  db.save_game(club_id, id, Game { ..saved, report, objections })
   report
 }
 
@@ -82,22 +111,23 @@ fn check_table(report: Report, reporter_id: Str) {
   }
 }
 
+// Each player is a member or a guest who hasn't been taken over, and a second one isn't a guest.
+spec fn has_fit_players(report: Report, db: State, reporter: Viewer) -> Bool {
+  club_id = reporter.club_id()
+  (every seat in report.seats {
+    db.roster.row((club_id, seat.player_id)) is not none
+      or (db.saved_guest(club_id, seat.player_id) is some(guest) and guest.takeover is none)
+  })
+    and any seat in report.seats {
+      seat.player_id != reporter.id and not db.has_guest(club_id, seat.player_id)
+    }
+}
+
 // Someone who has left can keep the seat that they had in the `earlier` report, but can't get one.
 fn check_players(db: State, viewer: Viewer, report: Report, earlier: Report?) {
-  claim if succeeds {
-    every seat in report.seats {
-      db.roster.row((viewer.club_id(), seat.player_id)) is not none
-        or (db.saved_guest(viewer.club_id(), seat.player_id) is some(guest)
-          and guest.takeover is none)
-    }
-  }
+  claim if succeeds { has_fit_players(report, db, viewer) }
 
-  claim if succeeds {
-    any seat in report.seats {
-      seat.player_id != viewer.id and not db.has_guest(viewer.club_id(), seat.player_id)
-    }
-  }
-
+  check_guests(db, viewer, report)
   if report.seats.all(
     seat => seat.player_id == viewer.id or access.is_guest(db, viewer, seat.player_id)
   ) {
@@ -105,14 +135,27 @@ fn check_players(db: State, viewer: Viewer, report: Report, earlier: Report?) {
   }
 
   for seat in report.seats {
-    if access.is_guest(db, viewer, seat.player_id) {
-      _ = access.free_guest(db, viewer, seat.player_id)
-      continue
-    }
-
+    if access.is_guest(db, viewer, seat.player_id) { continue }
     player = access.person(db, viewer, seat.player_id)
     if player.role is :former and earlier?.is_seated(seat.player_id) != true {
       fail calls.invalid("{player.name} has left the club.")
+    }
+  }
+}
+
+// A guest who has been taken over can't be seated again.
+fn check_guests(db: State, viewer: Viewer, report: Report) {
+  claim if succeeds {
+    every seat in report.seats {
+      not db.has_guest(viewer.club_id(), seat.player_id)
+        or (db.saved_guest(viewer.club_id(), seat.player_id) is some(guest)
+          and guest.takeover is none)
+    }
+  }
+
+  for seat in report.seats {
+    if access.is_guest(db, viewer, seat.player_id) {
+      _ = access.free_guest(db, viewer, seat.player_id)
     }
   }
 }

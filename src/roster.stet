@@ -73,15 +73,14 @@ export mutation rename(edit db: State, edit tx: Tx, club_id: Text, name: Edit<Na
 
 // A guest's name is free, so that the guest Flo can join as Flo.
 fn check_name_is_free(db: State, viewer: Viewer, name: Str) {
-  var others = access.roster(db, viewer)
-  _ = others.swap_remove(viewer.id)
-  check_differs(name, others.map((_, other) => Text(other.name)))
+  for id, other in access.roster(db, viewer) {
+    if id != viewer.id { check_differs(name, other.name) }
+  }
 }
 
 // With two Sams, nobody could tell whose win they were confirming.
-pub fn check_differs(name: Str, others: [Text]) {
-  key = names.reading_key(name)
-  if others.any(other => names.reading_key(other) == key) {
+pub fn check_differs(name: Str, other: Str) {
+  if names.reading_key(other) == names.reading_key(name) {
     fail calls.invalid("Someone in this club has that name. Try adding an initial.", field: "name")
   }
 }

@@ -1,7 +1,6 @@
 // The tests behind `State.rules` and `State.invariants`. Each compares the State from before a
 // change with the one after it, and `user_id` is whoever made the change.
 import server/private_rows { Private }
-import ../share/scoring { Seat }
 import ./game { Game, Objection, Report }
 import ./state { Role, Season, State, Takeover }
 
@@ -113,36 +112,72 @@ pub fn takeovers_are_asked_and_approved(
   })
 }
 
-// The member who takes this player over in this very change, if anyone does.
-fn taker(before: State, after: State, club_id: Str, player_id: Str) -> Text? {
-  if takeover_of(before, club_id, player_id) is not none { return none }
-  takeover_of(after, club_id, player_id)?.member_id
+// The rules about corrections leave such a change to `takeovers_only_hand_seats_over`.
+fn is_takeover(before: State, after: State) -> Bool {
+  after.guests.total_change(
+    before.guests,
+    row => Int(row.read(private_rows.read_as(row.owner))?.takeover is not none),
+  ) > 0
 }
 
-// The rules about corrections leave such a game to `takeovers_only_hand_seats_over`.
-fn is_in_takeover(before: State, after: State, club_id: Str, was: Private<Game>?) -> Bool {
-  earlier = opened(club_id, was) else return false
-  earlier.report.seats.any(seat => taker(before, after, club_id, seat.player_id) is not none)
+// Who has this player's seats after the change.
+fn successor(before: State, after: State, club_id: Str, player_id: Str) -> Text {
+  if takeover_of(before, club_id, player_id) is not none { return player_id }
+  takeover_of(after, club_id, player_id)?.member_id else player_id
 }
 
 pub fn takeovers_only_hand_seats_over(before: State, after: State) -> Bool {
+  if not is_takeover(before, after) { return true }
   after.games.all_changes(before.games, ((club_id, _), was, now) => {
-    if not is_in_takeover(before, after, club_id, was) { return true }
-    earlier = opened(club_id, was) else return true
-    Game { season, reporter_id, report, confirmer_id, objections, strike } =
-      opened(club_id, now) else return false
-    seats = earlier.report.seats.map(seat => Seat {
-      player_id: taker(before, after, club_id, seat.player_id) else seat.player_id,
-      place: seat.place,
-    })
-
-    report == Report { ..earlier.report, seats }
-      and season == earlier.season
-      and reporter_id == earlier.reporter_id
-      and confirmer_id == earlier.confirmer_id
-      and objections == earlier.objections
-      and strike == earlier.strike
+    earlier = opened(club_id, was) else return false
+    game = opened(club_id, now) else return false
+    has_only_changed_hands(before, after, club_id, earlier, game)
   })
+}
+
+fn has_only_changed_hands(
+  before: State,
+  after: State,
+  club_id: Str,
+  earlier: Game,
+  game: Game,
+) -> Bool {
+  // The proof of the rule goes by this claim, and the test at run time by the code below.
+  claim every guest_id: Text {
+    every member_id: Text {
+      if is_the_only_takeover(before, after, club_id, guest_id, member_id) {
+        result == game.is_handed_over(earlier, guest_id, member_id)
+      }
+    }
+  }
+
+  Game { season, reporter_id, report, confirmer_id, objections, strike } = game
+  Report { title, played_on, minutes, seats } = report
+  season == earlier.season
+    and reporter_id == earlier.reporter_id
+    and confirmer_id == earlier.confirmer_id
+    and objections == earlier.objections
+    and strike == earlier.strike
+    and title == earlier.report.title
+    and played_on == earlier.report.played_on
+    and minutes == earlier.report.minutes
+    and seats.size == earlier.report.seats.size
+    and every at, seat in earlier.report.seats {
+      seats[at].place == seat.place
+        and seats[at].player_id == successor(before, after, club_id, seat.player_id)
+    }
+}
+
+pub spec fn is_the_only_takeover(
+  before: State,
+  after: State,
+  club_id: Str,
+  guest_id: Str,
+  member_id: Str,
+) -> Bool {
+  every id: Text {
+    successor(before, after, club_id, id) == if id == guest_id { member_id } else { id }
+  }
 }
 
 // ## Seasons
@@ -223,10 +258,10 @@ pub fn players_log_games(before: State, after: State, user_id: Str) -> Bool {
 
 // Those who have left still have a row, since a correction may keep them at the table.
 pub fn players_are_from_the_club(before: State, after: State) -> Bool {
+  if is_takeover(before, after) { return true }
   after.games.all_changes(before.games, ((club_id, _), was, now) => {
     game = opened(club_id, now) else return true
     opened(club_id, was)?.report == game.report
-      or is_in_takeover(before, after, club_id, was)
       or game.report.seats.all(seat => may_be_seated(after, club_id, seat.player_id))
   })
 }
@@ -237,10 +272,10 @@ fn may_be_seated(db: State, club_id: Str, id: Str) -> Bool {
 }
 
 pub fn games_seat_a_second_member(before: State, after: State) -> Bool {
+  if is_takeover(before, after) { return true }
   after.games.all_changes(before.games, ((club_id, _), was, now) => {
     game = opened(club_id, now) else return true
     opened(club_id, was)?.report == game.report
-      or is_in_takeover(before, after, club_id, was)
       or game.report.seats.any(
         seat => seat.player_id != game.reporter_id
           and not after.guests.has((club_id, seat.player_id))
@@ -263,11 +298,11 @@ pub fn only_opponents_confirm(before: State, after: State, user_id: Str) -> Bool
 
 // A report can't change as it's confirmed either, so what counts is just what the confirmer saw.
 pub fn only_reporters_correct(before: State, after: State, user_id: Str) -> Bool {
+  if is_takeover(before, after) { return true }
   after.games.all_changes(before.games, ((club_id, _), was, now) => {
     earlier = opened(club_id, was) else return true
     game = opened(club_id, now)
     game?.report == earlier.report
-      or is_in_takeover(before, after, club_id, was)
       or (earlier.reporter_id == user_id
         and earlier.confirmer_id is none
         and game?.confirmer_id is none)
@@ -287,10 +322,11 @@ pub fn only_hosts_strike(before: State, after: State, user_id: Str) -> Bool {
 
 // A correction marks them all, and changes nothing else about them.
 pub fn objections_are_their_authors(before: State, after: State, user_id: Str) -> Bool {
+  if is_takeover(before, after) { return true }
   after.games.all_changes(before.games, ((club_id, _), was, now) => {
     game = opened(club_id, now) else return true
     earlier = opened(club_id, was) else return game.objections.is_empty()
-    if game.report != earlier.report and not is_in_takeover(before, after, club_id, was) {
+    if game.report != earlier.report {
       return game.objections == earlier.objections.map(it => Objection { ..it, is_marked: true })
     }
 

@@ -98,10 +98,8 @@ export mutation end(
   host = access.host(db, tx.user_id, club_id)
   number = seen.value.number
   season = access.season_to_change(db, host, number)
-  ledger = Ledger(db, host, number)
-  seen.check_unchanged(Outlook(ledger))
+  champion_ids = champions_as_seen(db, host, seen)
 
-  champion_ids = standings.champion_ids(ledger)
   next = Season { name: next_name, cap: season.cap, started_at: tx.now }
   club = Club { ..access.club(db, host), open_season: number + 1 }
   db.seasons.put((club_id, number), Private(club_id, Season {
@@ -121,4 +119,30 @@ export mutation end(
     and db.saved_season(club_id, number + 1) is some(started)
     and started.cap == was.cap
     and started.cap_changes.is_empty()
+
+  // And the proof that a guest is never a champion needs this.
+  prove db.saved_season(club_id, number) is some(ended)
+    and ended.champion_ids.all(id => not db.has_guest(club_id, id))
+    and db.saved_season(club_id, number + 1) is some(started)
+    and started.champion_ids.is_empty()
+}
+
+fn champions_as_seen(db: State, host: Viewer, seen: Seen<Outlook>) -> List<Text> {
+  claim if succeeds { are_champions(result, db, host.club_id(), seen.value.number) }
+  claim if succeeds {
+    every id in result { not db.has_guest(host.club_id(), id) }
+  }
+
+  ledger = Ledger(db, host, seen.value.number)
+  seen.check_unchanged(Outlook(ledger))
+  standings.champion_ids(ledger)
+}
+
+spec fn are_champions(ids: [Text], db: State, club_id: Str, number: Int) -> Bool {
+  opaque
+
+  any final: Ledger {
+    final.is_from(db, club_id, number)
+      and every id: Text { ids.has(id) == standings.has_most_points(final, id) }
+  }
 }

@@ -54,6 +54,8 @@ pub spec fn total(ledger: Ledger, id: Str, figure: Figure) -> Int {
 pub spec fn has_played(ledger: Ledger, id: Str) -> Bool { total(ledger, id, :games) > 0 }
 
 spec fn is_ranked_among(ledger: Ledger, rows: [Standing], row: Standing) -> Bool {
+  opaque
+
   rank = row.rank else return ledger.is_guest(row.id)
   not ledger.is_guest(row.id)
     and rank
@@ -61,6 +63,8 @@ spec fn is_ranked_among(ledger: Ledger, rows: [Standing], row: Standing) -> Bool
 }
 
 spec fn may_be_above(ledger: Ledger, upper: Standing, lower: Standing) -> Bool {
+  opaque
+
   if ledger.is_guest(upper.id) != ledger.is_guest(lower.id) { return ledger.is_guest(lower.id) }
   upper.tally.points >= lower.tally.points
 }
@@ -157,6 +161,8 @@ spec fn is_contender(ledger: Ledger, id: Str) -> Bool {
 }
 
 pub spec fn has_most_points(ledger: Ledger, id: Str) -> Bool {
+  opaque
+
   is_contender(ledger, id) and every other: Text {
     total(ledger, other, :points) <= total(ledger, id, :points) or not is_contender(ledger, other)
   }

@@ -135,6 +135,17 @@ pub spec fn State.has_guest(self, club_id: Str, id: Str) -> Bool {
   @guests.row((club_id, id)) is not none
 }
 
+// Whether this game is in the club's open season, and seats this player.
+pub spec fn State.is_seated_now(self, club_id: Str, game_id: Str, player_id: Str) -> Bool {
+  @saved_game(club_id, game_id) is some(game)
+    and @saved_club(club_id)?.open_season == game.season
+    and game.report.is_seated(player_id)
+}
+
+pub spec fn State.differs_only_in_games(self, earlier: State) -> Bool {
+  identical(self, State { ..earlier, games: @games })
+}
+
 pub spec fn State.has_seen(self, club_id: Str, member_id: Str, game_id: Str) -> Bool {
   @seen_results.row((club_id, member_id, game_id))?.owner == club_id
 }
@@ -214,43 +225,11 @@ pub State is saved_state.Stored {
       tx.keeps_rule("a member's row is never removed", rules.members_are_remembered(before, after))
     proved require kept_roster
 
-    kept_guests = tx.keeps_rule(
-      "a member adds a guest, only a host renames one, and nobody removes one",
-      rules.only_hosts_change_guests(before, after, user_id),
-    )
-    proved require kept_guests
-
-    kept_requests = tx.keeps_rule(
-      "only I ask to take over a guest, and only I or a host end my request",
-      rules.people_make_their_own_requests(before, after, user_id),
-    )
-    proved require kept_requests
-
-    kept_lapses =
-      tx.keeps_rule("a request lapses when its member leaves", rules.requests_lapse(before, after))
-    proved require kept_lapses
-
-    kept_takeovers = tx.keeps_rule(
-      "a guest is taken over once, by a member who asked, with another's approval as host",
-      rules.takeovers_are_asked_and_approved(before, after, user_id, tx.now),
-    )
-    proved require kept_takeovers
-
-    kept_handovers = tx.keeps_rule(
-      "a takeover changes nothing in a game but who has the guest's seat",
-      rules.takeovers_only_hand_seats_over(before, after),
-    )
-    proved require kept_handovers
-
     kept_seasons = tx.keeps_rule(
       "only a host sets the cap or ends a season",
       rules.only_hosts_change_seasons(before, after, user_id),
     )
     proved require kept_seasons
-
-    kept_titles =
-      tx.keeps_rule("a guest is never a champion", rules.guests_are_never_champions(before, after))
-    proved require kept_titles
 
     kept_cap_record = tx.keeps_rule(
       "every change of the cap is recorded",
@@ -281,12 +260,6 @@ pub State is saved_state.Stored {
       rules.players_are_from_the_club(before, after),
     )
     proved require kept_players
-
-    kept_witnesses = tx.keeps_rule(
-      "a game's players aren't all guests, apart from its reporter",
-      rules.games_seat_a_second_member(before, after),
-    )
-    proved require kept_witnesses
 
     kept_confirmers = tx.keeps_rule(
       "only someone who played, other than the reporter, confirms a game",
@@ -334,6 +307,44 @@ pub State is saved_state.Stored {
     if not tx.skips_proof {
       proved require if before.has_one_open_season_each() { after.has_one_open_season_each() }
     }
+
+    kept_witnesses = tx.keeps_rule(
+      "a game's players aren't all guests, apart from its reporter",
+      rules.games_seat_a_second_member(before, after),
+    )
+    proved require kept_witnesses
+
+    kept_titles =
+      tx.keeps_rule("a guest is never a champion", rules.guests_are_never_champions(before, after))
+    proved require kept_titles
+
+    kept_guests = tx.keeps_rule(
+      "a member adds a guest, only a host renames one, and nobody removes one",
+      rules.only_hosts_change_guests(before, after, user_id),
+    )
+    proved require kept_guests
+
+    kept_requests = tx.keeps_rule(
+      "only I ask to take over a guest, and only I or a host end my request",
+      rules.people_make_their_own_requests(before, after, user_id),
+    )
+    proved require kept_requests
+
+    kept_lapses =
+      tx.keeps_rule("a request lapses when its member leaves", rules.requests_lapse(before, after))
+    proved require kept_lapses
+
+    kept_takeovers = tx.keeps_rule(
+      "a guest is taken over once, by a member who asked, with another's approval as host",
+      rules.takeovers_are_asked_and_approved(before, after, user_id, tx.now),
+    )
+    proved require kept_takeovers
+
+    kept_handovers = tx.keeps_rule(
+      "a takeover changes nothing in a game but who has the guest's seat",
+      rules.takeovers_only_hand_seats_over(before, after),
+    )
+    proved require kept_handovers
   }
 
   // This also runs after every change, and on all the rows that another build has saved.

@@ -81,6 +81,51 @@ spec fn total_for(outcomes: [Outcome], player_id: Str, figure: Figure) -> Int {
   outcomes.sum(outcome => if outcome.player_id == player_id { outcome.amount(figure) } else { 0 })
 }
 
+// A takeover moves what a game is worth from the guest to the member, and changes nobody else's.
+pub proof fn takeover_moves_only_the_guests_figures(
+  was: Game,
+  now: Game,
+  cap: Stake,
+  guest_id: Text,
+  member_id: Text,
+  id: Text,
+  figure: Figure,
+) {
+  require now.is_handed_over(was, guest_id, member_id) and guest_id != member_id
+  claim if id != guest_id and id != member_id {
+    worth(now, cap, id, figure) == worth(was, cap, id, figure)
+  }
+
+  claim worth(now, cap, guest_id, figure) == 0
+  claim worth(now, cap, member_id, figure)
+    == worth(was, cap, member_id, figure) + worth(was, cap, guest_id, figure)
+
+  prove every at, seat in was.report.seats {
+    seat_worth(now.report, cap, now.report.seats[at], figure)
+      == seat_worth(was.report, cap, seat, figure)
+  } by {
+    scores_go_by_places(
+      was.report.seats,
+      now.report.seats,
+      scoring.stake_for(was.report.minutes, cap),
+      seat.place,
+    )
+  }
+}
+
+proof fn scores_go_by_places(one: [Seat], other: [Seat], stake: Stake, place: scoring.Place) {
+  require one.size == other.size and every at, seat in one { other[at].place == seat.place }
+  claim scoring.points(one, stake, place) == scoring.points(other, stake, place)
+  claim if one.any(seat => seat.place == place) and one.size <= scoring.max_players {
+    scoring.win_parts(one, place) == scoring.win_parts(other, place)
+      and scoring.expected_parts(one) == scoring.expected_parts(other)
+  }
+
+  prove one.count(it => it.place < place) == other.count(it => it.place < place)
+  prove one.count(it => it.place == place) == other.count(it => it.place == place)
+  prove one.count(it => it.place > place) == other.count(it => it.place > place)
+}
+
 // ## Adding up
 
 pub fn by_player(entries: [Entry], cap: Stake) -> List<PlayerTally> {
