@@ -486,6 +486,13 @@ test "a takeover is the only way that a confirmed game's seat changes hands, and
   })
 }
 
+test "a takeover is no cover for changing a game that the guest isn't in" {
+  expect not allows(asked_by("di", azul()), "ann", db => {
+    record_takeover(edit db, "di", "ann")
+    db.save_game("club", "game", each(longer(azul()), seating(["bo", "di"])))
+  })
+}
+
 // ## New results
 
 test "nobody marks a result as seen for someone else, or unmarks one" {

@@ -333,3 +333,19 @@ test "a form that still has the guest is refused by the member's name, and can b
     expect tab.screen().contains("Was it logged twice?")
   })
 }
+
+test "the longest guest's name doesn't push any screen past a phone's edge" with test_tabs {
+  set_time_limit(2m)
+  play(() => {
+    visit = Visit()
+    Visit { club, ed, flo, catan } = copy visit
+    _ = ed.send(Server.guests.rename(club.id, flo, Edit.of("Flo", "Christabel".repeat(4))))
+    visit.ask(club.di)
+    tab = ed.open_tab("/")
+    tab.resize(360, 800)
+    for screen in ["", "/games/{catan}", "/log", "/members", "/players/{flo}"] {
+      tab.visit("/clubs/{club.id}{screen}")
+      expect tab.screen().contains("Christabel") and not tab.overflows_horizontally(css("html"))
+    }
+  })
+}

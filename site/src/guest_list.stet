@@ -1,6 +1,7 @@
 // The guests on the Members screen.
 import avatar { Avatar }
 import editing { Draft }
+import icons { Icon }
 import locale
 import widgets/dialog
 import ../../src/clubs { ClubSummary }
@@ -61,8 +62,8 @@ view GuestRow(club: ClubSummary, guest: GuestView) {
       </button>
     }
     if club.is_host {
-      <button class="small ghost" aria-label="Rename {@label}" on.click={@is_renaming = true}>
-        "Rename"
+      <button class="ghost icon" aria-label="Rename {@label}" on.click={@is_renaming = true}>
+        <Icon name={icons.pencil}/>
       </button>
     }
     if @is_renaming {

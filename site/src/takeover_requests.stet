@@ -2,7 +2,7 @@
 import calls
 import extra/data_table/pagination { Pagination }
 import widgets/dialog
-import ../../src/takeovers { Request }
+import ../../src/takeovers { Proposal, Request }
 import ./figures
 
 // Any member can ask for every guest, and that mustn't bury the table.
@@ -31,7 +31,7 @@ pub view TakeoverRequests(club_id: Str, requests: [Request]) {
 view RequestRow(club_id: Str, request: Request) {
   live decision = calls.deciding_on(request.proposal)
   live guest = figures.labeled(request.guest_name, true)
-  live record = "{request.proposal.games.with_noun("counted game", "counted games")} and {figures.signed(request.proposal.points)} points this season"
+  live record = record_of(request.proposal)
 
   action approve() {
     skip if running
@@ -70,4 +70,10 @@ view RequestRow(club_id: Str, request: Request) {
       <span class="badge">"For another host"</span>
     }
   </li>
+}
+
+fn record_of(proposal: Proposal) -> Text {
+  games = proposal.games.with_noun("counted game", "counted games")
+  unit = if proposal.points.abs() == 1 { "point" } else { "points" }
+  "{games} and {figures.signed(proposal.points)} {unit} this season"
 }
