@@ -6,8 +6,10 @@ import server/scenarios { Call, StoredRow, TestClient, becomes_true, stored_rows
 import ./account { join_by_form, joined }
 import ./clubs
 import ./friends { Friends, seen_as }
+import ./guests
 import ./main { play }
 import ./seasons { Settings }
+import ./takeovers
 import ./verdicts
 
 with scenarios
@@ -126,7 +128,13 @@ fn host_calls(club: Friends, caller: TestClient) -> List<Call> {
   club.strike(struck)
   (as_counted, as_struck) = (Seen.of(club.game(counted).basis), Seen.of(club.game(struck).basis))
   outlook = club.ann.send(Server.seasons.outlook(club.id))
+  (flo, gus) = (club.add_guest("Flo"), club.add_guest("Gus"))
+  for id in [copy flo, gus] { club.cy.send(Server.takeovers.ask(club.id, id)) }
+  requests = club.ann.send(Server.takeovers.requests(club.id))
   [
+    caller.new_call(Server.guests.rename(club.id, flo, Edit.of("Flo", "Flora"))),
+    caller.new_call(Server.takeovers.approve(club.id, Seen.of(requests[0].proposal))),
+    caller.new_call(Server.takeovers.decline(club.id, Seen.of(requests[1].proposal))),
     caller.new_call(Server.roster.invite_code(club.id)),
     caller.new_call(Server.roster.renew_invite(club.id)),
     caller.new_call(Server.roster.set_host(club.id, seen_as(club.person("Cy")), true)),
@@ -192,7 +200,9 @@ test "a host who is demoted or removed loses all those powers, and can't take th
 }
 
 fn club_rows() -> List<StoredRow> {
-  ["clubs", "roster", "seasons", "games"].flat_map(name => stored_rows(name))
+  ["clubs", "roster", "guests", "takeover_requests", "seasons", "games"].flat_map(
+    name => stored_rows(name)
+  )
 }
 
 test "someone who is removed sees nothing, and can't come back by the old link" {

@@ -67,7 +67,7 @@ fn Proposal.new(season: Int, players: [PlayerTally], member_id: Str, guest_id: S
 }
 
 export mutation approve(edit db: State, edit tx: Tx, club_id: Text, seen: Seen<Proposal>) {
-  host = access.member(db, tx.user_id, club_id)
+  host = access.host(db, tx.user_id, club_id)
   (member_id, guest_id) = (seen.value.member_id, seen.value.guest_id)
   access.check_may_decide(db, host, member_id, guest_id)
   check_figures(db, host, seen)
@@ -172,7 +172,7 @@ fn end_requests(edit asked: Requests, club_id: Str, guest_id: Str) {
 }
 
 export mutation decline(edit db: State, edit tx: Tx, club_id: Text, seen: Seen<Proposal>) {
-  host = access.member(db, tx.user_id, club_id)
+  host = access.host(db, tx.user_id, club_id)
   (member_id, guest_id) = (seen.value.member_id, seen.value.guest_id)
   access.check_may_decide(db, host, member_id, guest_id)
   check_figures(db, host, seen)
