@@ -1,7 +1,9 @@
 # Notes
 
 ## Open questions about the spec
-There are none.
+- Should there be a check on made-up guests? A guest can't object, and each one who is put last gives a stake to everyone else at the table. Today it takes only a second member's confirmation, and a host can strike the game out.
+- Should a host be able to remove a guest who was added by mistake? The ticket has no removal, so today they can only be renamed.
+- Should a guest's name be free again once they're taken over? Today it isn't, as with a member who has left, since ended seasons and the record of takeovers still show it. A host can free it by renaming them.
 
 ## Rules that always hold
 
@@ -83,10 +85,10 @@ Nobody sees anyone else's email address.
 - Guests score like anyone else, count toward a table's size, and have a player's page and head-to-head records. They're labeled as guests wherever they're named.
 - A game's form has a button for each of the 8 newest guests, after the members', and a field that finds any guest or adds one. A guest who is added takes the next seat, and stays in the club even if the game is never logged.
 - A member asks for a guest, or withdraws the request, on the Members screen. It lapses if they leave or are removed, and outlasts the end of a season. They may ask again after it's declined, and may take over several guests.
-- Hosts see the requests on the open season's standings, each with the guest's counted games and points. If those have changed since they were shown, the first press is stopped. A host is warned that approval is final.
+- Hosts see the requests on the open season's standings, four to a page, each with the guest's counted games and points. If those have changed since they were shown, the first press is stopped. A host is warned that approval is final.
 - Asking and approving are both refused while any game of the open season seats both people, even one that's waiting or struck out.
 - After a takeover, the member can confirm the guest's waiting games and object to any, and those that count are new results. It isn't a correction, so it marks no objection. It ends the other requests for that guest.
-- A guest who has been taken over stays a guest in ended seasons, and a host can still rename them. A form that still has them is refused, with a message that names the member.
+- A guest who has been taken over stays a guest in ended seasons, and a host can still rename them. A form that still has them is refused, with a message that names the member. An open form for correcting one of their games shows the member in their seat, and its first press is stopped.
 
 ### Known limits
 The owner has accepted each of these.

@@ -2,7 +2,7 @@
 
 One standings table for every board game that a group of friends plays, written in Stet.
 
-Someone at the table logs a game's length and finishing order, and another player confirms it. Everyone stakes a point per quarter hour against each opponent, up to the host's cap. So an hour's game for four scores +12, +4, −4 and −12. The app shows the season's totals, each player's wins against what their tables' sizes predict, their best and worst games, their record against each rival, and the race night by night. Everyone else at the table is told of a result once it counts, and can object to it. A host ends the season to crown its champion.
+Someone at the table logs a game's length and finishing order, and another player confirms it. Everyone stakes a point per quarter hour against each opponent, up to the host's cap. So an hour's game for four scores +12, +4, −4 and −12. The app shows the season's totals, each player's wins against what their tables' sizes predict, their best and worst games, their record against each rival, and the race night by night. Everyone else at the table is told of a result once it counts, and can object to it. A visitor with no account can be seated as a guest, and can take that record over after joining, if a host approves. A host ends the season to crown its champion.
 
 ## Starting it
 You need Node 22.15 or later.
@@ -26,27 +26,38 @@ About one game, for every table of up to 20, length and cap:
 About a season, from its saved rows to the server's reply:
 - The standings come from each of that season's games, once, under its own cap. They list everyone who played in a game that's confirmed and not struck out, once, and nobody else.
 - Each player's points, wins, expected wins and number of games are the sums from those games. The points add up to zero, and both kinds of wins add up to the number of games.
-- Ranks and rows go by points, and equal points share a rank.
-- When a host ends a season, the champions who are saved are just those with the most points.
+- Ranks go by members' points alone, and equal points share a rank. Guests are unranked, and the rows go by points, with the guests below the members. Guests are in every sum above.
+- When a host ends a season, the champions who are saved are just the members with the most points.
 - A game's card has just its players, with their saved places, ranks and points, even while it waits. If the game counts, those are the points that it adds to their totals.
 - A player's page has their totals from the standings, unless they have no counted game. Each head-to-head record on it has the right counts and points, and those points add up to the player's total.
 
-These stop at ids and numbers. The names beside them, which games and rivals a list includes, and how it's all drawn are only tested.
+These stop at ids and numbers. The names and the guests' labels beside them, the podium, which games and rivals a list includes, and how it's all drawn are only tested.
 
 About every change that the server can make:
 - Only a member who played, other than the reporter, confirms a game, and only in their own name. Nobody takes a confirmation back or replaces it.
-- A game is logged by someone who played in it, and all its players are or were in the club.
-- Only its reporter corrects or withdraws a game, and nobody does once it's confirmed.
+- A game is logged by someone who played in it, and all its players are or were in the club, or are its guests. It's never logged or corrected to seat a guest who has been taken over, or only guests beside its reporter.
+- Only its reporter corrects or withdraws a game, and nobody does once it's confirmed. The only other change to a result is a takeover, as below.
 - Only a member who played, other than the reporter, objects to a game, and never has two objections to it. Nobody objects in another's name, and while a game exists, only an objection's author rewords or removes it.
 - A correction keeps every objection and marks it. Nothing else marks one, and only its author unmarks it.
 - Nobody marks a result as seen for someone else, and no such mark is ever removed.
 - Only a host sets the cap, ends a season, strikes out or restores a game, changes the club, makes someone a host or removes someone else. The exception is that whoever starts a club makes themselves its host. Each strike and each change of the cap is recorded in that host's own name, and a new season starts with the last one's cap.
-- Nobody puts someone else in a club, brings them back to it, or changes their name.
+- Nobody makes someone else a member, brings them back, or changes a member's name. Only a member adds a guest, only a host renames one, and nobody removes one.
+- No guest is saved as a champion.
 - Nobody joins or returns to a club without its current invitation code. Its founder enters with the one that's made as they start it.
 - No change takes away a club's last host, or forgets someone who was in it.
 - A club has exactly one open season. A season that has ended never changes, and nor do its games.
 
 A server that refused everything would keep those rules. So it's also proved that a confirmation is accepted, and makes the game count, whenever such a member sends it for a waiting game in the open season whose report, and any objection of their own, are as they saw them. And a host can always remove another member, or change their role, if that role is as the host saw it. That other valid requests are accepted is only tested.
+
+About takeovers:
+- In every change that the server can make, a guest is only taken over by a current member who has asked, with the approval of a host other than them. That host and the time are recorded, and the record never changes.
+- Such a change alters nothing in any game but who has that guest's seat, which goes to that member. So it marks no objection, and keeps the places, reporter, confirmer and strike. Like any change, it leaves ended seasons alone.
+- Nobody asks in another's name, and only the asker or a host ends a request. Someone who leaves or is removed is left with none.
+- An approval that's accepted hands over every one of the guest's games in the open season, and none of those had the member, so nobody is seated twice. It ends all the requests for that guest. The counted games and points that the host sent are the guest's true ones.
+- Handing a game over moves its points and wins from the guest to the member, and changes nobody else's.
+- Asking changes no game, and is refused if a game of the open season seats both people.
+
+That valid requests and approvals are accepted, and that hosts are told of them and warned, are only tested.
 
 About new results:
 - The number that the standings screen is sent is that of the open season's counted games which seat you, and which you didn't log, didn't confirm and haven't marked as seen.
@@ -54,8 +65,8 @@ About new results:
 - Marking results as seen changes no game, season, club or member, so it confirms nothing and moves no points. If it's accepted, it marks just those of the club's games that it was sent.
 
 About privacy:
-- A club's saved rows are opened only for a current member, apart from the rules above, the games' indexes and the lookup of an invitation, which needs the right code. That this member is the caller is only proved for the queries below. This doesn't cover the rows' keys, which say who is in a club and which results they've seen.
-- Each of the 11 queries in src/privacy.stet gives a stranger or a former member the refusal that an empty server would. That's every query about one club, other than the invitation's. It doesn't cover the list of one's own clubs, mutations' refusals or how long a reply takes.
+- A club's saved rows are opened only for a current member, apart from the rules above, the games' indexes and the lookup of an invitation, which needs the right code. That this member is the caller is only proved for the queries below. This doesn't cover the rows' keys, which say who is in a club, which results they've seen and which guests they've asked for.
+- Each of the 13 queries in src/privacy.stet gives a stranger or a former member the refusal that an empty server would. That's every query about one club, other than the invitation's. It doesn't cover the list of one's own clubs, mutations' refusals or how long a reply takes.
 - The mutation for joining succeeds only with the club's current code, and the query for that code answers only a host. That a removal replaces the code is only tested.
 
 About the form's edits to a finishing order:
@@ -67,17 +78,19 @@ The proofs take Stet's store and sign-in on trust, and say nothing of a request 
 
 ## What's checked at run time
 - That a game seats 2 to 20 people, each once, and that its reporter is one of them, whenever one is saved.
-- That each club has one open season and owns its rows, when the server starts on data that another build saved. The other rules aren't checked on such data.
+- That no guest has a member's id, on every change. It's proved that only members change games, so this is why a guest never logs, confirms or objects.
+- That each club has one open season and owns its rows, and that no guest has a member's id, when the server starts on data that another build saved. The other rules aren't checked on such data.
 
 ## What's only tested
 - Best and worst games and the race by night, against a plain model on generated seasons, and a player's biggest win and loss, by example. test/long_season.py also compares the points and wins from 1,000 games on the built server with a separate model.
+- Which requests and approvals are accepted, and the totals and champions that follow, against a plain model on generated histories.
 - That a later version shows the same table for a season that has ended. Points aren't saved, so test/ended_seasons.py starts the built server on data from earlier versions, and checks four final tables, whose games have every size of table from 2 to 20.
-- That older data opens with its objections unmarked, and its counted games as new results, by test/older_data.py.
+- That older data opens with its objections unmarked, its counted games as new results, and no guests, by test/older_data.py.
 - That nothing else tells an outsider about a club, and that members aren't sent each other's email addresses.
 - That the rules refuse a bad change, and that a host who is demoted or removed is refused each of their old powers. The access test still prints "not tested" for a removed host calling `set_host`, since it can't replay their own promotion. src/roster.tests has that scene.
 - That a removed member stays out whichever mutation they send, by test/removed_member.py.
-- Dates, and on generated cases, unique names and the warning about duplicates.
-- That every query stays quick in a club with 3,000 games, by test/crowded_club.py.
+- Dates, guests' names, and on generated cases, members' unique names and the warning about duplicates.
+- That every query, and a takeover, stays quick in a club with 3,000 games and 100 guests, by test/crowded_club.py.
 - Screens that are out of date, people acting at once, lost replies, crashes and restarts.
 - Everything else on the page.
 
@@ -87,12 +100,13 @@ Nothing stops two friends from agreeing on a false result, or one person from jo
 - share/scoring.stet scores one game, and src/tallies.stet adds up a season.
 - src/state.stet and src/game.stet have what's saved, and src/rules.stet has the rules for changing it. Run `stet accept` after changing a saved type.
 - src/access.stet and src/permissions.stet say who may see and do what. src/routes.stet lists the files that the page calls.
+- src/guests.stet adds and renames guests, and src/takeovers.stet gives their games to members.
 - Most claims are on the functions that they describe. src/promises.stet has those about mutations, src/privacy.stet the one about outsiders, and src/proofs/ and site/src/proofs/ have lemmas.
 - site/src/ has the screens, starting from app.stet.
 - src/friends.tests has the club that most tests start from.
 
 The page uses Stet's look, data tables, pagination, sortable list, combobox, menus, tabs, dialogs, toasts, avatars and icons. It leaves out two parts that might have fit:
-- MultiSelect, for choosing a game's players. Tapping names in finishing order is quicker on a phone than typing them.
+- MultiSelect, for choosing a game's players. Tapping names in finishing order is quicker on a phone than typing them. Guests can be many, so a combobox finds those who have no button.
 - Tooltips, for explaining the table's columns. A phone can't hover, so the explanations are on the page.
 
 The chart is drawn by hand, since Stet has no part for one.
@@ -100,7 +114,7 @@ The chart is drawn by hand, since Stet has no part for one.
 ## Putting it online
 Stet's pages are experimental. The app is meant for friends. On a public server, anyone can create an account, and nothing limits how much it saves. So one account can fill the server's memory, and then no club can save a game.
 
-Take a backup before an upgrade. A release from before objections and results could be marked won't start on data that has such marks.
+Take a backup before an upgrade. A release from before there were guests won't start on data that has any, and one from before objections and results could be marked won't on data that has such marks.
 
 For a hosting service, run `stet release --verify --target x86_64-linux-gnu` and then `stet deploy docker`, which adds a Dockerfile and out/backup. Ship everything in out/, and give it these settings. `stet doc DEPLOY BACKUPS` has the rest.
 - HOST=0.0.0.0 serves other machines, and PORT is 8080 by default. HOSTS lists the names that people call it by, separated by commas, such as notes.example.com or a router's nas.lan or nas.fritz.box. The server refuses any other, apart from an address or a local name such as localhost.
