@@ -1,9 +1,8 @@
 # Notes
 
 ## Open questions about the spec
-- Should there be a check on made-up guests? A guest can't object, and each one who is put last gives a stake to everyone else at the table. Today it takes only a second member's confirmation, and a host can strike the game out.
-- Should a host be able to remove a guest who was added by mistake? The ticket has no removal, so today they can only be renamed.
-- Should a guest's name be free again once they're taken over? Today it isn't, as with a member who has left, since ended seasons and the record of takeovers still show it. A host can free it by renaming them.
+- Should a fix reach seasons that have ended? The ticket makes no exception, but rule 12 keeps an ended season's table as it was, and that table has best and worst games. So today an ended season keeps the titles that it ended with, on its cards and players' pages too.
+- Should a host be able to fix a title back to one of its own earlier spellings? Today that's refused, like any spelling that a fix has sent to a different title, and the way back is to undo.
 
 ## Rules that always hold
 
@@ -39,13 +38,17 @@
 21. A takeover gives the member the guest's seats in all the open season's games, and changes nothing else about any game. It never seats anyone twice, changes anyone else's points, or changes an ended season.
 22. A guest is taken over once, for good, and can't be seated again. Who took them over, who approved it and when are recorded.
 
+### Fixes to spelling
+23. Only a host fixes a spelling or undoes a fix, and it affects only their own club. Each fix is recorded with who made it and when, and only the latest can be undone.
+24. A fix or an undo changes nobody's total points, wins or rank. It changes no game, so it marks no objection and makes no result new.
+
 ### Who sees what
 | Who | Sees | Does |
 |-|-|-|
 | A visitor | The sign-in form | Creates an account |
 | Anyone with an account | The name of a club whose invitation link they hold, and nothing else of it | Starts a club, or joins one by its link |
-| A player | All of their club's games, standings, seasons, members, guests and takeovers, and their own requests | Logs, confirms and objects to games that they played in, marks their own results as seen, adds guests, asks to take one over, changes their own name, and leaves |
-| A host | The same, the invitation link, and everyone's requests | The same, apart from leaving. Also sets the cap, ends seasons, strikes games out, renames guests, approves or declines others' requests, and manages the club and its members |
+| A player | All of their club's games, standings, seasons, members, guests, takeovers and fixes, and their own requests | Logs, confirms and objects to games that they played in, marks their own results as seen, adds guests, asks to take one over, changes their own name, and leaves |
+| A host | The same, the invitation link, and everyone's requests | The same, apart from leaving. Also sets the cap, ends seasons, strikes games out, fixes spellings and undoes fixes, renames guests, approves or declines others' requests, and manages the club and its members |
 | Someone who has left | Nothing of that club | Joins again by its current link |
 
 Nobody sees anyone else's email address.
@@ -60,7 +63,13 @@ Nobody sees anyone else's email address.
 - A player's best and worst games are the board games at which they've won and lost the most points. Their own page also has their biggest single win and loss.
 - A best game needs a total above zero, and a worst game a total below it. Between equal totals, the first in the alphabet is named.
 - Titles that differ only in capitals or in spaces at their ends are the same board game.
-- The form for a game suggests up to 500 titles, from this season and the last.
+- A host fixes a board game's spelling from any of its cards, even one that's waiting, struck out or in an ended season. The new title has a title's usual limits, and may differ only in capitals. If the title has changed since the form was opened, the first press is stopped.
+- A fixed board game goes by the new title as the host typed it, and so do games that are logged later with the old spelling. If that title was already in use, the two become one board game, with the host's capitals. The search finds it by the new title alone.
+- A card whose title a fix has changed says what its reporter typed, unless the two differ only in spaces at their ends. The form for correcting the game still has what they typed.
+- A fixed title can be fixed again, and its earlier spellings follow it. A new title is refused if a fix has already sent that spelling to a different title, and the message names that one.
+- The Games screen links to the club's fixes, newest first and 12 to a page. A host can undo the latest, whoever made it, and then the one before it. A fix that's undone leaves the list.
+- Fixes carry over into the next season, and can still be undone there. A season that has ended keeps the titles that it ended with, whatever is fixed or undone later.
+- The form for a game suggests up to 500 titles, from this season and the last, as they're spelled after the club's current fixes.
 - In the form for a game, a player who is moved ties with nobody, and splits a tie that they're dropped into.
 - A game's form is kept on the device until it's sent, canceled or discarded, even through a sign-out. One from an earlier day is offered, and not put back.
 - A game goes into the season that's open when the server gets it. It can't be dated in the future, before that season began, or before 2000. The first season takes older games, so that a club can enter its history. A date passes if it's right in any time zone.
@@ -68,7 +77,7 @@ Nobody sees anyone else's email address.
 - A correction keeps every objection, and marks each as made before the last correction. Saving an unchanged form marks nothing.
 - An objection's author can drop it, confirm the game, which clears it, or object again, which replaces it unmarked. If a correction has unseated them, they can only drop it. If they leave the club, it stays.
 - A game whose objections are all marked is still disputed, but no longer waits for its reporter.
-- A game that's waiting is marked if another that isn't struck out, in any season, has the same title, day and finishing order, since two people may have logged the same play. It can still be confirmed, since it may be a rematch.
+- A game that's waiting is marked if another that isn't struck out, in any season, has the same title, day and finishing order, since two people may have logged the same play. Both titles are taken as fixed, by the fixes of the waiting game's season. It can still be confirmed, since it may be a rematch.
 - The standings show the 12 oldest games that are waiting for you, and link to the unconfirmed games for the rest.
 - A member's new results are the open season's counted games that seat them, which they didn't log, didn't confirm and haven't marked as seen. Objecting to one leaves it new. A struck game isn't new, but it is once restored, unless it had been marked.
 - The open season's standings give their number in a line above the table, which links to their cards. The list of one's clubs gives it too. With none, neither says anything.
@@ -88,7 +97,7 @@ Nobody sees anyone else's email address.
 - Hosts see the requests on the open season's standings, four to a page, each with the guest's counted games and points. If those have changed since they were shown, the first press is stopped. A host is warned that approval is final.
 - Asking and approving are both refused while any game of the open season seats both people, even one that's waiting or struck out.
 - After a takeover, the member can confirm the guest's waiting games and object to any, and those that count are new results. It isn't a correction, so it marks no objection. It ends the other requests for that guest.
-- A guest who has been taken over stays a guest in ended seasons, and a host can still rename them. A form that still has them is refused, with a message that names the member. An open form for correcting one of their games shows the member in their seat, and its first press is stopped.
+- A guest can't be removed. One who has been taken over stays a guest in ended seasons, so their name stays taken, and a host can still rename them. A form that still has them is refused, with a message that names the member. An open form for correcting one of their games shows the member in their seat, and its first press is stopped.
 
 ### Known limits
 The owner has accepted each of these.
@@ -97,3 +106,4 @@ The owner has accepted each of these.
 - There's no quota and no operator, since the app is for friends. One account can fill the server, and then no club can save a game.
 - A game that nobody confirms never counts, even one for two, so its loser can block it.
 - Whoever has the link joins at once. So a member can confirm their own games from a second account, or copy a name with letters from another alphabet.
+- A guest can't object, so two members can gain points by seating made-up guests last. The only check is that a host can strike such a game out.
