@@ -7,6 +7,7 @@ import ../share/scoring { Seat }
 import ./account { joined, mailed_code }
 import ./clubs
 import ./friends { Friends, invited, named, report_in, seen_as }
+import ./fixes
 import ./games
 import ./guests
 import ./main { play }
@@ -99,6 +100,7 @@ fn set_up_small_club(name: Str) -> Customer {
 // What a player may use follows `except`, so that a route that's added later has to refuse them.
 const only_for_hosts = """
   /_calls/clubs/* /_calls/roster/* /_calls/seasons/* /_calls/guests/* /_calls/takeovers/*
+  /_calls/fixes/*
   except /_calls/clubs/mine /_calls/clubs/one /_calls/clubs/start /_calls/roster/list
   /_calls/roster/invitation /_calls/roster/join /_calls/roster/rename /_calls/roster/leave
   /_calls/seasons/list /_calls/seasons/outlook /_calls/guests/list /_calls/guests/add
@@ -164,6 +166,7 @@ fn set_up_games(
   host.send(Server.verdicts.strike(club_id, id, seen, "{name} agrees"))
   struck = Seen.of(Basis { report, strike: "{name} agrees" })
   host.send(Server.verdicts.restore(club_id, id, struck))
+  _ = host.send(Server.fixes.add(club_id, id, Edit.of(report.title, "{name}'s title")))
 
   // A made-up search finds nothing.
   _ = host.send(Server.games.list(club_id, none, :everything, "", 1))

@@ -1,9 +1,12 @@
 // All that's saved about one season, which is what the lists and the standings are made from.
+import ../share/names { Title }
 import ./access { Viewer }
 import ./game { Game, Report }
 import ./state { Guest, Member, Season, State }
+import ./titles { Titles }
 
-pub data Entry { id: Text, game: Game }
+// `title` is what the board game is called after the season's fixes.
+pub data Entry { id: Text, title: Title, game: Game }
 
 // The entries are in the order of their days, and within a day in the order that they were logged.
 pub data Ledger {
@@ -36,12 +39,17 @@ pub fn Ledger.new(db: State, viewer: Viewer, season: Int?) -> Ledger {
   claim if succeeds { result.is_from(db, viewer.club_id(), season) }
 
   number = season else access.club(db, viewer).open_season
-  var entries = access.game_ids(db, viewer, number)
-    .map(id => Entry { id, game: access.game_to_read(db, viewer, id) })
+  saved = access.season(db, viewer, number)
+  titles = Titles(saved.fixes)
+  var entries = access.game_ids(db, viewer, number).map(id => {
+    game = access.game_to_read(db, viewer, id)
+    Entry { id, title: titles.for_spelling(game.report.title), game }
+  })
+
   entries.sort_by(entry => entry.game.report.played_on)
   Ledger {
     number,
-    season: access.season(db, viewer, number),
+    season: saved,
     roster: access.roster(db, viewer),
     guests: access.guests(db, viewer),
     entries,

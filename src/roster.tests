@@ -5,6 +5,7 @@ import server/saved_state { fake_tx }
 import server/scenarios { Call, StoredRow, TestClient, becomes_true, stored_rows, wait }
 import ./account { join_by_form, joined }
 import ./clubs
+import ./fixes
 import ./friends { Friends, seen_as }
 import ./guests
 import ./main { play }
@@ -135,6 +136,9 @@ fn host_calls(club: Friends, caller: TestClient) -> List<Call> {
     caller.new_call(Server.guests.rename(club.id, flo, Edit.of("Flo", "Flora"))),
     caller.new_call(Server.takeovers.approve(club.id, Seen.of(requests[0].proposal))),
     caller.new_call(Server.takeovers.decline(club.id, Seen.of(requests[1].proposal))),
+    caller.new_call(
+      Server.fixes.add(club.id, struck, Edit.of(club.game(struck).report.title, "Fixed"))
+    ),
     caller.new_call(Server.roster.invite_code(club.id)),
     caller.new_call(Server.roster.renew_invite(club.id)),
     caller.new_call(Server.roster.set_host(club.id, seen_as(club.person("Cy")), true)),

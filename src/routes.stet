@@ -4,6 +4,7 @@ import server/http
 import ./account
 import ./account_mail
 import ./clubs
+import ./fixes
 import ./games
 import ./guests
 import ./new_results
@@ -28,6 +29,7 @@ pub fn config() -> http.Config {
 pub fn add(edit router: backend.Router) {
   account.add_routes(edit router)
   clubs.add_routes(edit router)
+  fixes.add_routes(edit router)
   games.add_routes(edit router)
   guests.add_routes(edit router)
   new_results.add_routes(edit router)

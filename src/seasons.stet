@@ -100,7 +100,7 @@ export mutation end(
   season = access.season_to_change(db, host, number)
   champion_ids = champions_as_seen(db, host, seen)
 
-  next = Season { name: next_name, cap: season.cap, started_at: tx.now }
+  next = Season { name: next_name, cap: season.cap, started_at: tx.now, fixes: season.fixes }
   club = Club { ..access.club(db, host), open_season: number + 1 }
   db.seasons.put((club_id, number), Private(club_id, Season {
     ..season,

@@ -4,7 +4,7 @@ import server/members
 import server/private_rows { Private }
 import server/saved_state
 import server/store
-import ../share/names { Name }
+import ../share/names { Name, Title }
 import ../share/scoring { Stake }
 import ./game { Game }
 import ./rules
@@ -14,6 +14,10 @@ pub data Club { name: Name, invite_code: Text, open_season: Int = 1 }
 
 pub data CapChange { host_id: Text, at: Moment, from: Stake, to: Stake }
 
+// A host has given the title `to` to the board game that was called `from`.
+pub data Fix { host_id: Text, at: Moment, from: Title, to: Title }
+
+// Each season starts with the last one's fixes, so one that has ended keeps its own titles.
 pub data Season {
   name: Name,
   cap: Stake,
@@ -21,6 +25,7 @@ pub data Season {
   ended_at: Moment? = none,
   champion_ids: List<Text> = [],  // once it has ended
   cap_changes: List<CapChange> = [],
+  fixes: List<Fix> = [],  // oldest first
 }
 
 // Someone who has left stays as `former`, so that their games still have a name to show.

@@ -258,7 +258,7 @@ fn Outcome.new(entry: Entry, stake: Stake, seat: Seat) -> Outcome {
   Outcome {
     game_id: entry.id,
     player_id: seat.player_id,
-    title: unicode.trim(report.title),
+    title: unicode.trim(entry.title),
     played_on: report.played_on,
     points: scoring.points(report.seats, stake, seat.place),
     win_parts: scoring.win_parts(report.seats, seat.place),

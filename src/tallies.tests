@@ -64,7 +64,11 @@ fn ledger_of(plays: [Play], cap: Stake, guest_ids: [Text] = []) -> Ledger {
       id => (copy id, Member { name: id, role: :player }),
     ),
     guests: Map.of(guest_ids, id => (copy id, Guest { name: id })),
-    entries: List.filled_by(plays.size, at => Entry { id: "{at}", game: in_order[at].game() }),
+    entries: List.filled_by(plays.size, at => Entry {
+      id: "{at}",
+      title: in_order[at].spelling.typed,
+      game: in_order[at].game(),
+    }),
   }
 }
 

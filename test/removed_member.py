@@ -26,6 +26,7 @@ def arguments_known_to_di(ed, club_id, code):
         "is_host": [False, True],
         "reason": ["Wrong", None],
         "report": [report],
+        "title": [{"was": "Azul", "now": "AZUL"}],
         "change": [{"was": it, "now": it} for it in (report, settings)],
         "seen": [
             {"report": report},
@@ -38,7 +39,7 @@ def arguments_known_to_di(ed, club_id, code):
 
 def main():
     mutations = [it for it in exports("mutation") if "club_id" in it[1]]
-    assert len(mutations) >= 23
+    assert len(mutations) >= 24
     with server():
         ed, di = Player("ed").joined(), Player("di").joined()
         club_id = ed.call("clubs/start", name="Meeples")

@@ -1,0 +1,129 @@
+import calls { Seen }
+import server/scenarios { TestClient, kill, start }
+import ./friends { Friends, report_in }
+import ./main { play }
+import ./players
+import ./seasons
+import ./standings
+
+with scenarios
+
+// Ed hosts the club. Ann has beaten Bo at "Tzolk'in", at "Tzolkin" and at Azul.
+data Evening { club: Friends, ed: TestClient, first: Text, second: Text, azul: Text }
+
+fn Evening.new() -> Evening {
+  club = Friends()
+  ed = club.hand_over_to_ed()
+  (first, second) = (club.play("Tzolk'in", 60, "Ann Bo"), club.play("Tzolkin", 60, "Ann Bo"))
+  azul = club.play("Azul", 90, "Ann Bo")
+  Evening { club, ed, first, second, azul }
+}
+
+// The same, once Ed has fixed "Tzolkin".
+fn Evening.fixed() -> Evening {
+  evening = Evening()
+  evening.fix(evening.second, "Tzolkin", "Tzolk'in")
+  evening
+}
+
+fn Evening.fix(self, id: Str, from: Str, to: Str) {
+  _ = @ed.send(Server.fixes.add(@club.id, id, Edit.of(from, to)))
+}
+
+// Gives Ann's board games in the form "Azul 6 from 1".
+fn Evening.anns_titles(self, season: Int? = none) -> List<Text> {
+  profile = @club.ann.send(Server.players.profile(@club.id, @club.person("Ann").id, season))
+  titles = profile.record?.titles else never
+  titles.map(it => "{it.title} {it.tally.points} from {it.tally.games}")
+}
+
+// Gives each row's name, best game and worst game.
+fn Evening.best_and_worst(self) -> List<Text> {
+  rows = @club.ann.send(Server.standings.of_season(@club.id, none)).rows
+  rows.map(row => "{row.name}: {row.best?.title else "-"}, {row.worst?.title else "-"}")
+}
+
+const split: List<Text> = ["Azul 6 from 1", "Tzolk'in 4 from 1", "Tzolkin 4 from 1"]
+const merged: List<Text> = ["Tzolk'in 8 from 2", "Azul 6 from 1"]
+
+test "a fix makes two spellings one board game, moves no points, and outlasts a restart" {
+  play(() => {
+    evening = Evening()
+    expect evening.anns_titles() == split
+    expect evening.best_and_worst() == ["Ann: Azul, -", "Bo: -, Azul"]
+    evening.fix(evening.second, "Tzolkin", "Tzolk'in")
+    if each(false, true) {
+      kill()
+      start([])
+    }
+
+    expect evening.anns_titles() == merged and evening.club.points() == "Ann 14, Bo -14"
+    expect evening.best_and_worst() == ["Ann: Tzolk'in, -", "Bo: -, Tzolk'in"]
+    bo = evening.ed.send(Server.standings.of_season(evening.club.id, none)).rows[1]
+    expect bo.worst?.tally.points == -8
+  })
+}
+
+test "a player can't fix a spelling" {
+  play(() => {
+    evening = Evening.fixed()
+    fixing = Server.fixes.add(evening.club.id, evening.azul, Edit.of("Azul", "Blue"))
+    expect evening.club.ann.send(fixing) fails e and e.kind is :forbidden
+    expect evening.anns_titles() == merged
+  })
+}
+
+test "a game that's logged later with the old spelling follows the fix" {
+  play(() => {
+    evening = Evening.fixed()
+    _ = evening.club.play("tzolkin ", 30, "Cy Ann")
+    expect evening.anns_titles() == ["Azul 6 from 1", "Tzolk'in 6 from 3"]
+    expect evening.best_and_worst()[0] == "Ann: Azul, -"
+  })
+}
+
+test "earlier spellings follow a second fix, and can't be given to any board game" {
+  play(() => {
+    evening = Evening.fixed()
+    evening.fix(evening.first, "Tzolk'in", long_title)
+    for (id, from) in [(copy evening.azul, Text("Azul")), (copy evening.first, Text(long_title))] {
+      expect evening.fix(id, from, each("Tzolkin", " TZOLK'IN")) fails e
+        and e.message == "A fix has already changed that spelling to “{long_title}”."
+    }
+
+    expect evening.anns_titles() == ["{long_title} 8 from 2", "Azul 6 from 1"]
+  })
+}
+
+const long_title = "Tzolk'in: The Mayan Calendar"
+
+test "a fix may change only capitals, and a board game that's joined takes the host's" {
+  play(() => {
+    evening = Evening.fixed()
+    evening.fix(evening.azul, "Azul", "AZUL")
+    expect evening.anns_titles() == ["Tzolk'in 8 from 2", "AZUL 6 from 1"]
+    evening.fix(evening.second, "Tzolk'in", "azul")
+    expect evening.anns_titles() == ["azul 14 from 3"]
+  })
+}
+
+fn Evening.end_season(self) {
+  outlook = @ed.send(Server.seasons.outlook(@club.id))
+  @ed.send(Server.seasons.end(@club.id, Seen.of(outlook), "Next"))
+}
+
+test "fixes carry over into the next season, and a later one leaves the ended season as it was" {
+  play(() => {
+    evening = Evening.fixed()
+    club = evening.club
+    evening.end_season()
+    final_table = club.ann.send(Server.standings.of_season(club.id, 1))
+    _ = (club.play("Tzolkin", 30, "Ann Bo"), club.play("Azul", 15, "Ann Bo"))
+    expect evening.anns_titles() == ["Tzolk'in 2 from 1", "Azul 1 from 1"]
+
+    evening.fix(evening.azul, "Azul", "Tzolk'in")
+    expect evening.anns_titles() == ["Tzolk'in 3 from 2"]
+    expect club.ann.send(Server.standings.of_season(club.id, 1)) == final_table
+    expect evening.anns_titles(season: 1) == merged
+  })
+}
