@@ -1,10 +1,16 @@
 import calls { Seen }
+import test_tabs { BrowserTab, css }
 import server/scenarios { TestClient, kill, start }
+import ./clubs
 import ./friends { Friends, report_in }
+import ./games
 import ./main { play }
 import ./players
+import ./reporting
+import ./roster
 import ./seasons
 import ./standings
+import ./takeovers
 
 with scenarios
 
@@ -43,10 +49,18 @@ fn Evening.best_and_worst(self) -> List<Text> {
   rows.map(row => "{row.name}: {row.best?.title else "-"}, {row.worst?.title else "-"}")
 }
 
+fn Evening.suggestions(self) -> List<Text> {
+  @ed.send(Server.games.shelf(@club.id)).games.map(it => Text(it.title)).sorted()
+}
+
+// Gives each card's heading, with its note if it has one.
+fn headings(tab: BrowserTab) -> List<Text> { tab.texts(css(".game :is(h3, .logged-as)")) }
+
 const split: List<Text> = ["Azul 6 from 1", "Tzolk'in 4 from 1", "Tzolkin 4 from 1"]
 const merged: List<Text> = ["Tzolk'in 8 from 2", "Azul 6 from 1"]
 
-test "a fix makes two spellings one board game, moves no points, and outlasts a restart" {
+test "a fix makes two spellings one board game, moves no points, and outlasts a restart"
+    with test_tabs {
   play(() => {
     evening = Evening()
     expect evening.anns_titles() == split
@@ -61,6 +75,8 @@ test "a fix makes two spellings one board game, moves no points, and outlasts a 
     expect evening.best_and_worst() == ["Ann: Tzolk'in, -", "Bo: -, Tzolk'in"]
     bo = evening.ed.send(Server.standings.of_season(evening.club.id, none)).rows[1]
     expect bo.worst?.tally.points == -8
+    expect headings(evening.club.open("Cy", "/games"))
+      == ["Azul", "Tzolk'in", "Logged as “Tzolkin”", "Tzolk'in"]
   })
 }
 
@@ -73,12 +89,41 @@ test "a player can't fix a spelling" {
   })
 }
 
-test "a game that's logged later with the old spelling follows the fix" {
+test "a fix doesn't reach another club" {
+  play(() => {
+    Friends { ann, bo, .. } = Evening.fixed().club
+    other = ann.send(Server.clubs.start("Pawns"))
+    bo.send(Server.roster.join(other, ann.send(Server.roster.invite_code(other)), "Bo"))
+    id = ann.send(Server.reporting.log(other, report_in(ann, other, "Tzolkin", 60, "Ann Bo")))
+    card = bo.send(Server.games.one(other, id))
+    expect card.title == "Tzolkin" and card.logged_as is none
+  })
+}
+
+test "a refused takeover names the game by its fixed title" {
+  play(() => {
+    club = Evening.fixed().club
+    flo = club.add_guest("Flo")
+    _ = club.log("Tzolkin", 30, "Ann Bo (Flo)")
+    expect club.bo.send(Server.takeovers.ask(club.id, flo)) fails e
+      and e.message.starts_with("Tzolk'in seats both")
+  })
+}
+
+test "a game that's logged later with the old spelling follows the fix" with test_tabs {
   play(() => {
     evening = Evening.fixed()
-    _ = evening.club.play("tzolkin ", 30, "Cy Ann")
+    id = evening.club.play("tzolkin ", 30, "Cy Ann")
     expect evening.anns_titles() == ["Azul 6 from 1", "Tzolk'in 6 from 3"]
     expect evening.best_and_worst()[0] == "Ann: Azul, -"
+    expect evening.suggestions() == ["Azul", "Tzolk'in"]
+
+    tab = evening.club.open("Bo", "/games/{id}")
+    expect tab.texts(css("h1")) == ["Tzolk'in"]
+    expect headings(tab) == ["Tzolk'in", "Logged as “tzolkin”"]
+    tab.visit("/clubs/{evening.club.id}/games")
+    tab.type("Search by title", "Tzolk'in")
+    expect tab.texts(css(".game h3")) == ["Tzolk'in", "Tzolk'in", "Tzolk'in"]
   })
 }
 
@@ -92,6 +137,9 @@ test "earlier spellings follow a second fix, and can't be given to any board gam
     }
 
     expect evening.anns_titles() == ["{long_title} 8 from 2", "Azul 6 from 1"]
+    expect [copy evening.first, copy evening.second].all(
+      id => evening.club.game(id).title == long_title
+    )
   })
 }
 
@@ -125,5 +173,6 @@ test "fixes carry over into the next season, and a later one leaves the ended se
     expect evening.anns_titles() == ["Tzolk'in 3 from 2"]
     expect club.ann.send(Server.standings.of_season(club.id, 1)) == final_table
     expect evening.anns_titles(season: 1) == merged
+    expect club.game(evening.azul).title == "Azul" and evening.suggestions() == ["Tzolk'in"]
   })
 }

@@ -1,7 +1,6 @@
 // One play of a board game, as it's saved.
 import sha256
 import time
-import unicode
 import ../share/names { Reason, Title }
 import ../share/scoring { max_players, Minutes, Seat }
 
@@ -54,9 +53,6 @@ pub fn Report.play_key(self) -> [u8; 32] {
   ranks = @seats.map(seat => "{seat.player_id}={scoring.rank(@seats, seat.place)}").sorted()
   sha256.sha256("{@played_on} {ranks.join(",")} {names.reading_key(@title)}")
 }
-
-// This is the same for every spelling of one board game.
-pub fn Report.title_key(self) -> Text { unicode.name_key(@title) }
 
 pub data Remark { author_id: Text, reason: Reason }
 

@@ -1,5 +1,6 @@
 // A club's games, as the page shows them.
 import text_search
+import unicode
 import server/backend { User }
 import ../share/names { Title }
 import ../share/scoring { Minutes, Place, Stake }
@@ -21,6 +22,8 @@ pub data ObjectionNote { author: Text, reason: Text, is_marked: Bool }
 
 pub data GameView {
   key id: Text,
+  title: Title,      // after the season's fixes
+  logged_as: Text?,  // what its reporter typed, if a fix has changed that
   report: Report,
   status: Status,
   is_season_open: Bool,
@@ -113,8 +116,7 @@ export query list(
   ledger = Ledger(db, viewer, season)
   wanted = text_search.fold(search)
   found = ledger.entries.reversed().filter(entry => {
-    passes(db, ledger, viewer, entry, filter)
-      and text_search.fold(entry.game.report.title).contains(wanted)
+    passes(db, ledger, viewer, entry, filter) and text_search.fold(entry.title).contains(wanted)
   })
 
   page_count = max(1, found.size.ceil_div(page_size))
@@ -170,7 +172,8 @@ pub fn waiting_on(ledger: Ledger, viewer: Viewer) -> List<Entry> {
   })
 }
 
-// The board games of this season and the last, with the most recently played first.
+// The board games of this season and the last, with the most recently played first. They're for a
+// new game, so they all go by the open season's fixes.
 export query shelf(user: User, db: State, club_id: Text) -> Shelf {
   viewer = access.member(db, user.id, club_id)
   ledger = Ledger(db, viewer, none)
@@ -182,8 +185,9 @@ export query shelf(user: User, db: State, club_id: Text) -> Shelf {
   for entry in recent {
     if by_title.size == shelf_size { break }
     report = entry.game.report
-    _ = by_title.get_or_insert(report.title_key(), ShelfGame {
-      title: report.title,
+    title = ledger.titles.for_spelling(report.title)
+    _ = by_title.get_or_insert(unicode.name_key(title), ShelfGame {
+      title,
       minutes: report.minutes,
     })
   }
@@ -196,8 +200,12 @@ fn describe(db: State, ledger: Ledger, viewer: Viewer, id: Str, saved: Game) -> 
   claim result.shows(saved.report, ledger.season.cap)
 
   stake = scoring.stake_for(saved.report.minutes, ledger.season.cap)
+  title = ledger.titles.for_spelling(saved.report.title)
+  typed = unicode.trim(saved.report.title)
   GameView {
     id,
+    title,
+    logged_as: if typed != unicode.trim(title) { some(Text(typed)) } else { none },
     report: saved.report,
     status: saved.status(),
     is_season_open: ledger.is_open(),

@@ -14,6 +14,7 @@ pub data Ledger {
   season: Season,
   roster: Map<Text, Member>,
   guests: Map<Text, Guest>,
+  titles: Titles,
   entries: List<Entry>,
 }
 
@@ -52,6 +53,7 @@ pub fn Ledger.new(db: State, viewer: Viewer, season: Int?) -> Ledger {
     season: saved,
     roster: access.roster(db, viewer),
     guests: access.guests(db, viewer),
+    titles,
     entries,
   }
 }

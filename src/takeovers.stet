@@ -203,7 +203,7 @@ fn check_never_met(ledger: Ledger, member_id: Str, guest_id: Str) {
     report = entry.game.report
     if report.is_seated(member_id) and report.is_seated(guest_id) {
       both = "{ledger.name_of(member_id)} and the guest {ledger.name_of(guest_id)}"
-      fail calls.invalid("{report.title} seats both {both}, and nobody can be at a table twice.")
+      fail calls.invalid("{entry.title} seats both {both}, and nobody can be at a table twice.")
     }
   }
 }

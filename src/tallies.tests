@@ -6,6 +6,7 @@ import ./game { Objection, Remark }
 import ./ledger { Ledger }
 import ./standings { Standing, Standings }
 import ./state { Guest, Member, Season }
+import ./titles { Titles }
 
 table Spelling | typed: Str | board_game: Str {
   azul         | "Azul"     | "azul"
@@ -64,6 +65,7 @@ fn ledger_of(plays: [Play], cap: Stake, guest_ids: [Text] = []) -> Ledger {
       id => (copy id, Member { name: id, role: :player }),
     ),
     guests: Map.of(guest_ids, id => (copy id, Guest { name: id })),
+    titles: Titles([]),
     entries: List.filled_by(plays.size, at => Entry {
       id: "{at}",
       title: in_order[at].spelling.typed,

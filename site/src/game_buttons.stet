@@ -15,7 +15,7 @@ type Question = objection | strike
 
 pub view GameButtons(club_id: Str, game: GameView) {
   live decision = calls.deciding_on(game.basis)
-  live title = game.report.title
+  live title = game.title
   var asking: Question? = none
 
   action withdraw() {

@@ -15,7 +15,10 @@ pub view GameCard(club_id: Str, game: GameView) {
   <article class="card game {game.status.name}">
     <header>
       <div>
-        <h3><a href="/clubs/{club_id}/games/{game.id}">{game.report.title}</a></h3>
+        <h3><a href="/clubs/{club_id}/games/{game.id}">{game.title}</a></h3>
+        if game.logged_as is some(typed) {
+          <p class="muted logged-as"><small>"Logged as “{typed}”"</small></p>
+        }
         <p class="muted facts">{facts(game)}</p>
       </div>
       match game.status {

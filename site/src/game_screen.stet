@@ -10,8 +10,8 @@ import ./game_card { GameCard }
 view GameScreen(club_id: Text, id: Text) at "/clubs/{club_id}/games/{id}" in ClubLayout {
   live game = await Server.games.one(club_id, id)
 
-  <title>{@game.report.title}</title>
-  <header><hgroup><h1>{@game.report.title}</h1><p>{outlook(@game)}</p></hgroup></header>
+  <title>{@game.title}</title>
+  <header><hgroup><h1>{@game.title}</h1><p>{outlook(@game)}</p></hgroup></header>
   <div class="columns">
     <GameCard club_id={club_id} game={@game}/>
     <div class="wide card stack">
