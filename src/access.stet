@@ -2,9 +2,11 @@
 // test the user themselves.
 import calls
 import server/private_rows { Private, Reader }
-import ./game { Basis, Game }
+import ../share/names
+import ./game { Basis, Game, Report }
 import ./permissions { GameAction }
 import ./state { Club, Guest, Member, Role, Season, State }
+import ./titles { Titles }
 
 // A current member of one club. Only `viewer_for` makes one, and it opens only that club's rows.
 pub check Viewer { reader: Reader, pub readonly id: Text, role: Role }
@@ -234,9 +236,22 @@ pub fn game_to_read(db: State, viewer: Viewer, id: Str) -> Game {
     else fail calls.not_found("There's no such game. It may have been withdrawn.")
 }
 
-// Counts the games that may be the same play as this one, in any season, unless they're struck out.
-pub fn times_logged(db: State, viewer: Viewer, game: Game) -> Int {
-  db.games.count_by(it => it.play, (viewer.club_id(), game.report.play_key()))
+// Whether another game, in any season, may be the same play as this one and isn't struck out.
+pub fn is_logged_twice(db: State, viewer: Viewer, titles: Titles, id: Str, report: Report) -> Bool {
+  title = titles.for_spelling(report.title)
+  wanted = names.reading_key(title)
+
+  // The index goes by what was typed, so this tries each spelling. It can't tell apart those that
+  // read alike, and a fix may have sent just one of them elsewhere.
+  for spelling in [Text(title)] + titles.spellings_of(title) {
+    for row in db.games.all_with_key(it => it.play, (viewer.club_id(), report.play_key(spelling))) {
+      if row.key().1 == id { continue }
+      other = viewer.open(some(row.value())) else panic("a row's owner is its club")
+      if names.reading_key(titles.for_spelling(other.report.title)) == wanted { return true }
+    }
+  }
+
+  false
 }
 
 // Returns the game if the viewer may do `action` to it. Otherwise the page shows why they may not.

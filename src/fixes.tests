@@ -5,12 +5,14 @@ import ./clubs
 import ./friends { Friends, report_in }
 import ./games
 import ./main { play }
+import ./new_results
 import ./players
 import ./reporting
 import ./roster
 import ./seasons
 import ./standings
 import ./takeovers
+import ./verdicts
 
 with scenarios
 
@@ -124,6 +126,31 @@ test "a game that's logged later with the old spelling follows the fix" with tes
     tab.visit("/clubs/{evening.club.id}/games")
     tab.type("Search by title", "Tzolk'in")
     expect tab.texts(css(".game h3")) == ["Tzolk'in", "Tzolk'in", "Tzolk'in"]
+  })
+}
+
+test "a fix reveals a duplicate, and marks no objection and makes no result new" {
+  play(() => {
+    evening = Evening.fixed()
+    club = evening.club
+    anns = club.log("Hanabbi", 30, "Ann Bo Cy")
+    club.object("Bo", anns, "I won")
+    cys = club.cy.send(Server.reporting.log(club.id, club.report("Hanabi", 30, "Ann Bo Cy")))
+    expect not club.game(anns).may_be_duplicate and not club.game(cys).may_be_duplicate
+    seen_by_cy = Seen.of(club.card_for("Cy", anns).basis)
+
+    evening.fix(anns, "Hanabbi", "Hanabi")
+    for card in [club.game(anns), club.game(cys)] {
+      expect card.may_be_duplicate and card.status is :waiting
+    }
+
+    expect club.game(anns).objections.map(it => it.is_marked) == [false]
+    club.cy.send(Server.verdicts.confirm(club.id, anns, seen_by_cy))
+    expect club.points() == "Ann 18, Cy -4, Bo -14"
+
+    club.bo.send(Server.new_results.mark_seen(club.id, Seen.of([copy anns])))
+    evening.fix(anns, "Hanabi", "Fireworks")
+    expect club.bo.send(Server.games.to_do(club.id)).new_result_count == 0
   })
 }
 

@@ -47,11 +47,12 @@ pub fn Report.handed_over(self, guest_id: Str, member_id: Str) -> Report {
   Report { ..self, seats }
 }
 
-// Reports that may be of one play have the same key. People seldom agree on its length, so that's
-// left out. It's a hash because it goes in an index, where it isn't private.
-pub fn Report.play_key(self) -> [u8; 32] {
+// Reports that may be of one play have the same key, if they spell its title alike. People seldom
+// agree on its length, so that's left out. It's a hash because it goes in an index, where it isn't
+// private.
+pub fn Report.play_key(self, spelling: Str) -> [u8; 32] {
   ranks = @seats.map(seat => "{seat.player_id}={scoring.rank(@seats, seat.place)}").sorted()
-  sha256.sha256("{@played_on} {ranks.join(",")} {names.reading_key(@title)}")
+  sha256.sha256("{@played_on} {ranks.join(",")} {names.reading_key(spelling)}")
 }
 
 pub data Remark { author_id: Text, reason: Reason }

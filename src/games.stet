@@ -222,7 +222,7 @@ fn describe(db: State, ledger: Ledger, viewer: Viewer, id: Str, saved: Game) -> 
       author: ledger.name_of(it.author_id),
       reason: it.reason,
     }),
-    may_be_duplicate: saved.status() is :waiting and access.times_logged(db, viewer, saved) > 1,
+    may_be_duplicate: saved.status() is :waiting and access.is_logged_twice(db, viewer, ledger.titles, id, saved.report),
     allowed: GameAction.all.filter(action => ledger.is_open() and viewer.may(saved, action)),
     basis: viewer.basis(saved),
   }

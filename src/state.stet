@@ -57,7 +57,7 @@ pub GameIndexes is store.Indexes<(Text, Text), Private<Game>> {
     @season.add((key.0, number))
 
     game = stored.read_for_index(@play)
-    if game.status() is not :struck { @play.add((key.0, game.report.play_key())) }
+    if game.status() is not :struck { @play.add((key.0, game.report.play_key(game.report.title))) }
   }
 }
 

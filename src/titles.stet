@@ -24,3 +24,9 @@ pub fn Titles.for_spelling(self, typed: Title) -> Title {
   if @by_spelling.is_empty() { return typed }
   @by_spelling.get(unicode.name_key(typed)) else typed
 }
+
+// Every spelling that a fix has sent to a title which reads like this one.
+pub fn Titles.spellings_of(self, title: Str) -> List<Text> {
+  wanted = names.reading_key(title)
+  @by_spelling.keys().filter(spelling => names.reading_key(@by_spelling[spelling]) == wanted)
+}
