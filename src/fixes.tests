@@ -1,6 +1,6 @@
 import calls { Seen }
 import test_tabs { BrowserTab, css }
-import server/scenarios { TestClient, kill, start }
+import server/scenarios { TestClient, kill, start, wait }
 import ./clubs
 import ./friends { Friends, report_in }
 import ./games
@@ -201,5 +201,96 @@ test "fixes carry over into the next season, and a later one leaves the ended se
     expect club.ann.send(Server.standings.of_season(club.id, 1)) == final_table
     expect evening.anns_titles(season: 1) == merged
     expect club.game(evening.azul).title == "Azul" and evening.suggestions() == ["Tzolk'in"]
+  })
+}
+
+// ## The form
+
+// Opens the form on Ed's screen for one game.
+fn Evening.open_form(self, id: Str) -> BrowserTab {
+  tab = @ed.open_tab("/clubs/{@club.id}/games/{id}")
+  for label in ["More for {@club.game(id).title}", "Fix its spelling"] { tab.click(label) }
+  tab
+}
+
+fn send_form(tab: BrowserTab, title: Str) {
+  tab.type("The right title", title)
+  tab.click("Fix it")
+}
+
+test "a host fixes a spelling from a card, within a title's limits" with test_tabs {
+  play(() => {
+    evening = Evening.fixed()
+    tab = evening.open_form(evening.azul)
+    expect tab.value("The right title") == "Azul"
+    for title in [Text("  "), "A".repeat(61)] {
+      send_form(tab, title)
+      expect tab.is_visible("Enter the game's name, in up to 60 characters.")
+    }
+
+    send_form(tab, "Tzolkin")
+    expect tab.is_visible("A fix has already changed that spelling to “Tzolk'in”.")
+    expect evening.anns_titles() == merged
+
+    send_form(tab, "AZUL")
+    expect headings(tab) == ["AZUL", "Logged as “Azul”"] and not tab.is_visible("Fix it")
+    tab.visit("/clubs/{evening.club.id}/players/{evening.club.person("Ann").id}")
+    expect tab.texts(css(".titles td:nth-child(-n + 2)")) == ["Tzolk'in", "+8", "AZUL", "+6"]
+  })
+}
+
+test "a player isn't offered a fix" with test_tabs {
+  play(() => {
+    evening = Evening()
+    tab = evening.club.open("Bo", "/games/{evening.azul}")
+    tab.click("More for Azul")
+    expect tab.is_visible("Object to it") and not tab.is_visible("Fix its spelling")
+  })
+}
+
+test "a form that was opened before another fix doesn't rename the joined board game unseen"
+    with test_tabs {
+  play(() => {
+    evening = Evening()
+    tab = evening.open_form(evening.second)
+    tab.type("The right title", "Maya")
+    evening.fix(evening.second, "Tzolkin", "Tzolk'in")
+    wait(2s)
+    tab.click("Fix it")
+    expect evening.anns_titles() == merged and tab.is_visible("Fix the spelling of Tzolk'in")
+  })
+}
+
+test "a fix from an ended season's card starts from today's title, and leaves that card alone"
+    with test_tabs {
+  play(() => {
+    evening = Evening()
+    evening.end_season()
+    evening.fix(evening.second, "Tzolkin", "Tzolk'in")
+    tab = evening.open_form(evening.second)
+    expect tab.value("The right title") == "Tzolk'in"
+    send_form(tab, long_title)
+    expect headings(tab) == ["Tzolkin"] and evening.suggestions() == ["Azul", long_title]
+  })
+}
+
+test "the longest title and its note fit on a phone" with test_tabs {
+  set_time_limit(2m)
+  play(() => {
+    evening = Evening()
+    (typed, fixed) = ("M".repeat(60), "W".repeat(60))
+    id = evening.club.log(typed, 30, "Ann Bo")
+    evening.fix(id, typed, fixed)
+    tab = evening.ed.open_tab("/")
+    tab.resize(390, 800)
+    for screen in ["/games", "/games/{id}"] {
+      tab.visit("/clubs/{evening.club.id}{screen}")
+      expect headings(tab)[..2] == [copy fixed, "Logged as “{typed}”"]
+      expect not tab.overflows_horizontally(css("html"))
+      expect not tab.overflows_horizontally(css(".game.waiting"))
+    }
+
+    for label in ["More for {fixed}", "Fix its spelling"] { tab.click(label) }
+    expect not tab.overflows_horizontally(css("dialog"))
   })
 }

@@ -35,6 +35,7 @@ pub data GameView {
   strike: StrikeNote?,
   may_be_duplicate: Bool,
   allowed: List<GameAction>,
+  title_to_fix: Title?,  // for a host, what the board game is called in the open season
   basis: Basis,
 }
 
@@ -222,8 +223,14 @@ fn describe(db: State, ledger: Ledger, viewer: Viewer, id: Str, saved: Game) -> 
       author: ledger.name_of(it.author_id),
       reason: it.reason,
     }),
-    may_be_duplicate: saved.status() is :waiting and access.is_logged_twice(db, viewer, ledger.titles, id, saved.report),
+    may_be_duplicate: saved.status() is :waiting
+      and access.is_logged_twice(db, viewer, ledger.titles, id, saved.report),
     allowed: GameAction.all.filter(action => ledger.is_open() and viewer.may(saved, action)),
+    title_to_fix: if viewer.is_host() {
+      some(ledger.open_titles.for_spelling(saved.report.title))
+    } else {
+      none
+    },
     basis: viewer.basis(saved),
   }
 }

@@ -15,6 +15,7 @@ pub data Ledger {
   roster: Map<Text, Member>,
   guests: Map<Text, Guest>,
   titles: Titles,
+  open_titles: Titles,  // the open season's, which are what a new fix starts from
   entries: List<Entry>,
 }
 
@@ -39,7 +40,8 @@ pub spec fn Ledger.is_from(self, db: State, club_id: Str, season: Int?) -> Bool 
 pub fn Ledger.new(db: State, viewer: Viewer, season: Int?) -> Ledger {
   claim if succeeds { result.is_from(db, viewer.club_id(), season) }
 
-  number = season else access.club(db, viewer).open_season
+  open = access.club(db, viewer).open_season
+  number = season else open
   saved = access.season(db, viewer, number)
   titles = Titles(saved.fixes)
   var entries = access.game_ids(db, viewer, number).map(id => {
@@ -54,6 +56,7 @@ pub fn Ledger.new(db: State, viewer: Viewer, season: Int?) -> Ledger {
     roster: access.roster(db, viewer),
     guests: access.guests(db, viewer),
     titles,
+    open_titles: if number == open { titles } else { Titles(access.season(db, viewer, open).fixes) },
     entries,
   }
 }

@@ -66,6 +66,7 @@ fn ledger_of(plays: [Play], cap: Stake, guest_ids: [Text] = []) -> Ledger {
     ),
     guests: Map.of(guest_ids, id => (copy id, Guest { name: id })),
     titles: Titles([]),
+    open_titles: Titles([]),
     entries: List.filled_by(plays.size, at => Entry {
       id: "{at}",
       title: in_order[at].spelling.typed,

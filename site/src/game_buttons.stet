@@ -9,9 +9,10 @@ import ../../share/names { Reason }
 import ../../src/games { GameView }
 import ../../src/reporting
 import ../../src/verdicts
+import ./fix_dialog { FixDialog }
 import ./layout { Field }
 
-type Question = objection | strike
+type Question = objection | strike | spelling
 
 pub view GameButtons(club_id: Str, game: GameView) {
   live decision = calls.deciding_on(game.basis)
@@ -40,7 +41,7 @@ pub view GameButtons(club_id: Str, game: GameView) {
         <Icon name={icons.check}/>"Confirm"
       </button>
     }
-    if not game.allowed.is_empty() {
+    if not game.allowed.is_empty() or game.title_to_fix is not none {
       <menus.Menu class="ghost icon" aria-label="More for {@title}">
         view label() { <Icon name={icons.ellipsis}/> }
         for allowed in game.allowed {
@@ -70,6 +71,9 @@ pub view GameButtons(club_id: Str, game: GameView) {
             :confirm => {}
           }
         }
+        if game.title_to_fix is not none {
+          <menus.MenuItem on.click={@asking = :spelling}>"Fix its spelling"</menus.MenuItem>
+        }
       </menus.Menu>
     }
   </div>
@@ -91,6 +95,11 @@ pub view GameButtons(club_id: Str, game: GameView) {
         on.send={await Server.verdicts.strike(club_id, game.id, @decision.seen, value)}
         on.close={@asking = none}
       />
+    }
+    some(:spelling) => {
+      if game.title_to_fix is some(current) {
+        <FixDialog club_id={club_id} game_id={game.id} title={current} on.close={@asking = none}/>
+      }
     }
     none => {}
   }
