@@ -68,10 +68,10 @@ form > p { margin: 0 }
 .season-picker { width: auto }
 .search { flex: 0 1 16rem }
 .members li { gap: .75rem; align-items: center }
-:is(.guests, .requests) li { gap: .5rem; align-items: center }
-:is(.guests, .requests) li > div { min-width: 0; overflow-wrap: anywhere }
-:is(.guests, .requests) li > :not(div) { flex: none }
-:is(.guests, .requests) small { white-space: normal }
+:is(.guests, .requests, .fixes) li { gap: .5rem; align-items: center }
+:is(.guests, .requests, .fixes) li > div { min-width: 0; overflow-wrap: anywhere }
+:is(.guests, .requests, .fixes) li > :not(div) { flex: none }
+:is(.guests, .requests, .fixes) small { white-space: normal }
 .report { width: 100%; max-width: 36rem; margin-inline: auto }
 .two-fields { display: grid; grid-template-columns: 1fr 1fr; gap: 1rem }
 .one-field { display: grid; grid-template-columns: 1fr auto; gap: .5rem }

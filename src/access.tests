@@ -104,7 +104,7 @@ const only_for_hosts = """
   except /_calls/clubs/mine /_calls/clubs/one /_calls/clubs/start /_calls/roster/list
   /_calls/roster/invitation /_calls/roster/join /_calls/roster/rename /_calls/roster/leave
   /_calls/seasons/list /_calls/seasons/outlook /_calls/guests/list /_calls/guests/add
-  /_calls/takeovers/requests /_calls/takeovers/ask /_calls/takeovers/withdraw
+  /_calls/fixes/list /_calls/takeovers/requests /_calls/takeovers/ask /_calls/takeovers/withdraw
   """
 
 // This is called for each of two clubs, on one server.
@@ -167,6 +167,9 @@ fn set_up_games(
   struck = Seen.of(Basis { report, strike: "{name} agrees" })
   host.send(Server.verdicts.restore(club_id, id, struck))
   _ = host.send(Server.fixes.add(club_id, id, Edit.of(report.title, "{name}'s title")))
+  _ = host.send(Server.fixes.add(club_id, id, Edit.of("{name}'s title", "Typo")))
+  latest = host.send(Server.fixes.list(club_id, 1)).fixes[0].renaming
+  host.send(Server.fixes.undo(club_id, Seen.of(latest)))
 
   // A made-up search finds nothing.
   _ = host.send(Server.games.list(club_id, none, :everything, "", 1))

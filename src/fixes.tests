@@ -1,8 +1,9 @@
 import calls { Seen }
+import tasks
 import test_tabs { BrowserTab, css }
 import server/scenarios { TestClient, kill, start, wait }
 import ./clubs
-import ./friends { Friends, report_in }
+import ./friends { Friends, report_in, seen_as }
 import ./games
 import ./main { play }
 import ./new_results
@@ -37,6 +38,12 @@ fn Evening.fixed() -> Evening {
 fn Evening.fix(self, id: Str, from: Str, to: Str) {
   _ = @ed.send(Server.fixes.add(@club.id, id, Edit.of(from, to)))
 }
+
+fn Evening.latest(self) -> Seen<Renaming> {
+  Seen.of(@ed.send(Server.fixes.list(@club.id, 1)).fixes[0].renaming)
+}
+
+fn Evening.undo(self) { @ed.send(Server.fixes.undo(@club.id, @latest())) }
 
 // Gives Ann's board games in the form "Azul 6 from 1".
 fn Evening.anns_titles(self, season: Int? = none) -> List<Text> {
@@ -82,11 +89,13 @@ test "a fix makes two spellings one board game, moves no points, and outlasts a 
   })
 }
 
-test "a player can't fix a spelling" {
+test "a player can't fix a spelling, or undo a fix" {
   play(() => {
     evening = Evening.fixed()
     fixing = Server.fixes.add(evening.club.id, evening.azul, Edit.of("Azul", "Blue"))
     expect evening.club.ann.send(fixing) fails e and e.kind is :forbidden
+    undoing = Server.fixes.undo(evening.club.id, evening.latest())
+    expect evening.club.ann.send(undoing) fails e and e.kind is :forbidden
     expect evening.anns_titles() == merged
   })
 }
@@ -99,6 +108,7 @@ test "a fix doesn't reach another club" {
     id = ann.send(Server.reporting.log(other, report_in(ann, other, "Tzolkin", 60, "Ann Bo")))
     card = bo.send(Server.games.one(other, id))
     expect card.title == "Tzolkin" and card.logged_as is none
+    expect bo.send(Server.fixes.list(other, 1)).fixes.is_empty()
   })
 }
 
@@ -151,6 +161,10 @@ test "a fix reveals a duplicate, and marks no objection and makes no result new"
     club.bo.send(Server.new_results.mark_seen(club.id, Seen.of([copy anns])))
     evening.fix(anns, "Hanabi", "Fireworks")
     expect club.bo.send(Server.games.to_do(club.id)).new_result_count == 0
+    for _ in 0..2 { evening.undo() }
+    expect club.bo.send(Server.games.to_do(club.id)).new_result_count == 0
+    expect club.game(anns).objections.map(it => it.is_marked) == [false]
+    expect not club.game(cys).may_be_duplicate
   })
 }
 
@@ -187,7 +201,7 @@ fn Evening.end_season(self) {
   @ed.send(Server.seasons.end(@club.id, Seen.of(outlook), "Next"))
 }
 
-test "fixes carry over into the next season, and a later one leaves the ended season as it was" {
+test "fixes carry over into the next season, and a later fix or undo leaves the ended season as it was" {
   play(() => {
     evening = Evening.fixed()
     club = evening.club
@@ -201,6 +215,11 @@ test "fixes carry over into the next season, and a later one leaves the ended se
     expect club.ann.send(Server.standings.of_season(club.id, 1)) == final_table
     expect evening.anns_titles(season: 1) == merged
     expect club.game(evening.azul).title == "Azul" and evening.suggestions() == ["Tzolk'in"]
+
+    for _ in 0..2 { evening.undo() }
+    expect evening.anns_titles() == ["Tzolkin 2 from 1", "Azul 1 from 1"]
+    expect club.ann.send(Server.standings.of_season(club.id, 1)) == final_table
+    expect club.game(evening.second).title == "Tzolk'in"
   })
 }
 
@@ -292,5 +311,86 @@ test "the longest title and its note fit on a phone" with test_tabs {
 
     for label in ["More for {fixed}", "Fix its spelling"] { tab.click(label) }
     expect not tab.overflows_horizontally(css("dialog"))
+    tab.visit("/clubs/{evening.club.id}/fixes")
+    expect tab.screen().contains(fixed) and not tab.overflows_horizontally(css("html"))
+  })
+}
+
+// ## The list, and undoing
+
+test "every member sees the fixes, and a host undoes them from the latest" with test_tabs {
+  play(() => {
+    evening = Evening.fixed()
+    wait(2h)
+    evening.fix(evening.first, "Tzolk'in", long_title)
+    bo = evening.club.open("Bo", "/games")
+    bo.click("Spelling fixes")
+    expect bo.texts(css(".fixes li")) == [
+      "“Tzolk'in” to “{long_title}” Ed, Mar 1, 2027, 11:00 AM",
+      "“Tzolkin” to “Tzolk'in” Ed, Mar 1, 2027, 9:00 AM",
+    ]
+
+    ed = evening.ed.open_tab("/clubs/{evening.club.id}/fixes")
+    for label in ["Undo", "Undo it"] { ed.click(label) }
+    expect evening.anns_titles() == merged
+    for label in ["Undo", "Undo it"] { ed.click(label) }
+    expect evening.anns_titles() == split and evening.best_and_worst()[0] == "Ann: Azul, -"
+    expect ed.is_visible("No spelling has been fixed.")
+    expect evening.club.game(evening.second).logged_as is none
+  })
+}
+
+test "the fixes are paged, and only the latest can be undone" with test_tabs {
+  play(() => {
+    evening = Evening.fixed()
+    oldest = evening.latest()
+    evening.fix(evening.azul, "Azul", "Azul 1")
+    for n in 1..12 { evening.fix(evening.azul, "Azul {n}", "Azul {n + 1}") }
+    tab = evening.ed.open_tab("/clubs/{evening.club.id}/fixes")
+    expect tab.count(css(".fixes li")) == 12 and tab.count(css(".fixes button")) == 1
+    expect tab.texts(css(".fixes li"))[0].starts_with("“Azul 11” to “Azul 12”")
+    tab.click("Next page")
+    expect tab.texts(css(".fixes li")) == ["“Tzolkin” to “Tzolk'in” Ed, Mar 1, 2027, 9:00 AM"]
+    expect evening.ed.send(Server.fixes.undo(evening.club.id, oldest)) fails _
+    expect evening.anns_titles() == ["Tzolk'in 8 from 2", "Azul 12 6 from 1"]
+  })
+}
+
+test "an undo doesn't take a fix that arrived while the host was being asked" with test_tabs {
+  play(() => {
+    evening = Evening.fixed()
+    tab = evening.ed.open_tab("/clubs/{evening.club.id}/fixes")
+    seen = evening.latest()
+    tab.click("Undo")
+    if each(false, true) { evening.undo() }
+    evening.fix(evening.azul, "Azul", "AZUL")
+    before = evening.anns_titles()
+    wait(2s)
+    expect tab.screen().contains("changed before you could answer")
+      and not tab.is_visible("Undo it")
+    expect evening.ed.send(Server.fixes.undo(evening.club.id, seen)) fails _
+    expect evening.anns_titles() == before
+  })
+}
+
+test "of two hosts who undo one fix at once, or fix two titles to each other, only one does" {
+  play(() => {
+    evening = Evening()
+    club = evening.club
+    evening.ed.send(Server.roster.set_host(club.id, seen_as(club.person("Cy")), true))
+    hosts = [copy evening.ed, copy club.cy]
+    fixings = [
+      Server.fixes.add(club.id, evening.first, Edit.of("Tzolk'in", "Tzolkin")),
+      Server.fixes.add(club.id, evening.second, Edit.of("Tzolkin", "Tzolk'in")),
+    ]
+    fixed =
+      simulate(only: [], () => tasks.map_index(2, i => hosts[i].post_call(fixings[i]).status()))
+    expect fixed.count(it => it == 200) == 1 and evening.anns_titles().size == 2
+
+    evening.fix(evening.azul, "Azul", "AZUL")
+    undoing = Server.fixes.undo(club.id, evening.latest())
+    undone = tasks.map_index(2, i => hosts[i].post_call(undoing).status())
+    expect undone.count(it => it == 200) == 1
+    expect club.bo.send(Server.fixes.list(club.id, 1)).fixes.size == 1
   })
 }

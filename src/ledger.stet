@@ -56,7 +56,11 @@ pub fn Ledger.new(db: State, viewer: Viewer, season: Int?) -> Ledger {
     roster: access.roster(db, viewer),
     guests: access.guests(db, viewer),
     titles,
-    open_titles: if number == open { titles } else { Titles(access.season(db, viewer, open).fixes) },
+    open_titles: if number == open {
+      titles
+    } else {
+      Titles(access.season(db, viewer, open).fixes)
+    },
     entries,
   }
 }

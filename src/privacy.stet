@@ -4,6 +4,7 @@ import error
 import server/backend { User }
 import ./access
 import ./clubs
+import ./fixes
 import ./games { Filter }
 import ./guests
 import ./players
@@ -30,6 +31,7 @@ pub fn hides_club_from_outsiders(
   if access.viewer_for(db, user.id, club_id) is not none { return true }
   blank = refusal(() => clubs.one(user, State(), "")) else return false
   refusal(() => clubs.one(user, db, club_id)) == blank
+    and refusal(() => fixes.list(user, db, club_id, page)) == blank
     and refusal(() => games.one(user, db, club_id, id)) == blank
     and refusal(() => games.list(user, db, club_id, season, filter, search, page)) == blank
     and refusal(() => games.to_do(user, db, club_id)) == blank

@@ -5,7 +5,7 @@ import server/saved_state { fake_tx }
 import server/scenarios { Call, StoredRow, TestClient, becomes_true, stored_rows, wait }
 import ./account { join_by_form, joined }
 import ./clubs
-import ./fixes
+import ./fixes { Renaming }
 import ./friends { Friends, seen_as }
 import ./guests
 import ./main { play }
@@ -127,6 +127,7 @@ fn host_calls(club: Friends, caller: TestClient) -> List<Call> {
   settings = Settings { name: "Season 1", cap: 8 }
   (counted, struck) = (club.play("Azul", 30, "Bo Cy"), club.play("Azul", 30, "Bo Cy"))
   club.strike(struck)
+  _ = club.ann.send(Server.fixes.add(club.id, struck, Edit.of("Azul", "AZUL")))
   (as_counted, as_struck) = (Seen.of(club.game(counted).basis), Seen.of(club.game(struck).basis))
   outlook = club.ann.send(Server.seasons.outlook(club.id))
   (flo, gus) = (club.add_guest("Flo"), club.add_guest("Gus"))
@@ -136,9 +137,12 @@ fn host_calls(club: Friends, caller: TestClient) -> List<Call> {
     caller.new_call(Server.guests.rename(club.id, flo, Edit.of("Flo", "Flora"))),
     caller.new_call(Server.takeovers.approve(club.id, Seen.of(requests[0].proposal))),
     caller.new_call(Server.takeovers.decline(club.id, Seen.of(requests[1].proposal))),
-    caller.new_call(
-      Server.fixes.add(club.id, struck, Edit.of(club.game(struck).report.title, "Fixed"))
-    ),
+    caller.new_call(Server.fixes.undo(club.id, Seen.of(Renaming {
+      number: 1,
+      from: "Azul",
+      to: "AZUL",
+    }))),
+    caller.new_call(Server.fixes.add(club.id, struck, Edit.of("Azul", "Blue"))),
     caller.new_call(Server.roster.invite_code(club.id)),
     caller.new_call(Server.roster.renew_invite(club.id)),
     caller.new_call(Server.roster.set_host(club.id, seen_as(club.person("Cy")), true)),

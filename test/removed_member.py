@@ -30,6 +30,7 @@ def arguments_known_to_di(ed, club_id, code):
         "change": [{"was": it, "now": it} for it in (report, settings)],
         "seen": [
             {"report": report},
+            {"number": 1, "from": "Azul", "to": "AZUL"},
             {"id": di_id, "role": "former"},
             ed.call("seasons/outlook", club_id=club_id),
             {"member_id": di_id, "guest_id": guest_id, "season": 1, "games": 0, "points": 0},
@@ -39,7 +40,7 @@ def arguments_known_to_di(ed, club_id, code):
 
 def main():
     mutations = [it for it in exports("mutation") if "club_id" in it[1]]
-    assert len(mutations) >= 24
+    assert len(mutations) >= 25
     with server():
         ed, di = Player("ed").joined(), Player("di").joined()
         club_id = ed.call("clubs/start", name="Meeples")

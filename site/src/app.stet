@@ -5,6 +5,7 @@ import site
 import ./layout { Layout }
 import ./account_screen
 import ./clubs_screen
+import ./fixes_screen
 import ./game_screen
 import ./games_screen
 import ./join_screen

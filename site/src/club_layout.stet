@@ -19,7 +19,7 @@ pub view ClubLayout(club_id: Text, children: view()) at "/clubs/{club_id}" in La
         <a href="/clubs/{club_id}" aria-current={if @section is "" | "players" { "page" }}>
           <Icon name={icons.trophy}/>"Standings"
         </a>
-        <a href="/clubs/{club_id}/games" aria-current={if @section == "games" { "page" }}>
+        <a href="/clubs/{club_id}/games" aria-current={if @section is "games" | "fixes" { "page" }}>
           <Icon name={icons.scroll_text}/>"Games"
         </a>
         <a href="/clubs/{club_id}/log" aria-current={if @section == "log" { "page" }}>

@@ -26,7 +26,11 @@ view GamesScreen(
   live found = await Server.games.list(club_id, @season, @show, @search, @page)
 
   <title>"Games"</title>
-  <header><h1>"Games"</h1><SeasonPicker club_id={club_id} season={edit @season}/></header>
+  <header>
+    <h1>"Games"</h1>
+    <a class="button" href="/clubs/{club_id}/fixes">"Spelling fixes"</a>
+    <SeasonPicker club_id={club_id} season={edit @season}/>
+  </header>
   <div class="row">
     <tabs.Tabs
       id="games"
