@@ -7,7 +7,7 @@ h3 { font-size: 1.2rem }
 h3 a { color: inherit; text-decoration: none }
 h3 a:hover { text-decoration: underline }
 .facts, .signatures, .remark { font-size: .85rem; overflow-wrap: anywhere }
-.logged-as { overflow-wrap: anywhere }
+.logged-as { font-size: .8rem; overflow-wrap: anywhere }
 .signatures { flex: 1 1 5rem }
 .badge { flex: none }
 

@@ -17,7 +17,7 @@ pub view GameCard(club_id: Str, game: GameView) {
       <div>
         <h3><a href="/clubs/{club_id}/games/{game.id}">{game.title}</a></h3>
         if game.logged_as is some(typed) {
-          <p class="muted logged-as"><small>"Logged as “{typed}”"</small></p>
+          <p class="muted logged-as">"Logged as “{typed}”"</p>
         }
         <p class="muted facts">{facts(game)}</p>
       </div>
