@@ -235,8 +235,11 @@ fn may_change(db: State, club_id: Str, row: Private<Game>?) -> Bool {
   is_open(db, club_id, game.season)
 }
 
+// This runs for each game that a takeover changes, so it mustn't copy the season and its fixes.
 fn is_open(db: State, club_id: Str, number: Int) -> Bool {
-  opened(club_id, db.seasons.get((club_id, number))) is some(season) and season.ended_at is none
+  db.seasons.read((club_id, number), stored => {
+    stored.read(private_rows.read_as(club_id)) is some(season) and season.ended_at is none
+  }) == true
 }
 
 // ## Games

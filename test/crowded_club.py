@@ -1,13 +1,14 @@
 #!/usr/bin/env python3
-"""Has one member crowd a club with games and guests, and checks that the built server still answers
-every query promptly and briefly. It finds the queries in src/, so a new one is covered too."""
+"""Has one member crowd a club with games and guests, and its host with fixes, and checks that the
+built server still answers every query promptly and briefly. It finds the queries in src/, so a new
+one is covered too."""
 import itertools
 import json
 import time
 
 from harness import Player, exports, server
 
-GAMES, GUESTS = 3000, 100
+GAMES, GUESTS, FIXES = 3000, 100, 1000
 
 # This is over ten times what a query needs if its work only grows in step with the club.
 SECONDS = 3
@@ -58,6 +59,20 @@ def check_queries(host, club_id, game_id):
             assert size < MAX_REPLY_CHARACTERS or query == "players/profile", f"{query} sent {size}"
 
 
+def fix_titles(host, club_id, games):
+    """The newest and the oldest games, which the lists show, all become one board game."""
+    joined = "È" * 60
+    for game_id, report in games[: FIXES // 2] + games[-FIXES // 2 :]:
+        title = {"was": report["title"], "now": joined}
+        host.call("fixes/add", club_id=club_id, id=game_id, title=title)
+    card = host.call("games/one", club_id=club_id, id=games[0][0])
+    assert card["title"] == joined and card["may_be_duplicate"]
+
+    latest = host.call("fixes/list", club_id=club_id, page=1)["fixes"][0]["renaming"]
+    assert latest["number"] == FIXES
+    host.call("fixes/undo", club_id=club_id, seen=latest)
+
+
 def take_over(host, club_id, guest_ids):
     """Di joins and asks for every guest, and gets the one who sat in every game."""
     di = Player("di").joined()
@@ -78,7 +93,7 @@ def take_over(host, club_id, guest_ids):
 
 
 def main():
-    assert len(list(exports("query"))) >= 16
+    assert len(list(exports("query"))) >= 17
     with server():
         ann, bo, cy = [Player(name).joined() for name in ("ann", "bo", "cy")]
         club_id = start_club(ann, [bo, cy])
@@ -86,6 +101,9 @@ def main():
         guest_ids = [bo.call("guests/add", club_id=club_id, name=name) for name in names]
         games = list(log_games(bo, club_id, guest_ids))
         first_id, _ = games[0]
+        check_queries(ann, club_id, first_id)
+
+        fix_titles(ann, club_id, games)
         check_queries(ann, club_id, first_id)
 
         for game_id, report in games:

@@ -1,6 +1,6 @@
 #!/usr/bin/env python3
 """Starts the built server on data from before objections or results could be marked, and from
-before there were guests.
+before there were guests or fixes.
 
 The open season has two games, which Ann logged. Catan is waiting, and Bo has objected to it. Azul
 seats Ann, Bo and Di. Bo has confirmed it, and Di has objected."""
@@ -34,6 +34,13 @@ def main():
         [request] = host.call("takeovers/requests", club_id=club_id)
         host.call("takeovers/approve", club_id=club_id, seen=request["proposal"])
         assert di.call("guests/list", club_id=club_id)[0]["takeover"]["member_name"] == "bo"
+
+        assert di.call("fixes/list", club_id=club_id, page=1)["fixes"] == []
+        final_table = di.call("standings/of_season", club_id=club_id, season=1)
+        title = {"was": "Catan", "now": "Diplomacy"}
+        host.call("fixes/add", club_id=club_id, id=catan["id"], title=title)
+        assert di.call("games/one", club_id=club_id, id=catan["id"])["title"] == "Diplomacy"
+        assert di.call("standings/of_season", club_id=club_id, season=1) == final_table
 
 
 main()
