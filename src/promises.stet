@@ -1,15 +1,16 @@
 // What some mutations promise. Nothing calls these functions. The claims aren't on the mutations
 // themselves, since the proof of `State.rules` would then go by those, and not by their code.
-import calls { Seen }
+import calls { Edit, Seen }
 import server/backend { Tx }
-import ../share/names { Name }
+import ../share/names { Name, Title }
+import ./fixes { Renaming }
 import ./game { Basis }
 import ./ledger { Ledger }
 import ./new_results
 import ./roster { Membership }
 import ./seasons { Outlook }
 import ./standings
-import ./state { State }
+import ./state { Season, State }
 import ./takeovers { Proposal }
 import ./verdicts
 
@@ -148,4 +149,42 @@ pub fn approve(edit db: State, edit tx: Tx, club_id: Text, seen: Seen<Proposal>)
   }
 
   takeovers.approve(edit db, edit tx, club_id, seen)
+}
+
+// Points, wins, ranks, objections and new results all come from what this leaves as it was. So do
+// other clubs, and the seasons that have ended.
+spec fn differs_only_in_fixes(db: State, earlier: State, club_id: Str) -> Bool {
+  db.differs_only_in_seasons(earlier) and every key: (Text, Int) {
+    if key.0 == club_id and earlier.is_open(key.0, key.1) {
+      earlier.saved_season(key.0, key.1) is some(was)
+        and db.saved_season(key.0, key.1) is some(now)
+        and now == Season { ..was, fixes: now.fixes }
+    } else {
+      db.seasons.row(key) == earlier.seasons.row(key)
+    }
+  }
+}
+
+pub fn fix(edit db: State, edit tx: Tx, club_id: Text, id: Text, title: Edit<Title>) {
+  claim differs_only_in_fixes(db, old db, club_id)
+  claim if succeeds { (old db).saved_member(club_id, tx.user_id)?.role == :host }
+
+  _ = fixes.add(edit db, edit tx, club_id, id, title)
+}
+
+pub fn undo_fix(edit db: State, edit tx: Tx, club_id: Text, seen: Seen<Renaming>) {
+  claim differs_only_in_fixes(db, old db, club_id)
+  claim if succeeds { (old db).saved_member(club_id, tx.user_id)?.role == :host }
+
+  // It takes away just the latest fix, which is the one that the host was shown.
+  claim if succeeds {
+    db.saved_club(club_id) is some(club)
+      and (old db).saved_season(club_id, club.open_season) is some(was)
+      and db.saved_season(club_id, club.open_season) is some(now)
+      and was.fixes.last() is some(latest)
+      and seen.value == Renaming { number: was.fixes.size, from: latest.from, to: latest.to }
+      and now.fixes == was.fixes[..was.fixes.size - 1]
+  }
+
+  fixes.undo(edit db, edit tx, club_id, seen)
 }

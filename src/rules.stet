@@ -2,7 +2,7 @@
 // change with the one after it, and `user_id` is whoever made the change.
 import server/private_rows { Private }
 import ./game { Game, Objection, Report }
-import ./state { Role, Season, State, Takeover }
+import ./state { Fix, Role, Season, State, Takeover }
 
 // A rule has to look inside every club's rows. A claim in main.stet keeps other code from doing so.
 fn opened<T: Copy + Owned>(club_id: Str, row: Private<T>?) -> T? {
@@ -214,6 +214,26 @@ pub fn cap_changes_are_recorded(before: State, after: State, user_id: Str) -> Bo
 fn carries_cap_over(before: State, club_id: Str, number: Int, next: Season) -> Bool {
   if not next.cap_changes.is_empty() { return false }
   number <= 1 or opened(club_id, before.seasons.get((club_id, number - 1)))?.cap == next.cap
+}
+
+// `only_hosts_change_seasons` says who may change them, and `ended_seasons_are_final` until when.
+pub fn fixes_are_recorded(before: State, after: State, user_id: Str, at: Moment) -> Bool {
+  after.seasons.all_changes(before.seasons, ((club_id, number), was, now) => {
+    season = opened(club_id, now) else return true
+    earlier = opened(club_id, was) else return carries_fixes_over(before, club_id, number, season)
+    if season.fixes == earlier.fixes or is_one_longer(earlier.fixes, season.fixes) { return true }
+    last = season.fixes.last() else return false
+    is_one_longer(season.fixes, earlier.fixes) and last.host_id == user_id and last.at == at
+  })
+}
+
+fn is_one_longer(longer: [Fix], shorter: [Fix]) -> Bool {
+  longer.size == shorter.size + 1 and longer[..shorter.size] == shorter
+}
+
+fn carries_fixes_over(before: State, club_id: Str, number: Int, next: Season) -> Bool {
+  (number <= 1 and next.fixes.is_empty())
+    or opened(club_id, before.seasons.get((club_id, number - 1)))?.fixes == next.fixes
 }
 
 pub fn ended_seasons_are_final(before: State, after: State) -> Bool {

@@ -5,7 +5,7 @@ import server/saved_state
 import ../share/scoring { Seat }
 import ./game { Objection, Remark, Report }
 import ./state {
-  CapChange, Club, Guest, Member, Season, SeenMark, Takeover, TakeoverRequest, force_member,
+  CapChange, Club, Fix, Guest, Member, Season, SeenMark, Takeover, TakeoverRequest, force_member,
 }
 
 // Ann hosts a club in which Bo, Cy and Di play, and which Ed has left.
@@ -160,6 +160,51 @@ test "a club has exactly one open season" {
   }
 
   expect not allows(sample(), "ann", db => db.clubs.remove("club"))
+}
+
+// ## Fixes
+
+fn fix_by(host_id: Str, to: Str = "AZUL") -> Fix {
+  Fix { host_id, at: Moment.epoch(), from: "Azul", to }
+}
+
+fn sample_with_fixes(fixes: [Fix]) -> State {
+  var db = sample()
+  set_season(edit db, Season { ..spring, fixes })
+  db
+}
+
+fn may_set_fixes(before: State, user_id: Str, fixes: [Fix]) -> Bool {
+  allows(before, user_id, db => set_season(edit db, Season { ..spring, fixes }))
+}
+
+test "only a host fixes a spelling or undoes a fix, and a fix has their name and its time" {
+  user_id = each("ann", "bo", "ed", "mal")
+  expect may_set_fixes(sample(), user_id, [fix_by(user_id)]) == (user_id == "ann")
+  expect may_set_fixes(sample_with_fixes([fix_by("ann")]), user_id, []) == (user_id == "ann")
+  expect not may_set_fixes(sample(), user_id, [fix_by("cy")])
+  expect not may_set_fixes(sample(), user_id, [Fix { ..fix_by(user_id), at: Moment.epoch() + 1h }])
+}
+
+test "only the latest fix is undone, and none is reworded" {
+  (first, second) = (fix_by("ann"), fix_by("ann", to: "Blue"))
+  before = sample_with_fixes([first, second])
+  expect may_set_fixes(before, "ann", [first])
+  expect not may_set_fixes(before, "ann", [second]) and not may_set_fixes(before, "ann", [])
+  expect not may_set_fixes(before, "ann", [first, first])
+  expect not may_set_fixes(before, "ann", [second, first, first])
+}
+
+test "a new season starts with the last one's fixes, and an ended one keeps its own" {
+  fixes: List<Fix> = [fix_by("ann")]
+  carried = each(fixes, [])
+  var db = sample_with_fixes(fixes)
+  before = copy db
+  end_spring(edit db)
+  set_season(edit db, Season { ..spring_ended, fixes })
+  set_season(edit db, Season { ..spring, fixes: carried }, number: 2)
+  expect allows(before, "ann", after => { after = copy db }) == (carried == fixes)
+  expect not allows(db, "ann", after => set_season(edit after, spring_ended))
 }
 
 // ## Games

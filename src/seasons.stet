@@ -125,6 +125,13 @@ export mutation end(
     and ended.champion_ids.all(id => not db.has_guest(club_id, id))
     and db.saved_season(club_id, number + 1) is some(started)
     and started.champion_ids.is_empty()
+
+  // And the proof that fixes are recorded needs this.
+  prove db.saved_season(club_id, number) is some(ended)
+    and (old db).saved_season(club_id, number) is some(was)
+    and ended.fixes == was.fixes
+    and db.saved_season(club_id, number + 1) is some(started)
+    and started.fixes == was.fixes
 }
 
 fn champions_as_seen(db: State, host: Viewer, seen: Seen<Outlook>) -> List<Text> {

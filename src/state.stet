@@ -151,6 +151,10 @@ pub spec fn State.differs_only_in_games(self, earlier: State) -> Bool {
   identical(self, State { ..earlier, games: @games })
 }
 
+pub spec fn State.differs_only_in_seasons(self, earlier: State) -> Bool {
+  identical(self, State { ..earlier, seasons: @seasons })
+}
+
 pub spec fn State.has_seen(self, club_id: Str, member_id: Str, game_id: Str) -> Bool {
   @seen_results.row((club_id, member_id, game_id))?.owner == club_id
 }
@@ -350,6 +354,12 @@ pub State is saved_state.Stored {
       rules.takeovers_only_hand_seats_over(before, after),
     )
     proved require kept_handovers
+
+    kept_fixes = tx.keeps_rule(
+      "a fix is recorded in its host's name, and only the latest is undone",
+      rules.fixes_are_recorded(before, after, user_id, tx.now),
+    )
+    proved require kept_fixes
   }
 
   // This also runs after every change, and on all the rows that another build has saved.

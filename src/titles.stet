@@ -7,11 +7,28 @@ import ./state { Fix }
 // The key is a spelling's `name_key`. Those that no fix has touched are left out.
 pub type Titles { by_spelling: Map<Text, Title> }
 
+// What the rules say. Each fix in turn gives its new title to the board game that it was made for,
+// and to any that already had that title.
+spec fn title_after(fixes: [Fix], title: Title) -> Title {
+  fix = fixes.first() else return title
+  key = unicode.name_key(title)
+  is_renamed = key == unicode.name_key(fix.from) or key == unicode.name_key(fix.to)
+  title_after(fixes[1..], if is_renamed { fix.to } else { title })
+}
+
+spec fn Titles.title_for(self, typed: Title) -> Title {
+  @by_spelling.get(unicode.name_key(typed)) else typed
+}
+
 pub fn Titles.new(fixes: [Fix]) -> Titles {
+  claim every typed: Title { result.title_for(typed) == title_after(fixes, typed) }
+
   var titles = Titles { by_spelling: Map() }
 
   // Starting from the latest, each fix finds where the later ones have sent its new title.
-  for fix in reverse fixes {
+  for at, fix in reverse fixes {
+    invariant every typed: Title { titles.title_for(typed) == title_after(fixes[at..], typed) }
+
     title = titles.for_spelling(fix.to)
     titles.by_spelling[unicode.name_key(fix.from)] = title
     titles.by_spelling[unicode.name_key(fix.to)] = title
@@ -21,6 +38,8 @@ pub fn Titles.new(fixes: [Fix]) -> Titles {
 }
 
 pub fn Titles.for_spelling(self, typed: Title) -> Title {
+  claim result == @title_for(typed)
+
   if @by_spelling.is_empty() { return typed }
   @by_spelling.get(unicode.name_key(typed)) else typed
 }
