@@ -2,7 +2,7 @@
 
 One standings table for every board game that a group of friends plays, written in Stet.
 
-Someone at the table logs a game's length and finishing order, and another player confirms it. Everyone stakes a point per quarter hour against each opponent, up to the host's cap. So an hour's game for four scores +12, +4, −4 and −12. The app shows the season's totals, each player's wins against what their tables' sizes predict, their best and worst games, their record against each rival, and the race night by night. Everyone else at the table is told of a result once it counts, and can object to it. A visitor with no account can be seated as a guest, and can take that record over after joining, if a host approves. A host ends the season to crown its champion.
+Someone at the table logs a game's length and finishing order, and another player confirms it. Everyone stakes a point per quarter hour against each opponent, up to the host's cap. So an hour's game for four scores +12, +4, −4 and −12. The app shows the season's totals, each player's wins against what their tables' sizes predict, their best and worst games, their record against each rival, and the race night by night. Everyone else at the table is told of a result once it counts, and can object to it. A visitor with no account can be seated as a guest, and can take that record over after joining, if a host approves. A host can fix a board game's spelling, which joins the records that it had split. A host ends the season to crown its champion.
 
 ## Starting it
 You need Node 22.15 or later.
@@ -59,6 +59,14 @@ About takeovers:
 
 That valid requests and approvals are accepted, and that hosts are told of them and warned, are only tested.
 
+About fixes to spelling:
+- In every change that the server can make, only a club's host adds or undoes one of its fixes. A fix has that host's name and its time, is never reworded, and only the latest is undone. A new season starts with the last one's fixes, and one that has ended keeps its own.
+- A fix or an undo changes nothing that's saved but the fixes of that club's open season. So it changes no game, objection or mark of a seen result, and no other club. Points, wins and ranks come from the games and the cap, as above, so it changes none of those.
+- An undo that's accepted takes away just the latest fix, and that has the number and titles that the host sent.
+- The title that's looked up for a spelling is the one that it gets by applying the fixes in order.
+
+Which fixes are accepted, that a fix saves the right two titles, and that each screen uses the titles of the right season are only tested.
+
 About new results:
 - The number that the standings screen is sent is that of the open season's counted games which seat you, and which you didn't log, didn't confirm and haven't marked as seen.
 - The list of new results has no other games. That its pages leave none out, and the number in the list of clubs, are only tested.
@@ -66,7 +74,7 @@ About new results:
 
 About privacy:
 - A club's saved rows are opened only for a current member, apart from the rules above, the games' indexes and the lookup of an invitation, which needs the right code. That this member is the caller is only proved for the queries below. This doesn't cover the rows' keys, which say who is in a club, which results they've seen and which guests they've asked for.
-- Each of the 13 queries in src/privacy.stet gives a stranger or a former member the refusal that an empty server would. That's every query about one club, other than the invitation's. It doesn't cover the list of one's own clubs, mutations' refusals or how long a reply takes.
+- Each of the 14 queries in src/privacy.stet gives a stranger or a former member the refusal that an empty server would. That's every query about one club, other than the invitation's. It doesn't cover the list of one's own clubs, mutations' refusals or how long a reply takes.
 - The mutation for joining succeeds only with the club's current code, and the query for that code answers only a host. That a removal replaces the code is only tested.
 
 About the form's edits to a finishing order:
@@ -84,13 +92,14 @@ The proofs take Stet's store and sign-in on trust, and say nothing of a request 
 ## What's only tested
 - Best and worst games and the race by night, against a plain model on generated seasons, and a player's biggest win and loss, by example. test/long_season.py also compares the points and wins from 1,000 games on the built server with a separate model.
 - Which requests and approvals are accepted, and the totals and champions that follow, against a plain model on generated histories.
+- Which fixes are accepted, and the cards, players' records, suggestions and warnings about duplicates that follow, against a plain model on generated histories with undos and ended seasons.
 - That a later version shows the same table for a season that has ended. Points aren't saved, so test/ended_seasons.py starts the built server on data from earlier versions, and checks four final tables, whose games have every size of table from 2 to 20.
-- That older data opens with its objections unmarked, its counted games as new results, and no guests, by test/older_data.py.
+- That older data opens with its objections unmarked, its counted games as new results, and no guests or fixes, by test/older_data.py.
 - That nothing else tells an outsider about a club, and that members aren't sent each other's email addresses.
 - That the rules refuse a bad change, and that a host who is demoted or removed is refused each of their old powers. The access test still prints "not tested" for a removed host calling `set_host`, since it can't replay their own promotion. src/roster.tests has that scene.
 - That a removed member stays out whichever mutation they send, by test/removed_member.py.
 - Dates, guests' names, and on generated cases, members' unique names and the warning about duplicates.
-- That every query, and a takeover, stays quick in a club with 3,000 games and 100 guests, by test/crowded_club.py.
+- That every query, and a takeover, stays quick in a club with 3,000 games, 100 guests and 1,000 fixes, by test/crowded_club.py.
 - Screens that are out of date, people acting at once, lost replies, crashes and restarts.
 - Everything else on the page.
 
@@ -101,6 +110,7 @@ Nothing stops two friends from agreeing on a false result, or one person from jo
 - src/state.stet and src/game.stet have what's saved, and src/rules.stet has the rules for changing it. Run `stet accept` after changing a saved type.
 - src/access.stet and src/permissions.stet say who may see and do what. src/routes.stet lists the files that the page calls.
 - src/guests.stet adds and renames guests, and src/takeovers.stet gives their games to members.
+- src/fixes.stet adds and undoes fixes to spelling, and src/titles.stet works out what each board game is then called.
 - Most claims are on the functions that they describe. src/promises.stet has those about mutations, src/privacy.stet the one about outsiders, and src/proofs/ and site/src/proofs/ have lemmas.
 - site/src/ has the screens, starting from app.stet.
 - src/friends.tests has the club that most tests start from.
@@ -114,7 +124,7 @@ The chart is drawn by hand, since Stet has no part for one.
 ## Putting it online
 Stet's pages are experimental. The app is meant for friends. On a public server, anyone can create an account, and nothing limits how much it saves. So one account can fill the server's memory, and then no club can save a game.
 
-Take a backup before an upgrade. A release from before there were guests won't start on data that has any, and one from before objections and results could be marked won't on data that has such marks.
+Take a backup before an upgrade. A release from before there were fixes or guests won't start on data that has any, and one from before objections and results could be marked won't on data that has such marks.
 
 For a hosting service, run `stet release --verify --target x86_64-linux-gnu` and then `stet deploy docker`, which adds a Dockerfile and out/backup. Ship everything in out/, and give it these settings. `stet doc DEPLOY BACKUPS` has the rest.
 - HOST=0.0.0.0 serves other machines, and PORT is 8080 by default. HOSTS lists the names that people call it by, separated by commas, such as notes.example.com or a router's nas.lan or nas.fritz.box. The server refuses any other, apart from an address or a local name such as localhost.
