@@ -16,6 +16,8 @@ Create an account, with the code that `stet run` prints in place of a mail. Star
 [NOTES.md](NOTES.md) has the rules, and what was decided where [the brief](SPEC.md) is silent.
 
 ## What's proved
+The proofs take Stet's store and sign-in on trust, and say nothing of a request that panics. Those about the server stop at its replies, so how the page draws them is only tested.
+
 About one game, for every table of up to 20, length and cap:
 - The stake is the nearest number of quarter hours, at least one and at most the cap. A player wins it from each opponent they beat, and loses it to each one ahead.
 - A game's points add up to exactly zero, and players who tie exchange nothing.
@@ -29,9 +31,9 @@ About a season, from its saved rows to the server's reply:
 - Ranks go by members' points alone, and equal points share a rank. Guests are unranked, and the rows go by points, with the guests below the members. Guests are in every sum above.
 - When a host ends a season, the champions who are saved are just the members with the most points.
 - A game's card has just its players, with their saved places, ranks and points, even while it waits. If the game counts, those are the points that it adds to their totals.
-- A player's page has their totals from the standings, unless they have no counted game. Each head-to-head record on it has the right counts and points, and those points add up to the player's total.
+- A player's page has their totals from the standings, unless they have no counted game, and its head-to-head points add up to their total. The code that works out each head-to-head record is proved too. Passing those records and the player's rank on to that page is only tested.
 
-These stop at ids and numbers. The names and the guests' labels beside them, the podium, which games and rivals a list includes, and how it's all drawn are only tested.
+These cover who scored what. The names, titles and guests' labels beside the numbers, best and worst games, the podium, and which games and rivals a list includes are only tested.
 
 About every change that the server can make:
 - Only a member who played, other than the reporter, confirms a game, and only in their own name. Nobody takes a confirmation back or replaces it.
@@ -41,13 +43,17 @@ About every change that the server can make:
 - A correction keeps every objection and marks it. Nothing else marks one, and only its author unmarks it.
 - Nobody marks a result as seen for someone else, and no such mark is ever removed.
 - Only a host sets the cap, ends a season, strikes out or restores a game, changes the club, makes someone a host or removes someone else. The exception is that whoever starts a club makes themselves its host. Each strike and each change of the cap is recorded in that host's own name, and a new season starts with the last one's cap.
-- Nobody makes someone else a member, brings them back, or changes a member's name. Only a member adds a guest, only a host renames one, and nobody removes one.
+- Nobody makes someone else a member, brings them back, or renames another member. Only a member adds a guest, only a host renames one, and nobody removes one.
 - No guest is saved as a champion.
 - Nobody joins or returns to a club without its current invitation code. Its founder enters with the one that's made as they start it.
 - No change takes away a club's last host, or forgets someone who was in it.
-- A club has exactly one open season. A season that has ended never changes, and nor do its games.
+- A club has exactly one open season. A season that has ended never changes, and nor do its games. That leaves out its players' names, which can still be changed.
 
-A server that refused everything would keep those rules. So it's also proved that a confirmation is accepted, and makes the game count, whenever such a member sends it for a waiting game in the open season whose report, and any objection of their own, are as they saw them. And a host can always remove another member, or change their role, if that role is as the host saw it. That other valid requests are accepted is only tested.
+A server that refused everything would keep those rules. So it's also proved that these are accepted:
+- A member who played, other than the reporter, can always confirm a waiting game in the open season, and it then counts. Its report, and any objection of their own, have to be as they saw them.
+- A host can always remove another member, or change their role, if that role is as the host saw it.
+
+That any other valid request is accepted, including a takeover or a fix, is only tested.
 
 About takeovers:
 - In every change that the server can make, a guest is only taken over by a current member who has asked, with the approval of a host other than them. That host and the time are recorded, and the record never changes.
@@ -57,15 +63,15 @@ About takeovers:
 - Handing a game over moves its points and wins from the guest to the member, and changes nobody else's.
 - Asking changes no game, and is refused if a game of the open season seats both people.
 
-That valid requests and approvals are accepted, and that hosts are told of them and warned, are only tested.
+That hosts are told of requests, and warned that approval is final, is only tested.
 
 About fixes to spelling:
-- In every change that the server can make, only a club's host adds or undoes one of its fixes. A fix has that host's name and its time, is never reworded, and only the latest is undone. A new season starts with the last one's fixes, and one that has ended keeps its own.
+- In every change that the server can make, only a club's host adds or undoes one of its fixes. A fix is saved with who made it and when, and is never reworded. Only the latest is undone. A new season starts with the last one's fixes, and one that has ended keeps its own.
 - A fix or an undo changes nothing that's saved but the fixes of that club's open season. So it changes no game, objection or mark of a seen result, and no other club. Points, wins and ranks come from the games and the cap, as above, so it changes none of those.
-- An undo that's accepted takes away just the latest fix, and that has the number and titles that the host sent.
-- The title that's looked up for a spelling is the one that it gets by applying the fixes in order.
+- An undo takes away just the latest fix, and only if that's the one that the host was shown.
+- The lookup of a spelling's title applies the fixes in the order that they were made.
 
-Which fixes are accepted, that a fix saves the right two titles, and that each screen uses the titles of the right season are only tested.
+No title on a screen is proved. It's only tested that a fix saves the right two titles, and that cards, records, the search, suggestions and warnings about duplicates follow it. The list of fixes is only tested too.
 
 About new results:
 - The number that the standings screen is sent is that of the open season's counted games which seat you, and which you didn't log, didn't confirm and haven't marked as seen.
@@ -73,16 +79,16 @@ About new results:
 - Marking results as seen changes no game, season, club or member, so it confirms nothing and moves no points. If it's accepted, it marks just those of the club's games that it was sent.
 
 About privacy:
-- A club's saved rows are opened only for a current member, apart from the rules above, the games' indexes and the lookup of an invitation, which needs the right code. That this member is the caller is only proved for the queries below. This doesn't cover the rows' keys, which say who is in a club, which results they've seen and which guests they've asked for.
 - Each of the 14 queries in src/privacy.stet gives a stranger or a former member the refusal that an empty server would. That's every query about one club, other than the invitation's. It doesn't cover the list of one's own clubs, mutations' refusals or how long a reply takes.
-- The mutation for joining succeeds only with the club's current code, and the query for that code answers only a host. That a removal replaces the code is only tested.
+- Joining succeeds only with the club's current code, and the query for that code answers only a host. That a removal replaces the code is only tested.
+- The server opens a club's saved rows only on behalf of a current member, or to check the rules above, index its games or look up an invitation with the right code. Outside those 14 queries, it's only tested that this member is the caller. The rows' keys aren't covered, and they say who is in a club, which results they've seen and which guests they've asked for.
 
 About the form's edits to a finishing order:
 - Adding or removing a player doesn't change who beat whom, or who tied, among the others. Whoever is added comes last.
 - Switching a tie changes no other tie between neighbors, and nobody's position in the list.
-- Moving a player loses nobody, and leaves the others in their order. Where they land, and which ties survive, are only tested.
+- Moving a player loses nobody, and leaves the others listed in the same order. Where the player lands, and who is tied afterward, are only tested.
 
-The proofs take Stet's store and sign-in on trust, and say nothing of a request that panics.
+These cover one edit at a time. They don't cover a takeover or another correction that arrives while the form is open, and a takeover can then add a tie that nobody entered ([REVIEWS.md](REVIEWS.md)).
 
 ## What's checked at run time
 - That a game seats 2 to 20 people, each once, and that its reporter is one of them, whenever one is saved.
