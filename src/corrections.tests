@@ -1,5 +1,6 @@
 // What the form for a correction does when its game changes while it's open.
 import calls { Seen }
+import random
 import test_tabs { BrowserTab, css }
 import server/scenarios { TestClient, wait }
 import ./friends { Friends }
@@ -129,4 +130,133 @@ test "a form that seats both the guest and the member keeps both, and is refused
     open.tab.click("Remove Flo (guest)")
     expect open.saves() and open.saved() == "Ann 6, Bo 2, Cy -2, Di -6"
   })
+}
+
+// ## Any mix of edits and changes from elsewhere
+
+table Player | name_shown: Str {
+  bo         | "Bo"
+  cy         | "Cy"
+  di         | "Di"
+  flo        | "Flo (guest)"
+}
+
+table OtherOrder | text: Str {
+  first          | "Ann (Flo) Bo Cy"
+  tied           | "Cy=(Flo) Ann Bo"
+  shorter        | "Bo Ann"
+  with_di        | "Ann Bo=Di Cy"
+}
+
+// Each step is taken only if it can be. `switch_seat` adds a player or removes them.
+type Step =
+  | switch_seat(Player)
+  | switch_tie(Player)
+  | save_elsewhere(OtherOrder)
+  | take_over
+  | reload
+
+// Each player's name and rank, with the winner first.
+type Order = List<(Text, Int)>
+
+fn has(order: Order, name: Str) -> Bool { order.any(it => it.0 == name) }
+
+fn with_di_for_flo(order: Order) -> Order {
+  if has(order, "Di") { return order }
+  order.map(((name, rank)) => (if name == "Flo (guest)" { Text("Di") } else { copy name }, rank))
+}
+
+fn Correcting.shown_order(self) -> Order {
+  (names, ranks) = (@tab.texts(css(".seat > .name")), @tab.texts(css(".seat > .rank")))
+  List.filled_by(names.size, at => (copy names[at], ranks[at].to_int() else never))
+}
+
+fn Correcting.saved_order(self) -> Order {
+  @club.game(@id).finishers
+    .map(it => (if it.is_guest { "{it.name} (guest)" } else { copy it.name }, it.rank))
+}
+
+// What the reporter has entered, if it isn't the saved order, and the one that they began from.
+data Model { mine: Order? = none, began_from: Order = [], is_taken_over: Bool = false }
+
+// Returns the label to click, if the step is an edit that the form offers.
+fn Model.button_for(self, step: Step, shown: Order) -> Text? {
+  match step {
+    :switch_seat(player) if has(shown, player.name_shown) => "Remove {player.name_shown}"
+    :switch_seat(player) if player is not :flo or not @is_taken_over => "Add {player.name_shown}"
+    :switch_tie(player) if has(shown[1..], player.name_shown) =>
+      "{player.name_shown} tied with the player above"
+    else => none
+  }
+}
+
+fn Model.follow(edit self, open: Correcting, step: Step) {
+  (shown, saved) = (open.shown_order(), open.saved_order())
+  if @button_for(step, shown) is some(label) {
+    if shown == saved { @began_from = saved }
+    open.tab.click(label)
+    wait(2s)
+    @mine = if open.shown_order() == saved { none } else { some(open.shown_order()) }
+  }
+
+  match step {
+    :save_elsewhere(other) =>
+      open.save_elsewhere(other.text.replace("(Flo)", if @is_taken_over { "Di" } else { "(Flo)" }))
+    :take_over if not @is_taken_over and not (has(saved, "Di") and has(saved, "Flo (guest)")) => {
+      open.let_di_take_over()
+      @is_taken_over = true
+      @mine = @mine.map(order => with_di_for_flo(order))
+      @began_from = with_di_for_flo(@began_from)
+    }
+    :reload => open.tab.reload()
+    else => {}
+  }
+}
+
+fn check_steps(steps: [Step], keeps_mine: Bool) {
+  open = Correcting("Ann (Flo) Bo Cy")
+  var model = Model {}
+  for step in steps {
+    model.follow(open, step)
+    expect open.shown_order() == (model.mine else open.saved_order())
+  }
+
+  var wanted = open.shown_order()
+  if wanted != open.saved_order() and model.began_from != open.saved_order() {
+    expect not open.saves() and not open.saves()
+    if not keeps_mine { wanted = open.saved_order() }
+    open.tab.click(if keeps_mine { "Keep mine" } else { "Use theirs" })
+    expect open.shown_order() == wanted
+  }
+
+  is_valid = ["Bo", "Cy", "Di"].any(name => has(wanted, name))
+    and not (model.is_taken_over and has(wanted, "Flo (guest)"))
+  expect (open.saves() or open.saves()) == is_valid
+  if is_valid { expect open.saved_order() == wanted }
+}
+
+fn draw_step(edit rng: random.Rng, kind: Int) -> Step {
+  player = Player.all[rng.below(Player.all.size)]
+  match kind {
+    0 => :switch_seat(player)
+    1 => :switch_tie(player)
+    2 => :save_elsewhere(OtherOrder.all[rng.below(OtherOrder.all.size)])
+    3 => :take_over
+    else => :reload
+  }
+}
+
+// A scene is too slow for hundreds of generated inputs, so these come from seeds. Each history
+// begins with an edit.
+test "the form shows and saves one whole order, whatever happens while it's open" with test_tabs {
+  set_time_limit(5m)
+  var rng = random.new(each(1..=40))
+  var steps = List<Step>()
+  for at in 0..2 + rng.below(6) {
+    kind = rng.below(if at == 0 { 2 } else { 5 })
+    steps.push(draw_step(edit rng, kind))
+  }
+
+  keeps_mine = rng.below(2) == 0
+  play(() => check_steps(steps, keeps_mine))
 }
