@@ -42,6 +42,9 @@
 23. Only a host fixes a spelling or undoes a fix, and it affects only their own club. Each fix is recorded with who made it and when, and only the latest can be undone.
 24. A fix or an undo changes nobody's total points, wins or rank. It changes no game, so it marks no objection and makes no result new.
 
+### Forms
+25. A saved finishing order has just the players, places and ties that its reporter entered, apart from a member standing in for a guest they took over. Two orders are never blended.
+
 ### Who sees what
 | Who | Sees | Does |
 |-|-|-|
@@ -71,7 +74,8 @@ Nobody sees anyone else's email address.
 - Fixes carry over into the next season, and can still be undone there. A season that has ended keeps the titles that it ended with, whatever is fixed or undone later.
 - The form for a game suggests up to 500 titles, from this season and the last, as they're spelled after the club's current fixes.
 - In the form for a game, a player who is moved ties with nobody, and splits a tie that they're dropped into.
-- A game's form is kept on the device until it's sent, canceled or discarded, even through a sign-out. One from an earlier day is offered, and not put back.
+- A game's form is kept on the device until it's sent, canceled or discarded, even through a sign-out. A new game from an earlier day is only offered, but a correction is put back however old it is.
+- If a reporter has edited a finishing order and another is saved meanwhile, the form keeps theirs and shows the other. Nothing is saved until they choose either one, whole. An order that they haven't edited follows the saved one.
 - A game goes into the season that's open when the server gets it. It can't be dated in the future, before that season began, or before 2000. The first season takes older games, so that a club can enter its history. A date passes if it's right in any time zone.
 - Any player but the reporter can object to a game, with a reason, even once it's confirmed. An objection is a note and not a veto, so any other opponent can still confirm the game. Withdrawing a game takes its objections with it.
 - A correction keeps every objection, and marks each as made before the last correction. Saving an unchanged form marks nothing.
@@ -97,7 +101,8 @@ Nobody sees anyone else's email address.
 - Hosts see the requests on the open season's standings, four to a page, each with the guest's counted games and points. If those have changed since they were shown, the first press is stopped. A host is warned that approval is final.
 - Asking and approving are both refused while any game of the open season seats both people, even one that's waiting or struck out.
 - After a takeover, the member can confirm the guest's waiting games and object to any, and those that count are new results. It isn't a correction, so it marks no objection. It ends the other requests for that guest.
-- A guest can't be removed. One who has been taken over stays a guest in ended seasons, so their name stays taken, and a host can still rename them. A form that still has them is refused, with a message that names the member. An open form for correcting one of their games shows the member in their seat, and its first press is stopped.
+- A guest can't be removed. One who has been taken over stays a guest in ended seasons, so their name stays taken, and a host can still rename them. A new game that still has them is refused, with a message that names the member.
+- After a takeover, a form for a correction shows the member wherever its reporter has put the guest, or nowhere if the guest was removed, and its first press is stopped. If it seats both, it keeps both, and is refused until one is removed.
 
 ### Known limits
 The owner has accepted each of these.

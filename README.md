@@ -87,8 +87,10 @@ About the form's edits to a finishing order:
 - Adding or removing a player doesn't change who beat whom, or who tied, among the others. Whoever is added comes last.
 - Switching a tie changes no other tie between neighbors, and nobody's position in the list.
 - Moving a player loses nobody, and leaves the others listed in the same order. Where the player lands, and who is tied afterward, are only tested.
+- Applying takeovers to an edited order keeps every place, and gives a seat to nobody but the member who took its guest over. That the member does get it is only tested.
+- The server saves an edited order exactly as it's sent, and only over the order that the form says it began from, or an identical one.
 
-These cover one edit at a time. They don't cover a takeover or another correction that arrives while the form is open, and a takeover can then add a tie that nobody entered ([REVIEWS.md](REVIEWS.md)).
+These cover one edit at a time. That the form shows and sends the right order, when a takeover or another correction arrives while it's open, is only tested, against a plain model on generated histories.
 
 ## What's checked at run time
 - That a game seats 2 to 20 people, each once, and that its reporter is one of them, whenever one is saved.
@@ -115,6 +117,7 @@ Nothing stops two friends from agreeing on a false result, or one person from jo
 - share/scoring.stet scores one game, and src/tallies.stet adds up a season.
 - src/state.stet and src/game.stet have what's saved, and src/rules.stet has the rules for changing it. Run `stet accept` after changing a saved type.
 - src/access.stet and src/permissions.stet say who may see and do what. src/routes.stet lists the files that the page calls.
+- src/reporting.stet logs and corrects games, and share/reordering.stet has what a correction keeps of an edited finishing order.
 - src/guests.stet adds and renames guests, and src/takeovers.stet gives their games to members.
 - src/fixes.stet adds and undoes fixes to spelling, and src/titles.stet works out what each board game is then called.
 - Most claims are on the functions that they describe. src/promises.stet has those about mutations, src/privacy.stet the one about outsiders, and src/proofs/ and site/src/proofs/ have lemmas.
@@ -130,7 +133,7 @@ The chart is drawn by hand, since Stet has no part for one.
 ## Putting it online
 Stet's pages are experimental. The app is meant for friends. On a public server, anyone can create an account, and nothing limits how much it saves. So one account can fill the server's memory, and then no club can save a game.
 
-Take a backup before an upgrade. A release from before there were fixes or guests won't start on data that has any, and one from before objections and results could be marked won't on data that has such marks.
+Take a backup before an upgrade. A release from before there were fixes or guests won't start on data that has any, and one from before objections and results could be marked won't on data that has such marks. If someone's device has an unsent finishing order from before orders were kept whole, its form says that it couldn't be put back.
 
 For a hosting service, run `stet release --verify --target x86_64-linux-gnu` and then `stet deploy docker`, which adds a Dockerfile and out/backup. Ship everything in out/, and give it these settings. `stet doc DEPLOY BACKUPS` has the rest.
 - HOST=0.0.0.0 serves other machines, and PORT is 8080 by default. HOSTS lists the names that people call it by, separated by commas, such as notes.example.com or a router's nas.lan or nas.fritz.box. The server refuses any other, apart from an address or a local name such as localhost.

@@ -12,7 +12,8 @@ pub type Stake = Int where 1 <= it <= 96, "Enter a cap from 1 to 96 points."
 // The lower place finished ahead, and equal places are a tie.
 pub type Place = Int where 1 <= it <= max_players
 
-pub data Seat { key player_id: Text, place: Place }
+// It has no `key`, or a form would merge two finishing orders seat by seat.
+pub data Seat { player_id: Text, place: Place }
 
 // One point for each quarter hour, to the nearest one.
 pub fn uncapped_stake(minutes: Minutes) -> Stake {

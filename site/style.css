@@ -73,6 +73,8 @@ form > p { margin: 0 }
 :is(.guests, .requests, .fixes) li > :not(div) { flex: none }
 :is(.guests, .requests, .fixes) small { white-space: normal }
 .report { width: 100%; max-width: 36rem; margin-inline: auto }
+.order-choice { display: grid; gap: .5rem; overflow-wrap: anywhere }
+.order-choice p { margin: 0 }
 .two-fields { display: grid; grid-template-columns: 1fr 1fr; gap: 1rem }
 .one-field { display: grid; grid-template-columns: 1fr auto; gap: .5rem }
 .one-field > button { align-self: end }

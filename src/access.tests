@@ -6,7 +6,7 @@ import server/two_worlds
 import ../share/scoring { Seat }
 import ./account { joined, mailed_code }
 import ./clubs
-import ./friends { Friends, invited, named, report_in, seen_as }
+import ./friends { Friends, correcting, invited, named, report_in, seen_as }
 import ./fixes
 import ./games
 import ./guests
@@ -57,7 +57,7 @@ test "an outsider can't tell who is in a club, or what they've played" with scen
     // The test can't make these up, since their arguments have to agree.
     id = logged.text_at("")
     for outsider in [mal, copy club.cy, anonymous()] {
-      _ = outsider.post_call(Server.reporting.correct(club.id, id, Edit.of(report, report)))
+      _ = outsider.post_call(Server.reporting.correct(club.id, id, correcting(report, report)))
       _ = outsider.post_call(Server.reporting.withdraw(club.id, id, Seen.of(Basis { report })))
       reset_password(outsider, "Di")
     }
@@ -159,7 +159,7 @@ fn set_up_games(
   id = host.send(Server.reporting.log(club_id, mistaken))
   _ = player.send(Server.reporting.log(club_id, report))
   (spare_id, seen) = (host.send(Server.reporting.log(club_id, report)), Seen.of(Basis { report }))
-  _ = host.send(Server.reporting.correct(club_id, id, Edit.of(mistaken, report)))
+  _ = host.send(Server.reporting.correct(club_id, id, correcting(mistaken, report)))
   host.send(Server.reporting.withdraw(club_id, spare_id, seen))
   player.send(Server.verdicts.confirm(club_id, id, seen))
   player.send(Server.verdicts.object(club_id, id, seen, "{name} miscounted"))

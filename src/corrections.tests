@@ -132,6 +132,76 @@ test "a form that seats both the guest and the member keeps both, and is refused
   })
 }
 
+test "a guest whom the reporter has added is handed over too" with test_tabs {
+  play(() => {
+    open = Correcting("Ann Bo")
+    open.tab.click("Add Flo (guest)")
+    open.let_di_take_over()
+    expect preview(open.tab) == "1 Ann +4 2 Bo 0 3 Di −4" and not open.saves()
+    expect open.saves() and open.saved() == "Ann 4, Bo 0, Di -4"
+  })
+}
+
+test "a new guest takes the next seat in an order that changed while they were being added"
+    with test_tabs {
+  play(() => {
+    open = Correcting("Ann Bo")
+    open.tab.type("Find or add a guest", "Gus")
+    open.tab.set_network(:lost_reply(1))
+    open.tab.press("enter")
+    open.tab.click("Add Cy")
+    wait(45s)
+    expect open.saves() and open.saved() == "Ann 6, Bo 2, Cy -2, Gus -6"
+  })
+}
+
+test "an order that hasn't been edited follows a takeover, and the first Save is stopped"
+    with test_tabs {
+  play(() => {
+    open = Correcting("Ann (Flo) Bo")
+    open.tab.type("Length in minutes", "45")
+    open.let_di_take_over()
+    expect preview(open.tab) == "1 Ann +6 2 Di 0 3 Bo −6" and not open.saves()
+    expect open.saves() and open.saved() == "Ann 6, Di 0, Bo -6"
+  })
+}
+
+test "a change that the page hadn't heard of stops just one Save" with test_tabs {
+  play(() => {
+    open = Correcting("Ann (Flo) Bo Cy")
+    is_takeover = each(true, false)
+    open.tab.click("Remove Cy")
+    open.tab.set_network(:offline)
+    if is_takeover { open.let_di_take_over() } else { open.save_elsewhere("Cy Ann=(Flo)") }
+    before = open.saved()
+    open.tab.click("Save the correction")
+    open.tab.set_network(:ok)
+    wait(20s)
+    expect open.saved() == before
+    if not is_takeover {
+      expect open.tab.has_text(css(".order-choice"), "editing: 1. Cy, 2. Ann, 2. Flo (guest)")
+      open.tab.click("Keep mine")
+    }
+
+    expect open.saves()
+    expect open.saved() == "Ann 4, {if is_takeover { "Di" } else { "Flo" }} 0, Bo -4"
+  })
+}
+
+test "a correction from an earlier day is put back, until it's saved" with test_tabs {
+  play(() => {
+    open = Correcting("Bo Cy Di")
+    address = open.tab.address()
+    for label in ["Add Ann", "Members"] { open.tab.click(label) }
+    wait(40h)
+    open.tab.visit(address)
+    expect preview(open.tab) == "1 Bo +6 2 Cy +2 3 Di −2 4 Ann −6" and open.saves()
+    open.save_elsewhere("Bo Cy")
+    open.tab.visit(address)
+    expect preview(open.tab) == "1 Bo +2 2 Cy −2"
+  })
+}
+
 // ## Any mix of edits and changes from elsewhere
 
 table Player | name_shown: Str {
@@ -259,4 +329,13 @@ test "the form shows and saves one whole order, whatever happens while it's open
 
   keeps_mine = rng.below(2) == 0
   play(() => check_steps(steps, keeps_mine))
+}
+
+test "an edit that's undone by way of a takeover follows the saved order again" with test_tabs {
+  play(
+    () => check_steps(
+      [:switch_seat(:di), :take_over, :switch_seat(:di), :save_elsewhere(:tied)],
+      false,
+    )
+  )
 }

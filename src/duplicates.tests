@@ -6,6 +6,7 @@ import server/backend { fake_user, Tx }
 import server/saved_state { fake_tx }
 import ../share/scoring { Minutes, Seat }
 import ./clubs
+import ./friends { correcting }
 import ./games
 import ./reporting { Basis, Report }
 import ./roster
@@ -48,7 +49,13 @@ type Evening = List<Turn> where it.size <= 10
 
 fn Turn.carry_out(self, edit db: State, edit ann: Tx, edit bo: Tx, club_id: Text) -> Text {
   id = reporting.log(edit db, edit bo, club_id, @first_try.report())
-  _ = reporting.correct(edit db, edit bo, club_id, id, Edit.of(@first_try.report(), @play.report()))
+  _ = reporting.correct(
+    edit db,
+    edit bo,
+    club_id,
+    id,
+    correcting(@first_try.report(), @play.report()),
+  )
 
   seen = Seen.of(Basis { report: @play.report() })
   as_struck = Seen.of(Basis { ..seen.value, strike: "Wrong" })

@@ -4,12 +4,13 @@ import test_tabs { BrowserTab }
 import time
 import server/scenarios { TestClient }
 import ../share/names { Reason }
+import ../share/reordering { Reordering }
 import ../share/scoring { Seat }
 import ./account { joined }
 import ./clubs
 import ./games { GameView }
 import ./guests { GuestView }
-import ./reporting { Basis, Report }
+import ./reporting { Basis, Correction, Report }
 import ./roster { Membership, Person }
 import ./standings
 import ./verdicts
@@ -124,9 +125,20 @@ pub fn Friends.card_for(self, name: Str, id: Str) -> GameView {
 
 fn Friends.seen_by(self, name: Str, id: Str) -> Seen<Basis> { Seen.of(@card_for(name, id).basis) }
 
+// What the form for a correction sends.
+pub fn correcting(was: Report, now: Report) -> Edit<Correction> {
+  edited = if now.seats == was.seats {
+    none
+  } else {
+    some(Reordering { from: was.seats, to: now.seats })
+  }
+
+  Edit.of(Correction(was), Correction { ..Correction(now), seats: was.seats, reordering: edited })
+}
+
 pub fn Friends.correct(self, id: Str, title: Str, minutes: Int, order: Str) {
   card = @game(id)
-  change = Edit.of(card.report, @report(title, minutes, order))
+  change = correcting(card.report, @report(title, minutes, order))
   _ = @member(card.reporter).send(Server.reporting.correct(@id, id, change))
 }
 

@@ -3,7 +3,7 @@ import test_tabs { css }
 import server/scenarios { TestClient, kill, start, wait }
 import ./account { joined }
 import ./clubs
-import ./friends { Friends }
+import ./friends { Friends, correcting }
 import ./main { play }
 import ./seasons
 import ./verdicts
@@ -22,7 +22,7 @@ fn attempt(member: TestClient, club_id: Str, shown: GameView, action: GameAction
     :object => member.send(Server.verdicts.object(club_id, id, seen, "Wrong"))
     :drop => member.send(Server.verdicts.object(club_id, id, seen, none))
     :correct =>
-      _ = member.send(Server.reporting.correct(club_id, id, Edit.of(shown.report, shown.report)))
+      _ = member.send(Server.reporting.correct(club_id, id, correcting(shown.report, shown.report)))
     :withdraw => member.send(Server.reporting.withdraw(club_id, id, seen))
     :strike => member.send(Server.verdicts.strike(club_id, id, seen, "Wrong"))
     :restore => member.send(Server.verdicts.restore(club_id, id, seen))
@@ -224,7 +224,7 @@ test "Confirm is stopped once if the game was corrected under the player's eyes"
     club = Friends()
     id = club.log("Azul", 30, "Bo Cy")
     tab = club.open("Cy", "/games")
-    change = Edit.of(club.game(id).report, club.report("Azul", 120, "Bo Cy"))
+    change = correcting(club.game(id).report, club.report("Azul", 120, "Bo Cy"))
     _ = club.bo.send(Server.reporting.correct(club.id, id, change))
     wait(2s)
     tab.click("Confirm Azul")

@@ -8,7 +8,7 @@ import ./access { Viewer }
 import ./roster
 import ./state { Guest, State }
 
-pub data TakeoverNote { member_name: Text, host_name: Text, at: Moment }
+pub data TakeoverNote { member_id: Text, member_name: Text, host_name: Text, at: Moment }
 
 // `is_asked_for` says whether the user has asked to take them over.
 pub data GuestView { key id: Text, name: Name, is_asked_for: Bool, takeover: TakeoverNote? }
@@ -21,6 +21,7 @@ export query list(user: User, db: State, club_id: Text) -> List<GuestView> {
     name: guest.name,
     is_asked_for: access.has_asked(db, viewer, viewer.id, id),
     takeover: guest.takeover.map(it => TakeoverNote {
+      member_id: it.member_id,
       member_name: access.person(db, viewer, it.member_id).name,
       host_name: access.person(db, viewer, it.host_id).name,
       at: it.at,

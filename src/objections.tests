@@ -3,7 +3,7 @@ import calls { Edit, Seen }
 import tasks
 import test_tabs { css }
 import server/scenarios { wait }
-import ./friends { Friends }
+import ./friends { Friends, correcting }
 import ./games
 import ./main { play }
 import ./reporting
@@ -113,7 +113,7 @@ test "an objection that races a correction is either marked or refused" {
     club = Friends()
     id = club.log("Catan", 60, "Ann Bo")
     card = club.game(id)
-    change = Edit.of(card.report, club.report("Catan", 75, "Ann Bo"))
+    change = correcting(card.report, club.report("Catan", 75, "Ann Bo"))
     replies = simulate(only: [], () => {
       tasks.map_index(2, i => {
         if i == 0 {

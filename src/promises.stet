@@ -7,12 +7,24 @@ import ./fixes { Renaming }
 import ./game { Basis }
 import ./ledger { Ledger }
 import ./new_results
+import ./reporting { Correction }
 import ./roster { Membership }
 import ./seasons { Outlook }
 import ./standings
 import ./state { Season, State }
 import ./takeovers { Proposal }
 import ./verdicts
+
+pub fn correct(edit db: State, edit tx: Tx, club_id: Text, id: Text, change: Edit<Correction>) {
+  // An edited order is saved whole, and only replaces the one that it began from.
+  claim if succeeds and change.stand_in().now.reordering is some(edited) {
+    db.saved_game(club_id, id)?.report.seats == edited.to
+      and (old db).saved_game(club_id, id) is some(was)
+      and (was.report.seats == edited.from or was.report.seats == edited.to)
+  }
+
+  _ = reporting.correct(edit db, edit tx, club_id, id, change)
+}
 
 pub fn confirm(edit db: State, edit tx: Tx, club_id: Text, id: Text, seen: Seen<Basis>) {
   // A server that refused everyone would keep all the rules, so this says exactly when it accepts.

@@ -3,13 +3,39 @@ import calls { Edit, Seen }
 import time
 import server/backend { Tx }
 import server/private_rows { Private }
-import ../share/scoring { max_players }
+import ../share/names { Title }
+import ../share/reordering { Reordering }
+import ../share/scoring { max_players, Minutes, Seat }
 import ./access { Viewer }
 import ./game { Game, Objection }
 import ./state { State }
 
 pub type Report = game.Report
 pub type Basis = game.Basis
+
+// What the form for a correction holds. Its `seats` follow the saved ones, and an edited order is
+// kept apart from them, so that the form never merges the two.
+pub data Correction {
+  title: Title,
+  played_on: time.Date,
+  minutes: Minutes,
+  seats: List<Seat>,
+  reordering: Reordering? = none,
+}
+
+pub fn Correction.new(report: Report) -> Correction {
+  Report { title, played_on, minutes, seats } = report
+  Correction { title, played_on, minutes, seats }
+}
+
+fn Correction.report(self) -> Report {
+  Report {
+    title: @title,
+    played_on: @played_on,
+    minutes: @minutes,
+    seats: @reordering?.to else @seats,
+  }
+}
 
 // Adds a game to the open season, and returns its id.
 export mutation log(edit db: State, edit tx: Tx, club_id: Text, report: Report) -> Text {
@@ -34,14 +60,14 @@ export mutation correct(
   edit tx: Tx,
   club_id: Text,
   id: Text,
-  change: Edit<Report>,
-) -> Report {
+  change: Edit<Correction>,
+) -> Correction {
   viewer = access.member(db, tx.user_id, club_id)
   saved = game_to_correct(db, viewer, id)
   report = corrected(db, viewer, saved, change, tx.now)
 
   // Saving the form as it was mustn't mark anyone's objection.
-  if report == saved.report { return report }
+  if report == saved.report { return Correction(report) }
 
   objections = saved.objections.map(objection => Objection { ..objection, is_marked: true })
   db.save_game(club_id, id, Game { ..saved, report, objections })
@@ -57,7 +83,7 @@ export mutation correct(
     and now.objections == was.objections.map(it => Objection { ..it, is_marked: true })
     and has_fit_players(now.report, db, viewer)
 
-  report
+  Correction(report)
 }
 
 // The claim spares the proofs of the rules from working through the permissions.
@@ -73,13 +99,30 @@ fn game_to_correct(db: State, viewer: Viewer, id: Str) -> Game {
 }
 
 // Returns the form's report. If that has changed, it's checked as a new game's is.
-fn corrected(db: State, viewer: Viewer, saved: Game, change: Edit<Report>, now: Moment) -> Report {
+fn corrected(
+  db: State,
+  viewer: Viewer,
+  saved: Game,
+  change: Edit<Correction>,
+  now: Moment,
+) -> Report {
   claim if succeeds and result != saved.report { has_fit_players(result, db, viewer) }
+  claim if succeeds and change.stand_in().now.reordering is some(edited) {
+    result.seats == edited.to and not edited.clashes_with(saved.report.seats)
+  }
 
   // A takeover changes the saved report too, and `over` would refuse that without naming the
-  // member.
-  check_guests(db, viewer, change.stand_in().now)
-  report = change.over(saved.report)
+  // member. The code tells the form that this press has been stopped for the change.
+  check_guests(db, viewer, change.stand_in().now.report()) catch e {
+    fail e.with_code("changed_elsewhere")
+  }
+
+  correction = change.over(Correction(saved.report))
+  if correction.reordering is some(edited) and edited.clashes_with(saved.report.seats) {
+    fail calls.invalid("That wasn't saved. Choose which finishing order to keep.")
+  }
+
+  report = correction.report()
   if report == saved.report { return report }
 
   check_date(

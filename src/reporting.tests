@@ -1,7 +1,7 @@
 import test_tabs { BrowserTab, css }
 import server/scenarios { wait }
 import ./account { joined }
-import ./friends { Friends }
+import ./friends { Friends, correcting }
 import ./main { play }
 import ./roster
 
@@ -41,12 +41,12 @@ test "a correction is checked as a new game is, but may keep someone who has lef
       (club.report("Azul", 30, "Ann Di"), "Di has left the club."),
       (club.report("Azul", 30, "Ann Cy", day: "2027-04-01"), "That day hasn't come yet."),
     ] {
-      expect club.ann.send(Server.reporting.correct(club.id, id, Edit.of(first, wrong))) fails e
+      expect club.ann.send(Server.reporting.correct(club.id, id, correcting(first, wrong))) fails e
         and e.message == reason
     }
 
     _ = club.ann.send(
-      Server.reporting.correct(club.id, id, Edit.of(first, club.report("Azul", 45, "Cy Ann")))
+      Server.reporting.correct(club.id, id, correcting(first, club.report("Azul", 45, "Cy Ann")))
     )
   })
 }

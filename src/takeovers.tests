@@ -3,7 +3,7 @@ import tasks
 import test_tabs { css }
 import server/scenarios { TestClient, kill, start, wait }
 import ../share/scoring { parts_per_win }
-import ./friends { Friends, Visit, after_catan, invited, seen_as }
+import ./friends { Friends, Visit, after_catan, correcting, invited, seen_as }
 import ./games { Filter }
 import ./guests
 import ./main { play }
@@ -203,7 +203,7 @@ test "a correction that still has the guest is refused by the member's name" {
     visit.ask(club.di)
     visit.approve("Di")
     for card in opened {
-      change = Edit.of(card.report, club.report("Azul", 45, "Ann (Flo) Bo"))
+      change = correcting(card.report, club.report("Azul", 45, "Ann (Flo) Bo"))
       expect club.ann.send(Server.reporting.correct(club.id, card.id, change)) fails e
         and e.message == "The guest Flo has been taken over by Di."
     }

@@ -3,7 +3,7 @@ import tasks
 import test_tabs
 import server/scenarios { anonymous, wait }
 import ./account { joined }
-import ./friends { Friends, seen_as }
+import ./friends { Friends, correcting, seen_as }
 import ./main { play }
 import ./roster
 
@@ -51,13 +51,13 @@ test "a game that has been corrected can't be confirmed from a screen that's beh
     club = Friends()
     (first, second) = (club.report("Azul", 30, "Cy Bo"), club.report("Azul", 30, "Bo Cy"))
     id = club.bo.send(Server.reporting.log(club.id, first))
-    _ = club.bo.send(Server.reporting.correct(club.id, id, Edit.of(first, second)))
+    _ = club.bo.send(Server.reporting.correct(club.id, id, correcting(first, second)))
     expect club.cy.send(Server.verdicts.confirm(club.id, id, Seen.of(Basis {
       report: first,
     }))) fails e and e.code == "changed_elsewhere"
 
     club.cy.send(Server.verdicts.confirm(club.id, id, Seen.of(Basis { report: second })))
-    expect club.bo.send(Server.reporting.correct(club.id, id, Edit.of(second, first))) fails e
+    expect club.bo.send(Server.reporting.correct(club.id, id, correcting(second, first))) fails e
       and e.message == "This game has already been confirmed."
   })
 }
