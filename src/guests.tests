@@ -7,6 +7,7 @@ import ./friends { Friends, Visit, after_catan, invited }
 import ./main { play }
 import ./reporting { fill_in, preview }
 import ./seasons
+import ./games
 
 with scenarios
 
@@ -258,5 +259,56 @@ test "Enter in the guests' field never logs the game" with test_tabs {
     tab.type(guest_field, each("", "Flo"))
     for key in ["escape", "enter"] { tab.press(key) }
     expect tab.address().ends_with("/log")
+  })
+}
+
+const guest_not_added =
+  "That wasn't saved. Pick or add the guest that you've typed, or clear that field."
+
+const guest_on_the_way =
+  "That wasn't saved, because a guest was still being added. Try again once they're listed."
+
+fn logged_count(club: Friends) -> Int {
+  club.ann.send(Server.games.list(club.id, none, :everything, "", 1)).games.size
+}
+
+test "a game isn't logged while a guest's name is typed but not added" with test_tabs {
+  play(() => {
+    club = Friends()
+    tab = club.open("Bo", "/log")
+    fill_in(tab, "30", ["Bo", "Cy"])
+    tab.type(guest_field, "Flo")
+    tab.click("Log this game")
+    expect logged_count(club) == 0 and tab.is_visible(guest_not_added)
+    expect tab.value("Game") == "Azul" and tab.value("Length in minutes") == "30"
+    expect tab.value(guest_field) == "Flo" and preview(tab) == "1 Bo +2 2 Cy −2"
+
+    adds_flo = each(true, false)
+    if adds_flo {
+      for key in ["down", "enter"] { tab.press_in(guest_field, key) }
+    } else {
+      tab.type(guest_field, "")
+    }
+
+    tab.click("Log this game")
+    expect tab.texts(css(".finishers li")).join(", ")
+      == if adds_flo { "1 Bo +4, 2 Cy 0, 3 Flo Guest −4" } else { "1 Bo +2, 2 Cy −2" }
+  })
+}
+
+test "a game isn't logged while a guest is still being added" with test_tabs {
+  play(() => {
+    club = Friends()
+    tab = club.open("Bo", "/log")
+    fill_in(tab, "30", ["Bo", "Cy"])
+    tab.type(guest_field, "Flo")
+    tab.set_network(:late_request(3s))
+    tab.press("enter")
+    tab.click("Log this game")
+    is_explained = tab.is_visible(guest_on_the_way)
+    wait(10s)
+    expect logged_count(club) == 0 and is_explained
+    tab.click("Log this game")
+    expect tab.texts(css(".finishers li")) == ["1 Bo +4", "2 Cy 0", "3 Flo Guest −4"]
   })
 }
