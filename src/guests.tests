@@ -1,6 +1,6 @@
 import calls { Seen }
 import tasks
-import test_tabs { css }
+import test_tabs { BrowserTab, css }
 import server/scenarios { wait }
 import ./clubs
 import ./friends { Friends, Visit, after_catan, invited }
@@ -310,5 +310,72 @@ test "a game isn't logged while a guest is still being added" with test_tabs {
     expect logged_count(club) == 0 and is_explained
     tab.click("Log this game")
     expect tab.texts(css(".finishers li")) == ["1 Bo +4", "2 Cy 0", "3 Flo Guest −4"]
+  })
+}
+
+// The ways in which a reporter can be partway through entering a guest.
+type Entering =
+  | typed
+  | typed_known
+  | refused
+  | adding
+  | adding_and_cleared
+  | adding_two
+  | adding_to_full_table
+
+// Returns the names that the reporter has given.
+fn begin_entering(tab: BrowserTab, how: Entering) -> List<Text> {
+  name = match how {
+    :typed_known => "Gus"
+    :refused => "Ann"
+    else => "Flo"
+  }
+
+  if how is :adding_to_full_table {
+    for number in 1..=17 {
+      tab.type(guest_field, "Pal {number}")
+      tab.press("enter")
+    }
+  }
+
+  tab.type(guest_field, name)
+  if how is :typed | :typed_known { return [name] }
+  tab.set_network(each(:late_request(3s), :late_reply(3s), :lost_reply(1)))
+  tab.press("enter")
+  match how {
+    :adding_and_cleared => tab.type(guest_field, "")
+    :adding_to_full_table => tab.click("Add Di")
+    :adding_two => {
+      tab.type(guest_field, "Hal")
+      tab.press("enter")
+      return [name, "Hal"]
+    }
+    else => {}
+  }
+
+  [name]
+}
+
+test "neither form saves a game without a guest whom its reporter was entering" with test_tabs {
+  set_time_limit(5m)
+  play(() => {
+    club = Friends()
+    _ = club.add_guest("Gus")
+    is_new = each(true, false)
+    screen = if is_new { Text("/log") } else { "/games/{club.log("Go", 15, "Bo Cy")}/correct" }
+    tab = club.open("Bo", screen)
+    if is_new { fill_in(tab, "30", ["Bo", "Cy"]) } else { tab.type("Game", "Azul") }
+    names = begin_entering(tab, each(Entering.all))
+    wait(each(0s, 10s))
+    tab.click(if is_new { "Log this game" } else { "Save the correction" })
+    is_explained = tab.count(css(".form-error, .field-error")) > 0
+    wait(45s)
+
+    all = club.ann.send(Server.games.list(club.id, none, :everything, "Azul", 1)).games
+    if all.first() is some(saved) {
+      expect names.all(name => saved.finishers.any(it => it.name == name))
+    } else {
+      expect is_explained
+    }
   })
 }
