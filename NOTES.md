@@ -97,6 +97,7 @@ Nobody sees anyone else's email address.
 - A host can't leave or change their own role. Another host has to make them a player first.
 - Guests score like anyone else, count toward a table's size, and have a player's page and head-to-head records. They're labeled as guests wherever they're named.
 - A game's form has a button for each of the 8 newest guests, after the members', and a field that finds any guest or adds one. A guest who is added takes the next seat, and stays in the club even if the game is never logged.
+- While that field isn't blank, or a guest is still being added, logging or correcting saves nothing and says why. If the table fills up while a guest is being added, the form says so, and their name stays in the field.
 - A member asks for a guest, or withdraws the request, on the Members screen. It lapses if they leave or are removed, and outlasts the end of a season. They may ask again after it's declined, and may take over several guests.
 - Hosts see the requests on the open season's standings, four to a page, each with the guest's counted games and points. If those have changed since they were shown, the first press is stopped. A host is warned that approval is final.
 - Asking and approving are both refused while any game of the open season seats both people, even one that's waiting or struck out.

@@ -28,6 +28,7 @@ form > p { margin: 0 }
   main :is(th, td) { padding-inline: .25rem; font-size: .875rem }
   .titles :is(th, td):nth-child(4) { display: none }
   .report { padding: 0; border: 0; background: none; box-shadow: none }
+  .report .form-error { scroll-margin-bottom: 5rem }  /* clear of the bar of links */
 }
 
 .felt {

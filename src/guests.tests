@@ -212,6 +212,7 @@ test "a guest is added from a game's form, which keeps what was entered" with te
     }
 
     expect preview(tab) == "1 Flo (guest) +12 2 Ann +4 3 Bo −4 4 Cy −12"
+    tab.type(guest_field, "")
     tab.click("Log this game")
     expect tab.texts(css(".finishers li")) == ["1 Flo Guest +12", "2 Ann +4", "3 Bo −4", "4 Cy −12"]
     club.open("Bo").click("Confirm Catan")
@@ -377,5 +378,30 @@ test "neither form saves a game without a guest whom its reporter was entering" 
     } else {
       expect is_explained
     }
+  })
+}
+
+test "if the table fills up while a guest is being added, the form says so" with test_tabs {
+  set_time_limit(2m)
+  play(() => {
+    tab = Friends().open("Bo", "/log")
+    fill_in(tab, "30", ["Bo", "Cy"])
+    _ = begin_entering(tab, :adding_to_full_table)
+    wait(45s)
+    expect tab.is_visible("A game takes 2 to 20 players.") and tab.value(guest_field) == "Flo"
+  })
+}
+
+test "on a phone, the reason that a game wasn't logged is above the bar of links" with test_tabs {
+  set_time_limit(2m)
+  play(() => {
+    tab = Friends().open("Bo", "/log")
+    tab.resize(390, 800)
+    fill_in(tab, "30", ["Bo", "Cy"])
+    tab.type(guest_field, "Flo")
+    tab.click("Log this game")
+    wait(1s)
+    reason = tab.bounding_box(css(".form-error"))
+    expect reason.y + reason.height <= tab.bounding_box(css(".shell nav")).y
   })
 }

@@ -1,4 +1,5 @@
 // Where a reporter seats a guest, or adds a new one.
+import calls
 import icons { Icon }
 import text_search
 import unicode
@@ -16,7 +17,28 @@ const option_count = 100
 
 type Choice = known(GuestView) | new(Text)
 
-pub view GuestPicker(club_id: Str, guests: [GuestView], seats: [Seat], on.seat: Text) {
+// How far the reporter has got with a guest who has no seat yet.
+pub type Progress = idle | typing | adding
+
+// A form calls this before it saves, or the guest would be left out.
+pub fn Progress.check_is_idle(self) {
+  message = match self {
+    :idle => return
+    :typing => "That wasn't saved. Pick or add the guest that you've typed, or clear that field."
+    :adding =>
+      "That wasn't saved, because a guest was still being added. Try again once they're listed."
+  }
+
+  fail calls.invalid(message)
+}
+
+pub view GuestPicker(
+  club_id: Str,
+  guests: [GuestView],
+  seats: [Seat],
+  edit progress: Progress,
+  on.seat: Text,
+) {
   var typed = ""
   var refusal: Text? = none
   live seated_ids = seats.map(seat => copy seat.player_id)
@@ -38,8 +60,25 @@ pub view GuestPicker(club_id: Str, guests: [GuestView], seats: [Seat], on.seat: 
       return
     }
 
+    // The table may have filled up meanwhile.
+    await on.seat(id) catch e {
+      @refusal = e.message
+      return
+    }
+
     if unicode.trim(@typed) == text { @typed = "" }
-    await on.seat(id)
+  }
+
+  task report_progress {
+    restart on add.running, @typed
+
+    @progress = if add.running {
+      :adding
+    } else if unicode.trim(@typed).is_empty() {
+      :idle
+    } else {
+      :typing
+    }
   }
 
   fn pick(choice: Choice) {

@@ -18,7 +18,7 @@ import ./club_layout { ClubLayout }
 import ./figures
 import ./finishing_order { FinishingOrder }
 import ./game_card
-import ./guest_picker { GuestPicker }
+import ./guest_picker { GuestPicker, Progress }
 import ./layout { Field }
 import ./seating
 
@@ -26,6 +26,7 @@ view LogScreen(club_id: Text) at "/clubs/{club_id}/log" in ClubLayout {
   var today = locale.local_date(Clock.now())
   var draft =
     Draft<Report>.blank().preset((edit new) => if @today is some(day) { new.played_on.set(day) })
+  var guest_progress = Progress.idle
   live seats = @draft.seats.value() else []
 
   <title>"Log a game"</title>
@@ -34,6 +35,7 @@ view LogScreen(club_id: Text) at "/clubs/{club_id}/log" in ClubLayout {
     edits={edit @draft}
     key={club_id}
     on.submit={
+      @guest_progress.check_is_idle()
       id = await Server.reporting.log(club_id, form)
       form.reset()
       router.push("/clubs/{club_id}/games/{id}")
@@ -46,6 +48,7 @@ view LogScreen(club_id: Text) at "/clubs/{club_id}/log" in ClubLayout {
       minutes={edit @draft.minutes}
       played_on={edit @draft.played_on}
       order={@seats}
+      guest_progress={edit @guest_progress}
       on.reorder={@draft.seats.set(value)}
       on.seat_guest={@draft.seats.set(with_guest(@seats, value))}
     />
@@ -65,6 +68,8 @@ view CorrectScreen(club_id: Text, id: Text) at "/clubs/{club_id}/games/{id}/corr
     minutes: @game.report.minutes,
     seats: @saved,
   })
+
+  var guest_progress = Progress.idle
 
   // The draft keeps a guest who has been taken over until a press has been stopped for that, but
   // the form shows the member at once.
@@ -98,7 +103,9 @@ view CorrectScreen(club_id: Text, id: Text) at "/clubs/{club_id}/games/{id}/corr
     edits={edit @draft}
     key={id}
     on.submit={
-      // This comes first, since reading the form may stop the press, and once is enough.
+      @guest_progress.check_is_idle()
+
+      // Reading the form may stop the press too, and one stop is enough, so this comes before it.
       has_new_takeover = @edited != @entered
       @draft.reordering.set(@edited)
       await save(has_new_takeover, form)
@@ -115,6 +122,7 @@ view CorrectScreen(club_id: Text, id: Text) at "/clubs/{club_id}/games/{id}/corr
       minutes={edit @draft.minutes}
       played_on={edit @draft.played_on}
       order={@seats}
+      guest_progress={edit @guest_progress}
       on.reorder={reorder(value)}
       on.seat_guest={reorder(with_guest(@seats, value))}
     />
@@ -151,7 +159,10 @@ fn takeovers_of(all: [GuestView]) -> Map<Text, Text> {
 }
 
 fn with_guest(seats: [Seat], id: Str) -> List<Seat> {
-  if seats.size >= scoring.max_players { return seats }
+  if seats.size >= scoring.max_players {
+    fail calls.invalid("A game takes 2 to {scoring.max_players} players.")
+  }
+
   seating.with_last(seats.sorted_by(seat => seat.place), id)
 }
 
@@ -174,6 +185,7 @@ view ReportFields(
   edit minutes: Draft<Minutes>,
   edit played_on: Draft<time.Date>,
   order: [Seat],
+  edit guest_progress: Progress,
   on.reorder: List<Seat>,
   on.seat_guest: Text,
 ) {
@@ -240,6 +252,7 @@ view ReportFields(
         club_id={club_id}
         guests={club_guests.filter(guest => guest.takeover is none)}
         seats={@seats}
+        progress={edit @guest_progress}
         on.seat={await on.seat_guest(value)}
       />
     </FinishingOrder>
