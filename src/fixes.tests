@@ -280,6 +280,41 @@ test "a form that was opened before another fix doesn't rename the joined board 
   })
 }
 
+// Gives the oldest first, in the form "Asul to Azul".
+fn Evening.renamings(self) -> List<Text> {
+  fixes = @ed.send(Server.fixes.list(@club.id, 1)).fixes.reversed()
+  fixes.map(it => "{it.renaming.from} to {it.renaming.to}")
+}
+
+fn says_title_is_now(tab: BrowserTab, title: Str) -> Bool {
+  tab.is_visible(
+    "That wasn't saved, because this board game is now called “{title}”. Press again to rename that."
+  )
+}
+
+test "a title that changes before the host types isn't renamed at the first press" with test_tabs {
+  play(() => {
+    evening = Evening()
+    _ = evening.club.play("Catan", 30, "Ann Bo")
+    id = evening.club.log("Asul", 30, "Bo Cy")
+    tab = evening.open_form(id)
+    var earlier = List<Text>()
+    if each(true, false) {
+      evening.club.correct(id, "Catan", 30, "Bo Cy")
+    } else {
+      evening.fix(id, "Asul", "Catan")
+      earlier.push("Asul to Catan")
+    }
+
+    wait(2s)
+    send_form(tab, "Azul")
+    expect evening.renamings() == earlier and says_title_is_now(tab, "Catan")
+    wait(1s)
+    tab.click("Fix it")
+    expect evening.renamings() == earlier + ["Catan to Azul"]
+  })
+}
+
 test "a fix from an ended season's card starts from today's title, and leaves that card alone"
     with test_tabs {
   play(() => {
