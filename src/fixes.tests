@@ -315,6 +315,44 @@ test "a title that changes before the host types isn't renamed at the first pres
   })
 }
 
+type Retitling = correction | fix | undo
+type Timing = before_typing | after_typing | after_a_stopped_press | while_offline
+
+test "a press only renames the title that the form opened on, or that it last named"
+    with test_tabs {
+  set_time_limit(5m)
+  play(() => {
+    evening = Evening()
+    id = evening.club.log("Catan", 30, "Bo Cy")
+    evening.fix(id, "Catan", "Asul")
+    tab = evening.open_form(id)
+    (how, when) = (each(Retitling.all), each(Timing.all))
+    if when is not :before_typing { tab.type("The right title", "Maya") }
+    if when is :while_offline { tab.set_network(:offline) }
+    if when is :after_a_stopped_press {
+      evening.fix(id, "Asul", "Nim")
+      wait(2s)
+      tab.click("Fix it")
+    }
+
+    match how {
+      :correction => evening.club.correct(id, "Go", 30, "Bo Cy")
+      :fix => evening.fix(id, evening.club.game(id).title, "Go")
+      :undo => evening.undo()
+    }
+
+    (title, earlier) = (evening.club.game(id).title, evening.renamings())
+    wait(2s)
+    if when is :before_typing { tab.type("The right title", "Maya") }
+    tab.double_click("Fix it")
+    tab.set_network(:ok)
+    wait(20s)
+    expect evening.renamings() == earlier and says_title_is_now(tab, title)
+    tab.click("Fix it")
+    expect evening.renamings() == earlier + ["{title} to Maya"]
+  })
+}
+
 test "a fix from an ended season's card starts from today's title, and leaves that card alone"
     with test_tabs {
   play(() => {
