@@ -44,6 +44,7 @@
 
 ### Forms
 25. A saved finishing order has just the players, places and ties that its reporter entered, apart from a member standing in for a guest they took over. Two orders are never blended.
+26. A fix's first press applies only to the title that its form was opened on.
 
 ### Who sees what
 | Who | Sees | Does |
@@ -66,7 +67,7 @@ Nobody sees anyone else's email address.
 - A player's best and worst games are the board games at which they've won and lost the most points. Their own page also has their biggest single win and loss.
 - A best game needs a total above zero, and a worst game a total below it. Between equal totals, the first in the alphabet is named.
 - Titles that differ only in capitals or in spaces at their ends are the same board game.
-- A host fixes a board game's spelling from any of its cards, even one that's waiting, struck out or in an ended season. The new title has a title's usual limits, and may differ only in capitals. If the title has changed since the form was opened, the first press is stopped.
+- A host fixes a board game's spelling from any of its cards, even one that's waiting, struck out or in an ended season. The new title has a title's usual limits, and may differ only in capitals. If the title has changed since the form was opened, before or after the host typed, the first press saves nothing and names the title that it has now. A second press renames that one, unless it has changed again.
 - A fixed board game goes by the new title as the host typed it, and so do games that are logged later with the old spelling. If that title was already in use, the two become one board game, with the host's capitals. The search finds it by the new title alone.
 - A card whose title a fix has changed says what its reporter typed, unless the two differ only in spaces at their ends. The form for correcting the game still has what they typed.
 - A fixed title can be fixed again, and its earlier spellings follow it. A new title is refused if a fix has already sent that spelling to a different title, and the message names that one.

@@ -68,10 +68,11 @@ That hosts are told of requests, and warned that approval is final, is only test
 About fixes to spelling:
 - In every change that the server can make, only a club's host adds or undoes one of its fixes. A fix is saved with who made it and when, and is never reworded. Only the latest is undone. A new season starts with the last one's fixes, and one that has ended keeps its own.
 - A fix or an undo changes nothing that's saved but the fixes of that club's open season. So it changes no game, objection or mark of a seen result, and no other club. Points, wins and ranks come from the games and the cap, as above, so it changes none of those.
+- A fix is saved with just the old title and the new one that were sent.
 - An undo takes away just the latest fix, and only if that's the one that the host was shown.
 - The lookup of a spelling's title applies the fixes in the order that they were made.
 
-No title on a screen is proved. It's only tested that a fix saves the right two titles, and that cards, records, the search, suggestions and warnings about duplicates follow it. The list of fixes is only tested too.
+No title on a screen is proved. It's only tested that the form sends the title that it was opened on, and that cards, records, the search, suggestions and warnings about duplicates follow a fix. The list of fixes is only tested too.
 
 About new results:
 - The number that the standings screen is sent is that of the open season's counted games which seat you, and which you didn't log, didn't confirm and haven't marked as seen.

@@ -181,6 +181,15 @@ pub fn fix(edit db: State, edit tx: Tx, club_id: Text, id: Text, title: Edit<Tit
   claim differs_only_in_fixes(db, old db, club_id)
   claim if succeeds { (old db).saved_member(club_id, tx.user_id)?.role == :host }
 
+  // It renames just the title that the request names.
+  claim if succeeds {
+    db.saved_club(club_id) is some(club)
+      and db.saved_season(club_id, club.open_season) is some(season)
+      and season.fixes.last() is some(added)
+      and added.from == title.stand_in().was
+      and added.to == title.stand_in().now
+  }
+
   _ = fixes.add(edit db, edit tx, club_id, id, title)
 }
 
