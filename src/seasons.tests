@@ -1,4 +1,4 @@
-import test_tabs { css }
+import test_tabs { BrowserTab, css }
 import server/scenarios { becomes_true, kill, start, wait }
 import ./friends { Friends }
 import ./main { play }
@@ -139,5 +139,38 @@ test "a shared title is shown, and the next season keeps the cap" with test_tabs
     expect tab.is_visible("Bo and Cy share the title")
     tab.click(css(".standings a", text: "Di"))
     expect tab.texts(css(".stats .points")) == ["−10"]
+  })
+}
+
+// ## On a phone
+
+// Expects the screen, and anything that it draws in the season's picker, to fit.
+fn check_fits(tab: BrowserTab, width: Int) {
+  expect not tab.overflows_horizontally(css("html"))
+  links = tab.bounding_box(css(".shell nav"))
+  expect links.y + links.height <= 700.0 and links.x + links.width <= F64(width)
+  if tab.count(css(".season-picker")) == 0 { return }
+
+  picker = tab.bounding_box(css(".season-picker"))
+  expect picker.x >= 0.0 and picker.x + picker.width <= F64(width)
+  expect not tab.overflows_horizontally(css(".season-picker"))
+
+  name = tab.bounding_box(css(".season-picker > .name"))
+  expect picker.x < name.x and name.x + name.width <= picker.x + picker.width - arrow_width
+  expect picker.y <= name.y and name.y + name.height <= picker.y + picker.height
+}
+
+const arrow_width = 24.0
+
+test "a phone shows all of a short season's name on a player's page" with test_tabs {
+  set_time_limit(2m)
+  play(() => {
+    club = Friends()
+    club.ann.send(Server.seasons.end(club.id, seen_outlook(club), "Season 2"))
+    tab = club.open("Bo", "/players/{club.person("Bo").id}")
+    tab.resize(390, 700)
+    check_fits(tab, 390)
+    expect tab.texts(css(".season-picker")) == ["Season 2"]
+    expect not tab.overflows_horizontally(css(".season-picker > .name"))
   })
 }
