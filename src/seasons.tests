@@ -2,6 +2,7 @@ import test_tabs { BrowserTab, css }
 import server/scenarios { becomes_true, kill, start, wait }
 import ./friends { Friends }
 import ./main { play }
+import ./roster
 
 with scenarios
 
@@ -172,5 +173,59 @@ test "a phone shows all of a short season's name on a player's page" with test_t
     check_fits(tab, 390)
     expect tab.texts(css(".season-picker")) == ["Season 2"]
     expect not tab.overflows_horizontally(css(".season-picker > .name"))
+  })
+}
+
+test "every screen fits from 320 wide, whatever the season and the player are called"
+    with test_tabs {
+  set_time_limit(5m)
+  play(() => {
+    club = Friends()
+    id = club.play("Azul", 30, "Bo Cy")
+    bo = club.person("Bo").id
+    (season, player) = each(
+      (Text("Winter League 2026–27"), Text("Bo")),
+      (Text("The Long Winter League of 2026 and 2027!"), Text("Bo")),
+      ("W".repeat(40), "M".repeat(40)),
+    )
+
+    _ = club.ann.send(Server.seasons.update(club.id, 1, Edit.of(at_first, Settings {
+      ..at_first,
+      name: season,
+    })))
+
+    club.ann.send(Server.seasons.end(club.id, seen_outlook(club), season))
+    _ = club.play("Azul", 30, "Bo Cy")
+    _ = club.bo.send(Server.roster.rename(club.id, Edit.of("Bo", player)))
+    tab = club.open("Ann")
+    var picker_count = 0
+    screens: List<Text> = [
+      "/games",
+      "/players/{bo}",
+      "",
+      "?season=1",
+      "/games/{id}",
+      "/log",
+      "/seasons",
+      "/members",
+      "/fixes",
+    ]
+    for screen in screens {
+      tab.visit("/clubs/{club.id}{screen}")
+      for width in [320, 390, 600, 800] {
+        tab.resize(width, 700)
+        check_fits(tab, width)
+      }
+
+      if tab.count(css(".season-picker")) == 0 { continue }
+      picker_count += 1
+      tab.resize(320, 700)
+      tab.click("Season")
+      choices = tab.bounding_box(css("[role=listbox]"))
+      expect choices.x >= 0.0 and choices.x + choices.width <= 320.0
+      expect not tab.overflows_horizontally(css("[role=listbox]"))
+    }
+
+    expect picker_count == 4
   })
 }
