@@ -63,6 +63,7 @@ Nobody sees anyone else's email address.
 - The standings go by points. Players with equal points share a rank, and can share the title. Someone with no counted game isn't ranked.
 - The standings list guests below the members, by points and unranked, and keep them below when the table is sorted by a column. Ranks, the podium, the race and leaders go by members alone, former ones included.
 - On a phone, the standings show each name, its points and its "vs expected" without swiping.
+- From 320 wide, the season picker keeps its name inside its box, cut short with "…" if need be, and no season's name makes the page scroll sideways.
 - On a game's card, someone who beat nobody has no medal, even if everyone tied for first.
 - A player's best and worst games are the board games at which they've won and lost the most points. Their own page also has their biggest single win and loss.
 - A best game needs a total above zero, and a worst game a total below it. Between equal totals, the first in the alphabet is named.

@@ -13,6 +13,7 @@
 h1 { font-size: 1.9rem }
 h2 { font-size: 1.3rem }
 h1, h2, h3 { font-family: var(--font-heading); overflow-wrap: anywhere }
+hgroup p { overflow-wrap: anywhere }
 .brand { min-width: 0; font-family: var(--font-heading) }
 .brand span { max-width: min(22rem, 55vw); overflow: hidden; text-overflow: ellipsis; white-space: nowrap }
 .columns { align-items: start }
@@ -66,7 +67,9 @@ form > p { margin: 0 }
 .trophy { display: grid; flex: none; place-items: center; width: 2.5rem; height: 2.5rem; border-radius: 50%; background: var(--gold); color: #453200 }
 .champions small { white-space: normal }
 .champions h3 { font-size: 1.2rem }
-.season-picker { width: auto }
+.season-picker { flex: 0 1 auto; width: auto; min-width: 0; max-width: 100% }
+.season-picker > .name { min-width: 0; overflow: hidden; text-overflow: ellipsis; white-space: nowrap }
+.season-choices [role=option] { height: auto; white-space: normal; overflow-wrap: anywhere }
 .search { flex: 0 1 16rem }
 .members li { gap: .75rem; align-items: center }
 :is(.guests, .requests, .fixes) li { gap: .5rem; align-items: center }

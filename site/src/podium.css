@@ -1,6 +1,6 @@
 .banner { display: flex; flex-wrap: wrap; gap: 0 2rem; justify-content: center; padding: 1.5rem clamp(1.25rem, 4vw, 3rem) 0 }
 .story { display: grid; flex: 1 1 18rem; gap: .5rem; align-content: center; padding-bottom: 1.5rem }
-.story > * { margin: 0 }
+.story > * { margin: 0; overflow-wrap: anywhere }
 .eyebrow { color: var(--gold); font-size: .85rem; font-weight: 700; letter-spacing: .08em; text-transform: uppercase }
 h1 { font-size: clamp(1.75rem, 4vw, 2.75rem); line-height: 1.1 }
 

@@ -10,8 +10,8 @@ pub view SeasonPicker(club_id: Str, edit season: Int?) {
   [open, _, ..] = all else return
   shown = all.first_where(it => it.number == @season) else open
 
-  <menus.Select aria-label="Season" class="season-picker">
-    view label() { {shown.settings.name} }
+  <menus.Select aria-label="Season" class="season-picker" popup_class="season-choices">
+    view label() { <span class="name">{shown.settings.name}</span> }
     for choice in all {
       <menus.Option
         selected={choice.number == shown.number}
