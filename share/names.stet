@@ -13,6 +13,9 @@ pub type Title = Text where fits(it, 60), "Enter the game's name, in up to 60 ch
 
 pub type Reason = Text where fits(it, 200), "Say why, in up to 200 characters."
 
+// Whether it has only spaces and characters that can't be seen.
+pub fn is_blank(text: Str) -> Bool { reading_key(text).is_empty() }
+
 // Texts have the same key if they differ only in capitals, spacing, characters that can't be seen,
 // or forms of one letter, such as a wide B.
 pub fn reading_key(text: Str) -> Text {

@@ -1,6 +1,7 @@
 // The tests behind `State.rules` and `State.invariants`. Each compares the State from before a
 // change with the one after it, and `user_id` is whoever made the change.
 import server/private_rows { Private }
+import ../share/names
 import ./game { Game, Objection, Report }
 import ./state { Fix, Role, Season, State, Takeover }
 
@@ -386,6 +387,56 @@ pub fn people_mark_their_own_results(before: State, after: State, user_id: Str) 
     before.seen_results,
     ((_, member_id, _), _, now) => member_id == user_id and now is not none,
   )
+}
+
+// ## Names, titles and reasons
+
+// An earlier version may have saved a blank one, and that can stay.
+fn is_kept_or_visible(text: Str?, earlier: Str?) -> Bool {
+  text == earlier or not names.is_blank(text else return true)
+}
+
+pub fn new_names_are_visible(before: State, after: State) -> Bool {
+  after.names.all_changes(before.names, (_, was, now) => is_kept_or_visible(now, was))
+    and after.clubs.all_changes(before.clubs, (club_id, was, now) => {
+      is_kept_or_visible(opened(club_id, now)?.name, opened(club_id, was)?.name)
+    })
+    and after.roster.all_changes(before.roster, ((club_id, id), was, now) => {
+      name = opened(club_id, now)?.name
+
+      // A club's founder enters it under their account's name.
+      is_kept_or_visible(name, opened(club_id, was)?.name)
+        or (not before.clubs.has(club_id) and name == before.names.get(id))
+    })
+    and after.guests.all_changes(before.guests, ((club_id, _), was, now) => {
+      is_kept_or_visible(opened(club_id, now)?.name, opened(club_id, was)?.name)
+    })
+    and after.seasons.all_changes(before.seasons, ((club_id, _), was, now) => {
+      is_kept_or_visible(opened(club_id, now)?.name, opened(club_id, was)?.name)
+    })
+}
+
+// `fixes_are_recorded` says that a fix is only added at the end, to a season that exists.
+pub fn new_titles_are_visible(before: State, after: State) -> Bool {
+  after.games.all_changes(before.games, ((club_id, _), was, now) => {
+    is_kept_or_visible(opened(club_id, now)?.report.title, opened(club_id, was)?.report.title)
+  })
+    and after.seasons.all_changes(before.seasons, ((club_id, _), was, now) => {
+      season = opened(club_id, now) else return true
+      earlier = opened(club_id, was) else return true
+      season.fixes.size <= earlier.fixes.size or is_kept_or_visible(season.fixes.last()?.to, none)
+    })
+}
+
+pub fn new_reasons_are_visible(before: State, after: State) -> Bool {
+  after.games.all_changes(before.games, ((club_id, _), was, now) => {
+    game = opened(club_id, now) else return true
+    earlier = opened(club_id, was)
+    is_kept_or_visible(game.strike?.reason, earlier?.strike?.reason) and game.objections.all(it => {
+      not names.is_blank(it.reason)
+        or (earlier is some(kept) and kept.objections.any(other => other.reason == it.reason))
+    })
+  })
 }
 
 // ## Invariants

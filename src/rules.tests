@@ -551,3 +551,45 @@ test "nobody marks a result as seen for someone else, or unmarks one" {
   counted.seen_results.put(key, Private("club", SeenMark {}))
   expect not allows(counted, user_id, db => db.seen_results.remove(key))
 }
+
+// ## Names, titles and reasons
+
+const unseen = " \u{200b}"
+
+test "a new name isn't blank" {
+  member = Private("club", Member { name: unseen, role: :host })
+  row = each("account", "club", "member", "guest", "season")
+  broken = broken_rule(sample(), "ann", db => match row {
+    "account" => db.names.put("ann", unseen)
+    "club" => name_club(edit db, "club", unseen)
+    "member" => force_member(edit db, "club", "ann", member)
+    "guest" => set_guest(edit db, "flo", Guest { name: unseen })
+    else => set_season(edit db, Season { ..spring, name: unseen })
+  })
+
+  expect broken == "a new name isn't blank"
+}
+
+test "a new title isn't blank, but one that's already saved can stay" {
+  var game = azul()
+  game.report.title = unseen
+  expect broken_rule(
+    each(sample(), sample_with(azul())),
+    "bo",
+    db => db.save_game("club", "game", game),
+  ) == "a new title isn't blank"
+  expect may_save(sample_with(game), "bo", longer(game))
+
+  fixes = [fix_by("ann", to: unseen)]
+  expect not may_set_fixes(sample(), "ann", fixes)
+  expect may_set_fixes(sample_with_fixes(fixes), "ann", fixes + [fix_by("ann")])
+}
+
+test "a new reason isn't blank" {
+  (user_id, game) = each(
+    ("cy", disputed_by(["cy"], reason: unseen)),
+    ("ann", Game { ..for_three(), strike: Remark { author_id: "ann", reason: unseen } }),
+  )
+  expect broken_rule(sample_with(for_three()), user_id, db => db.save_game("club", "game", game))
+    == "a new reason isn't blank"
+}

@@ -360,6 +360,18 @@ pub State is saved_state.Stored {
       rules.fixes_are_recorded(before, after, user_id, tx.now),
     )
     proved require kept_fixes
+
+    kept_new_names =
+      tx.keeps_rule("a new name isn't blank", rules.new_names_are_visible(before, after))
+    proved require kept_new_names
+
+    kept_new_titles =
+      tx.keeps_rule("a new title isn't blank", rules.new_titles_are_visible(before, after))
+    proved require kept_new_titles
+
+    kept_new_reasons =
+      tx.keeps_rule("a new reason isn't blank", rules.new_reasons_are_visible(before, after))
+    proved require kept_new_reasons
   }
 
   // This also runs after every change, and on all the rows that another build has saved.
