@@ -45,6 +45,7 @@
 ### Forms
 25. A saved finishing order has just the players, places and ties that its reporter entered, apart from a member standing in for a guest they took over. Two orders are never blended.
 26. A fix's first press applies only to the title that its form was opened on.
+27. A new name, title or reason that has only spaces and invisible characters is refused, as a blank one is. Whatever is already saved still opens, unchanged.
 
 ### Who sees what
 | Who | Sees | Does |
@@ -92,7 +93,8 @@ Nobody sees anyone else's email address.
 - A new club's cap is 8. A cap is from 1 to 96, since a game is at most 24 hours long.
 - A new cap applies to the whole of the open season, including the games that are already logged. Every member sees who changed it, and when.
 - Ending a season starts the next, with the same cap. Games that were still waiting never count.
-- No two members of a club have the same name, even if one has left. A guest can't be given the name of any member or guest, even one who has left or been taken over, but a member may take a guest's name. Capitals, extra spaces and invisible characters don't make a name different, or a title in the warning about duplicates.
+- No two members of a club have the same name, even if one has left. A guest can't be given the name of any member or guest, even one who has left or been taken over, but a member may take a guest's name. Capitals, extra spaces and invisible characters don't make a name different, or a title in the warning about duplicates. The blank Braille cell (U+2800) is one of those characters.
+- A name or a title that an earlier version allowed, such as an invisible one or a second "Bo", doesn't stop a form that leaves it as it is. An account's name can't be changed, so one that's invisible is still its name in a club that it starts, until it's changed there.
 - Someone who leaves or is removed keeps their games and their place in the standings, but can't be seated in a new game.
 - Removing someone replaces the invitation link, so that they can't come back by the old one.
 - A club's hosts are whoever starts it, and anyone whom a host promotes.

@@ -45,6 +45,7 @@ About every change that the server can make:
 - Only a host sets the cap, ends a season, strikes out or restores a game, changes the club, makes someone a host or removes someone else. The exception is that whoever starts a club makes themselves its host. Each strike and each change of the cap is recorded in that host's own name, and a new season starts with the last one's cap.
 - Nobody makes someone else a member, brings them back, or renames another member. Only a member adds a guest, only a host renames one, and nobody removes one.
 - No guest is saved as a champion.
+- No new name, title or reason is blank. One that's already saved can stay, and a club's founder enters it under their account's name, whatever that is. Which characters count as blank is only tested.
 - Nobody joins or returns to a club without its current invitation code. Its founder enters with the one that's made as they start it.
 - No change takes away a club's last host, or forgets someone who was in it.
 - A club has exactly one open season. A season that has ended never changes, and nor do its games. That leaves out its players' names, which can still be changed.
@@ -104,6 +105,7 @@ These cover one edit at a time. That the form shows and sends the right order, w
 - Which fixes are accepted, and the cards, players' records, suggestions and warnings about duplicates that follow, against a plain model on generated histories with undos and ended seasons.
 - That a later version shows the same table for a season that has ended. Points aren't saved, so test/ended_seasons.py starts the built server on data from earlier versions, and checks four final tables, whose games have every size of table from 2 to 20.
 - That older data opens with its objections unmarked, its counted games as new results, and no guests or fixes, by test/older_data.py.
+- That data with invisible names, titles and reasons opens unchanged, and that its club can play on, by test/invisible_texts.py.
 - That nothing else tells an outsider about a club, and that members aren't sent each other's email addresses.
 - That the rules refuse a bad change, and that a host who is demoted or removed is refused each of their old powers. The access test still prints "not tested" for a removed host calling `set_host`, since it can't replay their own promotion. src/roster.tests has that scene.
 - That a removed member stays out whichever mutation they send, by test/removed_member.py.

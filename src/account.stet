@@ -20,8 +20,11 @@ export mutation join(
 ) by anyone {
   safe to repeat
 
+  names.check_name(name)
   account_mail.check_can_send()
   backend.sign_up_with_code(edit session, email, password, code, database, (draft, user) => {
+    // The proof that a new name isn't blank can't see the check above.
+    if names.is_blank(name) { panic("the name was checked") }
     draft.state.names.insert(user.id, name)
   })
 }

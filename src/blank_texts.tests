@@ -3,12 +3,14 @@
 import calls { Edit, Seen }
 import test_tabs { css }
 import server/scenarios { anonymous, wait }
+import ../share/names
 import ./account { joined }
 import ./clubs
 import ./fixes
 import ./friends { Friends }
 import ./guests
 import ./main { play }
+import ./reporting { fill_in }
 import ./roster
 import ./seasons { Settings }
 
@@ -73,6 +75,34 @@ test "one that has anything to see is accepted" {
   play(() => give(use, text))
 }
 
+test "every kind of space and invisible character is blank, however they're mixed" {
+  unseen = [
+    " ",
+    "\t",
+    "\n",
+    "\u{7}",
+    "\u{85}",
+    "\u{a0}",
+    "\u{ad}",
+    "\u{200b}",
+    "\u{200d}",
+    "\u{2028}",
+    "\u{202e}",
+    "\u{2800}",
+    "\u{3000}",
+    "\u{3164}",
+    "\u{fe0f}",
+    "\u{feff}",
+    "\u{e0041}",
+  ]
+  for first in unseen {
+    for second in unseen {
+      expect names.is_blank("{first}{second}{first}")
+      expect ["a", ".", "🎲", "\u{2801}"].all(seen => not names.is_blank("{first}{seen}{second}"))
+    }
+  }
+}
+
 test "a blank Braille cell doesn't make a name different" {
   play(() => {
     club = Friends()
@@ -83,8 +113,7 @@ test "a blank Braille cell doesn't make a name different" {
   })
 }
 
-test "each form says the same, in the same place, of an invisible text as of a blank one"
-    with test_tabs {
+test "each form says the same of an invisible text as of a blank one" with test_tabs {
   set_time_limit(2m)
   play(() => {
     club = Friends()
@@ -103,14 +132,31 @@ test "each form says the same, in the same place, of an invisible text as of a b
     tab = club.open("Ann", screen)
     for label in clicks { tab.click(label) }
     if screen == "/log" { tab.type("Length in minutes", "30") }
+
+    // The server can't name the field of a form that edits just one text, so its refusal goes at
+    // the end.
+    message = css(if screen == "/members" { ".field-error, .form-error" } else { ".field-error" })
     var messages = List<List<Text>>()
     for text in [" ", "\u{200b}"] {
       tab.type(field, text)
       tab.click(button)
       wait(1s)
-      messages.push(tab.texts(css(".field-error")))
+      messages.push(tab.texts(message))
     }
 
     expect messages[0].size == 1 and messages[1] == messages[0]
+  })
+}
+
+test "the guests' field refuses an invisible name, and then counts as blank" with test_tabs {
+  play(() => {
+    club = Friends()
+    tab = club.open("Bo", "/log")
+    fill_in(tab, "30", ["Bo", "Cy"])
+    tab.type("Find or add a guest", "\u{200b}")
+    tab.press("enter")
+    expect tab.is_visible(no_name) and club.guests().is_empty()
+    tab.click("Log this game")
+    expect tab.texts(css(".finishers li")) == ["1 Bo +2", "2 Cy −2"]
   })
 }

@@ -49,16 +49,19 @@ fn summarize(db: State, viewer: access.Viewer) -> ClubSummary {
 
 // Until its host says otherwise, a club counts up to two hours of each game.
 const first_cap = 8
+const first_season_name = "Season 1"
 
 // Makes the caller the host of a new club, and returns its id.
 export mutation start(edit db: State, edit tx: Tx, name: Name) -> Text {
+  names.check_name(name)
+  names.check_name(first_season_name)  // The prover can't tell that this isn't blank.
   id = tx.new_id()
   host_name = db.names.get(tx.user_id) else panic("joining saves a name")
   invite_code = tx.new_id()
   db.clubs.insert(id, Private(id, Club { name, invite_code }))
   db.save_member(id, tx.user_id, Member { name: host_name, role: :host }, invite_code)
   db.seasons.insert((id, 1), Private(id, Season {
-    name: "Season 1",
+    name: first_season_name,
     cap: first_cap,
     started_at: tx.now,
   }))
@@ -68,7 +71,9 @@ export mutation start(edit db: State, edit tx: Tx, name: Name) -> Text {
 
 export mutation rename(edit db: State, edit tx: Tx, club_id: Text, name: Edit<Name>) -> Name {
   var club = access.club(db, access.host(db, tx.user_id, club_id))
-  club.name = name.over(club.name)
+  new_name = name.over(club.name)
+  if new_name != club.name { names.check_name(new_name) }
+  club.name = new_name
   db.clubs.put(club_id, Private(club_id, club))
   club.name
 }

@@ -51,6 +51,7 @@ export mutation add(
   titles = Titles(season.fixes)
   from = titles.for_spelling(access.game_to_read(db, host, id).report.title)
   to = title.over(from)
+  names.check_title(to)
 
   sent_to = titles.for_spelling(to)
   if unicode.name_key(sent_to) != unicode.name_key(to) {

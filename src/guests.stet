@@ -35,7 +35,7 @@ export query list(user: User, db: State, club_id: Text) -> List<GuestView> {
 export mutation add(edit db: State, edit tx: Tx, club_id: Text, name: Name) -> Text {
   viewer = access.member(db, tx.user_id, club_id)
   id = tx.new_id()
-  check_name_is_free(db, viewer, id, name)
+  check_new_name(db, viewer, id, name)
   db.guests.insert((club_id, id), Private(club_id, Guest { name }))
   id
 }
@@ -52,13 +52,16 @@ export mutation rename(
   new_name = name.over(guest.name)
 
   // A member may have taken the name since, and that mustn't stop an unchanged form.
-  if new_name != guest.name { check_name_is_free(db, host, id, new_name) }
+  if new_name != guest.name { check_new_name(db, host, id, new_name) }
   db.guests.put((club_id, id), Private(club_id, Guest { ..guest, name: new_name }))
   new_name
 }
 
 // A member's name only has to differ from other members', but a guest's has to from everyone's.
-fn check_name_is_free(db: State, viewer: Viewer, id: Str, name: Str) {
+fn check_new_name(db: State, viewer: Viewer, id: Str, name: Str) {
+  claim if succeeds { not names.is_blank(name) }
+
+  names.check_name(name)
   for _, member in access.roster(db, viewer) { roster.check_differs(name, member.name) }
   for other_id, other in access.guests(db, viewer) {
     if other_id != id { roster.check_differs(name, other.name) }

@@ -41,6 +41,7 @@ fn Correction.report(self) -> Report {
 export mutation log(edit db: State, edit tx: Tx, club_id: Text, report: Report) -> Text {
   viewer = access.member(db, tx.user_id, club_id)
   season = access.club(db, viewer).open_season
+  names.check_title(report.title)
   check_date(
     report.played_on,
     season,
@@ -107,6 +108,7 @@ fn corrected(
   now: Moment,
 ) -> Report {
   claim if succeeds and result != saved.report { has_fit_players(result, db, viewer) }
+  claim if succeeds and result.title != saved.report.title { not names.is_blank(result.title) }
   claim if succeeds and change.stand_in().now.reordering is some(edited) {
     result.seats == edited.to and not edited.clashes_with(saved.report.seats)
   }
@@ -125,6 +127,7 @@ fn corrected(
   report = correction.report()
   if report == saved.report { return report }
 
+  if report.title != saved.report.title { names.check_title(report.title) }
   check_date(
     report.played_on,
     saved.season,

@@ -57,7 +57,7 @@ export mutation join(edit db: State, edit tx: Tx, club_id: Text, code: Text, nam
   db.save_member(club_id, tx.user_id, Member { name, role: :player }, code)
 
   // Only a member can read the others' names, so this comes second. A refusal saves nothing.
-  check_name_is_free(db, access.member(db, tx.user_id, club_id), name)
+  check_new_name(db, access.member(db, tx.user_id, club_id), name)
 }
 
 // ## A member's own row
@@ -65,14 +65,20 @@ export mutation join(edit db: State, edit tx: Tx, club_id: Text, code: Text, nam
 export mutation rename(edit db: State, edit tx: Tx, club_id: Text, name: Edit<Name>) -> Name {
   viewer = access.member(db, tx.user_id, club_id)
   var me = access.person(db, viewer, tx.user_id)
-  me.name = name.over(me.name)
-  check_name_is_free(db, viewer, me.name)
+  new_name = name.over(me.name)
+
+  // An earlier version may have allowed the name, and that mustn't stop an unchanged form.
+  if new_name != me.name { check_new_name(db, viewer, new_name) }
+  me.name = new_name
   save(edit db, club_id, tx.user_id, me)
   me.name
 }
 
 // A guest's name is free, so that the guest Flo can join as Flo.
-fn check_name_is_free(db: State, viewer: Viewer, name: Str) {
+fn check_new_name(db: State, viewer: Viewer, name: Str) {
+  claim if succeeds { not names.is_blank(name) }
+
+  names.check_name(name)
   for id, other in access.roster(db, viewer) {
     if id != viewer.id { check_differs(name, other.name) }
   }

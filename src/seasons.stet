@@ -55,6 +55,7 @@ export mutation update(
 ) -> Settings {
   var season = access.season_to_change(db, access.host(db, tx.user_id, club_id), number)
   Settings { name, cap } = change.over(Settings(season))
+  if name != season.name { names.check_name(name) }
   if cap != season.cap {
     season.cap_changes.push(CapChange {
       host_id: tx.user_id,
@@ -99,6 +100,7 @@ export mutation end(
   number = seen.value.number
   season = access.season_to_change(db, host, number)
   champion_ids = champions_as_seen(db, host, seen)
+  names.check_name(next_name, field: "next_name")
 
   next = Season { name: next_name, cap: season.cap, started_at: tx.now, fixes: season.fixes }
   club = Club { ..access.club(db, host), open_season: number + 1 }
@@ -132,6 +134,13 @@ export mutation end(
     and ended.fixes == was.fixes
     and db.saved_season(club_id, number + 1) is some(started)
     and started.fixes == was.fixes
+
+  // And the proof that a new name isn't blank needs this.
+  prove db.saved_season(club_id, number) is some(ended)
+    and (old db).saved_season(club_id, number) is some(was)
+    and ended.name == was.name
+    and db.saved_season(club_id, number + 1) is some(started)
+    and not names.is_blank(started.name)
 }
 
 fn champions_as_seen(db: State, host: Viewer, seen: Seen<Outlook>) -> List<Text> {

@@ -91,6 +91,11 @@ export mutation approve(edit db: State, edit tx: Tx, club_id: Text, seen: Seen<P
   }
 
   prove rules.is_the_only_takeover(old db, db, club_id, guest_id, member_id)
+
+  // And the proof that a new name isn't blank needs this.
+  prove every key: (Text, Text) {
+    db.saved_guest(key.0, key.1)?.name == (old db).saved_guest(key.0, key.1)?.name
+  }
 }
 
 // Gives the member the guest's seat in every game of the open season.

@@ -27,6 +27,7 @@ export mutation object(
 ) {
   action: GameAction = if reason is none { :drop } else { :object }
   var saved = as_seen(db, tx.user_id, club_id, id, seen, action)
+  if reason is some(given) { names.check_reason(given) }
   saved.objections = game.with_objection(saved.objections, tx.user_id, reason)
   db.save_game(club_id, id, saved)
 }
@@ -40,6 +41,7 @@ export mutation strike(
   reason: Reason,
 ) {
   var saved = as_seen(db, tx.user_id, club_id, id, seen, :strike)
+  names.check_reason(reason)
   saved.strike = Remark { author_id: tx.user_id, reason }
   db.save_game(club_id, id, saved)
 }

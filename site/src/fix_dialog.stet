@@ -7,15 +7,15 @@ import ../../src/fixes
 import ../../src/games
 import ./layout { Field }
 
-pub view FixDialog(club_id: Str, game_id: Str, title: Title, on.close) {
-  // The title that the host means to rename. Unlike a draft, it doesn't follow `title`, which may
+pub view FixDialog(club_id: Str, game_id: Str, current: Title, on.close) {
+  // The title that the host means to rename. Unlike a draft, it doesn't follow `current`, which may
   // come to name a different board game.
-  var from = title
+  var from = current
 
-  action send(to: Title) {
+  action send(title: Title) {
     skip if running
 
-    await Server.fixes.add(club_id, game_id, Edit.of(@from, to)) catch e {
+    await Server.fixes.add(club_id, game_id, Edit.of(@from, title)) catch e {
       if e.code != "changed_elsewhere" { fail e }
       game = await Server.games.one(club_id, game_id)
       @from = game.title_to_fix else fail e
@@ -30,11 +30,11 @@ pub view FixDialog(club_id: Str, game_id: Str, title: Title, on.close) {
 
   <dialog.Dialog aria-label="Fix a spelling" on.close={on.close()}>
     <form key={game_id} on.submit={send(form)}>
-      <h2>"Fix the spelling of {title}"</h2>
+      <h2>"Fix the spelling of {current}"</h2>
       <p class="muted">
         "This renames the board game, even in games that are logged later. If the new title is already in use, the two become one. Seasons that have ended keep their titles."
       </p>
-      <Field label="The right title" name="to" value={title} required autofocus/>
+      <Field label="The right title" name="title" value={current} required autofocus/>
       <footer>
         <button class="primary">"Fix it"</button>
         <button type="button" on.click={on.close()}>"Cancel"</button>

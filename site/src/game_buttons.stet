@@ -98,7 +98,7 @@ pub view GameButtons(club_id: Str, game: GameView) {
     }
     some(:spelling) => {
       if game.title_to_fix is some(current) {
-        <FixDialog club_id={club_id} game_id={game.id} title={current} on.close={@asking = none}/>
+        <FixDialog club_id={club_id} game_id={game.id} current={current} on.close={@asking = none}/>
       }
     }
     none => {}

@@ -72,13 +72,7 @@ pub view GuestPicker(
   task report_progress {
     restart on add.running, @typed
 
-    @progress = if add.running {
-      :adding
-    } else if unicode.trim(@typed).is_empty() {
-      :idle
-    } else {
-      :typing
-    }
+    @progress = if add.running { :adding } else if names.is_blank(@typed) { :idle } else { :typing }
   }
 
   fn pick(choice: Choice) {
