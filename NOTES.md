@@ -1,8 +1,7 @@
 # Notes
 
 ## Open questions about the spec
-- Should a fix reach seasons that have ended? The ticket makes no exception, but rule 12 keeps an ended season's table as it was, and that table has best and worst games. So today an ended season keeps the titles that it ended with, on its cards and players' pages too.
-- Should a host be able to fix a title back to one of its own earlier spellings? Today that's refused, like any spelling that a fix has sent to a different title, and the way back is to undo.
+None.
 
 ## Rules that always hold
 
@@ -72,7 +71,7 @@ Nobody sees anyone else's email address.
 - A host fixes a board game's spelling from any of its cards, even one that's waiting, struck out or in an ended season. The new title has a title's usual limits, and may differ only in capitals. If the title has changed since the form was opened, before or after the host typed, the first press saves nothing and names the title that it has now. A second press renames that one, unless it has changed again.
 - A fixed board game goes by the new title as the host typed it, and so do games that are logged later with the old spelling. If that title was already in use, the two become one board game, with the host's capitals. The search finds it by the new title alone.
 - A card whose title a fix has changed says what its reporter typed, unless the two differ only in spaces at their ends. The form for correcting the game still has what they typed.
-- A fixed title can be fixed again, and its earlier spellings follow it. A new title is refused if a fix has already sent that spelling to a different title, and the message names that one.
+- A fixed title can be fixed again, and its earlier spellings follow it. A new title is refused if a fix has already sent that spelling to a different title, and the message names that one. So only an undo brings back an earlier spelling.
 - The Games screen links to the club's fixes, newest first and 12 to a page. A host can undo the latest, whoever made it, and then the one before it. A fix that's undone leaves the list.
 - Fixes carry over into the next season, and can still be undone there. A season that has ended keeps the titles that it ended with, whatever is fixed or undone later.
 - The form for a game suggests up to 500 titles, from this season and the last, as they're spelled after the club's current fixes.
@@ -117,3 +116,16 @@ The owner has accepted each of these.
 - A game that nobody confirms never counts, even one for two, so its loser can block it.
 - Whoever has the link joins at once. So a member can confirm their own games from a second account, or copy a name with letters from another alphabet.
 - A guest can't object, so two members can gain points by seating made-up guests last. The only check is that a host can strike such a game out.
+- Highlighting someone in the race chart, and then picking a season that they aren't in, leaves every line faded.
+- Between equal totals for a best or worst game, an accented letter comes after Z.
+- The dialog for ending a season doesn't mention disputed games or waiting takeovers, though either could change the champion.
+- Enter in the guests' field seats a guest whose name only contains what was typed, so "Al" seats Sal.
+- A suggested length stays if another game is then picked, and may come from a game that was struck out.
+- A doubled space inside a title makes a different board game.
+- A host can't remove someone who has just left, so has to replace the link to keep them out.
+- If the cards move just as someone presses Confirm, they may confirm a different game.
+- A reporter can be rid of an objection by withdrawing the game and logging it again.
+- An empty form for a game keeps the date that it was opened on, even on a later day.
+- The search doesn't ignore spaces at its ends, so "Azul " finds no games of Azul.
+- A fix that changes nothing is accepted and listed, and is then the one that Undo takes.
+- On a phone, a very long title with no space runs out of the fix form's messages, and pushes the points out of sight in a player's "Game by game".

@@ -111,6 +111,7 @@ These cover one edit at a time. That the form shows and sends the right order, w
 - That a removed member stays out whichever mutation they send, by test/removed_member.py.
 - Dates, guests' names, and on generated cases, members' unique names and the warning about duplicates.
 - That every query, and a takeover, stays quick in a club with 3,000 games, 100 guests and 1,000 fixes, by test/crowded_club.py.
+- That a game's form is stopped while a guest is typed or being added, and that a club's screens fit from 320 wide with long names for seasons and members.
 - Screens that are out of date, people acting at once, lost replies, crashes and restarts.
 - Everything else on the page.
 
