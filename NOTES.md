@@ -1,7 +1,7 @@
 # Notes
 
 ## Open questions about the spec
-None.
+- Should a blank Braille cell between two words count as a space? It looks like one, but it's ignored, as the ticket asks. So a member can be "Ann", that cell and "Lee", beside the real "Ann Lee".
 
 ## Rules that always hold
 

@@ -434,7 +434,10 @@ pub fn new_reasons_are_visible(before: State, after: State) -> Bool {
     earlier = opened(club_id, was)
     is_kept_or_visible(game.strike?.reason, earlier?.strike?.reason) and game.objections.all(it => {
       not names.is_blank(it.reason)
-        or (earlier is some(kept) and kept.objections.any(other => other.reason == it.reason))
+        or (earlier is some(kept)
+          and kept.objections.any(
+            other => other.author_id == it.author_id and other.reason == it.reason
+          ))
     })
   })
 }
