@@ -1,8 +1,5 @@
 # Notes
 
-## Open questions about the spec
-- Should a blank Braille cell between two words count as a space? It looks like one, but it's ignored, as the ticket asks. So a member can be "Ann", that cell and "Lee", beside the real "Ann Lee".
-
 ## Rules that always hold
 
 ### Points
@@ -114,7 +111,8 @@ The owner has accepted each of these.
 - A season doesn't save its scoring, so rule 12 means that the scoring can't change.
 - There's no quota and no operator, since the app is for friends. One account can fill the server, and then no club can save a game.
 - A game that nobody confirms never counts, even one for two, so its loser can block it.
-- Whoever has the link joins at once. So a member can confirm their own games from a second account, or copy a name with letters from another alphabet.
+- Whoever has the link joins at once, so a member can confirm their own games from a second account.
+- A name can be copied with letters from another alphabet, or with a blank Braille cell between two words, which is ignored and isn't a space.
 - A guest can't object, so two members can gain points by seating made-up guests last. The only check is that a host can strike such a game out.
 - Highlighting someone in the race chart, and then picking a season that they aren't in, leaves every line faded.
 - Between equal totals for a best or worst game, an accented letter comes after Z.
