@@ -82,6 +82,57 @@ test "an edited order isn't blended with one from another device, and either can
   })
 }
 
+test "the choice is offered again if a third order is saved after Keep mine" with test_tabs {
+  play(() => {
+    open = Correcting("Bo Cy Di")
+    open.tab.click("Add Ann")
+    open.save_elsewhere("Bo Di Cy")
+    open.tab.click("Keep mine")
+    expect not open.tab.is_visible("Keep mine")
+    open.save_elsewhere("Bo Cy")
+    expect open.tab.is_visible("Keep mine") and not open.saves()
+    open.tab.click("Keep mine")
+    expect open.saves() and open.saved() == "Bo 6, Cy 2, Di -2, Ann -6"
+  })
+}
+
+test "a new title and length from another device stop one Save, and offer no choice of orders"
+    with test_tabs {
+  play(() => {
+    open = Correcting("Bo Cy Di")
+    open.tab.click("Add Ann")
+    open.club.correct(open.id, "Catan", 60, "Bo Cy Di")
+    wait(2s)
+    expect open.tab.value("Game") == "Catan" and open.tab.value("Length in minutes") == "60"
+    expect preview(open.tab) == "1 Bo +12 2 Cy +4 3 Di −4 4 Ann −12"
+    expect open.tab.count(css(".order-choice")) == 0 and not open.saves()
+    expect open.saves() and open.saved() == "Bo 12, Cy 4, Di -4, Ann -12"
+    report = open.club.game(open.id).report
+    expect report.title == "Catan" and report.minutes == 60
+  })
+}
+
+test "a game that's confirmed while its form is open isn't corrected" with test_tabs {
+  play(() => {
+    open = Correcting("Bo Cy Di")
+    open.tab.click("Add Ann")
+    open.club.confirm("Cy", open.id)
+    wait(2s)
+    expect not open.saves() and open.tab.is_visible("This game has already been confirmed.")
+    expect open.club.points() == "Bo 4, Cy 0, Di -4"
+  })
+}
+
+test "an edit that's undone before it's saved marks no objection" with test_tabs {
+  play(() => {
+    open = Correcting("Bo Cy Di")
+    open.club.object("Cy", open.id, "I won")
+    open.tab.reload()
+    for label in ["Add Ann", "Remove Ann"] { open.tab.click(label) }
+    expect open.saves() and open.tab.texts(css(".remark")) == ["Cy objects: I won"]
+  })
+}
+
 test "after a takeover, the member stands where the reporter has put the guest" with test_tabs {
   set_time_limit(2m)
   play(() => {
