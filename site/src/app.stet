@@ -5,13 +5,14 @@ import site
 import ./layout { Layout }
 import ./account_screen
 import ./clubs_screen
+import ./correct_screen
 import ./fixes_screen
 import ./game_screen
 import ./games_screen
 import ./join_screen
+import ./log_screen
 import ./members_screen
 import ./player_screen
-import ./report_screens
 import ./reset_screens
 import ./seasons_screen
 import ./standings_screen
