@@ -140,12 +140,14 @@ pub fn free_guest(db: State, viewer: Viewer, id: Str) -> Guest {
   }
 
   found = guest(db, viewer, id)
-  if found.takeover is some(takeover) {
-    member = person(db, viewer, takeover.member_id)
-    fail calls.invalid("The guest {found.name} has been taken over by {member.name}.")
-  }
-
+  if takeover_notice(db, viewer, found) is some(notice) { fail calls.invalid(notice) }
   found
+}
+
+// Returns none unless the guest has been taken over.
+pub fn takeover_notice(db: State, viewer: Viewer, guest: Guest) -> Text? {
+  member = person(db, viewer, (try guest.takeover).member_id)
+  "The guest {guest.name} has been taken over by {member.name}."
 }
 
 pub fn has_asked(db: State, viewer: Viewer, member_id: Str, guest_id: Str) -> Bool {

@@ -114,15 +114,10 @@ fn corrected(
   }
 
   // A takeover changes the saved report too, and `over` would refuse that without naming the
-  // member. The code tells the form that this press has been stopped for the change.
-  check_guests(db, viewer, change.stand_in().now.report()) catch e {
-    fail e.with_code("changed_elsewhere")
-  }
-
+  // member.
+  reordering.stop_for_taken_guest(takeover_notice(db, viewer, change.stand_in().now.report()))
   correction = change.over(Correction(saved.report))
-  if correction.reordering is some(edited) and edited.clashes_with(saved.report.seats) {
-    fail calls.invalid("That wasn't saved. Choose which finishing order to keep.")
-  }
+  reordering.stop_for_clash(correction.reordering, saved.report.seats)
 
   report = correction.report()
   if report == saved.report { return report }
@@ -173,7 +168,7 @@ spec fn has_fit_players(report: Report, db: State, reporter: Viewer) -> Bool {
 fn check_players(db: State, viewer: Viewer, report: Report, earlier: Report?) {
   claim if succeeds { has_fit_players(report, db, viewer) }
 
-  check_guests(db, viewer, report)
+  if takeover_notice(db, viewer, report) is some(notice) { fail calls.invalid(notice) }
   if report.seats.all(
     seat => seat.player_id == viewer.id or access.is_guest(db, viewer, seat.player_id)
   ) {
@@ -189,9 +184,9 @@ fn check_players(db: State, viewer: Viewer, report: Report, earlier: Report?) {
   }
 }
 
-// A guest who has been taken over can't be seated again.
-fn check_guests(db: State, viewer: Viewer, report: Report) {
-  claim if succeeds {
+// A guest who has been taken over can't be seated again. If one is, this says who took them over.
+fn takeover_notice(db: State, viewer: Viewer, report: Report) -> Text? {
+  claim if succeeds and result is none {
     every seat in report.seats {
       not db.has_guest(viewer.club_id(), seat.player_id)
         or (db.saved_guest(viewer.club_id(), seat.player_id) is some(guest)
@@ -200,10 +195,12 @@ fn check_guests(db: State, viewer: Viewer, report: Report) {
   }
 
   for seat in report.seats {
-    if access.is_guest(db, viewer, seat.player_id) {
-      _ = access.free_guest(db, viewer, seat.player_id)
-    }
+    if not access.is_guest(db, viewer, seat.player_id) { continue }
+    guest = access.guest(db, viewer, seat.player_id)
+    if access.takeover_notice(db, viewer, guest) is some(notice) { return notice }
   }
+
+  none
 }
 
 // The server doesn't know where a club meets, so a date passes if it's right anywhere. The world's

@@ -206,6 +206,7 @@ test "a correction that still has the guest is refused by the member's name" {
       change = correcting(card.report, club.report("Azul", 45, "Ann (Flo) Bo"))
       expect club.ann.send(Server.reporting.correct(club.id, card.id, change)) fails e
         and e.message == "The guest Flo has been taken over by Di."
+        and e.code == "changed_elsewhere"
     }
   })
 }

@@ -1,10 +1,10 @@
-// The form that corrects a game.
+// The form that corrects a game. share/reordering.stet says which finishing order it shows, and when
+// a Save is stopped.
 import calls { Edit }
 import drafts
 import editing { Draft }
 import router
-import ../../share/reordering { Reordering }
-import ../../share/scoring { Seat }
+import ../../share/reordering { FormOrder, OrderChange }
 import ../../src/games { Finisher }
 import ../../src/guests { GuestView }
 import ../../src/reporting { Correction }
@@ -17,42 +17,20 @@ import ./report_fields { ReportFields, with_guest }
 view CorrectScreen(club_id: Text, id: Text) at "/clubs/{club_id}/games/{id}/correct" in ClubLayout {
   live game = await Server.games.one(club_id, id)
   live club_guests = await Server.guests.list(club_id)
-  live takeovers = takeovers_of(@club_guests)
-  live saved = @game.report.seats
   var draft = Draft.of(Correction {
     title: @game.report.title,
     played_on: @game.report.played_on,
     minutes: @game.report.minutes,
-    seats: @saved,
+    seats: @game.report.seats,
   })
 
   var guest_progress = Progress.idle
+  live takeovers = takeovers_of(@club_guests)
+  live order =
+    FormOrder { saved: @game.report.seats, takeovers: @takeovers, drafted: @draft.reordering.value() }
+  live seats = @order.shown()
 
-  // The draft keeps a guest who has been taken over until a press has been stopped for that, but
-  // the form shows the member at once.
-  live entered = @draft.reordering.value()
-  live edited = @entered.map(it => it.after(@takeovers))
-  live seats = @edited?.to else @saved
-
-  fn reorder(to: List<Seat>) {
-    from = if @entered is some(earlier) and @seats != @saved { earlier.from } else { @saved }
-    reordering = Reordering { from, to }
-    is_undone = reordering.after(@takeovers).to == @saved
-    @draft.reordering.set(if is_undone { none } else { some(reordering) })
-  }
-
-  fn save(has_new_takeover: Bool, change: Edit<Correction>) {
-    if has_new_takeover {
-      fail calls.invalid(
-        "That wasn't saved, because a guest has been taken over. Please check the finishing order and try again."
-      )
-    }
-
-    await Server.reporting.correct(club_id, id, change) catch e {
-      if e.code == "changed_elsewhere" { @draft.reordering.set(@edited) }
-      fail e
-    }
-  }
+  fn change_order(change: OrderChange) { @draft.reordering.set(@order.drafted_after(change)) }
 
   <title>"Correct a game"</title>
   <form
@@ -61,11 +39,15 @@ view CorrectScreen(club_id: Text, id: Text) at "/clubs/{club_id}/games/{id}/corr
     key={id}
     on.submit={
       @guest_progress.check_is_idle()
+      as_pressed = copy @order
+      change_order(:note_takeovers)
+      correction = read_form(form)
+      as_pressed.stop_for_new_takeover()
+      await Server.reporting.correct(club_id, id, correction) catch e {
+        if reordering.tells_of_change(e) { change_order(:note_takeovers) }
+        fail e
+      }
 
-      // Reading the form may stop the press too, and one stop is enough, so this comes before it.
-      has_new_takeover = @edited != @entered
-      @draft.reordering.set(@edited)
-      await save(has_new_takeover, form)
       router.replace("/clubs/{club_id}/games/{id}")
     }
   >
@@ -80,14 +62,14 @@ view CorrectScreen(club_id: Text, id: Text) at "/clubs/{club_id}/games/{id}/corr
       played_on={edit @draft.played_on}
       order={@seats}
       guest_progress={edit @guest_progress}
-      on.reorder={reorder(value)}
-      on.seat_guest={reorder(with_guest(@seats, value))}
+      on.reorder={change_order(:reorder(value))}
+      on.seat_guest={change_order(:reorder(with_guest(@seats, value)))}
     />
-    if @edited is some(mine) and mine.clashes_with(@saved) {
+    if @order.needs_choice() {
       <OrderChoice
         theirs={@game.finishers}
-        on.keep={@draft.reordering.set(Reordering { from: @saved, to: @seats })}
-        on.drop={@draft.reordering.set(none)}
+        on.keep={change_order(:keep_mine)}
+        on.drop={change_order(:use_theirs)}
       />
     }
     <drafts.Autosave name="correction"/>
@@ -105,6 +87,9 @@ view CorrectScreen(club_id: Text, id: Text) at "/clubs/{club_id}/games/{id}/corr
     </footer>
   </form>
 }
+
+// Stet reads a form as it's passed to a function, and that's when it may stop the Save.
+fn read_form(correction: Edit<Correction>) -> Edit<Correction> { correction }
 
 fn takeovers_of(all: [GuestView]) -> Map<Text, Text> {
   var member_ids = Map<Text, Text>()
