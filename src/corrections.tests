@@ -2,7 +2,7 @@
 import calls { Seen }
 import random
 import test_tabs { BrowserTab, css }
-import server/scenarios { TestClient, wait }
+import server/scenarios { wait }
 import ./friends { Friends }
 import ./main { play }
 import ./reporting { preview }
@@ -11,15 +11,15 @@ import ./takeovers
 with scenarios
 
 // Ed hosts a club that has the guest Flo. A game of Azul is waiting, and its form is open.
-data Correcting { club: Friends, ed: TestClient, flo: Text, id: Text, tab: BrowserTab }
+data Correcting { club: Friends, flo: Text, id: Text, tab: BrowserTab }
 
 // The order begins with the reporter.
 fn Correcting.new(order: Str) -> Correcting {
-  club = Friends()
-  (ed, flo) = (club.hand_over_to_ed(), club.add_guest("Flo"))
+  club = Friends.hosted_by_ed()
+  flo = club.add_guest("Flo")
   id = club.log("Azul", 30, order)
   tab = club.open(order.cut(' ').0, "/games/{id}/correct")
-  Correcting { club, ed, flo, id, tab }
+  Correcting { club, flo, id, tab }
 }
 
 fn Correcting.save_elsewhere(self, order: Str) {
@@ -29,8 +29,8 @@ fn Correcting.save_elsewhere(self, order: Str) {
 
 fn Correcting.let_di_take_over(self) {
   @club.di.send(Server.takeovers.ask(@club.id, @flo))
-  request = @ed.send(Server.takeovers.requests(@club.id))[0]
-  @ed.send(Server.takeovers.approve(@club.id, Seen.of(request.proposal)))
+  request = @club.host().send(Server.takeovers.requests(@club.id))[0]
+  @club.host().send(Server.takeovers.approve(@club.id, Seen.of(request.proposal)))
   wait(2s)
 }
 

@@ -1,4 +1,4 @@
-// Compares the warning about duplicates with a plain model, on generated evenings. There are few
+// Compares the warning about duplicates with a plain model, on generated histories. There are few
 // titles, days and results, so that games often match.
 import calls { Edit, Seen }
 import time
@@ -45,7 +45,7 @@ type Fate = waiting | counted | struck | restored | withdrawn
 // Each game is logged as `first_try`, and then corrected to `play`.
 data Turn { first_try: Play, play: Play, fate: Fate, ends_season: Bool }
 
-type Evening = List<Turn> where it.size <= 10
+type History = List<Turn> where it.size <= 10
 
 fn Turn.carry_out(self, edit db: State, edit ann: Tx, edit bo: Tx, club_id: Text) -> Text {
   id = reporting.log(edit db, edit bo, club_id, @first_try.report())
@@ -84,17 +84,17 @@ fn start_club(edit db: State, edit ann: Tx, edit bo: Tx) -> Text {
   id
 }
 
-test "a waiting game is marked just when its club has another like it" (evening: Evening) {
+test "a waiting game is marked just when its club has another like it" (history: History) {
   var db = State(), ann = fake_tx("ann", noon()), bo = fake_tx("bo", noon())
 
   // The second club has the same games, which mustn't match the first's.
   for _ in 0..2 {
     club_id = start_club(edit db, edit ann, edit bo)
-    ids = evening.map(turn => turn.carry_out(edit db, edit ann, edit bo, club_id))
-    for at, turn in evening {
+    ids = history.map(turn => turn.carry_out(edit db, edit ann, edit bo, club_id))
+    for at, turn in history {
       if turn.fate is :withdrawn { continue }
       alike =
-        evening.count(it => it.fate is not (:struck | :withdrawn) and it.play.is_like(turn.play))
+        history.count(it => it.fate is not (:struck | :withdrawn) and it.play.is_like(turn.play))
       card = games.one(fake_user("ann"), db, club_id, ids[at])
       expect card.may_be_duplicate == (turn.fate is :waiting | :restored and alike > 1)
     }

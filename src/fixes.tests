@@ -1,7 +1,7 @@
 import calls { Seen }
 import tasks
 import test_tabs { BrowserTab, css }
-import server/scenarios { TestClient, kill, start, wait }
+import server/scenarios { kill, start, wait }
 import ./clubs
 import ./friends { Friends, report_in, seen_as }
 import ./games
@@ -18,14 +18,13 @@ import ./verdicts
 with scenarios
 
 // Ed hosts the club. Ann has beaten Bo at "Tzolk'in", at "Tzolkin" and at Azul.
-data Evening { club: Friends, ed: TestClient, first: Text, second: Text, azul: Text }
+data Evening { club: Friends, first: Text, second: Text, azul: Text }
 
 fn Evening.new() -> Evening {
-  club = Friends()
-  ed = club.hand_over_to_ed()
+  club = Friends.hosted_by_ed()
   (first, second) = (club.play("Tzolk'in", 60, "Ann Bo"), club.play("Tzolkin", 60, "Ann Bo"))
   azul = club.play("Azul", 90, "Ann Bo")
-  Evening { club, ed, first, second, azul }
+  Evening { club, first, second, azul }
 }
 
 // The same, once Ed has fixed "Tzolkin".
@@ -36,14 +35,14 @@ fn Evening.fixed() -> Evening {
 }
 
 fn Evening.fix(self, id: Str, from: Str, to: Str) {
-  _ = @ed.send(Server.fixes.add(@club.id, id, Edit.of(from, to)))
+  _ = @club.host().send(Server.fixes.add(@club.id, id, Edit.of(from, to)))
 }
 
 fn Evening.latest(self) -> Seen<Renaming> {
-  Seen.of(@ed.send(Server.fixes.list(@club.id, 1)).fixes[0].renaming)
+  Seen.of(@club.host().send(Server.fixes.list(@club.id, 1)).fixes[0].renaming)
 }
 
-fn Evening.undo(self) { @ed.send(Server.fixes.undo(@club.id, @latest())) }
+fn Evening.undo(self) { @club.host().send(Server.fixes.undo(@club.id, @latest())) }
 
 // Gives Ann's board games in the form "Azul 6 from 1".
 fn Evening.anns_titles(self, season: Int? = none) -> List<Text> {
@@ -59,7 +58,7 @@ fn Evening.best_and_worst(self) -> List<Text> {
 }
 
 fn Evening.suggestions(self) -> List<Text> {
-  @ed.send(Server.games.shelf(@club.id)).games.map(it => Text(it.title)).sorted()
+  @club.host().send(Server.games.shelf(@club.id)).games.map(it => Text(it.title)).sorted()
 }
 
 // Gives each card's heading, with its note if it has one.
@@ -82,7 +81,7 @@ test "a fix makes two spellings one board game, moves no points, and outlasts a 
 
     expect evening.anns_titles() == merged and evening.club.points() == "Ann 14, Bo -14"
     expect evening.best_and_worst() == ["Ann: Tzolk'in, -", "Bo: -, Tzolk'in"]
-    bo = evening.ed.send(Server.standings.of_season(evening.club.id, none)).rows[1]
+    bo = evening.club.host().send(Server.standings.of_season(evening.club.id, none)).rows[1]
     expect bo.worst?.tally.points == -8
     expect headings(evening.club.open("Cy", "/games"))
       == ["Azul", "Tzolk'in", "Logged as “Tzolkin”", "Tzolk'in"]
@@ -197,8 +196,8 @@ test "a fix may change only capitals, and a board game that's joined takes the h
 }
 
 fn Evening.end_season(self) {
-  outlook = @ed.send(Server.seasons.outlook(@club.id))
-  @ed.send(Server.seasons.end(@club.id, Seen.of(outlook), "Next"))
+  outlook = @club.host().send(Server.seasons.outlook(@club.id))
+  @club.host().send(Server.seasons.end(@club.id, Seen.of(outlook), "Next"))
 }
 
 test "fixes carry over into the next season, and a later fix or undo leaves the ended season as it was" {
@@ -227,7 +226,7 @@ test "fixes carry over into the next season, and a later fix or undo leaves the 
 
 // Opens the form on Ed's screen for one game.
 fn Evening.open_form(self, id: Str) -> BrowserTab {
-  tab = @ed.open_tab("/clubs/{@club.id}/games/{id}")
+  tab = @club.open("Ed", "/games/{id}")
   for label in ["More for {@club.game(id).title}", "Fix its spelling"] { tab.click(label) }
   tab
 }
@@ -282,7 +281,7 @@ test "a form that was opened before another fix doesn't rename the joined board 
 
 // Gives the oldest first, in the form "Asul to Azul".
 fn Evening.renamings(self) -> List<Text> {
-  fixes = @ed.send(Server.fixes.list(@club.id, 1)).fixes.reversed()
+  fixes = @club.host().send(Server.fixes.list(@club.id, 1)).fixes.reversed()
   fixes.map(it => "{it.renaming.from} to {it.renaming.to}")
 }
 
@@ -373,7 +372,7 @@ test "the longest title and its note fit on a phone" with test_tabs {
     (typed, fixed) = ("M".repeat(60), "W".repeat(60))
     id = evening.club.log(typed, 30, "Ann Bo")
     evening.fix(id, typed, fixed)
-    tab = evening.ed.open_tab("/")
+    tab = evening.club.host().open_tab("/")
     tab.resize(390, 800)
     for screen in ["/games", "/games/{id}"] {
       tab.visit("/clubs/{evening.club.id}{screen}")
@@ -403,7 +402,7 @@ test "every member sees the fixes, and a host undoes them from the latest" with 
       "“Tzolkin” to “Tzolk'in” Ed, Mar 1, 2027, 9:00 AM",
     ]
 
-    ed = evening.ed.open_tab("/clubs/{evening.club.id}/fixes")
+    ed = evening.club.open("Ed", "/fixes")
     for label in ["Undo", "Undo it"] { ed.click(label) }
     expect evening.anns_titles() == merged
     for label in ["Undo", "Undo it"] { ed.click(label) }
@@ -419,12 +418,12 @@ test "the fixes are paged, and only the latest can be undone" with test_tabs {
     oldest = evening.latest()
     evening.fix(evening.azul, "Azul", "Azul 1")
     for n in 1..12 { evening.fix(evening.azul, "Azul {n}", "Azul {n + 1}") }
-    tab = evening.ed.open_tab("/clubs/{evening.club.id}/fixes")
+    tab = evening.club.open("Ed", "/fixes")
     expect tab.count(css(".fixes li")) == 12 and tab.count(css(".fixes button")) == 1
     expect tab.texts(css(".fixes li"))[0].starts_with("“Azul 11” to “Azul 12”")
     tab.click("Next page")
     expect tab.texts(css(".fixes li")) == ["“Tzolkin” to “Tzolk'in” Ed, Mar 1, 2027, 9:00 AM"]
-    expect evening.ed.send(Server.fixes.undo(evening.club.id, oldest)) fails _
+    expect evening.club.host().send(Server.fixes.undo(evening.club.id, oldest)) fails _
     expect evening.anns_titles() == ["Tzolk'in 8 from 2", "Azul 12 6 from 1"]
   })
 }
@@ -432,7 +431,7 @@ test "the fixes are paged, and only the latest can be undone" with test_tabs {
 test "an undo doesn't take a fix that arrived while the host was being asked" with test_tabs {
   play(() => {
     evening = Evening.fixed()
-    tab = evening.ed.open_tab("/clubs/{evening.club.id}/fixes")
+    tab = evening.club.open("Ed", "/fixes")
     seen = evening.latest()
     tab.click("Undo")
     if each(false, true) { evening.undo() }
@@ -441,7 +440,7 @@ test "an undo doesn't take a fix that arrived while the host was being asked" wi
     wait(2s)
     expect tab.screen().contains("changed before you could answer")
       and not tab.is_visible("Undo it")
-    expect evening.ed.send(Server.fixes.undo(evening.club.id, seen)) fails _
+    expect evening.club.host().send(Server.fixes.undo(evening.club.id, seen)) fails _
     expect evening.anns_titles() == before
   })
 }
@@ -450,8 +449,8 @@ test "of two hosts who undo one fix at once, or fix two titles to each other, on
   play(() => {
     evening = Evening()
     club = evening.club
-    evening.ed.send(Server.roster.set_host(club.id, seen_as(club.person("Cy")), true))
-    hosts = [copy evening.ed, copy club.cy]
+    club.host().send(Server.roster.set_host(club.id, seen_as(club.person("Cy")), true))
+    hosts = [club.host(), copy club.cy]
     fixings = [
       Server.fixes.add(club.id, evening.first, Edit.of("Tzolk'in", "Tzolkin")),
       Server.fixes.add(club.id, evening.second, Edit.of("Tzolkin", "Tzolk'in")),

@@ -15,7 +15,14 @@ import ./roster { Membership, Person }
 import ./standings
 import ./verdicts
 
-pub data Friends { id: Text, ann: TestClient, bo: TestClient, cy: TestClient, di: TestClient }
+pub data Friends {
+  id: Text,
+  ann: TestClient,
+  bo: TestClient,
+  cy: TestClient,
+  di: TestClient,
+  ed: TestClient? = none,  // only in a club that he hosts
+}
 
 pub fn Friends.new() -> Friends {
   ann = joined("Ann")
@@ -31,12 +38,13 @@ pub fn invited(host: TestClient, club_id: Str, name: Str) -> TestClient {
   newcomer
 }
 
-// Ed joins and takes over from Ann, who becomes a player. This returns Ed.
-pub fn Friends.hand_over_to_ed(self) -> TestClient {
-  ed = invited(@ann, @id, "Ed")
-  @ann.send(Server.roster.set_host(@id, seen_as(@person("Ed")), true))
-  ed.send(Server.roster.set_host(@id, seen_as(@person("Ann")), false))
-  ed
+// Ed has joined and become the host, and Ann is a player.
+pub fn Friends.hosted_by_ed() -> Friends {
+  club = Friends()
+  ed = invited(club.ann, club.id, "Ed")
+  club.ann.send(Server.roster.set_host(club.id, seen_as(club.person("Ed")), true))
+  ed.send(Server.roster.set_host(club.id, seen_as(club.person("Ann")), false))
+  Friends { ..club, ed }
 }
 
 pub fn named(member: TestClient, club_id: Str, name: Str) -> Person {
@@ -93,9 +101,13 @@ pub fn Friends.member(self, name: Str) -> TestClient {
     "Ann" => @ann
     "Bo" => @bo
     "Cy" => @cy
-    else => @di
+    "Di" => @di
+    "Ed" => @ed else panic("Ed isn't in this club")
+    else => panic("none of the friends has that name")
   }
 }
+
+pub fn Friends.host(self) -> TestClient { @ed else @ann }
 
 // Has the first member that's named log a game, and returns its id.
 pub fn Friends.log(self, title: Str, minutes: Int, order: Str, day: Str = first_day) -> Text {
@@ -150,12 +162,16 @@ pub fn Friends.object(self, name: Str, id: Str, reason: Reason?) {
   @member(name).send(Server.verdicts.object(@id, id, @seen_by(name, id), reason))
 }
 
+fn Friends.seen_by_host(self, id: Str) -> Seen<Basis> {
+  Seen.of(@host().send(Server.games.one(@id, id)).basis)
+}
+
 pub fn Friends.strike(self, id: Str, reason: Str = "Logged twice") {
-  @ann.send(Server.verdicts.strike(@id, id, @seen_by("Ann", id), reason))
+  @host().send(Server.verdicts.strike(@id, id, @seen_by_host(id), reason))
 }
 
 pub fn Friends.restore(self, id: Str) {
-  @ann.send(Server.verdicts.restore(@id, id, @seen_by("Ann", id)))
+  @host().send(Server.verdicts.restore(@id, id, @seen_by_host(id)))
 }
 
 // Gives the table in the form "Ann 4, Bo -6, (Flo) 2".
@@ -197,13 +213,13 @@ pub fn Friends.midseason() -> Friends {
 }
 
 // Ed hosts the club, and the guest Flo has won a game of Catan, which Ann logged and Bo confirmed.
-pub data Visit { club: Friends, ed: TestClient, flo: Text, catan: Text }
+pub data Visit { club: Friends, flo: Text, catan: Text }
 
 pub const after_catan = "Ann 4, Bo -4, Cy -12, (Flo) 12"
 
 pub fn Visit.new() -> Visit {
-  club = Friends()
-  (ed, flo) = (club.hand_over_to_ed(), club.add_guest("Flo"))
+  club = Friends.hosted_by_ed()
+  flo = club.add_guest("Flo")
   catan = club.play("Catan", 60, "(Flo) Ann Bo Cy")
-  Visit { club, ed, flo, catan }
+  Visit { club, flo, catan }
 }

@@ -85,13 +85,19 @@ test "guests count toward the limit of 20, and another club's can't be seated" {
 
 test "the title goes to the best member, even one who has left, and not to a guest" {
   play(() => {
-    Visit { club, ed, flo: _, catan: _ } = Visit()
+    club = Visit().club
     expect club.points() == after_catan
     news = club.cy.send(Server.clubs.mine())[0]
     expect news.leaders == ["Ann"] and news.new_result_count == 1
     club.ann.send(Server.roster.leave(club.id))
-    ed.send(Server.seasons.end(club.id, Seen.of(ed.send(Server.seasons.outlook(club.id))), "Next"))
-    expect ed.send(Server.seasons.list(club.id))[1].champions == ["Ann"]
+    club.host().send(
+      Server.seasons.end(
+        club.id,
+        Seen.of(club.host().send(Server.seasons.outlook(club.id))),
+        "Next",
+      )
+    )
+    expect club.host().send(Server.seasons.list(club.id))[1].champions == ["Ann"]
   })
 }
 
@@ -150,7 +156,7 @@ test "a phone shows a guest's label, points and vs expected without swiping" wit
 test "a guest is labeled on their page, in head-to-head records and on a game's screen"
     with test_tabs {
   play(() => {
-    Visit { club, ed, flo, catan } = Visit()
+    Visit { club, flo, catan } = Visit()
     tab = club.open("Cy")
     tab.click(css(".standings a", text: "Flo"))
     expect tab.texts(css("h1")) == ["Flo (guest)"]
@@ -160,7 +166,7 @@ test "a guest is labeled on their page, in head-to-head records and on a game's 
     tab.click(css(".standings a", text: "Ann"))
     expect tab.texts(css(".rivals tbody tr")).last() == "Flo Guest 0 0 1 −4"
 
-    _ = ed.send(Server.guests.rename(club.id, flo, Edit.of("Flo", "Flora")))
+    _ = club.host().send(Server.guests.rename(club.id, flo, Edit.of("Flo", "Flora")))
     tab.visit("/clubs/{club.id}/games/{catan}")
     expect tab.texts(css(".finishers .medal.rank-1 + .name")) == ["Flora Guest"]
     expect tab.texts(css("tr"))[..2]

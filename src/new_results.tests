@@ -19,8 +19,8 @@ fn titles(club: Friends, member: TestClient) -> Text {
 }
 
 // For Ann, Bo, Cy, Di and Ed, in that order.
-fn titles_for_all(club: Friends, ed: TestClient) -> List<Text> {
-  ["Ann", "Bo", "Cy", "Di"].map(name => titles(club, club.member(name))) + [titles(club, ed)]
+fn titles_for_all(club: Friends) -> List<Text> {
+  ["Ann", "Bo", "Cy", "Di", "Ed"].map(name => titles(club, club.member(name)))
 }
 
 fn counted_catan(club: Friends) -> Text {
@@ -38,23 +38,28 @@ fn mark(club: Friends, name: Str, ids: List<Text>) {
 
 test "a mark is one member's, and holds through a restart, a strike and a restoration" {
   play(() => {
-    club = Friends()
-    (ed, id) = (club.hand_over_to_ed(), counted_catan(club))
-    expect titles_for_all(club, ed) == ["", "Catan", "", "Catan", ""]
+    club = Friends.hosted_by_ed()
+    id = counted_catan(club)
+    expect titles_for_all(club) == ["", "Catan", "", "Catan", ""]
     mark(club, "Di", [id])
     kill()
     start([])
-    expect titles_for_all(club, ed) == ["", "Catan", "", "", ""]
+    expect titles_for_all(club) == ["", "Catan", "", "", ""]
     expect club.game(id).confirmer == "Cy" and club.points() == "Ann 15, Cy 5, Bo -5, Di -15"
 
-    ed.send(Server.verdicts.strike(club.id, id, Seen.of(club.game(id).basis), "Unclear"))
-    expect titles_for_all(club, ed) == ["", "", "", "", ""]
-    as_struck = Seen.of(ed.send(Server.games.one(club.id, id)).basis)
-    ed.send(Server.verdicts.restore(club.id, id, as_struck))
-    expect titles_for_all(club, ed) == ["", "Catan", "", "", ""]
+    club.strike(id, "Unclear")
+    expect titles_for_all(club) == ["", "", "", "", ""]
+    club.restore(id)
+    expect titles_for_all(club) == ["", "Catan", "", "", ""]
 
-    ed.send(Server.seasons.end(club.id, Seen.of(ed.send(Server.seasons.outlook(club.id))), "Next"))
-    expect titles_for_all(club, ed) == ["", "", "", "", ""]
+    club.host().send(
+      Server.seasons.end(
+        club.id,
+        Seen.of(club.host().send(Server.seasons.outlook(club.id))),
+        "Next",
+      )
+    )
+    expect titles_for_all(club) == ["", "", "", "", ""]
     expect club.bo.send(Server.games.list(club.id, 1, :new, "", 1)).games.is_empty()
     mark(club, "Bo", [id])  // A press from before the season ended is still accepted.
   })
@@ -130,8 +135,7 @@ test "everyone whom a game scores has logged it, confirmed it or is told of it" 
 
 test "a game that counts while the press is on its way stays new" with test_tabs {
   play(() => {
-    club = Friends()
-    _ = club.hand_over_to_ed()
+    club = Friends.hosted_by_ed()
     _ = counted_catan(club)
     tab = club.open("Di", "/games?show=new")
     expect tab.texts(css(".game h3")) == ["Catan"]

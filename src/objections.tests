@@ -35,8 +35,7 @@ fn disputed_count(club: Friends) -> Int {
 
 test "whoever confirms a corrected game sees the objection to it" {
   play(() => {
-    club = Friends()
-    _ = club.hand_over_to_ed()
+    club = Friends.hosted_by_ed()
     id = disputed_catan(club)
     club.correct(id, "Catan", 60, "Ann Cy Bo Di")
     expect shown(club, id) == ["Bo: I beat Cy"] and waits_for_ann(club)
@@ -52,8 +51,7 @@ test "whoever confirms a corrected game sees the objection to it" {
 
 test "objecting again replaces a marked objection, and confirming clears it" {
   play(() => {
-    club = Friends()
-    _ = club.hand_over_to_ed()
+    club = Friends.hosted_by_ed()
     id = disputed_catan(club)
     club.correct(id, "Catan ", 60, "Ann Cy Bo Di")
     expect shown(club, id) == ["Bo, marked: I beat Cy"]
@@ -67,15 +65,15 @@ test "objecting again replaces a marked objection, and confirming clears it" {
 
 test "an objection outlasts its author's seat, and then they can only drop it" {
   play(() => {
-    club = Friends()
-    (ed, id) = (club.hand_over_to_ed(), disputed_catan(club))
+    club = Friends.hosted_by_ed()
+    id = disputed_catan(club)
     club.correct(id, "Catan", 60, "Ann Cy Di")
     expect club.card_for("Bo", id).allowed == [:drop]
     expect club.confirm("Bo", id) fails e and e.kind is :forbidden
     expect club.object("Bo", id, "I was there") fails e and e.kind is :forbidden
 
     seen = Seen.of(club.game(id).basis)
-    for other in [copy club.ann, copy ed] {
+    for other in [copy club.ann, club.host()] {
       for basis in [copy seen, Seen.of(club.card_for("Bo", id).basis)] {
         expect other.send(Server.verdicts.object(club.id, id, basis, none)) fails e
           and e.kind is :forbidden
@@ -84,10 +82,8 @@ test "an objection outlasts its author's seat, and then they can only drop it" {
       }
     }
 
-    ed.send(Server.verdicts.strike(club.id, id, seen, "Unclear"))
-    ed.send(
-      Server.verdicts.restore(club.id, id, Seen.of(ed.send(Server.games.one(club.id, id)).basis))
-    )
+    club.strike(id, "Unclear")
+    club.restore(id)
     club.correct(id, "Catan", 90, "Ann Cy Di")
     if each(false, true) { club.confirm("Cy", id) }
     expect shown(club, id) == ["Bo, marked: I beat Cy"]

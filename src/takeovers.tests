@@ -24,24 +24,20 @@ fn Visit.asked_by(self, member: TestClient) -> List<Text> {
   all.filter(guest => guest.is_asked_for).map(guest => Text(guest.name))
 }
 
-fn Visit.seen_by_ed(self, id: Str) -> Seen<Basis> {
-  Seen.of(@ed.send(Server.games.one(@club.id, id)).basis)
-}
-
 // The requests that Ed is told of, in the form "Di for Flo, 1 12", with the games and the points.
 fn Visit.requests(self) -> List<Text> {
-  all = @ed.send(Server.takeovers.requests(@club.id))
+  all = @club.host().send(Server.takeovers.requests(@club.id))
   all.map(it => "{it.member_name} for {it.guest_name}, {it.proposal.games} {it.proposal.points}")
 }
 
 fn Visit.proposal(self, member: Str, guest: Str = "Flo") -> Seen<Proposal> {
-  all = @ed.send(Server.takeovers.requests(@club.id))
+  all = @club.host().send(Server.takeovers.requests(@club.id))
   found = all.first_where(it => it.member_name == member and it.guest_name == guest)
   Seen.of(found?.proposal else panic("there's no such request"))
 }
 
 fn Visit.approve(self, member: Str, guest: Str = "Flo") {
-  @ed.send(Server.takeovers.approve(@club.id, @proposal(member, guest)))
+  @club.host().send(Server.takeovers.approve(@club.id, @proposal(member, guest)))
 }
 
 fn Visit.titles(self, member: TestClient, filter: Filter) -> List<Text> {
@@ -50,8 +46,12 @@ fn Visit.titles(self, member: TestClient, filter: Filter) -> List<Text> {
 }
 
 fn Visit.end_season(self) {
-  @ed.send(
-    Server.seasons.end(@club.id, Seen.of(@ed.send(Server.seasons.outlook(@club.id))), "Next")
+  @club.host().send(
+    Server.seasons.end(
+      @club.id,
+      Seen.of(@club.host().send(Server.seasons.outlook(@club.id))),
+      "Next",
+    )
   )
 }
 
@@ -61,7 +61,7 @@ test "the guest Flo joins as Flo, and her games become hers" {
     club = visit.club
     azul = club.log("Azul", 30, "Ann (Flo) Bo")
     club.object("Bo", azul, "I beat Flo")
-    flo = invited(visit.ed, club.id, "Flo")
+    flo = invited(club.host(), club.id, "Flo")
     club.confirm("Di", flo.send(Server.reporting.log(club.id, club.report("Hive", 15, "Flo Di"))))
     expect flo.send(Server.verdicts.confirm(club.id, azul, Seen.of(club.game(azul).basis))) fails e
       and e.message == "Only someone who played can confirm a game."
@@ -98,7 +98,7 @@ test "the guest Flo joins as Flo, and her games become hers" {
 test "only another host approves, and only while no game seats both" {
   play(() => {
     visit = Visit()
-    Visit { club, ed, flo: _, catan: _ } = copy visit
+    (club, ed) = (visit.club, visit.club.host())
     for member in [copy club.di, copy ed] { visit.ask(member) }
     for (caller, asker) in [
       (copy ed, "Ed"),
@@ -125,7 +125,7 @@ test "only another host approves, and only while no game seats both" {
 test "a member may take over two guests, unless they sat together" {
   play(() => {
     visit = Visit()
-    Visit { club, ed, flo: _, catan: _ } = copy visit
+    (club, ed) = (visit.club, visit.club.host())
     (gus, hal) = (club.add_guest("Gus"), club.add_guest("Hal"))
     _ = club.play("Azul", 30, "(Gus) (Flo) Bo Cy")
     for id in [copy visit.flo, gus, hal] { club.di.send(Server.takeovers.ask(club.id, id)) }
@@ -163,10 +163,10 @@ test "an ended season keeps its guest" {
 test "nobody asks for a guest whom they've sat with, even in a game that doesn't count" {
   play(() => {
     visit = Visit()
-    Visit { club, ed, flo: _, catan } = copy visit
+    club = visit.club
     refusal = "Catan seats both Cy and the guest Flo, and nobody can be at a table twice."
     expect visit.ask(club.cy) fails e and e.message == refusal
-    ed.send(Server.verdicts.strike(club.id, catan, visit.seen_by_ed(catan), "Unclear"))
+    club.strike(visit.catan, "Unclear")
     expect visit.ask(club.cy) fails e and e.message == refusal
 
     _ = club.log("Go", 15, "Ann Di (Flo)")
@@ -179,7 +179,7 @@ test "nobody asks for a guest whom they've sat with, even in a game that doesn't
 test "a request lapses if its member leaves or is removed, and other people's don't" {
   play(() => {
     visit = Visit()
-    Visit { club, ed, flo: _, catan: _ } = copy visit
+    (club, ed) = (visit.club, visit.club.host())
     for member in [copy club.di, copy ed] { visit.ask(member) }
     club.di.send(Server.takeovers.ask(club.id, club.add_guest("Gus")))
     expect visit.asked_by(club.di) == ["Flo", "Gus"] and visit.asked_by(club.bo).is_empty()
@@ -215,10 +215,10 @@ test "of two approvals and a game that seats both people, just one gets through"
   play(() => {
     visit = Visit()
     club = visit.club
-    visit.ed.send(Server.roster.set_host(club.id, seen_as(club.person("Bo")), true))
-    for member in [copy club.di, copy visit.ed] { visit.ask(member) }
+    club.host().send(Server.roster.set_host(club.id, seen_as(club.person("Bo")), true))
+    for member in [copy club.di, club.host()] { visit.ask(member) }
     attempts = [
-      visit.ed.new_call(Server.takeovers.approve(club.id, visit.proposal("Di"))),
+      club.host().new_call(Server.takeovers.approve(club.id, visit.proposal("Di"))),
       club.bo.new_call(Server.takeovers.approve(club.id, visit.proposal("Ed"))),
       club.ann.new_call(Server.reporting.log(club.id, club.report("Go", 15, "Ann Di Ed (Flo)"))),
     ]
@@ -250,10 +250,10 @@ test "a host is told of a request, is warned, and approves, and everyone sees th
     with test_tabs {
   play(() => {
     visit = Visit()
-    Visit { club, ed, flo: _, catan: _ } = copy visit
+    (club, ed) = (visit.club, visit.club.host())
     for member in [copy club.di, copy ed] { visit.ask(member) }
     expect not club.open("Bo").screen().contains("take over")
-    tab = ed.open_tab("/clubs/{club.id}")
+    tab = club.open("Ed")
     expect tab.texts(css(".requests li")) == [
       "Di asks to take over Flo (guest) 1 counted game and +12 points this season Approve Decline",
       "Ed asks to take over Flo (guest) 1 counted game and +12 points this season For another host",
@@ -278,10 +278,10 @@ test "approval is stopped once if the guest's record has changed under the host'
   play(() => {
     visit = Visit()
     visit.ask(visit.club.di)
-    (seen, tab) = (visit.proposal("Di"), visit.ed.open_tab("/clubs/{visit.club.id}"))
+    (seen, tab) = (visit.proposal("Di"), visit.club.open("Ed"))
     tab.click("Approve Di for Flo (guest)")
     _ = visit.club.play("Azul", 30, "(Flo) Ann Bo")
-    expect visit.ed.send(Server.takeovers.approve(visit.club.id, seen)) fails e
+    expect visit.club.host().send(Server.takeovers.approve(visit.club.id, seen)) fails e
       and e.code == "changed_elsewhere"
     wait(2s)
     tab.click("Approve for good")
@@ -301,10 +301,11 @@ test "requests are paged, and one that's declined moves nothing and may be made 
     }
 
     visit.ask(club.di)
-    (seen, tab) = (visit.proposal("Di"), visit.ed.open_tab("/clubs/{club.id}"))
+    (seen, tab) = (visit.proposal("Di"), club.open("Ed"))
     for label in ["Next page", "Decline Di for Flo (guest)"] { tab.click(label) }
     expect tab.count(css(".requests li")) == 4 and not tab.is_visible("Next page")
-    expect visit.ed.send(Server.takeovers.approve(club.id, seen)) fails e and e.kind is :not_found
+    expect club.host().send(Server.takeovers.approve(club.id, seen)) fails e
+      and e.kind is :not_found
     expect club.points() == after_catan
     visit.ask(club.di)
   })
@@ -339,10 +340,10 @@ test "the longest guest's name doesn't push any screen past a phone's edge" with
   set_time_limit(2m)
   play(() => {
     visit = Visit()
-    Visit { club, ed, flo, catan } = copy visit
-    _ = ed.send(Server.guests.rename(club.id, flo, Edit.of("Flo", "Christabel".repeat(4))))
+    Visit { club, flo, catan } = copy visit
+    _ = club.host().send(Server.guests.rename(club.id, flo, Edit.of("Flo", "Christabel".repeat(4))))
     visit.ask(club.di)
-    tab = ed.open_tab("/")
+    tab = club.host().open_tab("/")
     tab.resize(360, 800)
     for screen in ["", "/games/{catan}", "/log", "/members", "/players/{flo}"] {
       tab.visit("/clubs/{club.id}{screen}")
