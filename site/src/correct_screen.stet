@@ -1,5 +1,5 @@
-// The form that corrects a game. share/reordering.stet says which finishing order it shows, and when
-// a Save is stopped.
+// The form that corrects a game. share/reordering.stet says which finishing order it shows, and
+// when a Save is stopped.
 import calls { Edit }
 import drafts
 import editing { Draft }
@@ -26,8 +26,12 @@ view CorrectScreen(club_id: Text, id: Text) at "/clubs/{club_id}/games/{id}/corr
 
   var guest_progress = Progress.idle
   live takeovers = takeovers_of(@club_guests)
-  live order =
-    FormOrder { saved: @game.report.seats, takeovers: @takeovers, drafted: @draft.reordering.value() }
+  live order = FormOrder {
+    saved: @game.report.seats,
+    takeovers: @takeovers,
+    drafted: @draft.reordering.value(),
+  }
+
   live seats = @order.shown()
 
   fn change_order(change: OrderChange) { @draft.reordering.set(@order.drafted_after(change)) }
