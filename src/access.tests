@@ -6,7 +6,7 @@ import server/two_worlds
 import ../share/scoring { Seat }
 import ./account { joined, mailed_code }
 import ./clubs
-import ./friends { Friends, correcting, invited, named, report_in, seen_as }
+import ./friends { Friends, correcting, end_season_in, invited, named, report_in, seen_as }
 import ./fixes
 import ./games
 import ./guests
@@ -140,7 +140,7 @@ fn set_up_club(name: Str) -> Customer {
 }
 
 fn set_up_seasons(name: Str, id: Str, host: TestClient) {
-  host.send(Server.seasons.end(id, Seen.of(host.send(Server.seasons.outlook(id))), "Season 2"))
+  end_season_in(host, id, "Season 2")
   settings = Settings { name: "Season 2", cap: 8 }
   _ = host.send(Server.seasons.update(id, 2, Edit.of(settings, Settings {
     name: "{name}'s season",

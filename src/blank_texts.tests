@@ -1,6 +1,6 @@
 // Names, titles and reasons that can't be seen. test/invisible_texts.py has those that are already
 // saved.
-import calls { Edit, Seen }
+import calls { Edit }
 import test_tabs { css }
 import server/scenarios { anonymous, wait }
 import ../share/names
@@ -55,8 +55,7 @@ fn give(use: Use, text: Str) {
       was = Settings { name: "Season 1", cap: 8 }
       _ = ann.send(Server.seasons.update(id, 1, Edit.of(was, Settings { ..was, name: text })))
     }
-    :next_season =>
-      ann.send(Server.seasons.end(id, Seen.of(ann.send(Server.seasons.outlook(id))), text))
+    :next_season => club.end_season(text)
     :new_game => _ = club.log(text, 30, "Bo Cy")
     :correction => club.correct(game, text, 30, "Bo Cy")
     :fix => _ = ann.send(Server.fixes.add(id, game, Edit.of("Azul", text)))

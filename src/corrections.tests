@@ -1,25 +1,23 @@
 // What the form for a correction does when its game changes while it's open.
-import calls { Seen }
 import random
 import test_tabs { BrowserTab, css }
 import server/scenarios { wait }
 import ./friends { Friends }
 import ./main { play }
 import ./reporting { preview }
-import ./takeovers
 
 with scenarios
 
 // Ed hosts a club that has the guest Flo. A game of Azul is waiting, and its form is open.
-data Correcting { club: Friends, flo: Text, id: Text, tab: BrowserTab }
+data Correcting { club: Friends, id: Text, tab: BrowserTab }
 
 // The order begins with the reporter.
 fn Correcting.new(order: Str) -> Correcting {
   club = Friends.hosted_by_ed()
-  flo = club.add_guest("Flo")
+  _ = club.add_guest("Flo")
   id = club.log("Azul", 30, order)
   tab = club.open(order.cut(' ').0, "/games/{id}/correct")
-  Correcting { club, flo, id, tab }
+  Correcting { club, id, tab }
 }
 
 fn Correcting.save_elsewhere(self, order: Str) {
@@ -28,9 +26,7 @@ fn Correcting.save_elsewhere(self, order: Str) {
 }
 
 fn Correcting.let_di_take_over(self) {
-  @club.di.send(Server.takeovers.ask(@club.id, @flo))
-  request = @club.host().send(Server.takeovers.requests(@club.id))[0]
-  @club.host().send(Server.takeovers.approve(@club.id, Seen.of(request.proposal)))
+  @club.take_over("Di", "Flo")
   wait(2s)
 }
 

@@ -10,7 +10,6 @@ import ./new_results
 import ./players
 import ./reporting
 import ./roster
-import ./seasons
 import ./standings
 import ./takeovers
 import ./verdicts
@@ -195,16 +194,11 @@ test "a fix may change only capitals, and a board game that's joined takes the h
   })
 }
 
-fn Evening.end_season(self) {
-  outlook = @club.host().send(Server.seasons.outlook(@club.id))
-  @club.host().send(Server.seasons.end(@club.id, Seen.of(outlook), "Next"))
-}
-
 test "fixes carry over into the next season, and a later fix or undo leaves the ended season as it was" {
   play(() => {
     evening = Evening.fixed()
     club = evening.club
-    evening.end_season()
+    club.end_season()
     final_table = club.ann.send(Server.standings.of_season(club.id, 1))
     _ = (club.play("Tzolkin", 30, "Ann Bo"), club.play("Azul", 15, "Ann Bo"))
     expect evening.anns_titles() == ["Tzolk'in 2 from 1", "Azul 1 from 1"]
@@ -356,7 +350,7 @@ test "a fix from an ended season's card starts from today's title, and leaves th
     with test_tabs {
   play(() => {
     evening = Evening()
-    evening.end_season()
+    evening.club.end_season()
     evening.fix(evening.second, "Tzolkin", "Tzolk'in")
     tab = evening.open_form(evening.second)
     expect tab.value("The right title") == "Tzolk'in"

@@ -12,7 +12,9 @@ import ./games { GameView }
 import ./guests { GuestView }
 import ./reporting { Basis, Correction, Report }
 import ./roster { Membership, Person }
+import ./seasons { Outlook }
 import ./standings
+import ./takeovers { Proposal }
 import ./verdicts
 
 pub data Friends {
@@ -172,6 +174,34 @@ pub fn Friends.strike(self, id: Str, reason: Str = "Logged twice") {
 
 pub fn Friends.restore(self, id: Str) {
   @host().send(Server.verdicts.restore(@id, id, @seen_by_host(id)))
+}
+
+pub fn Friends.seen_outlook(self) -> Seen<Outlook> { seen_outlook_in(@host(), @id) }
+pub fn Friends.end_season(self, next_name: Str = "Next") { end_season_in(@host(), @id, next_name) }
+
+fn seen_outlook_in(host: TestClient, club_id: Str) -> Seen<Outlook> {
+  Seen.of(host.send(Server.seasons.outlook(club_id)))
+}
+
+pub fn end_season_in(host: TestClient, club_id: Str, next_name: Str) {
+  host.send(Server.seasons.end(club_id, seen_outlook_in(host, club_id), next_name))
+}
+
+// What the host is shown of a member's request to take over a guest.
+pub fn Friends.proposal(self, member: Str, guest: Str) -> Seen<Proposal> {
+  all = @host().send(Server.takeovers.requests(@id))
+  found = all.first_where(it => it.member_name == member and it.guest_name == guest)
+  Seen.of(found?.proposal else panic("there's no such request"))
+}
+
+pub fn Friends.approve(self, member: Str, guest: Str) {
+  @host().send(Server.takeovers.approve(@id, @proposal(member, guest)))
+}
+
+// Has the member ask for the guest, and the host approve.
+pub fn Friends.take_over(self, member: Str, guest: Str) {
+  @member(member).send(Server.takeovers.ask(@id, player_id(@ann, @id, "({guest})")))
+  @approve(member, guest)
 }
 
 // Gives the table in the form "Ann 4, Bo -6, (Flo) 2".

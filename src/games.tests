@@ -5,7 +5,6 @@ import ./account { joined }
 import ./clubs
 import ./friends { Friends, correcting }
 import ./main { play }
-import ./seasons
 import ./verdicts
 
 with scenarios
@@ -109,8 +108,7 @@ test "a season's last game is marked if it's logged again in the next" {
   play(() => {
     club = Friends()
     _ = club.play("Azul", 30, "Bo Cy")
-    outlook = club.ann.send(Server.seasons.outlook(club.id))
-    club.ann.send(Server.seasons.end(club.id, Seen.of(outlook), "Next"))
+    club.end_season()
     expect club.game(club.log("Azul", 30, "Bo Cy")).may_be_duplicate
   })
 }

@@ -90,13 +90,7 @@ test "the title goes to the best member, even one who has left, and not to a gue
     news = club.cy.send(Server.clubs.mine())[0]
     expect news.leaders == ["Ann"] and news.new_result_count == 1
     club.ann.send(Server.roster.leave(club.id))
-    club.host().send(
-      Server.seasons.end(
-        club.id,
-        Seen.of(club.host().send(Server.seasons.outlook(club.id))),
-        "Next",
-      )
-    )
+    club.end_season()
     expect club.host().send(Server.seasons.list(club.id))[1].champions == ["Ann"]
   })
 }

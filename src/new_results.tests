@@ -5,8 +5,6 @@ import ./clubs
 import ./friends { Friends }
 import ./games
 import ./main { play }
-import ./seasons
-import ./verdicts
 
 with scenarios
 
@@ -52,13 +50,7 @@ test "a mark is one member's, and holds through a restart, a strike and a restor
     club.restore(id)
     expect titles_for_all(club) == ["", "Catan", "", "", ""]
 
-    club.host().send(
-      Server.seasons.end(
-        club.id,
-        Seen.of(club.host().send(Server.seasons.outlook(club.id))),
-        "Next",
-      )
-    )
+    club.end_season()
     expect titles_for_all(club) == ["", "", "", "", ""]
     expect club.bo.send(Server.games.list(club.id, 1, :new, "", 1)).games.is_empty()
     mark(club, "Bo", [id])  // A press from before the season ended is still accepted.

@@ -129,14 +129,12 @@ fn host_calls(club: Friends, caller: TestClient) -> List<Call> {
   club.strike(struck)
   _ = club.ann.send(Server.fixes.add(club.id, struck, Edit.of("Azul", "AZUL")))
   (as_counted, as_struck) = (Seen.of(club.game(counted).basis), Seen.of(club.game(struck).basis))
-  outlook = club.ann.send(Server.seasons.outlook(club.id))
   (flo, gus) = (club.add_guest("Flo"), club.add_guest("Gus"))
   for id in [copy flo, gus] { club.cy.send(Server.takeovers.ask(club.id, id)) }
-  requests = club.ann.send(Server.takeovers.requests(club.id))
   [
     caller.new_call(Server.guests.rename(club.id, flo, Edit.of("Flo", "Flora"))),
-    caller.new_call(Server.takeovers.approve(club.id, Seen.of(requests[0].proposal))),
-    caller.new_call(Server.takeovers.decline(club.id, Seen.of(requests[1].proposal))),
+    caller.new_call(Server.takeovers.approve(club.id, club.proposal("Cy", "Flo"))),
+    caller.new_call(Server.takeovers.decline(club.id, club.proposal("Cy", "Gus"))),
     caller.new_call(Server.fixes.undo(club.id, Seen.of(Renaming {
       number: 1,
       from: "Azul",
@@ -155,7 +153,7 @@ fn host_calls(club: Friends, caller: TestClient) -> List<Call> {
     }))),
     caller.new_call(Server.verdicts.strike(club.id, counted, as_counted, "Spite")),
     caller.new_call(Server.verdicts.restore(club.id, struck, as_struck)),
-    caller.new_call(Server.seasons.end(club.id, Seen.of(outlook), "Next")),
+    caller.new_call(Server.seasons.end(club.id, club.seen_outlook(), "Next")),
   ]
 }
 

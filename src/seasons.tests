@@ -35,15 +35,11 @@ test "a form that's out of date doesn't undo a newer cap" {
   })
 }
 
-fn seen_outlook(club: Friends) -> Seen<Outlook> {
-  Seen.of(club.ann.send(Server.seasons.outlook(club.id)))
-}
-
 test "a season isn't ended if a late confirmation has changed who would win it" {
   play(() => {
     club = Friends()
     _ = club.play("Azul", 15, "Ann Bo")
-    seen = seen_outlook(club)
+    seen = club.seen_outlook()
     _ = club.play("Azul", 60, "Bo Ann")
     expect club.ann.send(Server.seasons.end(club.id, seen, "Next")) fails e
       and e.code == "changed_elsewhere"
@@ -54,7 +50,7 @@ test "once a host has ended a season, nothing in it can change, even after a res
   play(() => {
     club = Friends()
     (counted, waiting) = (club.play("Azul", 30, "Ann Bo"), club.log("Go", 60, "Bo Ann"))
-    ending = Server.seasons.end(club.id, seen_outlook(club), "Next")
+    ending = Server.seasons.end(club.id, club.seen_outlook(), "Next")
     expect club.bo.send(ending) fails e and e.kind is :forbidden
     club.ann.send(ending)
     kill()
@@ -132,7 +128,7 @@ test "a shared title is shown, and the next season keeps the cap" with test_tabs
     })))
 
     _ = club.play("Brass", 120, "Bo=Cy Di")
-    club.ann.send(Server.seasons.end(club.id, seen_outlook(club), "Spring"))
+    club.end_season("Spring")
     tab = club.open("Ann", "/seasons")
     expect tab.texts(css(".champions h3")) == ["Bo and Cy"]
     expect tab.value("Cap, in points per opponent") == "5"
@@ -167,7 +163,7 @@ test "a phone shows all of a short season's name on a player's page" with test_t
   set_time_limit(2m)
   play(() => {
     club = Friends()
-    club.ann.send(Server.seasons.end(club.id, seen_outlook(club), "Season 2"))
+    club.end_season("Season 2")
     tab = club.open("Bo", "/players/{club.person("Bo").id}")
     tab.resize(390, 700)
     check_fits(tab, 390)
@@ -194,7 +190,7 @@ test "every screen fits from 320 wide, whatever the season and the player are ca
       name: season,
     })))
 
-    club.ann.send(Server.seasons.end(club.id, seen_outlook(club), season))
+    club.end_season(season)
     _ = club.play("Azul", 30, "Bo Cy")
     _ = club.bo.send(Server.roster.rename(club.id, Edit.of("Bo", player)))
     tab = club.open("Ann")

@@ -30,29 +30,9 @@ fn Visit.requests(self) -> List<Text> {
   all.map(it => "{it.member_name} for {it.guest_name}, {it.proposal.games} {it.proposal.points}")
 }
 
-fn Visit.proposal(self, member: Str, guest: Str = "Flo") -> Seen<Proposal> {
-  all = @club.host().send(Server.takeovers.requests(@club.id))
-  found = all.first_where(it => it.member_name == member and it.guest_name == guest)
-  Seen.of(found?.proposal else panic("there's no such request"))
-}
-
-fn Visit.approve(self, member: Str, guest: Str = "Flo") {
-  @club.host().send(Server.takeovers.approve(@club.id, @proposal(member, guest)))
-}
-
 fn Visit.titles(self, member: TestClient, filter: Filter) -> List<Text> {
   member.send(Server.games.list(@club.id, none, filter, "", 1)).games
     .map(card => Text(card.report.title))
-}
-
-fn Visit.end_season(self) {
-  @club.host().send(
-    Server.seasons.end(
-      @club.id,
-      Seen.of(@club.host().send(Server.seasons.outlook(@club.id))),
-      "Next",
-    )
-  )
 }
 
 test "the guest Flo joins as Flo, and her games become hers" {
@@ -69,7 +49,7 @@ test "the guest Flo joins as Flo, and her games become hers" {
     visit.ask(flo)
     expect club.points() == "Ann 4, Flo 1, Di -1, Bo -4, Cy -12, (Flo) 12"
     expect visit.requests() == ["Flo for Flo, 1 12"]
-    visit.approve("Flo")
+    club.approve("Flo", "Flo")
     first = flo.send(Server.standings.of_season(club.id, none)).rows[0]
     expect (first.name, first.rank, first.tally.points, first.best?.title)
       == ("Flo", 1, 13, "Catan")
@@ -106,17 +86,17 @@ test "only another host approves, and only while no game seats both" {
       (copy club.bo, "Di"),
       (copy club.di, "Di"),
     ] {
-      expect caller.send(Server.takeovers.approve(club.id, visit.proposal(asker))) fails e
+      expect caller.send(Server.takeovers.approve(club.id, club.proposal(asker, "Flo"))) fails e
         and e.kind is :forbidden
-      expect caller.send(Server.takeovers.decline(club.id, visit.proposal(asker))) fails e
+      expect caller.send(Server.takeovers.decline(club.id, club.proposal(asker, "Flo"))) fails e
         and e.kind is :forbidden
     }
 
     expect club.di.send(Server.takeovers.requests(club.id)).is_empty()
     go = club.log("Go", 15, "Ann Di (Flo)")
-    expect visit.approve("Di") fails e and e.message.starts_with("Go seats both Di and")
+    expect club.approve("Di", "Flo") fails e and e.message.starts_with("Go seats both Di and")
     club.ann.send(Server.reporting.withdraw(club.id, go, Seen.of(club.game(go).basis)))
-    visit.approve("Di")
+    club.approve("Di", "Flo")
     expect club.points() == "Di 12, Ann 4, Bo -4, Cy -12" and visit.requests().is_empty()
     expect visit.ask(ed) fails e and e.message == "The guest Flo has been taken over by Di."
   })
@@ -130,8 +110,8 @@ test "a member may take over two guests, unless they sat together" {
     _ = club.play("Azul", 30, "(Gus) (Flo) Bo Cy")
     for id in [copy visit.flo, gus, hal] { club.di.send(Server.takeovers.ask(club.id, id)) }
     expect visit.requests() == ["Di for Flo, 2 14", "Di for Gus, 1 6", "Di for Hal, 0 0"]
-    for guest in ["Flo", "Hal"] { visit.approve("Di", guest) }
-    expect visit.approve("Di", "Gus") fails e
+    for guest in ["Flo", "Hal"] { club.approve("Di", guest) }
+    expect club.approve("Di", "Gus") fails e
       and e.message.starts_with("Azul seats both Di and the guest Gus")
 
     club.di.send(Server.roster.leave(club.id))
@@ -144,13 +124,13 @@ test "an ended season keeps its guest" {
   play(() => {
     visit = Visit()
     club = visit.club
-    visit.end_season()
+    club.end_season()
     final = club.di.send(Server.standings.of_season(club.id, 1))
     _ = club.play("Azul", 30, "(Flo) Ann Bo")
 
     // Cy sat with Flo, but only in the season that has ended.
     for member in [copy club.cy, copy club.di] { visit.ask(member) }
-    visit.approve("Di")
+    club.approve("Di", "Flo")
     kill()
     start([])
     expect club.points() == "Di 4, Ann 0, Bo -4" and club.points(season: 1) == after_catan
@@ -200,8 +180,7 @@ test "a correction that still has the guest is refused by the member's name" {
     club = visit.club
     (with_flo, without) = (club.log("Azul", 30, "Ann (Flo) Bo"), club.log("Go", 30, "Ann Bo"))
     opened = [club.game(with_flo), club.game(without)]
-    visit.ask(club.di)
-    visit.approve("Di")
+    club.take_over("Di", "Flo")
     for card in opened {
       change = correcting(card.report, club.report("Azul", 45, "Ann (Flo) Bo"))
       expect club.ann.send(Server.reporting.correct(club.id, card.id, change)) fails e
@@ -218,8 +197,8 @@ test "of two approvals and a game that seats both people, just one gets through"
     club.host().send(Server.roster.set_host(club.id, seen_as(club.person("Bo")), true))
     for member in [copy club.di, club.host()] { visit.ask(member) }
     attempts = [
-      club.host().new_call(Server.takeovers.approve(club.id, visit.proposal("Di"))),
-      club.bo.new_call(Server.takeovers.approve(club.id, visit.proposal("Ed"))),
+      club.host().new_call(Server.takeovers.approve(club.id, club.proposal("Di", "Flo"))),
+      club.bo.new_call(Server.takeovers.approve(club.id, club.proposal("Ed", "Flo"))),
       club.ann.new_call(Server.reporting.log(club.id, club.report("Go", 15, "Ann Di Ed (Flo)"))),
     ]
 
@@ -278,7 +257,7 @@ test "approval is stopped once if the guest's record has changed under the host'
   play(() => {
     visit = Visit()
     visit.ask(visit.club.di)
-    (seen, tab) = (visit.proposal("Di"), visit.club.open("Ed"))
+    (seen, tab) = (visit.club.proposal("Di", "Flo"), visit.club.open("Ed"))
     tab.click("Approve Di for Flo (guest)")
     _ = visit.club.play("Azul", 30, "(Flo) Ann Bo")
     expect visit.club.host().send(Server.takeovers.approve(visit.club.id, seen)) fails e
@@ -301,7 +280,7 @@ test "requests are paged, and one that's declined moves nothing and may be made 
     }
 
     visit.ask(club.di)
-    (seen, tab) = (visit.proposal("Di"), club.open("Ed"))
+    (seen, tab) = (club.proposal("Di", "Flo"), club.open("Ed"))
     for label in ["Next page", "Decline Di for Flo (guest)"] { tab.click(label) }
     expect tab.count(css(".requests li")) == 4 and not tab.is_visible("Next page")
     expect club.host().send(Server.takeovers.approve(club.id, seen)) fails e
@@ -319,8 +298,7 @@ test "a form that still has the guest is refused by the member's name, and can b
     tab = visit.club.open("Bo", "/log")
     fill_in(tab, "60", ["Flo (guest)", "Ann", "Bo", "Cy"])
     tab.type("Game", "Catan")
-    visit.ask(visit.club.di)
-    visit.approve("Di")
+    visit.club.take_over("Di", "Flo")
     wait(2s)
     tab.click("Log this game")
     expect tab.is_visible("The guest Flo has been taken over by Di.")
