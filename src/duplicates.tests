@@ -3,14 +3,11 @@
 import calls { Edit, Seen }
 import time
 import server/backend { fake_user, Tx }
-import server/saved_state { fake_tx }
 import ../share/scoring { Minutes, Seat }
-import ./clubs
+import ./bare_club { acting_as }
 import ./friends { correcting }
 import ./games
 import ./reporting { Basis, Report }
-import ./roster
-import ./seasons
 import ./state { State }
 import ./verdicts
 
@@ -67,29 +64,16 @@ fn Turn.carry_out(self, edit db: State, edit ann: Tx, edit bo: Tx, club_id: Text
   }
 
   if @fate is :restored { verdicts.restore(edit db, edit ann, club_id, id, as_struck) }
-  if @ends_season {
-    outlook = seasons.outlook(fake_user("ann"), db, club_id)
-    seasons.end(edit db, edit ann, club_id, Seen.of(outlook), "Next")
-  }
-
-  id
-}
-
-fn noon() -> Moment { time.parse("2027-03-01T12:00:00Z") else never }
-
-fn start_club(edit db: State, edit ann: Tx, edit bo: Tx) -> Text {
-  db.names.put("ann", "Ann")
-  id = clubs.start(edit db, edit ann, "Meeples")
-  roster.join(edit db, edit bo, id, roster.invite_code(fake_user("ann"), db, id), "Bo")
+  if @ends_season { bare_club.end_season(edit db, edit ann, club_id) }
   id
 }
 
 test "a waiting game is marked just when its club has another like it" (history: History) {
-  var db = State(), ann = fake_tx("ann", noon()), bo = fake_tx("bo", noon())
+  var db = State(), ann = acting_as("ann"), bo = acting_as("bo")
 
   // The second club has the same games, which mustn't match the first's.
   for _ in 0..2 {
-    club_id = start_club(edit db, edit ann, edit bo)
+    club_id = bare_club.start(edit db, edit ann, ["bo"])
     ids = history.map(turn => turn.carry_out(edit db, edit ann, edit bo, club_id))
     for at, turn in history {
       if turn.fate is :withdrawn { continue }

@@ -3,9 +3,8 @@
 import calls { Seen }
 import time
 import server/backend { fake_user, Tx }
-import server/saved_state { fake_tx }
 import ../share/scoring { Seat }
-import ./clubs
+import ./bare_club { acting_as, noon }
 import ./guests
 import ./reporting { Basis, Report }
 import ./roster
@@ -56,30 +55,19 @@ fn Model.have_met(self, member: Str, guest: Str) -> Bool {
 // The real club, beside its model.
 data Trial { db: State, club_id: Text, host: Tx, ids: Map<Text, Text>, model: Model = Model {} }
 
-fn noon() -> Moment { time.parse("2027-03-01T12:00:00Z") else never }
-
 fn Trial.new() -> Trial {
   var db = State()
-  var host = fake_tx("ann", noon())
+  var host = acting_as("ann")
   var ids = Map.of(Member.all, it => (Text(it.name), Text(it.name)))
-  db.names.put("ann", "ann")
-  club_id = clubs.start(edit db, edit host, "Meeples")
+  club_id = bare_club.start(edit db, edit host, Opponent.all.map(it => it.name))
   for guest in Guest.all {
     ids[guest.name] = guests.add(edit db, edit host, club_id, guest.name)
   }
 
-  var trial = Trial { db, club_id, host, ids }
-  for player in Opponent.all { trial.join(player.name) }
-  trial
+  Trial { db, club_id, host, ids }
 }
 
 fn Trial.id(self, name: Str) -> Text { @ids.get(name) else never }
-
-fn Trial.join(edit self, name: Str) {
-  var tx = fake_tx(name, noon())
-  code = roster.invite_code(fake_user("ann"), @db, @club_id)
-  roster.join(edit @db, edit tx, @club_id, code, name)
-}
 
 fn Trial.play(edit self, seated: [Guest], opponent: Str, fate: Fate) {
   order = Set.of(seated.map(guest => Text(guest.name))).into_list() + [Text(opponent), "ann"]
@@ -90,7 +78,7 @@ fn Trial.play(edit self, seated: [Guest], opponent: Str, fate: Fate) {
     return
   }
 
-  var tx = fake_tx(opponent, noon())
+  var tx = acting_as(opponent)
   (id, seen) = (reporting.log(edit @db, edit @host, @club_id, report), Seen.of(Basis { report }))
   if fate is not :waiting { verdicts.confirm(edit @db, edit tx, @club_id, id, seen) }
   if fate is :struck {
@@ -101,7 +89,7 @@ fn Trial.play(edit self, seated: [Guest], opponent: Str, fate: Fate) {
 }
 
 fn Trial.ask(edit self, member: Text, guest: Text) {
-  var tx = fake_tx(member, noon())
+  var tx = acting_as(member)
   (guest_id, is_refused) = (@id(guest), @model.taken.has(guest) or @model.have_met(member, guest))
   expect (takeovers.ask(edit @db, edit tx, @club_id, guest_id) fails _) == is_refused
   if not is_refused and not @model.requests.has((member, guest)) {
@@ -110,7 +98,7 @@ fn Trial.ask(edit self, member: Text, guest: Text) {
 }
 
 fn Trial.withdraw(edit self, member: Text, guest: Text) {
-  var tx = fake_tx(member, noon())
+  var tx = acting_as(member)
   (guest_id, is_refused) = (@id(guest), not @model.requests.has((member, guest)))
   expect (takeovers.withdraw(edit @db, edit tx, @club_id, guest_id) fails _) == is_refused
   @model.requests.retain(request => request != (member, guest))
@@ -149,14 +137,13 @@ fn Trial.follow(edit self, step: Step) {
       @approve(member.name, guest.name)
     }
     :rejoin(member) => {
-      var tx = fake_tx(member.name, noon())
+      var tx = acting_as(member.name)
       roster.leave(edit @db, edit tx, @club_id)
-      @join(member.name)
+      bare_club.join(edit @db, @club_id, member.name)
       @model.requests.retain(request => request.0 != member.name)
     }
     :end_season => {
-      outlook = seasons.outlook(fake_user("ann"), @db, @club_id)
-      seasons.end(edit @db, edit @host, @club_id, Seen.of(outlook), "Next")
+      bare_club.end_season(edit @db, edit @host, @club_id)
       @model.season += 1
     }
   }

@@ -3,15 +3,12 @@
 import calls { Edit, Seen }
 import time
 import server/backend { fake_user, Tx }
-import server/saved_state { fake_tx }
 import ../share/scoring { Seat }
-import ./clubs
+import ./bare_club { acting_as, noon }
 import ./fixes
 import ./games
 import ./players
 import ./reporting { Basis, Report }
-import ./roster
-import ./seasons
 import ./state { State }
 import ./verdicts
 
@@ -53,13 +50,9 @@ fn Model.signposts(self, season: Int) -> Signposts { @ended.get(season - 1) else
 // The real club, beside its model. Ann hosts it, and wins a point from Bo in every game.
 data Trial { db: State, club_id: Text, ann: Tx, bo: Tx, model: Model = Model {} }
 
-fn noon() -> Moment { time.parse("2027-03-01T12:00:00Z") else never }
-
 fn Trial.new() -> Trial {
-  var db = State(), ann = fake_tx("ann", noon()), bo = fake_tx("bo", noon())
-  db.names.put("ann", "Ann")
-  club_id = clubs.start(edit db, edit ann, "Meeples")
-  roster.join(edit db, edit bo, club_id, roster.invite_code(fake_user("ann"), db, club_id), "Bo")
+  var db = State(), ann = acting_as("ann"), bo = acting_as("bo")
+  club_id = bare_club.start(edit db, edit ann, ["bo"])
   Trial { db, club_id, ann, bo }
 }
 
@@ -101,8 +94,7 @@ fn Trial.follow(edit self, step: Step) {
       @model.now = earlier
     }
     :end_season => {
-      outlook = seasons.outlook(fake_user("ann"), @db, @club_id)
-      seasons.end(edit @db, edit @ann, @club_id, Seen.of(outlook), "Next")
+      bare_club.end_season(edit @db, edit @ann, @club_id)
       @model.ended.push(@model.now)
     }
   }
