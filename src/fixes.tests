@@ -7,6 +7,7 @@ import ./friends { Friends, report_in, seen_as }
 import ./games
 import ./main { play }
 import ./new_results
+import ./phone
 import ./players
 import ./reporting
 import ./roster
@@ -366,14 +367,11 @@ test "the longest title and its note fit on a phone" with test_tabs {
     (typed, fixed) = ("M".repeat(60), "W".repeat(60))
     id = evening.club.log(typed, 30, "Ann Bo")
     evening.fix(id, typed, fixed)
-    tab = evening.club.host().open_tab("/")
-    tab.resize(390, 800)
-    for screen in ["/games", "/games/{id}"] {
-      tab.visit("/clubs/{evening.club.id}{screen}")
+    tab = evening.club.open("Ed")
+    phone.check_screens(tab, evening.club, ["/games", "/games/{id}"], [390], () => {
       expect headings(tab)[..2] == [copy fixed, "Logged as “{typed}”"]
-      expect not tab.overflows_horizontally(css("html"))
       expect not tab.overflows_horizontally(css(".game.waiting"))
-    }
+    })
 
     for label in ["More for {fixed}", "Fix its spelling"] { tab.click(label) }
     expect not tab.overflows_horizontally(css("dialog"))

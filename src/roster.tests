@@ -9,6 +9,7 @@ import ./fixes { Renaming }
 import ./friends { Friends, seen_as }
 import ./guests
 import ./main { play }
+import ./phone
 import ./seasons { Settings }
 import ./takeovers
 import ./verdicts
@@ -343,11 +344,7 @@ test "the longest name doesn't push any screen past a phone's edge" with test_ta
     club = Friends.midseason()
     (name, id) = ("Christabel".repeat(4), club.person("Cy").id)
     _ = club.cy.send(Server.roster.rename(club.id, Edit.of("Cy", name)))
-    tab = club.open("Ann")
-    tab.resize(360, 800)
-    for screen in ["", "/games", "/log", "/seasons", "/members", "/players/{id}"] {
-      tab.visit("/clubs/{club.id}{screen}")
-      expect not tab.overflows_horizontally(css("html"))
-    }
+    screens: List<Text> = ["", "/games", "/log", "/seasons", "/members", "/players/{id}"]
+    phone.check_screens(club.open("Ann"), club, screens, [360], () => {})
   })
 }

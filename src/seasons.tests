@@ -1,7 +1,8 @@
-import test_tabs { BrowserTab, css }
+import test_tabs { css }
 import server/scenarios { becomes_true, kill, start, wait }
 import ./friends { Friends }
 import ./main { play }
+import ./phone
 import ./roster
 
 with scenarios
@@ -141,34 +142,16 @@ test "a shared title is shown, and the next season keeps the cap" with test_tabs
 
 // ## On a phone
 
-// Expects the screen, and anything that it draws in the season's picker, to fit.
-fn check_fits(tab: BrowserTab, width: Int) {
-  expect not tab.overflows_horizontally(css("html"))
-  links = tab.bounding_box(css(".shell nav"))
-  expect links.y + links.height <= 700.0 and links.x + links.width <= F64(width)
-  if tab.count(css(".season-picker")) == 0 { return }
-
-  picker = tab.bounding_box(css(".season-picker"))
-  expect picker.x >= 0.0 and picker.x + picker.width <= F64(width)
-  expect not tab.overflows_horizontally(css(".season-picker"))
-
-  name = tab.bounding_box(css(".season-picker > .name"))
-  expect picker.x < name.x and name.x + name.width <= picker.x + picker.width - arrow_width
-  expect picker.y <= name.y and name.y + name.height <= picker.y + picker.height
-}
-
-const arrow_width = 24.0
-
 test "a phone shows all of a short season's name on a player's page" with test_tabs {
   set_time_limit(2m)
   play(() => {
     club = Friends()
     club.end_season("Season 2")
-    tab = club.open("Bo", "/players/{club.person("Bo").id}")
-    tab.resize(390, 700)
-    check_fits(tab, 390)
-    expect tab.texts(css(".season-picker")) == ["Season 2"]
-    expect not tab.overflows_horizontally(css(".season-picker > .name"))
+    tab = club.open("Bo")
+    phone.check_screens(tab, club, ["/players/{club.person("Bo").id}"], [390], () => {
+      expect tab.texts(css(".season-picker")) == ["Season 2"]
+      expect not tab.overflows_horizontally(css(".season-picker > .name"))
+    })
   })
 }
 
@@ -206,21 +189,15 @@ test "every screen fits from 320 wide, whatever the season and the player are ca
       "/members",
       "/fixes",
     ]
-    for screen in screens {
-      tab.visit("/clubs/{club.id}{screen}")
-      for width in [320, 390, 600, 800] {
-        tab.resize(width, 700)
-        check_fits(tab, width)
-      }
-
-      if tab.count(css(".season-picker")) == 0 { continue }
+    phone.check_screens(tab, club, screens, [320, 390, 600, 800], () => {
+      if tab.count(css(".season-picker")) == 0 { return }
       picker_count += 1
-      tab.resize(320, 700)
+      tab.resize(320, phone.height)
       tab.click("Season")
       choices = tab.bounding_box(css("[role=listbox]"))
       expect choices.x >= 0.0 and choices.x + choices.width <= 320.0
       expect not tab.overflows_horizontally(css("[role=listbox]"))
-    }
+    })
 
     expect picker_count == 4
   })

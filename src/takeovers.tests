@@ -7,6 +7,7 @@ import ./friends { Friends, Visit, after_catan, correcting, invited, seen_as }
 import ./games { Filter }
 import ./guests
 import ./main { play }
+import ./phone
 import ./players
 import ./reporting { Basis, fill_in, preview }
 import ./roster
@@ -321,11 +322,10 @@ test "the longest guest's name doesn't push any screen past a phone's edge" with
     Visit { club, flo, catan } = copy visit
     _ = club.host().send(Server.guests.rename(club.id, flo, Edit.of("Flo", "Christabel".repeat(4))))
     visit.ask(club.di)
-    tab = club.host().open_tab("/")
-    tab.resize(360, 800)
-    for screen in ["", "/games/{catan}", "/log", "/members", "/players/{flo}"] {
-      tab.visit("/clubs/{club.id}{screen}")
-      expect tab.screen().contains("Christabel") and not tab.overflows_horizontally(css("html"))
-    }
+    tab = club.open("Ed")
+    screens: List<Text> = ["", "/games/{catan}", "/log", "/members", "/players/{flo}"]
+    phone.check_screens(tab, club, screens, [360], () => {
+      expect tab.screen().contains("Christabel")
+    })
   })
 }
