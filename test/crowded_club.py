@@ -16,14 +16,6 @@ SECONDS = 3
 MAX_REPLY_CHARACTERS = 100_000
 
 
-def start_club(ann, players):
-    club_id = ann.call("clubs/start", name="Crowd")
-    code = ann.call("roster/invite_code", club_id=club_id)
-    for player in players:
-        player.call("roster/join", club_id=club_id, code=code, name=player.name)
-    return club_id
-
-
 def log_games(reporter, club_id, guest_ids):
     """They're all on one day and wait for the same two, and their titles are slow to compare. The
     first guest wins them all, and the others take turns to come last."""
@@ -45,7 +37,7 @@ def check_queries(host, club_id, game_id):
         "search": ["", "É" * 300_000],
         "page": [1],
     }
-    host_id = host.call("clubs/one", club_id=club_id)["my_id"]
+    host_id = host.id_in(club_id)
     for query, parameters in exports("query"):
         choices["id"] = [host_id if query.startswith("players/") else game_id]
         for values in itertools.product(*(choices[it] for it in parameters)):
@@ -76,8 +68,7 @@ def fix_titles(host, club_id, games):
 def take_over(host, club_id, guest_ids):
     """Di joins and asks for every guest, and gets the one who sat in every game."""
     di = Player("di").joined()
-    code = host.call("roster/invite_code", club_id=club_id)
-    di.call("roster/join", club_id=club_id, code=code, name="di")
+    host.invite(club_id, di)
     for guest_id in guest_ids:
         di.call("takeovers/ask", club_id=club_id, guest_id=guest_id)
     proposal = host.call("takeovers/requests", club_id=club_id)[0]["proposal"]
@@ -96,7 +87,7 @@ def main():
     assert len(list(exports("query"))) >= 17
     with server():
         ann, bo, cy = [Player(name).joined() for name in ("ann", "bo", "cy")]
-        club_id = start_club(ann, [bo, cy])
+        club_id = ann.start_club("Crowd", [bo, cy])
         names = [f"{'É' * 35} {number}" for number in range(GUESTS)]
         guest_ids = [bo.call("guests/add", club_id=club_id, name=name) for name in names]
         games = list(log_games(bo, club_id, guest_ids))

@@ -67,6 +67,20 @@ class Player:
         self.call("account/sign_in", **self.login)
         return self
 
+    def start_club(self, name, players):
+        """Starts a club, has the players join it, and returns its id."""
+        club_id = self.call("clubs/start", name=name)
+        for player in players:
+            self.invite(club_id, player)
+        return club_id
+
+    def invite(self, club_id, player):
+        code = self.call("roster/invite_code", club_id=club_id)
+        player.call("roster/join", club_id=club_id, code=code, name=player.name)
+
+    def id_in(self, club_id):
+        return self.call("clubs/one", club_id=club_id)["my_id"]
+
     def call(self, export, **arguments):
         status, body = self.post(export, arguments)
         assert status == 200, (export, status, body)

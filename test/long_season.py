@@ -29,15 +29,6 @@ class Model:
             self.expected[player] += Fraction(1, len(places))
 
 
-def start_club(host, guests):
-    """Returns the club's id, and its members by theirs."""
-    club_id = host.call("clubs/start", name="Marathon")
-    code = host.call("roster/invite_code", club_id=club_id)
-    for guest in guests:
-        guest.call("roster/join", club_id=club_id, code=code, name=guest.name)
-    return club_id, {it.call("clubs/one", club_id=club_id)["my_id"]: it for it in [host, *guests]}
-
-
 def play_game(club_id, members, model):
     table = random.sample(list(members), random.randint(2, PLAYERS))
     places = {player: random.randint(1, len(table)) for player in table}
@@ -58,8 +49,9 @@ def main():
     random.seed(1)
     model = Model()
     with server():
-        host, *guests = [Player(f"player{number}").joined() for number in range(PLAYERS)]
-        club_id, members = start_club(host, guests)
+        host, *players = [Player(f"player{number}").joined() for number in range(PLAYERS)]
+        club_id = host.start_club("Marathon", players)
+        members = {it.id_in(club_id): it for it in [host, *players]}
         for _ in range(GAMES):
             play_game(club_id, members, model)
 

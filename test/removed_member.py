@@ -43,10 +43,8 @@ def main():
     assert len(mutations) >= 25
     with server():
         ed, di = Player("ed").joined(), Player("di").joined()
-        club_id = ed.call("clubs/start", name="Meeples")
-        code = ed.call("roster/invite_code", club_id=club_id)
-        di.call("roster/join", club_id=club_id, code=code, name="di")
-        di_id = di.call("clubs/one", club_id=club_id)["my_id"]
+        club_id = ed.start_club("Meeples", [di])
+        code, di_id = ed.call("roster/invite_code", club_id=club_id), di.id_in(club_id)
         choices = arguments_known_to_di(ed, club_id, code)
         ed.call("roster/remove", club_id=club_id, seen={"id": di_id, "role": "player"})
 
