@@ -420,6 +420,33 @@ test "the fixes are paged, and only the latest can be undone" with test_tabs {
   })
 }
 
+test "a page before the first or past the last shows the nearest one" with test_tabs {
+  play(() => {
+    club = Friends()
+    for n in 1..=13 {
+      id = club.log("Game {n}", 30, "Ann Bo")
+      _ = club.ann.send(Server.fixes.add(club.id, id, Edit.of("Game {n}", "Title {n}")))
+    }
+
+    expect listed(club.open("Bo", "/fixes?page=0")) == twelve_down_from(13)
+    tab = club.open("Bo", "/fixes?page=2")
+    expect listed(tab) == ["“Game 1” to “Title 1”"]
+    ann = club.open("Ann", "/fixes")
+    for label in ["Undo", "Undo it"] { ann.click(label) }
+    wait(2s)
+    expect listed(tab) == twelve_down_from(12)
+  })
+}
+
+// Gives the fixes on the screen, without who made them or when.
+fn listed(tab: BrowserTab) -> List<Text> {
+  tab.texts(css(".fixes li")).map(row => Text(row.cut_text(" Ann, ").0))
+}
+
+fn twelve_down_from(newest: Int) -> List<Text> {
+  List.filled_by(12, at => Text("“Game {newest - at}” to “Title {newest - at}”"))
+}
+
 test "an undo doesn't take a fix that arrived while the host was being asked" with test_tabs {
   play(() => {
     evening = Evening.fixed()

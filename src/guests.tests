@@ -42,6 +42,19 @@ test "a member may take a guest's name, and the guest keeps it" {
   })
 }
 
+test "a name's capitals can be changed, unless a member has taken the guest's name since" {
+  play(() => {
+    club = Friends()
+    flo = club.add_guest("Flo")
+    expect club.bo.send(Server.roster.rename(club.id, Edit.of("Bo", "BO"))) == "BO"
+    expect club.ann.send(Server.guests.rename(club.id, flo, Edit.of("Flo", "FLO"))) == "FLO"
+    expect club.cy.send(Server.roster.rename(club.id, Edit.of("Cy", "Flo"))) == "Flo"
+    expect club.ann.send(Server.guests.rename(club.id, flo, Edit.of("FLO", "FLO"))) == "FLO"
+    expect club.ann.send(Server.guests.rename(club.id, flo, Edit.of("FLO", "flo"))) fails e
+      and e.message == name_taken
+  })
+}
+
 test "of two members who add one guest at once, only one does" {
   play(() => {
     club = Friends()

@@ -140,6 +140,25 @@ test "a shared title is shown, and the next season keeps the cap" with test_tabs
   })
 }
 
+test "a season whose only game is waiting ends with no champion" with test_tabs {
+  play(() => {
+    club = Friends()
+    id = club.log("Azul", 30, "Bo Cy")
+    tab = club.open("Ann", "/seasons")
+    tab.click("End the season")
+    expect tab.is_visible("End it with no champion?")
+    expect tab.is_visible("1 unconfirmed game will never count.")
+    tab.click("End it and start the next")
+    expect tab.texts(css(".champions h3")) == ["No champion"]
+    tab.click("Final table of Season 1")
+    expect tab.is_visible("Nobody took the title")
+
+    cy = club.open("Cy", "/games/{id}")
+    expect cy.texts(css(".game .badge")) == ["Never confirmed"]
+    expect cy.count(css(".game button")) == 0
+  })
+}
+
 // ## On a phone
 
 test "a phone shows all of a short season's name on a player's page" with test_tabs {

@@ -271,6 +271,28 @@ test "approval is stopped once if the guest's record has changed under the host'
   })
 }
 
+test "a request shows the guest's figures as they change, and Decline is stopped once for that"
+    with test_tabs {
+  play(() => {
+    club = Friends()
+    flo = club.add_guest("Flo")
+    _ = club.play("Nim", 15, "Ann (Flo)=Bo")
+    club.di.send(Server.takeovers.ask(club.id, flo))
+    tab = club.open("Ann")
+    expect tab.texts(css(".requests small")) == ["1 counted game and −1 point this season"]
+    _ = club.play("Azul", 30, "(Flo) Bo Cy")
+    wait(2s)
+    expect tab.texts(css(".requests small")) == ["2 counted games and +3 points this season"]
+    for left in [1, 0] {
+      tab.click("Decline Di for Flo (guest)")
+      wait(1s)
+      expect club.ann.send(Server.takeovers.requests(club.id)).size == left
+    }
+
+    expect club.points() == "Ann 2, Bo -1, Cy -4, (Flo) 3"
+  })
+}
+
 test "requests are paged, and one that's declined moves nothing and may be made again"
     with test_tabs {
   play(() => {
