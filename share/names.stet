@@ -1,10 +1,7 @@
 // The short texts that people type. A form shows the message that follows each `where`.
 import calls
+import json { Json }
 import unicode
-
-pub fn fits(text: Str, max_characters: Int) -> Bool {
-  not unicode.trim(text).is_empty() and text.char_count() <= max_characters
-}
 
 // What a person, a club or a season is called.
 pub type Name = Text where fits(it, 40), "Enter a name of up to 40 characters."
@@ -14,28 +11,48 @@ pub type Title = Text where fits(it, 60), "Enter the game's name, in up to 60 ch
 
 pub type Reason = Text where fits(it, 200), "Say why, in up to 200 characters."
 
-// Those types allow a text that can't be seen, since earlier versions saved some. So a mutation
-// checks each new one with these, which say what a form does of a blank one.
-pub fn check_name(name: Str, field: Str = "name") {
-  if is_blank(name) {
-    fail calls.invalid("Enter a name of up to 40 characters.", field)
-  }
+pub const name_message = message_of<Name>()
+const title_message = message_of<Title>()
+const reason_message = message_of<Reason>()
+
+// A `where` can't name a constant as its message, so the constants get theirs from it, at build
+// time.
+fn message_of<T: Json + Owned>() -> Text {
+  _ = json.decode<T>(`""`) catch refusal { return "{refusal}" }
+  panic("an empty text never fits")
 }
 
-pub fn check_title(title: Str) {
-  if is_blank(title) {
-    fail calls.invalid("Enter the game's name, in up to 60 characters.", "title")
-  }
+// ## Blank texts
+// A text is blank if it has only spaces, once the characters that can't be seen are taken out.
+// Earlier versions didn't take those out, and what they saved still has to fit the types above. So
+// the types only refuse the spaces, and a mutation checks the rest on each new text.
+
+pub fn is_blank(text: Str) -> Bool { is_only_spaces(without_invisibles(text)) }
+
+pub fn fits(text: Str, max_characters: Int) -> Bool {
+  not is_only_spaces(text) and text.char_count() <= max_characters
 }
 
-pub fn check_reason(reason: Str) {
-  if is_blank(reason) {
-    fail calls.invalid("Say why, in up to 200 characters.", "reason")
-  }
+fn is_only_spaces(text: Str) -> Bool { unicode.trim(text).is_empty() }
+
+// A constant of this type is checked at build time, so the proofs know that it isn't blank.
+pub type VisibleName = Name where not is_blank(it)
+
+pub fn check_name(name: Str, field: Str = "name") { refuse_blank(name, name_message, field) }
+pub fn check_title(title: Str) { refuse_blank(title, title_message, "title") }
+pub fn check_reason(reason: Str) { refuse_blank(reason, reason_message, "reason") }
+
+fn refuse_blank(text: Str, message: Str, field: Str) {
+  if is_blank(text) { fail calls.invalid(message, field) }
 }
 
-// Whether it has only spaces and characters that can't be seen.
-pub fn is_blank(text: Str) -> Bool { unicode.trim(without_invisibles(text)).is_empty() }
+// A saved text might be refused today, since an earlier version allowed it, or a member has taken a
+// guest's name. That mustn't stop a form that leaves it as it is.
+pub fn check_if_changed<E>(text: Str, saved: Str, check: fn(Str) fails E) {
+  if text != saved { check(text) }
+}
+
+// ## Comparing texts
 
 // Texts have the same key if they differ only in capitals, spacing, characters that can't be seen,
 // or forms of one letter, such as a wide B.

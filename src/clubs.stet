@@ -2,7 +2,7 @@
 import calls { Edit }
 import server/backend { Tx, User }
 import server/private_rows { Private }
-import ../share/names { Name }
+import ../share/names { Name, VisibleName }
 import ./access
 import ./games
 import ./ledger { Ledger }
@@ -49,12 +49,11 @@ fn summarize(db: State, viewer: access.Viewer) -> ClubSummary {
 
 // Until its host says otherwise, a club counts up to two hours of each game.
 const first_cap = 8
-const first_season_name = "Season 1"
+const first_season_name: VisibleName = "Season 1"
 
 // Makes the caller the host of a new club, and returns its id.
 export mutation start(edit db: State, edit tx: Tx, name: Name) -> Text {
   names.check_name(name)
-  names.check_name(first_season_name)  // The prover can't tell that this isn't blank.
   id = tx.new_id()
   host_name = db.names.get(tx.user_id) else panic("joining saves a name")
   invite_code = tx.new_id()
@@ -72,7 +71,7 @@ export mutation start(edit db: State, edit tx: Tx, name: Name) -> Text {
 export mutation rename(edit db: State, edit tx: Tx, club_id: Text, name: Edit<Name>) -> Name {
   var club = access.club(db, access.host(db, tx.user_id, club_id))
   new_name = name.over(club.name)
-  if new_name != club.name { names.check_name(new_name) }
+  names.check_if_changed(new_name, club.name, it => names.check_name(it))
   club.name = new_name
   db.clubs.put(club_id, Private(club_id, club))
   club.name

@@ -50,9 +50,7 @@ export mutation rename(
   host = access.host(db, tx.user_id, club_id)
   guest = access.guest(db, host, id)
   new_name = name.over(guest.name)
-
-  // A member may have taken the name since, and that mustn't stop an unchanged form.
-  if new_name != guest.name { check_new_name(db, host, id, new_name) }
+  names.check_if_changed(new_name, guest.name, it => check_new_name(db, host, id, it))
   db.guests.put((club_id, id), Private(club_id, Guest { ..guest, name: new_name }))
   new_name
 }

@@ -122,7 +122,7 @@ fn corrected(
   report = correction.report()
   if report == saved.report { return report }
 
-  if report.title != saved.report.title { names.check_title(report.title) }
+  names.check_if_changed(report.title, saved.report.title, names.check_title)
   check_date(
     report.played_on,
     saved.season,

@@ -66,9 +66,7 @@ export mutation rename(edit db: State, edit tx: Tx, club_id: Text, name: Edit<Na
   viewer = access.member(db, tx.user_id, club_id)
   var me = access.person(db, viewer, tx.user_id)
   new_name = name.over(me.name)
-
-  // An earlier version may have allowed the name, and that mustn't stop an unchanged form.
-  if new_name != me.name { check_new_name(db, viewer, new_name) }
+  names.check_if_changed(new_name, me.name, it => check_new_name(db, viewer, it))
   me.name = new_name
   save(edit db, club_id, tx.user_id, me)
   me.name

@@ -55,7 +55,7 @@ export mutation update(
 ) -> Settings {
   var season = access.season_to_change(db, access.host(db, tx.user_id, club_id), number)
   Settings { name, cap } = change.over(Settings(season))
-  if name != season.name { names.check_name(name) }
+  names.check_if_changed(name, season.name, it => names.check_name(it))
   if cap != season.cap {
     season.cap_changes.push(CapChange {
       host_id: tx.user_id,

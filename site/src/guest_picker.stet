@@ -51,7 +51,7 @@ pub view GuestPicker(
     skip if running for text
 
     name = Name.of(text) else {
-      @refusal = "Enter a name of up to 40 characters."
+      @refusal = names.name_message
       return
     }
 
