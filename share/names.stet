@@ -54,11 +54,24 @@ pub fn check_if_changed<E>(text: Str, saved: Str, check: fn(Str) fails E) {
 
 // ## Comparing texts
 
-// Texts have the same key if they differ only in capitals, spacing, characters that can't be seen,
-// or forms of one letter, such as a wide B.
+// Two titles are the same board game if they have the same key, which ignores capitals and spaces
+// at the ends. Records, suggestions and fixes go by this, so changing it would regroup ended
+// seasons.
+pub fn board_game_key(title: Str) -> Text { unicode.name_key(title) }
+
+// Texts read alike if they have the same key, which also ignores doubled spaces, characters that
+// can't be seen, and forms of one letter, such as a wide B. It's for catching what a person could
+// mistake: a name that's taken, or a game that's logged twice.
 pub fn reading_key(text: Str) -> Text {
   unicode.name_key(unicode.words(unicode.nfkc(without_invisibles(text))).join(" "))
 }
+
+expect board_game_key(" LOST CITIES ") == board_game_key("Lost Cities")
+expect board_game_key("Lost  Cities") != board_game_key("Lost Cities")
+expect reading_key("Lost  Cities") == reading_key("Lost Cities")
+
+// Names and titles are listed in the order of this key.
+pub fn sorting_key(text: Str) -> Text { unicode.name_key(text) }
 
 fn without_invisibles(text: Str) -> Text {
   var visible = ""

@@ -2,11 +2,9 @@
 // test the user themselves.
 import calls
 import server/private_rows { Private, Reader }
-import ../share/names
-import ./game { Basis, Game, Report }
+import ./game { Basis, Game }
 import ./permissions { GameAction }
 import ./state { Club, Guest, Member, Role, Season, State }
-import ./titles { Titles }
 
 // A current member of one club. Only `viewer_for` makes one, and it opens only that club's rows.
 pub check Viewer { reader: Reader, pub readonly id: Text, role: Role }
@@ -238,19 +236,18 @@ pub fn game_to_read(db: State, viewer: Viewer, id: Str) -> Game {
     else fail calls.not_found("There's no such game. It may have been withdrawn.")
 }
 
-// Whether another game, in any season, may be the same play as this one and isn't struck out.
-pub fn is_logged_twice(db: State, viewer: Viewer, titles: Titles, id: Str, report: Report) -> Bool {
-  title = titles.for_spelling(report.title)
-  wanted = names.reading_key(title)
-
-  // The index goes by what was typed, so this tries each spelling. It can't tell apart those that
-  // read alike, and a fix may have sent just one of them elsewhere.
-  for spelling in [Text(title)] + titles.spellings_of(title) {
-    for row in db.games.all_with_key(it => it.play, (viewer.club_id(), report.play_key(spelling))) {
-      if row.key().1 == id { continue }
-      other = viewer.open(some(row.value())) else panic("a row's owner is its club")
-      if names.reading_key(titles.for_spelling(other.report.title)) == wanted { return true }
-    }
+// Whether a game other than `id` has this play key, isn't struck out, and passes the test.
+pub fn any_other_play(
+  db: State,
+  viewer: Viewer,
+  id: Str,
+  play_key: [u8; 32],
+  passes: fn(Game) -> Bool,
+) -> Bool {
+  for row in db.games.all_with_key(it => it.play, (viewer.club_id(), play_key)) {
+    if row.key().1 == id { continue }
+    other = viewer.open(some(row.value())) else panic("a row's owner is its club")
+    if passes(other) { return true }
   }
 
   false

@@ -1,6 +1,5 @@
 // How a host fixes a board game's spelling, or undoes a fix. The open season has the club's fixes.
 import calls { Edit, Seen }
-import unicode
 import server/backend { Tx, User }
 import server/private_rows { Private }
 import ../share/names { Title }
@@ -54,7 +53,7 @@ export mutation add(
   names.check_title(to)
 
   sent_to = titles.for_spelling(to)
-  if unicode.name_key(sent_to) != unicode.name_key(to) {
+  if names.board_game_key(sent_to) != names.board_game_key(to) {
     fail calls.invalid("A fix has already changed that spelling to “{sent_to}”.")
   }
 

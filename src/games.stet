@@ -5,6 +5,7 @@ import server/backend { User }
 import ../share/names { Title }
 import ../share/scoring { Minutes, Place, Stake }
 import ./access { Viewer }
+import ./duplicates
 import ./game { Game }
 import ./ledger { Entry, Ledger }
 import ./new_results
@@ -187,7 +188,7 @@ export query shelf(user: User, db: State, club_id: Text) -> Shelf {
     if by_title.size == shelf_size { break }
     report = entry.game.report
     title = ledger.titles.for_spelling(report.title)
-    _ = by_title.get_or_insert(unicode.name_key(title), ShelfGame {
+    _ = by_title.get_or_insert(names.board_game_key(title), ShelfGame {
       title,
       minutes: report.minutes,
     })
@@ -224,7 +225,7 @@ fn describe(db: State, ledger: Ledger, viewer: Viewer, id: Str, saved: Game) -> 
       reason: it.reason,
     }),
     may_be_duplicate: saved.status() is :waiting
-      and access.is_logged_twice(db, viewer, ledger.titles, id, saved.report),
+      and duplicates.is_logged_twice(db, viewer, ledger.titles, id, saved.report),
     allowed: GameAction.all.filter(action => ledger.is_open() and viewer.may(saved, action)),
     title_to_fix: if viewer.is_host() {
       some(ledger.open_titles.for_spelling(saved.report.title))

@@ -1,6 +1,5 @@
 // A club's guests, who play in its games without an account.
 import calls { Edit }
-import unicode
 import server/backend { Tx, User }
 import server/private_rows { Private }
 import ../share/names { Name }
@@ -28,7 +27,7 @@ export query list(user: User, db: State, club_id: Text) -> List<GuestView> {
     }),
   })
 
-  guests.sorted_by(guest => unicode.name_key(guest.name))
+  guests.sorted_by(guest => names.sorting_key(guest.name))
 }
 
 // Returns the guest's id.

@@ -1,6 +1,5 @@
 // Who is in a club: joining by its link, names and roles, and leaving.
 import calls { Edit, Seen }
-import unicode
 import server/backend { Tx, User }
 import server/private_rows { Private }
 import ../share/names { Name }
@@ -19,7 +18,7 @@ pub data Membership { id: Text, role: Role }
 export query list(user: User, db: State, club_id: Text) -> List<Person> {
   viewer = access.member(db, user.id, club_id)
   people = access.roster(db, viewer).map((id, member) => Person(id, member))
-  people.sorted_by(person => unicode.name_key(person.name))
+  people.sorted_by(person => names.sorting_key(person.name))
 }
 
 fn Person.new(id: Str, member: Member) -> Person {

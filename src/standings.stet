@@ -2,8 +2,8 @@
 part proofs/standings
 
 import time
-import unicode
 import server/backend { User }
+import ../share/names
 import ../share/scoring { parts_per_win, Stake }
 import ./access
 import ./ledger { Entry, Ledger }
@@ -96,7 +96,7 @@ pub fn Standings.new(ledger: Ledger) -> Standings {
   players = tallies.by_player(ledger.entries, ledger.season.cap)
   rows = players.map(player => Standing(ledger, player, players, days))
   spec unsorted = rows
-  ranked = rows.sorted_by(row => (row.rank is none, -row.tally.points, unicode.name_key(row.name)))
+  ranked = rows.sorted_by(row => (row.rank is none, -row.tally.points, names.sorting_key(row.name)))
   proof rows_match_players(ledger, players, unsorted, ranked)
   proof counted_games_give_the_wins(ledger.entries)
   prove counted.size == ledger.entries.count(entry => tallies.counts(entry.game))

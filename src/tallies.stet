@@ -1,6 +1,7 @@
 // Adds up a season's games. Everything here works on plain values.
 import time
 import unicode
+import ../share/names
 import ../share/scoring { parts_per_win, Seat, Stake }
 import ./game { Game, Report }
 import ./ledger { Entry }
@@ -281,9 +282,9 @@ fn Tally.new(outcomes: [Outcome]) -> Tally {
 
 // The board game with the most points comes first, and equal ones go by the alphabet.
 pub fn PlayerTally.by_title(self) -> List<TitleTally> {
-  groups = @outcomes.group_by(outcome => unicode.name_key(outcome.title))
+  groups = @outcomes.group_by(outcome => names.board_game_key(outcome.title))
   titles = groups.map((_, plays) => TitleTally { title: plays[0].title, tally: Tally(plays) })
-  titles.sorted_by(it => (-it.tally.points, unicode.name_key(it.title)))
+  titles.sorted_by(it => (-it.tally.points, names.sorting_key(it.title)))
 }
 
 // The player's total at the end of each of these days, which are in order.

@@ -4,11 +4,12 @@ import unicode
 import ../share/names { Title }
 import ./state { Fix }
 
-// The key is a spelling's `name_key`. Those that no fix has touched are left out.
+// The key is a spelling's `board_game_key`. Those that no fix has touched are left out.
 pub type Titles { by_spelling: Map<Text, Title> }
 
 // What the rules say. Each fix in turn gives its new title to the board game that it was made for,
-// and to any that already had that title.
+// and to any that already had that title. The spec functions don't call `board_game_key`, so that a
+// slip in it can't change both them and the code.
 spec fn title_after(fixes: [Fix], title: Title) -> Title {
   fix = fixes.first() else return title
   key = unicode.name_key(title)
@@ -30,8 +31,8 @@ pub fn Titles.new(fixes: [Fix]) -> Titles {
     invariant every typed: Title { titles.title_for(typed) == title_after(fixes[at..], typed) }
 
     title = titles.for_spelling(fix.to)
-    titles.by_spelling[unicode.name_key(fix.from)] = title
-    titles.by_spelling[unicode.name_key(fix.to)] = title
+    titles.by_spelling[names.board_game_key(fix.from)] = title
+    titles.by_spelling[names.board_game_key(fix.to)] = title
   }
 
   titles
@@ -41,7 +42,7 @@ pub fn Titles.for_spelling(self, typed: Title) -> Title {
   claim result == @title_for(typed)
 
   if @by_spelling.is_empty() { return typed }
-  @by_spelling.get(unicode.name_key(typed)) else typed
+  @by_spelling.get(names.board_game_key(typed)) else typed
 }
 
 // Every spelling that a fix has sent to a title which reads like this one.
