@@ -3,6 +3,7 @@ import calls { Edit, Seen }
 import server/backend { Tx, User }
 import server/private_rows { Private }
 import ../share/names { Title }
+import ../share/paging { Page }
 import ./access
 import ./state { Fix, State }
 import ./titles { Titles }
@@ -19,11 +20,9 @@ const page_size = 12
 export query list(user: User, db: State, club_id: Text, page: Int) -> FixPage {
   viewer = access.member(db, user.id, club_id)
   fixes = access.season(db, viewer, access.club(db, viewer).open_season).fixes
-  page_count = max(1, fixes.size.ceil_div(page_size))
-  shown_page = page.clamp(1, page_count)
-  newest = fixes.size - (shown_page - 1) * page_size
-  notes = List.filled_by(min(page_size, newest), i => {
-    number = newest - i
+  paged = Page(fixes.size, page_size, page)
+  notes = List.filled_by(paged.end - paged.start, i => {
+    number = fixes.size - paged.start - i
     fix = fixes[number - 1]
     FixNote {
       renaming: Renaming { number, from: fix.from, to: fix.to },
@@ -33,7 +32,7 @@ export query list(user: User, db: State, club_id: Text, page: Int) -> FixPage {
     }
   })
 
-  FixPage { fixes: notes, page: shown_page, page_count }
+  FixPage { fixes: notes, page: paged.number, page_count: paged.page_count }
 }
 
 // Gives a new title to the board game that was played in this game, which may be in any season.

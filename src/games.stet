@@ -3,6 +3,7 @@ import text_search
 import unicode
 import server/backend { User }
 import ../share/names { Title }
+import ../share/paging { Page }
 import ../share/scoring { Minutes, Place, Stake }
 import ./access { Viewer }
 import ./duplicates
@@ -121,13 +122,12 @@ export query list(
     passes(db, ledger, viewer, entry, filter) and text_search.fold(entry.title).contains(wanted)
   })
 
-  page_count = max(1, found.size.ceil_div(page_size))
-  shown_page = page.clamp(1, page_count)
-  shown = found[(shown_page - 1) * page_size..min(shown_page * page_size, found.size)]
+  paged = Page(found.size, page_size, page)
+  shown = found[paged.start..paged.end]
   GamePage {
     games: shown.map(entry => describe(db, ledger, viewer, entry.id, entry.game)),
-    page: shown_page,
-    page_count,
+    page: paged.number,
+    page_count: paged.page_count,
   }
 }
 

@@ -2,6 +2,7 @@
 import calls
 import extra/data_table/pagination { Pagination }
 import widgets/dialog
+import ../../share/paging { Page }
 import ../../src/takeovers { Proposal, Request }
 import ./figures
 
@@ -10,10 +11,9 @@ const page_size = 4
 
 pub view TakeoverRequests(club_id: Str, requests: [Request]) {
   var wanted_page = 1
-  live page_count = max(1, requests.size.ceil_div(page_size))
-  live page = min(@wanted_page, @page_count)
+  live page = Page(requests.size, page_size, @wanted_page)
 
-  shown = requests[(@page - 1) * page_size..min(@page * page_size, requests.size)]
+  shown = requests[@page.start..@page.end]
 
   <section>
     <h2>"Requests to take over a guest"</h2>
@@ -22,8 +22,12 @@ pub view TakeoverRequests(club_id: Str, requests: [Request]) {
         <RequestRow club_id={club_id} request={request}/>
       }
     </ul>
-    if @page_count > 1 {
-      <Pagination page={@page} page_count={@page_count} on.change={@wanted_page = value}/>
+    if @page.page_count > 1 {
+      <Pagination
+        page={@page.number}
+        page_count={@page.page_count}
+        on.change={@wanted_page = value}
+      />
     }
   </section>
 }
