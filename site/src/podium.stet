@@ -4,9 +4,10 @@ import icons { Icon }
 import ../../share/scoring { minutes_per_point }
 import ../../src/standings { Standing, Standings }
 import ./figures
+import ./standing_rows
 
 pub view Podium(season: Standings) {
-  members = season.rows.filter(row => row.rank is not none)
+  members = standing_rows.members(season)
 
   <div class="felt banner">
     <div class="story">

@@ -2,13 +2,14 @@
 import locale
 import ../../src/standings { Standing, Standings }
 import ./figures
+import ./standing_rows
 
 // race_chart.css has this many colors. Any further lines are dashed.
 const color_count = 8
 
 pub view RaceChart(season: Standings) {
   var picked_id: Text? = none
-  live members = season.rows.filter(row => row.rank is not none)
+  live members = standing_rows.members(season)
   live reach = reach_of(@members)
 
   <figure>

@@ -4,6 +4,7 @@ import fields
 import extra/data_table { column }
 import ../../src/standings { Standing, Standings, TitleTally }
 import ./figures { GuestBadge, Points, Rank, Surplus }
+import ./standing_rows
 
 data Row {
   id: Text,
@@ -23,7 +24,7 @@ fn Row.new(standing: Standing) -> Row {
   Row {
     id: standing.id,
     name: standing.name,
-    is_guest: standing.rank is none,
+    is_guest: standing_rows.is_guest(standing),
     points: tally.points,
     games: tally.games,
     wins: tally.win_parts,
