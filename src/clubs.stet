@@ -1,7 +1,6 @@
 // A club is one group of friends, with its own members, seasons and games.
 import calls { Edit }
 import server/backend { Tx, User }
-import server/private_rows { Private }
 import ../share/names { Name, VisibleName }
 import ./access
 import ./games
@@ -57,14 +56,9 @@ export mutation start(edit db: State, edit tx: Tx, name: Name) -> Text {
   id = tx.new_id()
   host_name = db.names.get(tx.user_id) else panic("joining saves a name")
   invite_code = tx.new_id()
-  db.clubs.insert(id, Private(id, Club { name, invite_code }))
+  db.add_club(id, Club { name, invite_code })
   db.save_member(id, tx.user_id, Member { name: host_name, role: :host }, invite_code)
-  db.seasons.insert((id, 1), Private(id, Season {
-    name: first_season_name,
-    cap: first_cap,
-    started_at: tx.now,
-  }))
-
+  db.add_season(id, 1, Season { name: first_season_name, cap: first_cap, started_at: tx.now })
   id
 }
 
@@ -73,6 +67,6 @@ export mutation rename(edit db: State, edit tx: Tx, club_id: Text, name: Edit<Na
   new_name = name.over(club.name)
   names.check_if_changed(new_name, club.name, it => names.check_name(it))
   club.name = new_name
-  db.clubs.put(club_id, Private(club_id, club))
+  db.save_club(club_id, club)
   club.name
 }

@@ -1,7 +1,6 @@
 // How a host fixes a board game's spelling, or undoes a fix. The open season has the club's fixes.
 import calls { Edit, Seen }
 import server/backend { Tx, User }
-import server/private_rows { Private }
 import ../share/names { Title }
 import ../share/paging { Page }
 import ./access
@@ -57,7 +56,7 @@ export mutation add(
   }
 
   season.fixes.push(Fix { host_id: tx.user_id, at: tx.now, from, to })
-  db.seasons.put((club_id, number), Private(club_id, season))
+  db.save_season(club_id, number, season)
   to
 }
 
@@ -68,5 +67,5 @@ export mutation undo(edit db: State, edit tx: Tx, club_id: Text, seen: Seen<Rena
   var season = access.season_to_change(db, host, number)
   latest = season.fixes.pop() else fail calls.invalid("There's no fix to undo.")
   seen.check_unchanged(Renaming { number: season.fixes.size + 1, from: latest.from, to: latest.to })
-  db.seasons.put((club_id, number), Private(club_id, season))
+  db.save_season(club_id, number, season)
 }

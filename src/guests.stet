@@ -1,7 +1,6 @@
 // A club's guests, who play in its games without an account.
 import calls { Edit }
 import server/backend { Tx, User }
-import server/private_rows { Private }
 import ../share/names { Name }
 import ./access { Viewer }
 import ./roster
@@ -35,7 +34,7 @@ export mutation add(edit db: State, edit tx: Tx, club_id: Text, name: Name) -> T
   viewer = access.member(db, tx.user_id, club_id)
   id = tx.new_id()
   check_new_name(db, viewer, id, name)
-  db.guests.insert((club_id, id), Private(club_id, Guest { name }))
+  db.add_guest(club_id, id, Guest { name })
   id
 }
 
@@ -50,7 +49,7 @@ export mutation rename(
   guest = access.guest(db, host, id)
   new_name = name.over(guest.name)
   names.check_if_changed(new_name, guest.name, it => check_new_name(db, host, id, it))
-  db.guests.put((club_id, id), Private(club_id, Guest { ..guest, name: new_name }))
+  db.save_guest(club_id, id, Guest { ..guest, name: new_name })
   new_name
 }
 

@@ -2,7 +2,6 @@
 import calls { Edit, Seen }
 import time
 import server/backend { Tx }
-import server/private_rows { Private }
 import ../share/names { Title }
 import ../share/reordering { Reordering }
 import ../share/scoring { max_players, Minutes, Seat }
@@ -52,7 +51,7 @@ export mutation log(edit db: State, edit tx: Tx, club_id: Text, report: Report) 
   check_players(db, viewer, report, none)
 
   id = tx.new_id()
-  db.games.insert((club_id, id), Private(club_id, Game { season, reporter_id: tx.user_id, report }))
+  db.add_game(club_id, id, Game { season, reporter_id: tx.user_id, report })
   id
 }
 

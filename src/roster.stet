@@ -1,7 +1,6 @@
 // Who is in a club: joining by its link, names and roles, and leaving.
 import calls { Edit, Seen }
 import server/backend { Tx, User }
-import server/private_rows { Private }
 import ../share/names { Name }
 import ./access { Viewer }
 import ./state { Club, Member, State }
@@ -40,7 +39,7 @@ export mutation renew_invite(edit db: State, edit tx: Tx, club_id: Text) {
 
 fn replace_code(edit db: State, host: Viewer, code: Str) {
   club = Club { ..access.club(db, host), invite_code: code }
-  db.clubs.put(host.club_id(), Private(host.club_id(), club))
+  db.save_club(host.club_id(), club)
 }
 
 export query invitation(user: User, db: State, club_id: Text, code: Text) -> Invitation {

@@ -1,7 +1,6 @@
 // A club's seasons, and the cap that its host sets for each.
 import calls { Edit, Seen }
 import server/backend { Tx, User }
-import server/private_rows { Private }
 import ../share/names { Name }
 import ../share/scoring { Stake }
 import ./access { Viewer }
@@ -67,7 +66,7 @@ export mutation update(
 
   season.name = name
   season.cap = cap
-  db.seasons.put((club_id, number), Private(club_id, season))
+  db.save_season(club_id, number, season)
   Settings(season)
 }
 
@@ -104,14 +103,9 @@ export mutation end(
 
   next = Season { name: next_name, cap: season.cap, started_at: tx.now, fixes: season.fixes }
   club = Club { ..access.club(db, host), open_season: number + 1 }
-  db.seasons.put((club_id, number), Private(club_id, Season {
-    ..season,
-    ended_at: tx.now,
-    champion_ids,
-  }))
-
-  db.seasons.insert((club_id, number + 1), Private(club_id, next))
-  db.clubs.put(club_id, Private(club_id, club))
+  db.save_season(club_id, number, Season { ..season, ended_at: tx.now, champion_ids })
+  db.add_season(club_id, number + 1, next)
+  db.save_club(club_id, club)
 
   // The proof that every change of the cap is recorded needs this.
   prove db.saved_season(club_id, number) is some(ended)

@@ -96,6 +96,38 @@ pub State is store.Tables
 
 pub fn State.new() -> State { State {} }
 
+// ## Saving rows
+// These make the club each row's owner. An `add` panics if there's already such a row, and a `save`
+// replaces it.
+
+pub fn State.add_club(edit self, club_id: Str, take club: Club) {
+  @clubs.insert(club_id, Private(club_id, club))
+}
+
+pub fn State.save_club(edit self, club_id: Str, take club: Club) {
+  @clubs.put(club_id, Private(club_id, club))
+}
+
+pub fn State.add_guest(edit self, club_id: Str, id: Str, take guest: Guest) {
+  @guests.insert((club_id, id), Private(club_id, guest))
+}
+
+pub fn State.save_guest(edit self, club_id: Str, id: Str, take guest: Guest) {
+  @guests.put((club_id, id), Private(club_id, guest))
+}
+
+pub fn State.add_season(edit self, club_id: Str, number: Int, take season: Season) {
+  @seasons.insert((club_id, number), Private(club_id, season))
+}
+
+pub fn State.save_season(edit self, club_id: Str, number: Int, take season: Season) {
+  @seasons.put((club_id, number), Private(club_id, season))
+}
+
+pub fn State.add_game(edit self, club_id: Str, id: Str, take game: Game) {
+  @games.insert((club_id, id), Private(club_id, game))
+}
+
 pub fn State.save_game(edit self, club_id: Str, id: Str, take game: Game) {
   @games.put((club_id, id), Private(club_id, game))
 }
@@ -111,7 +143,9 @@ pub fn State.save_member(edit self, club_id: Str, id: Str, member: Member, code:
   if member.role is :former { _ = @takeover_requests.remove_range(:under((club_id, id))) }
 }
 
-// What a claim sees of a club's rows. No code can call these.
+// ## What a claim sees of a club's rows
+// No code can call these.
+
 pub spec fn State.saved_club(self, club_id: Str) -> Club? {
   (try @clubs.row(club_id)).read(private_rows.read_as(club_id))
 }
@@ -173,6 +207,8 @@ pub spec fn State.is_open(self, club_id: Str, number: Int) -> Bool {
 }
 
 pub proof fn a_new_server_has_one_open_season_each() { claim State {}.has_one_open_season_each() }
+
+// ## The store and its rules
 
 pub const database = saved_state.Database<State>.new()
 

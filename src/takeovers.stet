@@ -75,7 +75,7 @@ export mutation approve(edit db: State, edit tx: Tx, club_id: Text, seen: Seen<P
 
   hand_over(edit db, host, guest_id, member_id)
   takeover = Takeover { member_id, host_id: tx.user_id, at: tx.now }
-  db.guests.put((club_id, guest_id), Private(club_id, Guest { ..guest, takeover }))
+  db.save_guest(club_id, guest_id, Guest { ..guest, takeover })
   end_requests(edit db.takeover_requests, club_id, guest_id)
 
   // The proofs of the rules about takeovers need these.
