@@ -238,11 +238,13 @@ pub State is saved_state.Stored {
 
     user_id = copy tx.user_id
 
-    kept_names = tx.keeps_rule(
+    // ## Accounts and clubs
+
+    kept_accounts = tx.keeps_rule(
       "nobody names someone else's account",
       names.all_changes(before.names, (id, _, _) => id == user_id),
     )
-    proved require kept_names
+    proved require kept_accounts
 
     kept_clubs = tx.keeps_rule(
       "only a host changes a club",
@@ -270,98 +272,7 @@ pub State is saved_state.Stored {
       tx.keeps_rule("a member's row is never removed", rules.members_are_remembered(before, after))
     proved require kept_roster
 
-    kept_seasons = tx.keeps_rule(
-      "only a host sets the cap or ends a season",
-      rules.only_hosts_change_seasons(before, after, user_id),
-    )
-    proved require kept_seasons
-
-    kept_cap_record = tx.keeps_rule(
-      "every change of the cap is recorded",
-      rules.cap_changes_are_recorded(before, after, user_id),
-    )
-    proved require kept_cap_record
-
-    kept_history = tx.keeps_rule(
-      "a season that has ended never changes",
-      rules.ended_seasons_are_final(before, after),
-    )
-    proved require kept_history
-
-    kept_members = tx.keeps_rule(
-      "only a club's members change its games",
-      rules.only_members_change_games(before, after, user_id),
-    )
-    proved require kept_members
-
-    kept_reporters = tx.keeps_rule(
-      "a game is logged by someone who played, in their own name",
-      rules.players_log_games(before, after, user_id),
-    )
-    proved require kept_reporters
-
-    kept_players = tx.keeps_rule(
-      "a game's players are from its club",
-      rules.players_are_from_the_club(before, after),
-    )
-    proved require kept_players
-
-    kept_confirmers = tx.keeps_rule(
-      "only someone who played, other than the reporter, confirms a game",
-      rules.only_opponents_confirm(before, after, user_id),
-    )
-    proved require kept_confirmers
-
-    kept_reports = tx.keeps_rule(
-      "only its reporter corrects or withdraws a game, until it's confirmed",
-      rules.only_reporters_correct(before, after, user_id),
-    )
-    proved require kept_reports
-
-    kept_strikes = tx.keeps_rule(
-      "only a host strikes a game out, in their own name, or restores it",
-      rules.only_hosts_strike(before, after, user_id),
-    )
-    proved require kept_strikes
-
-    kept_objections = tx.keeps_rule(
-      "nobody writes or erases someone else's objection",
-      rules.objections_are_their_authors(before, after, user_id),
-    )
-    proved require kept_objections
-
-    kept_marks = tx.keeps_rule(
-      "only a correction marks an objection",
-      rules.only_corrections_mark_objections(before, after),
-    )
-    proved require kept_marks
-
-    kept_objectors = tx.keeps_rule(
-      "only someone who played, other than the reporter, objects, and only once",
-      rules.only_opponents_object(before, after, user_id),
-    )
-    proved require kept_objectors
-
-    kept_seen_results = tx.keeps_rule(
-      "nobody marks a result as seen for someone else, or unmarks one",
-      rules.people_mark_their_own_results(before, after, user_id),
-    )
-    proved require kept_seen_results
-
-    // `invariants` guards this, and here it's proved of every mutation.
-    if not tx.skips_proof {
-      proved require if before.has_one_open_season_each() { after.has_one_open_season_each() }
-    }
-
-    kept_witnesses = tx.keeps_rule(
-      "a game's players aren't all guests, apart from its reporter",
-      rules.games_seat_a_second_member(before, after),
-    )
-    proved require kept_witnesses
-
-    kept_titles =
-      tx.keeps_rule("a guest is never a champion", rules.guests_are_never_champions(before, after))
-    proved require kept_titles
+    // ## Guests
 
     kept_guests = tx.keeps_rule(
       "a member adds a guest, only a host renames one, and nobody removes one",
@@ -391,11 +302,114 @@ pub State is saved_state.Stored {
     )
     proved require kept_handovers
 
+    // ## Seasons
+
+    kept_seasons = tx.keeps_rule(
+      "only a host sets the cap or ends a season",
+      rules.only_hosts_change_seasons(before, after, user_id),
+    )
+    proved require kept_seasons
+
+    kept_champions =
+      tx.keeps_rule("a guest is never a champion", rules.guests_are_never_champions(before, after))
+    proved require kept_champions
+
+    kept_cap_record = tx.keeps_rule(
+      "every change of the cap is recorded",
+      rules.cap_changes_are_recorded(before, after, user_id),
+    )
+    proved require kept_cap_record
+
     kept_fixes = tx.keeps_rule(
       "a fix is recorded in its host's name, and only the latest is undone",
       rules.fixes_are_recorded(before, after, user_id, tx.now),
     )
     proved require kept_fixes
+
+    kept_history = tx.keeps_rule(
+      "a season that has ended never changes",
+      rules.ended_seasons_are_final(before, after),
+    )
+    proved require kept_history
+
+    // `invariants` guards that a club has one open season, and here it's proved of every mutation.
+    if not tx.skips_proof {
+      proved require if before.has_one_open_season_each() { after.has_one_open_season_each() }
+    }
+
+    // ## Games
+
+    kept_members = tx.keeps_rule(
+      "only a club's members change its games",
+      rules.only_members_change_games(before, after, user_id),
+    )
+    proved require kept_members
+
+    kept_reporters = tx.keeps_rule(
+      "a game is logged by someone who played, in their own name",
+      rules.players_log_games(before, after, user_id),
+    )
+    proved require kept_reporters
+
+    kept_players = tx.keeps_rule(
+      "a game's players are from its club",
+      rules.players_are_from_the_club(before, after),
+    )
+    proved require kept_players
+
+    kept_witnesses = tx.keeps_rule(
+      "a game's players aren't all guests, apart from its reporter",
+      rules.games_seat_a_second_member(before, after),
+    )
+    proved require kept_witnesses
+
+    kept_confirmers = tx.keeps_rule(
+      "only someone who played, other than the reporter, confirms a game",
+      rules.only_opponents_confirm(before, after, user_id),
+    )
+    proved require kept_confirmers
+
+    kept_reports = tx.keeps_rule(
+      "only its reporter corrects or withdraws a game, until it's confirmed",
+      rules.only_reporters_correct(before, after, user_id),
+    )
+    proved require kept_reports
+
+    kept_strikes = tx.keeps_rule(
+      "only a host strikes a game out, in their own name, or restores it",
+      rules.only_hosts_strike(before, after, user_id),
+    )
+    proved require kept_strikes
+
+    // ## Objections
+
+    kept_objections = tx.keeps_rule(
+      "nobody writes or erases someone else's objection",
+      rules.objections_are_their_authors(before, after, user_id),
+    )
+    proved require kept_objections
+
+    kept_marks = tx.keeps_rule(
+      "only a correction marks an objection",
+      rules.only_corrections_mark_objections(before, after),
+    )
+    proved require kept_marks
+
+    kept_objectors = tx.keeps_rule(
+      "only someone who played, other than the reporter, objects, and only once",
+      rules.only_opponents_object(before, after, user_id),
+    )
+    proved require kept_objectors
+
+    // ## New results
+
+    kept_seen_results = tx.keeps_rule(
+      "nobody marks a result as seen for someone else, or unmarks one",
+      rules.people_mark_their_own_results(before, after, user_id),
+    )
+    proved require kept_seen_results
+
+    // ## Names, titles and reasons
 
     kept_new_names =
       tx.keeps_rule("a new name isn't blank", rules.new_names_are_visible(before, after))
