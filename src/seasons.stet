@@ -107,34 +107,20 @@ export mutation end(
   db.add_season(club_id, number + 1, next)
   db.save_club(club_id, club)
 
-  // The proof that every change of the cap is recorded needs this.
-  prove db.saved_season(club_id, number) is some(ended)
-    and (old db).saved_season(club_id, number) is some(was)
-    and ended.cap == was.cap
-    and ended.cap_changes == was.cap_changes
-    and db.saved_season(club_id, number + 1) is some(started)
-    and started.cap == was.cap
-    and started.cap_changes.is_empty()
+  // The proofs of the rules about seasons need this.
+  prove has_moved_on(db, old db, club_id, number)
+}
 
-  // And the proof that a guest is never a champion needs this.
-  prove db.saved_season(club_id, number) is some(ended)
+// The season has gained only its end and its champions, and the next has its cap and its fixes.
+spec fn has_moved_on(db: State, earlier: State, club_id: Str, number: Int) -> Bool {
+  earlier.saved_season(club_id, number) is some(was)
+    and db.saved_season(club_id, number) is some(ended)
+    and db.saved_season(club_id, number + 1) is some(next)
+    and ended == Season { ..was, ended_at: ended.ended_at, champion_ids: ended.champion_ids }
     and ended.champion_ids.all(id => not db.has_guest(club_id, id))
-    and db.saved_season(club_id, number + 1) is some(started)
-    and started.champion_ids.is_empty()
-
-  // And the proof that fixes are recorded needs this.
-  prove db.saved_season(club_id, number) is some(ended)
-    and (old db).saved_season(club_id, number) is some(was)
-    and ended.fixes == was.fixes
-    and db.saved_season(club_id, number + 1) is some(started)
-    and started.fixes == was.fixes
-
-  // And the proof that a new name isn't blank needs this.
-  prove db.saved_season(club_id, number) is some(ended)
-    and (old db).saved_season(club_id, number) is some(was)
-    and ended.name == was.name
-    and db.saved_season(club_id, number + 1) is some(started)
-    and not names.is_blank(started.name)
+    and next
+      == Season { name: next.name, cap: was.cap, started_at: next.started_at, fixes: was.fixes }
+    and not names.is_blank(next.name)
 }
 
 fn champions_as_seen(db: State, host: Viewer, seen: Seen<Outlook>) -> List<Text> {
