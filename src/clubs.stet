@@ -50,6 +50,12 @@ fn summarize(db: State, viewer: access.Viewer) -> ClubSummary {
 const first_cap = 8
 const first_season_name: VisibleName = "Season 1"
 
+fn first_season(started_at: Moment) -> Season {
+  claim not names.is_blank(result.name)
+
+  Season { name: first_season_name, cap: first_cap, started_at }
+}
+
 // Makes the caller the host of a new club, and returns its id.
 export mutation start(edit db: State, edit tx: Tx, name: Name) -> Text {
   names.check_name(name)
@@ -58,7 +64,7 @@ export mutation start(edit db: State, edit tx: Tx, name: Name) -> Text {
   invite_code = tx.new_id()
   db.add_club(id, Club { name, invite_code })
   db.save_member(id, tx.user_id, Member { name: host_name, role: :host }, invite_code)
-  db.add_season(id, 1, Season { name: first_season_name, cap: first_cap, started_at: tx.now })
+  db.add_season(id, 1, first_season(tx.now))
   id
 }
 
